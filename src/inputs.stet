@@ -1,0 +1,135 @@
+// The declared ranges: which values each of the function's parameters can have.
+import ./fractions { Fraction }
+import ./numbers { Kind, Number }
+import ./regions { Span }
+
+pub type Scalar = number(Number) | text(Text) | flag(Bool) | nothing
+pub data Choice { label: Text, value: Scalar }
+
+// An amount with places is counted in steps of its last place, so 19.99 is 1999 in an order.
+pub data Scale { kind: Kind, places: Size }
+pub type Values = choices(List<Choice>) | amounts(Scale)
+pub data Input { name: Text, range: Span, values: Values }
+
+pub data BadDeclaration { message: Text }
+
+pub fn Scale.exact(self, steps: Int) -> Fraction { Fraction.of(steps).shifted(-@places) }
+
+pub fn Scale.number(self, steps: Int) -> Number {
+  Number.nearest(@kind, @exact(steps)) else panic("an Int always fits in a float")
+}
+
+// Returns what the function is given for an order's value on this axis.
+pub fn Input.argument(self, value: Int) -> Scalar {
+  match @values {
+    :choices(choices) => choices[value].value
+    :amounts(scale) => :number(scale.number(value))
+  }
+}
+
+pub fn Input.label(self, value: Int) -> Text {
+  match @values {
+    :choices(choices) => choices[value].label
+    :amounts(scale) => scale.exact(value).text(scale.places)
+  }
+}
+
+// Spells out an order, as in "tier=trade, quantity=12".
+pub fn describe_order(inputs: [Input], order: [Int]) -> Text {
+  List
+    .filled_by(inputs.size, axis => "{inputs[axis].name}={inputs[axis].label(order[axis])}")
+    .join(", ")
+}
+
+// Reads declarations such as tier=retail,trade and quantity=1..500.
+pub fn parse_all(declarations: [Text]) -> List<Input> {
+  var inputs = List<Input>()
+  for declaration in declarations {
+    input = parse(declaration) catch e {
+      fail BadDeclaration { message: "{declaration}: {e.message}" }
+    }
+
+    if inputs.any(earlier => earlier.name == input.name) {
+      fail BadDeclaration { message: "{input.name} is declared twice" }
+    }
+
+    inputs.push(input)
+  }
+
+  inputs
+}
+
+table Mistake     | message: Str {
+  no_name         | "expected NAME=LOW..HIGH or NAME=CHOICE,CHOICE"
+  not_numbers     | "a range needs a number at each end"
+  too_large       | "the range has too many digits"
+  backward        | "the range ends before it starts"
+  empty_choice    | "a choice is empty"
+  repeated_choice | "a choice is listed twice"
+}
+
+fn parse(declaration: Str) -> Input {
+  (name, some(values)) = declaration.cut('=') else fail Mistake.no_name
+  if name.is_empty() { fail Mistake.no_name }
+  if values.cut_text("..") is (low, some(high)) { return parse_range(name, low, high) }
+
+  var choices = List<Choice>(), seen = Set<Scalar>()
+  for word in values.split(',') {
+    choice = parse_choice(word.trim())
+    if seen.has(choice.value) { fail Mistake.repeated_choice }
+    seen.add(choice.value)
+    choices.push(choice)
+  }
+
+  Input { name, range: Span { low: 0, high: choices.size - 1 }, values: :choices(choices) }
+}
+
+fn parse_range(name: Str, first: Str, last: Str) -> Input {
+  places = max(places_in(first), places_in(last))
+  low = parse_steps(first, places)
+  high = parse_steps(last, places)
+  if high < low { fail Mistake.backward }
+  Input { name, range: Span { low, high }, values: :amounts(scale_with(places)) }
+}
+
+fn parse_steps(text: Str, places: Size) -> Int {
+  amount = Fraction.parse(text) else fail Mistake.not_numbers
+  amount.shifted(places).to_int() else fail Mistake.too_large
+}
+
+fn places_in(number: Str) -> Size { number.cut('.').1?.size else 0 }
+
+fn scale_with(places: Size) -> Scale {
+  Scale { kind: if places == 0 { :whole } else { :float }, places }
+}
+
+// A word means what it would in Python, except that text needs no quotes.
+fn parse_choice(word: Str) -> Choice {
+  if word.is_empty() { fail Mistake.empty_choice }
+  Choice {
+    label: word,
+    value: match word {
+      "True" => :flag(true)
+      "False" => :flag(false)
+      "None" => :nothing
+      else => if parse_number(word) is some(number) {
+        :number(number)
+      } else {
+        :text(unquoted(word))
+      }
+    },
+  }
+}
+
+// A code such as 007 isn't a number in Python, so it stays as text.
+fn parse_number(word: Str) -> Number? {
+  exact = try Fraction.parse(word)
+  places = places_in(word)
+  if exact.text(places) != word { return none }
+  Number.nearest(scale_with(places).kind, exact)
+}
+
+fn unquoted(word: Str) -> Str {
+  is_quoted = word.size >= 2 and word[0] is '\'' | '"' and word[word.size - 1] == word[0]
+  if is_quoted { word[1..word.size - 1] } else { word }
+}
