@@ -1,0 +1,259 @@
+"""The Python side of python.stet. It only translates syntax, and leaves the reasoning to Stet."""
+import ast
+import builtins
+import contextlib
+import decimal
+import inspect
+import io
+import math
+import sys
+import traceback
+import types
+
+from stet import (
+    Action, Arm, Builtin, Constant, Expression, Form, Function, Kind, Operator, Parameter, Program,
+    Refusal, Relation, Round, Shape, Statement, Target,
+)
+
+MODULE_NAME = "pricing_file"
+
+LOOPS = (ast.For, ast.AsyncFor, ast.While, ast.ListComp, ast.SetComp, ast.DictComp, ast.GeneratorExp)
+KINDS = {int: Kind.whole, float: Kind.float}
+SHAPES = {tuple: Shape.tuple, list: Shape.list, set: Shape.set, frozenset: Shape.set}
+DISPLAYS = {ast.Tuple: Shape.tuple, ast.List: Shape.list, ast.Set: Shape.set}
+OPERATORS = {
+    ast.Add: Operator.add, ast.Sub: Operator.subtract, ast.Mult: Operator.multiply,
+    ast.Div: Operator.divide, ast.FloorDiv: Operator.floor_divide, ast.Mod: Operator.remainder,
+}
+RELATIONS = {
+    ast.Eq: Relation.equal, ast.NotEq: Relation.unequal, ast.Lt: Relation.below,
+    ast.LtE: Relation.at_most, ast.Gt: Relation.above, ast.GtE: Relation.at_least,
+    ast.In: Relation.inside, ast.NotIn: Relation.outside,
+    ast.Is: Relation.same, ast.IsNot: Relation.different,
+}
+TO_WHOLE = {round: Round.half_even, int: Round.down, math.trunc: Round.down,
+            math.floor: Round.floor, math.ceil: Round.ceiling}
+METHODS = {("get", 1): Builtin.get, ("get", 2): Builtin.get}
+
+
+def read(source, function):
+    with silenced():
+        tree, namespace = load(source)
+        if function not in namespace:
+            return None
+        reader = FileReader(tree, namespace)
+        line = next((node.lineno for node in tree.body if getattr(node, "name", "") == function), 1)
+        try:
+            return Program(reader.function(namespace[function], function, line), reader.constants)
+        except RecursionError:
+            raise Refusal(line, "the function is nested too deeply for Python to follow") from None
+
+
+@contextlib.contextmanager
+def silenced():
+    """Keeps whatever the pricing file prints out of the table and the messages."""
+    with contextlib.redirect_stdout(io.StringIO()), contextlib.redirect_stderr(io.StringIO()):
+        yield
+
+
+def load(source):
+    """Runs the file as an import would, so that its rates have the values that the register sees."""
+    module = sys.modules[MODULE_NAME] = types.ModuleType(MODULE_NAME)
+    try:
+        tree = ast.parse(source, MODULE_NAME)
+        exec(compile(source, MODULE_NAME, "exec"), vars(module))
+    except BaseException as error:
+        frames = traceback.extract_tb(error.__traceback__)
+        lines = [frame.lineno for frame in frames if frame.filename == MODULE_NAME]
+        if isinstance(error, SyntaxError) and not lines:
+            raise Refusal(error.lineno or 1, f"this isn't valid Python: {error.msg}") from None
+        raise Refusal(lines[-1] if lines else 1, f"loading the file raised {error!r}") from None
+    return tree, vars(module)
+
+
+def constant_of(value):
+    """Raises ValueError if the value has no Constant. A subclass has none, since it may act otherwise."""
+    kind = type(value)
+    if value is None:
+        return Constant.nothing
+    if kind is bool:
+        return Constant.flag(value)
+    if kind is str:
+        return Constant.text(value.encode().decode())  # This rejects a lone surrogate.
+    if kind in KINDS and math.isfinite(decimal.Decimal(value)):
+        return Constant.number(KINDS[kind], format(decimal.Decimal(value), "f"))
+    if kind in SHAPES:
+        return Constant.collection(SHAPES[kind], [constant_of(item) for item in value])
+    if kind is dict:
+        return Constant.mapping([(constant_of(key), constant_of(item)) for key, item in value.items()])
+    raise ValueError
+
+
+def unsupported(node):
+    first_line = ast.unparse(node).partition("\n")[0]
+    return Refusal(node.lineno, f"`{first_line}` isn't supported")
+
+
+class FileReader:
+    def __init__(self, tree, namespace):
+        self.namespace = namespace
+        self.constants = []
+        self.definitions = {
+            (node.name, min(each.lineno for each in [node, *node.decorator_list])): node
+            for node in ast.walk(tree) if isinstance(node, ast.FunctionDef)
+        }
+
+    def constant(self, value, node):
+        try:
+            self.constants.append(constant_of(value))
+        except ValueError:
+            raise Refusal(node.lineno, f"the value of `{ast.unparse(node)}` isn't supported") from None
+        return Expression(node.lineno, Form.constant(len(self.constants) - 1))
+
+    def definition(self, function):
+        """Finds the def that a function really came from, even if its name was bound again."""
+        if type(function) is not types.FunctionType or function.__closure__:
+            return None
+        code = function.__code__
+        if code.co_filename != MODULE_NAME:
+            return None
+        return self.definitions.get((code.co_name, code.co_firstlineno))
+
+    def function(self, function, name, line):
+        node = self.definition(function)
+        if node is None:
+            raise Refusal(line, f"`{name}` isn't a plain function that's defined in this file")
+        loops = [each.lineno for each in ast.walk(node) if isinstance(each, LOOPS)]
+        if loops:
+            raise Refusal(min(loops), "a loop can't be turned into table rows")
+        if node.args.vararg or node.args.kwarg:
+            raise Refusal(node.lineno, "*args and **kwargs aren't supported")
+
+        parameters = [
+            Parameter(each.name, None if each.default is each.empty
+                      else self.constant(each.default, ast.Name(each.name, lineno=node.lineno)))
+            for each in inspect.signature(function, follow_wrapped=False).parameters.values()
+        ]
+        body = FunctionReader(self, function.__code__.co_varnames).block(node.body)
+        return Function(node.lineno, parameters, body)
+
+
+class FunctionReader:
+    def __init__(self, file, local_names):
+        self.file = file
+        self.local_names = local_names
+
+    def block(self, nodes):
+        return [Statement(node.lineno, action) for node in nodes if (action := self.action(node))]
+
+    def action(self, node):
+        match node:
+            case ast.Pass() | ast.Expr(ast.Constant()) | ast.AnnAssign(value=None):
+                return None
+            case ast.Assign(targets, value):
+                return Action.assign([self.target(each) for each in targets], self.expression(value))
+            case ast.AnnAssign(target, _, value):
+                return Action.assign([self.target(target)], self.expression(value))
+            case ast.AugAssign(target, operator, value) if type(operator) in OPERATORS:
+                combined = ast.BinOp(target, operator, value, lineno=node.lineno)
+                return Action.assign([self.target(target)], self.expression(combined))
+            case ast.If():
+                return Action.branch(self.arms(node))
+            case ast.Return(value):
+                return Action.give(self.expression(value) if value else self.file.constant(None, node))
+        raise unsupported(node)
+
+    def arms(self, node):
+        arms = [Arm(self.expression(node.test), self.block(node.body))]
+        while len(node.orelse) == 1 and isinstance(node.orelse[0], ast.If):
+            node = node.orelse[0]
+            arms.append(Arm(self.expression(node.test), self.block(node.body)))
+        return [*arms, Arm(self.file.constant(True, node), self.block(node.orelse))]
+
+    def target(self, node):
+        match node:
+            case ast.Name(name) if name in self.local_names:
+                return Target.local(name)
+            case ast.Tuple(items) | ast.List(items):
+                return Target.unpack([self.target(item) for item in items])
+        raise Refusal(node.lineno, f"assigning to `{ast.unparse(node)}` isn't supported")
+
+    def expressions(self, nodes):
+        return [self.expression(node) for node in nodes]
+
+    def expression(self, node):
+        return Expression(node.lineno, self.form(node))
+
+    def form(self, node):
+        match node:
+            case ast.Name(name) if name in self.local_names:
+                return Form.local(name)
+            case ast.Constant() | ast.Name() | ast.Attribute():
+                return self.file.constant(self.fixed_value(node), node).form
+            case ast.Tuple(items) | ast.List(items) | ast.Set(items):
+                return Form.collection(DISPLAYS[type(node)], self.expressions(items))
+            case ast.Dict(keys, values) if None not in keys:
+                return Form.mapping(list(zip(self.expressions(keys), self.expressions(values))))
+            case ast.BinOp(left, operator, right) if type(operator) in OPERATORS:
+                return Form.arithmetic(OPERATORS[type(operator)], *self.expressions([left, right]))
+            case ast.UnaryOp(ast.USub() | ast.UAdd() as sign, operand):
+                operator = Operator.subtract if isinstance(sign, ast.USub) else Operator.add
+                return Form.arithmetic(operator, self.file.constant(0, node), self.expression(operand))
+            case ast.UnaryOp(ast.Not(), operand):
+                return Form.negation(self.expression(operand))
+            case ast.BoolOp(ast.And(), values):
+                return Form.all_of(self.expressions(values))
+            case ast.BoolOp(ast.Or(), values):
+                return Form.any_of(self.expressions(values))
+            case ast.Compare(left, relations, rights):
+                links = zip([RELATIONS[type(each)] for each in relations], self.expressions(rights))
+                return Form.comparison(self.expression(left), list(links))
+            case ast.IfExp(test, body, otherwise):
+                return Form.choose(*self.expressions([test, body, otherwise]))
+            case ast.Subscript(value, key):
+                return Form.builtin(Builtin.subscript, self.expressions([value, key]))
+            case ast.Call():
+                return self.call(node)
+        raise unsupported(node)
+
+    def call(self, node):
+        match node:
+            case ast.Call(ast.Attribute(owner, name), arguments, []) if (name, len(arguments)) in METHODS:
+                return Form.builtin(METHODS[name, len(arguments)], self.expressions([owner, *arguments]))
+
+        match self.fixed_value(node.func), node.args, node.keywords:
+            case builtins.min, [_, *_], []:
+                return Form.builtin(Builtin.least, self.expressions(node.args))
+            case builtins.max, [_, *_], []:
+                return Form.builtin(Builtin.most, self.expressions(node.args))
+            case builtins.abs, [number], []:
+                return Form.builtin(Builtin.absolute, [self.expression(number)])
+            case builtins.float, [number], []:
+                return Form.builtin(Builtin.convert(Kind.float), [self.expression(number)])
+            case builtins.round, [number, places], [] if type(self.fixed_value(places)) is int:
+                return self.rounded(number, Round.half_even, self.fixed_value(places))
+            case function, [number], [] if callable(function) and function in TO_WHOLE:
+                rounded = Expression(node.lineno, self.rounded(number, TO_WHOLE[function], 0))
+                return Form.builtin(Builtin.convert(Kind.whole), [rounded])
+        raise unsupported(node)
+
+    def rounded(self, number, mode, places):
+        return Form.builtin(Builtin.round(mode, places), [self.expression(number)])
+
+    def fixed_value(self, node):
+        """Returns the value of a literal, or of a name from outside the function."""
+        match node:
+            case ast.Constant(value):
+                return value
+            case ast.UnaryOp(ast.USub(), ast.Constant(int(value))):
+                return -value
+            case ast.Name(name) if name not in self.local_names:
+                for scope in self.file.namespace, vars(builtins):
+                    if name in scope:
+                        return scope[name]
+                raise Refusal(node.lineno, f"`{name}` isn't defined")
+            case ast.Attribute(ast.Name(owner_name) as owner, name) if owner_name not in self.local_names:
+                holder = self.fixed_value(owner)
+                if isinstance(holder, (types.ModuleType, type)) and hasattr(holder, name):
+                    return getattr(holder, name)
+        raise unsupported(node)

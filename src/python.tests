@@ -1,0 +1,50 @@
+// Reads a function whose second line is `line`, and says why it's refused.
+fn refusal_of(line: Str, top_level: Str = "") -> Text {
+  _ = read(
+    "def price(tier, quantity):\n    {line}\n    return 1\n{top_level}",
+    "price",
+  ) catch Refusal(refusal) {
+    return "{refusal.line}: {refusal.reason}"
+  }
+
+  "accepted"
+}
+
+test "top-level values are read as they are once the file has loaded" {
+  program = read("RATE = 1\ndef price(tier):\n    return RATE\nRATE += 0.5\nprint(RATE)", "price")
+  expect program.constants == [:number(:float, "1.5")]
+  expect program.pricing.body is [statement] and statement.line == 3
+}
+
+test "every kind of loop is refused, even where no order reaches it" {
+  reason = "a loop can't be turned into table rows"
+  expect refusal_of("for n in range(3): pass") == "2: {reason}"
+  expect refusal_of("if False:\n        while True: pass") == "3: {reason}"
+  expect refusal_of("x = sum(n for n in (1, 2))") == "2: {reason}"
+  expect refusal_of("x = [n for n in (1, 2)]") == "2: {reason}"
+}
+
+test "unsupported code is refused with its line" {
+  expect refusal_of("if len(tier) > 3: pass") == "2: `len(tier)` isn't supported"
+  expect refusal_of("if (tier and\n quantity & 1): pass") == "3: `quantity & 1` isn't supported"
+  expect refusal_of("if tier.level > 1: pass") == "2: `tier.level` isn't supported"
+  expect refusal_of("global RATE") == "2: `global RATE` isn't supported"
+  expect refusal_of("SEEN[tier] = 1", "SEEN = dict()")
+    == "2: assigning to `SEEN[tier]` isn't supported"
+  expect refusal_of("x = CAP", "CAP = float('inf')") == "2: the value of `CAP` isn't supported"
+  expect refusal_of("x = RATE") == "2: `RATE` isn't defined"
+}
+
+test "a name that hides a builtin isn't taken for it" {
+  expect refusal_of("x = round(quantity)") == "accepted"
+  expect refusal_of("x = round(quantity)", "round = len") == "2: `round(quantity)` isn't supported"
+}
+
+test "a file that can't be loaded is refused with its line" {
+  expect refusal_of("if:") == "2: this isn't valid Python: invalid syntax"
+  expect refusal_of("pass", "raise SystemExit(3)") == "4: loading the file raised SystemExit(3)"
+  expect refusal_of("pass", "import functools\nprice = functools.cache(price)")
+    == "1: `price` isn't a plain function that's defined in this file"
+}
+
+expect read("x = 1", "price") fails Trouble.no_such_function
