@@ -1,0 +1,91 @@
+// Arithmetic on an order's amounts, with every intermediate value substituted.
+import ./fractions { Fraction }
+import ./inputs { Scale }
+import ./numbers { Kind, Number, Operator, result_kind }
+
+// A step refers to earlier steps by their positions.
+pub type Step =
+  | constant(Number)
+  | input(Size, Scale)
+  | arithmetic(Operator, Size, Size)
+  | round(Round, Int, Size)
+  | convert(Kind, Size)
+
+// The last step is the result. No step appears twice, since as a tree a formula would double in
+// size at each `total -= total * rate`.
+pub type Formula { pub readonly steps: List<Step>, pub readonly kind: Kind } where steps.size > 0
+
+pub fn Formula.of(number: Number) -> Formula {
+  Formula { steps: [:constant(number)], kind: number.kind }
+}
+
+pub fn Formula.input(axis: Size, scale: Scale) -> Formula {
+  Formula { steps: [:input(axis, scale)], kind: scale.kind }
+}
+
+pub fn Formula.last(self) -> Size { @steps.size - 1 }
+
+pub fn Formula.constant(self) -> Number? {
+  if @steps is [:constant(number)] { number } else { none }
+}
+
+pub fn Formula.axes(self) -> List<Size> {
+  @steps.filter_map(step => if step is :input(axis, _) { some(axis) } else { none })
+}
+
+// This and the next two work out constants at once. They return none if Python would raise an
+// error.
+pub fn Formula.combined(self, operator: Operator, other: Formula) -> Formula? {
+  kind = try result_kind(operator, @kind, other.kind)
+  if @constant() is some(left) and other.constant() is some(right) {
+    return Formula.of(try left.apply(operator, right))
+  }
+
+  var steps = copy @steps, moved_to = List<Size>()
+  for step in other.steps {
+    moved = step.renumbered(moved_to)
+    steps.push_unique(moved)
+    moved_to.push(steps.find(moved) else panic("it was just added"))
+  }
+
+  steps.push(:arithmetic(operator, @last(), moved_to[other.last()]))
+  Formula { steps, kind }
+}
+
+pub fn Formula.rounded(self, mode: Round, places: Int) -> Formula? {
+  if @constant() is some(number) { return Formula.of(try number.rounded(mode, places)) }
+  if @kind == :whole and places >= 0 { return self }
+  Formula { steps: @steps + [:round(mode, places, @last())], kind: @kind }
+}
+
+// To become an int, it has to have been rounded already.
+pub fn Formula.converted(self, kind: Kind) -> Formula? {
+  if @constant() is some(number) { return Formula.of(try number.converted(kind)) }
+  if @kind == kind { return self }
+  Formula { steps: @steps + [:convert(kind, @last())], kind }
+}
+
+fn Step.renumbered(self, moved_to: [Size]) -> Step {
+  match self {
+    :constant(_) | :input(_, _) => self
+    :arithmetic(operator, left, right) => :arithmetic(operator, moved_to[left], moved_to[right])
+    :round(mode, places, operand) => :round(mode, places, moved_to[operand])
+    :convert(kind, operand) => :convert(kind, moved_to[operand])
+  }
+}
+
+// Returns what Python works out for an order, or none if it would raise an error.
+pub fn Formula.python_value(self, order: [Int]) -> Fraction? {
+  var results = List<Number>()
+  for step in @steps {
+    results.push(match step {
+      :constant(number) => number
+      :input(axis, scale) => scale.number(order[axis])
+      :arithmetic(operator, left, right) => try results[left].apply(operator, results[right])
+      :round(mode, places, operand) => try results[operand].rounded(mode, places)
+      :convert(kind, operand) => try results[operand].converted(kind)
+    })
+  }
+
+  results[@last()].value
+}

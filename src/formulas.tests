@@ -1,0 +1,18 @@
+import ./helpers { amount, apply, exact, literal, rounded }
+
+expect apply(literal("2"), :multiply, literal("3")) == literal("6")
+expect literal("2").combined(:divide, literal("0")) is none
+expect apply(amount(1), :multiply, amount(0)).axes() == [1, 0]
+
+test "a formula gives Python's answer, error and all" {
+  rate = apply(literal("1"), :subtract, literal("0.07"))
+  price = rounded(apply(amount(0), :multiply, rate), :down)
+  expect price.python_value([1000]) == exact("929")
+  expect apply(literal("1"), :divide, amount(0)).python_value([0]) is none
+}
+
+test "a running total isn't copied each time that it's used twice" {
+  var total = amount(0)
+  for _ in 0..60 { total = apply(total, :add, total) }
+  expect total.steps.size == 61 and total.python_value([1]) == Fraction.of(1 << 60)
+}

@@ -1,0 +1,24 @@
+// Short ways to write numbers and formulas in tests.
+import ./formulas { Formula }
+import ./fractions { Fraction }
+import ./inputs { Scale }
+import ./numbers { Number, Operator }
+import ./regions { Span }
+
+pub fn span(low: Int, high: Int) -> Span { Span { low, high } }
+pub fn exact(text: Str) -> Fraction { Fraction.parse(text) else panic("not a decimal") }
+pub fn amount(axis: Size) -> Formula { Formula.input(axis, Scale { kind: :whole, places: 0 }) }
+
+// It's a float if it has a decimal point.
+pub fn literal(text: Str) -> Formula {
+  number = Number.nearest(if text.has('.') { :float } else { :whole }, exact(text))
+  Formula.of(number else panic("too large"))
+}
+
+pub fn apply(left: Formula, operator: Operator, right: Formula) -> Formula {
+  left.combined(operator, right) else panic("Python would raise an error")
+}
+
+pub fn rounded(formula: Formula, mode: Round, places: Int = 0) -> Formula {
+  formula.rounded(mode, places) else panic("Python would raise an error")
+}
