@@ -1,0 +1,198 @@
+// Bounds on what Python works out for a formula, over a whole box of orders at once.
+//
+// Each value is followed as a polynomial in the order's amounts, plus or minus some slack for
+// rounding. Plain intervals couldn't see that 80% of a total is always below 81% of it.
+import ./formulas { Formula }
+import ./fractions { Fraction }
+import ./numbers { Kind, Operator, result_kind }
+import ./polynomials { Polynomial }
+import ./regions { Span }
+
+pub data Bounds { low: Fraction, high: Fraction }
+
+type Estimate { center: Polynomial, slack: Fraction }
+
+// What one step of a formula gives, once Python has stored it as an int, a float or a Decimal.
+type Stored { estimate: Estimate, kind: Kind }
+
+// Returns bounds on left minus right. They're exact if the box fixes every amount that's used.
+// Returns none if it can't rule out an error, such as a division by zero.
+pub fn difference(left: Formula, right: Formula, box: [Span]) -> Bounds? {
+  if left == right { return Bounds { low: Fraction.of(0), high: Fraction.of(0) } }
+  if (left.axes() + right.axes()).all(axis => box[axis].is_single()) {
+    order = box.map(span => span.low)
+    gap = (try left.python_value(order)).minus(try right.python_value(order))
+    return Bounds { low: gap, high: gap }
+  }
+
+  (try estimate(left, box)).minus(try estimate(right, box)).bounds(box)
+}
+
+fn estimate(formula: Formula, box: [Span]) -> Estimate? {
+  var results = List<Stored>()
+  for step in formula.steps {
+    results.push(match step {
+      :constant(number) => Stored {
+        estimate: exactly(Polynomial.of(number.value)),
+        kind: number.kind,
+      }
+      :input(axis, scale) =>
+        try store(exactly(steps_on(axis, box).scaled(scale.exact(1))), scale.kind, box)
+      :arithmetic(operator, left, right) =>
+        try operate(operator, results[left], results[right], box)
+      :round(mode, places, at) =>
+        try store(results[at].estimate.rounded(mode, places, box), results[at].kind, box)
+      :convert(kind, at) => try store(results[at].estimate, kind, box)
+    })
+  }
+
+  results[formula.last()].estimate
+}
+
+fn steps_on(axis: Size, box: [Span]) -> Polynomial {
+  if box[axis].is_single() { return Polynomial.of(Fraction.of(box[axis].low)) }
+  Polynomial.unknown(axis)
+}
+
+fn operate(operator: Operator, left: Stored, right: Stored, box: [Span]) -> Stored? {
+  kind = try result_kind(operator, left.kind, right.kind)
+  a = if left.kind == kind { left } else { try store(left.estimate, kind, box) }
+  b = if right.kind == kind { right } else { try store(right.estimate, kind, box) }
+  result = try combine(operator, a.estimate, b.estimate, box)
+
+  // These two only pick one side, so they add no error.
+  if operator is :least | :most {
+    Stored { estimate: result, kind }
+  } else {
+    store(result, kind, box)
+  }
+}
+
+// Adds the error of storing a result. A float's is under one part in 10^15, unless it's so small
+// that it underflows, and a Decimal's is far less. Returns none if a float might overflow.
+fn store(result: Estimate, kind: Kind, box: [Span]) -> Stored? {
+  if kind == :whole { return Stored { estimate: result, kind } }
+
+  size = result.size(box)
+  is_exact = result.is_rounded(if kind == :decimal { 12 } else { 0 })
+    and size.is_below(Fraction.of(1_000_000_000_000_000))
+  if is_exact { return Stored { estimate: result, kind } }
+  if size.to_float() is none { return none }
+
+  larger = if size.is_below(tiny) { tiny } else { size }
+  Stored { estimate: result.loosened(larger.shifted(-15)), kind }
+}
+
+const tiny = Fraction.of(1).shifted(-20)
+
+fn combine(operator: Operator, left: Estimate, right: Estimate, box: [Span]) -> Estimate? {
+  match operator {
+    :add => Estimate { center: left.center.plus(right.center), slack: left.slack.plus(right.slack) }
+    :subtract => left.minus(right)
+    :multiply => left.times(right, box)
+    :divide => left.over(right, box)
+    :floor_divide => (try left.over(right, box)).rounded(:floor, 0, box)
+    :remainder => {
+      divisor = right.bounds(box)
+      if divisor.has_zero() { return none }
+      between(bounds_of([Fraction.of(0), divisor.low, divisor.high]))
+    }
+    :least | :most => {
+      gap = left.minus(right).bounds(box)
+      if gap.high.sign() <= 0 {
+        return if operator == :least { left } else { right }
+      }
+
+      if gap.low.sign() >= 0 {
+        return if operator == :least { right } else { left }
+      }
+
+      between(corners(operator, left.bounds(box), right.bounds(box)))
+    }
+  }
+}
+
+fn exactly(center: Polynomial) -> Estimate { Estimate { center, slack: Fraction.of(0) } }
+
+fn between(bounds: Bounds) -> Estimate {
+  slack = bounds.high.minus(bounds.low).times(Fraction.of(5).shifted(-1))
+  Estimate { center: Polynomial.of(bounds.low.plus(slack)), slack }
+}
+
+fn Estimate.loosened(self, more: Fraction) -> Estimate {
+  Estimate { ..self, slack: @slack.plus(more) }
+}
+
+fn Estimate.is_rounded(self, places: Int) -> Bool {
+  @slack.sign() == 0 and @center.is_rounded(places)
+}
+
+fn Estimate.minus(self, other: Estimate) -> Estimate {
+  Estimate { center: @center.minus(other.center), slack: @slack.plus(other.slack) }
+}
+
+fn Estimate.times(self, other: Estimate, box: [Span]) -> Estimate {
+  var product = exactly(@center.times(other.center))
+  if @slack.sign() != 0 { product = product.loosened(@slack.times(other.size(box))) }
+  if other.slack.sign() != 0 { product = product.loosened(other.slack.times(@size(box))) }
+  product
+}
+
+fn Estimate.over(self, divisor: Estimate, box: [Span]) -> Estimate? {
+  if divisor.slack.sign() == 0 and divisor.center.reciprocal() is some(factor) {
+    return @times(exactly(Polynomial.of(factor)), box)
+  }
+
+  range = divisor.bounds(box)
+  if range.has_zero() { return none }
+  between(corners(:divide, @bounds(box), range))
+}
+
+fn Estimate.rounded(self, mode: Round, places: Int, box: [Span]) -> Estimate {
+  if @is_rounded(places) { return self }
+
+  range = @bounds(box)
+  low = range.low.rounded(mode, places)
+  if low == range.high.rounded(mode, places) { return exactly(Polynomial.of(low)) }
+  @loosened(Fraction.of(1).shifted(-places))
+}
+
+fn Estimate.bounds(self, box: [Span]) -> Bounds {
+  var total = Bounds { low: @slack.negated(), high: @slack }
+  for term in @center.terms {
+    var product = Bounds { low: term.coefficient, high: term.coefficient }
+    for axis in term.factors {
+      range = Bounds { low: Fraction.of(box[axis].low), high: Fraction.of(box[axis].high) }
+      product = corners(:multiply, product, range)
+    }
+
+    total = Bounds { low: total.low.plus(product.low), high: total.high.plus(product.high) }
+  }
+
+  total
+}
+
+// Returns the furthest that it can be from zero.
+fn Estimate.size(self, box: [Span]) -> Fraction {
+  range = @bounds(box)
+  bounds_of([range.low.negated(), range.high]).high
+}
+
+fn Bounds.has_zero(self) -> Bool { @low.sign() <= 0 <= @high.sign() }
+
+// This is only for operators whose extremes are at the corners.
+fn corners(operator: Operator, left: Bounds, right: Bounds) -> Bounds {
+  bounds_of([left.low, left.high].flat_map(a => [right.low, right.high].map(b => {
+    operator.exact(a, b) else panic("the caller has ruled out a divisor of zero")
+  })))
+}
+
+fn bounds_of(values: [Fraction]) -> Bounds {
+  var bounds = Bounds { low: values[0], high: values[0] }
+  for value in values[1..] {
+    if value.is_below(bounds.low) { bounds.low = value }
+    if bounds.high.is_below(value) { bounds.high = value }
+  }
+
+  bounds
+}
