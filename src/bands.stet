@@ -1,0 +1,93 @@
+// Finds where in a box of orders a comparison is true, without trying each order.
+import ./estimates
+import ./formulas { Formula }
+import ./numbers { Number }
+import ./regions { Span }
+
+// The columns say whether it holds when the left side is lower, the same or higher.
+pub table Test | when_lower: Bool | when_same: Bool | when_higher: Bool {
+  equal        | false            | true            | false
+  below        | true             | false           | false
+  at_most      | true             | true            | false
+  above        | false            | false           | true
+  at_least     | false            | true            | true
+}
+
+pub type Verdict =
+  | always(Bool)
+  | bands(Size, List<Span>)  // It's the same all through each of these parts of that axis.
+  | unsupported(Obstacle)
+
+pub type Obstacle = several_amounts | too_many_bands | unclear
+
+// A test for equality makes three. More come from the likes of `quantity % 12 == 0`.
+const max_bands = 3
+
+// A threshold takes about 130 boxes in the widest range. This ends a search that's making no
+// progress, as when the two sides differ only by floating-point error.
+const max_boxes = 5000
+
+type Band { span: Span, holds: Bool }
+
+pub fn compare(left: Formula, test: Test, right: Formula, box: [Span]) -> Verdict {
+  axes = (left.axes() + right.axes()).filter(axis => not box[axis].is_single()).sorted()
+  first_axis = axes.first() else {
+    holds = decide(left, test, right, box) else return :unsupported(:unclear)
+    return :always(holds)
+  }
+
+  has_several = axes.last() != first_axis
+  var pending: List<List<Span>> = [copy box], bands = List<Band>()
+  for _ in 0..max_boxes {
+    part = pending.pop() else {
+      if bands is [only] { return :always(only.holds) }
+      return :bands(first_axis, bands.map(band => band.span))
+    }
+
+    holds = decide(left, test, right, part) else {
+      (lower, upper) = halves(part, axes) else return :unsupported(:unclear)
+      pending.push(upper)
+      pending.push(lower)
+      continue
+    }
+
+    if edit bands.last() is some(last) and last.holds == holds {
+      if not has_several {
+        last.span = Span { low: last.span.low, high: part[first_axis].high }
+      }
+
+      continue
+    }
+
+    bands.push(Band { span: part[first_axis], holds })
+    if has_several and bands.size > 1 { return :unsupported(:several_amounts) }
+    if bands.size > max_bands { return :unsupported(:too_many_bands) }
+  }
+
+  :unsupported(:unclear)
+}
+
+pub fn is_never_negative(formula: Formula, box: [Span]) -> Bool {
+  compare(formula, :at_least, Formula.of(Number.of(0)), box) == :always(true)
+}
+
+// Returns none if the bounds leave it open.
+fn decide(left: Formula, test: Test, right: Formula, box: [Span]) -> Bool? {
+  gap = try estimates.difference(left, right, box)
+  answers = [test.when_lower, test.when_same, test.when_higher]
+  possible = answers[gap.low.sign() + 1..gap.high.sign() + 2]
+  if possible.all(answer => answer == possible[0]) { possible[0] } else { none }
+}
+
+// Cuts the widest of the axes in two.
+fn halves(box: [Span], axes: [Size]) -> (List<Span>, List<Span>)? {
+  axis = try axes.max_by(each => i128(box[each].high) - box[each].low)
+  span = box[axis]
+  if span.is_single() { return none }
+
+  middle = Int((i128(span.low) + span.high) >> 1)
+  var lower = copy box, upper = copy box
+  lower[axis] = Span { low: span.low, high: middle }
+  upper[axis] = Span { low: middle + 1, high: span.high }
+  (lower, upper)
+}
