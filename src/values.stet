@@ -1,0 +1,213 @@
+// Python's operations, on values that stand for a whole box of orders.
+//
+// An operation whose answer isn't the same all through the box fails with a Split.
+import ./bands { Obstacle, Test }
+import ./formulas { Formula }
+import ./fractions { Fraction }
+import ./inputs { Scalar }
+import ./numbers { Number, Operator, result_kind }
+import ./regions { Span }
+import ./syntax { Builtin, Constant, Refusal, Relation, Shape }
+
+pub type Value =
+  | number(Formula)
+  | text(Text)
+  | flag(Bool)
+  | nothing
+  | collection(Shape, Frozen<List<Value>>)
+  | mapping(Frozen<List<(Value, Value)>>)
+
+// The box has to be cut into these parts along an axis, and each followed by itself.
+pub data Split { axis: Size, spans: List<Span> }
+
+// Python would raise an error here that the function's author didn't write.
+pub data Crash { line: Int, reason: Text }
+
+// The line that's being followed, and the orders that reach it.
+pub data Place { line: Int, box: [Span] }
+
+pub fn Value.of_scalar(scalar: Scalar) -> Value {
+  match scalar {
+    :number(number) => :number(Formula.of(number))
+    :text(text) => :text(text)
+    :flag(flag) => :flag(flag)
+    :nothing => :nothing
+  }
+}
+
+pub fn Value.of_constant(constant: Constant) -> Value {
+  match constant {
+    :number(kind, digits) => {
+      value = Fraction.parse(digits) else panic("python.py writes plain decimals")
+      :number(Formula.of(Number { kind, value }))
+    }
+    :text(text) => :text(text)
+    :flag(flag) => :flag(flag)
+    :nothing => :nothing
+    :collection(shape, items) => :collection(shape, Frozen.of(items.map(Value.of_constant)))
+    :mapping(pairs) => :mapping(
+      Frozen.of(pairs.map(((key, item)) => (Value.of_constant(key), Value.of_constant(item))))
+    )
+  }
+}
+
+fn whole(number: Int) -> Formula { Formula.of(Number.of(number)) }
+
+// In Python, True and False are also 1 and 0.
+fn Value.as_number(self) -> Formula? {
+  match self {
+    :number(formula) => formula
+    :flag(flag) => whole(if flag { 1 } else { 0 })
+    else => none
+  }
+}
+
+pub fn Place.refusal(self, reason: Str) -> Refusal { Refusal { line: @line, reason } }
+pub fn Place.crash(self, reason: Str) -> Crash { Crash { line: @line, reason } }
+
+table explain(obstacle: Obstacle) -> Str {
+  :several_amounts => "this condition depends on two ranges at once, which rows can't show"
+  :too_many_bands  => "this condition keeps switching on and off across a range, which rows can't show"
+  :unclear         => "this condition is too close to call across the declared ranges"
+}
+
+fn Place.holds(self, left: Formula, test: Test, right: Formula) -> Bool {
+  match bands.compare(left, test, right, @box) {
+    :always(answer) => answer
+    :bands(axis, spans) => fail Split { axis, spans }
+    :unsupported(obstacle) => fail @refusal(explain(obstacle))
+  }
+}
+
+pub fn Place.is_true(self, value: Value) -> Bool {
+  match value {
+    :number(formula) => not @holds(formula, :equal, whole(0))
+    :text(text) => not text.is_empty()
+    :flag(flag) => flag
+    :nothing => false
+    :collection(_, items) => not items.is_empty()
+    :mapping(pairs) => not pairs.is_empty()
+  }
+}
+
+pub fn Place.relates(self, left: Value, relation: Relation, right: Value) -> Bool {
+  match relation {
+    :equal => @are_equal(left, right)
+    :unequal => not @are_equal(left, right)
+    :below => @holds(@number(left), :below, @number(right))
+    :at_most => @holds(@number(left), :at_most, @number(right))
+    :above => @holds(@number(left), :above, @number(right))
+    :at_least => @holds(@number(left), :at_least, @number(right))
+    :inside => @is_inside(left, right)
+    :outside => not @is_inside(left, right)
+    :same => @are_same(left, right)
+    :different => not @are_same(left, right)
+  }
+}
+
+fn Place.are_equal(self, left: Value, right: Value) -> Bool {
+  if left.as_number() is some(a) and right.as_number() is some(b) { return @holds(a, :equal, b) }
+  if left is :collection(:set, _) | :mapping(_) {
+    fail @refusal("comparing sets or dicts isn't supported")
+  }
+
+  if left is :collection(shape, items) and right is :collection(other_shape, others) {
+    if shape != other_shape or items.size != others.size { return false }
+    for at, item in items.value {
+      if not @are_equal(item, others[at]) { return false }
+    }
+
+    return true
+  }
+
+  left == right
+}
+
+fn Place.are_same(self, left: Value, right: Value) -> Bool {
+  if right is not :nothing | :flag(_) {
+    fail @refusal("`is` is only supported with None, True and False")
+  }
+
+  left == right
+}
+
+fn Place.is_inside(self, item: Value, holder: Value) -> Bool {
+  match holder {
+    :collection(_, items) => items.any(each => @are_equal(item, each))
+    :mapping(pairs) => @look_up(pairs, item) is not none
+    :text(text) if item is :text(part) => text.contains(part)
+    else => fail @refusal("`in` isn't supported for these values")
+  }
+}
+
+// If a dict lists a key twice, the last one counts.
+fn Place.look_up(self, pairs: [(Value, Value)], key: Value) -> Value? {
+  pairs[try pairs.find_last_where(pair => @are_equal(key, pair.0))].1
+}
+
+fn Place.number(self, value: Value) -> Formula {
+  value.as_number() else fail @refusal("this is only supported for numbers")
+}
+
+fn Place.checked(self, result: Formula?) -> Formula {
+  result else fail @crash("a number is too large for a float")
+}
+
+pub fn Place.calculate(self, left: Value, operator: Operator, right: Value) -> Value {
+  :number(@combine(@number(left), operator, @number(right)))
+}
+
+fn Place.combine(self, left: Formula, operator: Operator, right: Formula) -> Formula {
+  if result_kind(operator, left.kind, right.kind) is none {
+    fail @crash("a float is mixed with a Decimal")
+  }
+
+  if operator is :divide | :floor_divide | :remainder and @holds(right, :equal, whole(0)) {
+    fail @crash("it divides by zero")
+  }
+
+  @checked(left.combined(operator, right))
+}
+
+pub fn Place.call(self, builtin: Builtin, arguments: [Value]) -> Value {
+  match (builtin, arguments) {
+    (:least, _) => :number(@extreme(:least, arguments))
+    (:most, _) => :number(@extreme(:most, arguments))
+    (:absolute, [value]) =>
+      :number(@extreme(:most, [value, @calculate(:number(whole(0)), :subtract, value)]))
+    (:round(mode, places), [value]) => :number(@checked(@number(value).rounded(mode, places)))
+    (:convert(kind), [value]) => :number(@checked(@number(value).converted(kind)))
+    (:subscript, [:mapping(pairs), key]) =>
+      @look_up(pairs, key) else fail @crash("a key is missing from a dict")
+    (:subscript, [:collection(:tuple | :list, items), index]) => @item_at(items, @number(index))
+    (:get, [:mapping(pairs), key]) => @look_up(pairs, key) else :nothing
+    (:get, [:mapping(pairs), key, fallback]) => @look_up(pairs, key) else fallback
+    else => fail @refusal("this isn't supported for that kind of value")
+  }
+}
+
+fn Place.item_at(self, items: [Value], index: Formula) -> Value {
+  for at, item in items {
+    if @holds(index, :equal, whole(at)) or @holds(index, :equal, whole(at - items.size)) {
+      return item
+    }
+  }
+
+  fail @crash("an index is out of range")
+}
+
+// A cap or a minimum starts a new row where it can, and otherwise stays in the price's formula.
+fn Place.extreme(self, operator: Operator, arguments: [Value]) -> Formula {
+  candidates = if arguments is [:collection(_, items)] { items.value[..] } else { arguments }
+  var best = @number(candidates.first() else fail @crash("there's nothing to pick from"))
+  for candidate in candidates[1..] {
+    next = @number(candidate)
+    match bands.compare(next, if operator == :least { :below } else { :above }, best, @box) {
+      :always(is_better) => if is_better { best = next }
+      :bands(axis, spans) => fail Split { axis, spans }
+      :unsupported(_) => best = @combine(best, operator, next)
+    }
+  }
+
+  best
+}

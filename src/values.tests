@@ -1,0 +1,47 @@
+import ./helpers { amount, apply, literal, span }
+
+const box = [span(0, 500), span(1, 100_000)]
+
+fn here() -> Place { Place { line: 7, box } }
+fn number(text: Str) -> Value { :number(literal(text)) }
+fn quantity() -> Value { :number(amount(0)) }
+fn tuple(take items: List<Value>) -> Value { :collection(:tuple, Frozen.of(items)) }
+
+expect here().relates(number("1.0"), :equal, :flag(true))
+expect not here().relates(number("1"), :same, :flag(true))
+expect not here().relates(quantity(), :equal, :text("1"))
+expect here().relates(:text("pro"), :inside, :text("pro plus"))
+expect here().is_true(quantity()) fails Split { axis: 0, spans: [span(0, 0), span(1, 500)] }
+
+test "a pair is only split on if its first half matches" {
+  keys = tuple([tuple([:text("pro"), number("500")])])
+  expect here().relates(tuple([:text("trade"), quantity()]), :outside, keys)
+  expect here().relates(tuple([:text("pro"), quantity()]), :outside, keys) fails Split {
+    axis: 0,
+    spans: [span(0, 499), span(500, 500)],
+  }
+}
+
+test "lookups follow Python" {
+  rates = Value.mapping(Frozen.of([(:text("pro"), number("1")), (:text("pro"), number("2"))]))
+  expect here().call(:subscript, [rates, :text("pro")]) == number("2")
+  expect here().call(:get, [rates, :text("vip")]) == :nothing
+  expect here().call(:subscript, [rates, :text("vip")]) fails Crash { line: 7, .. }
+  expect here().call(:subscript, [tuple([number("1"), number("2")]), number("-1")]) == number("2")
+}
+
+test "a cap on one amount splits the box, and a cap on two stays in the formula" {
+  expect here().call(:least, [quantity(), number("100")]) fails Split {
+    axis: 0,
+    spans: [span(0, 100), span(101, 500)],
+  }
+
+  total = apply(amount(0), :multiply, amount(1))
+  expect here().call(:least, [:number(total), number("100")])
+    == :number(apply(total, :least, literal("100")))
+}
+
+test "the orders that would divide by zero are split off" {
+  expect here().calculate(number("1"), :divide, quantity()) fails Split { axis: 0, .. }
+  expect here().calculate(quantity(), :remainder, number("0")) fails Crash { line: 7, .. }
+}
