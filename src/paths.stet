@@ -1,0 +1,188 @@
+// Follows every branch of the pricing function that some order within the declared ranges takes.
+//
+// The function is run on a box of orders. Where they'd part ways, the box is cut up and the run
+// starts again on each part. So a path that no order takes is never followed at all.
+import ./formulas { Formula }
+import ./inputs { BadDeclaration, Input, describe_order }
+import ./regions { Span }
+import ./syntax { Expression, Function, Program, Refusal, Statement, Target }
+import ./values { Crash, Place, Split, Value }
+
+// Every order in the box takes the same branches, and ends at that line.
+pub data Path { box: List<Span>, line: Int, price: Formula }
+
+// A choice only splits the box when it's read, so one that doesn't matter on a path costs nothing.
+type Variable = known(Value) | choice(Size)
+type Locals = Map<Text, Variable>
+
+type Run { inputs: [Input], constants: [Value], box: [Span] }
+type Returned { line: Int, value: Value }
+
+pub fn explore(program: Program, inputs: [Input]) -> List<Path> {
+  check_declared(program.pricing, inputs)
+
+  constants = program.constants.map(Value.of_constant)
+  var paths = List<Path>(), pending: List<List<Span>> = [inputs.map(input => input.range)]
+  while pending.pop() is some(box) {
+    path = Run { inputs, constants, box }.follow(program.pricing) catch e {
+      match e {
+        Split(split) => {
+          for span in reverse split.spans {
+            var part = copy box
+            part[split.axis] = span
+            pending.push(part)
+          }
+
+          continue
+        }
+        Crash(crash) => {
+          order = describe_order(inputs, box.map(span => span.low))
+          fail Refusal { line: crash.line, reason: "{crash.reason}, for the order {order}" }
+        }
+        Refusal(refusal) => fail refusal
+      }
+    }
+
+    paths.push(path)
+  }
+
+  paths
+}
+
+fn check_declared(pricing: Function, inputs: [Input]) {
+  for input in inputs {
+    if not pricing.parameters.any(parameter => parameter.name == input.name) {
+      fail BadDeclaration { message: "the function has no parameter named {input.name}" }
+    }
+  }
+
+  for parameter in pricing.parameters {
+    if parameter.default is none and not inputs.any(input => input.name == parameter.name) {
+      fail BadDeclaration { message: "declare the range or the choices of {parameter.name}" }
+    }
+  }
+}
+
+fn Run.follow(self, pricing: Function) -> Path {
+  var locals = Locals()
+  for parameter in pricing.parameters {
+    if parameter.default is some(default) {
+      locals[parameter.name] = :known(@evaluate(default, locals))
+    }
+  }
+
+  for axis, input in @inputs {
+    locals[input.name] = match input.values {
+      :choices(_) => :choice(axis)
+      :amounts(scale) => :known(:number(Formula.input(axis, scale)))
+    }
+  }
+
+  returned = @block(pricing.body, edit locals) else Returned { line: pricing.line, value: :nothing }
+  :number(price) = returned.value
+    else fail Crash { line: returned.line, reason: "the result isn't a number" }
+  Path { box: @box, line: returned.line, price }
+}
+
+fn Run.place(self, line: Int) -> Place { Place { line, box: @box } }
+
+// Returns none if the block ends without a `return`.
+fn Run.block(self, body: [Statement], edit locals: Locals) -> Returned? {
+  for statement in body {
+    match statement.action {
+      :assign(targets, expression) => {
+        value = @evaluate(expression, locals)
+        for target in targets { assign(target, value, statement.line, edit locals) }
+      }
+      :branch(arms) => {
+        taken = arms.find_where(arm => @is_true(arm.condition, locals)) else continue
+        if @block(arms[taken].body, edit locals) is some(returned) { return returned }
+      }
+      :give(expression) => return Returned {
+        line: statement.line,
+        value: @evaluate(expression, locals),
+      }
+    }
+  }
+
+  none
+}
+
+fn assign(target: Target, value: Value, line: Int, edit locals: Locals) {
+  match target {
+    :local(name) => locals[name] = :known(value)
+    :unpack(targets) => {
+      :collection(:tuple | :list, items) = value
+        else fail Refusal { line, reason: "only a tuple or a list can be unpacked" }
+      if items.size != targets.size {
+        fail Crash { line, reason: "it unpacks the wrong number of values" }
+      }
+
+      for at, each in targets { assign(each, items[at], line, edit locals) }
+    }
+  }
+}
+
+fn Run.is_true(self, condition: Expression, locals: Locals) -> Bool {
+  @place(condition.line).is_true(@evaluate(condition, locals))
+}
+
+fn Run.evaluate(self, expression: Expression, locals: Locals) -> Value {
+  place = @place(expression.line)
+  match expression.form {
+    :constant(at) => @constants[at]
+    :local(name) =>
+      @read(locals.get(name) else fail place.crash("`{name}` is used before it's set"))
+    :collection(shape, items) =>
+      :collection(shape, Frozen.of(items.map(item => @evaluate(item, locals))))
+    :mapping(pairs) => :mapping(
+      Frozen.of(pairs.map(((key, item)) => (@evaluate(key, locals), @evaluate(item, locals))))
+    )
+    :arithmetic(operator, left, right) =>
+      place.calculate(@evaluate(left, locals), operator, @evaluate(right, locals))
+    :comparison(first, links) => {
+      var left = @evaluate(first, locals)
+      for (relation, next) in links {
+        right = @evaluate(next, locals)
+        if not place.relates(left, relation, right) { return :flag(false) }
+        left = right
+      }
+
+      :flag(true)
+    }
+    :all_of(operands) => @first_that_is(false, operands, locals)
+    :any_of(operands) => @first_that_is(true, operands, locals)
+    :negation(operand) => :flag(not @is_true(operand, locals))
+    :choose(condition, yes, no) => if @is_true(condition, locals) {
+      @evaluate(yes, locals)
+    } else {
+      @evaluate(no, locals)
+    }
+    :builtin(builtin, arguments) =>
+      place.call(builtin, arguments.map(each => @evaluate(each, locals)))
+  }
+}
+
+// Python's `and` and `or` give the operand that settles them, or else the last.
+fn Run.first_that_is(self, truth: Bool, operands: [Expression], locals: Locals) -> Value {
+  for operand in operands[..operands.size - 1] {
+    value = @evaluate(operand, locals)
+    if @place(operand.line).is_true(value) == truth { return value }
+  }
+
+  @evaluate(operands[operands.size - 1], locals)
+}
+
+fn Run.read(self, variable: Variable) -> Value {
+  match variable {
+    :known(value) => value
+    :choice(axis) => {
+      span = @box[axis]
+      if span.is_single() { return Value.of_scalar(@inputs[axis].argument(span.low)) }
+      fail Split {
+        axis,
+        spans: List.filled_by(span.high - span.low + 1, at => Span.of(span.low + at)),
+      }
+    }
+  }
+}

@@ -1,0 +1,76 @@
+import ./inputs as declared
+import ./python
+
+// Lists each path's tiers, its quantities and the price of its first order.
+fn paths_of(body: Str) -> Text {
+  program = python.read("def price(tier, quantity, fee=7):\n{body}", "price")
+  paths = explore(program, declared.parse_all([
+    "tier=retail,pro", "quantity=1..100",
+  ])) catch Refusal(refusal) {
+    return "line {refusal.line}: {refusal.reason}"
+  }
+
+  paths
+    .map(path => {
+      spans = path.box.map(span => "{span.low}-{span.high}").join(" ")
+      "{spans}: {path.price.python_value(path.box.map(span => span.low))?.text() else "?"}"
+    })
+    .join("; ")
+}
+
+expect paths_of(" return quantity * 10 + fee") == "0-1 1-100: 17"
+
+test "intermediate values are substituted into conditions" {
+  body = """
+     each, least = (90, 1800) if tier == "pro" else (100, 5000)
+     total = each * quantity
+     if total >= least:
+         total -= 500
+     return total
+    """
+  expect paths_of(body) == "0-0 1-49: 100; 0-0 50-100: 4500; 1-1 1-19: 90; 1-1 20-100: 1300"
+}
+
+test "impossible paths are dropped" {
+  body = """
+     if quantity > 100 or tier == "vip" and quantity > 5:
+         return 1 / 0
+     if quantity >= 50:
+         if quantity < 10:
+             return 1
+         return 2
+     return 3
+    """
+  expect paths_of(body) == "0-0 1-49: 3; 0-0 50-100: 2; 1-1 1-49: 3; 1-1 50-100: 2"
+}
+
+expect paths_of(" return 1 if 10 <= quantity < 20 else 2")
+  == "0-1 1-9: 2; 0-1 10-19: 1; 0-1 20-100: 2"
+
+expect paths_of(" return dict(pro=1)") fails Refusal { line: 2, .. }
+expect paths_of(" return \{'pro': 5}.get(tier) or 8") == "0-0 1-100: 8; 1-1 1-100: 5"
+
+// In Python, 0.1 + 0.05 is a little more than 0.15.
+expect paths_of(" return 1 if 0.1 + 0.05 > 0.15 else 2") == "0-1 1-100: 1"
+
+test "an unsupported condition or a crash is refused with its line" {
+  expect paths_of(" x = 1\n if quantity % 12 == 0: x = 2\n return x")
+    == "line 3: this condition keeps switching on and off across a range, which rows can't show"
+  expect paths_of(" if quantity < 30: rate = 1\n return rate")
+    == "line 3: `rate` is used before it's set, for the order tier=retail, quantity=30"
+  expect paths_of(" return 100 / (quantity - 40)")
+    == "line 2: it divides by zero, for the order tier=retail, quantity=40"
+  expect paths_of(" return tier")
+    == "line 2: the result isn't a number, for the order tier=retail, quantity=1"
+}
+
+test "the declarations have to fit the parameters" {
+  program = python.read("def price(tier, fee=7): return fee", "price")
+  expect explore(program, declared.parse_all(["fee=1..2"])) fails BadDeclaration {
+    message: "declare the range or the choices of tier",
+  }
+
+  expect explore(program, declared.parse_all(["tier=a", "teir=b"])) fails BadDeclaration {
+    message: "the function has no parameter named teir",
+  }
+}
