@@ -29,6 +29,23 @@ pub fn Formula.constant(self) -> Number? {
   if @steps is [:constant(number)] { number } else { none }
 }
 
+// Returns the formula for one of its steps.
+pub fn Formula.up_to(self, at: Size) -> Formula {
+  var kinds = List<Kind>()
+  for step in @steps[..at + 1] {
+    kinds.push(match step {
+      :constant(number) => number.kind
+      :input(_, scale) => scale.kind
+      :arithmetic(operator, left, right) =>
+        result_kind(operator, kinds[left], kinds[right]) else panic("`combined` checks the kinds")
+      :round(_, _, operand) => kinds[operand]
+      :convert(kind, _) => kind
+    })
+  }
+
+  Formula { steps: copy @steps[..at + 1], kind: kinds[at] }
+}
+
 pub fn Formula.axes(self) -> List<Size> {
   @steps.filter_map(step => if step is :input(axis, _) { some(axis) } else { none })
 }

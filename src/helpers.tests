@@ -3,6 +3,8 @@ import ./formulas { Formula }
 import ./fractions { Fraction }
 import ./inputs { Scale }
 import ./numbers { Number, Operator }
+import ./paths
+import ./python
 import ./regions { Span }
 
 pub fn span(low: Int, high: Int) -> Span { Span { low, high } }
@@ -22,3 +24,11 @@ pub fn apply(left: Formula, operator: Operator, right: Formula) -> Formula {
 pub fn rounded(formula: Formula, mode: Round, places: Int = 0) -> Formula {
   formula.rounded(mode, places) else panic("Python would raise an error")
 }
+
+// Returns the formula for a Python expression that has no branches.
+pub fn formula_of(expression: Str) -> Formula {
+  program = python.read("import math\ndef price(quantity, each):\n return {expression}", "price")
+  paths.explore(program, inputs.parse_all(["quantity=1..500", "each=1..10000"]))[0].price
+}
+
+pub const whole_box = [Span { low: 1, high: 500 }, Span { low: 1, high: 10_000 }]
