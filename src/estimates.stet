@@ -119,7 +119,7 @@ fn between(bounds: Bounds) -> Estimate {
   Estimate { center: Polynomial.of(bounds.low.plus(slack)), slack }
 }
 
-fn Estimate.loosened(self, more: Fraction) -> Estimate {
+fn Estimate.loosened(take self, more: Fraction) -> Estimate {
   Estimate { ..self, slack: @slack.plus(more) }
 }
 
@@ -182,9 +182,16 @@ fn Bounds.has_zero(self) -> Bool { @low.sign() <= 0 <= @high.sign() }
 
 // This is only for operators whose extremes are at the corners.
 fn corners(operator: Operator, left: Bounds, right: Bounds) -> Bounds {
-  bounds_of([left.low, left.high].flat_map(a => [right.low, right.high].map(b => {
-    operator.exact(a, b) else panic("the caller has ruled out a divisor of zero")
-  })))
+  bounds_of([
+    corner(operator, left.low, right.low),
+    corner(operator, left.low, right.high),
+    corner(operator, left.high, right.low),
+    corner(operator, left.high, right.high),
+  ])
+}
+
+fn corner(operator: Operator, left: Fraction, right: Fraction) -> Fraction {
+  operator.exact(left, right) else panic("the caller has ruled out a divisor of zero")
 }
 
 fn bounds_of(values: [Fraction]) -> Bounds {
