@@ -31,8 +31,14 @@ pub fn Formula.constant(self) -> Number? {
 
 // Returns the formula for one of its steps.
 pub fn Formula.up_to(self, at: Size) -> Formula {
+  Formula { steps: copy @steps[..at + 1], kind: @kinds()[at] }
+}
+
+pub fn Formula.has_floats(self) -> Bool { @constant() is none and @kinds().has(:float) }
+
+fn Formula.kinds(self) -> List<Kind> {
   var kinds = List<Kind>()
-  for step in @steps[..at + 1] {
+  for step in @steps {
     kinds.push(match step {
       :constant(number) => number.kind
       :input(_, scale) => scale.kind
@@ -43,7 +49,7 @@ pub fn Formula.up_to(self, at: Size) -> Formula {
     })
   }
 
-  Formula { steps: copy @steps[..at + 1], kind: kinds[at] }
+  kinds
 }
 
 pub fn Formula.axes(self) -> List<Size> {

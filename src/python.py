@@ -12,7 +12,7 @@ import types
 
 from stet import (
     Action, Arm, Builtin, Constant, Expression, Form, Function, Kind, Operator, Parameter, Program,
-    Refusal, Relation, Round, Shape, Statement, Target,
+    Refusal, Relation, Reply, Round, Shape, Statement, Target,
 )
 
 MODULE_NAME = "pricing_file"
@@ -47,6 +47,27 @@ def read(source, function):
             return Program(reader.function(namespace[function], function, line), reader.constants)
         except RecursionError:
             raise Refusal(line, "the function is nested too deeply for Python to follow") from None
+
+
+def call(source, function, names, calls):
+    with silenced():
+        pricing = load(source)[1][function]
+        signature = inspect.signature(pricing, follow_wrapped=False)
+        return [reply(pricing, signature, zip(names, map(value_of, each))) for each in calls]
+
+
+def reply(pricing, signature, arguments):
+    bound = signature.bind_partial()
+    bound.arguments.update(arguments)
+    bound.apply_defaults()
+    try:
+        result = pricing(*bound.args, **bound.kwargs)
+    except BaseException as error:
+        return Reply.raised(type(error).__name__)
+    try:
+        return Reply.returned(constant_of(result))
+    except ValueError:
+        return Reply.other(ascii(result))
 
 
 @contextlib.contextmanager
@@ -87,6 +108,15 @@ def constant_of(value):
     if kind is dict:
         return Constant.mapping([(constant_of(key), constant_of(item)) for key, item in value.items()])
     raise ValueError
+
+
+def value_of(argument):
+    match argument:
+        case Constant.number(kind, digits):
+            return next(make(digits) for make, each in KINDS.items() if each == kind)
+        case Constant.text(value) | Constant.flag(value):
+            return value
+    return None
 
 
 def unsupported(node):

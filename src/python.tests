@@ -48,3 +48,13 @@ test "a file that can't be loaded is refused with its line" {
 }
 
 expect read("x = 1", "price") fails Trouble.no_such_function
+
+test "the original function is called by its parameters' names" {
+  source = "def price(tier, /, fee=2, *, quantity):\n    return quantity * fee if tier else 1 / 0"
+  calls: List<List<Constant>> = [
+    [:number(:float, "1.5"), :text("pro")],
+    [:number(:whole, "1"), :nothing],
+  ]
+  expect call(source, "price", ["quantity", "tier"], calls)
+    == [:returned(:number(:float, "3")), :raised("ZeroDivisionError")]
+}
