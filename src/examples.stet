@@ -1,0 +1,111 @@
+// Checks a table against the original function's answers, and gives each row an example.
+import ./inputs { Input, describe_order }
+import ./numbers { Number }
+import ./paths { Path }
+import ./regions { matches }
+import ./syntax { Refusal }
+import ./tables { Row, Table }
+import ./trials { Answer, Answers }
+
+// An order, and the original function's answer for it.
+pub data Example { order: List<Int>, answer: Answer }
+
+// An order for which the function's floats round the other way from the row's exact arithmetic.
+pub data Drift { row: Size, line: Int, example: Example, by_hand: Answer }
+
+pub type Checked {
+  pub readonly table: Table,
+  pub readonly examples: List<Example>,
+  pub readonly drifts: List<Drift>,
+}
+  claim @examples.size == @table.rows.size
+  claim every at, example in @examples { illustrates(example, @table.rows[at]) }
+
+spec fn illustrates(example: Example, row: Row) -> Bool {
+  matches(row.region, example.order)
+    and row.recipe.cents(example.order) is some(cents)
+    and example.answer == :cents(cents)
+}
+
+pub fn check(take table: Table, inputs: [Input], answers: Answers) -> Checked {
+  claim if succeeds { identical(result.table, old table) }
+  claim if succeeds {
+    every example in result.examples { answers.get(example.order) == example.answer }
+  }
+
+  var examples = List<Example>(), drifts = List<Drift>()
+  for at, row in table.rows {
+    found = find_drifts(at, row, inputs, answers)
+    examples.push(pick_example(row, inputs, answers) else fail no_example(found[0], inputs))
+    drifts.extend(found)
+  }
+
+  Checked { table, examples, drifts }
+}
+
+fn pick_example(row: Row, inputs: [Input], answers: Answers) -> Example? {
+  claim if result is some(example) {
+    illustrates(example, row) and answers.get(example.order) == example.answer
+  }
+
+  for path in row.paths {
+    for order in trials.orders_for(path, inputs) {
+      answer = by_hand(row, order)
+      if row.region.has(order) and answer is :cents(_) and answers.get(order) == answer {
+        return Example { order, answer }
+      }
+    }
+  }
+
+  none
+}
+
+// Fails if the row and the function disagree for any reason but floating-point error.
+fn find_drifts(at: Size, row: Row, inputs: [Input], answers: Answers) -> List<Drift> {
+  var drifts = List<Drift>()
+  for path in row.paths {
+    for order in trials.orders_for(path, inputs) {
+      if not row.region.has(order) { panic("a row lost one of its paths") }
+
+      example = Example {
+        order,
+        answer: answers.get(order) else panic("every path's orders were tried"),
+      }
+
+      expected = as_python(path, row, order)
+      if example.answer != expected { fail mismatch(path.line, example, expected, inputs) }
+
+      exact = by_hand(row, order)
+      if example.answer == exact { continue }
+      if not path.price.has_floats() { fail mismatch(path.line, example, exact, inputs) }
+      drifts.push(Drift { row: at, line: path.line, example, by_hand: exact })
+    }
+  }
+
+  drifts
+}
+
+fn by_hand(row: Row, order: [Int]) -> Answer {
+  :cents(row.recipe.cents(order) else return :other("a division by zero"))
+}
+
+fn as_python(path: Path, row: Row, order: [Int]) -> Answer {
+  value = path.price.python_value(order) else return :other("a number that's too large")
+  :cents(trials.whole_cents(Number { kind: path.price.kind, value }, row.recipe.unit))
+}
+
+fn mismatch(line: Int, example: Example, expected: Answer, inputs: [Input]) -> Refusal {
+  Refusal { line, reason: "the check failed: {contrast(example, expected, inputs)}" }
+}
+
+fn no_example(drift: Drift, inputs: [Input]) -> Refusal {
+  Refusal {
+    line: drift.line,
+    reason: "floating-point error spoiled every example that was tried: {contrast(drift.example, drift.by_hand, inputs)}",
+  }
+}
+
+pub fn contrast(example: Example, expected: Answer, inputs: [Input]) -> Text {
+  order = describe_order(inputs, example.order)
+  "for {order}, the function gives {example.answer.text()} and the table gives {expected.text()}"
+}
