@@ -77,12 +77,22 @@ fn find_drifts(at: Size, row: Row, inputs: [Input], answers: Answers) -> List<Dr
 
       exact = by_hand(row, order)
       if example.answer == exact { continue }
-      if not path.price.has_floats() { fail mismatch(path.line, example, exact, inputs) }
+      if not may_drift(path, row) { fail mismatch(path.line, example, exact, inputs) }
       drifts.push(Drift { row: at, line: path.line, example, by_hand: exact })
     }
   }
 
   drifts
+}
+
+// Floating-point error can only reach a whole cent by tipping a rounding. A recipe leaves out the
+// rounding of what's already whole, but Python can still cut 929.9999 down to 929.
+pub fn may_drift(path: Path, row: Row) -> Bool {
+  cuts_off = path.price.steps.any(
+    step => step is :round(:floor | :ceiling | :down | :up, _, _)
+      | :arithmetic(:floor_divide | :remainder, _, _)
+  )
+  path.price.has_floats() and (cuts_off or not row.recipe.roundings().is_empty())
 }
 
 fn by_hand(row: Row, order: [Int]) -> Answer {

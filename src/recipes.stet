@@ -164,6 +164,10 @@ fn rounding_down(
 // Two recipes with the same meaning give the same price for every order.
 pub fn Recipe.meaning(self) -> Polynomial { @steps[@result].meaning }
 
+pub fn Recipe.roundings(self) -> List<Round> {
+  @steps.filter_map(step => if step.operation is :round(mode, _, _) { some(mode) } else { none })
+}
+
 // Returns none if it would divide by zero.
 pub fn Recipe.cents(self, order: [Int]) -> Fraction? {
   var results = List<Fraction>()
