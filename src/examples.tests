@@ -7,8 +7,9 @@ import ./python
 fn check_against(tabled: Str, called: Str, range: Str = "1..500") -> Checked {
   inputs = declared.parse_all(["quantity={range}"])
   found = paths.explore(python.read("def price(quantity):\n return {tabled}", "price"), inputs)
-  answers = trials.ask("def price(quantity):\n return {called}", "price", inputs, found, :cents)
-  check(Table.of(found, [inputs[0].range], :cents), inputs, answers)
+  table = Table.of(found, [inputs[0].range], :cents)
+  answers = trials.ask("def price(quantity):\n return {called}", "price", inputs, table, :cents)
+  check(table, inputs, answers)
 }
 
 test "each row gets a round example with the function's own price" {

@@ -30,7 +30,7 @@ fn tabulate(source: [u8], function: Str, ranges: [Text], unit: Unit) -> Text {
   declared = inputs.parse_all(ranges)
   found = paths.explore(python.read(source, function), declared)
   table = Table.of(found, declared.map(input => input.range), unit)
-  answers = trials.ask(source, function, declared, found, unit)
+  answers = trials.ask(source, function, declared, table, unit)
   report.render(examples.check(table, declared, answers), function, declared, unit)
 }
 

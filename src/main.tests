@@ -26,10 +26,10 @@ test "a table has its ranges, its rows and its notes" with scenarios {
 
     Row  tier    group          quantity  Price in cents  Example order                Costs
     ---  ------  -------------  --------  --------------  --------------------------  ------
-    1    retail  any            any       quantity × 100  retail, lumber, quantity 9   $9.00
-    2    trade   any but tools  10 to 99  quantity × 90   trade, lumber, quantity 20  $18.00
-    3    trade   any            1 to 9    quantity × 100  trade, lumber, quantity 3    $3.00
-    4    trade   tools          10 to 99  quantity × 100  trade, tools, quantity 20   $20.00
+    1    retail  any            any       quantity × 100  retail, lumber, quantity 3   $3.00
+    2    trade   any but tools  1 to 9    quantity × 100  trade, lumber, quantity 3    $3.00
+    3    trade   any but tools  10 to 99  quantity × 90   trade, lumber, quantity 20  $18.00
+    4    trade   tools          any       quantity × 100  trade, tools, quantity 3     $3.00
 
     Each order matches exactly one row. Work a price from left to right.
     Every example was checked by calling the original function.

@@ -12,8 +12,11 @@ pub type Table { pub readonly ranges: List<Span>, pub readonly rows: List<Row> }
     if regions.is_within(order, @ranges) { @rows.count(row => matches(row.region, order)) == 1 }
   }
 
-// Some paths, by their positions, and the orders that take them.
-type Part { region: Region, members: List<Size> }
+// Some or all of the orders that take a path, which goes by its position.
+type Piece { path: Size, box: List<Span> }
+
+// Pieces that have been merged.
+type Part { region: Region, members: List<Piece> }
 
 pub fn Table.of(paths: [Path], ranges: [Span], unit: Unit) -> Table {
   claim result.ranges == ranges
@@ -21,16 +24,15 @@ pub fn Table.of(paths: [Path], ranges: [Span], unit: Unit) -> Table {
   var unknowns = Unknowns.new()
   recipes = paths.map(path => Recipe.of(path.price, path.box, unit, edit unknowns))
 
-  var alike = Map<Polynomial, List<Part>>()
+  var alike = Map<Polynomial, List<Piece>>()
   for at, path in paths {
-    alike.get_or_insert(recipes[at].meaning(), [])
-      .push(Part { region: Region.of(path.box), members: [at] })
+    alike.get_or_insert(recipes[at].meaning(), []).push(Piece { path: at, box: path.box })
   }
 
-  var rows = alike.values().flat_map(parts => fewest(parts, ranges.size)).map(part => Row {
+  var rows = alike.values().flat_map(pieces => fewest(pieces, ranges.size)).map(part => Row {
     region: part.region,
-    recipe: recipes[part.members[0]],
-    paths: part.members.map(at => paths[at]),
+    recipe: recipes[part.members[0].path],
+    paths: part.members.map(piece => Path { ..paths[piece.path], box: piece.box }),
   })
 
   rows.sort_by(row => row.region.cells.map(cell => cell.map(span => (span.low, span.high))))
@@ -42,16 +44,64 @@ pub fn Table.of(paths: [Path], ranges: [Span], unit: Unit) -> Table {
   Table { ranges, rows }
 }
 
-// How far parts merge depends on which axis goes first, so each gets a turn. The last axis is tried
-// first, and wins a tie, which keeps a customer's rows together.
-fn fewest(parts: [Part], axis_count: Size) -> List<Part> {
-  var best = copy parts
-  for first in reverse 0..axis_count {
-    merged = merge_fully(parts, first, axis_count)
-    if merged.size < best.size { best = merged }
+// How far pieces merge depends on how they're cut and which axis goes first, so each way gets a
+// turn. The last axis is tried first, and wins a tie, which keeps a customer's rows together.
+fn fewest(pieces: [Piece], axis_count: Size) -> List<Part> {
+  grid = as_parts(cut_to_grid(pieces, axis_count))
+  var best = copy grid
+  for parts in [grid, as_parts(pieces)] {
+    for first in reverse 0..axis_count {
+      merged = merge_fully(parts, first, axis_count)
+      if merged.size < best.size { best = merged }
+    }
   }
 
   best
+}
+
+fn as_parts(pieces: [Piece]) -> List<Part> {
+  pieces.map(piece => Part { region: Region.of(piece.box), members: [piece] })
+}
+
+// Cuts each piece wherever another starts or ends, so that the order of the function's tests
+// doesn't shape the rows. A full grid can be huge, so it stops cutting once it has grown several
+// times over.
+fn cut_to_grid(pieces: [Piece], axis_count: Size) -> List<Piece> {
+  budget = 4 * pieces.size + 100
+  var grid = copy pieces
+  for axis in 0..axis_count {
+    var ends = Set<Int>()
+    for piece in pieces {
+      span = piece.box[axis]
+      ends.add(span.high)
+      if span.low > Int.min_value() { ends.add(span.low - 1) }
+    }
+
+    cuts = ends.keys().sorted()
+    var finer = List<Piece>()
+    for piece in grid {
+      finer.extend(piece.cut_after(cuts, axis))
+      if finer.size > budget { return grid }
+    }
+
+    grid = finer
+  }
+
+  grid
+}
+
+fn Piece.cut_after(self, cuts: [Int], axis: Size) -> List<Piece> {
+  var pieces = List<Piece>(), rest = copy self
+  span = @box[axis]
+  for cut in cuts[cuts.partition_point(each => each < span.low)..] {
+    if cut >= span.high { break }
+    var front = copy rest
+    front.box[axis] = Span { low: rest.box[axis].low, high: cut }
+    rest.box[axis] = Span { low: cut + 1, high: span.high }
+    pieces.push(front)
+  }
+
+  pieces + [rest]
 }
 
 fn merge_fully(parts: [Part], first: Size, axis_count: Size) -> List<Part> {

@@ -42,3 +42,17 @@ test "merging keeps each order's price, and leaves no two rows that could be one
     }
   }
 }
+
+test "a path is shared between rows if that saves one" {
+  // The middle path merges with nothing, but each of its halves does.
+  paths = [
+    flat([span(0, 0), span(0, 0)], 1),
+    flat([span(0, 0), span(1, 1)], 2),
+    flat([span(1, 1), span(0, 1)], 1),
+    flat([span(2, 2), span(0, 0)], 2),
+    flat([span(2, 2), span(1, 1)], 1),
+  ]
+
+  rows = Table.of(paths, [span(0, 2), span(0, 1)], :cents).rows
+  expect rows.count(row => row.recipe.cents([0, 0]) == Fraction.of(1)) == 2
+}

@@ -8,6 +8,7 @@ import ./python { Reply }
 import ./recipes { Unit }
 import ./regions { Span }
 import ./syntax { Constant }
+import ./tables { Table }
 
 pub type Answer = cents(Fraction) | other(Text)
 
@@ -48,7 +49,8 @@ fn round_number_in(span: Span) -> Int {
   if span.has(candidate) { candidate } else { span.low }
 }
 
-pub fn ask(source: [u8], function: Str, inputs: [Input], paths: [Path], unit: Unit) -> Answers {
+pub fn ask(source: [u8], function: Str, inputs: [Input], table: Table, unit: Unit) -> Answers {
+  paths = table.rows.flat_map(row => row.paths)
   orders = Set.of(paths.flat_map(path => orders_for(path, inputs))).keys()
   calls = orders.map(
     order => List.filled_by(inputs.size, axis => constant_of(inputs[axis].argument(order[axis])))
