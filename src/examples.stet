@@ -22,9 +22,10 @@ pub type Checked {
   claim every at, example in @examples { illustrates(example, @table.rows[at]) }
 
 spec fn illustrates(example: Example, row: Row) -> Bool {
-  matches(row.region, example.order)
-    and row.recipe.cents(example.order) is some(cents)
-    and example.answer == :cents(cents)
+  matches(row.region, example.order) and match row.outcome {
+    :price(recipe) => recipe.cents(example.order) is some(cents) and example.answer == :cents(cents)
+    :no_price(reason) => example.answer == :no_price(reason.error)
+  }
 }
 
 pub fn check(take table: Table, inputs: [Input], answers: Answers) -> Checked {
@@ -51,7 +52,7 @@ fn pick_example(row: Row, inputs: [Input], answers: Answers) -> Example? {
   for path in row.paths {
     for order in trials.orders_for(path, inputs) {
       answer = by_hand(row, order)
-      if row.region.has(order) and answer is :cents(_) and answers.get(order) == answer {
+      if row.region.has(order) and answer is not :other(_) and answers.get(order) == answer {
         return Example { order, answer }
       }
     }
@@ -88,20 +89,25 @@ fn find_drifts(at: Size, row: Row, inputs: [Input], answers: Answers) -> List<Dr
 // Floating-point error can only reach a whole cent by tipping a rounding. A recipe leaves out the
 // rounding of what's already whole, but Python can still cut 929.9999 down to 929.
 pub fn may_drift(path: Path, row: Row) -> Bool {
-  cuts_off = path.price.steps.any(
+  :price(formula) = path.ending else return false
+  cuts_off = formula.steps.any(
     step => step is :round(:floor | :ceiling | :down | :up, _, _)
       | :arithmetic(:floor_divide | :remainder, _, _)
   )
-  path.price.has_floats() and (cuts_off or not row.recipe.roundings().is_empty())
+  formula.has_floats() and (cuts_off or not row.outcome.roundings().is_empty())
 }
 
 fn by_hand(row: Row, order: [Int]) -> Answer {
-  :cents(row.recipe.cents(order) else return :other("a division by zero"))
+  match row.outcome {
+    :price(recipe) => :cents(recipe.cents(order) else return :other("a division by zero"))
+    :no_price(reason) => :no_price(reason.error)
+  }
 }
 
 fn as_python(path: Path, row: Row, order: [Int]) -> Answer {
-  value = path.price.python_value(order) else return :other("a number that's too large")
-  :cents(trials.whole_cents(Number { kind: path.price.kind, value }, row.recipe.unit))
+  (:price(formula), :price(recipe)) = (path.ending, row.outcome) else return by_hand(row, order)
+  value = formula.python_value(order) else return :other("a number that's too large")
+  :cents(trials.whole_cents(Number { kind: formula.kind, value }, recipe.unit))
 }
 
 fn mismatch(line: Int, example: Example, expected: Answer, inputs: [Input]) -> Refusal {

@@ -77,3 +77,11 @@ test "a mistake on the command line exits with 2" with scenarios {
     expect run_command("prices.py").exit_code == 2
   })
 }
+
+test "orders that the function turns away get a row" with scenarios {
+  source = "def price(quantity):\n if quantity > 5: raise ValueError('Ask a manager')\n return 7"
+  with_file(source, () => {
+    expect run_command("prices.py price quantity=1..9").stdout
+      .contains("2    6 to 9    no price: Ask a manager  quantity 6         -\n")
+  })
+}

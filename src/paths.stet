@@ -5,11 +5,12 @@
 import ./formulas { Formula }
 import ./inputs { BadDeclaration, Input, describe_order }
 import ./regions { Span }
-import ./syntax { Expression, Function, Program, Refusal, Statement, Target }
+import ./syntax { Expression, Function, NoPrice, Program, Refusal, Statement, Target }
 import ./values { Crash, Place, Split, Value }
 
 // Every order in the box takes the same branches, and ends at that line.
-pub data Path { box: List<Span>, line: Int, price: Formula }
+pub data Path { box: List<Span>, line: Int, ending: Ending }
+pub type Ending = price(Formula) | no_price(NoPrice)
 
 // A choice only splits the box when it's read, so one that doesn't matter on a path costs nothing.
 type Variable = known(Value) | choice(Size)
@@ -17,6 +18,7 @@ type Locals = Map<Text, Variable>
 
 type Run { inputs: [Input], constants: [Value], box: [Span] }
 type Returned { line: Int, value: Value }
+type Raised { line: Int, reason: NoPrice }
 
 pub fn explore(program: Program, inputs: [Input]) -> List<Path> {
   check_declared(program.pricing, inputs)
@@ -39,6 +41,7 @@ pub fn explore(program: Program, inputs: [Input]) -> List<Path> {
           order = describe_order(inputs, box.map(span => span.low))
           fail Refusal { line: crash.line, reason: "{crash.reason}, for the order {order}" }
         }
+        Raised(raised) => Path { box, line: raised.line, ending: :no_price(raised.reason) }
         Refusal(refusal) => fail refusal
       }
     }
@@ -79,9 +82,13 @@ fn Run.follow(self, pricing: Function) -> Path {
   }
 
   returned = @block(pricing.body, edit locals) else Returned { line: pricing.line, value: :nothing }
-  :number(price) = returned.value
-    else fail Crash { line: returned.line, reason: "the result isn't a number" }
-  Path { box: @box, line: returned.line, price }
+  ending: Ending = match returned.value {
+    :number(price) => :price(price)
+    :nothing => :no_price(NoPrice { error: "None" })
+    else => fail Crash { line: returned.line, reason: "the result isn't a number" }
+  }
+
+  Path { box: @box, line: returned.line, ending }
 }
 
 fn Run.place(self, line: Int) -> Place { Place { line, box: @box } }
@@ -98,6 +105,7 @@ fn Run.block(self, body: [Statement], edit locals: Locals) -> Returned? {
         taken = arms.find_where(arm => @is_true(arm.condition, locals)) else continue
         if @block(arms[taken].body, edit locals) is some(returned) { return returned }
       }
+      :decline(reason) => fail Raised { line: statement.line, reason }
       :give(expression) => return Returned {
         line: statement.line,
         value: @evaluate(expression, locals),

@@ -13,7 +13,12 @@ fn paths_of(body: Str) -> Text {
   paths
     .map(path => {
       spans = path.box.map(span => "{span.low}-{span.high}").join(" ")
-      "{spans}: {path.price.python_value(path.box.map(span => span.low))?.text() else "?"}"
+      ending = match path.ending {
+        :price(formula) => formula.python_value(path.box.map(span => span.low))?.text() else "?"
+        :no_price(reason) => "{reason.error}({reason.message})"
+      }
+
+      "{spans}: {ending}"
     })
     .join("; ")
 }
@@ -73,4 +78,16 @@ test "the declarations have to fit the parameters" {
   expect explore(program, declared.parse_all(["tier=a", "teir=b"])) fails BadDeclaration {
     message: "the function has no parameter named teir",
   }
+}
+
+test "orders that the function turns away have paths too" {
+  body = """
+     assert quantity < 90, "too many"
+     if tier == "pro":
+         raise KeyError(f"no \{tier}")
+     if quantity < 5:
+         return 1
+    """
+  expect paths_of(body)
+    == "0-0 1-4: 1; 0-0 5-89: None(); 1-1 1-89: KeyError(); 0-1 90-100: AssertionError(too many)"
 }

@@ -11,8 +11,8 @@ import traceback
 import types
 
 from stet import (
-    Action, Arm, Builtin, Constant, Expression, Form, Function, Kind, Operator, Parameter, Program,
-    Refusal, Relation, Reply, Round, Shape, Statement, Target,
+    Action, Arm, Builtin, Constant, Expression, Form, Function, Kind, NoPrice, Operator, Parameter,
+    Program, Refusal, Relation, Reply, Round, Shape, Statement, Target,
 )
 
 MODULE_NAME = "pricing_file"
@@ -119,6 +119,13 @@ def value_of(argument):
     return None
 
 
+def literal_text(node):
+    match node:
+        case ast.Constant(str(text)):
+            return text.encode(errors="replace").decode()
+    return ""
+
+
 def unsupported(node):
     first_line = ast.unparse(node).partition("\n")[0]
     return Refusal(node.lineno, f"`{first_line}` isn't supported")
@@ -191,7 +198,21 @@ class FunctionReader:
                 return Action.branch(self.arms(node))
             case ast.Return(value):
                 return Action.give(self.expression(value) if value else self.file.constant(None, node))
+            case ast.Raise(ast.Call(error, [message])):
+                return self.decline(error, literal_text(message))
+            case ast.Raise(ast.Call(error) | (ast.Name() as error)):
+                return self.decline(error, "")
+            case ast.Assert(test, message):
+                failed = Expression(test.lineno, Form.negation(self.expression(test)))
+                decline = Action.decline(NoPrice("AssertionError", literal_text(message)))
+                return Action.branch([Arm(failed, [Statement(node.lineno, decline)])])
         raise unsupported(node)
+
+    def decline(self, error, message):
+        kind = self.fixed_value(error)
+        if not (isinstance(kind, type) and issubclass(kind, BaseException)):
+            raise unsupported(error)
+        return Action.decline(NoPrice(kind.__name__, message))
 
     def arms(self, node):
         arms = [Arm(self.expression(node.test), self.block(node.body))]

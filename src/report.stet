@@ -5,7 +5,7 @@ import ./examples { Checked }
 import ./inputs { Input }
 import ./recipes { Unit }
 import ./regions { Span }
-import ./tables { Row }
+import ./tables { Outcome, Row }
 import ./wording { Style }
 
 // A cell wraps at its commas to stay within these widths.
@@ -38,9 +38,10 @@ fn grid(checked: Checked, inputs: [Input], style: Style, unit: Unit) -> Text {
   rows = checked.table.rows
 
   // An input that never picks the row, such as a list price, needs no column.
-  axes = List
-    .filled_by(inputs.size, axis => axis)
-    .filter(axis => rows.any(row => row.region.cells[axis] != [inputs[axis].range]))
+  var axes = List<Size>()
+  for axis, input in inputs {
+    if rows.any(row => row.region.cells[axis] != [input.range]) { axes.push(axis) }
+  }
 
   var titles: List<Text> = ["Row"]
   titles.extend(axes.map(axis => inputs[axis].name))
@@ -54,9 +55,9 @@ fn grid(checked: Checked, inputs: [Input], style: Style, unit: Unit) -> Text {
       cells.push(wrap(condition(inputs[axis], row.region.cells[axis]), condition_width))
     }
 
-    cells.push(wrap(wording.describe(row.recipe, style), price_width))
+    cells.push(wrap(price(row.outcome, style), price_width))
     cells.push(wrap(example_order(inputs, example.order), example_width))
-    cells.push([example.answer.text()])
+    cells.push([if example.answer is :cents(_) { example.answer.text() } else { "-" }])
     body.extend(stacked(cells))
   }
 
@@ -68,6 +69,14 @@ fn grid(checked: Checked, inputs: [Input], style: Style, unit: Unit) -> Text {
 
   alignments = List.filled(titles.size - 1, unicode.Align.left) + [unicode.Align.right]
   unicode.format_table([titles, rule] + body, alignments)
+}
+
+fn price(outcome: Outcome, style: Style) -> Text {
+  match outcome {
+    :price(recipe) => wording.describe(recipe, style)
+    :no_price(reason) =>
+      "no price: {if reason.message.is_empty() { reason.error } else { reason.message }}"
+  }
 }
 
 fn condition(input: Input, cell: [Span]) -> Text {
@@ -102,35 +111,32 @@ fn listed(input: Input, spans: [Span]) -> Text {
 
 // A word such as "lumber" speaks for itself, but 20 or True needs its name.
 fn example_order(inputs: [Input], order: [Int]) -> Text {
-  List
-    .filled_by(inputs.size, axis => {
-      label = inputs[axis].label(order[axis])
-      if inputs[axis].argument(order[axis]) is :text(_) {
-        label
-      } else {
-        "{inputs[axis].name} {label}"
-      }
-    })
-    .join(", ")
+  var parts = List<Text>()
+  for axis, input in inputs {
+    label = input.label(order[axis])
+    parts.push(if input.argument(order[axis]) is :text(_) { label } else { "{input.name} {label}" })
+  }
+
+  parts.join(", ")
 }
 
 fn notes(checked: Checked, inputs: [Input], style: Style) -> Text {
   rows = checked.table.rows
-  prices = rows.map(row => wording.describe(row.recipe, style))
+  prices = rows.map(row => price(row.outcome, style))
 
   var notes: List<Text> = [
     "Each order matches exactly one row. Work a price from left to right.",
     "Every example was checked by calling the original function.",
   ]
-  if prices.any(price => price.contains("of that") or price.contains("(that")) {
+  if prices.any(words => words.contains("% of that") or words.contains("(that")) {
     notes.push("\"That\" is the amount so far, just before the clause that it's in.")
   }
 
-  if rows.any(row => not row.recipe.roundings().is_empty()) {
+  if rows.any(row => not row.outcome.roundings().is_empty()) {
     notes.push("Rounding is to the cent unless a row says otherwise.")
   }
 
-  if rows.any(row => row.recipe.roundings().has(style.usual)) {
+  if rows.any(row => row.outcome.roundings().has(style.usual)) {
     notes.push("Plain \"rounded\" means {wording.rounding_words(style.usual)}.")
   }
 
@@ -140,8 +146,10 @@ fn notes(checked: Checked, inputs: [Input], style: Style) -> Text {
   }
 
   if not at_risk.is_empty() {
+    noun = if at_risk.size == 1 { "row" } else { "rows" }
     notes.push(
-      "The register uses floating point in {if at_risk.size == 1 { "row" } else { "rows" }} {at_risk.join(", ")}, so an amount that falls exactly on a rounding boundary may go the other way there."
+      "The register uses floating point in {noun} {at_risk.join(", ")}, so an amount that "
+        + "falls exactly on a rounding boundary may go the other way there."
     )
   }
 
@@ -157,10 +165,8 @@ fn notes(checked: Checked, inputs: [Input], style: Style) -> Text {
 
 // The first way of rounding to the nearest that the table uses.
 fn usual_rounding(rows: [Row]) -> Round {
-  rows
-      .flat_map(row => row.recipe.roundings())
-      .first_where(mode => mode is :half_even | :half_up | :half_down)
-    else :half_up
+  modes = rows.flat_map(row => row.outcome.roundings())
+  modes.first_where(mode => mode is :half_even | :half_up | :half_down) else :half_up
 }
 
 fn wrap(text: Str, width: Int) -> List<Text> {

@@ -27,6 +27,11 @@ pub type Action =
   | assign(List<Target>, Expression)
   | branch(List<Arm>)  // The first arm whose condition is true is taken.
   | give(Expression)
+  | decline(NoPrice)
+
+// The error that the function raises on purpose, or "None" if it returns that. The message is empty
+// unless it's written as a literal.
+pub data NoPrice { error: Text, message: Text = "" }
 
 pub type Target = local(Text) | unpack(List<Target>)
 pub data Arm { condition: Expression, body: List<Statement> }

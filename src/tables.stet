@@ -3,8 +3,24 @@ import ./paths { Path }
 import ./polynomials { Polynomial }
 import ./recipes { Recipe, Unit, Unknowns }
 import ./regions { Region, Span, covers_once, matches, matches_exactly_one }
+import ./syntax { NoPrice }
 
-pub data Row { region: Region, recipe: Recipe, paths: List<Path> }
+pub data Row { region: Region, outcome: Outcome, paths: List<Path> }
+pub type Outcome = price(Recipe) | no_price(NoPrice)
+
+// Outcomes are the same if their meanings are.
+type Meaning = price(Polynomial) | no_price(NoPrice)
+
+fn Outcome.meaning(self) -> Meaning {
+  match self {
+    :price(recipe) => :price(recipe.meaning())
+    :no_price(reason) => :no_price(reason)
+  }
+}
+
+pub fn Outcome.roundings(self) -> List<Round> {
+  if self is :price(recipe) { recipe.roundings() } else { [] }
+}
 
 pub type Table { pub readonly ranges: List<Span>, pub readonly rows: List<Row> }
   // Every order within the declared ranges matches exactly one row.
@@ -22,16 +38,19 @@ pub fn Table.of(paths: [Path], ranges: [Span], unit: Unit) -> Table {
   claim result.ranges == ranges
 
   var unknowns = Unknowns.new()
-  recipes = paths.map(path => Recipe.of(path.price, path.box, unit, edit unknowns))
+  outcomes = paths.map(path => match path.ending {
+    :price(formula) => Outcome.price(Recipe.of(formula, path.box, unit, edit unknowns))
+    :no_price(reason) => Outcome.no_price(reason)
+  })
 
-  var alike = Map<Polynomial, List<Piece>>()
+  var alike = Map<Meaning, List<Piece>>()
   for at, path in paths {
-    alike.get_or_insert(recipes[at].meaning(), []).push(Piece { path: at, box: path.box })
+    alike.get_or_insert(outcomes[at].meaning(), []).push(Piece { path: at, box: path.box })
   }
 
   var rows = alike.values().flat_map(pieces => fewest(pieces, ranges.size)).map(part => Row {
     region: part.region,
-    recipe: recipes[part.members[0].path],
+    outcome: outcomes[part.members[0].path],
     paths: part.members.map(piece => Path { ..paths[piece.path], box: piece.box }),
   })
 

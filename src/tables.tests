@@ -5,8 +5,12 @@ import ./numbers { Number }
 
 type Price = Int where 0 <= it <= 2
 
+fn Row.cents(self, order: [Int]) -> Fraction? {
+  if @outcome is :price(recipe) { recipe.cents(order) } else { none }
+}
+
 fn flat(take box: List<Span>, cents: Int) -> Path {
-  Path { box, line: 1, price: Formula.of(Number.of(cents)) }
+  Path { box, line: 1, ending: :price(Formula.of(Number.of(cents))) }
 }
 
 test "paths with one price merge, even if their ranges don't touch" {
@@ -32,12 +36,12 @@ test "merging keeps each order's price, and leaves no two rows that could be one
   paths = List.filled_by(18, at => flat(orders[at].map(Span.of), prices[at]))
   rows = Table.of(paths, [span(0, 1), span(0, 2), span(0, 2)], :cents).rows
   for at, order in orders {
-    expect rows.filter(row => row.region.has(order)).map(row => row.recipe.cents(order))
+    expect rows.filter(row => row.region.has(order)).map(row => row.cents(order))
       == [Fraction.of(prices[at])]
   }
 
   for at, row in rows {
-    for other in rows[..at].filter(each => each.recipe.meaning() == row.recipe.meaning()) {
+    for other in rows[..at].filter(each => each.outcome.meaning() == row.outcome.meaning()) {
       expect [0, 1, 2].count(axis => row.region.cells[axis] != other.region.cells[axis]) > 1
     }
   }
@@ -54,5 +58,5 @@ test "a path is shared between rows if that saves one" {
   ]
 
   rows = Table.of(paths, [span(0, 2), span(0, 1)], :cents).rows
-  expect rows.count(row => row.recipe.cents([0, 0]) == Fraction.of(1)) == 2
+  expect rows.count(row => row.cents([0, 0]) == Fraction.of(1)) == 2
 }

@@ -10,7 +10,7 @@ import ./regions { Span }
 import ./syntax { Constant }
 import ./tables { Table }
 
-pub type Answer = cents(Fraction) | other(Text)
+pub type Answer = cents(Fraction) | no_price(Text) | other(Text)
 
 // The original function's answer for each order that was tried.
 pub type Answers = Map<List<Int>, Answer>
@@ -77,8 +77,10 @@ fn answer_of(reply: Reply, unit: Unit) -> Answer {
       value = Fraction.parse(digits) else panic("python.py writes plain decimals")
       :cents(whole_cents(Number { kind, value }, unit))
     }
+    :returned(:nothing) => :no_price("None")
     :returned(_) => :other("something that isn't a number")
-    :raised(error) | :other(error) => :other(error)
+    :raised(error) => :no_price(error)
+    :other(result) => :other(result)
   }
 }
 
@@ -91,6 +93,6 @@ pub fn Answer.text(self) -> Text {
   match self {
     :cents(cents) if cents.sign() < 0 => "-${cents.negated().shifted(-2).text(2)}"
     :cents(cents) => "${cents.shifted(-2).text(2)}"
-    :other(text) => text
+    :no_price(text) | :other(text) => text
   }
 }

@@ -15,7 +15,7 @@ test "every order that's tried is on its path, and both ends are tried" (range: 
     values: :amounts(inputs.Scale { kind: :whole, places: 0 }),
   }
 
-  orders = orders_for(Path { box: [range], line: 1, price: literal("1") }, [input])
+  orders = orders_for(Path { box: [range], line: 1, ending: :price(literal("1")) }, [input])
   expect orders.all(order => range.has(order[0]))
   expect orders.has([range.low]) and orders.has([range.high])
 }
