@@ -16,7 +16,7 @@ pub type Ending = price(Formula) | no_price(NoPrice)
 type Variable = known(Value) | choice(Size)
 type Locals = Map<Text, Variable>
 
-type Run { inputs: [Input], constants: [Value], box: [Span] }
+type Run { inputs: [Input], helpers: [Function], constants: [Value], box: [Span] }
 type Returned { line: Int, value: Value }
 type Raised { line: Int, reason: NoPrice }
 
@@ -26,7 +26,9 @@ pub fn explore(program: Program, inputs: [Input]) -> List<Path> {
   constants = program.constants.map(Value.of_constant)
   var paths = List<Path>(), pending: List<List<Span>> = [inputs.map(input => input.range)]
   while pending.pop() is some(box) {
-    path = Run { inputs, constants, box }.follow(program.pricing) catch e {
+    path = Run { inputs, helpers: program.helpers, constants, box }.follow(
+      program.pricing
+    ) catch e {
       match e {
         Split(split) => {
           for span in reverse split.spans {
@@ -68,11 +70,6 @@ fn check_declared(pricing: Function, inputs: [Input]) {
 
 fn Run.follow(self, pricing: Function) -> Path {
   var locals = Locals()
-  for parameter in pricing.parameters {
-    if parameter.default is some(default) {
-      locals[parameter.name] = :known(@evaluate(default, locals))
-    }
-  }
 
   for axis, input in @inputs {
     locals[input.name] = match input.values {
@@ -81,7 +78,7 @@ fn Run.follow(self, pricing: Function) -> Path {
     }
   }
 
-  returned = @block(pricing.body, edit locals) else Returned { line: pricing.line, value: :nothing }
+  returned = @call(pricing, locals)
   ending: Ending = match returned.value {
     :number(price) => :price(price)
     :nothing => :no_price(NoPrice { error: "None" })
@@ -89,6 +86,17 @@ fn Run.follow(self, pricing: Function) -> Path {
   }
 
   Path { box: @box, line: returned.line, ending }
+}
+
+fn Run.call(self, function: Function, take arguments: Locals) -> Returned {
+  var locals = arguments
+  for parameter in function.parameters {
+    if not locals.has(parameter.name) and parameter.default is some(default) {
+      locals[parameter.name] = :known(@evaluate(default, locals))
+    }
+  }
+
+  @block(function.body, edit locals) else Returned { line: function.line, value: :nothing }
 }
 
 fn Run.place(self, line: Int) -> Place { Place { line, box: @box } }
@@ -165,6 +173,11 @@ fn Run.evaluate(self, expression: Expression, locals: Locals) -> Value {
       @evaluate(yes, locals)
     } else {
       @evaluate(no, locals)
+    }
+    :helper(at, arguments) => {
+      var passed = Locals()
+      for (name, argument) in arguments { passed[name] = :known(@evaluate(argument, locals)) }
+      @call(@helpers[at], passed).value
     }
     :builtin(builtin, arguments) =>
       place.call(builtin, arguments.map(each => @evaluate(each, locals)))

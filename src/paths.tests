@@ -91,3 +91,16 @@ test "orders that the function turns away have paths too" {
   expect paths_of(body)
     == "0-0 1-4: 1; 0-0 5-89: None(); 1-1 1-89: KeyError(); 0-1 90-100: AssertionError(too many)"
 }
+
+test "a helper in the same file is followed" {
+  body = """
+     return off(100, percent=rate(tier, quantity)) + off(10)
+    def off(total, percent=50):
+     return total * (100 - percent) // 100
+    def rate(quantity, tier):  # Its names are its own.
+     if tier > 80: raise ValueError
+     return 10 if quantity == "pro" else 0
+    """
+  expect paths_of(body)
+    == "0-0 1-80: 105; 0-0 81-100: ValueError(); 1-1 1-80: 95; 1-1 81-100: ValueError()"
+}

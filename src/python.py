@@ -44,7 +44,8 @@ def read(source, function):
         reader = FileReader(tree, namespace)
         line = next((node.lineno for node in tree.body if getattr(node, "name", "") == function), 1)
         try:
-            return Program(reader.function(namespace[function], function, line), reader.constants)
+            pricing = reader.function(namespace[function], function, line)
+            return Program(pricing, reader.helpers, reader.constants)
         except RecursionError:
             raise Refusal(line, "the function is nested too deeply for Python to follow") from None
 
@@ -52,7 +53,7 @@ def read(source, function):
 def call(source, function, names, calls):
     with silenced():
         pricing = load(source)[1][function]
-        signature = inspect.signature(pricing, follow_wrapped=False)
+        signature = signature_of(pricing)
         return [reply(pricing, signature, zip(names, map(value_of, each))) for each in calls]
 
 
@@ -119,6 +120,10 @@ def value_of(argument):
     return None
 
 
+def signature_of(function):
+    return inspect.signature(function, follow_wrapped=False)
+
+
 def literal_text(node):
     match node:
         case ast.Constant(str(text)):
@@ -135,6 +140,9 @@ class FileReader:
     def __init__(self, tree, namespace):
         self.namespace = namespace
         self.constants = []
+        self.helpers = []
+        self.positions = {}  # Each helper's place in self.helpers.
+        self.being_read = set()
         self.definitions = {
             (node.name, min(each.lineno for each in [node, *node.decorator_list])): node
             for node in ast.walk(tree) if isinstance(node, ast.FunctionDef)
@@ -169,10 +177,20 @@ class FileReader:
         parameters = [
             Parameter(each.name, None if each.default is each.empty
                       else self.constant(each.default, ast.Name(each.name, lineno=node.lineno)))
-            for each in inspect.signature(function, follow_wrapped=False).parameters.values()
+            for each in signature_of(function).parameters.values()
         ]
+        self.being_read.add(function)
         body = FunctionReader(self, function.__code__.co_varnames).block(node.body)
+        self.being_read.remove(function)
         return Function(node.lineno, parameters, body)
+
+    def helper(self, function, line):
+        if function in self.being_read:
+            raise Refusal(line, "recursion is a loop, and can't be turned into table rows")
+        if function not in self.positions:
+            self.helpers.append(self.function(function, function.__name__, line))
+            self.positions[function] = len(self.helpers) - 1
+        return self.positions[function]
 
 
 class FunctionReader:
@@ -286,7 +304,18 @@ class FunctionReader:
             case function, [number], [] if callable(function) and function in TO_WHOLE:
                 rounded = Expression(node.lineno, self.rounded(number, TO_WHOLE[function], 0))
                 return Form.builtin(Builtin.convert(Kind.whole), [rounded])
+            case function, _, keywords if self.file.definition(function) and all(each.arg for each in keywords):
+                return self.helper_call(function, node)
         raise unsupported(node)
+
+    def helper_call(self, function, node):
+        position = self.file.helper(function, node.lineno)
+        keywords = {each.arg: each.value for each in node.keywords}
+        try:
+            bound = signature_of(function).bind(*node.args, **keywords)
+        except TypeError as error:
+            raise Refusal(node.lineno, f"this call would fail: {error}") from None
+        return Form.helper(position, [(name, self.expression(each)) for name, each in bound.arguments.items()])
 
     def rounded(self, number, mode, places):
         return Form.builtin(Builtin.round(mode, places), [self.expression(number)])

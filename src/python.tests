@@ -58,3 +58,13 @@ test "the original function is called by its parameters' names" {
   expect call(source, "price", ["quantity", "tier"], calls)
     == [:returned(:number(:float, "3")), :raised("ZeroDivisionError")]
 }
+
+test "a helper is held to the same rules" {
+  expect refusal_of("x = rate()", "def rate():\n    while True: pass")
+    == "5: a loop can't be turned into table rows"
+  expect refusal_of("x = rate()", "def rate():\n    return price(1, 2)")
+    == "5: recursion is a loop, and can't be turned into table rows"
+  expect refusal_of("x = rate(1)", "def rate(): pass")
+    == "2: this call would fail: too many positional arguments"
+  expect refusal_of("pass", "def unused():\n    while True: pass") == "accepted"
+}

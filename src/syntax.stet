@@ -5,7 +5,7 @@ import ./numbers { Kind, Operator }
 pub data Refusal { line: Int, reason: Text }
 
 // Literals and the file's top-level values are kept apart, so that each is converted only once.
-pub data Program { pricing: Function, constants: List<Constant> }
+pub data Program { pricing: Function, helpers: List<Function>, constants: List<Constant> }
 
 // A number is written as an exact decimal, since it may not fit in an Int.
 pub type Constant =
@@ -50,6 +50,7 @@ pub type Form =
   | negation(Expression)
   | choose(Expression, Expression, Expression)  // The condition comes first.
   | builtin(Builtin, List<Expression>)
+  | helper(Size, List<(Text, Expression)>)  // Each argument has its parameter's name.
 
 pub type Relation =
   | equal
