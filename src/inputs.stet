@@ -34,6 +34,21 @@ pub fn Input.label(self, value: Int) -> Text {
   }
 }
 
+// Returns the same input for a parameter that takes its numbers as Decimals.
+pub fn Input.as_decimals(self) -> Input {
+  var input = copy self
+  match edit input.values {
+    :amounts(scale) => scale.kind = :decimal
+    :choices(choices) => for edit choice in choices {
+      if choice.value is :number(number) {
+        choice.value = :number(Number { kind: :decimal, value: number.as_printed() })
+      }
+    }
+  }
+
+  input
+}
+
 // Spells out an order, as in "tier=trade, quantity=12".
 pub fn describe_order(inputs: [Input], order: [Int]) -> Text {
   List

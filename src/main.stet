@@ -27,8 +27,10 @@ data Options {
 Options is cli.Cli { file as "FILE", function as "FUNCTION", ranges as "RANGE" }
 
 fn tabulate(source: [u8], function: Str, ranges: [Text], unit: Unit) -> Text {
-  declared = inputs.parse_all(ranges)
-  found = paths.explore(python.read(source, function), declared)
+  parsed = inputs.parse_all(ranges)
+  program = python.read(source, function)
+  declared = paths.bind(program.pricing, parsed)
+  found = paths.explore(program, declared)
   table = Table.of(found, declared.map(input => input.range), unit)
   answers = trials.ask(source, function, declared, table, unit)
   report.render(examples.check(table, declared, answers), function, declared, unit)

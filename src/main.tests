@@ -85,3 +85,17 @@ test "orders that the function turns away get a row" with scenarios {
       .contains("2    6 to 9    no price: Ask a manager  quantity 6         -\n")
   })
 }
+
+test "a parameter that's annotated as a Decimal is given one" with scenarios {
+  source = """
+    from decimal import Decimal, ROUND_HALF_UP
+    CENT = Decimal("0.01")
+    def price(each: Decimal, fee: Decimal):
+        return (each * Decimal("0.85")).quantize(CENT, rounding=ROUND_HALF_UP) + fee
+    """
+  with_file(source, () => {
+    table = run_command("--dollars prices.py price each=0.01..999.99 fee=0.10").stdout
+    expect table.contains("1    each, less 15%, rounded, plus 0.10  each 3.00, fee 0.10  $2.65\n")
+    expect not table.contains("floating point")
+  })
+}

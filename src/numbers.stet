@@ -77,3 +77,13 @@ pub fn Number.as_written(self) -> Fraction {
   is_noisy = @kind == :float and not @value.is_whole()
   if is_noisy { @value.to_significant(trusted_float_digits) } else { @value }
 }
+
+// Returns what str() shows for a float: the fewest digits that read back as the same one.
+pub fn Number.as_printed(self) -> Fraction {
+  for digits in 1..17 {
+    shown = @value.to_significant(digits)
+    if Number.nearest(@kind, shown) == self { return shown }
+  }
+
+  @value.to_significant(17)
+}

@@ -20,9 +20,8 @@ type Run { inputs: [Input], helpers: [Function], constants: [Value], box: [Span]
 type Returned { line: Int, value: Value }
 type Raised { line: Int, reason: NoPrice }
 
+// The inputs have to have come from `bind`.
 pub fn explore(program: Program, inputs: [Input]) -> List<Path> {
-  check_declared(program.pricing, inputs)
-
   constants = program.constants.map(Value.of_constant)
   var paths = List<Path>(), pending: List<List<Span>> = [inputs.map(input => input.range)]
   while pending.pop() is some(box) {
@@ -54,11 +53,13 @@ pub fn explore(program: Program, inputs: [Input]) -> List<Path> {
   paths
 }
 
-fn check_declared(pricing: Function, inputs: [Input]) {
+// Fits the declared inputs to the function's parameters.
+pub fn bind(pricing: Function, inputs: [Input]) -> List<Input> {
+  var bound = List<Input>()
   for input in inputs {
-    if not pricing.parameters.any(parameter => parameter.name == input.name) {
-      fail BadDeclaration { message: "the function has no parameter named {input.name}" }
-    }
+    parameter = pricing.parameters.first_where(each => each.name == input.name)
+      else fail BadDeclaration { message: "the function has no parameter named {input.name}" }
+    bound.push(if parameter.is_decimal { input.as_decimals() } else { input })
   }
 
   for parameter in pricing.parameters {
@@ -66,6 +67,8 @@ fn check_declared(pricing: Function, inputs: [Input]) {
       fail BadDeclaration { message: "declare the range or the choices of {parameter.name}" }
     }
   }
+
+  bound
 }
 
 fn Run.follow(self, pricing: Function) -> Path {

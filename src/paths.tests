@@ -71,11 +71,11 @@ test "an unsupported condition or a crash is refused with its line" {
 
 test "the declarations have to fit the parameters" {
   program = python.read("def price(tier, fee=7): return fee", "price")
-  expect explore(program, declared.parse_all(["fee=1..2"])) fails BadDeclaration {
+  expect bind(program.pricing, declared.parse_all(["fee=1..2"])) fails BadDeclaration {
     message: "declare the range or the choices of tier",
   }
 
-  expect explore(program, declared.parse_all(["tier=a", "teir=b"])) fails BadDeclaration {
+  expect bind(program.pricing, declared.parse_all(["tier=a", "teir=b"])) fails BadDeclaration {
     message: "the function has no parameter named teir",
   }
 }
@@ -103,4 +103,19 @@ test "a helper in the same file is followed" {
     """
   expect paths_of(body)
     == "0-0 1-80: 105; 0-0 81-100: ValueError(); 1-1 1-80: 95; 1-1 81-100: ValueError()"
+}
+
+test "Decimals are exact, and only followed where they act like other numbers" {
+  imports = "\nfrom decimal import *"
+  expect paths_of(
+    " return 1 if Decimal('0.1') + Decimal(str(0.05)) > Decimal('0.15') else 2{imports}"
+  ) == "0-1 1-100: 2"
+  expect paths_of(
+    " return (quantity * Decimal('0.125')).quantize(Decimal('1.00'), ROUND_HALF_UP){imports}"
+  ) == "0-1 1-100: 0.13"
+  expect paths_of(" return Decimal(quantity - 5) // 2{imports}")
+    == "line 2: // and % aren't supported for a Decimal that may be negative"
+  expect paths_of(" return Decimal(1) * 0.5{imports}")
+    == "line 2: a float is mixed with a Decimal, for the order tier=retail, quantity=1"
+  expect paths_of(" return 1{imports}\ngetcontext().prec = 4") fails Refusal { line: 4, .. }
 }

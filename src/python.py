@@ -18,7 +18,7 @@ from stet import (
 MODULE_NAME = "pricing_file"
 
 LOOPS = (ast.For, ast.AsyncFor, ast.While, ast.ListComp, ast.SetComp, ast.DictComp, ast.GeneratorExp)
-KINDS = {int: Kind.whole, float: Kind.float}
+KINDS = {int: Kind.whole, float: Kind.float, decimal.Decimal: Kind.decimal}
 SHAPES = {tuple: Shape.tuple, list: Shape.list, set: Shape.set, frozenset: Shape.set}
 DISPLAYS = {ast.Tuple: Shape.tuple, ast.List: Shape.list, ast.Set: Shape.set}
 OPERATORS = {
@@ -33,6 +33,11 @@ RELATIONS = {
 }
 TO_WHOLE = {round: Round.half_even, int: Round.down, math.trunc: Round.down,
             math.floor: Round.floor, math.ceil: Round.ceiling}
+DECIMAL_ROUNDINGS = {
+    decimal.ROUND_UP: Round.up, decimal.ROUND_DOWN: Round.down, decimal.ROUND_FLOOR: Round.floor,
+    decimal.ROUND_CEILING: Round.ceiling, decimal.ROUND_HALF_UP: Round.half_up,
+    decimal.ROUND_HALF_DOWN: Round.half_down, decimal.ROUND_HALF_EVEN: Round.half_even,
+}
 METHODS = {("get", 1): Builtin.get, ("get", 2): Builtin.get}
 
 
@@ -41,6 +46,7 @@ def read(source, function):
         tree, namespace = load(source)
         if function not in namespace:
             return None
+        check_decimal_context(tree)
         reader = FileReader(tree, namespace)
         line = next((node.lineno for node in tree.body if getattr(node, "name", "") == function), 1)
         try:
@@ -93,6 +99,15 @@ def load(source):
     return tree, vars(module)
 
 
+def check_decimal_context(tree):
+    """numbers.stet only follows Decimals with their usual precision and rounding."""
+    context = decimal.getcontext()
+    if (context.prec, context.rounding) != (28, decimal.ROUND_HALF_EVEN):
+        line = next((node.lineno for node in tree.body
+                     if "context" in ast.unparse(node).lower() and not isinstance(node, ast.ImportFrom)), 1)
+        raise Refusal(line, "changing the precision or rounding of all Decimals isn't supported")
+
+
 def constant_of(value):
     """Raises ValueError if the value has no Constant. A subclass has none, since it may act otherwise."""
     kind = type(value)
@@ -102,13 +117,18 @@ def constant_of(value):
         return Constant.flag(value)
     if kind is str:
         return Constant.text(value.encode().decode())  # This rejects a lone surrogate.
-    if kind in KINDS and math.isfinite(decimal.Decimal(value)):
+    if kind in KINDS and is_ordinary(decimal.Decimal(value)):
         return Constant.number(KINDS[kind], format(decimal.Decimal(value), "f"))
     if kind in SHAPES:
         return Constant.collection(SHAPES[kind], [constant_of(item) for item in value])
     if kind is dict:
         return Constant.mapping([(constant_of(key), constant_of(item)) for key, item in value.items()])
     raise ValueError
+
+
+def is_ordinary(number):
+    """Rules out infinities, NaNs, and numbers with more digits than any float has."""
+    return number.is_finite() and len(number.as_tuple().digits) + abs(number.as_tuple().exponent) < 2000
 
 
 def value_of(argument):
@@ -174,15 +194,18 @@ class FileReader:
         if node.args.vararg or node.args.kwarg:
             raise Refusal(node.lineno, "*args and **kwargs aren't supported")
 
-        parameters = [
-            Parameter(each.name, None if each.default is each.empty
-                      else self.constant(each.default, ast.Name(each.name, lineno=node.lineno)))
-            for each in signature_of(function).parameters.values()
-        ]
+        parameters = [self.parameter(each, node.lineno) for each in signature_of(function).parameters.values()]
         self.being_read.add(function)
         body = FunctionReader(self, function.__code__.co_varnames).block(node.body)
         self.being_read.remove(function)
         return Function(node.lineno, parameters, body)
+
+    def parameter(self, parameter, line):
+        is_decimal = parameter.annotation in (decimal.Decimal, "Decimal", "decimal.Decimal")
+        if parameter.default is parameter.empty:
+            return Parameter(parameter.name, None, is_decimal)
+        default = self.constant(parameter.default, ast.Name(parameter.name, lineno=line))
+        return Parameter(parameter.name, default, is_decimal)
 
     def helper(self, function, line):
         if function in self.being_read:
@@ -289,6 +312,11 @@ class FunctionReader:
         match node:
             case ast.Call(ast.Attribute(owner, name), arguments, []) if (name, len(arguments)) in METHODS:
                 return Form.builtin(METHODS[name, len(arguments)], self.expressions([owner, *arguments]))
+            case ast.Call(ast.Attribute(owner, "quantize"), [step], []):
+                return self.quantized(owner, step, ast.Constant(decimal.ROUND_HALF_EVEN))
+            case (ast.Call(ast.Attribute(owner, "quantize"), [step, mode], [])
+                  | ast.Call(ast.Attribute(owner, "quantize"), [step], [ast.keyword("rounding", mode)])):
+                return self.quantized(owner, step, mode)
 
         match self.fixed_value(node.func), node.args, node.keywords:
             case builtins.min, [_, *_], []:
@@ -299,6 +327,12 @@ class FunctionReader:
                 return Form.builtin(Builtin.absolute, [self.expression(number)])
             case builtins.float, [number], []:
                 return Form.builtin(Builtin.convert(Kind.float), [self.expression(number)])
+            case decimal.Decimal, [ast.Constant()], []:
+                return self.file.constant(self.fixed_value(node), node).form
+            case decimal.Decimal, [ast.Call(inner, [number], [])], [] if self.is_str(inner):
+                return Form.builtin(Builtin.decimal_of_str, [self.expression(number)])
+            case decimal.Decimal, [number], []:
+                return Form.builtin(Builtin.convert(Kind.decimal), [self.expression(number)])
             case builtins.round, [number, places], [] if type(self.fixed_value(places)) is int:
                 return self.rounded(number, Round.half_even, self.fixed_value(places))
             case function, [number], [] if callable(function) and function in TO_WHOLE:
@@ -320,6 +354,17 @@ class FunctionReader:
     def rounded(self, number, mode, places):
         return Form.builtin(Builtin.round(mode, places), [self.expression(number)])
 
+    def quantized(self, number, step, mode):
+        size, rounding = self.fixed_value(step), self.fixed_value(mode)
+        if type(size) is not decimal.Decimal or not is_ordinary(size):
+            raise unsupported(step)
+        if type(rounding) is not str or rounding not in DECIMAL_ROUNDINGS:
+            raise unsupported(mode)
+        return self.rounded(number, DECIMAL_ROUNDINGS[rounding], -size.as_tuple().exponent)
+
+    def is_str(self, node):
+        return isinstance(node, ast.Name) and self.fixed_value(node) is str
+
     def fixed_value(self, node):
         """Returns the value of a literal, or of a name from outside the function."""
         match node:
@@ -327,6 +372,9 @@ class FunctionReader:
                 return value
             case ast.UnaryOp(ast.USub(), ast.Constant(int(value))):
                 return -value
+            case ast.Call(function, [ast.Constant(value)], []) if self.fixed_value(function) is decimal.Decimal:
+                with contextlib.suppress(decimal.InvalidOperation, TypeError):
+                    return decimal.Decimal(value)
             case ast.Name(name) if name not in self.local_names:
                 for scope in self.file.namespace, vars(builtins):
                     if name in scope:

@@ -19,7 +19,7 @@ pub type Constant =
 pub type Shape = tuple | list | set
 
 pub data Function { line: Int, parameters: List<Parameter>, body: List<Statement> }
-pub data Parameter { name: Text, default: Expression? }
+pub data Parameter { name: Text, default: Expression?, is_decimal: Bool }
 
 pub data Statement { line: Int, action: Action }
 
@@ -71,5 +71,6 @@ pub type Builtin =
   | absolute
   | round(Round, Int)  // It rounds to that many places, and keeps the number's kind.
   | convert(Kind)
+  | decimal_of_str  // This is Decimal(str(x)).
   | subscript
   | get

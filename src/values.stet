@@ -4,7 +4,7 @@
 import ./bands { Obstacle, Test }
 import ./formulas { Formula }
 import ./fractions { Fraction }
-import ./inputs { Scalar }
+import ./inputs { Scalar, Scale }
 import ./numbers { Number, Operator, result_kind }
 import ./regions { Span }
 import ./syntax { Builtin, Constant, Refusal, Relation, Shape }
@@ -158,12 +158,18 @@ pub fn Place.calculate(self, left: Value, operator: Operator, right: Value) -> V
 }
 
 fn Place.combine(self, left: Formula, operator: Operator, right: Formula) -> Formula {
-  if result_kind(operator, left.kind, right.kind) is none {
-    fail @crash("a float is mixed with a Decimal")
-  }
+  kind =
+    result_kind(operator, left.kind, right.kind) else fail @crash("a float is mixed with a Decimal")
 
   if operator is :divide | :floor_divide | :remainder and @holds(right, :equal, whole(0)) {
     fail @crash("it divides by zero")
+  }
+
+  // A Decimal's // rounds toward zero, where an int's and a float's round down.
+  if kind == :decimal
+      and operator is :floor_divide | :remainder
+      and not (bands.is_never_negative(left, @box) and bands.is_never_negative(right, @box)) {
+    fail @refusal("// and % aren't supported for a Decimal that may be negative")
   }
 
   @checked(left.combined(operator, right))
@@ -176,6 +182,11 @@ pub fn Place.call(self, builtin: Builtin, arguments: [Value]) -> Value {
     (:absolute, [value]) =>
       :number(@extreme(:most, [value, @calculate(:number(whole(0)), :subtract, value)]))
     (:round(mode, places), [value]) => :number(@checked(@number(value).rounded(mode, places)))
+    (:convert(:decimal) | :decimal_of_str, [:text(text)]) => {
+      value = Fraction.parse(text) else fail @refusal("only a plain decimal can become a Decimal")
+      :number(Formula.of(Number { kind: :decimal, value }))
+    }
+    (:decimal_of_str, [:number(formula)]) => :number(@decimal_of_str(formula))
     (:convert(kind), [value]) => :number(@checked(@number(value).converted(kind)))
     (:subscript, [:mapping(pairs), key]) =>
       @look_up(pairs, key) else fail @crash("a key is missing from a dict")
@@ -183,6 +194,15 @@ pub fn Place.call(self, builtin: Builtin, arguments: [Value]) -> Value {
     (:get, [:mapping(pairs), key]) => @look_up(pairs, key) else :nothing
     (:get, [:mapping(pairs), key, fallback]) => @look_up(pairs, key) else fallback
     else => fail @refusal("this isn't supported for that kind of value")
+  }
+}
+
+fn Place.decimal_of_str(self, formula: Formula) -> Formula {
+  if formula.kind != :float { return @checked(formula.converted(:decimal)) }
+  match formula.steps {
+    [:constant(number)] => Formula.of(Number { kind: :decimal, value: number.as_printed() })
+    [:input(axis, scale)] => Formula.input(axis, Scale { ..scale, kind: :decimal })
+    else => fail @refusal("str() of a float that depends on the order isn't supported")
   }
 }
 

@@ -56,8 +56,9 @@ fn Writer.phrase(self, at: Size, context: Context) -> Phrase {
   }
 
   match @recipe.steps[at].operation {
-    :constant(value) =>
-      product(value.text(if at == @recipe.result { @recipe.unit.places } else { 0 }))
+    :constant(value) => product(
+      value.text(if at == @recipe.result or not value.is_whole() { @recipe.unit.places } else { 0 })
+    )
     :input(axis, _) => product(@style.names[axis])
     :round(mode, places, operand) => @phrase(operand, context).then(@rounding(mode, places))
     :arithmetic(operator, left, right) => {
@@ -101,7 +102,7 @@ fn Writer.percent_change(self, at: Size, context: Context) -> Phrase? {
   is_modest = Fraction.of(1).shifted(-1).is_below(factor) and factor.is_below(Fraction.of(2))
   if not is_modest { return none }
 
-  // An amount that nothing has multiplied may be a quantity, with 0.85 as the price of each.
+  // A whole number that nothing has multiplied may be a quantity, with 0.85 as the price of each.
   amount_count = @recipe.steps.count(step => step.operation is :input(_, _))
   if @is_unpriced(base) and (amount_count == 1 or context != :whole_price) { return none }
 
@@ -140,7 +141,8 @@ fn Writer.share(self, part: Size, whole: Size) -> Fraction? {
 
 fn Writer.is_unpriced(self, at: Size) -> Bool {
   match @recipe.steps[at].operation {
-    :constant(_) | :input(_, _) => true
+    :constant(_) => true
+    :input(_, places) => places == 0
     :arithmetic(operator, left, right) =>
       operator != :multiply and @is_unpriced(left) and @is_unpriced(right)
     :round(_, _, operand) => @is_unpriced(operand)
