@@ -119,3 +119,28 @@ test "Decimals are exact, and only followed where they act like other numbers" {
     == "line 2: a float is mixed with a Decimal, for the order tier=retail, quantity=1"
   expect paths_of(" return 1{imports}\ngetcontext().prec = 4") fails Refusal { line: 4, .. }
 }
+
+test "a match statement is followed" {
+  body = """
+     match tier, quantity:
+         case "pro", 1 | 2: return 1
+         case "pro", _: return 2
+     match quantity + 1:
+         case quantity if quantity > 60: return quantity
+         case 1 | None: return 3
+         case _: return quantity
+    """
+  expect paths_of(body) == "0-0 1-59: 2; 0-0 60-100: 61; 1-1 1-1: 1; 1-1 2-2: 1; 1-1 3-100: 2"
+  expect paths_of(" match tier, quantity:\n  case ('pro', n): return n") fails Refusal {
+    line: 3,
+    ..,
+  }
+}
+
+test "ranges and simple tests of text are followed" {
+  expect paths_of(" return 1 if quantity not in range(10, 50) else 2")
+    == "0-1 1-9: 1; 0-1 10-49: 2; 0-1 50-100: 1"
+  expect paths_of(" return 1 if tier.strip().upper().startswith(('PR', 'X')) else 2")
+    == "0-0 1-100: 2; 1-1 1-100: 1"
+  expect paths_of(" return 1 if quantity in range(0, 99, 2) else 2") fails Refusal { line: 2, .. }
+}

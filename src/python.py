@@ -16,6 +16,7 @@ from stet import (
 )
 
 MODULE_NAME = "pricing_file"
+SUBJECT = "match subject"  # No variable of the function's own can have this name.
 
 LOOPS = (ast.For, ast.AsyncFor, ast.While, ast.ListComp, ast.SetComp, ast.DictComp, ast.GeneratorExp)
 KINDS = {int: Kind.whole, float: Kind.float, decimal.Decimal: Kind.decimal}
@@ -38,7 +39,13 @@ DECIMAL_ROUNDINGS = {
     decimal.ROUND_CEILING: Round.ceiling, decimal.ROUND_HALF_UP: Round.half_up,
     decimal.ROUND_HALF_DOWN: Round.half_down, decimal.ROUND_HALF_EVEN: Round.half_even,
 }
-METHODS = {("get", 1): Builtin.get, ("get", 2): Builtin.get}
+
+# These go by their names and how many arguments they're given.
+METHODS = {
+    ("get", 1): Builtin.get, ("get", 2): Builtin.get, ("lower", 0): Builtin.lower,
+    ("upper", 0): Builtin.upper, ("strip", 0): Builtin.strip,
+    ("startswith", 1): Builtin.starts_with, ("endswith", 1): Builtin.ends_with,
+}
 
 
 def read(source, function):
@@ -156,6 +163,46 @@ def unsupported(node):
     return Refusal(node.lineno, f"`{first_line}` isn't supported")
 
 
+def as_ifs(match):
+    """Rewrites a match statement as assignments and an if."""
+    subject = ast.Name(SUBJECT, lineno=match.lineno)
+    rest = []
+    for case in reversed(match.cases):
+        line = case.pattern.lineno
+        guards = [case.guard] if case.guard else []
+        test = ast.BoolOp(ast.And(), [pattern_test(case.pattern, subject, match.subject), *guards], lineno=line)
+        rest = [ast.If(test, case.body, rest, lineno=line)]
+        if is_capture(case.pattern):
+            rest.insert(0, ast.Assign([ast.Name(case.pattern.name)], subject, lineno=line))
+    return [ast.Assign([subject], match.subject, lineno=match.lineno), *rest]
+
+
+def is_capture(pattern):
+    return isinstance(pattern, ast.MatchAs) and pattern.pattern is None and pattern.name is not None
+
+
+def pattern_test(pattern, subject, written, is_whole=True):
+    line = pattern.lineno
+    match pattern, written:
+        case ast.MatchValue(value), _:
+            return ast.Compare(subject, [ast.Eq()], [value], lineno=line)
+        case ast.MatchSingleton(value), _:
+            return ast.Compare(subject, [ast.Is()], [ast.Constant(value, lineno=line)], lineno=line)
+        case ast.MatchAs(None, name), _ if name is None or is_whole:
+            return ast.Constant(True, lineno=line)
+        case ast.MatchOr(options), _:
+            tests = [pattern_test(each, subject, written, is_whole=False) for each in options]
+            return ast.BoolOp(ast.Or(), tests, lineno=line)
+        case ast.MatchSequence([_, *_] as parts), ast.Tuple(items) if len(parts) == len(items):
+            tests = [
+                pattern_test(part, ast.Subscript(subject, ast.Constant(at, lineno=line), lineno=line),
+                             items[at], is_whole=False)
+                for at, part in enumerate(parts)
+            ]
+            return ast.BoolOp(ast.And(), tests, lineno=line)
+    raise unsupported(pattern)
+
+
 class FileReader:
     def __init__(self, tree, namespace):
         self.namespace = namespace
@@ -219,10 +266,11 @@ class FileReader:
 class FunctionReader:
     def __init__(self, file, local_names):
         self.file = file
-        self.local_names = local_names
+        self.local_names = {*local_names, SUBJECT}
 
     def block(self, nodes):
-        return [Statement(node.lineno, action) for node in nodes if (action := self.action(node))]
+        plain = [each for node in nodes for each in (as_ifs(node) if isinstance(node, ast.Match) else [node])]
+        return [Statement(node.lineno, action) for node in plain if (action := self.action(node))]
 
     def action(self, node):
         match node:
@@ -297,6 +345,11 @@ class FunctionReader:
                 return Form.all_of(self.expressions(values))
             case ast.BoolOp(ast.Or(), values):
                 return Form.any_of(self.expressions(values))
+            case ast.Compare(left, [ast.In() | ast.NotIn() as relation], [ast.Call(function, ends, [])]) if (
+                    isinstance(function, ast.Name) and self.fixed_value(function) is range and len(ends) in (1, 2)):
+                low, high = [ast.Constant(0, lineno=node.lineno), *ends][-2:]
+                inside = Form.builtin(Builtin.in_range, self.expressions([left, low, high]))
+                return inside if isinstance(relation, ast.In) else Form.negation(Expression(node.lineno, inside))
             case ast.Compare(left, relations, rights):
                 links = zip([RELATIONS[type(each)] for each in relations], self.expressions(rights))
                 return Form.comparison(self.expression(left), list(links))

@@ -74,3 +74,9 @@ pub type Builtin =
   | decimal_of_str  // This is Decimal(str(x)).
   | subscript
   | get
+  | in_range  // This is `x in range(low, high)`.
+  | lower
+  | upper
+  | strip
+  | starts_with
+  | ends_with

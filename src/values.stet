@@ -1,6 +1,7 @@
 // Python's operations, on values that stand for a whole box of orders.
 //
 // An operation whose answer isn't the same all through the box fails with a Split.
+import unicode
 import ./bands { Obstacle, Test }
 import ./formulas { Formula }
 import ./fractions { Fraction }
@@ -193,7 +194,25 @@ pub fn Place.call(self, builtin: Builtin, arguments: [Value]) -> Value {
     (:subscript, [:collection(:tuple | :list, items), index]) => @item_at(items, @number(index))
     (:get, [:mapping(pairs), key]) => @look_up(pairs, key) else :nothing
     (:get, [:mapping(pairs), key, fallback]) => @look_up(pairs, key) else fallback
+    (:in_range, [:number(number), low, high]) if number.kind == :whole => {
+      :flag(@holds(number, :at_least, @number(low)) and @holds(number, :below, @number(high)))
+    }
+    (:lower, [:text(text)]) => :text(unicode.lower(text))
+    (:upper, [:text(text)]) => :text(unicode.upper(text))
+    (:strip, [:text(text)]) => :text(unicode.trim(text))
+    (:starts_with, [:text(text), options]) =>
+      :flag(@texts(options).any(each => text.starts_with(each)))
+    (:ends_with, [:text(text), options]) => :flag(@texts(options).any(each => text.ends_with(each)))
     else => fail @refusal("this isn't supported for that kind of value")
+  }
+}
+
+// Python's startswith and endswith take a str or a tuple of them.
+fn Place.texts(self, value: Value) -> List<Text> {
+  match value {
+    :text(text) => [text]
+    :collection(:tuple, items) => items.flat_map(item => @texts(item))
+    else => fail @crash("it needs a str or a tuple of them")
   }
 }
 
