@@ -55,7 +55,7 @@ fn grid(checked: Checked, inputs: [Input], style: Style, unit: Unit) -> Text {
       cells.push(wrap(condition(inputs[axis], row.region.cells[axis]), condition_width))
     }
 
-    cells.push(wrap(price(row.outcome, style), price_width))
+    cells.push(price(row.outcome, style).flat_map(sentence => wrap(sentence, price_width)))
     cells.push(wrap(example_order(inputs, example.order), example_width))
     cells.push([if example.answer is :cents(_) { example.answer.text() } else { "-" }])
     body.extend(stacked(cells))
@@ -71,11 +71,12 @@ fn grid(checked: Checked, inputs: [Input], style: Style, unit: Unit) -> Text {
   unicode.format_table([titles, rule] + body, alignments)
 }
 
-fn price(outcome: Outcome, style: Style) -> Text {
+fn price(outcome: Outcome, style: Style) -> List<Text> {
   match outcome {
     :price(recipe) => wording.describe(recipe, style)
-    :no_price(reason) =>
-      "no price: {if reason.message.is_empty() { reason.error } else { reason.message }}"
+    :no_price(reason) => [
+      "no price: {if reason.message.is_empty() { reason.error } else { reason.message }}",
+    ]
   }
 }
 
@@ -122,7 +123,7 @@ fn example_order(inputs: [Input], order: [Int]) -> Text {
 
 fn notes(checked: Checked, inputs: [Input], style: Style) -> Text {
   rows = checked.table.rows
-  prices = rows.map(row => price(row.outcome, style))
+  prices = rows.flat_map(row => price(row.outcome, style))
 
   var notes: List<Text> = [
     "Each order matches exactly one row. Work a price from left to right.",

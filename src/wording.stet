@@ -7,7 +7,10 @@ import ./recipes { Recipe }
 // Plain "rounded" stands for `usual`, which a note under the table explains.
 pub data Style { names: List<Text>, usual: Round }
 
-type Writer { recipe: read Recipe, style: read Style }
+// A step that would be spelled out twice becomes a subtotal, or the words could double at each
+// step.
+type Writer { recipe: read Recipe, style: read Style, subtotals: List<Size>, spelled: Set<Size> }
+type Repeated { step: Size }
 
 // A phrase is a product if it has no clauses, and so needs no brackets inside another.
 type Phrase { text: Text, is_product: Bool }
@@ -15,8 +18,25 @@ type Phrase { text: Text, is_product: Bool }
 // Inside a clause, "that" is the amount so far, which is the step that the clause applies to.
 type Context = whole_price | clause_on(Size)
 
-pub fn describe(recipe: Recipe, style: Style) -> Text {
-  Writer { recipe, style }.phrase(recipe.result, :whole_price).text
+// Returns a sentence for each subtotal, and then one for the price.
+pub fn describe(recipe: Recipe, style: Style) -> List<Text> {
+  var subtotals = List<Size>()
+  loop {
+    var writer = Writer { recipe, style, subtotals: subtotals.sorted(), spelled: Set() }
+    return writer.sentences() catch repeated {
+      subtotals.push(repeated.step)
+      continue
+    }
+  }
+}
+
+fn Writer.sentences(edit self) -> List<Text> {
+  var sentences = List<Text>()
+  for at, step in copy @subtotals {
+    sentences.push("subtotal {at + 1} = {@spell(step, :whole_price).text};")
+  }
+
+  sentences + [@phrase(@recipe.result, :whole_price).text]
 }
 
 pub table rounding_words(mode: Round) -> Str {
@@ -46,15 +66,20 @@ fn Phrase.then(self, clause: Str) -> Phrase {
   Phrase { text: "{@text}, {clause}", is_product: false }
 }
 
-fn Phrase.enclosed(self) -> Text {
-  if @is_product { @text } else { "({@text})" }
-}
-
-fn Writer.phrase(self, at: Size, context: Context) -> Phrase {
+fn Writer.phrase(edit self, at: Size, context: Context) -> Phrase {
   if context is :clause_on(so_far) and not @is_leaf(so_far) and @share(at, so_far) is some(share) {
     return product(if share == Fraction.of(1) { "that" } else { "{percent(share)} of that" })
   }
 
+  if @subtotals.find(at) is some(position) { return product("subtotal {position + 1}") }
+  if @spelled.has(at) { fail Repeated { step: at } }
+
+  phrase = @spell(at, context)
+  if not phrase.is_product { @spelled.add(at) }
+  phrase
+}
+
+fn Writer.spell(edit self, at: Size, context: Context) -> Phrase {
   match @recipe.steps[at].operation {
     :constant(value) => product(
       value.text(if at == @recipe.result or not value.is_whole() { @recipe.unit.places } else { 0 })
@@ -77,7 +102,7 @@ fn Writer.phrase(self, at: Size, context: Context) -> Phrase {
 }
 
 fn Writer.arithmetic(
-  self,
+  edit self,
   left: Size,
   operator: Operator,
   right: Size,
@@ -92,11 +117,14 @@ fn Writer.arithmetic(
     return start.then("{clause_words(operator)} {percent(share)}")
   }
 
-  start.then("{clause_words(operator)} {@phrase(right, :clause_on(left)).enclosed()}")
+  // "Divided by a × b" could be read two ways.
+  operand = @phrase(right, :clause_on(left))
+  is_clear = if operator is :divide | :remainder { @is_leaf(right) } else { operand.is_product }
+  start.then("{clause_words(operator)} {if is_clear { operand.text } else { "({operand.text})" }}")
 }
 
 // Words `x * 0.85` and `x * 85 / 100` as "x, less 15%".
-fn Writer.percent_change(self, at: Size, context: Context) -> Phrase? {
+fn Writer.percent_change(edit self, at: Size, context: Context) -> Phrase? {
   base = try @scaled_step(at)
   factor = try @share(at, base)
   is_modest = Fraction.of(1).shifted(-1).is_below(factor) and factor.is_below(Fraction.of(2))
@@ -143,8 +171,7 @@ fn Writer.is_unpriced(self, at: Size) -> Bool {
   match @recipe.steps[at].operation {
     :constant(_) => true
     :input(_, places) => places == 0
-    :arithmetic(operator, left, right) =>
-      operator != :multiply and @is_unpriced(left) and @is_unpriced(right)
+    :arithmetic(operator, left, _) => operator != :multiply and @is_unpriced(left)
     :round(_, _, operand) => @is_unpriced(operand)
   }
 }

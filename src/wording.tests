@@ -4,7 +4,7 @@ import ./recipes { Unit, Unknowns }
 fn words(expression: Str, unit: Unit = :cents) -> Text {
   var unknowns = Unknowns.new()
   recipe = Recipe.of(formula_of(expression), whole_box, unit, edit unknowns)
-  describe(recipe, Style { names: ["quantity", "each"], usual: :half_even })
+  describe(recipe, Style { names: ["quantity", "each"], usual: :half_even }).join(" ")
 }
 
 test "discounts and surcharges are percentages" {
@@ -40,3 +40,11 @@ test "other arithmetic reads from left to right" {
   expect words("round(each, -1)") == "each, rounded to a multiple of 10"
   expect words("each * 2 / 3") == "each × 2, divided by 3, rounded with halves up"
 }
+
+test "an amount that's needed twice is a subtotal" {
+  expect words("min(quantity * each // 2 * 9 // 10, quantity * each // 2 - 500)")
+    == "subtotal 1 = quantity × each, divided by 2, rounded down; "
+      + "subtotal 1, less 10%, rounded down, at most (subtotal 1, less 500)"
+}
+
+expect words("900 // (quantity * each)") == "900, divided by (quantity × each), rounded down"

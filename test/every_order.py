@@ -70,6 +70,7 @@ def block(rng, depth):
                 "percent = min(percent, 12)", "rate = RATES.get(tier, rate)",
                 "percent = max(percent, min(quantity, 20) // 5)",
                 f"total += {rng.choice([50, 'quantity * 3'])}", "total -= total * percent // 100",
+                "total = max(total * 9 // 10, total - 150)",
                 f"percent = 15 if {condition(rng)} else percent",
                 f"return {price(rng)}" if depth else "pass",
             ]))
@@ -124,6 +125,10 @@ def split_clauses(words):
 
 
 def work_out(words, order, usual, that=None):
+    *subtotals, words = words.split("; ")
+    for name, definition in (sentence.split(" = ") for sentence in subtotals):
+        order = {**order, name: work_out(definition, order, usual)}
+
     first, *clauses = split_clauses(words)
     if first.startswith("("):
         return work_out(first[1:-1], order, usual, that)
