@@ -64,6 +64,15 @@ pub fn Formula.combined(self, operator: Operator, other: Formula) -> Formula? {
     return Formula.of(try left.apply(operator, right))
   }
 
+  // A rate of zero is common. Without these, the price after it couldn't be seen to equal the price
+  // before, since each step with floats might add an error.
+  if other.constant() is some(number) {
+    is_zero = number.value.sign() == 0
+    if is_zero and operator == :multiply { return other.converted(kind) }
+    if is_zero and operator is :add | :subtract { return @converted(kind) }
+    if number.value.to_int() == 1 and operator == :multiply { return @converted(kind) }
+  }
+
   var steps = copy @steps, moved_to = List<Size>()
   for step in other.steps {
     moved = step.renumbered(moved_to)

@@ -16,3 +16,10 @@ test "a running total isn't copied each time that it's used twice" {
   for _ in 0..60 { total = apply(total, :add, total) }
   expect total.steps.size == 61 and total.python_value([1]) == Fraction.of(1 << 60)
 }
+
+test "a rate of zero leaves a formula as it was" {
+  total = apply(amount(0), :multiply, literal("19.99"))
+  expect apply(total, :multiply, literal("1.0")) == total
+  expect apply(total, :subtract, apply(total, :multiply, literal("0"))) == total
+  expect apply(amount(0), :multiply, literal("1.0")).kind == :float
+}
