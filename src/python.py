@@ -15,6 +15,7 @@ from stet import (
     Program, Refusal, Relation, Reply, Round, Shape, Statement, Target,
 )
 
+MAX_DEPTH = 60  # Stet can't be handed a much deeper tree.
 MODULE_NAME = "pricing_file"
 SUBJECT = "match subject"  # No variable of the function's own can have this name.
 
@@ -267,6 +268,15 @@ class FunctionReader:
     def __init__(self, file, local_names):
         self.file = file
         self.local_names = {*local_names, SUBJECT}
+        self.depth = 0
+
+    @contextlib.contextmanager
+    def inside(self, node):
+        if self.depth == MAX_DEPTH:
+            raise Refusal(node.lineno, f"this is nested more than {MAX_DEPTH} levels deep")
+        self.depth += 1
+        yield
+        self.depth -= 1
 
     def block(self, nodes):
         plain = [each for node in nodes for each in (as_ifs(node) if isinstance(node, ast.Match) else [node])]
@@ -284,7 +294,8 @@ class FunctionReader:
                 combined = ast.BinOp(target, operator, value, lineno=node.lineno)
                 return Action.assign([self.target(target)], self.expression(combined))
             case ast.If():
-                return Action.branch(self.arms(node))
+                with self.inside(node):
+                    return Action.branch(self.arms(node))
             case ast.Return(value):
                 return Action.give(self.expression(value) if value else self.file.constant(None, node))
             case ast.Raise(ast.Call(error, [message])):
@@ -322,7 +333,8 @@ class FunctionReader:
         return [self.expression(node) for node in nodes]
 
     def expression(self, node):
-        return Expression(node.lineno, self.form(node))
+        with self.inside(node):
+            return Expression(node.lineno, self.form(node))
 
     def form(self, node):
         match node:

@@ -68,3 +68,14 @@ test "a helper is held to the same rules" {
     == "2: this call would fail: too many positional arguments"
   expect refusal_of("pass", "def unused():\n    while True: pass") == "accepted"
 }
+
+test "code is read up to the deepest nesting, and refused beyond it" {
+  helper = "def same(x): return x"
+  expect refusal_of("x = {"same(".repeat(59)}1{")".repeat(59)}", helper) == "accepted"
+  expect refusal_of("x = {"same(".repeat(60)}1{")".repeat(60)}", helper)
+    == "2: this is nested more than 60 levels deep"
+
+  ifs = List.filled_by(59, depth => "if tier:\n     {" ".repeat(depth)}").join("")
+  expect refusal_of("{ifs}x = 1") == "accepted"
+  expect refusal_of("if tier: pass{"\n    elif tier: pass".repeat(200)}") == "accepted"
+}
