@@ -2,7 +2,7 @@
 import ./inputs { Input, describe_order }
 import ./numbers { Number }
 import ./paths { Path }
-import ./regions { matches }
+import ./regions { Span, is_declared, is_within, matches }
 import ./syntax { Refusal }
 import ./tables { Row, Table }
 import ./trials { Answer, Answers }
@@ -20,6 +20,8 @@ pub type Checked {
 }
   claim @examples.size == @table.rows.size
   claim every at, example in @examples { illustrates(example, @table.rows[at]) }
+  // So no row is for orders that can't happen.
+  claim every example in @examples { is_within(example.order, @table.ranges) }
 
 spec fn illustrates(example: Example, row: Row) -> Bool {
   matches(row.region, example.order) and match row.outcome {
@@ -37,22 +39,30 @@ pub fn check(take table: Table, inputs: [Input], answers: Answers) -> Checked {
   var examples = List<Example>(), drifts = List<Drift>()
   for at, row in table.rows {
     found = find_drifts(at, row, inputs, answers)
-    examples.push(pick_example(row, inputs, answers) else fail no_example(found[0], inputs))
+    examples.push(
+      pick_example(row, table.ranges, inputs, answers) else fail no_example(found[0], inputs)
+    )
     drifts.extend(found)
   }
 
   Checked { table, examples, drifts }
 }
 
-fn pick_example(row: Row, inputs: [Input], answers: Answers) -> Example? {
+fn pick_example(row: Row, ranges: [Span], inputs: [Input], answers: Answers) -> Example? {
   claim if result is some(example) {
-    illustrates(example, row) and answers.get(example.order) == example.answer
+    illustrates(example, row)
+      and is_within(example.order, ranges)
+      and answers.get(example.order) == example.answer
   }
 
   for path in row.paths {
     for order in trials.orders_for(path, inputs) {
+      if not (is_declared(order, ranges) and row.region.has(order)) {
+        panic("a row has a stray path")
+      }
+
       answer = by_hand(row, order)
-      if row.region.has(order) and answer is not :other(_) and answers.get(order) == answer {
+      if answer is not :other(_) and answers.get(order) == answer {
         return Example { order, answer }
       }
     }
@@ -66,7 +76,7 @@ fn find_drifts(at: Size, row: Row, inputs: [Input], answers: Answers) -> List<Dr
   var drifts = List<Drift>()
   for path in row.paths {
     for order in trials.orders_for(path, inputs) {
-      if not row.region.has(order) { panic("a row lost one of its paths") }
+      if not row.region.has(order) { panic("a row has a stray path") }
 
       example = Example {
         order,

@@ -93,7 +93,7 @@ pub fn Formula.rounded(self, mode: Round, places: Int) -> Formula? {
 // To become an int, it has to have been rounded already.
 pub fn Formula.converted(self, kind: Kind) -> Formula? {
   if @constant() is some(number) { return Formula.of(try number.converted(kind)) }
-  if @kind == kind { return self }
+  if @kind == kind { return copy self }
   Formula { steps: @steps + [:convert(kind, @last())], kind }
 }
 

@@ -39,6 +39,12 @@ pub spec fn is_within(order: [Int], ranges: [Span]) -> Bool {
     and every axis in 0..order.size { ranges[axis].low <= order[axis] <= ranges[axis].high }
 }
 
+pub fn is_declared(order: [Int], ranges: [Span]) -> Bool {
+  claim result == is_within(order, ranges)
+
+  order.size == ranges.size and every axis in 0..order.size { ranges[axis].has(order[axis]) }
+}
+
 pub spec fn matches_exactly_one(regions: [Region], ranges: [Span]) -> Bool {
   every order: List<Int> {
     if is_within(order, ranges) { regions.count(region => matches(region, order)) == 1 }
