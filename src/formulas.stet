@@ -93,8 +93,8 @@ pub fn Formula.rounded(self, mode: Round, places: Int) -> Formula? {
 // To become an int, it has to have been rounded already.
 pub fn Formula.converted(self, kind: Kind) -> Formula? {
   if @constant() is some(number) { return Formula.of(try number.converted(kind)) }
-  if @kind == kind { return copy self }
-  Formula { steps: @steps + [:convert(kind, @last())], kind }
+  if @kind == kind { return self }
+  Formula { steps: (copy @steps) + [:convert(kind, @last())], kind }
 }
 
 fn Step.renumbered(self, moved_to: [Size]) -> Step {

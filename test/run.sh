@@ -1,0 +1,26 @@
+#!/bin/sh
+# Runs the built program on the README's example, on a large price list, and with nowhere to write.
+set -eu
+project=$(dirname "$0")/..
+
+"$PROGRAM" "$project/examples/trade_counter.py" price_cents tier=retail,trade,pro \
+  group=lumber,drywall,paint,tools quantity=1..500 list_cents=1..100000 > table
+diff "$project/examples/trade_counter.txt" table
+
+# There are 5 tiers, 200 groups and 4 bands of the widest range, but only 3 rates among the groups.
+cat > large.py <<'END'
+GROUP_PERCENT = {f"g{n}": n % 3 for n in range(1, 201)}
+
+def price(tier, group, quantity, each):
+    percent = 3 * tier + GROUP_PERCENT[group]
+    percent += 15 * ((quantity >= 10) + (quantity >= 1000) + (quantity >= 1000000000000))
+    return quantity * each * (100 - percent) // 100
+END
+"$PROGRAM" large.py price tier=0,1,2,3,4 "group=$(seq -s, -f g%g 200)" \
+  quantity=1..9223372036854775807 each=1..9223372036854775807 > table
+test "$(grep -c '^[0-9]' table)" = 60
+
+code=0
+"$PROGRAM" large.py price tier=0 group=g1 quantity=1..9 each=5 > /dev/full 2> error || code=$?
+test "$code" = 3
+grep -q 'the output was lost' error
