@@ -7,7 +7,21 @@
 ## Rules that must always hold
 1. Every order within the declared ranges matches exactly one row.
 2. A row's example is an order of that row, and working it by hand gives the same whole cents as the original function.
-3. The row that an order matches says what the register really does with that order.
+3. The row that an order matches says what the register really does with that order, or warns that floats may round it the other way.
 4. No row describes orders that can't happen.
 5. A loop or an unsupported condition is refused with its line. It's never guessed at.
 6. If anything is refused or any check fails, no table is printed.
+
+## Other rules
+- A result with a fraction of a cent is rounded to the nearest, with halves going up. A float is first read to 13 significant digits, so 1 - 0.07 is 0.93.
+- Conditions go the way that Python's floats send them, so `0.1 + 0.05 > 0.15` is true.
+- If floating-point error spoils every example that's tried for a row, the function is refused.
+- Loops, recursion and unsupported syntax are refused anywhere in the function or its helpers, even where no order reaches. The rest of the file may have loops.
+- A condition is refused if it cuts a range into more than three bands, or if its sides are so close that 5,000 steps of search can't settle it.
+- A `min` or `max` that rows can't show stays in the price, as "at most" or "at least".
+- An order for which the function raises on purpose, or returns None, gets a "no price" row. One that would crash it, as by a missing key or a division by zero, causes a refusal that names the line and the order.
+- Rows merge when their prices are equal by algebra and they differ in one column. That isn't always the fewest rows possible.
+- A parameter that never decides the row gets no column.
+- A number with a decimal point is passed as a float, and any number as a Decimal if its parameter is annotated so. Quote a choice to pass it as text, as in `"group='10','20'"`. A choice can't contain a comma or `..`.
+- Top-level values are read once the file has loaded, so a rate that depends on today's date is tabled as it is today.
+- A file is refused if it changes the precision or rounding of all Decimals, or nests a function's code more than 60 levels deep. One that takes over 60 seconds to load is given up on, with no line to name.
