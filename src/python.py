@@ -171,7 +171,8 @@ def as_ifs(match):
     for case in reversed(match.cases):
         line = case.pattern.lineno
         guards = [case.guard] if case.guard else []
-        test = ast.BoolOp(ast.And(), [pattern_test(case.pattern, subject, match.subject), *guards], lineno=line)
+        fits = pattern_test(case.pattern, subject, match.subject)
+        test = ast.BoolOp(ast.And(), [fits, *guards], lineno=line)
         rest = [ast.If(test, case.body, rest, lineno=line)]
         if is_capture(case.pattern):
             rest.insert(0, ast.Assign([ast.Name(case.pattern.name)], subject, lineno=line))
@@ -242,7 +243,8 @@ class FileReader:
         if node.args.vararg or node.args.kwarg:
             raise Refusal(node.lineno, "*args and **kwargs aren't supported")
 
-        parameters = [self.parameter(each, node.lineno) for each in signature_of(function).parameters.values()]
+        declared = signature_of(function).parameters.values()
+        parameters = [self.parameter(each, node.lineno) for each in declared]
         self.being_read.add(function)
         body = FunctionReader(self, function.__code__.co_varnames).block(node.body)
         self.being_read.remove(function)
@@ -358,10 +360,12 @@ class FunctionReader:
             case ast.BoolOp(ast.Or(), values):
                 return Form.any_of(self.expressions(values))
             case ast.Compare(left, [ast.In() | ast.NotIn() as relation], [ast.Call(function, ends, [])]) if (
-                    isinstance(function, ast.Name) and self.fixed_value(function) is range and len(ends) in (1, 2)):
+                    self.names(function, range) and len(ends) in (1, 2)):
                 low, high = [ast.Constant(0, lineno=node.lineno), *ends][-2:]
                 inside = Form.builtin(Builtin.in_range, self.expressions([left, low, high]))
-                return inside if isinstance(relation, ast.In) else Form.negation(Expression(node.lineno, inside))
+                if isinstance(relation, ast.In):
+                    return inside
+                return Form.negation(Expression(node.lineno, inside))
             case ast.Compare(left, relations, rights):
                 links = zip([RELATIONS[type(each)] for each in relations], self.expressions(rights))
                 return Form.comparison(self.expression(left), list(links))
@@ -394,7 +398,7 @@ class FunctionReader:
                 return Form.builtin(Builtin.convert(Kind.float), [self.expression(number)])
             case decimal.Decimal, [ast.Constant()], []:
                 return self.file.constant(self.fixed_value(node), node).form
-            case decimal.Decimal, [ast.Call(inner, [number], [])], [] if self.is_str(inner):
+            case decimal.Decimal, [ast.Call(inner, [number], [])], [] if self.names(inner, str):
                 return Form.builtin(Builtin.decimal_of_str, [self.expression(number)])
             case decimal.Decimal, [number], []:
                 return Form.builtin(Builtin.convert(Kind.decimal), [self.expression(number)])
@@ -403,8 +407,9 @@ class FunctionReader:
             case function, [number], [] if callable(function) and function in TO_WHOLE:
                 rounded = Expression(node.lineno, self.rounded(number, TO_WHOLE[function], 0))
                 return Form.builtin(Builtin.convert(Kind.whole), [rounded])
-            case function, _, keywords if self.file.definition(function) and all(each.arg for each in keywords):
-                return self.helper_call(function, node)
+            case function, _, keywords if self.file.definition(function):
+                if all(each.arg for each in keywords):
+                    return self.helper_call(function, node)
         raise unsupported(node)
 
     def helper_call(self, function, node):
@@ -414,7 +419,8 @@ class FunctionReader:
             bound = signature_of(function).bind(*node.args, **keywords)
         except TypeError as error:
             raise Refusal(node.lineno, f"this call would fail: {error}") from None
-        return Form.helper(position, [(name, self.expression(each)) for name, each in bound.arguments.items()])
+        arguments = [(name, self.expression(each)) for name, each in bound.arguments.items()]
+        return Form.helper(position, arguments)
 
     def rounded(self, number, mode, places):
         return Form.builtin(Builtin.round(mode, places), [self.expression(number)])
@@ -427,8 +433,8 @@ class FunctionReader:
             raise unsupported(mode)
         return self.rounded(number, DECIMAL_ROUNDINGS[rounding], -size.as_tuple().exponent)
 
-    def is_str(self, node):
-        return isinstance(node, ast.Name) and self.fixed_value(node) is str
+    def names(self, node, builtin):
+        return isinstance(node, ast.Name) and self.fixed_value(node) is builtin
 
     def fixed_value(self, node):
         """Returns the value of a literal, or of a name from outside the function."""
@@ -437,7 +443,7 @@ class FunctionReader:
                 return value
             case ast.UnaryOp(ast.USub(), ast.Constant(int(value))):
                 return -value
-            case ast.Call(function, [ast.Constant(value)], []) if self.fixed_value(function) is decimal.Decimal:
+            case ast.Call(maker, [ast.Constant(value)], []) if self.fixed_value(maker) is decimal.Decimal:
                 with contextlib.suppress(decimal.InvalidOperation, TypeError):
                     return decimal.Decimal(value)
             case ast.Name(name) if name not in self.local_names:
