@@ -1,8 +1,8 @@
 #!/usr/bin/env python3
 """Reads printed tables as counter staff would, and tries every order on the original function.
 
-It makes up tangled pricing functions, and shares no code with the program. Give it a number to try
-more of them.
+It makes up tangled pricing functions and lists of case prices, and shares no code with the program.
+An order may differ only in a row that a note names. Give it a number to try more of them.
 """
 import decimal
 import itertools
@@ -17,6 +17,7 @@ TIERS = ["retail", "trade", "pro"]
 GROUPS = ["lumber", "paint", "tools", "drywall"]
 DECLARED = {"tier": TIERS, "group": GROUPS, "quantity": range(1, 31), "each": range(198, 202)}
 RANGES = ["tier=" + ",".join(TIERS), "group=" + ",".join(GROUPS), "quantity=1..30", "each=198..201"]
+CENT = {"cents": "1", "dollars": "0.01"}
 
 ROUNDINGS = {
     " down": decimal.ROUND_FLOOR, " up": decimal.ROUND_CEILING,
@@ -86,6 +87,40 @@ def make_source(rng):
     ])
 
 
+def decimal_step(rng):
+    size = rng.choice([3, 4, 6, 6, 8, 9, 12, 100])
+    return rng.choice([
+        f"total = total / {size}", f"total = total / {size}", f"total = total * {size}",
+        f"total = total / {size} * {rng.choice([3, 9, 45])}", "total = total * Decimal('0.90')",
+        "total -= total * 10 / 100", "total += total * Decimal('0.2')", "total += Decimal('2.505')",
+        "total = total * Decimal('1.0825')", "total = total * Decimal(0.9)",
+        "total = total * Decimal('0.9876543210987')", "total = total / quantity",
+        "total = total / (each - 197)", "total = to_cents(total)", "total = to_cents(total) * quantity",
+        "total = max(total, Decimal('0.125') * each)", "total = total // 6 * 5 + total % 6",
+    ])
+
+
+def make_decimal_source(rng, cent):
+    """Makes up a list of case prices. Its only rounding is in to_cents."""
+    body = []
+    for tier in TIERS:
+        case = f"Decimal('{rng.randint(100, 9999) / 100:.2f}')"
+        start = rng.choice([
+            f"{case} * quantity", f"{case} * quantity * each", f"{case} / 6 * quantity",
+            f"{case} * quantity / 6 * Decimal('0.90')", f"Decimal(quantity) / 12 * {case} * 3",
+        ])
+        steps = [f"total = {start}", *[decimal_step(rng) for _ in range(rng.randint(1, 3))]]
+        steps += [f"if quantity >= {rng.randint(5, 25)}:", f"    {decimal_step(rng)}"]
+        body += [f"if tier == {tier!r}:", *["    " + line for line in steps]]
+    mode = rng.choice(["HALF_UP", "HALF_UP", "HALF_EVEN", "DOWN", "UP"])
+    return "\n".join([
+        "from decimal import *", "def to_cents(total):",
+        f"    return total.quantize(Decimal('{cent}'), ROUND_{mode})",
+        "def price(tier, group, quantity, each):", *["    " + line for line in body],
+        f"    return {rng.choice(['total', 'to_cents(total)', 'to_cents(total)'])}", "",
+    ])
+
+
 def read_table(text):
     """Returns each row as a dict from its columns' titles, and the notes."""
     _, grid, notes = text.split("\n\n")
@@ -110,7 +145,7 @@ def allows(cell, value):
 
 def rounded(amount, mode, step=1):
     steps = Fraction(amount) / step
-    near = decimal.Context(prec=60).divide(steps.numerator, steps.denominator)
+    near = decimal.Context(prec=200).divide(steps.numerator, steps.denominator)
     return int(near.to_integral_value(mode)) * step
 
 
@@ -124,14 +159,14 @@ def split_clauses(words):
     return clauses
 
 
-def work_out(words, order, usual, that=None):
+def work_out(words, order, usual, cent, that=None):
     *subtotals, words = words.split("; ")
     for name, definition in (sentence.split(" = ") for sentence in subtotals):
-        order = {**order, name: work_out(definition, order, usual)}
+        order = {**order, name: work_out(definition, order, usual, cent)}
 
     first, *clauses = split_clauses(words)
     if first.startswith("("):
-        return work_out(first[1:-1], order, usual, that)
+        return work_out(first[1:-1], order, usual, cent, that)
 
     amount = Fraction(1)
     for factor in first.split(" × "):
@@ -141,58 +176,90 @@ def work_out(words, order, usual, that=None):
             amount *= that if factor == "that" else order[factor] if factor in order else Fraction(factor)
 
     for clause in clauses:
-        if found := re.fullmatch(r"rounded(.*?)(?: to a multiple of (.*))?", clause):
-            amount = Fraction(rounded(amount, ROUNDINGS[found[1] or usual], Fraction(found[2] or 1)))
+        if found := re.fullmatch(r"rounded(.*?)(?: to a multiple of (.*)| to a (whole) number)?", clause):
+            step = Fraction(1 if found[3] else found[2] or cent)
+            amount = Fraction(rounded(amount, ROUNDINGS[found[1] or usual], step))
         else:
             verb = next(verb for verb in CLAUSES if clause.startswith(verb))
-            amount = CLAUSES[verb](amount, work_out(clause.removeprefix(verb), order, usual, amount))
+            amount = CLAUSES[verb](amount, work_out(clause.removeprefix(verb), order, usual, cent, amount))
     return amount
 
 
-def check(source):
+def rows_named(cause, notes):
+    return (re.search(rf"{cause} in rows? ([\d, ]+),", notes) or [None, ""])[1].split(", ")
+
+
+def loses_digits(namespace, order):
+    """Asks Python whether it cut any result short, apart from those that to_cents is meant to."""
+    with decimal.localcontext(flags=[]) as context:
+        namespace["price"](**order)
+        return context.flags[decimal.Inexact]
+
+
+def unflagged(to_cents):
+    def call(total):
+        with decimal.localcontext():
+            return to_cents(total)
+    return call
+
+
+def check(source, unit):
     with open("prices.py", "w") as file:
         file.write(source)
-    run = subprocess.run([os.environ["PROGRAM"], "prices.py", "price", *RANGES],
+    options = ["--dollars"] if unit == "dollars" else []
+    run = subprocess.run([os.environ["PROGRAM"], "prices.py", "price", *RANGES, *options],
                          capture_output=True, encoding="utf-8")
     assert run.returncode == 0, run.stderr
 
     rows, notes = read_table(run.stdout)
     usual = (re.search(r'"rounded" means rounded(.*?)\.', notes) or [None, None])[1]
-    floating = (re.search(r"floating point in rows? ([\d, ]+),", notes) or [None, ""])[1].split(", ")
+    floating, shortened = rows_named("floating point", notes), rows_named("28 digits", notes)
+    cent = Fraction(CENT[unit])
     namespace = {}
     exec(source, namespace)
+    namespace["to_cents"] = unflagged(namespace.get("to_cents"))
 
     def charged(order):
-        return rounded(Fraction(f"{namespace['price'](**order):.6f}"), decimal.ROUND_HALF_UP)
+        result = namespace["price"](**order)
+        meant = Fraction(f"{result:.6f}" if isinstance(result, float) else result)
+        return rounded(meant / cent, decimal.ROUND_HALF_UP)
+
+    def quoted(row, order):
+        return work_out(row[f"Price in {unit}"], order, usual, cent) / cent
 
     def matching(order):
         return [row for row in rows if all(allows(row.get(name, "any"), order[name]) for name in order)]
 
-    used = set()
+    used, inexact = set(), set()
     for values in itertools.product(*DECLARED.values()):
         order = dict(zip(DECLARED, values))
         [row] = matching(order)
         used.add(row["Row"])
-        by_hand = work_out(row["Price in cents"], order, usual)
-        if by_hand != charged(order):
+        if loses_digits(namespace, order):
+            inexact.add(row["Row"])
+        by_hand = quoted(row, order)
+        if by_hand != charged(order) and row["Row"] not in shortened:
             # Floats may tip one rounding, which can be of each item's price or to ten cents.
-            words = row["Price in cents"]
+            words = row[f"Price in {unit}"]
             step = order["quantity"] if "times quantity" in words else 10 if "multiple" in words else 1
             assert row["Row"] in floating and abs(by_hand - charged(order)) == step, (order, row, by_hand)
     assert len(used) == len(rows), "a row matches no order"
+    assert used.intersection(shortened) <= inexact, "a row is named though its arithmetic always fits"
 
     for row in rows:
         tier, group, quantity, each = row["Example order"].split(", ")
         order = dict(zip(DECLARED, [tier, group, int(quantity.split()[1]), int(each.split()[1])]))
         assert matching(order) == [row], row
         cents = Fraction(row["Costs"].replace("$", "")) * 100
-        assert cents == charged(order) == work_out(row["Price in cents"], order, usual), row
+        assert cents == charged(order) == quoted(row, order), row
 
 
 for seed in range(int(sys.argv[1]) if sys.argv[1:] else 40):
-    made_up = make_source(random.Random(seed))
-    try:
-        check(made_up)
-    except Exception:
-        print(f"seed {seed}:\n{made_up}")
-        raise
+    rng = random.Random(seed)
+    either = "dollars" if seed % 2 else "cents"
+    for made_up, unit in (make_source(rng), "cents"), (make_decimal_source(rng, CENT[either]), either):
+        try:
+            check(made_up, unit)
+        except Exception:
+            print(f"seed {seed}, in {unit}:\n{made_up}")
+            raise
