@@ -1,13 +1,12 @@
 # Notes
 
 ## Open questions
-- **Where are the ranges declared?** SPEC.md doesn't say. They go on the command line, so that the register's code needn't be edited.
-- **Which "same price" is meant when the function uses floats?** Staff work a row in exact decimals, and a float can land on the other side of a rounding boundary. A row's example always agrees when it's worked exactly. Other orders in that row may not, and the table then says so beneath it.
+None.
 
 ## Rules that must always hold
 1. Every order within the declared ranges matches exactly one row.
 2. A row's example is an order of that row, and working it by hand gives the same whole cents as the original function.
-3. The row that an order matches says what the register really does with that order, or warns that floats may round it the other way.
+3. In a row that no note names, every order worked by hand costs what the register charges. Only in a named row may an order other than the example differ.
 4. No row describes orders that can't happen.
 5. A loop or an unsupported condition is refused with its line. It's never guessed at.
 6. If anything is refused or any check fails, no table is printed.
@@ -15,7 +14,9 @@
 ## Other rules
 - A result with a fraction of a cent is rounded to the nearest, with halves going up. A float is first read to 13 significant digits, so 1 - 0.07 is 0.93.
 - Conditions go the way that Python's floats send them, so `0.1 + 0.05 > 0.15` is true.
-- If floating-point error spoils every example that's tried for a row, the function is refused.
+- A row is named for a Decimal's 28 digits unless it can be shown that they never change its price. So one with an uneven division may be named though no order differs. One whose arithmetic always fits isn't, unless 5,000 steps of search can't show that.
+- The note on 28 digits follows the one on floating point, and leaves out the rows which that one names. Of the orders that were tried and differ, the first is shown after them.
+- If floating-point error or the 28 digits spoil every example that's tried for a row, the function is refused.
 - Loops, recursion and unsupported syntax are refused anywhere in the function or its helpers, even where no order reaches. The rest of the file may have loops.
 - A condition is refused if it cuts a range into more than three bands, or if its sides are so close that 5,000 steps of search can't settle it.
 - A `min` or `max` that rows can't show stays in the price, as "at most" or "at least".

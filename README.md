@@ -31,6 +31,14 @@ These are three of [its 11 rows](examples/trade_counter.txt):
 
 Anything else is refused with its line, as in `prices.py, line 12: a loop can't be turned into table rows`. So is a condition that rows can't show: one that keeps switching, like `quantity % 12 == 0`, or that turns on two ranges at once, like `quantity * list_cents > 50000`. For the second, declare the prices as choices, as in `list_cents=250,1999`.
 
+## When a row can differ from the register
+Staff work a row exactly, but Python's floats are binary and its Decimals keep only 28 digits. So `Decimal("17.26") * 35 / 6 * Decimal("0.90")` falls just short of 90.615, and rounds to $90.61 where staff get $90.62. A note beneath the table names the rows at risk:
+
+    The register keeps only 28 digits in row 2, so an amount that falls exactly on a
+    rounding boundary may go the other way there.
+
+There's a note like it for floating point. An example always agrees with the register, and so does every order in a row that no note names.
+
 ## How sure it is
 **Checked on every run,** and no table is printed unless the checks pass. It's proved that whatever passes them has these properties:
 - Every order within the declared ranges matches exactly one row.
@@ -39,4 +47,4 @@ Anything else is refused with its line, as in `prices.py, line 12: a loop can't 
 
 The proofs are about the table before it's put into words. Calling Python, turning its result into whole cents, and the exact arithmetic itself are only tested. Each run also compares both ends of every path, and a few orders between, with the original function.
 
-**Only tested:** that a row's price is right for all its other orders, that rows with the same outcome are merged, the wording, and the refusals. test/every_order.py makes up pricing functions, reads the printed tables as staff would, and tries every order on the original.
+**Only tested:** that a row's price is right for all its other orders unless a note names the row, that rows with the same outcome are merged, the wording, and the refusals. test/every_order.py makes up pricing functions with ints, floats and Decimals, reads the printed tables as staff would, and tries every order on the original.

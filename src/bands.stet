@@ -25,7 +25,7 @@ const max_bands = 3
 
 // A threshold takes about 130 boxes in the widest range. This ends a search that's making no
 // progress, as when the two sides differ only by floating-point error.
-const max_boxes = 5000
+pub const max_boxes = 5000
 
 type Band { span: Span, holds: Bool }
 
@@ -80,7 +80,7 @@ fn decide(left: Formula, test: Test, right: Formula, box: [Span]) -> Bool? {
 }
 
 // Cuts the widest of the axes in two.
-fn halves(box: [Span], axes: [Size]) -> (List<Span>, List<Span>)? {
+pub fn halves(box: [Span], axes: [Size]) -> (List<Span>, List<Span>)? {
   axis = try axes.max_by(each => i128(box[each].high) - box[each].low)
   span = box[axis]
   if span.is_single() { return none }

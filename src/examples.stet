@@ -1,7 +1,9 @@
 // Checks a table against the original function's answers, and gives each row an example.
+import ./formulas { Formula }
 import ./inputs { Input, describe_order }
-import ./numbers { Number }
+import ./numbers { Number, decimal_digits }
 import ./paths { Path }
+import ./precision
 import ./regions { Span, is_declared, is_within, matches }
 import ./syntax { Refusal }
 import ./tables { Row, Table }
@@ -10,8 +12,14 @@ import ./trials { Answer, Answers }
 // An order, and the original function's answer for it.
 pub data Example { order: List<Int>, answer: Answer }
 
-// An order for which the function's floats round the other way from the row's exact arithmetic.
-pub data Drift { row: Size, line: Int, example: Example, by_hand: Answer }
+// Why the register may charge something other than what a row works out to by hand.
+pub table Risk   | culprit: Str {
+  float_rounding | "floating-point error"
+  long_decimal   | "keeping only {decimal_digits} digits"
+}
+
+// An order for which the function rounds the other way from the row's exact arithmetic.
+pub data Drift { row: Size, line: Int, risk: Risk, example: Example, by_hand: Answer }
 
 pub type Checked {
   pub readonly table: Table,
@@ -71,7 +79,7 @@ fn pick_example(row: Row, ranges: [Span], inputs: [Input], answers: Answers) -> 
   none
 }
 
-// Fails if the row and the function disagree for any reason but floating-point error.
+// Fails if the row and the function disagree for any reason but a known risk.
 fn find_drifts(at: Size, row: Row, inputs: [Input], answers: Answers) -> List<Drift> {
   var drifts = List<Drift>()
   for path in row.paths {
@@ -88,23 +96,32 @@ fn find_drifts(at: Size, row: Row, inputs: [Input], answers: Answers) -> List<Dr
 
       exact = by_hand(row, order)
       if example.answer == exact { continue }
-      if not may_drift(path, row) { fail mismatch(path.line, example, exact, inputs) }
-      drifts.push(Drift { row: at, line: path.line, example, by_hand: exact })
+      risk = risk_of(path, row) else fail mismatch(path.line, example, exact, inputs)
+      drifts.push(Drift { row: at, line: path.line, risk, example, by_hand: exact })
     }
   }
 
   drifts
 }
 
-// Floating-point error can only reach a whole cent by tipping a rounding. A recipe leaves out the
-// rounding of what's already whole, but Python can still cut 929.9999 down to 929.
-pub fn may_drift(path: Path, row: Row) -> Bool {
-  :price(formula) = path.ending else return false
+// Returns none if every order on the path costs what the row works out to.
+pub fn risk_of(path: Path, row: Row) -> Risk? {
+  (:price(formula), :price(recipe)) = (path.ending, row.outcome) else return none
+  if formula.has_floats() {
+    return if has_rounding(formula, row) { :float_rounding } else { none }
+  }
+
+  if precision.keeps_every_cent(formula, path.box, recipe.unit) { none } else { :long_decimal }
+}
+
+// A recipe leaves out the rounding of what's already whole, but Python can still cut 929.9999 down
+// to 929.
+fn has_rounding(formula: Formula, row: Row) -> Bool {
   cuts_off = formula.steps.any(
     step => step is :round(:floor | :ceiling | :down | :up, _, _)
       | :arithmetic(:floor_divide | :remainder, _, _)
   )
-  formula.has_floats() and (cuts_off or not row.outcome.roundings().is_empty())
+  cuts_off or not row.outcome.roundings().is_empty()
 }
 
 fn by_hand(row: Row, order: [Int]) -> Answer {
@@ -127,7 +144,7 @@ fn mismatch(line: Int, example: Example, expected: Answer, inputs: [Input]) -> R
 fn no_example(drift: Drift, inputs: [Input]) -> Refusal {
   Refusal {
     line: drift.line,
-    reason: "floating-point error spoiled every example that was tried: {contrast(drift.example, drift.by_hand, inputs)}",
+    reason: "{drift.risk.culprit} spoiled every example that was tried: {contrast(drift.example, drift.by_hand, inputs)}",
   }
 }
 

@@ -36,7 +36,7 @@ pub fn Formula.up_to(self, at: Size) -> Formula {
 
 pub fn Formula.has_floats(self) -> Bool { @constant() is none and @kinds().has(:float) }
 
-fn Formula.kinds(self) -> List<Kind> {
+pub fn Formula.kinds(self) -> List<Kind> {
   var kinds = List<Kind>()
   for step in @steps {
     kinds.push(match step {

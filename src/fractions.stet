@@ -61,6 +61,8 @@ pub fn Fraction.is_below(self, other: Fraction) -> Bool {
 
 pub fn Fraction.negated(self) -> Fraction { Fraction { ..self, numerator: @numerator.neg() } }
 
+pub fn Fraction.abs(self) -> Fraction { Fraction { ..self, numerator: @numerator.abs() } }
+
 pub fn Fraction.plus(self, other: Fraction) -> Fraction {
   reduced(
     @numerator.mul(other.denominator).add(other.numerator.mul(@denominator)),
@@ -79,6 +81,13 @@ pub fn Fraction.over(self, divisor: Fraction) -> Fraction? {
   reduced(@numerator.mul(divisor.denominator), @denominator.mul(divisor.numerator))
 }
 
+// Returns the largest fraction that both are whole multiples of, or zero if both are zero.
+pub fn Fraction.gcd(self, other: Fraction) -> Fraction {
+  left = @numerator.mul(other.denominator).magnitude
+  right = other.numerator.mul(@denominator).magnitude
+  reduced(left.gcd(right).to_integer(), @denominator.mul(other.denominator))
+}
+
 // Moves the decimal point to the right.
 pub fn Fraction.shifted(self, places: Int) -> Fraction {
   if places == 0 { self } else { @times(power(10, places)) }
@@ -91,10 +100,14 @@ pub fn Fraction.rounded(self, mode: Round, places: Int = 0) -> Fraction {
 
 // Rounds to a number of significant digits, with ties going to the even one.
 pub fn Fraction.to_significant(self, digits: Int) -> Fraction {
-  size = Fraction { ..self, numerator: @numerator.abs() }
+  @rounded(:half_even, digits - @whole_digits())
+}
+
+// Returns how many digits come before the point. That's 0 for 0.5, and -1 for 0.05.
+pub fn Fraction.whole_digits(self) -> Int {
+  size = @abs()
   estimate = size.numerator.decimal().size - @denominator.decimal().size
-  whole_digits = if size.is_below(power(10, estimate)) { estimate } else { estimate + 1 }
-  @rounded(:half_even, digits - whole_digits)
+  if size.is_below(power(10, estimate)) { estimate } else { estimate + 1 }
 }
 
 // Returns how many places it takes to write as a decimal, or none if the digits never end.

@@ -31,3 +31,8 @@ test "arithmetic agrees with Ints" (a: i32, b: i32, places: u8) {
   expect x.is_below(y) == (a < b)
   expect Fraction.parse(x.text()) == x
 }
+
+expect read("0.75").gcd(read("-0.1")) == read("0.05") and read("0").gcd(read("4")) == read("4")
+
+expect ["0.05", "0.5", "1", "-999.9", "1000"].map(text => read(text).whole_digits())
+  == [-1, 0, 1, 3, 4]

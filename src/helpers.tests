@@ -27,7 +27,8 @@ pub fn rounded(formula: Formula, mode: Round, places: Int = 0) -> Formula {
 
 // Returns the formula for a Python expression that has no branches.
 pub fn formula_of(expression: Str) -> Formula {
-  program = python.read("import math\ndef price(quantity, each):\n return {expression}", "price")
+  imports = "import math\nfrom decimal import Decimal"
+  program = python.read("{imports}\ndef price(quantity, each):\n return {expression}", "price")
   found = paths.explore(program, inputs.parse_all(["quantity=1..500", "each=1..10000"]))
   if found[0].ending is :price(formula) { formula } else { panic("it has no price") }
 }

@@ -7,7 +7,7 @@ pub type Kind = whole | float | decimal
 pub type Operator = add | subtract | multiply | divide | floor_divide | remainder | least | most
 pub data Number { kind: Kind, value: Fraction }
 
-const decimal_digits = 28  // This is the precision of Python's default context.
+pub const decimal_digits = 28  // This is the precision of Python's default context.
 const trusted_float_digits = 13
 
 // Works it out as a person would. Returns none for a division by zero.

@@ -45,6 +45,18 @@ pub fn Polynomial.times(self, other: Polynomial) -> Polynomial {
   })))
 }
 
+// Returns none unless the divisor is one term, whose unknowns all cancel out.
+pub fn Polynomial.over(self, divisor: Polynomial) -> Polynomial? {
+  [only] = divisor.terms else return none
+  var terms = copy @terms
+  for edit term in terms {
+    term.coefficient = try term.coefficient.over(only.coefficient)
+    for factor in only.factors { _ = term.factors.remove(try term.factors.find(factor)) }
+  }
+
+  collected(terms)
+}
+
 pub fn Polynomial.constant(self) -> Fraction? {
   match @terms {
     [] => Fraction.of(0)
@@ -55,6 +67,13 @@ pub fn Polynomial.constant(self) -> Fraction? {
 
 // Returns 1 over it, if it's a constant other than zero.
 pub fn Polynomial.reciprocal(self) -> Fraction? { Fraction.of(1).over(try @constant()) }
+
+// Whenever the unknowns are whole, its value is a whole multiple of this.
+pub fn Polynomial.grain(self) -> Fraction {
+  var grain = Fraction.of(0)
+  for term in @terms { grain = grain.gcd(term.coefficient) }
+  grain
+}
 
 // Returns true if it needs no rounding to that many places whenever the unknowns are whole.
 pub fn Polynomial.is_rounded(self, places: Int) -> Bool {

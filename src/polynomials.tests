@@ -13,3 +13,13 @@ expect Polynomial.unknown(0).scaled(exact("0.85")).is_rounded(2)
 expect not Polynomial.unknown(0).scaled(exact("0.85")).is_rounded(1)
 expect Polynomial.of(exact("4")).reciprocal() == exact("0.25")
 expect Polynomial.of(exact("0")).reciprocal() is none
+
+test "a sum is divided only by a term that cancels out of it" {
+  x = Polynomial.unknown(0)
+  y = Polynomial.unknown(1)
+  expect x.times(y.plus(x)).over(x.scaled(exact("4"))) == y.plus(x).scaled(exact("0.25"))
+  expect x.plus(y).over(each(x, x.plus(y), x.minus(x))) is none
+}
+
+expect Polynomial.unknown(0).scaled(exact("0.75")).plus(Polynomial.of(exact("2"))).grain()
+  == exact("0.25")

@@ -3,6 +3,7 @@ import unicode
 import unicode/wrapping
 import ./examples { Checked }
 import ./inputs { Input }
+import ./numbers { decimal_digits }
 import ./recipes { Unit }
 import ./regions { Span }
 import ./tables { Outcome, Row }
@@ -141,19 +142,7 @@ fn notes(checked: Checked, inputs: [Input], style: Style) -> Text {
     notes.push("Plain \"rounded\" means {wording.rounding_words(style.usual)}.")
   }
 
-  var at_risk = List<Text>()
-  for at, row in rows {
-    if row.paths.any(path => examples.may_drift(path, row)) { at_risk.push("{at + 1}") }
-  }
-
-  if not at_risk.is_empty() {
-    noun = if at_risk.size == 1 { "row" } else { "rows" }
-    notes.push(
-      "The register uses floating point in {noun} {at_risk.join(", ")}, so an amount that "
-        + "falls exactly on a rounding boundary may go the other way there."
-    )
-  }
-
+  notes.extend(warnings(rows))
   if checked.drifts.first() is some(drift) {
     notes.push("In row {drift.row + 1}, {examples.contrast(drift.example, drift.by_hand, inputs)}.")
   }
@@ -162,6 +151,31 @@ fn notes(checked: Checked, inputs: [Input], style: Style) -> Text {
     note => wrapping.at_spaces(note, F64(note_width), word => F64(unicode.display_width(word)))
   )
   unicode.format_table(lines.map(line => [line]), [])
+}
+
+// A row that's at risk both ways is only named for its floats.
+fn warnings(rows: [Row]) -> List<Text> {
+  var floats = List<Text>(), decimals = List<Text>()
+  for at, row in rows {
+    risks = row.paths.filter_map(path => examples.risk_of(path, row))
+    if risks.has(:float_rounding) {
+      floats.push("{at + 1}")
+    } else if risks.has(:long_decimal) {
+      decimals.push("{at + 1}")
+    }
+  }
+
+  warning("uses floating point", floats) + warning("keeps only {decimal_digits} digits", decimals)
+}
+
+fn warning(cause: Str, row_numbers: [Text]) -> List<Text> {
+  if row_numbers.is_empty() { return [] }
+
+  noun = if row_numbers.size == 1 { "row" } else { "rows" }
+  [
+    "The register {cause} in {noun} {row_numbers.join(", ")}, so an amount that "
+      + "falls exactly on a rounding boundary may go the other way there.",
+  ]
 }
 
 // The first way of rounding to the nearest that the table uses.

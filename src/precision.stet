@@ -1,0 +1,161 @@
+// Finds whether the digits that Python drops can change a price, without trying each order.
+//
+// Each step of a formula is followed as it's worked by hand, with a bound on how far off Python may
+// be. The value is a polynomial, which shows that $17.26 less 10% divides evenly by 6.
+import ./bands
+import ./formulas { Formula }
+import ./fractions { Fraction }
+import ./numbers { Kind, Operator, decimal_digits }
+import ./polynomials { Polynomial }
+import ./recipes { Unit }
+import ./regions { Span }
+
+type Amount { by_hand: Polynomial, error: Fraction }
+
+// Every unknown is a whole number, and is no further from zero than its size.
+type Unknowns { sizes: List<Fraction> = [] }
+
+// Returns true only if Python's price is the one that's worked by hand for every order in the box.
+// The formula mustn't have floats.
+pub fn keeps_every_cent(formula: Formula, box: [Span], unit: Unit) -> Bool {
+  if formula.constant() is not none or not formula.kinds().has(:decimal) { return true }
+
+  var pending: List<List<Span>> = [copy box]
+  for _ in 0..bands.max_boxes {
+    part = pending.pop() else return true
+    if cents_in(formula, part, unit) is not none { continue }
+
+    // The narrowest range goes first, since it may be a divisor such as a pack size of 4 or 5.
+    axes = formula.axes().filter(axis => not part[axis].is_single())
+    narrowest = axes.min_by(axis => i128(part[axis].high) - part[axis].low) else return false
+    (lower, upper) = bands.halves(part, [narrowest]) else panic("it has more than one value")
+    pending.push(upper)
+    pending.push(lower)
+
+    // After an uneven division, almost any one order will end the search.
+    pending.push(part.map(span => Span.of(span.high)))
+  }
+
+  false
+}
+
+// Returns none if it can't rule out that Python's price is another.
+fn cents_in(formula: Formula, box: [Span], unit: Unit) -> Amount? {
+  kinds = formula.kinds()
+  var unknowns = Unknowns {}, results = List<Amount>()
+  for at, step in formula.steps {
+    result = match step {
+      :constant(number) => {
+        results.push(exactly(Polynomial.of(number.value)))
+        continue
+      }
+      :input(axis, scale) => exactly(unknowns.steps_in(box[axis]).scaled(scale.exact(1)))
+      :arithmetic(operator, left, right) =>
+        try unknowns.combine(results[left], operator, results[right])
+      :round(mode, places, operand) => try unknowns.round(results[operand], mode, places)
+      :convert(_, operand) => results[operand]
+    }
+
+    results.push(unknowns.store(result, kinds[at]))
+  }
+
+  unknowns.round(results[formula.last()], :half_up, unit.places)
+}
+
+fn exactly(take by_hand: Polynomial) -> Amount { Amount { by_hand, error: Fraction.of(0) } }
+
+fn Amount.is_exact(self) -> Bool { @error.sign() == 0 }
+
+// Stands for some whole multiple of `grain` that's no further from zero than `size`.
+fn Unknowns.multiple_of(edit self, grain: Fraction, size: Fraction) -> Polynomial {
+  @sizes.push(size.over(grain) else return Polynomial.of(Fraction.of(0)))
+  Polynomial.unknown(@sizes.size - 1).scaled(grain)
+}
+
+fn Unknowns.steps_in(edit self, span: Span) -> Polynomial {
+  low = Fraction.of(span.low)
+  if span.is_single() { return Polynomial.of(low) }
+  @multiple_of(Fraction.of(1), larger(low.abs(), Fraction.of(span.high).abs()))
+}
+
+// Returns the furthest that it can be from zero.
+fn Unknowns.size(self, value: Polynomial) -> Fraction {
+  var total = Fraction.of(0)
+  for term in value.terms {
+    var product = term.coefficient.abs()
+    for factor in term.factors { product = product.times(@sizes[factor]) }
+    total = total.plus(product)
+  }
+
+  total
+}
+
+fn larger(a: Fraction, b: Fraction) -> Fraction {
+  if a.is_below(b) { b } else { a }
+}
+
+// Returns true if the value never needs more than that many significant digits.
+fn Unknowns.fits(self, value: Polynomial, digits: Int) -> Bool {
+  value.is_rounded(digits - @size(value).whole_digits())
+}
+
+// Adds the error of keeping a result as that kind of number.
+fn Unknowns.store(self, take amount: Amount, kind: Kind) -> Amount {
+  if kind == :whole or (amount.is_exact() and @fits(amount.by_hand, decimal_digits)) {
+    return amount
+  }
+
+  size = @size(amount.by_hand).plus(amount.error)
+  Amount { ..amount, error: amount.error.plus(size.shifted(1 - decimal_digits)) }
+}
+
+fn Unknowns.combine(edit self, left: Amount, operator: Operator, right: Amount) -> Amount? {
+  (a, b) = (left.by_hand, right.by_hand)
+  error = left.error.plus(right.error)
+  match operator {
+    :add => Amount { by_hand: a.plus(b), error }
+    :subtract => Amount { by_hand: a.minus(b), error }
+    :multiply => Amount {
+      by_hand: a.times(b),
+      error: left.error.times(@size(b).plus(right.error)).plus(right.error.times(@size(a))),
+    }
+    :least | :most => Amount { by_hand: @pick(a, operator, b), error }
+
+    // No order on a path divides by zero, so an exact divisor is at least as large as its grain.
+    :divide if right.is_exact() => Amount {
+      by_hand: try a.over(b),
+      error: try left.error.over(b.grain()),
+    }
+    :floor_divide if error.sign() == 0 => exactly(try @whole_quotient(a, b))
+    :remainder if error.sign() == 0 => exactly(a.minus(b.times(try @whole_quotient(a, b))))
+    :divide | :floor_divide | :remainder => none
+  }
+}
+
+fn Unknowns.pick(edit self, a: Polynomial, operator: Operator, b: Polynomial) -> Polynomial {
+  if a.minus(b).constant() is some(gap) {
+    return if (gap.sign() < 0) == (operator == :least) { a } else { b }
+  }
+
+  @multiple_of(a.grain().gcd(b.grain()), larger(@size(a), @size(b)))
+}
+
+fn Unknowns.whole_quotient(edit self, a: Polynomial, b: Polynomial) -> Polynomial? {
+  if a.over(b) is some(quotient) { return @rounded(quotient, :floor, 0) }
+  @multiple_of(Fraction.of(1), (try @size(a).over(b.grain())).rounded(:ceiling))
+}
+
+fn Unknowns.rounded(edit self, value: Polynomial, mode: Round, places: Int) -> Polynomial {
+  if value.is_rounded(places) { return value }
+  if value.constant() is some(number) { return Polynomial.of(number.rounded(mode, places)) }
+  @multiple_of(Fraction.of(1).shifted(-places), @size(value).rounded(:ceiling, places))
+}
+
+// Any error may tip a rounding, unless it's small and goes back to an amount that needed none.
+fn Unknowns.round(edit self, amount: Amount, mode: Round, places: Int) -> Amount? {
+  is_undone = mode is :half_up | :half_down | :half_even
+    and amount.by_hand.is_rounded(places)
+    and amount.error.is_below(Fraction.of(5).shifted(-places - 1))
+  if not (amount.is_exact() or is_undone) { return none }
+  exactly(@rounded(amount.by_hand, mode, places))
+}

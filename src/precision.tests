@@ -1,0 +1,112 @@
+import ./helpers { amount, exact, formula_of, span, whole_box }
+import ./numbers { Number }
+import ./recipes { Recipe }
+import ./trials
+
+fn is_safe(expression: Str, box: [Span] = whole_box) -> Bool {
+  keeps_every_cent(formula_of(expression), box, :dollars)
+}
+
+test "arithmetic that always fits is safe, even if it divides by 6 or by a range" {
+  expect is_safe(
+    each(
+      "Decimal('17.26') * quantity * each / 8 * Decimal('1.0825') * Decimal('0.987654321') / 100",
+      "Decimal('17.25') * quantity * each / 6",
+      "(Decimal('17.26') * each - Decimal('17.26') * each / 10) * quantity / 6",
+      "Decimal('17.26') * quantity * each / quantity",
+      "Decimal(each - each % 6) / 6 * quantity * Decimal('17.265')",
+      "Decimal(each) // 7 * Decimal('17.265') + Decimal(each) % 7 / 8",
+      "round(Decimal('30.01') / 6, 2) * quantity * Decimal('0.95')",
+      "min(Decimal('0.125') * quantity * each, Decimal(500)) / 4",
+    )
+  )
+}
+
+test "the declared ranges decide whether it fits" {
+  expect is_safe("Decimal('17.26') * each / quantity", [span(4, 5), span(1, 1_000_000)])
+  expect not is_safe("Decimal('17.26') * each / quantity", [span(4, 6), span(1, 1_000_000)])
+  expect is_safe("Decimal('17.26') * quantity / 6", [span(12, 12), span(1, 9)])
+
+  // The price has ten digits, so it takes a quantity of more than 18 to reach 29.
+  expect is_safe("Decimal('99999999.99') * each", [span(1, 1), span(1, 10.pow(18))])
+  expect not is_safe("Decimal('99999999.99') * each", [span(1, 1), span(1, 10.pow(18) * 2)])
+}
+
+test "dropped digits only matter if they can tip a rounding" {
+  expect is_safe("Decimal(quantity) / 12 * 45")
+  expect not is_safe(
+    each(
+      "int(Decimal(quantity) / 12 * 48)",
+      "Decimal(quantity) / 12 * 48 // 1",
+      "Decimal(quantity) / 12 * 48 % 1",
+      "Decimal(quantity) / 12 * Decimal('45.06')",
+    )
+  )
+}
+
+table Operand | text: Str {
+  first       | ""
+  second      | ""
+  three       | "3"
+  four        | "4"
+  six         | "6"
+  minus_nine  | "-9"
+  most_of     | "0.9"
+  half_cent   | "0.005"
+  long        | "5.001666666666666666666666667"
+  huge        | "300000000000000000000000001"
+}
+
+type Places = Int where -1 <= it <= 3
+type Start = Int where 1 <= it <= 12
+
+type Move =
+  | left(Operator, Operand)
+  | right(Operator, Operand)
+  | there_and_back(Operand)
+  | round(Round, Places)
+
+fn Operand.formula(self) -> Formula {
+  match self {
+    :first => amount(0)
+    :second => amount(1)
+    else => Formula.of(Number { kind: :decimal, value: exact(@text) })
+  }
+}
+
+fn built_by(moves: [Move]) -> Formula? {
+  var formula = try amount(0).converted(:decimal)
+  for move in moves.first_items(5) {
+    formula = try match move {
+      :left(operator, operand) => operand.formula().combined(operator, formula)
+      :right(operator, operand) => formula.combined(operator, operand.formula())
+      :there_and_back(operand) =>
+        (try formula.combined(:divide, operand.formula())).combined(:multiply, operand.formula())
+      :round(mode, places) => formula.rounded(mode, places)
+    }
+  }
+
+  formula
+}
+
+test "where every cent is kept, each order works out by hand to Python's price" (
+  moves: [Move],
+  x: Start,
+  y: Start,
+  unit: Unit,
+) {
+  formula = built_by(moves) else return
+  box = [span(x, x + 5), span(y, y + 2)]
+  if not keeps_every_cent(formula, box, unit) { return }
+
+  var unknowns = recipes.Unknowns.new()
+  recipe = Recipe.of(formula, box, unit, edit unknowns)
+  for first in x..=x + 5 {
+    for second in y..=y + 2 {
+      // An order that divides by zero is refused before it's on a path.
+      value = formula.python_value([first, second]) else continue
+      expect recipe.cents([first, second])
+        == trials.whole_cents(Number { kind: formula.kind, value }, unit)
+    }
+  }
+}
