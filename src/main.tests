@@ -312,3 +312,16 @@ test "the note on 28 digits lists its rows, and leaves out those with floats" wi
     expect notes.contains("The register keeps only 28 digits in rows 1, 4, so")
   })
 }
+
+test "a float that's too long to hold its cents is named, though nothing is rounded"
+    with scenarios {
+  with_file("def price(quantity):\n return quantity * 19.99", () => {
+    // Every order that's tried here is a round number, but 999999999999 is a cent off.
+    expect run_command("prices.py price quantity=1..1000000000000 --dollars").stdout
+      .contains("The register uses floating point in row 1,")
+    expect not run_command("prices.py price quantity=1..1000000000 --dollars").stdout
+      .contains("floating point")
+    expect run_command("prices.py price quantity=1..999999999999 --dollars").stderr
+      .contains("line 2: the check failed: for quantity=999999999999,")
+  })
+}
