@@ -54,6 +54,7 @@ table Operand | text: Str {
   most_of     | "0.9"
   half_cent   | "0.005"
   long        | "5.001666666666666666666666667"
+  large       | "1234567890123.45"
   huge        | "300000000000000000000000001"
 }
 
@@ -66,22 +67,24 @@ type Move =
   | there_and_back(Operand)
   | round(Round, Places)
 
-fn Operand.formula(self) -> Formula {
+fn Operand.formula(self, kind: Kind) -> Formula {
   match self {
     :first => amount(0)
     :second => amount(1)
-    else => Formula.of(Number { kind: :decimal, value: exact(@text) })
+    else => Formula.of(Number.nearest(kind, exact(@text)) else panic("too large"))
   }
 }
 
-fn built_by(moves: [Move]) -> Formula? {
-  var formula = try amount(0).converted(:decimal)
+fn built_by(moves: [Move], kind: Kind) -> Formula? {
+  var formula = try amount(0).converted(kind)
   for move in moves.first_items(5) {
     formula = try match move {
-      :left(operator, operand) => operand.formula().combined(operator, formula)
-      :right(operator, operand) => formula.combined(operator, operand.formula())
-      :there_and_back(operand) =>
-        (try formula.combined(:divide, operand.formula())).combined(:multiply, operand.formula())
+      :left(operator, operand) => operand.formula(kind).combined(operator, formula)
+      :right(operator, operand) => formula.combined(operator, operand.formula(kind))
+      :there_and_back(operand) => (try formula.combined(:divide, operand.formula(kind))).combined(
+        :multiply,
+        operand.formula(kind),
+      )
       :round(mode, places) => formula.rounded(mode, places)
     }
   }
@@ -94,8 +97,9 @@ test "where every cent is kept, each order works out by hand to Python's price" 
   x: Start,
   y: Start,
   unit: Unit,
+  has_floats: Bool,
 ) {
-  formula = built_by(moves) else return
+  formula = built_by(moves, if has_floats { :float } else { :decimal }) else return
   box = [span(x, x + 5), span(y, y + 2)]
   if not keeps_every_cent(formula, box, unit) { return }
 
