@@ -15,6 +15,7 @@ pub data Example { order: List<Int>, answer: Answer }
 // Why the register may charge something other than what a row works out to by hand.
 pub table Risk   | culprit: Str {
   float_rounding | "floating-point error"
+  long_float     | "floating-point error"
   long_decimal   | "keeping only {decimal_digits} digits"
 }
 
@@ -97,6 +98,9 @@ fn find_drifts(at: Size, row: Row, inputs: [Input], answers: Answers) -> List<Dr
       exact = by_hand(row, order)
       if example.answer == exact { continue }
       risk = risk_of(path, row) else fail mismatch(path.line, example, exact, inputs)
+
+      // Such a float has lost whole cents, which is more than a rounding that went the other way.
+      if risk == :long_float { fail mismatch(path.line, example, exact, inputs) }
       drifts.push(Drift { row: at, line: path.line, risk, example, by_hand: exact })
     }
   }
@@ -107,11 +111,9 @@ fn find_drifts(at: Size, row: Row, inputs: [Input], answers: Answers) -> List<Dr
 // Returns none if every order on the path costs what the row works out to.
 pub fn risk_of(path: Path, row: Row) -> Risk? {
   (:price(formula), :price(recipe)) = (path.ending, row.outcome) else return none
-  if formula.has_floats() {
-    return if has_rounding(formula, row) { :float_rounding } else { none }
-  }
-
-  if precision.keeps_every_cent(formula, path.box, recipe.unit) { none } else { :long_decimal }
+  if formula.has_floats() and has_rounding(formula, row) { return :float_rounding }
+  if precision.keeps_every_cent(formula, path.box, recipe.unit) { return none }
+  if formula.has_floats() { :long_float } else { :long_decimal }
 }
 
 // A recipe leaves out the rounding of what's already whole, but Python can still cut 929.9999 down

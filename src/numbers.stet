@@ -8,7 +8,7 @@ pub type Operator = add | subtract | multiply | divide | floor_divide | remainde
 pub data Number { kind: Kind, value: Fraction }
 
 pub const decimal_digits = 28  // This is the precision of Python's default context.
-const trusted_float_digits = 13
+pub const trusted_float_digits = 13
 
 // Works it out as a person would. Returns none for a division by zero.
 pub fn Operator.exact(self, left: Fraction, right: Fraction) -> Fraction? {

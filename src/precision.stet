@@ -5,7 +5,7 @@
 import ./bands
 import ./formulas { Formula }
 import ./fractions { Fraction }
-import ./numbers { Kind, Operator, decimal_digits }
+import ./numbers { Kind, Operator, decimal_digits, trusted_float_digits }
 import ./polynomials { Polynomial }
 import ./recipes { Unit }
 import ./regions { Span }
@@ -16,9 +16,8 @@ type Amount { by_hand: Polynomial, error: Fraction }
 type Unknowns { sizes: List<Fraction> = [] }
 
 // Returns true only if Python's price is the one that's worked by hand for every order in the box.
-// The formula mustn't have floats.
 pub fn keeps_every_cent(formula: Formula, box: [Span], unit: Unit) -> Bool {
-  if formula.constant() is not none or not formula.kinds().has(:decimal) { return true }
+  if formula.constant() is not none or formula.kinds().all(kind => kind == :whole) { return true }
 
   var pending: List<List<Span>> = [copy box]
   for _ in 0..bands.max_boxes {
@@ -46,12 +45,20 @@ fn cents_in(formula: Formula, box: [Span], unit: Unit) -> Amount? {
   for at, step in formula.steps {
     result = match step {
       :constant(number) => {
-        results.push(exactly(Polynomial.of(number.value)))
+        written = number.as_written()
+        results.push(Amount {
+          by_hand: Polynomial.of(written),
+          error: written.minus(number.value).abs(),
+        })
+
         continue
       }
       :input(axis, scale) => exactly(unknowns.steps_in(box[axis]).scaled(scale.exact(1)))
-      :arithmetic(operator, left, right) =>
-        try unknowns.combine(results[left], operator, results[right])
+      :arithmetic(operator, left, right) => {
+        a = unknowns.operand(results[left], kinds[left], kinds[at])
+        b = unknowns.operand(results[right], kinds[right], kinds[at])
+        try unknowns.combine(a, operator, b)
+      }
       :round(mode, places, operand) => try unknowns.round(results[operand], mode, places)
       :convert(_, operand) => results[operand]
     }
@@ -59,7 +66,14 @@ fn cents_in(formula: Formula, box: [Span], unit: Unit) -> Amount? {
     results.push(unknowns.store(result, kinds[at]))
   }
 
-  unknowns.round(results[formula.last()], :half_up, unit.places)
+  // A float that isn't whole is read to 13 digits, which can as much as double its error.
+  var price = copy results[formula.last()]
+  if formula.kind == :float and not unknowns.holds(price, :float) {
+    if not unknowns.fits(price.by_hand, trusted_float_digits) { return none }
+    price.error = price.error.times(Fraction.of(2))
+  }
+
+  unknowns.round(price, :half_up, unit.places)
 }
 
 fn exactly(take by_hand: Polynomial) -> Amount { Amount { by_hand, error: Fraction.of(0) } }
@@ -99,14 +113,35 @@ fn Unknowns.fits(self, value: Polynomial, digits: Int) -> Bool {
   value.is_rounded(digits - @size(value).whole_digits())
 }
 
-// Adds the error of keeping a result as that kind of number.
-fn Unknowns.store(self, take amount: Amount, kind: Kind) -> Amount {
-  if kind == :whole or (amount.is_exact() and @fits(amount.by_hand, decimal_digits)) {
-    return amount
+// Returns true if Python has the value that's worked by hand, and that kind of number can hold it.
+fn Unknowns.holds(self, amount: Amount, kind: Kind) -> Bool {
+  amount.is_exact() and match kind {
+    :whole => true
+    :float => amount.by_hand.is_rounded(0) and @size(amount.by_hand).is_below(Fraction.of(1 << 53))
+    :decimal => @fits(amount.by_hand, decimal_digits)
   }
+}
+
+// Adds the error of keeping a result as that kind of number. A float's is under one part in 10^15,
+// unless it's so small that it underflows.
+fn Unknowns.store(self, take amount: Amount, kind: Kind) -> Amount {
+  if kind == :whole or @holds(amount, kind) { return amount }
 
   size = @size(amount.by_hand).plus(amount.error)
-  Amount { ..amount, error: amount.error.plus(size.shifted(1 - decimal_digits)) }
+  dropped = if kind == :float {
+    larger(size, tiny).shifted(-15)
+  } else {
+    size.shifted(1 - decimal_digits)
+  }
+
+  Amount { ..amount, error: amount.error.plus(dropped) }
+}
+
+const tiny = Fraction.of(1).shifted(-300)
+
+// Python first makes a float of an int that meets one.
+fn Unknowns.operand(self, amount: Amount, own: Kind, result: Kind) -> Amount {
+  if own == :whole and result == :float { @store(amount, :float) } else { amount }
 }
 
 fn Unknowns.combine(edit self, left: Amount, operator: Operator, right: Amount) -> Amount? {
@@ -120,16 +155,23 @@ fn Unknowns.combine(edit self, left: Amount, operator: Operator, right: Amount) 
       error: left.error.times(@size(b).plus(right.error)).plus(right.error.times(@size(a))),
     }
     :least | :most => Amount { by_hand: @pick(a, operator, b), error }
-
-    // No order on a path divides by zero, so an exact divisor is at least as large as its grain.
-    :divide if right.is_exact() => Amount {
-      by_hand: try a.over(b),
-      error: try left.error.over(b.grain()),
-    }
+    :divide => @divide(left, right)
     :floor_divide if error.sign() == 0 => exactly(try @whole_quotient(a, b))
     :remainder if error.sign() == 0 => exactly(a.minus(b.times(try @whole_quotient(a, b))))
-    :divide | :floor_divide | :remainder => none
+    :floor_divide | :remainder => none
   }
+}
+
+fn Unknowns.divide(self, left: Amount, right: Amount) -> Amount? {
+  // No order on a path divides by zero in Python, but by hand it might if the divisor is inexact.
+  // One that isn't zero is at least as large as its grain.
+  if not right.is_exact() and right.by_hand.constant() is none { return none }
+  least_divisor = right.by_hand.grain().minus(right.error)
+  if least_divisor.sign() <= 0 { return none }
+
+  quotient = try left.by_hand.over(right.by_hand)
+  error = try left.error.plus(right.error.times(@size(quotient))).over(least_divisor)
+  Amount { by_hand: quotient, error }
 }
 
 fn Unknowns.pick(edit self, a: Polynomial, operator: Operator, b: Polynomial) -> Polynomial {

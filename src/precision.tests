@@ -44,6 +44,16 @@ test "dropped digits only matter if they can tip a rounding" {
   )
 }
 
+test "a float is safe while its cents are within 13 digits, or it's a whole number that fits" {
+  expect is_safe(each("each * 19.99 + quantity / 0.1", "each * 100 / 2.5"), [
+    span(1, 9),
+    span(1, 10.pow(9)),
+  ])
+  expect is_safe("each * 100.0", [span(1, 1), span(1, 10.pow(13))])
+  expect not is_safe("each * 19.99", [span(1, 1), span(1, 10.pow(10))])
+  expect not is_safe("each * 0.01 + 1e15 - 1e15")
+}
+
 table Operand | text: Str {
   first       | ""
   second      | ""

@@ -158,7 +158,7 @@ fn warnings(rows: [Row]) -> List<Text> {
   var floats = List<Text>(), decimals = List<Text>()
   for at, row in rows {
     risks = row.paths.filter_map(path => examples.risk_of(path, row))
-    if risks.has(:float_rounding) {
+    if risks.has(:float_rounding) or risks.has(:long_float) {
       floats.push("{at + 1}")
     } else if risks.has(:long_decimal) {
       decimals.push("{at + 1}")
