@@ -325,3 +325,15 @@ test "a float that's too long to hold its cents is named, though nothing is roun
       .contains("line 2: the check failed: for quantity=999999999999,")
   })
 }
+
+test "a row is named if a Decimal's cap is an int, and dividing that makes a float" with scenarios {
+  // Where the cap applies to one item, Python rounds the float 2.675 down to 2.67.
+  source = """
+    def price(quantity, each):
+        return round(min(Decimal("0.9") * quantity * each, quantity * 107) / 40, 2)
+    """
+  with_decimals(source, () => {
+    expect run_command("prices.py price quantity=1..20 each=1..150 --dollars").stdout
+      .contains("The register uses floating point in row 1,")
+  })
+}
