@@ -1,4 +1,6 @@
-import ./helpers { amount, apply, exact, literal, rounded }
+import ./helpers { amount, apply, exact, formula_of, literal, rounded }
+import ./python
+import ./syntax { Constant }
 
 expect apply(literal("2"), :multiply, literal("3")) == literal("6")
 expect literal("2").combined(:divide, literal("0")) is none
@@ -22,4 +24,22 @@ test "a rate of zero leaves a formula as it was" {
   expect apply(total, :multiply, literal("1.0")) == total
   expect apply(total, :subtract, apply(total, :multiply, literal("0"))) == total
   expect apply(amount(0), :multiply, literal("1.0")).kind == :float
+}
+
+test "a formula has floats just if Python makes one for some order" {
+  picked = each("min(total, 50)", "max(each, total)", "min(total, Decimal(50))")
+  expression = each(
+    "{picked} / 4",
+    "7 / ({picked} * 1 + quantity)",
+    "round({picked}, -1) / 4",
+    "Decimal({picked}) / 4",
+    "({picked} + Decimal(0)) / 4",
+    "{picked} * Decimal(3) / 4",
+  ).replace("total", "quantity * each * Decimal('0.5')")
+
+  source = "from decimal import Decimal\ndef price(quantity, each):\n return {expression}"
+  calls = ["1", "500"].map(text => List.filled(2, Constant.number(:whole, text)))
+  replies = python.call(source, "price", ["quantity", "each"], calls)
+  expect formula_of(expression).has_floats()
+    == replies.any(reply => reply is :returned(:number(:float, _)))
 }
