@@ -15,6 +15,7 @@ None.
 - A result with a fraction of a cent is rounded to the nearest, with halves going up. A float is first read to 13 significant digits, so 1 - 0.07 is 0.93.
 - Conditions go the way that Python's floats send them, so `0.1 + 0.05 > 0.15` is true.
 - A row with floats is named if it rounds anything, or if its amounts may be too long for a float to keep their cents, as from $100 billion. If an order that's tried in a row with no rounding shows such a loss, the function is refused.
+- A `min` or `max` of a Decimal and an int that stays in the price may give the int. Dividing it by an int then counts as floating point.
 - A row is named for a Decimal's 28 digits unless it can be shown that they never change its price. So one with an uneven division may be named though no order differs. One whose arithmetic always fits isn't, unless 5,000 steps of search can't show that.
 - The note on 28 digits follows the one on floating point, and leaves out the rows which that one names. Of the orders that were tried and differ, the first is shown after them.
 - If floating-point error or the 28 digits spoil every example that's tried for a row, the function is refused.

@@ -34,7 +34,31 @@ pub fn Formula.up_to(self, at: Size) -> Formula {
   Formula { steps: copy @steps[..at + 1], kind: @kinds()[at] }
 }
 
-pub fn Formula.has_floats(self) -> Bool { @constant() is none and @kinds().has(:float) }
+pub fn Formula.has_floats(self) -> Bool {
+  if @constant() is not none { return false }
+
+  ints = @possible_ints()
+  @kinds().has(:float)
+    or @steps.any(step => step is :arithmetic(:divide, left, right) and ints[left] and ints[right])
+}
+
+// Says which steps may be ints for some order. The least of a Decimal and an int counts as a
+// Decimal, but Python gives whichever one it picked.
+fn Formula.possible_ints(self) -> List<Bool> {
+  var ints = List<Bool>()
+  for at, kind in @kinds() {
+    ints.push(
+      kind == :whole or match @steps[at] {
+        :arithmetic(:least | :most, left, right) => ints[left] or ints[right]
+        :arithmetic(operator, left, right) => operator != :divide and ints[left] and ints[right]
+        :round(_, _, operand) => ints[operand]
+        :constant(_) | :input(_, _) | :convert(_, _) => false
+      }
+    )
+  }
+
+  ints
+}
 
 pub fn Formula.kinds(self) -> List<Kind> {
   var kinds = List<Kind>()
@@ -69,8 +93,11 @@ pub fn Formula.combined(self, operator: Operator, other: Formula) -> Formula? {
   if other.constant() is some(number) {
     is_zero = number.value.sign() == 0
     if is_zero and operator == :multiply { return other.converted(kind) }
-    if is_zero and operator is :add | :subtract { return @converted(kind) }
-    if number.value.to_int() == 1 and operator == :multiply { return @converted(kind) }
+    changes_nothing = (is_zero and operator is :add | :subtract)
+      or (number.value.to_int() == 1 and operator == :multiply)
+    if changes_nothing {
+      return if other.kind == :whole { self } else { @converted(kind) }
+    }
   }
 
   var steps = copy @steps, moved_to = List<Size>()
@@ -93,7 +120,7 @@ pub fn Formula.rounded(self, mode: Round, places: Int) -> Formula? {
 // To become an int, it has to have been rounded already.
 pub fn Formula.converted(self, kind: Kind) -> Formula? {
   if @constant() is some(number) { return Formula.of(try number.converted(kind)) }
-  if @kind == kind { return self }
+  if @kind == kind and not (kind == :decimal and @possible_ints()[@last()]) { return self }
   Formula { steps: (copy @steps) + [:convert(kind, @last())], kind }
 }
 
