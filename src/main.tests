@@ -337,3 +337,13 @@ test "a row is named if a Decimal's cap is an int, and dividing that makes a flo
       .contains("The register uses floating point in row 1,")
   })
 }
+
+test "str() of a float is refused if the range has more digits than a float keeps" with scenarios {
+  // The register would charge 99999999999999.98 for 99999999999999.99.
+  reason = "str() of a float with more than 15 digits isn't supported"
+  with_decimals("def price(each):\n return Decimal(str(each))", () => {
+    expect run_command("prices.py price each=0.01..100000000000000.00 --dollars")
+      == stopped(1, "prices.py, line 4: {reason}")
+    expect run_command("prices.py price each=0.01..10000000000000.00 --dollars").exit_code == 0
+  })
+}
