@@ -45,3 +45,10 @@ test "the orders that would divide by zero are split off" {
   expect here().calculate(number("1"), :divide, quantity()) fails Split { axis: 0, .. }
   expect here().calculate(quantity(), :remainder, number("0")) fails Crash { line: 7, .. }
 }
+
+test "Decimal(str(x)) is either refused or what Python gives" (steps: Int, places: u8) {
+  scale = Scale { kind: :float, places: places % 4 + 1 }
+  place = Place { line: 7, box: [span(min(steps, 0), max(steps, 0))] }
+  formula = place.decimal_of_str(Formula.input(0, scale)) catch Refusal(_) { return }
+  expect formula.python_value([steps]) == scale.number(steps).as_printed()
+}
