@@ -216,11 +216,21 @@ fn Place.texts(self, value: Value) -> List<Text> {
   }
 }
 
+// With more digits than this, str() may not give back the amount that was declared.
+const float_digits = 15
+
 fn Place.decimal_of_str(self, formula: Formula) -> Formula {
   if formula.kind != :float { return @checked(formula.converted(:decimal)) }
   match formula.steps {
     [:constant(number)] => Formula.of(Number { kind: :decimal, value: number.as_printed() })
-    [:input(axis, scale)] => Formula.input(axis, Scale { ..scale, kind: :decimal })
+    [:input(axis, scale)] => {
+      limit = 10.pow(float_digits)
+      if @box[axis].low < -limit or @box[axis].high > limit {
+        fail @refusal("str() of a float with more than {float_digits} digits isn't supported")
+      }
+
+      Formula.input(axis, Scale { ..scale, kind: :decimal })
+    }
     else => fail @refusal("str() of a float that depends on the order isn't supported")
   }
 }
