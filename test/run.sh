@@ -1,5 +1,5 @@
 #!/bin/sh
-# Runs the built program on the README's example, on a large price list, and with nowhere to write.
+# Runs the built program on the README's example, on two large price lists, and with nowhere to write.
 set -eu
 project=$(dirname "$0")/..
 
@@ -19,6 +19,18 @@ END
 "$PROGRAM" large.py price tier=0,1,2,3,4 "group=$(seq -s, -f g%g 200)" \
   quantity=1..9223372036854775807 each=1..9223372036854775807 > table
 test "$(grep -c '^[0-9]' table)" = 60
+
+# Of these 1,000 rows of case prices, only the 500 for tier 7 divide unevenly.
+cat > cases.py <<'END'
+from decimal import Decimal
+CASE = {f"g{n}": Decimal(7 * n + 1000) / 100 for n in range(1, 501)}
+
+def price(tier, group, quantity):
+    return (CASE[group] * quantity / tier).quantize(Decimal("0.01"))
+END
+"$PROGRAM" cases.py price tier=4,7 "group=$(seq -s, -f g%g 500)" quantity=1..9223372036854775807 \
+  --dollars > table
+tr '\n' ' ' < table | grep -q "only 28 digits in rows $(seq -s ', ' 501 1000), so"
 
 code=0
 "$PROGRAM" large.py price tier=0 group=g1 quantity=1..9 each=5 > /dev/full 2> error || code=$?
