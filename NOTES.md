@@ -17,6 +17,7 @@ None.
 - A row with floats is named if it rounds anything, or if its amounts may be too long for a float to keep their cents, as from $100 billion. If an order that's tried in a row with no rounding shows such a loss, the function is refused.
 - A `min` or `max` of a Decimal and an int that stays in the price may give the int. Dividing it by an int then counts as floating point.
 - A row is named for a Decimal's 28 digits unless it can be shown that they never change its price. So one with an uneven division may be named though no order differs. One whose arithmetic always fits isn't, unless 5,000 steps of search can't show that.
+- Arithmetic that depends on no range is shown as the register works it out, as in 5.001666666666666666666666667 for 30.01 / 6. So a flat price needs no note.
 - The note on 28 digits follows the one on floating point, and leaves out the rows which that one names. Of the orders that were tried and differ, the first is shown after them.
 - If floating-point error or the 28 digits spoil every example that's tried for a row, the function is refused.
 - Loops, recursion and unsupported syntax are refused anywhere in the function or its helpers, even where no order reaches. The rest of the file may have loops.
