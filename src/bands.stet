@@ -72,15 +72,22 @@ pub fn is_never_negative(formula: Formula, box: [Span]) -> Bool {
 }
 
 // Returns none if the bounds leave it open.
-fn decide(left: Formula, test: Test, right: Formula, box: [Span]) -> Bool? {
+pub fn decide(left: Formula, test: Test, right: Formula, box: [Span]) -> Bool? {
   gap = try estimates.difference(left, right, box)
   answers = [test.when_lower, test.when_same, test.when_higher]
   possible = answers[gap.low.sign() + 1..gap.high.sign() + 2]
   if possible.all(answer => answer == possible[0]) { possible[0] } else { none }
 }
 
+// Cuts in two the narrowest of the axes that can be cut. It may be a divisor, such as a pack size
+// of 4 or 5.
+pub fn halves_of_narrowest(box: [Span], axes: [Size]) -> (List<Span>, List<Span>)? {
+  open = axes.filter(axis => not box[axis].is_single())
+  halves(box, [try open.min_by(axis => i128(box[axis].high) - box[axis].low)])
+}
+
 // Cuts the widest of the axes in two.
-pub fn halves(box: [Span], axes: [Size]) -> (List<Span>, List<Span>)? {
+fn halves(box: [Span], axes: [Size]) -> (List<Span>, List<Span>)? {
   axis = try axes.max_by(each => i128(box[each].high) - box[each].low)
   span = box[axis]
   if span.is_single() { return none }

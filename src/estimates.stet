@@ -4,7 +4,7 @@
 // rounding. Plain intervals couldn't see that 80% of a total is always below 81% of it.
 import ./formulas { Formula }
 import ./fractions { Fraction }
-import ./numbers { Kind, Operator, result_kind }
+import ./numbers { Kind, Operator }
 import ./polynomials { Polynomial }
 import ./regions { Span }
 
@@ -30,19 +30,17 @@ pub fn difference(left: Formula, right: Formula, box: [Span]) -> Bounds? {
 
 fn estimate(formula: Formula, box: [Span]) -> Estimate? {
   var results = List<Stored>()
-  for step in formula.steps {
-    results.push(match step {
-      :constant(number) => Stored {
-        estimate: exactly(Polynomial.of(number.value)),
-        kind: number.kind,
-      }
+  for position, kind in formula.step_kinds() {
+    results.push(match formula.steps[position] {
+      :constant(number) => Stored { estimate: exactly(Polynomial.of(number.value)), kind }
       :input(axis, scale) =>
-        try store(exactly(steps_on(axis, box).scaled(scale.exact(1))), scale.kind, box)
+        try store(exactly(steps_on(axis, box).scaled(scale.exact(1))), kind, box)
       :arithmetic(operator, left, right) =>
-        try operate(operator, results[left], results[right], box)
+        try operate(operator, results[left], results[right], kind, box)
       :round(mode, places, at) =>
-        try store(results[at].estimate.rounded(mode, places, box), results[at].kind, box)
-      :convert(kind, at) => try store(results[at].estimate, kind, box)
+        try store(results[at].estimate.rounded(mode, places, box), kind, box)
+      :convert(_, at) => try store(results[at].estimate, kind, box)
+      :decimal_of_str(at) => Stored { ..try store(results[at].estimate, :float, box), kind }
     })
   }
 
@@ -54,8 +52,7 @@ fn steps_on(axis: Size, box: [Span]) -> Polynomial {
   Polynomial.unknown(axis)
 }
 
-fn operate(operator: Operator, left: Stored, right: Stored, box: [Span]) -> Stored? {
-  kind = try result_kind(operator, left.kind, right.kind)
+fn operate(operator: Operator, left: Stored, right: Stored, kind: Kind, box: [Span]) -> Stored? {
   a = if left.kind == kind { left } else { try store(left.estimate, kind, box) }
   b = if right.kind == kind { right } else { try store(right.estimate, kind, box) }
   result = try combine(operator, a.estimate, b.estimate, box)

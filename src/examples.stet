@@ -1,7 +1,7 @@
 // Checks a table against the original function's answers, and gives each row an example.
 import ./formulas { Formula }
 import ./inputs { Input, describe_order }
-import ./numbers { Number, decimal_digits }
+import ./numbers { decimal_digits }
 import ./paths { Path }
 import ./precision
 import ./regions { Span, is_declared, is_within, matches }
@@ -135,8 +135,8 @@ fn by_hand(row: Row, order: [Int]) -> Answer {
 
 fn as_python(path: Path, row: Row, order: [Int]) -> Answer {
   (:price(formula), :price(recipe)) = (path.ending, row.outcome) else return by_hand(row, order)
-  value = formula.python_value(order) else return :other("a number that's too large")
-  :cents(trials.whole_cents(Number { kind: formula.kind, value }, recipe.unit))
+  number = formula.python_number(order) else return :other("a number that's too large")
+  :cents(trials.whole_cents(number, recipe.unit))
 }
 
 fn mismatch(line: Int, example: Example, expected: Answer, inputs: [Input]) -> Refusal {

@@ -1,7 +1,7 @@
 // Arithmetic on an order's amounts, with every intermediate value substituted.
 import ./fractions { Fraction }
 import ./inputs { Scale }
-import ./numbers { Kind, Number, Operator, result_kind }
+import ./numbers { Kind, Number, Operator, result_kinds, roughest }
 
 // A step refers to earlier steps by their positions.
 pub type Step =
@@ -10,17 +10,22 @@ pub type Step =
   | arithmetic(Operator, Size, Size)
   | round(Round, Int, Size)
   | convert(Kind, Size)
+  | decimal_of_str(Size)
 
 // The last step is the result. No step appears twice, since as a tree a formula would double in
 // size at each `total -= total * rate`.
-pub type Formula { pub readonly steps: List<Step>, pub readonly kind: Kind } where steps.size > 0
+//
+// The result may be of several kinds. The least of a Decimal and an int is whichever one Python
+// picks for the order, and dividing that by an int gives a Decimal or a float.
+pub type Formula { pub readonly steps: List<Step>, pub readonly kinds: List<Kind> }
+  where steps.size > 0
 
 pub fn Formula.of(number: Number) -> Formula {
-  Formula { steps: [:constant(number)], kind: number.kind }
+  Formula { steps: [:constant(number)], kinds: [number.kind] }
 }
 
 pub fn Formula.input(axis: Size, scale: Scale) -> Formula {
-  Formula { steps: [:input(axis, scale)], kind: scale.kind }
+  Formula { steps: [:input(axis, scale)], kinds: [scale.kind] }
 }
 
 pub fn Formula.last(self) -> Size { @steps.size - 1 }
@@ -31,59 +36,43 @@ pub fn Formula.constant(self) -> Number? {
 
 // Returns the formula for one of its steps.
 pub fn Formula.up_to(self, at: Size) -> Formula {
-  Formula { steps: copy @steps[..at + 1], kind: @kinds()[at] }
+  Formula { steps: copy @steps[..at + 1], kinds: possible_kinds(@steps)[at] }
 }
 
-pub fn Formula.has_floats(self) -> Bool {
-  if @constant() is not none { return false }
+pub fn Formula.has_floats(self) -> Bool { @constant() is none and @step_kinds().has(:float) }
 
-  ints = @possible_ints()
-  @kinds().has(:float)
-    or @steps.any(step => step is :arithmetic(:divide, left, right) and ints[left] and ints[right])
-}
+// Returns the roughest kind that each step may have.
+pub fn Formula.step_kinds(self) -> List<Kind> { possible_kinds(@steps).map(each => roughest(each)) }
 
-// Says which steps may be ints for some order. The least of a Decimal and an int counts as a
-// Decimal, but Python gives whichever one it picked.
-fn Formula.possible_ints(self) -> List<Bool> {
-  var ints = List<Bool>()
-  for at, kind in @kinds() {
-    ints.push(
-      kind == :whole or match @steps[at] {
-        :arithmetic(:least | :most, left, right) => ints[left] or ints[right]
-        :arithmetic(operator, left, right) => operator != :divide and ints[left] and ints[right]
-        :round(_, _, operand) => ints[operand]
-        :constant(_) | :input(_, _) | :convert(_, _) => false
-      }
-    )
-  }
-
-  ints
-}
-
-pub fn Formula.kinds(self) -> List<Kind> {
-  var kinds = List<Kind>()
-  for step in @steps {
+// Lists the kinds that each step may have.
+pub fn possible_kinds(steps: [Step]) -> List<List<Kind>> {
+  var kinds = List<List<Kind>>()
+  for step in steps {
     kinds.push(match step {
-      :constant(number) => number.kind
-      :input(_, scale) => scale.kind
-      :arithmetic(operator, left, right) =>
-        result_kind(operator, kinds[left], kinds[right]) else panic("`combined` checks the kinds")
+      :constant(number) => [number.kind]
+      :input(_, scale) => [scale.kind]
+      :arithmetic(operator, left, right) => result_kinds(operator, kinds[left], kinds[right])
       :round(_, _, operand) => kinds[operand]
-      :convert(kind, _) => kind
+      :convert(kind, _) => [kind]
+      :decimal_of_str(_) => [:decimal]
     })
   }
 
   kinds
 }
 
+// Returns true if the result is a Decimal for some orders, and may not be for others.
+pub fn Formula.is_partly_decimal(self) -> Bool { @kinds.has(:decimal) and @kinds.size > 1 }
+
 pub fn Formula.axes(self) -> List<Size> {
   @steps.filter_map(step => if step is :input(axis, _) { some(axis) } else { none })
 }
 
 // This and the next two work out constants at once. They return none if Python would raise an
-// error.
+// error for every order.
 pub fn Formula.combined(self, operator: Operator, other: Formula) -> Formula? {
-  kind = try result_kind(operator, @kind, other.kind)
+  kinds = result_kinds(operator, @kinds, other.kinds)
+  if kinds.is_empty() { return none }
   if @constant() is some(left) and other.constant() is some(right) {
     return Formula.of(try left.apply(operator, right))
   }
@@ -92,11 +81,14 @@ pub fn Formula.combined(self, operator: Operator, other: Formula) -> Formula? {
   // before, since each step with floats might add an error.
   if other.constant() is some(number) {
     is_zero = number.value.sign() == 0
-    if is_zero and operator == :multiply { return other.converted(kind) }
     changes_nothing = (is_zero and operator is :add | :subtract)
       or (number.value.to_int() == 1 and operator == :multiply)
-    if changes_nothing {
-      return if other.kind == :whole { self } else { @converted(kind) }
+    if changes_nothing and number.kind == :whole { return self }
+
+    // Where there are Decimals, the kind that each order gets decides whether it crashes.
+    if @kinds.size == 1 or not (@kinds.has(:decimal) or number.kind == :decimal) {
+      if is_zero and operator == :multiply { return other.converted(roughest(kinds)) }
+      if changes_nothing { return @converted(roughest(kinds)) }
     }
   }
 
@@ -108,20 +100,25 @@ pub fn Formula.combined(self, operator: Operator, other: Formula) -> Formula? {
   }
 
   steps.push(:arithmetic(operator, @last(), moved_to[other.last()]))
-  Formula { steps, kind }
+  Formula { steps, kinds }
 }
 
 pub fn Formula.rounded(self, mode: Round, places: Int) -> Formula? {
   if @constant() is some(number) { return Formula.of(try number.rounded(mode, places)) }
-  if @kind == :whole and places >= 0 { return self }
-  Formula { steps: @steps + [:round(mode, places, @last())], kind: @kind }
+  if @kinds == [:whole] and places >= 0 { return self }
+  Formula { steps: @steps + [:round(mode, places, @last())], kinds: @kinds }
 }
 
 // To become an int, it has to have been rounded already.
 pub fn Formula.converted(self, kind: Kind) -> Formula? {
   if @constant() is some(number) { return Formula.of(try number.converted(kind)) }
-  if @kind == kind and not (kind == :decimal and @possible_ints()[@last()]) { return self }
-  Formula { steps: (copy @steps) + [:convert(kind, @last())], kind }
+  if roughest(@kinds) == kind and not @is_partly_decimal() { return self }
+  Formula { steps: (copy @steps) + [:convert(kind, @last())], kinds: [kind] }
+}
+
+pub fn Formula.decimal_of_str(self) -> Formula {
+  if @constant() is some(number) { return Formula.of(number.decimal_of_str()) }
+  Formula { steps: @steps + [:decimal_of_str(@last())], kinds: [:decimal] }
 }
 
 fn Step.renumbered(self, moved_to: [Size]) -> Step {
@@ -130,11 +127,14 @@ fn Step.renumbered(self, moved_to: [Size]) -> Step {
     :arithmetic(operator, left, right) => :arithmetic(operator, moved_to[left], moved_to[right])
     :round(mode, places, operand) => :round(mode, places, moved_to[operand])
     :convert(kind, operand) => :convert(kind, moved_to[operand])
+    :decimal_of_str(operand) => :decimal_of_str(moved_to[operand])
   }
 }
 
+pub fn Formula.python_value(self, order: [Int]) -> Fraction? { @python_number(order)?.value }
+
 // Returns what Python works out for an order, or none if it would raise an error.
-pub fn Formula.python_value(self, order: [Int]) -> Fraction? {
+pub fn Formula.python_number(self, order: [Int]) -> Number? {
   var results = List<Number>()
   for step in @steps {
     results.push(match step {
@@ -143,8 +143,9 @@ pub fn Formula.python_value(self, order: [Int]) -> Fraction? {
       :arithmetic(operator, left, right) => try results[left].apply(operator, results[right])
       :round(mode, places, operand) => try results[operand].rounded(mode, places)
       :convert(kind, operand) => try results[operand].converted(kind)
+      :decimal_of_str(operand) => results[operand].decimal_of_str()
     })
   }
 
-  results[@last()].value
+  results[@last()]
 }

@@ -23,7 +23,7 @@ test "a rate of zero leaves a formula as it was" {
   total = apply(amount(0), :multiply, literal("19.99"))
   expect apply(total, :multiply, literal("1.0")) == total
   expect apply(total, :subtract, apply(total, :multiply, literal("0"))) == total
-  expect apply(amount(0), :multiply, literal("1.0")).kind == :float
+  expect apply(amount(0), :multiply, literal("1.0")).kinds == [:float]
 }
 
 test "a formula has floats just if Python makes one for some order" {
@@ -42,4 +42,21 @@ test "a formula has floats just if Python makes one for some order" {
   replies = python.call(source, "price", ["quantity", "each"], calls)
   expect formula_of(expression).has_floats()
     == replies.any(reply => reply is :returned(:number(:float, _)))
+}
+
+test "a formula gives Python's own number, whichever kind min or max picks" {
+  picked = each("min(total, 107)", "max(107, total)", "min(total, 107.0)")
+  expression = each(
+    "{picked} * 0",
+    "{picked} / 40",
+    "round({picked} / 40, 2)",
+    "Decimal(str({picked} / 40))",
+  ).replace("total", "quantity * each * Decimal('0.5')")
+
+  source = "from decimal import Decimal\ndef price(quantity, each):\n return {expression}"
+  size = each(1, 500)
+  call = List.filled(2, Constant.number(:whole, "{size}"))
+  [:returned(:number(kind, digits))] =
+    python.call(source, "price", ["quantity", "each"], [call]) else panic("it has no price")
+  expect formula_of(expression).python_number([size, size]) == Number { kind, value: exact(digits) }
 }

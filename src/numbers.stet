@@ -24,13 +24,27 @@ pub fn Operator.exact(self, left: Fraction, right: Fraction) -> Fraction? {
   }
 }
 
-// Returns none where Python raises a TypeError.
+// Returns none where Python raises a TypeError. It isn't for min and max, which only pick a side.
 pub table result_kind(operator: Operator, left: Kind, right: Kind) -> Kind? {
   _       | :float   | :decimal => none
   _       | :decimal | :float   => none
   :divide | :whole   | :whole   => :float
   _       | :whole   | _        => right
   _       | _        | _        => left
+}
+
+// Lists the kinds that a result may have, given those that its operands may have.
+pub fn result_kinds(operator: Operator, left: [Kind], right: [Kind]) -> List<Kind> {
+  Kind.all.filter(kind => if operator is :least | :most {
+    left.has(kind) or right.has(kind)
+  } else {
+    left.any(a => right.any(b => result_kind(operator, a, b) == kind))
+  })
+}
+
+// Returns the one that keeps the fewest digits, since a bound on its error covers the others too.
+pub fn roughest(kinds: [Kind]) -> Kind {
+  if kinds.has(:float) { :float } else if kinds.has(:decimal) { :decimal } else { :whole }
 }
 
 pub fn Number.of(number: Int) -> Number { Number { kind: :whole, value: Fraction.of(number) } }
@@ -49,6 +63,10 @@ pub fn Number.nearest(kind: Kind, exact: Fraction) -> Number? {
 // Returns none where Python would raise an error or reach infinity. A Decimal's // and % only match
 // Python's when neither side is negative.
 pub fn Number.apply(self, operator: Operator, other: Number) -> Number? {
+  if operator is :least | :most {
+    return if operator.exact(@value, other.value) == @value { self } else { other }
+  }
+
   kind = try result_kind(operator, @kind, other.kind)
   if @kind == other.kind {
     return Number.nearest(kind, try operator.exact(@value, other.value))
@@ -66,6 +84,10 @@ pub fn Number.converted(self, kind: Kind) -> Number? {
     :float => Number.nearest(kind, @value)
     :decimal => Number { kind, value: @value }
   }
+}
+
+pub fn Number.decimal_of_str(self) -> Number {
+  Number { kind: :decimal, value: if @kind == :float { @as_printed() } else { @value } }
 }
 
 pub fn Number.rounded(self, mode: Round, places: Int) -> Number? {

@@ -39,7 +39,7 @@ pub fn explore(program: Program, inputs: [Input]) -> List<Path> {
           continue
         }
         Crash(crash) => {
-          order = describe_order(inputs, box.map(span => span.low))
+          order = describe_order(inputs, crash.order else box.map(span => span.low))
           fail Refusal { line: crash.line, reason: "{crash.reason}, for the order {order}" }
         }
         Raised(raised) => Path { box, line: raised.line, ending: :no_price(raised.reason) }

@@ -17,17 +17,16 @@ type Unknowns { sizes: List<Fraction> = [] }
 
 // Returns true only if Python's price is the one that's worked by hand for every order in the box.
 pub fn keeps_every_cent(formula: Formula, box: [Span], unit: Unit) -> Bool {
-  if formula.constant() is not none or formula.kinds().all(kind => kind == :whole) { return true }
+  if formula.constant() is not none or formula.step_kinds().all(kind => kind == :whole) {
+    return true
+  }
 
   var pending: List<List<Span>> = [copy box]
   for _ in 0..bands.max_boxes {
     part = pending.pop() else return true
     if cents_in(formula, part, unit) is not none { continue }
 
-    // The narrowest range goes first, since it may be a divisor such as a pack size of 4 or 5.
-    axes = formula.axes().filter(axis => not part[axis].is_single())
-    narrowest = axes.min_by(axis => i128(part[axis].high) - part[axis].low) else return false
-    (lower, upper) = bands.halves(part, [narrowest]) else panic("it has more than one value")
+    (lower, upper) = bands.halves_of_narrowest(part, formula.axes()) else return false
     pending.push(upper)
     pending.push(lower)
 
@@ -40,7 +39,7 @@ pub fn keeps_every_cent(formula: Formula, box: [Span], unit: Unit) -> Bool {
 
 // Returns none if it can't rule out that Python's price is another.
 fn cents_in(formula: Formula, box: [Span], unit: Unit) -> Amount? {
-  kinds = formula.kinds()
+  kinds = formula.step_kinds()
   var unknowns = Unknowns {}, results = List<Amount>()
   for at, step in formula.steps {
     result = match step {
@@ -61,6 +60,7 @@ fn cents_in(formula: Formula, box: [Span], unit: Unit) -> Amount? {
       }
       :round(mode, places, operand) => try unknowns.round(results[operand], mode, places)
       :convert(_, operand) => results[operand]
+      :decimal_of_str(operand) => unknowns.store(results[operand], :float)
     }
 
     results.push(unknowns.store(result, kinds[at]))
@@ -68,7 +68,7 @@ fn cents_in(formula: Formula, box: [Span], unit: Unit) -> Amount? {
 
   // A float that isn't whole is read to 13 digits, which can as much as double its error.
   var price = copy results[formula.last()]
-  if formula.kind == :float and not unknowns.holds(price, :float) {
+  if formula.kinds.has(:float) and not unknowns.holds(price, :float) {
     if not unknowns.fits(price.by_hand, trusted_float_digits) { return none }
     price.error = price.error.times(Fraction.of(2))
   }
@@ -141,7 +141,7 @@ const tiny = Fraction.of(1).shifted(-300)
 
 // Python first makes a float of an int that meets one.
 fn Unknowns.operand(self, amount: Amount, own: Kind, result: Kind) -> Amount {
-  if own == :whole and result == :float { @store(amount, :float) } else { amount }
+  if own != :float and result == :float { @store(amount, :float) } else { amount }
 }
 
 fn Unknowns.combine(edit self, left: Amount, operator: Operator, right: Amount) -> Amount? {

@@ -118,9 +118,8 @@ test "where every cent is kept, each order works out by hand to Python's price" 
   for first in x..=x + 5 {
     for second in y..=y + 2 {
       // An order that divides by zero is refused before it's on a path.
-      value = formula.python_value([first, second]) else continue
-      expect recipe.cents([first, second])
-        == trials.whole_cents(Number { kind: formula.kind, value }, unit)
+      number = formula.python_number([first, second]) else continue
+      expect recipe.cents([first, second]) == trials.whole_cents(number, unit)
     }
   }
 }

@@ -124,7 +124,7 @@ pub fn Recipe.of(formula: Formula, box: [Span], unit: Unit, edit unknowns: Unkno
         :round(:ceiling, places, moved_to[operand])
       }
       :round(mode, places, operand) => :round(mode, places, moved_to[operand])
-      :convert(_, operand) => steps[moved_to[operand]].operation
+      :convert(_, operand) | :decimal_of_str(operand) => steps[moved_to[operand]].operation
     }
 
     moved_to.push(add(edit steps, operation, edit unknowns))

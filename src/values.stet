@@ -3,10 +3,11 @@
 // An operation whose answer isn't the same all through the box fails with a Split.
 import unicode
 import ./bands { Obstacle, Test }
+import ./crashes
 import ./formulas { Formula }
 import ./fractions { Fraction }
 import ./inputs { Scalar, Scale }
-import ./numbers { Number, Operator, result_kind }
+import ./numbers { Number, Operator, result_kinds }
 import ./regions { Span }
 import ./syntax { Builtin, Constant, Refusal, Relation, Shape }
 
@@ -21,8 +22,9 @@ pub type Value =
 // The box has to be cut into these parts along an axis, and each followed by itself.
 pub data Split { axis: Size, spans: List<Span> }
 
-// Python would raise an error here that the function's author didn't write.
-pub data Crash { line: Int, reason: Text }
+// Python would raise an error here that the function's author didn't write. It would for every
+// order in the box, unless one is given.
+pub data Crash { line: Int, reason: Text, order: List<Int>? = none }
 
 // The line that's being followed, and the orders that reach it.
 pub data Place { line: Int, box: [Span] }
@@ -158,22 +160,37 @@ pub fn Place.calculate(self, left: Value, operator: Operator, right: Value) -> V
   :number(@combine(@number(left), operator, @number(right)))
 }
 
+const mixed = "a float is mixed with a Decimal"
+
+fn Place.rule_out_mixing(self, formula: Formula) {
+  match crashes.find(formula, @box) {
+    :safe => {}
+    :crashes(order) => fail Crash { line: @line, reason: mixed, order }
+    :unclear => fail @refusal("it's too close to call whether {mixed} for some order")
+  }
+}
+
 fn Place.combine(self, left: Formula, operator: Operator, right: Formula) -> Formula {
-  kind =
-    result_kind(operator, left.kind, right.kind) else fail @crash("a float is mixed with a Decimal")
+  kinds = result_kinds(operator, left.kinds, right.kinds)
+  if kinds.is_empty() { fail @crash(mixed) }
 
   if operator is :divide | :floor_divide | :remainder and @holds(right, :equal, whole(0)) {
     fail @crash("it divides by zero")
   }
 
   // A Decimal's // rounds toward zero, where an int's and a float's round down.
-  if kind == :decimal
+  if kinds.has(:decimal)
       and operator is :floor_divide | :remainder
       and not (bands.is_never_negative(left, @box) and bands.is_never_negative(right, @box)) {
     fail @refusal("// and % aren't supported for a Decimal that may be negative")
   }
 
-  @checked(left.combined(operator, right))
+  result = @checked(left.combined(operator, right))
+  if operator is not :least | :most and (left.kinds.size > 1 or right.kinds.size > 1) {
+    @rule_out_mixing(result)
+  }
+
+  result
 }
 
 pub fn Place.call(self, builtin: Builtin, arguments: [Value]) -> Value {
@@ -194,7 +211,7 @@ pub fn Place.call(self, builtin: Builtin, arguments: [Value]) -> Value {
     (:subscript, [:collection(:tuple | :list, items), index]) => @item_at(items, @number(index))
     (:get, [:mapping(pairs), key]) => @look_up(pairs, key) else :nothing
     (:get, [:mapping(pairs), key, fallback]) => @look_up(pairs, key) else fallback
-    (:in_range, [:number(number), low, high]) if number.kind == :whole => {
+    (:in_range, [:number(number), low, high]) if number.kinds == [:whole] => {
       :flag(@holds(number, :at_least, @number(low)) and @holds(number, :below, @number(high)))
     }
     (:lower, [:text(text)]) => :text(unicode.lower(text))
@@ -220,9 +237,12 @@ fn Place.texts(self, value: Value) -> List<Text> {
 const float_digits = 15
 
 fn Place.decimal_of_str(self, formula: Formula) -> Formula {
-  if formula.kind != :float { return @checked(formula.converted(:decimal)) }
+  if not formula.kinds.has(:float) { return @checked(formula.converted(:decimal)) }
+  if formula.constant() is not none or formula.is_partly_decimal() {
+    return formula.decimal_of_str()
+  }
+
   match formula.steps {
-    [:constant(number)] => Formula.of(Number { kind: :decimal, value: number.as_printed() })
     [:input(axis, scale)] => {
       limit = 10.pow(float_digits)
       if @box[axis].low < -limit or @box[axis].high > limit {
