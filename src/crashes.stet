@@ -3,24 +3,27 @@
 // Only the last step is in question, since each step is checked as it's added.
 import ./bands
 import ./formulas { Formula, Step, possible_kinds }
-import ./numbers { result_kind }
+import ./numbers { Kind, result_kind }
 import ./regions { Span }
+
+pub type Hazard =
+  | mixing                 // A float meets a Decimal.
+  | kind_other_than(Kind)  // The result is to be used in a way that needs this kind.
 
 pub type Verdict = safe | crashes(List<Int>) | unclear
 
 // Each min or max may double the cases. After this many it's better to cut up the box.
 const max_cases = 100
 
-// Looks for an order for which the last step mixes a float with a Decimal.
-pub fn find(formula: Formula, box: [Span]) -> Verdict {
+pub fn find(hazard: Hazard, formula: Formula, box: [Span]) -> Verdict {
   var pending: List<List<Span>> = [copy box]
   for _ in 0..bands.max_boxes {
     part = pending.pop() else return :safe
-    if not may_mix(formula, part) { continue }
+    if not may_have_wrong_kind(hazard, formula, part) { continue }
 
     (lower, upper) = bands.halves_of_narrowest(part, formula.axes()) else {
       order = part.map(span => span.low)
-      if formula.python_value(order) is none { return :crashes(order) }
+      if happens(hazard, formula, order) { return :crashes(order) }
       continue
     }
 
@@ -31,17 +34,24 @@ pub fn find(formula: Formula, box: [Span]) -> Verdict {
   :unclear
 }
 
+fn happens(hazard: Hazard, formula: Formula, order: [Int]) -> Bool {
+  number = formula.python_number(order) else return true
+  hazard is :kind_other_than(needed) and number.kind != needed
+}
+
 // Takes each side of a min or max in turn. That shows `total - total / 10` to be safe, since it's
 // either a Decimal less a Decimal or an int less a float.
-fn may_mix(formula: Formula, box: [Span]) -> Bool {
+fn may_have_wrong_kind(hazard: Hazard, formula: Formula, box: [Span]) -> Bool {
   var cases: List<List<Step>> = [copy formula.steps]
   for _ in 0..max_cases {
     steps = cases.pop() else return false
     kinds = possible_kinds(steps)
-    :arithmetic(operator, left, right) = steps[formula.last()] else return false
-    if kinds[left].all(a => kinds[right].all(b => result_kind(operator, a, b) is not none)) {
-      continue
+    is_safe = match hazard {
+      :mixing => not may_mix(steps[formula.last()], kinds)
+      :kind_other_than(needed) => kinds[formula.last()].all(kind => kind == needed)
     }
+
+    if is_safe { continue }
 
     is_open = List.filled_by(steps.size, at => is_pick(steps[at]) and kinds[at].size > 1)
     pick = is_open.find_last_where(each => each) else return true
@@ -53,6 +63,12 @@ fn may_mix(formula: Formula, box: [Span]) -> Bool {
   }
 
   true
+}
+
+fn may_mix(step: Step, kinds: [List<Kind>]) -> Bool {
+  step is :arithmetic(operator, left, right)
+    and operator is not :least | :most
+    and kinds[left].any(a => kinds[right].any(b => result_kind(operator, a, b) is none))
 }
 
 fn is_pick(step: Step) -> Bool {

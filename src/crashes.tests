@@ -50,3 +50,50 @@ test "a condition goes the way that the float from a picked int sends it" {
   expect refusal_of("5 if max(floored, 3) / 10 > 0.3 else 7")
     == "6: this condition depends on two ranges at once, which rows can't show"
 }
+
+test "quantize is refused if some order gives it an int or a float" {
+  reason = "6: `quantize` is called on an int or a float, for the order"
+  expect refusal_of(
+    "{each("floored", "(floored * 0)", "(floored / 4)", "abs(floored)")}.quantize(CENT)"
+  ) == "{reason} quantity=1, coupon=5"
+  expect refusal_of("quantity.quantize(CENT)") == "{reason} quantity=1, coupon=0"
+  expect refusal_of("floored.quantize(CENT)", [
+    "quantity=1..1000000000000", "coupon=0..1000000000000",
+  ]) == "{reason} quantity=1, coupon=5"
+}
+
+test "a crash counts even if the price doesn't use its result" {
+  expect refusal_of("(floored.quantize(CENT), 5)[1]").starts_with("6: `quantize` is called")
+}
+
+test "quantize isn't refused if no order that reaches it gives it an int" {
+  expect refusal_of("floored.quantize(CENT)", ["quantity=1..500", "coupon=0..4"]) == "accepted"
+  expect refusal_of(
+    each(
+      "floored.quantize(CENT) if quantity > 4 else 0",
+      "Decimal(floored).quantize(CENT)",
+      "(floored * Decimal(1)).quantize(CENT)",
+      "(floored + min(Decimal(coupon) * quantity, 1000)).quantize(CENT)",
+    )
+  ) == "accepted"
+}
+
+test "a crash that the search can't rule out is refused" {
+  // Both parts are never ints at once, but they change over all along one line.
+  expect refusal_of(
+    "(max(Decimal(quantity - coupon), 0) + max(Decimal(coupon - quantity), 0)).quantize(CENT)",
+    ["quantity=1..100000", "coupon=1..100000"],
+  ) == "6: it's too close to call whether `quantize` is called on an int or a float, for some order"
+}
+
+test "an index and the ends of a range have to be ints" {
+  // This is always 0, but it's only the int from a coupon of 5.
+  zero = "floored * 0"
+  order = "for the order quantity=1, coupon=0"
+  expect refusal_of("(5, 6)[{zero}]") == "6: an index isn't an int, {order}"
+  expect refusal_of("5 if quantity in range({zero}, 9) else 6")
+    == "6: the start of a `range` isn't an int, {order}"
+  expect refusal_of("5 if quantity in range(600, {zero}) else 6")
+    == "6: the end of a `range` isn't an int, {order}"
+  expect refusal_of("(5, 6)[int({zero})] + (5, 6)[quantity > 9]") == "accepted"
+}

@@ -347,3 +347,15 @@ test "str() of a float is refused if the range has more digits than a float keep
     expect run_command("prices.py price each=0.01..10000000000000.00 --dollars").exit_code == 0
   })
 }
+
+test "an order that would crash on the int that max picks is refused" with scenarios {
+  source = """
+    def price(quantity, coupon):
+        return max(Decimal("4.99") * quantity - coupon, 0).quantize(Decimal("0.01"))
+    """
+  reason = "`quantize` is called on an int or a float, for the order quantity=1, coupon=5"
+  with_decimals(source, () => {
+    expect run_command("prices.py price quantity=1..500 coupon=0..20 --dollars")
+      == stopped(1, "prices.py, line 4: {reason}")
+  })
+}

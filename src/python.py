@@ -431,7 +431,8 @@ class FunctionReader:
             raise unsupported(step)
         if type(rounding) is not str or rounding not in DECIMAL_ROUNDINGS:
             raise unsupported(mode)
-        return self.rounded(number, DECIMAL_ROUNDINGS[rounding], -size.as_tuple().exponent)
+        quantize = Builtin.quantize(DECIMAL_ROUNDINGS[rounding], -size.as_tuple().exponent)
+        return Form.builtin(quantize, [self.expression(number)])
 
     def names(self, node, builtin):
         return isinstance(node, ast.Name) and self.fixed_value(node) is builtin

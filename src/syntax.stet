@@ -69,7 +69,8 @@ pub type Builtin =
   | least
   | most
   | absolute
-  | round(Round, Int)  // It rounds to that many places, and keeps the number's kind.
+  | round(Round, Int)     // It rounds to that many places, and keeps the number's kind.
+  | quantize(Round, Int)  // This is the same, but only a Decimal has it.
   | convert(Kind)
   | decimal_of_str  // This is Decimal(str(x)).
   | subscript

@@ -3,11 +3,11 @@
 // An operation whose answer isn't the same all through the box fails with a Split.
 import unicode
 import ./bands { Obstacle, Test }
-import ./crashes
+import ./crashes { Hazard }
 import ./formulas { Formula }
 import ./fractions { Fraction }
 import ./inputs { Scalar, Scale }
-import ./numbers { Number, Operator, result_kinds }
+import ./numbers { Kind, Number, Operator, result_kinds }
 import ./regions { Span }
 import ./syntax { Builtin, Constant, Refusal, Relation, Shape }
 
@@ -162,12 +162,19 @@ pub fn Place.calculate(self, left: Value, operator: Operator, right: Value) -> V
 
 const mixed = "a float is mixed with a Decimal"
 
-fn Place.rule_out_mixing(self, formula: Formula) {
-  match crashes.find(formula, @box) {
+fn Place.rule_out(self, hazard: Hazard, formula: Formula, reason: Str) {
+  match crashes.find(hazard, formula, @box) {
     :safe => {}
-    :crashes(order) => fail Crash { line: @line, reason: mixed, order }
-    :unclear => fail @refusal("it's too close to call whether {mixed} for some order")
+    :crashes(order) => fail Crash { line: @line, reason, order }
+    :unclear => fail @refusal("it's too close to call whether {reason}, for some order")
   }
+}
+
+// Returns a value that Python needs to be of that kind, or else it would crash.
+fn Place.number_of(self, kind: Kind, value: Value, reason: Str) -> Formula {
+  formula = @number(value)
+  @rule_out(:kind_other_than(kind), formula, reason)
+  formula
 }
 
 fn Place.combine(self, left: Formula, operator: Operator, right: Formula) -> Formula {
@@ -186,10 +193,7 @@ fn Place.combine(self, left: Formula, operator: Operator, right: Formula) -> For
   }
 
   result = @checked(left.combined(operator, right))
-  if operator is not :least | :most and (left.kinds.size > 1 or right.kinds.size > 1) {
-    @rule_out_mixing(result)
-  }
-
+  if left.kinds.size > 1 or right.kinds.size > 1 { @rule_out(:mixing, result, mixed) }
   result
 }
 
@@ -200,6 +204,10 @@ pub fn Place.call(self, builtin: Builtin, arguments: [Value]) -> Value {
     (:absolute, [value]) =>
       :number(@extreme(:most, [value, @calculate(:number(whole(0)), :subtract, value)]))
     (:round(mode, places), [value]) => :number(@checked(@number(value).rounded(mode, places)))
+    (:quantize(mode, places), [value]) => {
+      number = @number_of(:decimal, value, "`quantize` is called on an int or a float")
+      :number(@checked(number.rounded(mode, places)))
+    }
     (:convert(:decimal) | :decimal_of_str, [:text(text)]) => {
       value = Fraction.parse(text) else fail @refusal("only a plain decimal can become a Decimal")
       :number(Formula.of(Number { kind: :decimal, value }))
@@ -208,11 +216,14 @@ pub fn Place.call(self, builtin: Builtin, arguments: [Value]) -> Value {
     (:convert(kind), [value]) => :number(@checked(@number(value).converted(kind)))
     (:subscript, [:mapping(pairs), key]) =>
       @look_up(pairs, key) else fail @crash("a key is missing from a dict")
-    (:subscript, [:collection(:tuple | :list, items), index]) => @item_at(items, @number(index))
+    (:subscript, [:collection(:tuple | :list, items), index]) =>
+      @item_at(items, @number_of(:whole, index, "an index isn't an int"))
     (:get, [:mapping(pairs), key]) => @look_up(pairs, key) else :nothing
     (:get, [:mapping(pairs), key, fallback]) => @look_up(pairs, key) else fallback
     (:in_range, [:number(number), low, high]) if number.kinds == [:whole] => {
-      :flag(@holds(number, :at_least, @number(low)) and @holds(number, :below, @number(high)))
+      start = @number_of(:whole, low, "the start of a `range` isn't an int")
+      end = @number_of(:whole, high, "the end of a `range` isn't an int")
+      :flag(@holds(number, :at_least, start) and @holds(number, :below, end))
     }
     (:lower, [:text(text)]) => :text(unicode.lower(text))
     (:upper, [:text(text)]) => :text(unicode.upper(text))
