@@ -2,13 +2,17 @@
 //
 // Only the last step is in question, since each step is checked as it's added.
 import ./bands
+import ./estimates
 import ./formulas { Formula, Step, possible_kinds }
-import ./numbers { Kind, result_kind }
+import ./fractions { Fraction }
+import ./numbers { Kind, Number, decimal_digits, result_kind }
 import ./regions { Span }
 
 pub type Hazard =
   | mixing                 // A float meets a Decimal.
   | kind_other_than(Kind)  // The result is to be used in a way that needs this kind.
+  | overflow               // A number is too large for a float.
+  | too_long(Int)          // A Decimal would need more than 28 digits to have this many places.
 
 pub type Verdict = safe | crashes(List<Int>) | unclear
 
@@ -19,7 +23,7 @@ pub fn find(hazard: Hazard, formula: Formula, box: [Span]) -> Verdict {
   var pending: List<List<Span>> = [copy box]
   for _ in 0..bands.max_boxes {
     part = pending.pop() else return :safe
-    if not may_have_wrong_kind(hazard, formula, part) { continue }
+    if not may_happen(hazard, formula, part) { continue }
 
     (lower, upper) = bands.halves_of_narrowest(part, formula.axes()) else {
       order = part.map(span => span.low)
@@ -36,22 +40,77 @@ pub fn find(hazard: Hazard, formula: Formula, box: [Span]) -> Verdict {
 
 fn happens(hazard: Hazard, formula: Formula, order: [Int]) -> Bool {
   number = formula.python_number(order) else return true
-  hazard is :kind_other_than(needed) and number.kind != needed
+  match hazard {
+    :mixing | :overflow => false
+    :kind_other_than(needed) => number.kind != needed
+    :too_long(places) => number.kind == :decimal and not fits(number.value, places)
+  }
+}
+
+fn fits(value: Fraction, places: Int) -> Bool {
+  value.abs().is_below(Fraction.of(1).shifted(decimal_digits - places))
+}
+
+// Returns false only if it happens for no order in the box.
+fn may_happen(hazard: Hazard, formula: Formula, box: [Span]) -> Bool {
+  zero = Formula.of(Number.of(0))
+  match hazard {
+    :mixing => in_some_case(formula, box, kinds => may_mix(formula.steps[formula.last()], kinds))
+    :kind_other_than(needed) =>
+      in_some_case(formula, box, kinds => kinds[formula.last()].any(kind => kind != needed))
+    :overflow => {
+      if rough_sizes(formula, box).all(size => size < 1e300) { return false }
+      estimates.difference(formula, zero, box) is none
+    }
+    :too_long(places) => {
+      limit = F64(10).pow(F64(decimal_digits - places - 1))
+      if rough_sizes(formula, box)[formula.last()] < limit { return false }
+      bounds = estimates.difference(formula, zero, box) else return true
+      not (fits(bounds.low, places) and fits(bounds.high, places))
+    }
+  }
+}
+
+// Bounds how far each step is from zero, to within a rounding error. An estimate is tighter, but
+// too slow to make at every step. A size that it can't bound is infinite or NaN.
+fn rough_sizes(formula: Formula, box: [Span]) -> List<F64> {
+  kinds = formula.step_kinds()
+  var sizes = List<F64>()
+  for step in formula.steps {
+    sizes.push(match step {
+      :constant(number) => number.value.to_float()?.abs() else F64.infinity()
+      :input(axis, _) => F64(box[axis].low).abs() + F64(box[axis].high).abs()
+      :arithmetic(:multiply, left, right) => sizes[left] * sizes[right]
+      :arithmetic(:divide | :floor_divide, left, right) => {
+        is_constant = formula.steps[right] is :constant(_)
+        least_divisor = if is_constant {
+          sizes[right]
+        } else if kinds[right] == :whole {
+          1.0
+        } else {
+          0.0
+        }
+
+        sizes[left] / least_divisor + 1.0
+      }
+      :arithmetic(:add | :subtract | :remainder | :least | :most, left, right) =>
+        sizes[left] + sizes[right]
+      :round(_, places, operand) => sizes[operand] + F64(10).pow(F64(-places))
+      :convert(_, operand) | :decimal_of_str(operand) => sizes[operand]
+    })
+  }
+
+  sizes
 }
 
 // Takes each side of a min or max in turn. That shows `total - total / 10` to be safe, since it's
 // either a Decimal less a Decimal or an int less a float.
-fn may_have_wrong_kind(hazard: Hazard, formula: Formula, box: [Span]) -> Bool {
+fn in_some_case(formula: Formula, box: [Span], is_unsafe: fn([List<Kind>]) -> Bool) -> Bool {
   var cases: List<List<Step>> = [copy formula.steps]
   for _ in 0..max_cases {
     steps = cases.pop() else return false
     kinds = possible_kinds(steps)
-    is_safe = match hazard {
-      :mixing => not may_mix(steps[formula.last()], kinds)
-      :kind_other_than(needed) => kinds[formula.last()].all(kind => kind == needed)
-    }
-
-    if is_safe { continue }
+    if not is_unsafe(kinds) { continue }
 
     is_open = List.filled_by(steps.size, at => is_pick(steps[at]) and kinds[at].size > 1)
     pick = is_open.find_last_where(each => each) else return true

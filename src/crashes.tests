@@ -1,4 +1,6 @@
+import ./helpers { amount, exact, span }
 import ./inputs as declared
+import ./numbers { Operator }
 import ./paths
 import ./python
 import ./syntax { Refusal }
@@ -96,4 +98,90 @@ test "an index and the ends of a range have to be ints" {
   expect refusal_of("5 if quantity in range(600, {zero}) else 6")
     == "6: the end of a `range` isn't an int, {order}"
   expect refusal_of("(5, 6)[int({zero})] + (5, 6)[quantity > 9]") == "accepted"
+}
+
+test "a Decimal that's too long to round or to divide is refused" {
+  large = "(Decimal('1e25') * coupon / quantity)"
+  expect refusal_of(
+    each("{large}.quantize(CENT)", "round({large}, 2)", "{large} // CENT", "{large} % CENT")
+  ) == "6: a Decimal needs more than 28 digits, for the order quantity=1, coupon=10"
+  expect refusal_of("{large}.quantize(CENT)", ["quantity=1..500", "coupon=0..9"]) == "accepted"
+  expect refusal_of("round({large} * 100000)") == "accepted"
+}
+
+test "a number that's too large for a float is refused" {
+  expect refusal_of(
+    each("int(1e307 * (coupon / quantity)) * 0", "1{"0".repeat(307)} * coupon / quantity")
+  ) == "6: a number is too large for a float, for the order quantity=1, coupon=18"
+  expect refusal_of("1e307 * (coupon / quantity)", ["quantity=1..500", "coupon=0..17"])
+    == "accepted"
+}
+
+test "a divisor that changes sign between two orders isn't taken for a crash" {
+  ranges: List<Text> = ["quantity=1..500", "coupon=0..1000000"]
+  expect refusal_of(
+    each("coupon / (quantity - 7.5)", "round(coupon / (quantity - 750 * CENT), 2)"),
+    ranges,
+  ) == "accepted"
+}
+
+table Operand | kind: Kind | text: Str {
+  first       | :whole     | ""
+  second      | :whole     | ""
+  zero        | :whole     | "0"
+  three       | :whole     | "3"
+  half        | :float     | "0.5"
+  vast        | :float     | "1{"0".repeat(307)}"
+  price       | :decimal   | "1.25"
+  long        | :decimal   | "1{"0".repeat(25)}"
+}
+
+type Small = Int where -4 <= it <= 4
+
+type Move =
+  | with_operand(Operator, Operand)
+  | with_earlier(Operator, u8)
+  | floor(Operand)
+  | cap(Operand)
+
+fn Operand.formula(self) -> Formula {
+  match self {
+    :first => amount(0)
+    :second => amount(1)
+    else => Formula.of(Number.nearest(@kind, exact(@text)) else panic("too large"))
+  }
+}
+
+test "the search agrees with trying every order" (moves: [Move], x: Small, y: Small, needed: Kind) {
+  box = [span(x, x + 3), span(y, y + 2)]
+  orders: List<List<Int>> = List.filled_by(12, at => [x + at / 3, y + at % 3])
+  var formula = amount(0).converted(:decimal) else panic("an int can be a Decimal")
+  for move in moves.first_items(6) {
+    (operator, other) = match move {
+      :with_operand(chosen, operand) => (chosen, operand.formula())
+      :with_earlier(chosen, at) => (chosen, formula.up_to(Int(at) % formula.steps.size))
+      :floor(operand) => (Operator.most, operand.formula())
+      :cap(operand) => (Operator.least, operand.formula())
+    }
+
+    // A division by zero is ruled out before the search.
+    is_division = operator is :divide | :floor_divide | :remainder
+    if is_division and orders.any(order => other.python_value(order)?.sign() == 0) { continue }
+
+    next = formula.combined(operator, other) else continue
+    verdicts = [find(:mixing, next, box), find(:overflow, next, box)]
+    crashing = orders.filter(order => next.python_number(order) is none)
+    expect verdicts.all(verdict => verdict == :safe) == crashing.is_empty()
+    expect verdicts.all(
+      verdict => verdict == :safe or (verdict is :crashes(order) and crashing.has(order))
+    )
+    if not crashing.is_empty() { continue }
+
+    formula = next
+    results = orders.filter_map(order => next.python_number(order))
+    expect (find(:kind_other_than(needed), next, box) == :safe)
+      == results.all(each => each.kind == needed)
+    expect (find(:too_long(2), next, box) == :safe)
+      == results.all(each => each.kind != :decimal or each.value.whole_digits() <= 26)
+  }
 }

@@ -403,10 +403,10 @@ class FunctionReader:
             case decimal.Decimal, [number], []:
                 return Form.builtin(Builtin.convert(Kind.decimal), [self.expression(number)])
             case builtins.round, [number, places], [] if type(self.fixed_value(places)) is int:
-                return self.rounded(number, Round.half_even, self.fixed_value(places))
+                rounding = Builtin.round(Round.half_even, self.fixed_value(places))
+                return Form.builtin(rounding, [self.expression(number)])
             case function, [number], [] if callable(function) and function in TO_WHOLE:
-                rounded = Expression(node.lineno, self.rounded(number, TO_WHOLE[function], 0))
-                return Form.builtin(Builtin.convert(Kind.whole), [rounded])
+                return Form.builtin(Builtin.to_whole(TO_WHOLE[function]), [self.expression(number)])
             case function, _, keywords if self.file.definition(function):
                 if all(each.arg for each in keywords):
                     return self.helper_call(function, node)
@@ -421,9 +421,6 @@ class FunctionReader:
             raise Refusal(node.lineno, f"this call would fail: {error}") from None
         arguments = [(name, self.expression(each)) for name, each in bound.arguments.items()]
         return Form.helper(position, arguments)
-
-    def rounded(self, number, mode, places):
-        return Form.builtin(Builtin.round(mode, places), [self.expression(number)])
 
     def quantized(self, number, step, mode):
         size, rounding = self.fixed_value(step), self.fixed_value(mode)

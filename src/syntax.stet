@@ -71,6 +71,7 @@ pub type Builtin =
   | absolute
   | round(Round, Int)     // It rounds to that many places, and keeps the number's kind.
   | quantize(Round, Int)  // This is the same, but only a Decimal has it.
+  | to_whole(Round)
   | convert(Kind)
   | decimal_of_str  // This is Decimal(str(x)).
   | subscript

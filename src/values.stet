@@ -7,7 +7,7 @@ import ./crashes { Hazard }
 import ./formulas { Formula }
 import ./fractions { Fraction }
 import ./inputs { Scalar, Scale }
-import ./numbers { Kind, Number, Operator, result_kinds }
+import ./numbers { Kind, Number, Operator, decimal_digits, result_kinds }
 import ./regions { Span }
 import ./syntax { Builtin, Constant, Refusal, Relation, Shape }
 
@@ -153,7 +153,24 @@ fn Place.number(self, value: Value) -> Formula {
 }
 
 fn Place.checked(self, result: Formula?) -> Formula {
-  result else fail @crash("a number is too large for a float")
+  reason = "a number is too large for a float"
+  formula = result else fail @crash(reason)
+  if formula.kinds.has(:float) { @rule_out(:overflow, formula, reason) }
+  formula
+}
+
+// Most of a Decimal's arithmetic drops the digits that it can't keep, but a rounding or a quotient
+// raises an error.
+fn Place.rule_out_long_decimal(self, formula: Formula, places: Int) {
+  if formula.kinds.has(:decimal) {
+    @rule_out(:too_long(places), formula, "a Decimal needs more than {decimal_digits} digits")
+  }
+}
+
+fn Place.rounded(self, number: Formula, mode: Round, places: Int) -> Formula {
+  result = @checked(number.rounded(mode, places))
+  @rule_out_long_decimal(result, places)
+  result
 }
 
 pub fn Place.calculate(self, left: Value, operator: Operator, right: Value) -> Value {
@@ -185,16 +202,21 @@ fn Place.combine(self, left: Formula, operator: Operator, right: Formula) -> For
     fail @crash("it divides by zero")
   }
 
-  // A Decimal's // rounds toward zero, where an int's and a float's round down.
-  if kinds.has(:decimal)
-      and operator is :floor_divide | :remainder
-      and not (bands.is_never_negative(left, @box) and bands.is_never_negative(right, @box)) {
-    fail @refusal("// and % aren't supported for a Decimal that may be negative")
+  result = left.combined(operator, right)
+  if (left.kinds.size > 1 or right.kinds.size > 1) and result is some(formula) {
+    @rule_out(:mixing, formula, mixed)
   }
 
-  result = @checked(left.combined(operator, right))
-  if left.kinds.size > 1 or right.kinds.size > 1 { @rule_out(:mixing, result, mixed) }
-  result
+  if kinds.has(:decimal) and operator is :floor_divide | :remainder {
+    // A Decimal's // rounds toward zero, where an int's and a float's round down.
+    if not (bands.is_never_negative(left, @box) and bands.is_never_negative(right, @box)) {
+      fail @refusal("// and % aren't supported for a Decimal that may be negative")
+    }
+
+    @rule_out_long_decimal(@checked(left.combined(:floor_divide, right)), 0)
+  }
+
+  @checked(result)
 }
 
 pub fn Place.call(self, builtin: Builtin, arguments: [Value]) -> Value {
@@ -203,11 +225,13 @@ pub fn Place.call(self, builtin: Builtin, arguments: [Value]) -> Value {
     (:most, _) => :number(@extreme(:most, arguments))
     (:absolute, [value]) =>
       :number(@extreme(:most, [value, @calculate(:number(whole(0)), :subtract, value)]))
-    (:round(mode, places), [value]) => :number(@checked(@number(value).rounded(mode, places)))
+    (:round(mode, places), [value]) => :number(@rounded(@number(value), mode, places))
     (:quantize(mode, places), [value]) => {
       number = @number_of(:decimal, value, "`quantize` is called on an int or a float")
-      :number(@checked(number.rounded(mode, places)))
+      :number(@rounded(number, mode, places))
     }
+    (:to_whole(mode), [value]) =>
+      :number(@checked(@checked(@number(value).rounded(mode, 0)).converted(:whole)))
     (:convert(:decimal) | :decimal_of_str, [:text(text)]) => {
       value = Fraction.parse(text) else fail @refusal("only a plain decimal can become a Decimal")
       :number(Formula.of(Number { kind: :decimal, value }))
