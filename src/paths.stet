@@ -116,7 +116,14 @@ fn Run.block(self, body: [Statement], edit locals: Locals) -> Returned? {
         taken = arms.find_where(arm => @is_true(arm.condition, locals)) else continue
         if @block(arms[taken].body, edit locals) is some(returned) { return returned }
       }
-      :decline(reason) => fail Raised { line: statement.line, reason }
+      :decline(reason, parts) => {
+        // A message that can't be followed does no harm, since it isn't shown.
+        for part in parts {
+          _ = @evaluate(part, locals) catch Refusal(_) {}
+        }
+
+        fail Raised { line: statement.line, reason }
+      }
       :give(expression) => return Returned {
         line: statement.line,
         value: @evaluate(expression, locals),

@@ -144,3 +144,24 @@ test "ranges and simple tests of text are followed" {
     == "0-0 1-100: 2; 1-1 1-100: 1"
   expect paths_of(" return 1 if quantity in range(0, 99, 2) else 2") fails Refusal { line: 2, .. }
 }
+
+test "a crash in an error's message is refused, though the rest of it can't be followed" {
+  share = "100 // (quantity - 40)"
+  line = each(
+    "raise ValueError(f'only \{{share}:,} for \{tier.title()}')",
+    "raise ValueError(tier, 'only ' + str({share}))",
+    "assert quantity < 9, 'only %d' % ({share})",
+  )
+  expect paths_of(" {line}") == "line 2: it divides by zero, for the order tier=retail, quantity=40"
+}
+
+test "a message needn't be followed" {
+  expect paths_of(" raise ValueError(f'\{1 / 0 if tier.isdigit() else quantity % 12 == 0}')")
+    == "0-1 1-100: ValueError()"
+  expect paths_of(" raise ValueError(quantity % 12 == 0)") == "0-1 1-100: ValueError()"
+
+  // A helper that was let off in a message is still refused for its own fault where it counts.
+  expect paths_of(
+    " assert tier, name(tier)\n return name(tier)\ndef name(tier): return len(tier)"
+  ) fails Refusal { line: 4, reason: "`len(tier)` isn't supported" }
+}

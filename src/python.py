@@ -20,6 +20,7 @@ MODULE_NAME = "pricing_file"
 SUBJECT = "match subject"  # No variable of the function's own can have this name.
 
 LOOPS = (ast.For, ast.AsyncFor, ast.While, ast.ListComp, ast.SetComp, ast.DictComp, ast.GeneratorExp)
+EAGER = (ast.JoinedStr, ast.FormattedValue, ast.Call, ast.Attribute, ast.BinOp, ast.Subscript)
 KINDS = {int: Kind.whole, float: Kind.float, decimal.Decimal: Kind.decimal}
 SHAPES = {tuple: Shape.tuple, list: Shape.list, set: Shape.set, frozenset: Shape.set}
 DISPLAYS = {ast.Tuple: Shape.tuple, ast.List: Shape.list, ast.Set: Shape.set}
@@ -246,8 +247,10 @@ class FileReader:
         declared = signature_of(function).parameters.values()
         parameters = [self.parameter(each, node.lineno) for each in declared]
         self.being_read.add(function)
-        body = FunctionReader(self, function.__code__.co_varnames).block(node.body)
-        self.being_read.remove(function)
+        try:
+            body = FunctionReader(self, function.__code__.co_varnames).block(node.body)
+        finally:
+            self.being_read.remove(function)
         return Function(node.lineno, parameters, body)
 
     def parameter(self, parameter, line):
@@ -277,8 +280,10 @@ class FunctionReader:
         if self.depth == MAX_DEPTH:
             raise Refusal(node.lineno, f"this is nested more than {MAX_DEPTH} levels deep")
         self.depth += 1
-        yield
-        self.depth -= 1
+        try:
+            yield
+        finally:
+            self.depth -= 1
 
     def block(self, nodes):
         plain = [each for node in nodes for each in (as_ifs(node) if isinstance(node, ast.Match) else [node])]
@@ -300,21 +305,35 @@ class FunctionReader:
                     return Action.branch(self.arms(node))
             case ast.Return(value):
                 return Action.give(self.expression(value) if value else self.file.constant(None, node))
-            case ast.Raise(ast.Call(error, [message])):
-                return self.decline(error, literal_text(message))
-            case ast.Raise(ast.Call(error) | (ast.Name() as error)):
-                return self.decline(error, "")
+            case ast.Raise(ast.Call(error, arguments)):
+                return self.decline(error, arguments)
+            case ast.Raise(ast.Name() as error):
+                return self.decline(error, [])
             case ast.Assert(test, message):
                 failed = Expression(test.lineno, Form.negation(self.expression(test)))
-                decline = Action.decline(NoPrice("AssertionError", literal_text(message)))
+                decline = Action.decline(NoPrice("AssertionError", literal_text(message)), self.parts(message))
                 return Action.branch([Arm(failed, [Statement(node.lineno, decline)])])
         raise unsupported(node)
 
-    def decline(self, error, message):
+    def decline(self, error, arguments):
         kind = self.fixed_value(error)
         if not (isinstance(kind, type) and issubclass(kind, BaseException)):
             raise unsupported(error)
-        return Action.decline(NoPrice(kind.__name__, message))
+        message = literal_text(arguments[0]) if len(arguments) == 1 else ""
+        return Action.decline(NoPrice(kind.__name__, message), self.parts(*arguments))
+
+    def parts(self, *messages):
+        """Returns as much as can be followed of what Python always works out for these messages."""
+        found = []
+        for node in messages:
+            if not isinstance(node, ast.expr) or isinstance(node, (ast.Name, ast.Constant)):
+                continue
+            try:
+                found.append(self.expression(node))
+            except Refusal:
+                if isinstance(node, EAGER):
+                    found += self.parts(*ast.iter_child_nodes(node))
+        return found
 
     def arms(self, node):
         arms = [Arm(self.expression(node.test), self.block(node.body))]

@@ -27,7 +27,7 @@ pub type Action =
   | assign(List<Target>, Expression)
   | branch(List<Arm>)  // The first arm whose condition is true is taken.
   | give(Expression)
-  | decline(NoPrice)
+  | decline(NoPrice, List<Expression>)  // These are parts of its message, which may crash.
 
 // The error that the function raises on purpose, or "None" if it returns that. The message is empty
 // unless it's written as a literal.
