@@ -40,8 +40,9 @@ pub fn Input.as_decimals(self) -> Input {
   match edit input.values {
     :amounts(scale) => scale.kind = :decimal
     :choices(choices) => for edit choice in choices {
-      if choice.value is :number(number) {
-        choice.value = :number(Number { kind: :decimal, value: number.as_printed() })
+      if choice.value is :number(_) {
+        value = Fraction.parse(choice.label) else panic("a number's label is how it was written")
+        choice.value = :number(Number { kind: :decimal, value })
       }
     }
   }

@@ -20,6 +20,13 @@ test "a range with a decimal point goes in steps of its last place" {
     and number.value.to_float() == 19.99
 }
 
+test "a choice for a Decimal keeps every digit that was declared" {
+  written = each("19.99", "123456789012345678901", "0.12499999999999999999")
+  expect parse("each={written}").as_decimals().argument(0) is :number(number)
+    and number.kind == :decimal
+    and number.value.text() == written
+}
+
 expect describe_order(parse_all(["tier=a,b", "quantity=-5..5"]), [1, -2]) == "tier=b, quantity=-2"
 
 expect parse(each("tier", "=a")) fails :no_name
