@@ -1,0 +1,121 @@
+"""Runs the program on a made-up function, and compares its table with that function for every order.
+
+An order gives each parameter's value as it's written, as in {"tier": "pro", "quantity": "12"}.
+"""
+import contextlib
+import decimal
+import itertools
+import os
+import re
+import subprocess
+from fractions import Fraction
+
+from made_up import CENT
+from staff import allows, read_table, rounded, rows_named, work_out
+
+
+@contextlib.contextmanager
+def showing(seed, case):
+    try:
+        yield
+    except Exception:
+        print(f"seed {seed}, in {case.unit}, with {case.ranges}:\n{case.source}")
+        raise
+
+
+def run_program(case):
+    with open("prices.py", "w") as file:
+        file.write(case.source)
+    ranges = [f"{name}={values}" for name, values in case.ranges.items()]
+    options = ["--dollars"] if case.unit == "dollars" else []
+    return subprocess.run([os.environ["PROGRAM"], "prices.py", "price", *ranges, *options],
+                          capture_output=True, encoding="utf-8")
+
+
+def labels(declared):
+    if ".." not in declared:
+        return declared.split(",")
+    low, high = map(decimal.Decimal, declared.split(".."))
+    step = decimal.Decimal(1).scaleb(low.as_tuple().exponent)
+    return [str(low + step * count) for count in range(int((high - low) / step) + 1)]
+
+
+def every_order(case):
+    return [dict(zip(case.ranges, each)) for each in itertools.product(*map(labels, case.ranges.values()))]
+
+
+def is_number(label):
+    return re.fullmatch(r"-?[\d.]+", label)
+
+
+def unflagged(to_cents):
+    def call(total):
+        with decimal.localcontext():
+            return to_cents(total)
+    return call
+
+
+class Register:
+    def __init__(self, case):
+        namespace = {}
+        exec(compile(case.source, "prices.py", "exec"), namespace)
+        namespace["to_cents"] = unflagged(namespace.get("to_cents"))
+        self.price = namespace["price"]
+        self.cent = Fraction(CENT[case.unit])
+
+    def call(self, order):
+        return self.price(**{name: int(label) if is_number(label) else label for name, label in order.items()})
+
+    def charged(self, order):
+        result = self.call(order)
+        meant = Fraction(f"{result:.6f}" if isinstance(result, float) else result)
+        return rounded(meant / self.cent, decimal.ROUND_HALF_UP)
+
+    def loses_digits(self, order):
+        """Asks Python whether it cut any result short, apart from those that to_cents is meant to."""
+        with decimal.localcontext(flags=[]) as context:
+            self.charged(order)
+            return context.flags[decimal.Inexact]
+
+
+def check_table(case, run):
+    """An order may differ only in a row that a note names."""
+    assert run.returncode == 0, run.stderr
+
+    register = Register(case)
+    rows, notes = read_table(run.stdout)
+    usual = (re.search(r'"rounded" means rounded(.*?)\.', notes) or [None, None])[1]
+    floating, shortened = rows_named("floating point", notes), rows_named("28 digits", notes)
+
+    def quoted(row, order):
+        amounts = {name: Fraction(label) for name, label in order.items() if is_number(label)}
+        return work_out(row[f"Price in {case.unit}"], amounts, usual, register.cent) / register.cent
+
+    def matching(order):
+        return [row for row in rows if all(allows(row.get(name, "any"), order[name]) for name in order)]
+
+    orders, used, inexact = every_order(case), set(), set()
+    for order in orders:
+        [row] = matching(order)
+        used.add(row["Row"])
+        if register.loses_digits(order):
+            inexact.add(row["Row"])
+        by_hand, charged = quoted(row, order), register.charged(order)
+        if by_hand == charged:
+            continue
+        if row["Row"] in shortened:
+            assert register.loses_digits(order), (order, row, by_hand)
+        else:
+            # Floats may tip one rounding, which can be of each item's price or to ten cents.
+            words = row[f"Price in {case.unit}"]
+            step = int(order["quantity"]) if "times quantity" in words else 10 if "multiple" in words else 1
+            assert row["Row"] in floating and abs(by_hand - charged) == step, (order, row, by_hand)
+    assert len(used) == len(rows), "a row matches no order"
+    assert used.intersection(shortened) <= inexact, "a row is named though its arithmetic always fits"
+
+    for row in rows:
+        parts = zip(case.ranges, row["Example order"].split(", "), strict=True)
+        order = {name: part.removeprefix(f"{name} ") for name, part in parts}
+        assert order in orders and matching(order) == [row], row
+        cents = Fraction(row["Costs"].replace("$", "")) * 100
+        assert cents == register.charged(order) == quoted(row, order), row

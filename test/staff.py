@@ -1,0 +1,85 @@
+"""Reads a printed table as counter staff would. It shares no code with the program."""
+import decimal
+import re
+from fractions import Fraction
+
+ROUNDINGS = {
+    " down": decimal.ROUND_FLOOR, " up": decimal.ROUND_CEILING,
+    " toward zero": decimal.ROUND_DOWN, " away from zero": decimal.ROUND_UP,
+    " with halves up": decimal.ROUND_HALF_UP, " with halves to even": decimal.ROUND_HALF_EVEN,
+}
+CLAUSES = {
+    "plus ": lambda a, b: a + b, "less ": lambda a, b: a - b, "times ": lambda a, b: a * b,
+    "divided by ": lambda a, b: a / b, "left over from lots of ": lambda a, b: a % b,
+    "at most ": min, "at least ": max,
+}
+
+
+def read_table(text):
+    """Returns each row as a dict from its columns' titles, and the notes."""
+    _, grid, notes = text.split("\n\n")
+    titles, rule, *lines = grid.split("\n")
+    columns = [slice(*found.span()) for found in re.finditer("-+", rule)]
+    rows = []
+    for line in lines:
+        if line[columns[0]].strip():
+            rows.append({titles[column].strip(): "" for column in columns})
+        for title, column in zip(rows[-1], columns):
+            rows[-1][title] = f"{rows[-1][title]} {line[column].strip()}".strip()
+    return rows, notes.replace("\n", " ")
+
+
+def allows(cell, label):
+    if cell.startswith("any"):
+        return label not in cell.removeprefix("any but ").split(", ")
+    for part in cell.split(", "):
+        low, _, high = part.partition(" to ")
+        if part == label or high and Fraction(low) <= Fraction(label) <= Fraction(high):
+            return True
+    return False
+
+
+def rounded(amount, mode, step=1):
+    steps = Fraction(amount) / step
+    near = decimal.Context(prec=200).divide(steps.numerator, steps.denominator)
+    return int(near.to_integral_value(mode)) * step
+
+
+def split_clauses(words):
+    clauses = []
+    for piece in words.split(", "):
+        if clauses and clauses[-1].count("(") > clauses[-1].count(")"):
+            clauses[-1] += ", " + piece
+        else:
+            clauses.append(piece)
+    return clauses
+
+
+def work_out(words, order, usual, cent, that=None):
+    *subtotals, words = words.split("; ")
+    for name, definition in (sentence.split(" = ") for sentence in subtotals):
+        order = {**order, name: work_out(definition, order, usual, cent)}
+
+    first, *clauses = split_clauses(words)
+    if first.startswith("("):
+        return work_out(first[1:-1], order, usual, cent, that)
+
+    amount = Fraction(1)
+    for factor in first.split(" × "):
+        if share := re.fullmatch(r"([\d.]+)%( of that)?", factor):
+            amount *= that * Fraction(share[1]) / 100
+        else:
+            amount *= that if factor == "that" else order[factor] if factor in order else Fraction(factor)
+
+    for clause in clauses:
+        if found := re.fullmatch(r"rounded(.*?)(?: to a multiple of (.*)| to a (whole) number)?", clause):
+            step = Fraction(1 if found[3] else found[2] or cent)
+            amount = Fraction(rounded(amount, ROUNDINGS[found[1] or usual], step))
+        else:
+            verb = next(verb for verb in CLAUSES if clause.startswith(verb))
+            amount = CLAUSES[verb](amount, work_out(clause.removeprefix(verb), order, usual, cent, amount))
+    return amount
+
+
+def rows_named(cause, notes):
+    return (re.search(rf"{cause} in rows? ([\d, ]+),", notes) or [None, ""])[1].split(", ")
