@@ -13,6 +13,10 @@ class Case(NamedTuple):
     unit: str
 
 
+def indented(lines):
+    return ["    " + line for line in lines]
+
+
 def condition(rng):
     low = rng.randint(1, 32)
     simple = rng.choice([
@@ -46,7 +50,7 @@ def block(rng, depth):
         if depth < 3 and rng.random() < 0.7 - 0.2 * depth:
             heads = [f"if {condition(rng)}:", f"elif {condition(rng)}:", "else:"]
             for head in heads[:rng.randint(1, 3)]:
-                lines += [head, *["    " + line for line in block(rng, depth + 1)]]
+                lines += [head, *indented(block(rng, depth + 1))]
         else:
             lines.append(rng.choice([
                 f"percent += {rng.choice([2, 5, 10])}", f"rate += {rng.choice([0.05, 0.1, 0.125])}",
@@ -66,7 +70,7 @@ def tangle(rng):
     return Case("\n".join([
         "import math", "RATES = {'trade': 0.07, 'pro': 0.1}",
         "WEIGHT = {'lumber': 4, 'paint': 2.5, 'tools': 0, 'drywall': 4}",
-        "def price(tier, group, quantity, each):", *["    " + line for line in body], "",
+        "def price(tier, group, quantity, each):", *indented(body), "",
     ]), RANGES, "cents")
 
 
@@ -94,11 +98,101 @@ def case_prices(rng, unit):
         ])
         steps = [f"total = {start}", *[decimal_step(rng) for _ in range(rng.randint(1, 3))]]
         steps += [f"if quantity >= {rng.randint(5, 25)}:", f"    {decimal_step(rng)}"]
-        body += [f"if tier == {tier!r}:", *["    " + line for line in steps]]
+        body += [f"if tier == {tier!r}:", *indented(steps)]
     mode = rng.choice(["HALF_UP", "HALF_UP", "HALF_EVEN", "DOWN", "UP"])
     return Case("\n".join([
         "from decimal import *", "def to_cents(total):",
         f"    return total.quantize(Decimal('{CENT[unit]}'), ROUND_{mode})",
-        "def price(tier, group, quantity, each):", *["    " + line for line in body],
+        "def price(tier, group, quantity, each):", *indented(body),
         f"    return {rng.choice(['total', 'to_cents(total)', 'to_cents(total)'])}", "",
     ]), RANGES, unit)
+
+
+class Shelf:
+    """Makes up a function of a shelf price in dollars, which turns some orders away and uses `match`.
+
+    Its amounts are all floats, or else all Decimals.
+    """
+
+    RANGES = {"tier": ",".join(TIERS), "member": "True,False,None", "quantity": "1..8",
+              "each": "9.95..10.05", "fee": "0,2.35"}
+
+    def __init__(self, rng, has_decimals):
+        self.rng = rng
+        self.has_decimals = has_decimals
+
+    def amount(self, *options):
+        text = self.rng.choice(options)
+        return f"Decimal('{text}')" if self.has_decimals else text
+
+    def condition(self):
+        rng = self.rng
+        cents = rng.randint(994, 1006)
+        relation = rng.choice(["<", "<=", ">", ">=", "==", "!="])
+        return rng.choice([
+            f"each {relation} {self.amount(f'{cents / 100:.2f}')}",
+            f"each {relation} {cents / 100:.2f}",  # A Decimal can be compared with a float.
+            f"each * 3 {relation} {self.amount(f'{cents * 3 / 100:.2f}')}",
+            f"each + fee {relation} {self.amount(f'{(cents + 235) / 100:.2f}')}",
+            f"int(each * 100) >= {cents}", f"round(each, 1) {relation} 10",
+            f"quantity {relation} {rng.randint(1, 8)}", f"quantity in range(3, {rng.randint(2, 9)})",
+            "member", "member is None", "not member and fee", "tier.upper().endswith(('E', 'O'))",
+        ])
+
+    def refusal(self):
+        return self.rng.choice([
+            "return None", "return", "raise ValueError('Ask a manager, please')", "raise ValueError('Not sold')",
+            "raise LookupError", "raise ValueError(f'{quantity} is too many')",
+            f"assert {self.condition()}, 'Check the label'", f"assert {self.condition()}",
+        ])
+
+    def price(self):
+        rate = self.amount("0.07", "0.125", "0.15")
+        to_cents = "to_cents({})" if self.has_decimals else "round({}, 2)"
+        return self.rng.choice([
+            "total", "total + fee", f"total - quantity * {self.amount('0.10', '0.35')}", "total * (1 - rate)",
+            to_cents.format("total * (1 - rate)") + " + fee", to_cents.format(f"total - total * {rate}"),
+            to_cents.format(f"each * (1 - {rate})") + " * quantity",
+            to_cents.format(f"total - min(total * {rate}, {self.amount('5.00')})"),
+            f"max(total - {self.amount('30.00')}, fee)", "each * max(quantity, 3)", "math.floor(total * 100) / 100",
+        ])
+
+    def match(self, depth):
+        rng = self.rng
+        subject, patterns = rng.choice([
+            ("tier", ["'pro'", "'retail' | 'trade'", "'vip'", "other"]),
+            ("member", ["True", "None", "False | None", "1"]),
+            ("quantity", ["1", "2 | 3", "8", "count"]),
+            ("each", ["10", "9.99", "10.01 | 10.02"]),
+            ("tier, member", ["'pro', True", "_, None", "'trade' | 'pro', _"]),
+            ("quantity > 4, tier", ["True, 'pro'", "False, _", "(_, 'retail')"]),
+        ])
+        lines = [f"match {subject}:"]
+        for pattern in [*rng.sample(patterns, 2), "_"][:rng.randint(2, 3)]:
+            guard = f" if {self.condition()}" if pattern in ("other", "count") or rng.random() < 0.3 else ""
+            lines += indented([f"case {pattern}{guard}:", *indented(self.block(depth + 1))])
+        return lines
+
+    def block(self, depth):
+        rng, lines = self.rng, []
+        for _ in range(rng.randint(1, 2) if depth else 3):
+            if depth == 0 or depth == 1 and rng.random() < 0.4:
+                lines += self.match(depth) if rng.random() < 0.5 else [
+                    f"if {self.condition()}:", *indented(self.block(depth + 1))]
+            else:
+                lines.append(rng.choice([
+                    f"rate += {self.amount('0.05', '0.10')}", f"rate = {self.amount('0.07', '0.125')}",
+                    "total += fee", f"total -= {self.amount('0.99', '1.50')}", f"return {self.price()}",
+                    self.refusal(),
+                ]))
+        return lines
+
+    def case(self):
+        body = [f"rate = {self.amount('0.0')}", "total = quantity * each", *self.block(0), f"return {self.price()}"]
+        mode = self.rng.choice(["HALF_UP", "HALF_DOWN", "HALF_EVEN", "DOWN", "CEILING"])
+        annotation = ": Decimal" if self.has_decimals else ""
+        return Case("\n".join([
+            "import math", "from decimal import *", "def to_cents(total):",
+            f"    return total.quantize(Decimal('0.01'), rounding=ROUND_{mode})",
+            f"def price(tier, member, quantity, each{annotation}, fee{annotation}):", *indented(body), "",
+        ]), self.RANGES, "dollars")

@@ -8,6 +8,7 @@ import itertools
 import os
 import re
 import subprocess
+import traceback
 from fractions import Fraction
 
 from made_up import CENT
@@ -61,14 +62,33 @@ class Register:
         exec(compile(case.source, "prices.py", "exec"), namespace)
         namespace["to_cents"] = unflagged(namespace.get("to_cents"))
         self.price = namespace["price"]
+        self.lines = case.source.split("\n")
         self.cent = Fraction(CENT[case.unit])
 
+    def argument(self, name, label):
+        if not is_number(label):
+            return {"True": True, "False": False, "None": None}.get(label, label)
+        if self.price.__annotations__.get(name) is decimal.Decimal:
+            return decimal.Decimal(label)
+        return float(label) if "." in label else int(label)
+
     def call(self, order):
-        return self.price(**{name: int(label) if is_number(label) else label for name, label in order.items()})
+        return self.price(**{name: self.argument(name, label) for name, label in order.items()})
 
     def charged(self, order):
-        result = self.call(order)
-        meant = Fraction(f"{result:.6f}" if isinstance(result, float) else result)
+        """Returns whole cents, or what a row should say if the order is turned away."""
+        try:
+            result = self.call(order)
+        except (ValueError, LookupError, AssertionError) as error:
+            line = traceback.extract_tb(error.__traceback__)[-1].lineno
+            written = self.lines[line - 1].strip()
+            if not written.startswith(("raise ", "assert ")):
+                raise
+            is_literal = error.args and repr(error.args[0]) in written
+            return f"no price: {error if is_literal else type(error).__name__}"
+        if result is None:
+            return "no price: None"
+        meant = Fraction(f"{result:.13g}" if isinstance(result, float) else result)
         return rounded(meant / self.cent, decimal.ROUND_HALF_UP)
 
     def loses_digits(self, order):
@@ -88,8 +108,11 @@ def check_table(case, run):
     floating, shortened = rows_named("floating point", notes), rows_named("28 digits", notes)
 
     def quoted(row, order):
+        words = row[f"Price in {case.unit}"]
+        if words.startswith("no price"):
+            return words
         amounts = {name: Fraction(label) for name, label in order.items() if is_number(label)}
-        return work_out(row[f"Price in {case.unit}"], amounts, usual, register.cent) / register.cent
+        return work_out(words, amounts, usual, register.cent) / register.cent
 
     def matching(order):
         return [row for row in rows if all(allows(row.get(name, "any"), order[name]) for name in order)]
@@ -103,6 +126,7 @@ def check_table(case, run):
         by_hand, charged = quoted(row, order), register.charged(order)
         if by_hand == charged:
             continue
+        assert not isinstance(by_hand, str) and not isinstance(charged, str), (order, row, charged)
         if row["Row"] in shortened:
             assert register.loses_digits(order), (order, row, by_hand)
         else:
@@ -117,5 +141,9 @@ def check_table(case, run):
         parts = zip(case.ranges, row["Example order"].split(", "), strict=True)
         order = {name: part.removeprefix(f"{name} ") for name, part in parts}
         assert order in orders and matching(order) == [row], row
-        cents = Fraction(row["Costs"].replace("$", "")) * 100
-        assert cents == register.charged(order) == quoted(row, order), row
+        charged = register.charged(order)
+        assert charged == quoted(row, order), row
+        if isinstance(charged, str):
+            assert row["Costs"] == "-", row
+        else:
+            assert Fraction(row["Costs"].replace("$", "")) * 100 == charged, row

@@ -6,7 +6,8 @@ from fractions import Fraction
 ROUNDINGS = {
     " down": decimal.ROUND_FLOOR, " up": decimal.ROUND_CEILING,
     " toward zero": decimal.ROUND_DOWN, " away from zero": decimal.ROUND_UP,
-    " with halves up": decimal.ROUND_HALF_UP, " with halves to even": decimal.ROUND_HALF_EVEN,
+    " with halves up": decimal.ROUND_HALF_UP, " with halves down": decimal.ROUND_HALF_DOWN,
+    " with halves to even": decimal.ROUND_HALF_EVEN,
 }
 CLAUSES = {
     "plus ": lambda a, b: a + b, "less ": lambda a, b: a - b, "times ": lambda a, b: a * b,
