@@ -196,3 +196,29 @@ class Shelf:
             f"    return total.quantize(Decimal('0.01'), rounding=ROUND_{mode})",
             f"def price(tier, member, quantity, each{annotation}, fee{annotation}):", *indented(body), "",
         ]), self.RANGES, "dollars")
+
+
+def coupon_step(rng):
+    limit = rng.choice([0, 3, 25, 50])
+    return rng.choice([
+        f"total = max(total, {limit})", f"total = max(total - coupon, {limit})", "total = min(total, 55 + coupon)",
+        "total = max(total - coupon, Decimal(0))", "total = max(total - 5, 0.0)", "total = abs(total - 9)",
+        "total = total / 4", "total -= total * 10 / 100", "total -= total * 0 / 100", "total = total * 1 + 0",
+        "total = total * Decimal('0.9')", "total += Decimal(0)", "total = total * 0.5", "total = Decimal(total)",
+        "total += min(Decimal('0.5') * quantity, coupon)", "shown = total.quantize(Decimal('0.01'))",
+        "share = Decimal('1e25') * coupon / quantity", "share = round(share, 2)",
+        f"share = 100 // (quantity - {rng.randint(2, 14)})", "total += FEES[quantity // 5]",
+        "total += {0: 1, 1: 2}[coupon // 10]", "assert coupon < 15, f'over by {100 // (quantity - 7)}'",
+    ])
+
+
+def coupons(rng):
+    """Makes up a function that mixes ints, floats and Decimals, and may crash for a few orders."""
+    body = ["share = 0", f"total = max(Decimal('4.99') * quantity - coupon, {rng.choice([0, 0, 2])})"]
+    for _ in range(rng.randint(1, 3)):
+        step = coupon_step(rng)
+        body += rng.choice([[step], [step], [f"if quantity > {rng.randint(1, 6)}:", *indented([step])]])
+    body.append(rng.choice(["return total", "return round(total, 2)", "return total.quantize(Decimal('0.01'))"]))
+    return Case("\n".join([
+        "from decimal import Decimal", "FEES = (3, 2, 1)", "def price(quantity, coupon):", *indented(body), "",
+    ]), {"quantity": f"1..{rng.randint(12, 16)}", "coupon": f"0..{rng.choice([4, 9, 19, 20])}"}, "dollars")

@@ -56,6 +56,10 @@ def unflagged(to_cents):
     return call
 
 
+class Crash(Exception):
+    """The function raised an error that it didn't mean to, at the line that's given."""
+
+
 class Register:
     def __init__(self, case):
         namespace = {}
@@ -79,17 +83,24 @@ class Register:
         """Returns whole cents, or what a row should say if the order is turned away."""
         try:
             result = self.call(order)
-        except (ValueError, LookupError, AssertionError) as error:
+        except Exception as error:
             line = traceback.extract_tb(error.__traceback__)[-1].lineno
             written = self.lines[line - 1].strip()
-            if not written.startswith(("raise ", "assert ")):
-                raise
+            if not written.startswith("assert " if type(error) is AssertionError else f"raise {type(error).__name__}"):
+                raise Crash(line) from error
             is_literal = error.args and repr(error.args[0]) in written
             return f"no price: {error if is_literal else type(error).__name__}"
         if result is None:
             return "no price: None"
         meant = Fraction(f"{result:.13g}" if isinstance(result, float) else result)
         return rounded(meant / self.cent, decimal.ROUND_HALF_UP)
+
+    def crash_line(self, order):
+        try:
+            self.charged(order)
+        except Crash as crash:
+            return crash.args[0]
+        return None
 
     def loses_digits(self, order):
         """Asks Python whether it cut any result short, apart from those that to_cents is meant to."""
@@ -147,3 +158,11 @@ def check_table(case, run):
             assert row["Costs"] == "-", row
         else:
             assert Fraction(row["Costs"].replace("$", "")) * 100 == charged, row
+
+
+def refusal(run):
+    """Returns the line and the reason."""
+    assert (run.returncode, run.stdout) == (1, ""), run
+    found = re.fullmatch(r"discount-table: prices\.py, line (\d+): (.*)\n", run.stderr)
+    assert found, run.stderr
+    return int(found[1]), found[2]
