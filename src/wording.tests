@@ -1,4 +1,7 @@
-import ./helpers { formula_of, whole_box }
+import ./formulas { Formula }
+import ./helpers { amount, formula_of, literal, span, whole_box }
+import ./inputs
+import ./reading { Key }
 import ./recipes { Unit, Unknowns }
 
 fn words(expression: Str, unit: Unit = :cents) -> Text {
@@ -48,3 +51,74 @@ test "an amount that's needed twice is a subtotal" {
 }
 
 expect words("900 // (quantity * each)") == "900, divided by (quantity × each), rounded down"
+
+table Operand | text: Str {
+  first       | ""
+  second      | ""
+  three       | "3"
+  minus_two   | "-2"
+  fifty       | "50"
+  ninety      | "90"
+  hundred     | "100"
+  half        | "0.5"
+  small_share | "0.05"
+  discount    | "0.85"
+  tax         | "1.0825"
+}
+
+type Places = Int where -1 <= it <= 2
+
+// An earlier amount is picked by its place among those so far.
+type Move =
+  | left(Operator, Operand)
+  | right(Operator, Operand)
+  | before_earlier(Operator, u8)
+  | after_earlier(Operator, u8)
+  | with_own_share(Operator, Operand)
+  | round(Round, Places)
+
+fn Operand.formula(self) -> Formula {
+  match self {
+    :first => amount(0)
+    :second => Formula.input(1, inputs.Scale { kind: :float, places: 2 })
+    else => literal(@text)
+  }
+}
+
+fn built_by(moves: [Move]) -> Formula? {
+  var amounts: List<Formula> = [amount(0)]
+  for move in moves.first_items(7) {
+    last = amounts[amounts.size - 1]
+    amounts.push(try match move {
+      :left(operator, operand) => operand.formula().combined(operator, last)
+      :right(operator, operand) => last.combined(operator, operand.formula())
+      :before_earlier(operator, at) => last.combined(operator, amounts[Int(at) % amounts.size])
+      :after_earlier(operator, at) => amounts[Int(at) % amounts.size].combined(operator, last)
+      :with_own_share(operator, operand) =>
+        last.combined(operator, try last.combined(:multiply, operand.formula()))
+      :round(mode, places) => last.rounded(mode, places)
+    })
+  }
+
+  amounts.last()
+}
+
+test "the words work out to the recipe's price for every order" (
+  moves: [Move],
+  unit: Unit,
+  usual: Round,
+) {
+  formula = built_by(moves) else return
+  var unknowns = Unknowns.new()
+  recipe = Recipe.of(formula, [span(1, 7), span(1234, 1236)], unit, edit unknowns)
+  price = describe(recipe, Style { names: ["quantity", "each"], usual }).join(" ")
+
+  key = Key(inputs.parse_all(["quantity=1..7", "each=12.34..12.36"]), [], unit, usual)
+  for quantity in 1..=7 {
+    for cents in 1234..=1236 {
+      // An order that divides by zero is refused before it's in a row.
+      expected = recipe.cents([quantity, cents]) else continue
+      expect (price, key.work_out(price, [quantity, cents])) == (price, some(expected))
+    }
+  }
+}

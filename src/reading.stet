@@ -1,0 +1,221 @@
+// What a table's words mean to staff, so that each row can be read back before it's printed.
+//
+// This must share no words or code with the modules that write them, or one slip would change both.
+// Each function returns none for words that it can't read.
+import ./fractions { Fraction }
+import ./inputs { Input, Scale }
+import ./numbers { Operator }
+import ./recipes { Unit }
+import ./regions { Region, Span }
+
+// What staff know from the heading, the columns' titles and the note on plain "rounded".
+pub type Key {
+  pub readonly inputs: List<Input>,
+  pub readonly columns: List<Text>,
+  pub readonly unit: Unit,
+  pub readonly plain_rounding: Round?,
+  choices: List<Map<Text, Int>>,  // This finds a choice by its label, on each axis.
+}
+
+pub fn Key.new(inputs: [Input], columns: [Text], unit: Unit, plain_rounding: Round?) -> Key {
+  choices = inputs.map(input => {
+    var positions = Map<Text, Int>()
+    if input.values is :choices(listed) {
+      for at, choice in listed { positions[choice.label] = at }
+    }
+
+    positions
+  })
+
+  Key { inputs, columns, unit, plain_rounding, choices }
+}
+
+// Reads a row's conditions, which are under the columns. An input with no column can be anything.
+pub fn Key.region(self, conditions: [Text]) -> Region? {
+  var cells = List<List<Span>>()
+  for axis, input in @inputs {
+    words = if @columns.find(input.name) is some(at) { try conditions.get(at) } else { "any" }
+    cells.push(try @cell(axis, words))
+  }
+
+  Region { cells }
+}
+
+fn Key.cell(self, axis: Size, words: Str) -> List<Span>? {
+  input = @inputs[axis]
+  if words == "any" { return [input.range] }
+
+  excepted = words.strip_prefix("any but ")
+  var spans = List<Span>()
+  for part in (excepted else words).split_text(", ") {
+    spans.push(match input.values {
+      :amounts(scale) => try stretch(part, scale)
+      :choices(_) => Span.of(try @choice(axis, part))
+    })
+  }
+
+  if input.values is :amounts(_) {
+    return if excepted is none { spans } else { none }
+  }
+
+  listed = spans.map(span => span.low)
+  if excepted is none { return runs(listed) }
+
+  left_out = Set.of(listed)
+  runs(List.filled_by(@choices[axis].size, at => Int(at)).filter(at => not left_out.has(at)))
+}
+
+// A label such as "any" is shown in quotes.
+fn Key.choice(self, axis: Size, label: Str) -> Int? {
+  if @choices[axis].get(label) is some(at) { return at }
+  @choices[axis].get(try (try label.strip_prefix("'")).strip_suffix("'"))
+}
+
+fn runs(values: [Int]) -> List<Span> {
+  var spans = List<Span>()
+  for value in values {
+    if edit spans.last() is some(last) and last.high + 1 == value {
+      last = Span { low: last.low, high: value }
+    } else {
+      spans.push(Span.of(value))
+    }
+  }
+
+  spans
+}
+
+fn stretch(words: Str, scale: Scale) -> Span? {
+  (first, last) = words.cut_text(" to ")
+  low = try steps(first, scale)
+  high = try steps(last else first, scale)
+  if low <= high { Span { low, high } } else { none }
+}
+
+fn steps(amount: Str, scale: Scale) -> Int? {
+  (try Fraction.parse(amount)).shifted(scale.places).to_int()
+}
+
+// Reads an example such as "trade, quantity 20".
+pub fn Key.order(self, words: Str) -> List<Int>? {
+  parts = if words.is_empty() { List<Str>() } else { words.split_text(", ").list() }
+  if parts.size != @inputs.size { return none }
+
+  var order = List<Int>()
+  for axis, input in @inputs {
+    value = parts[axis].strip_prefix("{input.name} ")
+    order.push(try match input.values {
+      :amounts(scale) => steps(try value, scale)
+      :choices(_) => @choices[axis].get(parts[axis]) else @choices[axis].get(try value)
+    })
+  }
+
+  order
+}
+
+// Reads a cost such as "-$0.05", and returns its cents.
+pub fn cost(words: Str) -> Fraction? {
+  if words.strip_prefix("-$") is some(dollars) {
+    return Fraction.parse(dollars)?.shifted(2).negated()
+  }
+
+  Fraction.parse(try words.strip_prefix("$"))?.shifted(2)
+}
+
+// The amounts that a price can name: those of the order, and the subtotals so far.
+type Named = Map<Text, Fraction>
+
+// Works out a price for an order, and returns its cents.
+pub fn Key.work_out(self, price: Str, order: [Int]) -> Fraction? {
+  var named = Named()
+  for axis, input in @inputs {
+    if input.values is :amounts(scale) { named[input.name] = scale.exact(try order.get(axis)) }
+  }
+
+  sentences = price.split_text("; ").list()
+  for sentence in sentences[..sentences.size - 1] {
+    (subtotal, some(words)) = sentence.cut_text(" = ") else return none
+    named[subtotal] = try @amount(words, named, none)
+  }
+
+  @amount(try sentences.last(), named, none)?.shifted(@unit.places)
+}
+
+// `that` is the amount so far, if the words are inside a clause.
+fn Key.amount(self, words: Str, named: Named, that: Fraction?) -> Fraction? {
+  parts = clauses(words)
+  var so_far = Fraction.of(1)
+  for word in parts[0].split_text(" × ") { so_far = so_far.times(try factor(word, named, that)) }
+  for clause in parts[1..] { so_far = try @after(clause, named, so_far) }
+  so_far
+}
+
+// Splits at the commas that aren't in brackets.
+fn clauses(words: Str) -> List<Str> {
+  var parts = List<Str>(), start = 0, depth = 0
+  for at, byte in words.bytes {
+    match byte {
+      '(' => depth += 1
+      ')' => depth -= 1
+      ',' if depth == 0 => {
+        parts.push(words[start..at].trim())
+        start = at + 1
+      }
+      else => {}
+    }
+  }
+
+  parts.push(words[start..].trim())
+  parts
+}
+
+fn factor(word: Str, named: Named, that: Fraction?) -> Fraction? {
+  if named.get(word) is some(amount) { return amount }
+  if word == "that" { return that }
+  if (word.strip_suffix("% of that") else word.strip_suffix("%")) is some(percent) {
+    return (try that).times((try Fraction.parse(percent)).shifted(-2))
+  }
+
+  (above, below) = word.cut('/')
+  number = try Fraction.parse(above)
+  if below is some(divisor) { number.over(try Fraction.parse(divisor)) } else { number }
+}
+
+table Verb  | words: Str                | operator: Operator {
+  plus      | "plus "                   | :add
+  less      | "less "                   | :subtract
+  times     | "times "                  | :multiply
+  divided   | "divided by "             | :divide
+  left_over | "left over from lots of " | :remainder
+  at_most   | "at most "                | :least
+  at_least  | "at least "               | :most
+}
+
+fn Key.after(self, clause: Str, named: Named, so_far: Fraction) -> Fraction? {
+  if clause.strip_prefix("rounded") is some(how) { return @rounded(so_far, how) }
+
+  verb = try Verb.all.first_where(each => clause.starts_with(each.words))
+  operand = clause[verb.words.size..]
+  words = if operand.strip_prefix("(") is some(rest) { try rest.strip_suffix(")") } else { operand }
+  verb.operator.exact(so_far, try @amount(words, named, so_far))
+}
+
+fn Key.rounded(self, amount: Fraction, how: Str) -> Fraction? {
+  (way, target) = how.cut_text(" to a ")
+  mode: Round = match way {
+    "" => try @plain_rounding
+    " down" => :floor
+    " up" => :ceiling
+    " toward zero" => :down
+    " away from zero" => :up
+    " with halves up" => :half_up
+    " with halves down" => :half_down
+    " with halves to even" => :half_even
+    else => return none
+  }
+
+  words = target else return amount.rounded(mode, @unit.places)
+  if words == "whole number" { return amount.rounded(mode) }
+
+  step = try Fraction.parse(try words.strip_prefix("multiple of "))
+  (try amount.over(step)).rounded(mode).times(step)
+}
