@@ -11,6 +11,7 @@ import ./paths
 import ./python { Trouble }
 import ./recipes { Unit }
 import ./report
+import ./sheets { Sheet }
 import ./syntax { Refusal }
 import ./tables { Table }
 import ./trials
@@ -33,7 +34,8 @@ fn tabulate(source: [u8], function: Str, ranges: [Text], unit: Unit) -> Text {
   found = paths.explore(program, declared)
   table = Table.of(found, declared.map(input => input.range), unit)
   answers = trials.ask(source, function, declared, table, unit)
-  report.render(examples.check(table, declared, answers), function, declared, unit)
+  checked = examples.check(table, declared, answers)
+  report.render(Sheet.of(checked, declared, unit), function)
 }
 
 fn stop(code: u8, message: Str) -> u8 {

@@ -190,7 +190,7 @@ table Verb  | words: Str                | operator: Operator {
   at_least  | "at least "               | :most
 }
 
-fn Key.after(self, clause: Str, named: Named, so_far: Fraction) -> Fraction? {
+fn Key.after(self, clause: Str, named: Named, take so_far: Fraction) -> Fraction? {
   if clause.strip_prefix("rounded") is some(how) { return @rounded(so_far, how) }
 
   verb = try Verb.all.first_where(each => clause.starts_with(each.words))

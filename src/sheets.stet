@@ -1,0 +1,161 @@
+// Puts a checked table into words, and reads them back.
+import unicode
+import ./examples { Checked, Example }
+import ./inputs { Input }
+import ./reading { Key }
+import ./recipes { Unit }
+import ./regions { Region, Span }
+import ./syntax { Refusal }
+import ./tables { Outcome, Row }
+import ./wording { Style }
+
+// A cell wraps at its commas to stay within these widths.
+const condition_width = 20
+const price_width = 46
+const example_width = 32
+
+// The lines of one cell.
+pub type Cell = List<Text>
+
+// A row as it's printed. It has a condition for each of the key's columns.
+pub data Entry { conditions: List<Cell>, price: Cell, example: Cell, cost: Text }
+
+pub type Sheet {
+  pub readonly checked: Checked,
+  pub readonly key: Key,
+  pub readonly entries: List<Entry>,
+}
+
+pub fn Sheet.of(take checked: Checked, inputs: [Input], unit: Unit) -> Sheet {
+  rows = checked.table.rows
+  style = Style { names: inputs.map(input => input.name), usual: usual_rounding(rows) }
+  axes = deciding_axes(rows, inputs)
+  is_explained = rows.any(row => row.outcome.roundings().has(style.usual))
+  key = Key(
+    inputs,
+    axes.map(axis => inputs[axis].name),
+    unit,
+    if is_explained { style.usual } else { none },
+  )
+
+  var entries = List<Entry>()
+  for at, row in rows {
+    example = checked.examples[at]
+    entry = write(row, example, inputs, axes, style)
+    if not reads_back(entry, key, row.region, example) {
+      fail Refusal {
+        line: row.paths[0].line,
+        reason: "the check failed: row {at + 1} would be misread",
+      }
+    }
+
+    entries.push(entry)
+  }
+
+  Sheet { checked, key, entries }
+}
+
+fn reads_back(entry: Entry, key: Key, region: Region, example: Example) -> Bool {
+  words = entry.price.join(" ")
+  key.region(entry.conditions.map(cell => cell.join(" "))) == region
+    and key.order(entry.example.join(" ")) == example.order
+    and match example.answer {
+      :cents(cents) =>
+        key.work_out(words, example.order) == cents and reading.cost(entry.cost) == cents
+      :no_price(_) | :other(_) => words.starts_with("no price") and entry.cost == "-"
+    }
+}
+
+// An input that never picks the row, such as a list price, needs no column.
+fn deciding_axes(rows: [Row], inputs: [Input]) -> List<Size> {
+  var axes = List<Size>()
+  for axis, input in inputs {
+    if rows.any(row => row.region.cells[axis] != [input.range]) { axes.push(axis) }
+  }
+
+  axes
+}
+
+fn write(row: Row, example: Example, inputs: [Input], axes: [Size], style: Style) -> Entry {
+  Entry {
+    conditions: axes.map(
+      axis => wrap(condition(inputs[axis], row.region.cells[axis]), condition_width)
+    ),
+    price: price(row.outcome, style).flat_map(sentence => wrap(sentence, price_width)),
+    example: wrap(example_order(inputs, example.order), example_width),
+    cost: if example.answer is :cents(_) { example.answer.text() } else { "-" },
+  }
+}
+
+fn price(outcome: Outcome, style: Style) -> List<Text> {
+  match outcome {
+    :price(recipe) => wording.describe(recipe, style)
+    :no_price(reason) => [
+      "no price: {if reason.message.is_empty() { reason.error } else { reason.message }}",
+    ]
+  }
+}
+
+fn condition(input: Input, cell: [Span]) -> Text {
+  if cell == [input.range] { return "any" }
+  if input.values is :amounts(_) { return listed(input, cell) }
+
+  left_out = List.filled_by(input.range.high + 1, Span.of)
+    .filter(choice => not cell.any(span => span.has(choice.low)))
+  if 3 * left_out.size <= input.range.high {
+    "any but {listed(input, left_out)}"
+  } else {
+    listed(input, cell)
+  }
+}
+
+pub fn listed(input: Input, spans: [Span]) -> Text {
+  var parts = List<Text>()
+  for span in spans {
+    if input.values is :amounts(_) and not span.is_single() {
+      parts.push("{input.label(span.low)} to {input.label(span.high)}")
+      continue
+    }
+
+    for value in span.low..=span.high {
+      label = input.label(value)
+      parts.push(if label.words().first() == "any" { "'{label}'" } else { label })
+    }
+  }
+
+  parts.join(", ")
+}
+
+// A word such as "lumber" speaks for itself, but 20 or True needs its name.
+fn example_order(inputs: [Input], order: [Int]) -> Text {
+  var parts = List<Text>()
+  for axis, input in inputs {
+    label = input.label(order[axis])
+    parts.push(if input.argument(order[axis]) is :text(_) { label } else { "{input.name} {label}" })
+  }
+
+  parts.join(", ")
+}
+
+// The first way of rounding to the nearest that the table uses.
+fn usual_rounding(rows: [Row]) -> Round {
+  modes = rows.flat_map(row => row.outcome.roundings())
+  modes.first_where(mode => mode is :half_even | :half_up | :half_down) else :half_up
+}
+
+pub fn wrap(text: Str, width: Int) -> Cell {
+  var lines = List<Text>()
+  for piece in text.split_text(", ") {
+    if edit lines.last() is some(line) {
+      line.add(",")
+      if unicode.display_width(line) + 1 + unicode.display_width(piece) < width {
+        line.add(" {piece}")
+        continue
+      }
+    }
+
+    lines.push(piece)
+  }
+
+  lines
+}
