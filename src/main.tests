@@ -359,3 +359,20 @@ test "an order that would crash on the int that max picks is refused" with scena
       == stopped(1, "prices.py, line 4: {reason}")
   })
 }
+
+test "a note explains \"that\" wherever a price says it" with scenarios {
+  source = """
+    def price(quantity, each, kind):
+        total = quantity * each
+        if kind == "plain":
+            raise ValueError("Only 5% of that is in stock")
+        return total + total * quantity
+    """
+  with_file(source, () => {
+    table = run_command("prices.py price quantity=1..9 each=1..9 kind=odd").stdout
+    expect table.contains("quantity × each, plus that × quantity")
+    expect table.contains("\"That\" is the amount so far")
+    expect not run_command("prices.py price quantity=1..9 each=1..9 kind=plain").stdout
+      .contains("That")
+  })
+}

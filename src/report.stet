@@ -4,7 +4,7 @@ import unicode/wrapping
 import ./examples
 import ./inputs { Input }
 import ./numbers { decimal_digits }
-import ./sheets { Cell, Sheet, listed, wrap }
+import ./sheets { Cell, Entry, Sheet, listed, wrap }
 import ./tables { Row }
 import ./wording
 
@@ -48,13 +48,12 @@ fn grid(sheet: Sheet) -> Text {
 
 fn notes(sheet: Sheet) -> Text {
   rows = sheet.checked.table.rows
-  prices = sheet.entries.flat_map(entry => entry.price)
 
   var notes: List<Text> = [
     "Each order matches exactly one row. Work a price from left to right.",
     "Every example was checked by calling the original function.",
   ]
-  if prices.any(words => words.contains("% of that") or words.contains("(that")) {
+  if sheet.entries.any(says_that) {
     notes.push("\"That\" is the amount so far, just before the clause that it's in.")
   }
 
@@ -76,6 +75,12 @@ fn notes(sheet: Sheet) -> Text {
     note => wrapping.at_spaces(note, F64(note_width), word => F64(unicode.display_width(word)))
   )
   unicode.format_table(lines.map(line => [line]), [])
+}
+
+const between_words = ascii_set(" ,;()")
+
+fn says_that(entry: Entry) -> Bool {
+  entry.cost != "-" and entry.price.any(line => line.split_in(between_words).has("that"))
 }
 
 // A row that's at risk both ways is only named for its floats.

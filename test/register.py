@@ -152,6 +152,7 @@ def check_table(case, run):
         parts = zip(case.ranges, row["Example order"].split(", "), strict=True)
         order = {name: part.removeprefix(f"{name} ") for name, part in parts}
         assert order in orders and matching(order) == [row], row
+        assert '"That" is' in notes or not re.search(r"\bthat\b", row[f"Price in {case.unit}"]), row
         charged = register.charged(order)
         assert charged == quoted(row, order), row
         if isinstance(charged, str):
