@@ -14,7 +14,7 @@ import ./report
 import ./sheets { Sheet }
 import ./syntax { Refusal }
 import ./tables { Table }
-import ./trials
+import ./trials { Answers }
 
 // Turns a Python pricing function into a decision table, with a checked example for each row.
 // Declare each parameter's values, as in tier=retail,trade,pro or quantity=1..500.
@@ -26,6 +26,27 @@ data Options {
 }
 
 Options is cli.Cli { file as "FILE", function as "FUNCTION", ranges as "RANGE" }
+
+// What's written is the sheet that was read back, of the table that was checked.
+claim before io.write_stdout(written) {
+  any report.render(sheet, _) returned text { written == text.bytes and is_checked(sheet) }
+}
+
+// Besides that, there's only --help.
+claim never uses Stdout except [io.write_stdout, cli.read, cli.report]
+
+spec fn is_checked(sheet: Sheet) -> Bool {
+  sheet.checked.table.ranges == sheet.key.inputs.map(input => input.range)
+    and any examples.check(_, _, answers) returned checked {
+      identical(sheet.checked, checked) and were_asked_for(answers, sheet)
+    }
+}
+
+spec fn were_asked_for(answers: Answers, sheet: Sheet) -> Bool {
+  any trials.ask(_, _, asked, _, unit) returned given {
+    identical(given, answers) and asked == sheet.key.inputs and unit == sheet.key.unit
+  }
+}
 
 fn tabulate(source: [u8], function: Str, ranges: [Text], unit: Unit) -> Text {
   parsed = inputs.parse_all(ranges)
@@ -43,8 +64,10 @@ fn stop(code: u8, message: Str) -> u8 {
 }
 
 fn main() -> u8 {
-  // Nothing is printed as a table until it has passed its checks.
-  claim before io.write_stdout(_) { examples.check returned _ }
+  claim io.write_stdout.calls.size <= 1
+
+  // So a refusal, which exits with 1, prints no table.
+  claim if io.write_stdout called { result == 0 or result == 3 }
 
   options = cli.read<Options>("discount-table") catch e { return cli.report(e) }
   source = io.read(options.file.path()) catch e { return stop(2, "{e.unquoted()}") }

@@ -1,10 +1,11 @@
 // Puts a checked table into words, and reads them back.
 import unicode
 import ./examples { Checked, Example }
+import ./fractions { Fraction }
 import ./inputs { Input }
 import ./reading { Key }
 import ./recipes { Unit }
-import ./regions { Region, Span }
+import ./regions { Region, Span, is_within, matches }
 import ./syntax { Refusal }
 import ./tables { Outcome, Row }
 import ./wording { Style }
@@ -25,8 +26,43 @@ pub type Sheet {
   pub readonly key: Key,
   pub readonly entries: List<Entry>,
 }
+  claim @entries.size == @checked.table.rows.size
+  // Every order within the ranges matches exactly one row's conditions, as they're worded.
+  claim every order: List<Int> {
+    if is_within(order, @checked.table.ranges) {
+      @entries.count(entry => is_for(entry, order, @key)) == 1
+    }
+  }
+  // The order that a row shows is its checked example, which is within the ranges.
+  claim every at, entry in @entries { shows(entry, @checked.examples[at], @key) }
+
+spec fn is_for(entry: Entry, order: [Int], key: Key) -> Bool {
+  entry.orders(key) is some(region) and matches(region, order)
+}
+
+// The example matches the row's conditions. Its answer is both the cost that's shown and what the
+// price's words work out to, or else the row has neither a price nor a cost.
+spec fn shows(entry: Entry, example: Example, key: Key) -> Bool {
+  entry.order(key) == example.order and is_for(entry, example.order, key) and match example.answer {
+    :cents(cents) =>
+      entry.worked_out(example.order, key) == cents and reading.cost(entry.cost) == cents
+    :no_price(_) | :other(_) => entry.has_no_price()
+  }
+}
+
+// These read a cell from one line to the next.
+fn Entry.orders(self, key: Key) -> Region? { key.region(@conditions.map(cell => cell.join(" "))) }
+fn Entry.order(self, key: Key) -> List<Int>? { key.order(@example.join(" ")) }
+fn Entry.has_no_price(self) -> Bool { @price.join(" ").starts_with("no price") and @cost == "-" }
+
+fn Entry.worked_out(self, order: [Int], key: Key) -> Fraction? {
+  key.work_out(@price.join(" "), order)
+}
 
 pub fn Sheet.of(take checked: Checked, inputs: [Input], unit: Unit) -> Sheet {
+  claim if succeeds { identical(result.checked, old checked) }
+  claim if succeeds { result.key.inputs == inputs and result.key.unit == unit }
+
   rows = checked.table.rows
   style = Style { names: inputs.map(input => input.name), usual: usual_rounding(rows) }
   axes = deciding_axes(rows, inputs)
@@ -40,6 +76,16 @@ pub fn Sheet.of(take checked: Checked, inputs: [Input], unit: Unit) -> Sheet {
 
   var entries = List<Entry>()
   for at, row in rows {
+    invariant entries.size == at
+    invariant every done, entry in entries {
+      entry.orders(key) == rows[done].region and shows(entry, checked.examples[done], key)
+    }
+
+    invariant every order: List<Int> {
+      entries.count(entry => is_for(entry, order, key))
+        == rows[..at].count(each => matches(each.region, order))
+    }
+
     example = checked.examples[at]
     entry = write(row, example, inputs, axes, style)
     if not reads_back(entry, key, row.region, example) {
@@ -56,14 +102,14 @@ pub fn Sheet.of(take checked: Checked, inputs: [Input], unit: Unit) -> Sheet {
 }
 
 fn reads_back(entry: Entry, key: Key, region: Region, example: Example) -> Bool {
-  words = entry.price.join(" ")
-  key.region(entry.conditions.map(cell => cell.join(" "))) == region
-    and key.order(entry.example.join(" ")) == example.order
-    and match example.answer {
-      :cents(cents) =>
-        key.work_out(words, example.order) == cents and reading.cost(entry.cost) == cents
-      :no_price(_) | :other(_) => words.starts_with("no price") and entry.cost == "-"
-    }
+  claim if result { entry.orders(key) == region }
+  claim if result and matches(region, example.order) { shows(entry, example, key) }
+
+  entry.orders(key) == region and entry.order(key) == example.order and match example.answer {
+    :cents(cents) =>
+      entry.worked_out(example.order, key) == cents and reading.cost(entry.cost) == cents
+    :no_price(_) | :other(_) => entry.has_no_price()
+  }
 }
 
 // An input that never picks the row, such as a list price, needs no column.
