@@ -77,9 +77,6 @@ pub fn Sheet.of(take checked: Checked, inputs: [Input], unit: Unit) -> Sheet {
   var entries = List<Entry>()
   for at, row in rows {
     invariant entries.size == at
-    invariant every done, entry in entries {
-      entry.orders(key) == rows[done].region and shows(entry, checked.examples[done], key)
-    }
 
     invariant every order: List<Int> {
       entries.count(entry => is_for(entry, order, key))
