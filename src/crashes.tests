@@ -88,6 +88,15 @@ test "a crash that the search can't rule out is refused" {
   ) == "6: it's too close to call whether `quantize` is called on an int or a float, for some order"
 }
 
+test "a crash is found, or ruled out, behind more picks than are taken in turn" {
+  picks = List.filled_by(12, at => "min(CENT * {at + 1} * quantity * coupon, 9)").join(" + ")
+  expect refusal_of("({picks}).quantize(CENT)")
+    == "6: `quantize` is called on an int or a float, for the order quantity=451, coupon=2"
+
+  shares = List.filled_by(8, at => "max(CENT * 50 * quantity - coupon, {at})").join(" + ")
+  expect refusal_of("({shares}) - ({shares}) / 10", ["quantity=1..50", "coupon=0..2"]) == "accepted"
+}
+
 test "an index and the ends of a range have to be ints" {
   // This is always 0, but it's only the int from a coupon of 5.
   zero = "floored * 0"

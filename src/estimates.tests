@@ -58,3 +58,11 @@ test "close shares of one total are told apart at once" {
 }
 
 expect difference(apply(literal("1"), :divide, amount(0)), literal("0"), [span(-1, 1)]) is none
+
+test "the bounds allow for the digits that str() drops" {
+  share = apply(apply(amount(0), :divide, literal("3")), :least, amount(1))
+  formula = apply(amount(1), :subtract, share.decimal_of_str())
+  bounds = difference(formula, literal("0"), [span(1, 2), span(5, 5)]) else panic("it has no error")
+  value = formula.python_value([each(1, 2), 5]) else panic("it has no error")
+  expect not value.is_below(bounds.low) and not bounds.high.is_below(value)
+}

@@ -207,6 +207,7 @@ def coupon_step(rng):
         "total = total * Decimal('0.9')", "total += Decimal(0)", "total = total * 0.5", "total = Decimal(total)",
         "total += min(Decimal('0.5') * quantity, coupon)", "shown = total.quantize(Decimal('0.01'))",
         "share = Decimal('1e25') * coupon / quantity", "share = round(share, 2)",
+        "total = Decimal(str(max(Decimal(total) - coupon, 1) / 8))",
         f"share = 100 // (quantity - {rng.randint(2, 14)})", "total += FEES[quantity // 5]",
         "total += {0: 1, 1: 2}[coupon // 10]", "assert coupon < 15, f'over by {100 // (quantity - 7)}'",
     ])
