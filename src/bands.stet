@@ -87,7 +87,7 @@ pub fn halves_of_narrowest(box: [Span], axes: [Size]) -> (List<Span>, List<Span>
 }
 
 // Cuts the widest of the axes in two.
-fn halves(box: [Span], axes: [Size]) -> (List<Span>, List<Span>)? {
+pub fn halves(box: [Span], axes: [Size]) -> (List<Span>, List<Span>)? {
   axis = try axes.max_by(each => i128(box[each].high) - box[each].low)
   span = box[axis]
   if span.is_single() { return none }

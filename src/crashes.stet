@@ -20,12 +20,25 @@ pub type Verdict = safe | crashes(List<Int>) | unclear
 const max_cases = 100
 
 pub fn find(hazard: Hazard, formula: Formula, box: [Span]) -> Verdict {
+  // Cutting the narrowest range settles a divisor soonest, and cutting the widest settles a total.
+  axes = formula.axes()
+  verdict = search(hazard, formula, box, part => bands.halves_of_narrowest(part, axes))
+  if verdict != :unclear { return verdict }
+  search(hazard, formula, box, part => bands.halves(part, axes))
+}
+
+fn search(
+  hazard: Hazard,
+  formula: Formula,
+  box: [Span],
+  halves: fn([Span]) -> (List<Span>, List<Span>)?,
+) -> Verdict {
   var pending: List<List<Span>> = [copy box]
   for _ in 0..bands.max_boxes {
     part = pending.pop() else return :safe
     if not may_happen(hazard, formula, part) { continue }
 
-    (lower, upper) = bands.halves_of_narrowest(part, formula.axes()) else {
+    (lower, upper) = halves(part) else {
       order = part.map(span => span.low)
       if happens(hazard, formula, order) { return :crashes(order) }
       continue

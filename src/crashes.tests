@@ -80,6 +80,14 @@ test "quantize isn't refused if no order that reaches it gives it an int" {
   ) == "accepted"
 }
 
+test "picks that are ints at opposite ends of two wide ranges aren't refused" {
+  total = "CENT * quantity * coupon"
+  expect refusal_of("(max({total} - 5, 0) + min({total} / 10, 20)).quantize(CENT)", [
+    "quantity=1..500",
+    "coupon=0..99999",
+  ]) == "accepted"
+}
+
 test "a crash that the search can't rule out is refused" {
   // Both parts are never ints at once, but they change over all along one line.
   expect refusal_of(
