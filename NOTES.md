@@ -1,7 +1,7 @@
 # Notes
 
 ## Open questions
-None.
+- Should a function be refused when the search can neither find a crash nor rule one out? It is, as "too close to call", since a table might price an order that the register can't. So `max(total - min(coupon, total), 0).quantize(CENT)` is refused over wide ranges of Decimals, though it never crashes. With `Decimal(0)` it's tabled.
 
 ## Rules that must always hold
 1. Every order within the declared ranges matches exactly one row.
@@ -10,20 +10,25 @@ None.
 4. No row describes orders that can't happen.
 5. A loop or an unsupported condition is refused with its line. It's never guessed at.
 6. If anything is refused or any check fails, no table is printed.
+7. An order that would crash the function, as by a missing key or a division by zero, causes a refusal that names the line and that order.
 
 ## Other rules
-- A result with a fraction of a cent is rounded to the nearest, with halves going up. A float is first read to 13 significant digits, so 1 - 0.07 is 0.93.
+- A result with a fraction of a cent is rounded to the nearest, with halves going up. Below zero, "halves up" means away from zero. A float is first read to 13 significant digits, so 1 - 0.07 is 0.93.
 - Conditions go the way that Python's floats send them, so `0.1 + 0.05 > 0.15` is true.
 - A row with floats is named if it rounds anything, or if its amounts may be too long for a float to keep their cents, as from $100 billion. If an order that's tried in a row with no rounding shows such a loss, the function is refused.
-- A `min` or `max` of a Decimal and an int that stays in the price may give the int. Dividing it by an int then counts as floating point.
+- A `min` or `max` that stays in the price gives whichever side Python picks, so a Decimal's may be an int or a float. Dividing such an int by an int counts as floating point.
 - A row is named for a Decimal's 28 digits unless it can be shown that they never change its price. So one with an uneven division may be named though no order differs. One whose arithmetic always fits isn't, unless 5,000 steps of search can't show that.
 - Arithmetic that depends on no range is shown as the register works it out, as in 5.001666666666666666666666667 for 30.01 / 6. So a flat price needs no note.
 - The note on 28 digits follows the one on floating point, and leaves out the rows which that one names. Of the orders that were tried and differ, the first is shown after them.
 - If floating-point error or the 28 digits spoil every example that's tried for a row, the function is refused.
-- Loops, recursion and unsupported syntax are refused anywhere in the function or its helpers, even where no order reaches. The rest of the file may have loops.
+- Loops, recursion and unsupported syntax are refused anywhere in the function or its helpers, even where no order reaches. An error's message is let off, unless the loop is written in it. The rest of the file may have loops.
 - A condition is refused if it cuts a range into more than three bands, or if its sides are so close that 5,000 steps of search can't settle it.
 - A `min` or `max` that rows can't show stays in the price, as "at most" or "at least".
-- An order for which the function raises on purpose, or returns None, gets a "no price" row. One that would crash it, as by a missing key or a division by zero, causes a refusal that names the line and the order.
+- An order for which the function raises on purpose, or returns None, gets a "no price" row.
+- A float that meets a Decimal, `quantize` on an int or a float, and a rounding or a quotient that's too long for a Decimal are crashes. So is a number that's too large for a float, even where Python would go on with infinity.
+- A search for such a crash gives up after 5,000 steps, in each of two ways of cutting the ranges.
+- The message of a `raise` or an `assert` is followed as far as it can be, to see if it crashes. The rest of it is let through, so a crash there is only seen if a tried order hits it.
+- A row is refused if its words would be misread, as they can be if a parameter is named `that`.
 - Rows merge when their prices are equal by algebra and they differ in one column. That isn't always the fewest rows possible.
 - A parameter that never decides the row gets no column.
 - A number with a decimal point is passed as a float, and any number as a Decimal if its parameter is annotated so. Quote a choice to pass it as text, as in `"group='10','20'"`. A choice can't contain a comma or `..`.

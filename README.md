@@ -31,6 +31,8 @@ These are three of [its 11 rows](examples/trade_counter.txt):
 
 Anything else is refused with its line, as in `prices.py, line 12: a loop can't be turned into table rows`. So is a condition that rows can't show: one that keeps switching, like `quantity % 12 == 0`, or that turns on two ranges at once, like `quantity * list_cents > 50000`. For the second, declare the prices as choices, as in `list_cents=250,1999`.
 
+A function is also refused if some order would crash it, and the message names one. For instance, `max(total - coupon, 0).quantize(CENT)` crashes when `max` picks the int 0, which `Decimal(0)` would mend.
+
 ## When a row can differ from the register
 Staff work a row exactly, but Python's floats are binary and its Decimals keep only 28 digits. So `Decimal("17.26") * 35 / 6 * Decimal("0.90")` falls just short of 90.615, and rounds to $90.61 where staff get $90.62. A note beneath the table names the rows at risk:
 
@@ -40,11 +42,30 @@ Staff work a row exactly, but Python's floats are binary and its Decimals keep o
 There's a note like it for floating point. An example always agrees with the register, and so does every order in a row that no note names.
 
 ## How sure it is
-**Checked on every run,** and no table is printed unless the checks pass. It's proved that whatever passes them has these properties:
-- Every order within the declared ranges matches exactly one row.
+**Checked on every run.** Each row is put into words, and the words are read back as staff would read them. It's proved that whatever passes the checks has these properties:
+- Every order within the declared ranges matches exactly one row's conditions, as they're worded.
 - Each row's example is within the ranges and matches that row, so no row is impossible.
-- For that example, the row's arithmetic gives the answer that was recorded from the original function.
+- For that example, the cost that's shown is the answer that was recorded from the original function, and the price's words work out to it. If the function turns the example away, the row says "no price" and shows no cost.
 
-The proofs are about the table before it's put into words. Calling Python, turning its result into whole cents, and the exact arithmetic itself are only tested. Each run also compares both ends of every path, and a few orders between, with the original function.
+Each run also compares both ends of every path, and a few orders between, with the original function.
 
-**Only tested:** that a row's price is right for all its other orders unless a note names the row, that rows with the same outcome are merged, the wording, and the refusals. test/every_order.py makes up pricing functions with ints, floats and Decimals, reads the printed tables as staff would, and tries every order on the original.
+**Proved:** apart from `--help`, the program writes to standard output at most once. What it writes is the layout of rows that passed those checks, so a refusal or a failed check prints no table.
+
+**Where the proofs stop.** They cover the text of each cell, with the meaning that src/reading.stet gives it. These parts are only tested:
+- that reader, and the exact arithmetic that it shares with the rest
+- reading the declared ranges, calling Python, and turning its result into whole cents
+- lining the cells up in columns, the heading, the titles, the notes, and the reason after "no price"
+
+**Also only tested:**
+- A row's price is right for all its other orders, unless a note names the row.
+- A loop, an unsupported condition or an order that would crash is refused with its line.
+- A function that can be followed gets a table, in which rows with the same outcome are merged.
+
+Scripts in test/ make up functions for these. They read the printed tables with a reader of their own, and try every order on the original.
+
+| Script | What it makes up |
+|-|-|
+| every_order.py | nested discounts in ints and floats, and case prices in Decimals |
+| every_dollar_order.py | dollars in steps of a cent, as floats or annotated Decimals, with `match` and "no price" rows |
+| crashes.py | mixes of ints, floats and Decimals that may crash for a few orders |
+| unsupported.py | functions with a loop or an unsupported condition planted in them |

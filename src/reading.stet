@@ -1,6 +1,6 @@
 // What a table's words mean to staff, so that each row can be read back before it's printed.
 //
-// This must share no words or code with the modules that write them, or one slip would change both.
+// It must take no words from the modules that write them, or one slip would change both.
 // Each function returns none for words that it can't read.
 import ./fractions { Fraction }
 import ./inputs { Input, Scale }
