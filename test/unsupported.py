@@ -48,7 +48,8 @@ def check_syntax(seed, rng):
     with showing(seed, case):
         line, reason = refusal(run_program(case))
         assert line == first + fault[0], (line, reason)
-        assert reason.endswith("a loop can't be turned into table rows" if fault in LOOPS else "isn't supported"), reason
+        ending = "a loop can't be turned into table rows" if fault in LOOPS else "isn't supported"
+        assert reason.endswith(ending), reason
 
 
 def check_condition(seed, rng):
