@@ -376,3 +376,14 @@ test "a note explains \"that\" wherever a price says it" with scenarios {
       .contains("That")
   })
 }
+
+test "an optional Decimal is given a Decimal, and so reaches its threshold" with scenarios {
+  source = """
+    def price(each: Decimal | None):
+        return each - 2 if each >= Decimal("19.99") else each
+    """
+  with_decimals(source, () => {
+    table = run_command("prices.py price each=19.00..21.00 --dollars").stdout
+    expect table.contains("2    19.99 to 21.00  each, less 2 ")
+  })
+}
