@@ -79,3 +79,62 @@ test "code is read up to the deepest nesting, and refused beyond it" {
   expect refusal_of("{ifs}x = 1") == "accepted"
   expect refusal_of("if tier: pass{"\n    elif tier: pass".repeat(200)}") == "accepted"
 }
+
+// The first of each pair is a type, and the second says whether it asks for Decimals.
+const types: List<(Text, Bool)> = [
+  ("Decimal", true),
+  ("decimal.Decimal", true),
+  ("Money", true),
+  ("Dollars", true),
+  ("Exact", true),
+  ("float", false),
+  ("Rate", false),
+  ("Union[Decimal, float]", false),
+  ("list[Decimal]", false),
+  ("Annotated[int, Decimal]", false),
+]
+
+// None of these changes which numbers T asks for.
+const wrappers: List<Text> = [
+  "T",
+  "Optional[T]",
+  "T | None",
+  "Union[int, T]",
+  "Annotated[T, 'each']",
+]
+
+test "an annotation asks for Decimals however it's spelled" {
+  header = """
+    {each("", "from __future__ import annotations")}
+    import decimal
+    from decimal import Decimal
+    from typing import Annotated, NewType, Optional, Union
+    Money, Dollars, Rate = Decimal, NewType("Dollars", Decimal), float
+    class Exact(Decimal): pass
+    """
+  outer = each(wrappers)
+  quotes = each("", "\"")
+  var parameters = List<Text>(), expected = List<(Text, Bool)>()
+  for (name, is_decimal) in types {
+    for inner in wrappers.map(wrapper => wrapper.replace("T", name)) + ["Optional['{name}']"] {
+      annotation = "{quotes}{outer.replace("T", inner)}{quotes}"
+      parameters.push("p{parameters.size}: {annotation}")
+      expected.push((annotation, is_decimal))
+    }
+  }
+
+  program = read("{header}\ndef price({parameters.join(", ")}): pass", "price")
+  for at, parameter in program.pricing.parameters {
+    expect (expected[at].0, parameter.is_decimal) == expected[at]
+  }
+}
+
+test "an annotation may name what's only imported for a type checker, or be no type at all" {
+  source = """
+    def price(a: "Decimal", b: "Optional[decimal.Decimal]", c: "Decimal | Missing", d: "Missing",
+              e: "per item", f: "Itself", g: [1]): pass
+    Itself = "Itself"
+    """
+  expect read(source, "price").pricing.parameters.map(parameter => parameter.is_decimal)
+    == [true, true, true, false, false, false, false]
+}
