@@ -1,6 +1,7 @@
 """The Python side of python.stet. It only translates syntax, and leaves the reasoning to Stet."""
 import ast
 import builtins
+import collections
 import contextlib
 import decimal
 import inspect
@@ -9,6 +10,7 @@ import math
 import sys
 import traceback
 import types
+import typing
 
 from stet import (
     Action, Arm, Builtin, Constant, Expression, Form, Function, Kind, NoPrice, Operator, Parameter,
@@ -41,6 +43,9 @@ DECIMAL_ROUNDINGS = {
     decimal.ROUND_CEILING: Round.ceiling, decimal.ROUND_HALF_UP: Round.half_up,
     decimal.ROUND_HALF_DOWN: Round.half_down, decimal.ROUND_HALF_EVEN: Round.half_even,
 }
+
+# Where a ForwardRef, a NewType and a `type` statement keep what they stand for.
+WRAPPED = ("__forward_arg__", "__supertype__", "__value__")
 
 # These go by their names and how many arguments they're given.
 METHODS = {
@@ -153,6 +158,29 @@ def signature_of(function):
     return inspect.signature(function, follow_wrapped=False)
 
 
+def classes_in(annotation, names, being_read=()):
+    """Returns the classes that an annotation allows, through quotes, unions and aliases."""
+    if isinstance(annotation, str):
+        if annotation in being_read:
+            return []
+        try:
+            meant = eval(annotation, {}, names)
+        except Exception:
+            return []  # An annotation may be any text.
+        return classes_in(meant, names, (*being_read, annotation))
+
+    origin, arguments = typing.get_origin(annotation), typing.get_args(annotation)
+    if origin in (typing.Union, types.UnionType):
+        parts = arguments
+    elif origin is typing.Annotated:
+        parts = arguments[:1]
+    elif isinstance(annotation, type):
+        return [annotation]
+    else:
+        parts = [getattr(annotation, name) for name in WRAPPED if hasattr(annotation, name)]
+    return [each for part in parts for each in classes_in(part, names, being_read)]
+
+
 def literal_text(node):
     match node:
         case ast.Constant(str(text)):
@@ -209,6 +237,10 @@ def pattern_test(pattern, subject, written, is_whole=True):
 class FileReader:
     def __init__(self, tree, namespace):
         self.namespace = namespace
+        # An annotation in quotes may name what's only imported for a type checker.
+        self.type_names = collections.defaultdict(lambda: object, {
+            **vars(typing), "decimal": decimal, "Decimal": decimal.Decimal, **vars(builtins), **namespace,
+        })
         self.constants = []
         self.helpers = []
         self.positions = {}  # Each helper's place in self.helpers.
@@ -254,7 +286,8 @@ class FileReader:
         return Function(node.lineno, parameters, body)
 
     def parameter(self, parameter, line):
-        is_decimal = parameter.annotation in (decimal.Decimal, "Decimal", "decimal.Decimal")
+        allowed = classes_in(parameter.annotation, self.type_names)
+        is_decimal = float not in allowed and any(issubclass(each, decimal.Decimal) for each in allowed)
         if parameter.default is parameter.empty:
             return Parameter(parameter.name, None, is_decimal)
         default = self.constant(parameter.default, ast.Name(parameter.name, lineno=line))
