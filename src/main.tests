@@ -387,3 +387,10 @@ test "an optional Decimal is given a Decimal, and so reaches its threshold" with
     expect table.contains("2    19.99 to 21.00  each, less 2 ")
   })
 }
+
+test "a size that's declared as .5 gets its own price" with scenarios {
+  with_file("def price(size):\n return \{.5: 199, .75: 249}.get(size, 399)", () => {
+    table = run_command("prices.py price size=.5,.75,1").stdout
+    expect table.contains("1    .5    199 ") and table.contains("2    .75   249 ")
+  })
+}
