@@ -1,3 +1,5 @@
+import ./python
+
 test "choices are read as Python would read them" {
   input = parse("tier=pro plus, 2,'2',007,True,None")
   expected: List<Scalar> = [
@@ -10,6 +12,20 @@ test "choices are read as Python would read them" {
   ]
   expect input.range == Span { low: 0, high: 5 }
   expect List.filled_by(6, at => input.argument(at)) == expected
+}
+
+test "a choice that Python reads as a plain decimal is that number" {
+  word =
+    "{each("", "-", "+")}{each("0", "5", "50", "0.", "5.", ".0", ".5", ".050", "0.5", "10.50")}"
+  program = python.read("VALUE = {word}\ndef price(): return VALUE", "price")
+  expect program.constants is [:number(kind, digits)]
+    and Fraction.parse(digits) is some(value)
+    and parse("size={word}").argument(0) == :number(Number { kind, value })
+}
+
+test "a code that only looks like a number stays as text" {
+  word = each("00", "007", "01.10", "-01", "2E4", "1_000", "1.2.3", "1/2", ".", "-", "+.")
+  expect parse("group={word}").argument(0) == :text(word)
 }
 
 test "a range with a decimal point goes in steps of its last place" {
