@@ -31,7 +31,8 @@
 - A row is refused if its words would be misread, as they can be if a parameter is named `that`.
 - Rows merge when their prices are equal by algebra and they differ in one column. That isn't always the fewest rows possible.
 - A parameter that never decides the row gets no column.
-- A number with a decimal point is passed as a float, and any number as a Decimal if its parameter's annotation allows a Decimal and no float, as `Decimal | None` or an alias does. Quote a choice to pass it as text, as in `"group='10','20'"`. A choice can't contain a comma or `..`.
+- A number with a decimal point is passed as a float, and any number as a Decimal if its parameter's annotation allows a Decimal and no float, as `Decimal | None` or an alias does.
+- A choice such as `.5` or `+5` is a number, but a code such as `007` or `2E4` is text. Quote any other to pass it as text, as in `"group='10','20'"`. A choice can't contain a comma or `..`.
 - `Decimal(str(x))` is refused if x is a float whose range has more than 15 digits, since str() may change it.
 - Top-level values are read once the file has loaded, so a rate that depends on today's date is tabled as it is today.
 - A file is refused if it changes the precision or rounding of all Decimals, or nests a function's code more than 60 levels deep. One that takes over 60 seconds to load is given up on, with no line to name.

@@ -105,7 +105,9 @@ fn parse_range(name: Str, first: Str, last: Str) -> Input {
   low = parse_steps(first, places)
   high = parse_steps(last, places)
   if high < low { fail Mistake.backward }
-  Input { name, range: Span { low, high }, values: :amounts(scale_with(places)) }
+
+  scale = Scale { kind: if places == 0 { :whole } else { :float }, places }
+  Input { name, range: Span { low, high }, values: :amounts(scale) }
 }
 
 fn parse_steps(text: Str, places: Size) -> Int {
@@ -114,10 +116,6 @@ fn parse_steps(text: Str, places: Size) -> Int {
 }
 
 fn places_in(number: Str) -> Size { number.cut('.').1?.size else 0 }
-
-fn scale_with(places: Size) -> Scale {
-  Scale { kind: if places == 0 { :whole } else { :float }, places }
-}
 
 // A word means what it would in Python, except that text needs no quotes.
 fn parse_choice(word: Str) -> Choice {
@@ -137,12 +135,12 @@ fn parse_choice(word: Str) -> Choice {
   }
 }
 
-// A code such as 007 isn't a number in Python, so it stays as text.
+// A code with a leading zero, such as 007 or 01.10, stays as text.
 fn parse_number(word: Str) -> Number? {
   exact = try Fraction.parse(word)
-  places = places_in(word)
-  if exact.text(places) != word { return none }
-  Number.nearest(scale_with(places).kind, exact)
+  (whole, places) = word.trim_prefix("-").trim_prefix("+").cut('.')
+  if whole.size > 1 and whole.starts_with("0") { return none }
+  Number.nearest(if places is none { :whole } else { :float }, exact)
 }
 
 fn unquoted(word: Str) -> Str {
