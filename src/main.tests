@@ -394,3 +394,19 @@ test "a size that's declared as .5 gets its own price" with scenarios {
     expect table.contains("1    .5    199 ") and table.contains("2    .75   249 ")
   })
 }
+
+test "a file that makes an inexact Decimal an error is refused, at the line that does"
+    with scenarios {
+  source = """
+    "Prices in the context of the trade counter."
+    from decimal import Decimal, Inexact, getcontext
+    getcontext().traps[Inexact] = True
+    def price(quantity, each: Decimal):
+        total = quantity * each
+        return total - min(total / 10, Decimal(5)).quantize(Decimal("0.01"))
+    """
+  with_file(source, () => {
+    expect run_command("prices.py price quantity=1..500 each=1.00..99.99 --dollars")
+      == stopped(1, "prices.py, line 3: making it an error to round a Decimal isn't supported")
+  })
+}
