@@ -138,3 +138,54 @@ test "an annotation may name what's only imported for a type checker, or be no t
   expect read(source, "price").pricing.parameters.map(parameter => parameter.is_decimal)
     == [true, true, true, false, false, false, false]
 }
+
+fn with_setting(statement: Str) -> Text {
+  """
+    "Prices in the context of the trade counter."
+    import contextlib
+    from decimal import *
+    def unrelated(): return localcontext()
+    {statement}
+    def price(amount, divisor): return round(Decimal(amount) / divisor, 2)
+    """
+}
+
+fn sample_prices(source: Str) -> List<Reply> {
+  var calls = List<List<Constant>>()
+  for amount in ["1", "1.005", "1.015", "1.500", "0.00001", "12345678901234567890.12"] {
+    for divisor in ["1", "3"] { calls.push([:text(amount), :number(:whole, divisor)]) }
+  }
+
+  call(source, "price", ["amount", "divisor"], calls)
+}
+
+const signals: List<Text> = [
+  "Clamped", "DivisionByZero", "FloatOperation", "Inexact", "InvalidOperation", "Overflow",
+  "Rounded", "Subnormal", "Underflow",
+]
+
+const other_settings: List<Text> = [
+  "prec = 28",
+  "prec = 10",
+  "rounding = ROUND_HALF_UP",
+  "Emin = 0; context.traps[Subnormal] = True",
+  "Emax = 9",
+  "Emax = MAX_EMAX",
+  "capitals = 0",
+  "clamp = 1",
+]
+
+test "a setting for all Decimals is refused with its line, just if it changes what they give" {
+  setting = each(signals.map(signal => "traps[{signal}] = True") + other_settings)
+  source = with_setting(
+    each(
+      "context = getcontext(); context.{setting}",
+      "context = Context(); context.{setting}; setcontext(context)",
+    )
+  )
+  if sample_prices(source) == sample_prices(with_setting("pass")) {
+    expect read(source, "price").pricing.line == 6
+  } else {
+    expect read(source, "price") fails Refusal { line: 5, .. }
+  }
+}
