@@ -43,6 +43,7 @@ DECIMAL_ROUNDINGS = {
     decimal.ROUND_CEILING: Round.ceiling, decimal.ROUND_HALF_UP: Round.half_up,
     decimal.ROUND_HALF_DOWN: Round.half_down, decimal.ROUND_HALF_EVEN: Round.half_even,
 }
+CONTEXT_NAMES = ("getcontext", "setcontext", "DefaultContext")
 
 # Where a ForwardRef, a NewType and a `type` statement keep what they stand for.
 WRAPPED = ("__forward_arg__", "__supertype__", "__value__")
@@ -114,12 +115,19 @@ def load(source):
 
 
 def check_decimal_context(tree):
-    """numbers.stet only follows Decimals with their usual precision and rounding."""
+    """numbers.stet only follows Decimals that are rounded in the usual way, and over the usual range."""
     context = decimal.getcontext()
     if (context.prec, context.rounding) != (28, decimal.ROUND_HALF_EVEN):
-        line = next((node.lineno for node in tree.body
-                     if "context" in ast.unparse(node).lower() and not isinstance(node, ast.ImportFrom)), 1)
-        raise Refusal(line, "changing the precision or rounding of all Decimals isn't supported")
+        change = "changing the precision or rounding of all Decimals"
+    elif context.traps[decimal.Inexact] or context.traps[decimal.Rounded]:
+        change = "making it an error to round a Decimal"
+    elif context.Emin > -999999 or context.Emax < 999999:
+        change = "narrowing the range of all Decimals"
+    else:
+        return
+    lines = [node.lineno for node in ast.walk(tree)
+             if isinstance(node, (ast.Name, ast.Attribute)) and ast.unparse(node).endswith(CONTEXT_NAMES)]
+    raise Refusal(min(lines, default=1), f"{change} isn't supported")
 
 
 def constant_of(value):
