@@ -189,3 +189,20 @@ test "a setting for all Decimals is refused with its line, just if it changes wh
     expect read(source, "price") fails Refusal { line: 5, .. }
   }
 }
+
+test "a call of an object is refused with its line" {
+  rule = """
+    import dataclasses
+    @dataclasses.dataclass
+    class Off:
+        percent: int
+        def __call__(self, total): return total * (100 - self.percent) // 100
+    TRADE = Off(10)
+    """
+  expect refusal_of("x = TRADE(quantity)", rule) == "2: `TRADE(quantity)` isn't supported"
+}
+
+test "a file that keeps floats out of its Decimals may still have a float" {
+  strict = "import decimal\ndecimal.getcontext().traps[decimal.FloatOperation] = True"
+  expect refusal_of("x = quantity > 2.5", strict) == "accepted"
+}
