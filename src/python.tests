@@ -206,3 +206,46 @@ test "a file that keeps floats out of its Decimals may still have a float" {
   strict = "import decimal\ndecimal.getcontext().traps[decimal.FloatOperation] = True"
   expect refusal_of("x = quantity > 2.5", strict) == "accepted"
 }
+
+test "any top-level value, used in any way, is either read or refused with its line" {
+  value = each(
+    "2.5",
+    "10 ** 30",
+    "float('nan')",
+    "Decimal('sNaN')",
+    "Decimal('1e999')",
+    "'\\ud800'",
+    "b'x'",
+    "1j",
+    "range(3)",
+    "len",
+    "Decimal",
+    "decimal",
+    "lambda x: x",
+    "Rule()",
+    "Rule",
+    "[Rule()]",
+    "[]; VALUE.append(VALUE)",
+    "eval('[' * 150 + ']' * 150)",
+  )
+  top_level = """
+    import decimal
+    from decimal import Decimal
+    decimal.getcontext().traps[decimal.FloatOperation] = True
+    class Rule:
+        def __eq__(self, other): return False
+        def __call__(self, total): return total
+    VALUE = {value}
+    """
+  use = each(
+    "x = VALUE",
+    "x = VALUE(quantity)",
+    "x = VALUE.rate",
+    "x = round(quantity, VALUE)",
+    "x = tier.quantize(VALUE)",
+    "x = tier.quantize(Decimal('1'), VALUE)",
+    "raise VALUE(VALUE)",
+  )
+  refusal = refusal_of(use, top_level)
+  expect refusal == "accepted" or refusal.starts_with("2: ")
+}
