@@ -35,4 +35,4 @@
 - A choice such as `.5` or `+5` is a number, but a code such as `007` or `2E4` is text. Quote any other to pass it as text, as in `"group='10','20'"`. A choice can't contain a comma or `..`.
 - `Decimal(str(x))` is refused if x is a float whose range has more than 15 digits, since str() may change it.
 - Top-level values are read once the file has loaded, so a rate that depends on today's date is tabled as it is today.
-- A file is refused if it changes the precision or rounding of all Decimals, narrows their range, or traps `Inexact` or `Rounded`. So is one that nests a function's code more than 60 levels deep. One that takes over 60 seconds to load is given up on, with no line to name.
+- A file is refused if it changes the precision or rounding of all Decimals, narrows their range, or traps `Inexact` or `Rounded`. So is one that nests a function's code, or a value that it uses, more than 60 levels deep. One that takes over 60 seconds to load is given up on, with no line to name.

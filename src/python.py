@@ -18,6 +18,7 @@ from stet import (
 )
 
 MAX_DEPTH = 60  # Stet can't be handed a much deeper tree.
+MAX_DIGITS = 2000  # No float has as many.
 MODULE_NAME = "pricing_file"
 SUBJECT = "match subject"  # No variable of the function's own can have this name.
 
@@ -130,8 +131,10 @@ def check_decimal_context(tree):
     raise Refusal(min(lines, default=1), f"{change} isn't supported")
 
 
-def constant_of(value):
+def constant_of(value, depth=0):
     """Raises ValueError if the value has no Constant. A subclass has none, since it may act otherwise."""
+    if depth > MAX_DEPTH:
+        raise ValueError
     kind = type(value)
     if value is None:
         return Constant.nothing
@@ -139,18 +142,22 @@ def constant_of(value):
         return Constant.flag(value)
     if kind is str:
         return Constant.text(value.encode().decode())  # This rejects a lone surrogate.
-    if kind in KINDS and is_ordinary(decimal.Decimal(value)):
-        return Constant.number(KINDS[kind], format(decimal.Decimal(value), "f"))
+    if kind in KINDS:
+        # Unlike Decimal(), from_float works even if the file traps FloatOperation.
+        exact = value if kind is decimal.Decimal else decimal.Decimal.from_float(value)
+        if is_ordinary(exact):
+            return Constant.number(KINDS[kind], format(exact, "f"))
     if kind in SHAPES:
-        return Constant.collection(SHAPES[kind], [constant_of(item) for item in value])
+        return Constant.collection(SHAPES[kind], [constant_of(item, depth + 1) for item in value])
     if kind is dict:
-        return Constant.mapping([(constant_of(key), constant_of(item)) for key, item in value.items()])
+        return Constant.mapping([(constant_of(key, depth + 1), constant_of(item, depth + 1))
+                                 for key, item in value.items()])
     raise ValueError
 
 
 def is_ordinary(number):
     """Rules out infinities, NaNs, and numbers with more digits than any float has."""
-    return number.is_finite() and len(number.as_tuple().digits) + abs(number.as_tuple().exponent) < 2000
+    return number.is_finite() and len(number.as_tuple().digits) + abs(number.as_tuple().exponent) < MAX_DIGITS
 
 
 def value_of(argument):
@@ -463,9 +470,11 @@ class FunctionReader:
             case decimal.Decimal, [number], []:
                 return Form.builtin(Builtin.convert(Kind.decimal), [self.expression(number)])
             case builtins.round, [number, places], [] if type(self.fixed_value(places)) is int:
+                if abs(self.fixed_value(places)) >= MAX_DIGITS:
+                    raise unsupported(node)
                 rounding = Builtin.round(Round.half_even, self.fixed_value(places))
                 return Form.builtin(rounding, [self.expression(number)])
-            case function, [number], [] if callable(function) and function in TO_WHOLE:
+            case function, [number], [] if any(function is each for each in TO_WHOLE):
                 return Form.builtin(Builtin.to_whole(TO_WHOLE[function]), [self.expression(number)])
             case function, _, keywords if self.file.definition(function):
                 if all(each.arg for each in keywords):
