@@ -202,3 +202,15 @@ test "the search agrees with trying every order" (moves: [Move], x: Small, y: Sm
       == results.all(each => each.kind != :decimal or each.value.whole_digits() <= 26)
   }
 }
+
+test "a division by zero names its order, even if rows couldn't show where it happens" {
+  expect refusal_of("500 // (quantity * coupon)")
+    == "6: it divides by zero, for the order quantity=1, coupon=0"
+  expect refusal_of("500 // (quantity % 12)")
+    == "6: it divides by zero, for the order quantity=12, coupon=0"
+}
+
+test "a missing rate that's used as a number names its order" {
+  expect refusal_of("quantity * (100 - \{0: 0, 1: 5}.get(coupon))")
+    == "6: this is only supported for numbers, for the order quantity=1, coupon=2"
+}
