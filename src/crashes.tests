@@ -214,3 +214,47 @@ test "a missing rate that's used as a number names its order" {
   expect refusal_of("quantity * (100 - \{0: 0, 1: 5}.get(coupon))")
     == "6: this is only supported for numbers, for the order quantity=1, coupon=2"
 }
+
+test "an operation names an order that gives it a value which Python can't use" {
+  operation = each(
+    "x = value + 1",
+    "x = 2 * value",
+    "x = -value",
+    "x = value < 5",
+    "x = max(value, 5)",
+    "x = round(value)",
+    "x = value[0]",
+    "x = (1, 2)[value]",
+    "x = value.get(1)",
+    "x = value.lower()",
+    "x = 'a'.startswith(value)",
+    "x = 1 in value",
+    "x = value in 'abc'",
+    "x = 1 in range(value)",
+    "x, y = value",
+    "x = Decimal(value)",
+    "x = Decimal(str(value))",
+    "x = value.quantize(Decimal(1))",
+  )
+  source = """
+    from decimal import Decimal
+    def price(quantity):
+        if quantity == 7:
+            value = {each("None", "'ask'", "5", "(1, 2, 3)", "\{1: 2}")}
+            {operation}
+        return 1
+    """
+  if python.call(source, "price", ["quantity"], [[:number(:whole, "7")]]) is not [:raised(_)] {
+    return
+  }
+
+  _ = paths.explore(
+    python.read(source, "price"),
+    declared.parse_all(["quantity=1..9"]),
+  ) catch Refusal(e) {
+    expect e.line == 5 and e.reason.ends_with(", for the order quantity=7")
+    return
+  }
+
+  panic("the crash wasn't refused")
+}

@@ -210,6 +210,8 @@ def coupon_step(rng):
         "total = Decimal(str(max(Decimal(total) - coupon, 1) / 8))",
         f"share = 100 // (quantity - {rng.randint(2, 14)})", "total += FEES[quantity // 5]",
         "total += {0: 1, 1: 2}[coupon // 10]", "assert coupon < 15, f'over by {100 // (quantity - 7)}'",
+        f"share = 100 // (quantity * 2 - coupon + {rng.choice([0, 3, 20])})",
+        f"share = 100 % (quantity % 3 + {rng.randint(0, 1)})", "total += {0: 1, 1: 2}.get(coupon // 10)",
     ])
 
 
