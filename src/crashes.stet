@@ -11,6 +11,7 @@ import ./regions { Span }
 pub type Hazard =
   | mixing                 // A float meets a Decimal.
   | kind_other_than(Kind)  // The result is to be used in a way that needs this kind.
+  | zero                   // The result is to be used as a divisor.
   | overflow               // A number is too large for a float.
   | too_long(Int)          // A Decimal would need more than 28 digits to have this many places.
 
@@ -56,6 +57,7 @@ fn happens(hazard: Hazard, formula: Formula, order: [Int]) -> Bool {
   match hazard {
     :mixing | :overflow => false
     :kind_other_than(needed) => number.kind != needed
+    :zero => number.value.sign() == 0
     :too_long(places) => number.kind == :decimal and not fits(number.value, places)
   }
 }
@@ -71,6 +73,7 @@ fn may_happen(hazard: Hazard, formula: Formula, box: [Span]) -> Bool {
     :mixing => in_some_case(formula, box, kinds => may_mix(formula.steps[formula.last()], kinds))
     :kind_other_than(needed) =>
       in_some_case(formula, box, kinds => kinds[formula.last()].any(kind => kind != needed))
+    :zero => bands.decide(formula, :equal, zero, box) != false
     :overflow => {
       if rough_sizes(formula, box).all(size => size < 1e300) { return false }
       estimates.difference(formula, zero, box) is none

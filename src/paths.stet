@@ -6,7 +6,7 @@ import ./formulas { Formula }
 import ./inputs { BadDeclaration, Input, describe_order }
 import ./regions { Span }
 import ./syntax { Expression, Function, NoPrice, Program, Refusal, Statement, Target }
-import ./values { Crash, Place, Split, Value }
+import ./values { Crash, Misfit, Place, Split, Value }
 
 // Every order in the box takes the same branches, and ends at that line.
 pub data Path { box: List<Span>, line: Int, ending: Ending }
@@ -28,6 +28,7 @@ pub fn explore(program: Program, inputs: [Input]) -> List<Path> {
     path = Run { inputs, helpers: program.helpers, constants, box }.follow(
       program.pricing
     ) catch e {
+      lowest = box.map(span => span.low)
       match e {
         Split(split) => {
           for span in reverse split.spans {
@@ -38,10 +39,8 @@ pub fn explore(program: Program, inputs: [Input]) -> List<Path> {
 
           continue
         }
-        Crash(crash) => {
-          order = describe_order(inputs, crash.order else box.map(span => span.low))
-          fail Refusal { line: crash.line, reason: "{crash.reason}, for the order {order}" }
-        }
+        Crash(crash) => fail for_order(crash.line, crash.reason, inputs, crash.order else lowest)
+        Misfit(misfit) => fail for_order(misfit.line, misfit.reason, inputs, lowest)
         Raised(raised) => Path { box, line: raised.line, ending: :no_price(raised.reason) }
         Refusal(refusal) => fail refusal
       }
@@ -51,6 +50,10 @@ pub fn explore(program: Program, inputs: [Input]) -> List<Path> {
   }
 
   paths
+}
+
+fn for_order(line: Int, reason: Str, inputs: [Input], order: [Int]) -> Refusal {
+  Refusal { line, reason: "{reason}, for the order {describe_order(inputs, order)}" }
 }
 
 // Fits the declared inputs to the function's parameters.
@@ -119,7 +122,7 @@ fn Run.block(self, body: [Statement], edit locals: Locals) -> Returned? {
       :decline(reason, parts) => {
         // A message that can't be followed does no harm, since it isn't shown.
         for part in parts {
-          _ = @evaluate(part, locals) catch Refusal(_) {}
+          _ = @evaluate(part, locals) catch Refusal(_) | Misfit(_) {}
         }
 
         fail Raised { line: statement.line, reason }
@@ -139,7 +142,7 @@ fn assign(target: Target, value: Value, line: Int, edit locals: Locals) {
     :local(name) => locals[name] = :known(value)
     :unpack(targets) => {
       :collection(:tuple | :list, items) = value
-        else fail Refusal { line, reason: "only a tuple or a list can be unpacked" }
+        else fail Misfit { line, reason: "only a tuple or a list can be unpacked" }
       if items.size != targets.size {
         fail Crash { line, reason: "it unpacks the wrong number of values" }
       }

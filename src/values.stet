@@ -26,6 +26,10 @@ pub data Split { axis: Size, spans: List<Span> }
 // order in the box, unless one is given.
 pub data Crash { line: Int, reason: Text, order: List<Int>? = none }
 
+// An operation is given a kind of value that it can't be followed for, by every order in the box.
+// Python would usually crash, as on `None * 2`, but not always, as on `"a" * 2`.
+pub data Misfit { line: Int, reason: Text }
+
 // The line that's being followed, and the orders that reach it.
 pub data Place { line: Int, box: [Span] }
 
@@ -67,6 +71,7 @@ fn Value.as_number(self) -> Formula? {
 
 pub fn Place.refusal(self, reason: Str) -> Refusal { Refusal { line: @line, reason } }
 pub fn Place.crash(self, reason: Str) -> Crash { Crash { line: @line, reason } }
+pub fn Place.misfit(self, reason: Str) -> Misfit { Misfit { line: @line, reason } }
 
 table explain(obstacle: Obstacle) -> Str {
   :several_amounts => "this condition depends on two ranges at once, which rows can't show"
@@ -139,7 +144,7 @@ fn Place.is_inside(self, item: Value, holder: Value) -> Bool {
     :collection(_, items) => items.any(each => @are_equal(item, each))
     :mapping(pairs) => @look_up(pairs, item) is not none
     :text(text) if item is :text(part) => text.contains(part)
-    else => fail @refusal("`in` isn't supported for these values")
+    else => fail @misfit("`in` isn't supported for these values")
   }
 }
 
@@ -149,7 +154,7 @@ fn Place.look_up(self, pairs: [(Value, Value)], key: Value) -> Value? {
 }
 
 fn Place.number(self, value: Value) -> Formula {
-  value.as_number() else fail @refusal("this is only supported for numbers")
+  value.as_number() else fail @misfit("this is only supported for numbers")
 }
 
 fn Place.checked(self, result: Formula?) -> Formula {
@@ -198,8 +203,8 @@ fn Place.combine(self, left: Formula, operator: Operator, right: Formula) -> For
   kinds = result_kinds(operator, left.kinds, right.kinds)
   if kinds.is_empty() { fail @crash(mixed) }
 
-  if operator is :divide | :floor_divide | :remainder and @holds(right, :equal, whole(0)) {
-    fail @crash("it divides by zero")
+  if operator is :divide | :floor_divide | :remainder {
+    @rule_out(:zero, right, "it divides by zero")
   }
 
   result = left.combined(operator, right)
@@ -233,7 +238,7 @@ pub fn Place.call(self, builtin: Builtin, arguments: [Value]) -> Value {
     (:to_whole(mode), [value]) =>
       :number(@checked(@checked(@number(value).rounded(mode, 0)).converted(:whole)))
     (:convert(:decimal) | :decimal_of_str, [:text(text)]) => {
-      value = Fraction.parse(text) else fail @refusal("only a plain decimal can become a Decimal")
+      value = Fraction.parse(text) else fail @misfit("only a plain decimal can become a Decimal")
       :number(Formula.of(Number { kind: :decimal, value }))
     }
     (:decimal_of_str, [:number(formula)]) => :number(@decimal_of_str(formula))
@@ -255,7 +260,7 @@ pub fn Place.call(self, builtin: Builtin, arguments: [Value]) -> Value {
     (:starts_with, [:text(text), options]) =>
       :flag(@texts(options).any(each => text.starts_with(each)))
     (:ends_with, [:text(text), options]) => :flag(@texts(options).any(each => text.ends_with(each)))
-    else => fail @refusal("this isn't supported for that kind of value")
+    else => fail @misfit("this isn't supported for that kind of value")
   }
 }
 

@@ -41,8 +41,13 @@ test "a cap on one amount splits the box, and a cap on two stays in the formula"
     == :number(apply(total, :least, literal("100")))
 }
 
-test "the orders that would divide by zero are split off" {
-  expect here().calculate(number("1"), :divide, quantity()) fails Split { axis: 0, .. }
+test "an order that would divide by zero is found" {
+  expect here().calculate(number("1"), :divide, quantity()) fails Crash {
+    line: 7,
+    reason: "it divides by zero",
+    order: [0, 1],
+  }
+
   expect here().calculate(quantity(), :remainder, number("0")) fails Crash { line: 7, .. }
 }
 
