@@ -410,3 +410,17 @@ test "a file that makes an inexact Decimal an error is refused, at the line that
       == stopped(1, "prices.py, line 3: making it an error to round a Decimal isn't supported")
   })
 }
+
+fn table_with_message(literal: Str) -> Text {
+  var table = ""
+  with_file("def price(quantity):\n assert quantity < 6, '{literal}'\n return 5", () => {
+    table = run_command("prices.py price quantity=1..9").stdout
+  })
+
+  table
+}
+
+test "a message of two lines is shown as one" with scenarios {
+  expect table_with_message("Ask a manager.\\n    Dial 12.")
+    .contains("no price: Ask a manager. Dial 12.  quantity 6")
+}
