@@ -424,3 +424,15 @@ test "a message of two lines is shown as one" with scenarios {
   expect table_with_message("Ask a manager.\\n    Dial 12.")
     .contains("no price: Ask a manager. Dial 12.  quantity 6")
 }
+
+test "a message's spacing doesn't change the table" with scenarios {
+  gap = each("\\n", "\\r\\n", "\\t", "\\x0b", "\\x0c", "\\x85", "\\u2028", "\\n\\n    ")
+  (message, plain) = each(("{gap}Ask,{gap}please{gap}", "Ask, please"), (gap, ""))
+  expect table_with_message(message) == table_with_message(plain)
+}
+
+test "the dashes line up whatever a message holds" with scenarios {
+  odd = each("\\x00", "\\x1b", "\\x7f", "\\u200e", "\\u202e", "e\\u0301", "\\u65e5")
+  lines = table_with_message("Ask a {odd} manager").lines()
+  expect lines[4].starts_with("---") and not lines[4].contains("   ")
+}
