@@ -24,7 +24,7 @@
 - Loops, recursion and unsupported syntax are refused anywhere in the function or its helpers, even where no order reaches. An error's message is let off, unless the loop is written in it. The rest of the file may have loops.
 - A condition is refused if it cuts a range into more than three bands, or if its sides are so close that 5,000 steps of search can't settle it.
 - A `min` or `max` that rows can't show stays in the price, as "at most" or "at least".
-- An order for which the function raises on purpose, or returns None, gets a "no price" row.
+- An order for which the function raises on purpose, or returns None, gets a "no price" row. It shows the error's message, with single spaces for any line breaks, if that's one literal text, and otherwise the error's name.
 - A float that meets a Decimal, `quantize` on an int or a float, and a rounding or a quotient that's too long for a Decimal are crashes. So is a number that's too large for a float, even where Python would go on with infinity.
 - A search for such a crash gives up after 5,000 steps, in each of two ways of cutting the ranges.
 - The message of a `raise` or an `assert` is followed as far as it can be, to see if it crashes. The rest of it is let through, so a crash there is only seen if a tried order hits it.

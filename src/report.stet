@@ -36,9 +36,11 @@ fn grid(sheet: Sheet) -> Text {
     body.extend(stacked(cells))
   }
 
+  // A column is measured as it's printed, since format_table replaces control characters.
   rule = List.filled_by(titles.size, column => {
+    printed = unicode.format_table(body.map(line => [line[column]]), [])
     var width = unicode.display_width(titles[column])
-    for line in body { width = max(width, unicode.display_width(line[column])) }
+    for line in printed.lines() { width = max(width, unicode.display_width(line)) }
     "-".repeat(width)
   })
 

@@ -133,9 +133,10 @@ fn write(row: Row, example: Example, inputs: [Input], axes: [Size], style: Style
 fn price(outcome: Outcome, style: Style) -> List<Text> {
   match outcome {
     :price(recipe) => wording.describe(recipe, style)
-    :no_price(reason) => [
-      "no price: {if reason.message.is_empty() { reason.error } else { reason.message }}",
-    ]
+    :no_price(reason) => {
+      message = unicode.words(reason.message).join(" ")
+      ["no price: {if message.is_empty() { reason.error } else { message }}"]
+    }
   }
 }
 
