@@ -2,6 +2,11 @@
 
 ## Open questions
 - Should a function be refused when the search can neither find a crash nor rule one out? It is, as "too close to call", since a table might price an order that the register can't. So `max(total - min(coupon, total), 0).quantize(CENT)` is refused over wide ranges of Decimals, though it never crashes. With `Decimal(0)` it's tabled.
+- Should a value's type follow more of the function than a Decimal annotation? It goes by how the value is written, and a wrong guess gives a wrong table with no warning. `group=10,20` passes ints even to `group: str`, so `group == "10"` is never true. With no annotation 19.99 is a float, which is below `Decimal("19.99")`. The table could say which types it passed.
+- Should a file be refused if it looks for other files or settings as it loads? The sandbox hides them, so one that falls back to built-in rates without rates.json is tabled at those rates, with no warning.
+- In a table in cents, should rounding something other than cents say "to a whole number"? `math.ceil(length) * 250` reads "length, rounded up, times 250", above "Rounding is to the cent", so staff might leave 3.25 as it is.
+- Should a float be read to more than 13 digits, to keep its cents from $100 billion? A row that rounds such amounts is named, but its note may misquote the function by a few cents.
+- Are these two exceptions to rule 7 acceptable? Each crash is only seen if a tried order hits it. One is in a part of an error's message that can't be followed, where the row already says "no price". The other comes from trapping `FloatOperation`, and is only missed where a `min` or `max` makes a float for just some orders.
 
 ## Rules that must always hold
 1. Every order within the declared ranges matches exactly one row.
@@ -26,7 +31,9 @@
 - A `min` or `max` that rows can't show stays in the price, as "at most" or "at least".
 - An order for which the function raises on purpose, or returns None, gets a "no price" row. It shows the error's message, with single spaces for any line breaks, if that's one literal text, and otherwise the error's name.
 - A float that meets a Decimal, `quantize` on an int or a float, and a rounding or a quotient that's too long for a Decimal are crashes. So is a number that's too large for a float, even where Python would go on with infinity.
-- A search for such a crash gives up after 5,000 steps, in each of two ways of cutting the ranges.
+- Arithmetic on anything but numbers is refused with an order that reaches it, even where Python allows it, as in `"a" * 2`.
+- `//` and `%` are refused for a Decimal that may be negative.
+- A search for a crash gives up after 5,000 steps, in each of two ways of cutting the ranges.
 - The message of a `raise` or an `assert` is followed as far as it can be, to see if it crashes. The rest of it is let through, so a crash there is only seen if a tried order hits it.
 - A row is refused if its words would be misread, as they can be if a parameter is named `that`.
 - Rows merge when their prices are equal by algebra and they differ in one column. That isn't always the fewest rows possible.

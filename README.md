@@ -19,8 +19,9 @@ These are three of [its 11 rows](examples/trade_counter.txt):
                                                                                        list_cents 300
 
 - A range is `1..500`, or `0.01..999.99` for steps of a cent. Choices are words, numbers, `True`, `False` or `None`. A parameter with a default can be left out.
+- Declare values as the register passes them, since the table and its checks rely on that. `19.99` is a float unless its parameter is annotated as a `Decimal`, and `10` is an int unless it's quoted, as in `"group='10','20'"`.
 - The function returns cents. If it returns dollars, add `--dollars`.
-- The file is run as an import would run it, in a sandbox without your files or the network. It can import only Python's standard library.
+- The file is run as an import would run it, but with no `__file__`, and in a sandbox without your files or the network. It can import only Python's standard library.
 - The exit code is 1 for a refusal or a failed check, 2 for a wrong command line or an unreadable file, and 3 if the output was lost.
 
 ## What it can follow
@@ -31,7 +32,7 @@ These are three of [its 11 rows](examples/trade_counter.txt):
 
 Anything else is refused with its line, as in `prices.py, line 12: a loop can't be turned into table rows`. So is a condition that rows can't show: one that keeps switching, like `quantity % 12 == 0`, or that turns on two ranges at once, like `quantity * list_cents > 50000`. For the second, declare the prices as choices, as in `list_cents=250,1999`.
 
-A function is also refused if some order would crash it, and the message names one. For instance, `max(total - coupon, 0).quantize(CENT)` crashes when `max` picks the int 0, which `Decimal(0)` would mend.
+A function is also refused if some order would crash it, and the message names one. For instance, `max(total - coupon, 0).quantize(CENT)` crashes when `max` picks the int 0, which `Decimal(0)` would mend. NOTES.md has two rare kinds of crash that may go unseen.
 
 ## When a row can differ from the register
 Staff work a row exactly, but Python's floats are binary and its Decimals keep only 28 digits. So `Decimal("17.26") * 35 / 6 * Decimal("0.90")` falls just short of 90.615, and rounds to $90.61 where staff get $90.62. A note beneath the table names the rows at risk:
