@@ -436,3 +436,74 @@ test "the dashes line up whatever a message holds" with scenarios {
   lines = table_with_message("Ask a {odd} manager").lines()
   expect lines[4].starts_with("---") and not lines[4].contains("   ")
 }
+
+test "a group that's annotated as text gets its discount, though it's written as a number"
+    with scenarios {
+  source = """
+    def price(group: str, quantity: int):
+        if group == "10":
+            return quantity * 450
+        return quantity * 500
+    """
+  expected = """
+    Prices from price, for orders within these ranges:
+      group     10, 20
+      quantity  1 to 100
+
+    Row  group  Price in cents  Example order     Costs
+    ---  -----  --------------  ---------------  ------
+    1    10     quantity × 450  10, quantity 10  $45.00
+    2    20     quantity × 500  20, quantity 10  $50.00
+
+    Each order matches exactly one row. Work a price from left to right.
+    Every example was checked by calling the original function.
+
+    """
+  with_file(source, () => {
+    expect run_command("prices.py price group=10,20 quantity=1..100")
+      == CommandResult { stdout: expected }
+  })
+}
+
+test "optional text keeps its zeros, and None stays None" with scenarios {
+  source = """
+    from typing import Optional
+
+    EACH = \{"1.50": 325, "2": 410}
+
+    def price(size: Optional[str], quantity: int):
+        if size is None:
+            return quantity * 500
+        return quantity * EACH[size]
+    """
+  expected = """
+    Prices from price, for orders within these ranges:
+      size      1.50, 2, None
+      quantity  1 to 100
+
+    Row  size  Price in cents  Example order            Costs
+    ---  ----  --------------  ----------------------  ------
+    1    1.50  quantity × 325  1.50, quantity 10       $32.50
+    2    2     quantity × 410  2, quantity 10          $41.00
+    3    None  quantity × 500  size None, quantity 10  $50.00
+
+    Each order matches exactly one row. Work a price from left to right.
+    Every example was checked by calling the original function.
+
+    """
+  with_file(source, () => {
+    expect run_command("prices.py price size=1.50,2,None quantity=1..100")
+      == CommandResult { stdout: expected }
+  })
+}
+
+test "false isn't passed as text to a bool, where it would be true" with scenarios {
+  source = """
+    def price(member: bool, quantity: int):
+        return quantity * (450 if member else 500)
+    """
+  with_file(source, () => {
+    expect run_command("prices.py price member=true,false quantity=1..100")
+      == stopped(2, "member isn't annotated as text, so it can't be true")
+  })
+}
