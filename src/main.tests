@@ -507,3 +507,101 @@ test "false isn't passed as text to a bool, where it would be true" with scenari
       == stopped(2, "member isn't annotated as text, so it can't be true")
   })
 }
+
+// The price says which value the function was given.
+fn reporting_its_value(annotation: Str) -> Text {
+  """
+    from decimal import Decimal
+    from typing import *
+    Code, Size, Count = str, NewType("Size", str), NewType("Count", int)
+    class Name(str): pass
+    PRICES = \{"10": 1, "1.50": 2, "True": 3, "007": 4, "false": 5, "2": 6, 10: 7, 1.5: 8, True: 9}
+    def price(x: {annotation}):
+        return 0 if x is None else PRICES[x]
+    """
+}
+
+fn prices_for(choices: Str) -> List<Text> {
+  lines = run_command("prices.py price \"x={choices}\"").stdout.lines()
+  lines.filter(line => line.has('$')).map(line => "{line.words().last() else ""}")
+}
+
+const every_spelling = "None,10,1.50,True,007,false,'2'"
+
+test "an annotation that allows only text is given text, and no range" with scenarios {
+  annotation = each(
+    "str",
+    "'str'",
+    "str | None",
+    "Optional['Code']",
+    "'Union[Code, Size, None]'",
+    "Name",
+    "LiteralString",
+    "Annotated[str, int]",
+    "Literal['10', 'int']",
+    "Literal['10', None] | Size",
+  )
+  with_file(reporting_its_value(annotation), () => {
+    expect prices_for(every_spelling)
+      == ["$0.00", "$0.01", "$0.02", "$0.03", "$0.04", "$0.05", "$0.06"]
+    expect run_command("prices.py price x=1.5..10")
+      == stopped(2, "x is annotated as text, so it can't be the range 1.5..10")
+  })
+}
+
+test "an annotation that allows only numbers, bools or None is given no text" with scenarios {
+  annotation = each(
+    "bool",
+    "int",
+    "'float'",
+    "Decimal",
+    "None",
+    "Optional['Count']",
+    "'bool | int | float | Decimal | None'",
+    "Annotated[int, str]",
+    "Literal[10, True, None]",
+  )
+  with_file(reporting_its_value(annotation), () => {
+    expect prices_for("None,10,1.50,True") == ["$0.00", "$0.07", "$0.08", "$0.09"]
+    for text in ["false", "007", "'2'"] {
+      expect run_command("prices.py price \"x=10,{text}\"")
+        == stopped(2, "x isn't annotated as text, so it can't be {text}")
+    }
+  })
+}
+
+test "with any other annotation, values go by how they're written" with scenarios {
+  annotation = each(
+    "str | int",
+    "str | Decimal",
+    "Literal['10', 10]",
+    "Any",
+    "object",
+    "bytes",
+    "list[str]",
+    "str | list[str]",
+    "int | list[int]",
+    "Optional[TypeVar('T')]",
+    "'str | Missing'",
+    "Union[int, 'rates.Missing']",
+    "'per item'",
+  )
+  with_file(reporting_its_value(annotation), () => {
+    expect prices_for(every_spelling)
+      == ["$0.00", "$0.07", "$0.08", "$0.09", "$0.04", "$0.05", "$0.06"]
+  })
+}
+
+test "two choices are the same only if they're passed as the same value" with scenarios {
+  source = "def price(code: str, size):\n return 2 if code == '1.50' else 1"
+  with_file(source, () => {
+    expect run_command("prices.py price code=1.5,1.50 \"size=10,'10'\"").stdout
+      .contains("2    1.50  2 ")
+    expect run_command("prices.py price \"code=10,'10'\" size=1")
+      == stopped(2, "code=10,'10': a choice is listed twice")
+    expect run_command("prices.py price code=1 size=1.5,1.50")
+      == stopped(2, "size=1.5,1.50: a choice is listed twice")
+    expect run_command("prices.py price code=1 \"size=a,'a'\"")
+      == stopped(2, "size=a,'a': a choice is listed twice")
+  })
+}
