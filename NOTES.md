@@ -2,7 +2,6 @@
 
 ## Open questions
 - Should a function be refused when the search can neither find a crash nor rule one out? It is, as "too close to call", since a table might price an order that the register can't. So `max(total - min(coupon, total), 0).quantize(CENT)` is refused over wide ranges of Decimals, though it never crashes. With `Decimal(0)` it's tabled.
-- Should a value's type follow more of the function than a Decimal annotation? It goes by how the value is written, and a wrong guess gives a wrong table with no warning. `group=10,20` passes ints even to `group: str`, so `group == "10"` is never true. With no annotation 19.99 is a float, which is below `Decimal("19.99")`. The table could say which types it passed.
 - Should a file be refused if it looks for other files or settings as it loads? The sandbox hides them, so one that falls back to built-in rates without rates.json is tabled at those rates, with no warning.
 - In a table in cents, should rounding something other than cents say "to a whole number"? `math.ceil(length) * 250` reads "length, rounded up, times 250", above "Rounding is to the cent", so staff might leave 3.25 as it is.
 - Should a float be read to more than 13 digits, to keep its cents from $100 billion? A row that rounds such amounts is named, but its note may misquote the function by a few cents.
@@ -16,6 +15,7 @@
 5. A loop or an unsupported condition is refused with its line. It's never guessed at.
 6. If anything is refused or any check fails, no table is printed.
 7. An order that would crash the function, as by a missing key or a division by zero, causes a refusal that names the line and that order.
+8. A declared value is never a number where its annotation asks for text, nor the other way round.
 
 ## Other rules
 - A result with a fraction of a cent is rounded to the nearest, with halves going up. Below zero, "halves up" means away from zero. A float is first read to 13 significant digits, so 1 - 0.07 is 0.93.
@@ -39,7 +39,9 @@
 - Rows merge when their prices are equal by algebra and they differ in one column. That isn't always the fewest rows possible.
 - A parameter that never decides the row gets no column.
 - A number with a decimal point is passed as a float, and any number as a Decimal if its parameter's annotation allows a Decimal and no float, as `Decimal | None` or an alias does.
-- A choice such as `.5` or `+5` is a number, but a code such as `007` or `2E4` is text. Quote any other to pass it as text, as in `"group='10','20'"`. A choice can't contain a comma or `..`.
+- Annotations are read through unions, aliases and quotes. A `Literal` allows the types of its values, and a subclass counts as its base. One with a part that isn't understood, as in `str | list[str]`, asks for neither text nor numbers.
+- A choice that's passed as text is shown without its parameter's name in an example. Two choices that would be the same value are a mistake, so `1.5,1.50` is only allowed as text.
+- Unless the annotation allows only text, a choice such as `.5` or `+5` is a number, but a code such as `007` or `2E4` is text. Quote any other to pass it as text, as in `"group='10','20'"`. A choice can't contain a comma or `..`.
 - `Decimal(str(x))` is refused if x is a float whose range has more than 15 digits, since str() may change it.
 - Top-level values are read once the file has loaded, so a rate that depends on today's date is tabled as it is today.
 - A file is refused if it changes the precision or rounding of all Decimals, narrows their range, or traps `Inexact` or `Rounded`. So is one that nests a function's code, or a value that it uses, more than 60 levels deep. One that takes over 60 seconds to load is given up on, with no line to name.

@@ -19,7 +19,8 @@ These are three of [its 11 rows](examples/trade_counter.txt):
                                                                                        list_cents 300
 
 - A range is `1..500`, or `0.01..999.99` for steps of a cent. Choices are words, numbers, `True`, `False` or `None`. A parameter with a default can be left out.
-- Declare values as the register passes them, since the table and its checks rely on that. `19.99` is a float unless its parameter is annotated as a `Decimal`, and `10` is an int unless it's quoted, as in `"group='10','20'"`.
+- If a parameter's annotation allows only text, or text and `None`, each choice but `None` is passed as text, just as it's written, and a range is a mistake. If it allows only `bool`, `int`, `float`, `Decimal` or `None`, a choice that would be text, such as `false` or `007`, is a mistake.
+- With any other annotation, or none, values go by how they're written. Declare them as the register passes them, since a wrong type gives a wrong table with no warning. `19.99` is a float unless its parameter is annotated as a `Decimal`, and `10` is an int unless it's quoted, as in `"group='10','20'"`.
 - The function returns cents. If it returns dollars, add `--dollars`.
 - The file is run as an import would run it, but with no `__file__`, and in a sandbox without your files or the network. It can import only Python's standard library.
 - The exit code is 1 for a refusal or a failed check, 2 for a wrong command line or an unreadable file, and 3 if the output was lost.

@@ -2,6 +2,7 @@
 import ./fractions { Fraction }
 import ./numbers { Kind, Number }
 import ./regions { Span }
+import ./syntax { Parameter }
 
 pub type Scalar = number(Number) | text(Text) | flag(Bool) | nothing
 pub data Choice { label: Text, value: Scalar }
@@ -9,7 +10,7 @@ pub data Choice { label: Text, value: Scalar }
 // An amount with places is counted in steps of its last place, so 19.99 is 1999 in an order.
 pub data Scale { kind: Kind, places: Size }
 pub type Values = choices(List<Choice>) | amounts(Scale)
-pub data Input { name: Text, range: Span, values: Values }
+pub data Input { name: Text, written: Text, range: Span, values: Values }
 
 pub data BadDeclaration { message: Text }
 
@@ -34,8 +35,40 @@ pub fn Input.label(self, value: Int) -> Text {
   }
 }
 
-// Returns the same input for a parameter that takes its numbers as Decimals.
-pub fn Input.as_decimals(self) -> Input {
+// Returns the same input with the types of value that the parameter's annotation asks for.
+pub fn Input.passed_to(self, parameter: Parameter) -> Input {
+  input = if parameter.allows == :only_text { @as_text() } else { self }
+  if input.values is :choices(choices) {
+    if Set.of(choices.map(choice => choice.value)).size < choices.size {
+      fail BadDeclaration { message: "{@name}={@written}: a choice is listed twice" }
+    }
+
+    if parameter.allows == :no_text
+        and choices.first_where(choice => choice.value is :text(_)) is some(text) {
+      fail BadDeclaration {
+        message: "{@name} isn't annotated as text, so it can't be {text.label}",
+      }
+    }
+  }
+
+  if parameter.is_decimal { input.as_decimals() } else { input }
+}
+
+fn Input.as_text(self) -> Input {
+  var input = copy self
+  match edit input.values {
+    :amounts(_) => fail BadDeclaration {
+      message: "{@name} is annotated as text, so it can't be the range {@written}",
+    }
+    :choices(choices) => for edit choice in choices {
+      if choice.value != :nothing { choice.value = :text(unquoted(choice.label)) }
+    }
+  }
+
+  input
+}
+
+fn Input.as_decimals(self) -> Input {
   var input = copy self
   match edit input.values {
     :amounts(scale) => scale.kind = :decimal
@@ -75,13 +108,12 @@ pub fn parse_all(declarations: [Text]) -> List<Input> {
   inputs
 }
 
-table Mistake     | message: Str {
-  no_name         | "expected NAME=LOW..HIGH or NAME=CHOICE,CHOICE"
-  not_numbers     | "a range needs a number at each end"
-  too_large       | "the range has too many digits"
-  backward        | "the range ends before it starts"
-  empty_choice    | "a choice is empty"
-  repeated_choice | "a choice is listed twice"
+table Mistake  | message: Str {
+  no_name      | "expected NAME=LOW..HIGH or NAME=CHOICE,CHOICE"
+  not_numbers  | "a range needs a number at each end"
+  too_large    | "the range has too many digits"
+  backward     | "the range ends before it starts"
+  empty_choice | "a choice is empty"
 }
 
 fn parse(declaration: Str) -> Input {
@@ -89,15 +121,13 @@ fn parse(declaration: Str) -> Input {
   if name.is_empty() { fail Mistake.no_name }
   if values.cut_text("..") is (low, some(high)) { return parse_range(name, low, high) }
 
-  var choices = List<Choice>(), seen = Set<Scalar>()
-  for word in values.split(',') {
-    choice = parse_choice(word.trim())
-    if seen.has(choice.value) { fail Mistake.repeated_choice }
-    seen.add(choice.value)
-    choices.push(choice)
+  choices = values.split(',').map(word => parse_choice(word.trim()))
+  Input {
+    name,
+    written: values,
+    range: Span { low: 0, high: choices.size - 1 },
+    values: :choices(choices),
   }
-
-  Input { name, range: Span { low: 0, high: choices.size - 1 }, values: :choices(choices) }
 }
 
 fn parse_range(name: Str, first: Str, last: Str) -> Input {
@@ -107,7 +137,7 @@ fn parse_range(name: Str, first: Str, last: Str) -> Input {
   if high < low { fail Mistake.backward }
 
   scale = Scale { kind: if places == 0 { :whole } else { :float }, places }
-  Input { name, range: Span { low, high }, values: :amounts(scale) }
+  Input { name, written: "{first}..{last}", range: Span { low, high }, values: :amounts(scale) }
 }
 
 fn parse_steps(text: Str, places: Size) -> Int {

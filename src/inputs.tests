@@ -50,7 +50,6 @@ expect parse(each("n=1..", "n=a..z", "n=1..2..3", "n=1..5,9")) fails :not_number
 expect parse("n=1..9223372036854775808") fails :too_large
 expect parse("n=2..1") fails :backward
 expect parse(each("tier=", "tier=a,,b")) fails :empty_choice
-expect parse("tier=a,'a'") fails :repeated_choice
 expect parse_all(["n=1..2", "n=3"]) fails BadDeclaration { message: "n is declared twice" }
 
 test "any declaration is read or rejected" (values: Text) {

@@ -62,7 +62,7 @@ pub fn bind(pricing: Function, inputs: [Input]) -> List<Input> {
   for input in inputs {
     parameter = pricing.parameters.first_where(each => each.name == input.name)
       else fail BadDeclaration { message: "the function has no parameter named {input.name}" }
-    bound.push(if parameter.is_decimal { input.as_decimals() } else { input })
+    bound.push(input.passed_to(parameter))
   }
 
   for parameter in pricing.parameters {

@@ -13,8 +13,8 @@ import types
 import typing
 
 from stet import (
-    Action, Arm, Builtin, Constant, Expression, Form, Function, Kind, NoPrice, Operator, Parameter,
-    Program, Refusal, Relation, Reply, Round, Shape, Statement, Target,
+    Action, Allows, Arm, Builtin, Constant, Expression, Form, Function, Kind, NoPrice, Operator,
+    Parameter, Program, Refusal, Relation, Reply, Round, Shape, Statement, Target,
 )
 
 MAX_DEPTH = 60  # Stet can't be handed a much deeper tree.
@@ -174,14 +174,21 @@ def signature_of(function):
 
 
 def classes_in(annotation, names, being_read=()):
-    """Returns the classes that an annotation allows, through quotes, unions and aliases."""
+    """Returns the classes that an annotation allows, through quotes, unions and aliases.
+
+    A part that isn't understood counts as `object`, since it might allow anything.
+    """
+    if annotation is None:
+        return [types.NoneType]
+    if annotation is typing.LiteralString:
+        return [str]
     if isinstance(annotation, str):
         if annotation in being_read:
             return []
         try:
             meant = eval(annotation, {}, names)
         except Exception:
-            return []  # An annotation may be any text.
+            return [object]  # An annotation may be any text.
         return classes_in(meant, names, (*being_read, annotation))
 
     origin, arguments = typing.get_origin(annotation), typing.get_args(annotation)
@@ -189,11 +196,23 @@ def classes_in(annotation, names, being_read=()):
         parts = arguments
     elif origin is typing.Annotated:
         parts = arguments[:1]
+    elif origin is typing.Literal:
+        parts = map(type, arguments)
     elif isinstance(annotation, type):
         return [annotation]
     else:
-        parts = [getattr(annotation, name) for name in WRAPPED if hasattr(annotation, name)]
+        parts = [getattr(annotation, name) for name in WRAPPED if hasattr(annotation, name)] or [object]
     return [each for part in parts for each in classes_in(part, names, being_read)]
+
+
+def allowed_by(classes):
+    if not classes:
+        return Allows.anything
+    if all(issubclass(each, (*KINDS, types.NoneType)) for each in classes):
+        return Allows.no_text
+    if all(issubclass(each, (str, types.NoneType)) for each in classes):
+        return Allows.only_text
+    return Allows.anything
 
 
 def literal_text(node):
@@ -304,9 +323,9 @@ class FileReader:
         allowed = classes_in(parameter.annotation, self.type_names)
         is_decimal = float not in allowed and any(issubclass(each, decimal.Decimal) for each in allowed)
         if parameter.default is parameter.empty:
-            return Parameter(parameter.name, None, is_decimal)
+            return Parameter(parameter.name, None, allowed_by(allowed), is_decimal)
         default = self.constant(parameter.default, ast.Name(parameter.name, lineno=line))
-        return Parameter(parameter.name, default, is_decimal)
+        return Parameter(parameter.name, default, allowed_by(allowed), is_decimal)
 
     def helper(self, function, line):
         if function in self.being_read:

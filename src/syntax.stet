@@ -19,7 +19,10 @@ pub type Constant =
 pub type Shape = tuple | list | set
 
 pub data Function { line: Int, parameters: List<Parameter>, body: List<Statement> }
-pub data Parameter { name: Text, default: Expression?, is_decimal: Bool }
+pub data Parameter { name: Text, default: Expression?, allows: Allows, is_decimal: Bool }
+
+// What a parameter's annotation allows, apart from None. It's `anything` if that isn't known.
+pub type Allows = only_text | no_text | anything
 
 pub data Statement { line: Int, action: Action }
 

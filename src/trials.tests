@@ -11,6 +11,7 @@ expect Answer.cents(exact("-5")).text() == "-$0.05"
 test "every order that's tried is on its path, and both ends are tried" (range: Span) {
   input = Input {
     name: "quantity",
+    written: "{range.low}..{range.high}",
     range,
     values: :amounts(inputs.Scale { kind: :whole, places: 0 }),
   }
