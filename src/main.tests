@@ -605,3 +605,44 @@ test "two choices are the same only if they're passed as the same value" with sc
       == stopped(2, "size=a,'a': a choice is listed twice")
   })
 }
+
+fn looked_for(line: Int, what: Str) -> CommandResult {
+  advice = "so write its rates into a copy of the file"
+  stopped(1, "prices.py, line {line}: the file looks for {what} as it loads, {advice}")
+}
+
+const at_pro_rate = """
+
+  def price(tier, quantity):
+      return quantity * (PRO if tier == "pro" else 500)
+  """
+
+test "a file that reads its rates from another isn't tabled at its fallback" with scenarios {
+  source = """
+    import configparser
+
+    settings = configparser.ConfigParser()
+    settings.read("rates.ini")
+    PRO = settings.getint("rates", "pro", fallback=450)
+    """
+  with_file(source + at_pro_rate, () => {
+    scenarios.write_file("rates.ini", "[rates]\npro = 400\n")
+    expect run_command("prices.py price tier=retail,pro quantity=1..100")
+      == looked_for(4, "'rates.ini'")
+  })
+}
+
+test "a file that reads a rate from the environment isn't tabled at its fallback" with scenarios {
+  with_file("import os\n\nPRO = int(os.environ.get('PRO_CENTS', '450')){at_pro_rate}", () => {
+    expect run_command("prices.py price tier=retail,pro quantity=1..100")
+      == looked_for(3, "the environment variable 'PRO_CENTS'")
+  })
+}
+
+test "a file that imports its rates isn't tabled at its fallback" with scenarios {
+  source = "try:\n from local_rates import PRO\nexcept ImportError:\n PRO = 450"
+  with_file(source + at_pro_rate, () => {
+    expect run_command("prices.py price tier=retail,pro quantity=1..100")
+      == looked_for(2, "the module 'local_rates'")
+  })
+}
