@@ -249,3 +249,99 @@ test "any top-level value, used in any way, is either read or refused with its l
   refusal = refusal_of(use, top_level)
   expect refusal == "accepted" or refusal.starts_with("2: ")
 }
+
+// Each is a way to look outside the file, and what it looks for.
+const looks: List<(Text, Text)> = [
+  ("open('rates.json')", "'rates.json'"),
+  ("open(b'rates\\xff', 'r+b')", "'rates\\udcff'"),
+  ("open(os.devnull)", "'/dev/null'"),
+  ("os.open('rates.json', os.O_RDONLY)", "'rates.json'"),
+  ("Path('shop', 'rates.json').read_text()", "'shop/rates.json'"),
+  ("open(os.path.join(os.path.dirname(__file__), 'rates.json'))", "'./rates.json'"),
+  ("Path(__file__).with_name('rates.json').open()", "'rates.json'"),
+  ("Path('/shop/rates.json').resolve().open()", "'/shop/rates.json'"),
+  ("os.path.exists('rates.json')", "'rates.json'"),
+  ("Path('rates.json').is_file()", "'rates.json'"),
+  ("os.path.lexists('rates.json')", "'rates.json'"),
+  ("os.access(path='rates.json', mode=os.R_OK)", "'rates.json'"),
+  ("os.listdir()", "'.'"),
+  ("list(os.walk('rates'))", "'rates'"),
+  ("import glob; glob.glob('rates*.json')", "'rates*.json'"),
+  ("import linecache; linecache.getline('rates.txt', 1)", "'rates.txt'"),
+  ("import runpy; runpy.run_path('rates.py')", "'rates.py'"),
+  ("import sqlite3; sqlite3.connect('rates.db')", "'rates.db'"),
+  (
+    "import threading; t = threading.Thread(target=open, args=['rates']); t.start(); t.join()",
+    "'rates'",
+  ),
+  ("importlib.machinery.SourceFileLoader('rates', 'rates.py').get_code('rates')", "'rates.py'"),
+  ("os.environ['PRO']", "the environment variable 'PRO'"),
+  ("os.getenv('LANG')", "the environment variable 'LANG'"),
+  ("'PRO' in os.environ", "the environment variable 'PRO'"),
+  ("os.environb.get(b'PRO')", "the environment variable 'PRO'"),
+  ("os.path.expandvars('$PRO')", "the environment variable 'PRO'"),
+  ("dict(os.environ)", "the environment variables"),
+  ("os.environ.copy()", "the environment variables"),
+  ("import local_rates", "the module 'local_rates'"),
+  ("from shop.rates import PRO", "the module 'shop.rates'"),
+  ("from .rates import PRO", "the module '.rates'"),
+  ("from . import rates", "the module '.rates'"),
+  ("from __main__ import PRO", "the module '__main__'"),
+  ("import json.rates", "the module 'json.rates'"),
+  ("import winreg", "the module 'winreg'"),
+  ("exec('import rates')", "the module 'rates'"),
+  ("__import__('rates')", "the module 'rates'"),
+  ("importlib.__import__('rates')", "the module 'rates'"),
+  ("importlib.import_module('rates')", "the module 'rates'"),
+  ("importlib.util.find_spec('rates')", "the module 'rates'"),
+]
+
+// Each has a place for a statement on its second line.
+const surroundings: List<Text> = [
+  "pass\nSTATEMENT",
+  "try:\n STATEMENT\nexcept: pass",
+  "def rates():\n STATEMENT\ntry: rates()\nexcept Exception: pass\nimport later_rates",
+]
+
+fn loading(top_level: Str) -> Text {
+  imports = "import importlib.machinery, importlib.util, os; from pathlib import Path"
+  refusal_of("pass", "{imports}\n{top_level}")
+}
+
+test "any look outside the file is refused with its line, whatever comes of it" {
+  set_time_limit(120s)
+  (statement, what) = each(looks)
+  expect loading(each(surroundings).replace("STATEMENT", statement))
+    .starts_with("6: the file looks for {what} as it loads")
+}
+
+test "a file that keeps trying to read its rates is refused at once" {
+  expect loading("while not os.path.exists('rates'): pass").starts_with("5: the file looks for")
+}
+
+test "a file that looks for nothing isn't refused for what Python does by itself" {
+  statement = each(
+    "import argparse, configparser, csv, datetime, json, logging, random, shutil, tempfile, uuid",
+    "import asyncio, copy, locale, pickle, platform, sqlite3, ssl, subprocess, zoneinfo",
+    "importlib.import_module('statistics'), importlib.util.find_spec('fractions')",
+    "import datetime; datetime.datetime.strptime('2027', '%Y'), datetime.date.today()",
+    "'x'.encode('cp1252')",
+    "import dataclasses; dataclasses.make_dataclass('Rate', ['percent'])",
+    "import logging; logging.basicConfig(); logging.warning('loaded', stack_info=True)",
+    "import warnings; warnings.warn('these rates are old')",
+    "import sqlite3; sqlite3.connect(':memory:')",
+    "os.environ['TZ'] = 'UTC'",
+    "LOG = Path('prices.log').resolve(), os.path.realpath('prices.log')",
+    "try: os.makedirs('logs', exist_ok=True)\nexcept OSError: pass",
+    "try: open('prices.log', 'a')\nexcept OSError: pass",
+    "try: from collections import Mapping\nexcept ImportError: pass",
+    "try: HERE = Path(__file__).resolve().parent\nexcept NameError: pass",
+    "if __name__ == '__main__': open(os.environ['ORDERS'])",
+    "def unused(): import local_rates",
+  )
+  expect loading(statement) == "accepted"
+}
+
+test "the file still has no __file__" {
+  expect loading("NAME = __file__").starts_with("5: loading the file raised NameError")
+}
