@@ -2,7 +2,8 @@
 
 ## Open questions
 - Should a function be refused when the search can neither find a crash nor rule one out? It is, as "too close to call", since a table might price an order that the register can't. So `max(total - min(coupon, total), 0).quantize(CENT)` is refused over wide ranges of Decimals, though it never crashes. With `Decimal(0)` it's tabled.
-- Should a file be refused if it looks for other files or settings as it loads? The sandbox hides them, so one that falls back to built-in rates without rates.json is tabled at those rates, with no warning.
+- Should a file be refused when the standard library looks outside for it in a call, and not in an import? It is, so `ZoneInfo("UTC")` or `argparse.ArgumentParser()` at the top level gets no table, though neither is after rates.
+- Should a file be refused for using the network as it loads? It isn't, unless it also reads a file or a variable, so one that falls back when a socket can't connect is tabled at its fallback.
 - In a table in cents, should rounding something other than cents say "to a whole number"? `math.ceil(length) * 250` reads "length, rounded up, times 250", above "Rounding is to the cent", so staff might leave 3.25 as it is.
 - Should a float be read to more than 13 digits, to keep its cents from $100 billion? A row that rounds such amounts is named, but its note may misquote the function by a few cents.
 - Are these two exceptions to rule 7 acceptable? Each crash is only seen if a tried order hits it. One is in a part of an error's message that can't be followed, where the row already says "no price". The other comes from trapping `FloatOperation`, and is only missed where a `min` or `max` makes a float for just some orders.
@@ -16,6 +17,7 @@
 6. If anything is refused or any check fails, no table is printed.
 7. An order that would crash the function, as by a missing key or a division by zero, causes a refusal that names the line and that order.
 8. A declared value is never a number where its annotation asks for text, nor the other way round.
+9. A file that's seen looking for rates elsewhere gets no table.
 
 ## Other rules
 - A result with a fraction of a cent is rounded to the nearest, with halves going up. Below zero, "halves up" means away from zero. A float is first read to 13 significant digits, so 1 - 0.07 is 0.93.
@@ -43,5 +45,8 @@
 - A choice that's passed as text is shown without its parameter's name in an example. Two choices that would be the same value are a mistake, so `1.5,1.50` is only allowed as text.
 - Unless the annotation allows only text, a choice such as `.5` or `+5` is a number, but a code such as `007` or `2E4` is text. Quote any other to pass it as text, as in `"group='10','20'"`. A choice can't contain a comma or `..`.
 - `Decimal(str(x))` is refused if x is a float whose range has more than 15 digits, since str() may change it.
+- Asking whether a file exists, or listing a folder, counts as looking for it. Opening one only to write doesn't, nor does making a folder, resolving a path, or the code that Python quotes in a warning.
+- The look that's named is the first to happen. If it's in one of the file's functions, that's the line that's given, and not the call's.
+- A file that mentions `__file__` is run an extra time with one, only to see if it looks for a file beside it.
 - Top-level values are read once the file has loaded, so a rate that depends on today's date is tabled as it is today.
 - A file is refused if it changes the precision or rounding of all Decimals, narrows their range, or traps `Inexact` or `Rounded`. So is one that nests a function's code, or a value that it uses, more than 60 levels deep. One that takes over 60 seconds to load is given up on, with no line to name.

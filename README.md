@@ -23,6 +23,13 @@ These are three of [its 11 rows](examples/trade_counter.txt):
 - With any other annotation, or none, values go by how they're written. Declare them as the register passes them, since a wrong type gives a wrong table with no warning. `19.99` is a float unless its parameter is annotated as a `Decimal`, and `10` is an int unless it's quoted, as in `"group='10','20'"`.
 - The function returns cents. If it returns dollars, add `--dollars`.
 - The file is run as an import would run it, but with no `__file__`, and in a sandbox without your files or the network. It can import only Python's standard library.
+- A file is refused if, as it loads, it looks for another file, reads an environment variable or imports any other module, even if it catches the error or finds nothing. Write the rates into a copy of the file, and table the copy.
+- Some ways of looking outside aren't noticed, and a file that falls back from one is tabled at its fallback:
+  - the network, other programs and standard input
+  - what's read by C code, as through `ctypes`, or for the time zone and the locale
+  - what Python already holds, such as `sys.argv`, `sys.modules`, `posix.environ`, the host's name and the date
+  - a module of your own that has the name of one in the standard library, such as secrets.py
+  - a look that the file doesn't reach here, or that a thread makes after the file has loaded
 - The exit code is 1 for a refusal or a failed check, 2 for a wrong command line or an unreadable file, and 3 if the output was lost.
 
 ## What it can follow
@@ -55,12 +62,12 @@ Each run also compares both ends of every path, and a few orders between, with t
 
 **Where the proofs stop.** They cover the text of each cell, with the meaning that src/reading.stet gives it. These parts are only tested:
 - that reader, and the exact arithmetic that it shares with the rest
-- reading the declared ranges, calling Python, and turning its result into whole cents
+- reading the declared ranges and the annotations, calling Python, and turning its result into whole cents
 - lining the cells up in columns, the heading, the titles, the notes, and the reason after "no price"
 
 **Also only tested:**
 - A row's price is right for all its other orders, unless a note names the row.
-- A loop, an unsupported condition or an order that would crash is refused with its line.
+- A loop, an unsupported condition, a look outside the file or an order that would crash is refused with its line.
 - A function that can be followed gets a table, in which rows with the same outcome are merged.
 
 Scripts in test/ make up functions for these. They read the printed tables with a reader of their own, and try every order on the original.

@@ -1,1 +1,2 @@
-# src/python.py uses only Python's standard library.
+# The Python here uses only the standard library.
+# files: src/lookout.py

@@ -12,6 +12,7 @@ import traceback
 import types
 import typing
 
+from lookout import Lookout
 from stet import (
     Action, Allows, Arm, Builtin, Constant, Expression, Form, Function, Kind, NoPrice, Operator,
     Parameter, Program, Refusal, Relation, Reply, Round, Shape, Statement, Target,
@@ -59,7 +60,7 @@ METHODS = {
 
 def read(source, function):
     with silenced():
-        tree, namespace = load(source)
+        tree, namespace = load_watched(source)
         if function not in namespace:
             return None
         check_decimal_context(tree)
@@ -100,9 +101,10 @@ def silenced():
         yield
 
 
-def load(source):
+def load(source, **preset):
     """Runs the file as an import would, so that its rates have the values that the register sees."""
     module = sys.modules[MODULE_NAME] = types.ModuleType(MODULE_NAME)
+    vars(module).update(preset)
     try:
         tree = ast.parse(source, MODULE_NAME)
         exec(compile(source, MODULE_NAME, "exec"), vars(module))
@@ -113,6 +115,21 @@ def load(source):
             raise Refusal(error.lineno or 1, f"this isn't valid Python: {error.msg}") from None
         raise Refusal(lines[-1] if lines else 1, f"loading the file raised {error!r}") from None
     return tree, vars(module)
+
+
+def load_watched(source):
+    """Refuses a file that looks outside itself, whether or not it goes on to load."""
+    lookout = Lookout(MODULE_NAME)
+    try:
+        # The lack of a __file__ would stop it before it looked, with an error that it may catch.
+        if b"__file__" in source:
+            with contextlib.suppress(Refusal):
+                load(source, __file__=f"./{MODULE_NAME}.py")
+        return load(source)
+    finally:
+        if lookout.looks:
+            line, what = lookout.looks[0]
+            raise Refusal(line, f"the file looks for {what} as it loads, so write its rates into a copy of the file")
 
 
 def check_decimal_context(tree):

@@ -268,7 +268,7 @@ const looks: List<(Text, Text)> = [
   ("list(os.walk('rates'))", "'rates'"),
   ("import glob; glob.glob('rates*.json')", "'rates*.json'"),
   ("import linecache; linecache.getline('rates.txt', 1)", "'rates.txt'"),
-  ("import runpy; runpy.run_path('rates.py')", "'rates.py'"),
+  ("import runpy; runpy.run_path('/shop/rates.py')", "'/shop/rates.py'"),
   ("import sqlite3; sqlite3.connect('rates.db')", "'rates.db'"),
   (
     "import threading; t = threading.Thread(target=open, args=['rates']); t.start(); t.join()",
@@ -329,6 +329,7 @@ test "a file that looks for nothing isn't refused for what Python does by itself
     "import dataclasses; dataclasses.make_dataclass('Rate', ['percent'])",
     "import logging; logging.basicConfig(); logging.warning('loaded', stack_info=True)",
     "import warnings; warnings.warn('these rates are old')",
+    "import inspect; inspect.stack()",
     "import sqlite3; sqlite3.connect(':memory:')",
     "os.environ['TZ'] = 'UTC'",
     "LOG = Path('prices.log').resolve(), os.path.realpath('prices.log')",
