@@ -646,3 +646,32 @@ test "a file that imports its rates isn't tabled at its fallback" with scenarios
       == looked_for(2, "the module 'local_rates'")
   })
 }
+
+test "in a table in cents, the note says that rounding is to a whole number" with scenarios {
+  source = """
+    import datetime
+    import json
+    import logging
+
+    def price(quantity):
+        boxes = (quantity + 11) // 12
+        return boxes * 4500
+    """
+  expected = """
+    Prices from price, for orders within these ranges:
+      quantity  1 to 200
+
+    Row  Price in cents                     Example order   Costs
+    ---  ---------------------------------  -------------  ------
+    1    quantity, plus 11, divided by 12,  quantity 10    $45.00
+         rounded down, times 4500
+
+    Each order matches exactly one row. Work a price from left to right.
+    Every example was checked by calling the original function.
+    Rounding is to a whole number unless a row says otherwise.
+
+    """
+  with_file(source, () => {
+    expect run_command("prices.py price quantity=1..200") == CommandResult { stdout: expected }
+  })
+}
