@@ -12,7 +12,7 @@ import traceback
 from fractions import Fraction
 
 from made_up import CENT
-from staff import allows, read_table, rounded, rows_named, work_out
+from staff import allows, plain_step, read_table, rounded, rows_named, work_out
 
 
 @contextlib.contextmanager
@@ -116,6 +116,7 @@ def check_table(case, run):
     register = Register(case)
     rows, notes = read_table(run.stdout)
     usual = (re.search(r'"rounded" means rounded(.*?)\.', notes) or [None, None])[1]
+    plain = plain_step(notes)
     floating, shortened = rows_named("floating point", notes), rows_named("28 digits", notes)
 
     def quoted(row, order):
@@ -123,7 +124,7 @@ def check_table(case, run):
         if words.startswith("no price"):
             return words
         amounts = {name: Fraction(label) for name, label in order.items() if is_number(label)}
-        return work_out(words, amounts, usual, register.cent) / register.cent
+        return work_out(words, amounts, usual, plain) / register.cent
 
     def matching(order):
         return [row for row in rows if all(allows(row.get(name, "any"), order[name]) for name in order)]

@@ -56,14 +56,20 @@ def split_clauses(words):
     return clauses
 
 
-def work_out(words, order, usual, cent, that=None):
+def plain_step(notes):
+    """Returns what a rounding goes to unless its row says. To staff, a cent is two decimal places."""
+    found = re.search(r"Rounding is to (.*?) unless a row says otherwise", notes)
+    return found and {"the cent": Fraction("0.01"), "a whole number": 1}[found[1]]
+
+
+def work_out(words, order, usual, plain, that=None):
     *subtotals, words = words.split("; ")
     for name, definition in (sentence.split(" = ") for sentence in subtotals):
-        order = {**order, name: work_out(definition, order, usual, cent)}
+        order = {**order, name: work_out(definition, order, usual, plain)}
 
     first, *clauses = split_clauses(words)
     if first.startswith("("):
-        return work_out(first[1:-1], order, usual, cent, that)
+        return work_out(first[1:-1], order, usual, plain, that)
 
     amount = Fraction(1)
     for factor in first.split(" × "):
@@ -74,11 +80,11 @@ def work_out(words, order, usual, cent, that=None):
 
     for clause in clauses:
         if found := re.fullmatch(r"rounded(.*?)(?: to a multiple of (.*)| to a (whole) number)?", clause):
-            step = Fraction(1 if found[3] else found[2] or cent)
+            step = Fraction(1 if found[3] else found[2] or plain)
             amount = Fraction(rounded(amount, ROUNDINGS[found[1] or usual], step))
         else:
             verb = next(verb for verb in CLAUSES if clause.startswith(verb))
-            amount = CLAUSES[verb](amount, work_out(clause.removeprefix(verb), order, usual, cent, amount))
+            amount = CLAUSES[verb](amount, work_out(clause.removeprefix(verb), order, usual, plain, amount))
     return amount
 
 
