@@ -4,7 +4,6 @@
 - Should a function be refused when the search can neither find a crash nor rule one out? It is, as "too close to call", since a table might price an order that the register can't. So `max(total - min(coupon, total), 0).quantize(CENT)` is refused over wide ranges of Decimals, though it never crashes. With `Decimal(0)` it's tabled.
 - Should a file be refused when the standard library looks outside for it in a call, and not in an import? It is, so `ZoneInfo("UTC")` or `argparse.ArgumentParser()` at the top level gets no table, though neither is after rates.
 - Should a file be refused for using the network as it loads? It isn't, unless it also reads a file or a variable, so one that falls back when a socket can't connect is tabled at its fallback.
-- In a table in cents, should rounding something other than cents say "to a whole number"? `math.ceil(length) * 250` reads "length, rounded up, times 250", above "Rounding is to the cent", so staff might leave 3.25 as it is.
 - Should a float be read to more than 13 digits, to keep its cents from $100 billion? A row that rounds such amounts is named, but its note may misquote the function by a few cents.
 - Are these two exceptions to rule 7 acceptable? Each crash is only seen if a tried order hits it. One is in a part of an error's message that can't be followed, where the row already says "no price". The other comes from trapping `FloatOperation`, and is only missed where a `min` or `max` makes a float for just some orders.
 
@@ -21,6 +20,7 @@
 
 ## Other rules
 - A result with a fraction of a cent is rounded to the nearest, with halves going up. Below zero, "halves up" means away from zero. A float is first read to 13 significant digits, so 1 - 0.07 is 0.93.
+- Unless a row says otherwise, rounding is to a whole number in a table in cents, and to the cent in one in dollars. A note says which.
 - Conditions go the way that Python's floats send them, so `0.1 + 0.05 > 0.15` is true.
 - A row with floats is named if it rounds anything, or if its amounts may be too long for a float to keep their cents, as from $100 billion. If an order that's tried in a row with no rounding shows such a loss, the function is refused.
 - A `min` or `max` that stays in the price gives whichever side Python picks, so a Decimal's may be an int or a float. Dividing such an int by an int counts as floating point.

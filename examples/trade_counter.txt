@@ -31,5 +31,5 @@ Row  tier    group            quantity   Price in cents                         
 
 Each order matches exactly one row. Work a price from left to right.
 Every example was checked by calling the original function.
-Rounding is to the cent unless a row says otherwise.
+Rounding is to a whole number unless a row says otherwise.
 Plain "rounded" means rounded with halves up.

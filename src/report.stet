@@ -4,6 +4,7 @@ import unicode/wrapping
 import ./examples
 import ./inputs { Input }
 import ./numbers { decimal_digits }
+import ./recipes { Unit }
 import ./sheets { Cell, Entry, Sheet, listed, wrap }
 import ./tables { Row }
 import ./wording
@@ -60,7 +61,7 @@ fn notes(sheet: Sheet) -> Text {
   }
 
   if rows.any(row => not row.outcome.roundings().is_empty()) {
-    notes.push("Rounding is to the cent unless a row says otherwise.")
+    notes.push("Rounding is to {plain_step(sheet.key.unit)} unless a row says otherwise.")
   }
 
   if sheet.key.plain_rounding is some(mode) {
@@ -77,6 +78,12 @@ fn notes(sheet: Sheet) -> Text {
     note => wrapping.at_spaces(note, F64(note_width), word => F64(unicode.display_width(word)))
   )
   unicode.format_table(lines.map(line => [line]), [])
+}
+
+// A row in cents may round a count of boxes, and "to the cent" would leave that two decimal places.
+table plain_step(unit: Unit) -> Str {
+  :cents   => "a whole number"
+  :dollars => "the cent"
 }
 
 const between_words = ascii_set(" ,;()")
