@@ -675,3 +675,46 @@ test "in a table in cents, the note says that rounding is to a whole number" wit
     expect run_command("prices.py price quantity=1..200") == CommandResult { stdout: expected }
   })
 }
+
+fn capped_discount(off: Str) -> Text {
+  """
+    from decimal import Decimal, ROUND_HALF_UP
+
+    def price(quantity, each: Decimal):
+        total = quantity * each
+        off = {off}
+        return max(total - off, 0).quantize(Decimal("0.01"), rounding=ROUND_HALF_UP)
+    """
+}
+
+const shelf_prices = "prices.py price quantity=1..500 each=0.01..999.99 --dollars"
+
+test "a capped discount is tabled, without the floor that it never reaches" with scenarios {
+  expected = """
+    Prices from price, for orders within these ranges:
+      quantity  1 to 500
+      each      0.01 to 999.99
+
+    Row  Price in dollars                     Example order            Costs
+    ---  -----------------------------------  ----------------------  ------
+    1    quantity × each, less (12% of that,  quantity 20, each 3.00  $52.80
+         at most 250), rounded
+
+    Each order matches exactly one row. Work a price from left to right.
+    Every example was checked by calling the original function.
+    "That" is the amount so far, just before the clause that it's in.
+    Rounding is to the cent unless a row says otherwise.
+    Plain "rounded" means rounded with halves up.
+
+    """
+  with_file(capped_discount("min(total * Decimal('0.12'), 250)"), () => {
+    expect run_command(shelf_prices) == CommandResult { stdout: expected }
+  })
+}
+
+test "a capped discount that can reach its floor is refused" with scenarios {
+  reason = "`quantize` is called on an int or a float, for the order quantity=1, each=0.01"
+  with_file(capped_discount("min(total * Decimal('0.12'), 250) + 5"), () => {
+    expect run_command(shelf_prices) == stopped(1, "prices.py, line 6: {reason}")
+  })
+}
