@@ -718,3 +718,27 @@ test "a capped discount that can reach its floor is refused" with scenarios {
     expect run_command(shelf_prices) == stopped(1, "prices.py, line 6: {reason}")
   })
 }
+
+const rates_below_all: List<Text> = [
+  "0.0001", "0.12", "0.5", "0.99", "0.9999", "0.9999999999", "0.999999999999999999",
+]
+
+test "no capped share of a total reaches the floor, whatever the rate and the cap" with scenarios {
+  set_time_limit(120s)
+  share = "total * Decimal('{each(rates_below_all)}')"
+  cap = each("250", "Decimal(250)", "5 * quantity")
+  with_file(capped_discount(each("min({share}, {cap})", "min({cap}, {share})")), () => {
+    result = run_command(shelf_prices)
+    expect result.stderr == "" and result.stdout.contains("Costs")
+    expect not result.stdout.contains("at least")
+  })
+}
+
+test "a capped share that can be over the total is refused, whatever the cap" with scenarios {
+  cap = each("250", "Decimal(250)", "5 * quantity")
+  share = each("total * Decimal('1.0001')", "total * Decimal('0.9999') + Decimal('0.01')")
+  reason = "`quantize` is called on an int or a float, for the order quantity=1, each=0.01"
+  with_file(capped_discount(each("min({share}, {cap})", "min({cap}, {share})")), () => {
+    expect run_command(shelf_prices) == stopped(1, "prices.py, line 6: {reason}")
+  })
+}

@@ -212,6 +212,7 @@ def coupon_step(rng):
         "total += {0: 1, 1: 2}[coupon // 10]", "assert coupon < 15, f'over by {100 // (quantity - 7)}'",
         f"share = 100 // (quantity * 2 - coupon + {rng.choice([0, 3, 20])})",
         f"share = 100 % (quantity % 3 + {rng.randint(0, 1)})", "total += {0: 1, 1: 2}.get(coupon // 10)",
+        f"total = max(total - min(total * Decimal('{rng.choice(['0.12', '0.99', '1.01'])}'), 2 * quantity), 0)",
     ])
 
 
