@@ -30,7 +30,7 @@
 - If floating-point error or the 28 digits spoil every example that's tried for a row, the function is refused.
 - Loops, recursion and unsupported syntax are refused anywhere in the function or its helpers, even where no order reaches. An error's message is let off, unless the loop is written in it. The rest of the file may have loops.
 - A condition is refused if it cuts a range into more than three bands, or if its sides are so close that 5,000 steps of search can't settle it.
-- A `min` or `max` that rows can't show stays in the price, as "at most" or "at least".
+- A `min` or `max` that rows can't show stays in the price, as "at most" or "at least". One that's shown never to be reached is left out, such as a floor of 0 under a capped discount of less than 100%. A rate within about 20 decimal places of 100% may be too close to call.
 - An order for which the function raises on purpose, or returns None, gets a "no price" row. It shows the error's message, with single spaces for any line breaks, if that's one literal text, and otherwise the error's name.
 - A float that meets a Decimal, `quantize` on an int or a float, and a rounding or a quotient that's too long for a Decimal are crashes. So is a number that's too large for a float, even where Python would go on with infinity.
 - Arithmetic on anything but numbers is refused with an order that reaches it, even where Python allows it, as in `"a" * 2`.

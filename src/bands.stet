@@ -27,6 +27,10 @@ const max_bands = 3
 // progress, as when the two sides differ only by floating-point error.
 pub const max_boxes = 5000
 
+// Following each side of a min or max takes three times as long, so it's only done for the first
+// few boxes, which is where it usually settles a comparison.
+const max_followed_boxes = 200
+
 type Band { span: Span, holds: Bool }
 
 pub fn compare(left: Formula, test: Test, right: Formula, box: [Span]) -> Verdict {
@@ -38,13 +42,13 @@ pub fn compare(left: Formula, test: Test, right: Formula, box: [Span]) -> Verdic
 
   has_several = axes.last() != first_axis
   var pending: List<List<Span>> = [copy box], bands = List<Band>()
-  for _ in 0..max_boxes {
+  for count in 0..max_boxes {
     part = pending.pop() else {
       if bands is [only] { return :always(only.holds) }
       return :bands(first_axis, bands.map(band => band.span))
     }
 
-    holds = decide(left, test, right, part) else {
+    holds = decide(left, test, right, part, follows_sides: count < max_followed_boxes) else {
       (lower, upper) = halves(part, axes) else return :unsupported(:unclear)
       pending.push(upper)
       pending.push(lower)
@@ -72,8 +76,14 @@ pub fn is_never_negative(formula: Formula, box: [Span]) -> Bool {
 }
 
 // Returns none if the bounds leave it open.
-pub fn decide(left: Formula, test: Test, right: Formula, box: [Span]) -> Bool? {
-  gap = try estimates.difference(left, right, box)
+pub fn decide(
+  left: Formula,
+  test: Test,
+  right: Formula,
+  box: [Span],
+  follows_sides: Bool = true,
+) -> Bool? {
+  gap = try estimates.difference(left, right, box, follows_sides)
   answers = [test.when_lower, test.when_same, test.when_higher]
   possible = answers[gap.low.sign() + 1..gap.high.sign() + 2]
   if possible.all(answer => answer == possible[0]) { possible[0] } else { none }

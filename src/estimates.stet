@@ -4,7 +4,7 @@
 // rounding. Plain intervals couldn't see that 80% of a total is always below 81% of it.
 import ./formulas { Formula }
 import ./fractions { Fraction }
-import ./numbers { Kind, Operator }
+import ./numbers { Kind, Operator, decimal_digits }
 import ./polynomials { Polynomial }
 import ./regions { Span }
 
@@ -15,9 +15,19 @@ type Estimate { center: Polynomial, slack: Fraction }
 // What one step of a formula gives, once Python has stored it as an int, a float or a Decimal.
 type Stored { estimate: Estimate, kind: Kind }
 
+// How to follow an open min or max, which may pick either side. Its own bounds forget where it came
+// from, so it takes following one side to see that a capped share of a total is below that total.
+type Follow = bounds | left_side | right_side
+type Picks { follow: Follow, met_open: Bool = false }
+
 // Returns bounds on left minus right. They're exact if the box fixes every amount that's used.
 // Returns none if it can't rule out an error, such as a division by zero.
-pub fn difference(left: Formula, right: Formula, box: [Span]) -> Bounds? {
+pub fn difference(
+  left: Formula,
+  right: Formula,
+  box: [Span],
+  follows_sides: Bool = true,
+) -> Bounds? {
   if left == right { return Bounds { low: Fraction.of(0), high: Fraction.of(0) } }
   if (left.axes() + right.axes()).all(axis => box[axis].is_single()) {
     order = box.map(span => span.low)
@@ -25,10 +35,25 @@ pub fn difference(left: Formula, right: Formula, box: [Span]) -> Bounds? {
     return Bounds { low: gap, high: gap }
   }
 
-  (try estimate(left, box)).minus(try estimate(right, box)).bounds(box)
+  var picks = Picks { follow: :bounds }
+  plain = try gap_between(left, right, box, edit picks)
+  if follows_sides and picks.met_open and plain.has_zero() {
+    for follow in [Follow.left_side, Follow.right_side] {
+      picks.follow = follow
+      if gap_between(left, right, box, edit picks) is some(gap) and not gap.has_zero() {
+        return gap
+      }
+    }
+  }
+
+  plain
 }
 
-fn estimate(formula: Formula, box: [Span]) -> Estimate? {
+fn gap_between(left: Formula, right: Formula, box: [Span], edit picks: Picks) -> Bounds? {
+  (try estimate(left, box, edit picks)).minus(try estimate(right, box, edit picks)).bounds(box)
+}
+
+fn estimate(formula: Formula, box: [Span], edit picks: Picks) -> Estimate? {
   var results = List<Stored>()
   for position, kind in formula.step_kinds() {
     results.push(match formula.steps[position] {
@@ -36,7 +61,7 @@ fn estimate(formula: Formula, box: [Span]) -> Estimate? {
       :input(axis, scale) =>
         try store(exactly(steps_on(axis, box).scaled(scale.exact(1))), kind, box)
       :arithmetic(operator, left, right) =>
-        try operate(operator, results[left], results[right], kind, box)
+        try operate(operator, results[left], results[right], kind, box, edit picks)
       :round(mode, places, at) =>
         try store(results[at].estimate.rounded(mode, places, box), kind, box)
       :convert(_, at) => try store(results[at].estimate, kind, box)
@@ -52,10 +77,17 @@ fn steps_on(axis: Size, box: [Span]) -> Polynomial {
   Polynomial.unknown(axis)
 }
 
-fn operate(operator: Operator, left: Stored, right: Stored, kind: Kind, box: [Span]) -> Stored? {
+fn operate(
+  operator: Operator,
+  left: Stored,
+  right: Stored,
+  kind: Kind,
+  box: [Span],
+  edit picks: Picks,
+) -> Stored? {
   a = if left.kind == kind { left } else { try store(left.estimate, kind, box) }
   b = if right.kind == kind { right } else { try store(right.estimate, kind, box) }
-  result = try combine(operator, a.estimate, b.estimate, box)
+  result = try combine(operator, a.estimate, b.estimate, box, edit picks)
 
   // These two only pick one side, so they add no error.
   if operator is :least | :most {
@@ -66,7 +98,7 @@ fn operate(operator: Operator, left: Stored, right: Stored, kind: Kind, box: [Sp
 }
 
 // Adds the error of storing a result. A float's is under one part in 10^15, unless it's so small
-// that it underflows, and a Decimal's is far less. Returns none if a float might overflow.
+// that it underflows, and a Decimal's is in its last digit. Returns none if a float might overflow.
 fn store(result: Estimate, kind: Kind, box: [Span]) -> Stored? {
   if kind == :whole { return Stored { estimate: result, kind } }
 
@@ -77,14 +109,21 @@ fn store(result: Estimate, kind: Kind, box: [Span]) -> Stored? {
   if size.to_float() is none { return none }
 
   larger = if size.is_below(tiny) { tiny } else { size }
-  Stored { estimate: result.loosened(larger.shifted(-15)), kind }
+  error = larger.shifted(if kind == :decimal { 1 - decimal_digits } else { -15 })
+  Stored { estimate: result.loosened(error), kind }
 }
 
 const tiny = Fraction.of(1).shifted(-20)
 
-fn combine(operator: Operator, left: Estimate, right: Estimate, box: [Span]) -> Estimate? {
+fn combine(
+  operator: Operator,
+  left: Estimate,
+  right: Estimate,
+  box: [Span],
+  edit picks: Picks,
+) -> Estimate? {
   match operator {
-    :add => Estimate { center: left.center.plus(right.center), slack: left.slack.plus(right.slack) }
+    :add => left.plus(right)
     :subtract => left.minus(right)
     :multiply => left.times(right, box)
     :divide => left.over(right, box)
@@ -104,7 +143,15 @@ fn combine(operator: Operator, left: Estimate, right: Estimate, box: [Span]) -> 
         return if operator == :least { right } else { left }
       }
 
-      between(corners(operator, left.bounds(box), right.bounds(box)))
+      // min(a, b) is a - max(a - b, 0), and also b + min(a - b, 0). It's the other way for max.
+      below = between(Bounds { low: gap.low, high: Fraction.of(0) })
+      above = between(Bounds { low: Fraction.of(0), high: gap.high })
+      picks.met_open = true
+      match picks.follow {
+        :bounds => between(corners(operator, left.bounds(box), right.bounds(box)))
+        :left_side => left.minus(if operator == :least { above } else { below })
+        :right_side => right.plus(if operator == :least { below } else { above })
+      }
     }
   }
 }
@@ -122,6 +169,10 @@ fn Estimate.loosened(take self, more: Fraction) -> Estimate {
 
 fn Estimate.is_rounded(self, places: Int) -> Bool {
   @slack.sign() == 0 and @center.is_rounded(places)
+}
+
+fn Estimate.plus(self, other: Estimate) -> Estimate {
+  Estimate { center: @center.plus(other.center), slack: @slack.plus(other.slack) }
 }
 
 fn Estimate.minus(self, other: Estimate) -> Estimate {

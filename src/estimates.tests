@@ -1,4 +1,5 @@
-import ./helpers { amount, apply, literal, rounded, span }
+import ./helpers { amount, apply, exact, literal, rounded, span }
+import ./numbers { Number }
 
 type Small = Int where -6 <= it <= 6
 
@@ -17,20 +18,23 @@ type Move =
   | twice(Operator)
   | round(Round, Small)
 
-fn Operand.formula(self) -> Formula {
+// A float that meets a Decimal is refused before any estimate, so a formula has just one of them.
+fn Operand.formula(self, as_decimal: Bool) -> Formula {
   match self {
+    :first | :second if as_decimal => @formula(false).converted(:decimal) else panic("it's an int")
+    _ if as_decimal => Formula.of(Number { kind: :decimal, value: exact(@text) })
     :first => amount(0)
     :second => amount(1)
     else => literal(@text)
   }
 }
 
-fn built_by(moves: [Move]) -> Formula? {
-  var formula = amount(0)
+fn built_by(moves: [Move], as_decimal: Bool) -> Formula? {
+  var formula = Operand.first.formula(as_decimal)
   for move in moves.first_items(5) {
     formula = try match move {
-      :left(operator, operand) => operand.formula().combined(operator, formula)
-      :right(operator, operand) => formula.combined(operator, operand.formula())
+      :left(operator, operand) => operand.formula(as_decimal).combined(operator, formula)
+      :right(operator, operand) => formula.combined(operator, operand.formula(as_decimal))
       :twice(operator) => formula.combined(operator, formula)
       :round(mode, places) => formula.rounded(mode, places / 3)
     }
@@ -40,7 +44,7 @@ fn built_by(moves: [Move]) -> Formula? {
 }
 
 test "every order's value is within the bounds" (moves: [Move], x: Small, y: Small) {
-  formula = built_by(moves) else return
+  formula = built_by(moves, as_decimal: each(false, true)) else return
   bounds = difference(formula, literal("0"), [span(x, x + 3), span(y, y + 2)]) else return
   for first in x..=x + 3 {
     for second in y..=y + 2 {
@@ -65,4 +69,33 @@ test "the bounds allow for the digits that str() drops" {
   bounds = difference(formula, literal("0"), [span(1, 2), span(5, 5)]) else panic("it has no error")
   value = formula.python_value([each(1, 2), 5]) else panic("it has no error")
   expect not value.is_below(bounds.low) and not bounds.high.is_below(value)
+}
+
+test "a min or max is within its bounds, whichever way it's followed" (
+  first: [Move],
+  second: [Move],
+  x: Small,
+  y: Small,
+  as_decimal: Bool,
+) {
+  left = built_by(first, as_decimal) else return
+  right = built_by(second, as_decimal) else return
+  pick = left.combined(each(Operator.least, Operator.most), right) else return
+  other = each(left, right)
+  var picks = Picks { follow: each(Follow.all) }
+  bounds = gap_between(pick, other, [span(x, x + 3), span(y, y + 2)], edit picks) else return
+  for at in 0..12 {
+    order: List<Int> = [x + at / 3, y + at % 3]
+    (some(a), some(b)) =
+      (pick.python_value(order), other.python_value(order)) else panic("an error wasn't foreseen")
+    expect not a.minus(b).is_below(bounds.low) and not bounds.high.is_below(a.minus(b))
+  }
+}
+
+test "the bounds allow for a Decimal's 28th digit" {
+  quantity = Operand.first.formula(as_decimal: true)
+  back = apply(apply(quantity, :divide, literal("3")), :multiply, literal("3"))
+  bounds = difference(back, quantity, [span(1, 2)]) else panic("it has no error")
+  gap = (back.python_value([1]) else panic("it has no error")).minus(exact("1"))
+  expect gap.sign() == -1 and not gap.is_below(bounds.low)
 }
