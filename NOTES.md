@@ -1,7 +1,6 @@
 # Notes
 
 ## Open questions
-- Should a function be refused when the search can neither find a crash nor rule one out? It is, as "too close to call", since a table might price an order that the register can't. So `max(total - min(coupon, total), 0).quantize(CENT)` is refused over wide ranges of Decimals, though it never crashes. With `Decimal(0)` it's tabled.
 - Should a file be refused when the standard library looks outside for it in a call, and not in an import? It is, so `ZoneInfo("UTC")` or `argparse.ArgumentParser()` at the top level gets no table, though neither is after rates.
 - Should a file be refused for using the network as it loads? It isn't, unless it also reads a file or a variable, so one that falls back when a socket can't connect is tabled at its fallback.
 - Should a float be read to more than 13 digits, to keep its cents from $100 billion? A row that rounds such amounts is named, but its note may misquote the function by a few cents.
@@ -35,7 +34,7 @@
 - A float that meets a Decimal, `quantize` on an int or a float, and a rounding or a quotient that's too long for a Decimal are crashes. So is a number that's too large for a float, even where Python would go on with infinity.
 - Arithmetic on anything but numbers is refused with an order that reaches it, even where Python allows it, as in `"a" * 2`.
 - `//` and `%` are refused for a Decimal that may be negative.
-- A search for a crash gives up after 5,000 steps, in each of two ways of cutting the ranges.
+- A search for a crash gives up after 5,000 steps, in each of two ways of cutting the ranges. A crash that it can neither find nor rule out is refused as "too close to call", as `max(total - min(coupon, total), 0).quantize(CENT)` is over wide ranges. If the doubt is whether `quantize` is given a Decimal, the message suggests writing `Decimal(0)`.
 - The message of a `raise` or an `assert` is followed as far as it can be, to see if it crashes. The rest of it is let through, so a crash there is only seen if a tried order hits it.
 - A row is refused if its words would be misread, as they can be if a parameter is named `that`.
 - Rows merge when their prices are equal by algebra and they differ in one column. That isn't always the fewest rows possible.

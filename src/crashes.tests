@@ -93,7 +93,16 @@ test "a crash that the search can't rule out is refused" {
   expect refusal_of(
     "(max(Decimal(quantity - coupon), 0) + max(Decimal(coupon - quantity), 0)).quantize(CENT)",
     ["quantity=1..100000", "coupon=1..100000"],
-  ) == "6: it's too close to call whether `quantize` is called on an int or a float, for some order"
+  )
+    == "6: it's too close to call whether `quantize` is called on an int or a float, for some order"
+      + ", so try writing `Decimal(0)` for an int such as 0 in a min or max"
+}
+
+test "writing Decimal(0) mends a quantize that's too close to call" {
+  price = "max(CENT * quantity - min(coupon, CENT * quantity), ZERO).quantize(CENT)"
+  ranges: List<Text> = ["quantity=1..10000000", "coupon=0..100000"]
+  expect refusal_of(price.replace("ZERO", "0"), ranges).contains("try writing `Decimal(0)`")
+  expect refusal_of(price.replace("ZERO", "Decimal(0)"), ranges) == "accepted"
 }
 
 test "a crash is found, or ruled out, behind more picks than are taken in turn" {

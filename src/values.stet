@@ -188,7 +188,15 @@ fn Place.rule_out(self, hazard: Hazard, formula: Formula, reason: Str) {
   match crashes.find(hazard, formula, @box) {
     :safe => {}
     :crashes(order) => fail Crash { line: @line, reason, order }
-    :unclear => fail @refusal("it's too close to call whether {reason}, for some order")
+    :unclear => {
+      advice = if hazard == :kind_other_than(:decimal) {
+        ", so try writing `Decimal(0)` for an int such as 0 in a min or max"
+      } else {
+        ""
+      }
+
+      fail @refusal("it's too close to call whether {reason}, for some order{advice}")
+    }
   }
 }
 
