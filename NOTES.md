@@ -3,8 +3,6 @@
 ## Open questions
 - Should a file be refused when the standard library looks outside for it in a call, and not in an import? It is, so `ZoneInfo("UTC")` or `argparse.ArgumentParser()` at the top level gets no table, though neither is after rates.
 - Should a file be refused for using the network as it loads? It isn't, unless it also reads a file or a variable, so one that falls back when a socket can't connect is tabled at its fallback.
-- Should a float be read to more than 13 digits, to keep its cents from $100 billion? A row that rounds such amounts is named, but its note may misquote the function by a few cents.
-- Are these two exceptions to rule 7 acceptable? Each crash is only seen if a tried order hits it. One is in a part of an error's message that can't be followed, where the row already says "no price". The other comes from trapping `FloatOperation`, and is only missed where a `min` or `max` makes a float for just some orders.
 
 ## Rules that must always hold
 1. Every order within the declared ranges matches exactly one row.
@@ -13,7 +11,9 @@
 4. No row describes orders that can't happen.
 5. A loop or an unsupported condition is refused with its line. It's never guessed at.
 6. If anything is refused or any check fails, no table is printed.
-7. An order that would crash the function, as by a missing key or a division by zero, causes a refusal that names the line and that order.
+7. An order that would crash the function, as by a missing key or a division by zero, causes a refusal that names the line and that order. Two kinds of crash are only seen if a tried order hits them:
+   - one in a part of an error's message that can't be followed, where the row already says "no price"
+   - one from trapping `FloatOperation`, where a `min` or `max` makes a float for just some orders
 8. A declared value is never a number where its annotation asks for text, nor the other way round.
 9. A file that's seen looking for rates elsewhere gets no table.
 
@@ -21,7 +21,7 @@
 - A result with a fraction of a cent is rounded to the nearest, with halves going up. Below zero, "halves up" means away from zero. A float is first read to 13 significant digits, so 1 - 0.07 is 0.93.
 - Unless a row says otherwise, rounding is to a whole number in a table in cents, and to the cent in one in dollars. A note says which.
 - Conditions go the way that Python's floats send them, so `0.1 + 0.05 > 0.15` is true.
-- A row with floats is named if it rounds anything, or if its amounts may be too long for a float to keep their cents, as from $100 billion. If an order that's tried in a row with no rounding shows such a loss, the function is refused.
+- A row with floats is named if it rounds anything, or if its amounts may be too long for a float to keep their cents, as from $100 billion. If an order that's tried in a row with no rounding shows such a loss, the function is refused. A note may misquote the function by a few cents at such amounts, since floats are read to 13 digits.
 - A `min` or `max` that stays in the price gives whichever side Python picks, so a Decimal's may be an int or a float. Dividing such an int by an int counts as floating point.
 - A row is named for a Decimal's 28 digits unless it can be shown that they never change its price. So one with an uneven division may be named though no order differs. One whose arithmetic always fits isn't, unless 5,000 steps of search can't show that.
 - Arithmetic that depends on no range is shown as the register works it out, as in 5.001666666666666666666666667 for 30.01 / 6. So a flat price needs no note.
@@ -35,7 +35,7 @@
 - Arithmetic on anything but numbers is refused with an order that reaches it, even where Python allows it, as in `"a" * 2`.
 - `//` and `%` are refused for a Decimal that may be negative.
 - A search for a crash gives up after 5,000 steps, in each of two ways of cutting the ranges. A crash that it can neither find nor rule out is refused as "too close to call", as `max(total - min(coupon, total), 0).quantize(CENT)` is over wide ranges. If the doubt is whether `quantize` is given a Decimal, the message suggests writing `Decimal(0)`.
-- The message of a `raise` or an `assert` is followed as far as it can be, to see if it crashes. The rest of it is let through, so a crash there is only seen if a tried order hits it.
+- The message of a `raise` or an `assert` is followed as far as it can be, to see if it crashes. The rest of it is let through.
 - A row is refused if its words would be misread, as they can be if a parameter is named `that`.
 - Rows merge when their prices are equal by algebra and they differ in one column. That isn't always the fewest rows possible.
 - A parameter that never decides the row gets no column.
