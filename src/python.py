@@ -59,8 +59,8 @@ METHODS = {
 
 
 def read(source, function):
-    with silenced():
-        tree, namespace = load_watched(source)
+    with silenced(), refusing_looks(source):
+        tree, namespace = load(source)
         if function not in namespace:
             return None
         check_decimal_context(tree)
@@ -117,19 +117,21 @@ def load(source, **preset):
     return tree, vars(module)
 
 
-def load_watched(source):
-    """Refuses a file that looks outside itself, whether or not it goes on to load."""
+@contextlib.contextmanager
+def refusing_looks(source):
+    """Refuses a file that looks outside itself, whatever else comes of loading and reading it."""
     lookout = Lookout(MODULE_NAME)
     try:
         # The lack of a __file__ would stop it before it looked, with an error that it may catch.
         if b"__file__" in source:
             with contextlib.suppress(Refusal):
                 load(source, __file__=f"./{MODULE_NAME}.py")
-        return load(source)
+        yield
     finally:
         if lookout.looks:
             line, what = lookout.looks[0]
-            raise Refusal(line, f"the file looks for {what} as it loads, so write its rates into a copy of the file")
+            advice = "so write its rates into a copy of the file"
+            raise Refusal(line, f"the file looks for {what} as it loads, {advice}")
 
 
 def check_decimal_context(tree):

@@ -319,6 +319,17 @@ test "a file that keeps trying to read its rates is refused at once" {
   expect loading("while not os.path.exists('rates'): pass").starts_with("5: the file looks for")
 }
 
+test "a rate that's only looked for when its value is read is refused too" {
+  rates = """
+    import os
+    class Lazy(type):
+        def __getattr__(cls, name): return int(os.environ.get(name, 450))
+    class Rates(metaclass=Lazy): pass
+    """
+  expect refusal_of("x = Rates.PRO", rates)
+    .starts_with("6: the file looks for the environment variable 'PRO'")
+}
+
 test "a file that looks for nothing isn't refused for what Python does by itself" {
   statement = each(
     "import argparse, configparser, csv, datetime, json, logging, random, shutil, tempfile, uuid",
