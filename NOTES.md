@@ -1,8 +1,8 @@
 # Notes
 
 ## Open questions
-- Should a file be refused when the standard library looks outside for it in a call, and not in an import? It is, so `ZoneInfo("UTC")` or `argparse.ArgumentParser()` at the top level gets no table, though neither is after rates.
-- Should a file be refused for using the network as it loads? It isn't, unless it also reads a file or a variable, so one that falls back when a socket can't connect is tabled at its fallback.
+- Should a cell for the quantity leave out a limit that the row's total already ensures? It doesn't, since the ticket only asks that of the total's cell. So a row may say `50 to 500` where no smaller order could reach its total.
+- Should a function be refused if floats send an order to the wrong side of a limit, but it gets the same price's formula on both sides? It isn't, so `total > 99 and quantity < 10` is tabled though 45 × 2.20 counts as over 99.
 
 ## Rules that must always hold
 1. Every order within the declared ranges matches exactly one row.
@@ -16,11 +16,12 @@
    - one from trapping `FloatOperation`, where a `min` or `max` makes a float for just some orders
 8. A declared value is never a number where its annotation asks for text, nor the other way round.
 9. A file that's seen looking for rates elsewhere gets no table.
+10. The total that staff work out by hand leads them to the branch that the register takes, for every order, even in a row that a note names.
 
 ## Other rules
 - A result with a fraction of a cent is rounded to the nearest, with halves going up. Below zero, "halves up" means away from zero. A float is first read to 13 significant digits, so 1 - 0.07 is 0.93.
 - Unless a row says otherwise, rounding is to a whole number in a table in cents, and to the cent in one in dollars. A note says which.
-- Conditions go the way that Python's floats send them, so `0.1 + 0.05 > 0.15` is true.
+- Conditions go the way that Python's floats send them, so `0.1 + 0.05 > 0.15` is true. Only a limit on the total is put where exact arithmetic puts it.
 - A row with floats is named if it rounds anything, or if its amounts may be too long for a float to keep their cents, as from $100 billion. If an order that's tried in a row with no rounding shows such a loss, the function is refused. A note may misquote the function by a few cents at such amounts, since floats are read to 13 digits.
 - A `min` or `max` that stays in the price gives whichever side Python picks, so a Decimal's may be an int or a float. Dividing such an int by an int counts as floating point.
 - A row is named for a Decimal's 28 digits unless it can be shown that they never change its price. So one with an uneven division may be named though no order differs. One whose arithmetic always fits isn't, unless 5,000 steps of search can't show that.
@@ -28,13 +29,13 @@
 - The note on 28 digits follows the one on floating point, and leaves out the rows which that one names. Of the orders that were tried and differ, the first is shown after them.
 - If floating-point error or the 28 digits spoil every example that's tried for a row, the function is refused.
 - Loops, recursion and unsupported syntax are refused anywhere in the function or its helpers, even where no order reaches. An error's message is let off, unless the loop is written in it. The rest of the file may have loops.
-- A condition is refused if it cuts a range into more than three bands, or if its sides are so close that 5,000 steps of search can't settle it.
+- A condition is refused if it cuts a range or the total into more than three bands, or if its sides are so close that 5,000 steps of search can't settle it.
 - A `min` or `max` that rows can't show stays in the price, as "at most" or "at least". One that's shown never to be reached is left out, such as a floor of 0 under a capped discount of less than 100%. A rate within about 20 decimal places of 100% may be too close to call.
 - An order for which the function raises on purpose, or returns None, gets a "no price" row. It shows the error's message, with single spaces for any line breaks, if that's one literal text, and otherwise the error's name.
 - A float that meets a Decimal, `quantize` on an int or a float, and a rounding or a quotient that's too long for a Decimal are crashes. So is a number that's too large for a float, even where Python would go on with infinity.
 - Arithmetic on anything but numbers is refused with an order that reaches it, even where Python allows it, as in `"a" * 2`.
 - `//` and `%` are refused for a Decimal that may be negative.
-- A search for a crash gives up after 5,000 steps, in each of two ways of cutting the ranges. A crash that it can neither find nor rule out is refused as "too close to call", as `max(total - min(coupon, total), 0).quantize(CENT)` is over wide ranges. If the doubt is whether `quantize` is given a Decimal, the message suggests writing `Decimal(0)`.
+- A search for a crash gives up after 5,000 steps, in each of two ways of cutting the ranges, and in a third if it depends only on a total. A crash that it can neither find nor rule out is refused as "too close to call", as `max(total - min(coupon, total), 0).quantize(CENT)` is over wide ranges. If the doubt is whether `quantize` is given a Decimal, the message suggests writing `Decimal(0)`.
 - The message of a `raise` or an `assert` is followed as far as it can be, to see if it crashes. The rest of it is let through.
 - A row is refused if its words would be misread, as they can be if a parameter is named `that`.
 - Rows merge when their prices are equal by algebra and they differ in one column. That isn't always the fewest rows possible.
@@ -45,7 +46,18 @@
 - Unless the annotation allows only text, a choice such as `.5` or `+5` is a number, but a code such as `007` or `2E4` is text. Quote any other to pass it as text, as in `"group='10','20'"`. A choice can't contain a comma or `..`.
 - `Decimal(str(x))` is refused if x is a float whose range has more than 15 digits, since str() may change it.
 - Asking whether a file exists, or listing a folder, counts as looking for it. Opening one only to write doesn't, nor does making a folder, resolving a path, or the code that Python quotes in a warning.
+- A look outside counts even if the standard library makes it, unless that's in an import. So `ZoneInfo("UTC")` or `argparse.ArgumentParser()` at the top level is refused.
 - The look that's named is the first to happen. If it's in one of the file's functions, that's the line that's given, and not the call's.
 - A file that mentions `__file__` is run an extra time with one, only to see if it looks for a file beside it.
 - Top-level values are read once the file has loaded, so a rate that depends on today's date is tabled as it is today.
 - A file is refused if it changes the precision or rounding of all Decimals, narrows their range, or traps `Inexact` or `Rounded`. So is one that nests a function's code, or a value that it uses, more than 60 levels deep. One that takes over 60 seconds to load is given up on, with no line to name.
+
+## The total
+- A table only has a total if some condition can't be shown without one. Then every condition on that product goes by the total, even in a row with one quantity.
+- A condition is on the total if multiplying it out leaves the two ranges only as their product. A rounding that changes nothing by hand doesn't count, so `round(each * 100) * quantity` is a total. `each > 500 / quantity` isn't.
+- The numbers in such a condition are read as they are in a price. So `total * (1 / 3)` has a rate of 13 digits, and is refused if that moves a limit past an order.
+- A limit is left out if no order of the row's other cells is beyond it, even where that leaves `up to 0` for a single total. A band with no order is left out, and two bands with no order between them are joined. Rows then merge again, and if every cell is `any` there's no column.
+- Where a cell has a limit, the example is the row's order whose total is nearest to the first limit shown. Ties go to the earliest choices and the lowest values. If that example is spoiled, a few other orders near the limit are tried, and then the usual ones.
+- A `min` or `max` of the total makes no rows. It's left out of a row in which it always picks the same side.
+- A condition on the total isn't followed in an error's message.
+- A condition on the total is too close to call if both ranges have more than 100,000 values.
