@@ -93,16 +93,16 @@ pub fn decide(
 // of 4 or 5.
 pub fn halves_of_narrowest(box: [Span], axes: [Size]) -> (List<Span>, List<Span>)? {
   open = axes.filter(axis => not box[axis].is_single())
-  halves(box, [try open.min_by(axis => i128(box[axis].high) - box[axis].low)])
+  halves(box, [try open.min_by(axis => box[axis].high - box[axis].low)])
 }
 
 // Cuts the widest of the axes in two.
 pub fn halves(box: [Span], axes: [Size]) -> (List<Span>, List<Span>)? {
-  axis = try axes.max_by(each => i128(box[each].high) - box[each].low)
+  axis = try axes.max_by(each => box[each].high - box[each].low)
   span = box[axis]
   if span.is_single() { return none }
 
-  middle = Int((i128(span.low) + span.high) >> 1)
+  middle = span.low + ((span.high - span.low) >> 1)
   var lower = copy box, upper = copy box
   lower[axis] = Span { low: span.low, high: middle }
   upper[axis] = Span { low: middle + 1, high: span.high }

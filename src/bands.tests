@@ -15,6 +15,12 @@ test "a threshold is found in the widest range" {
     == :bands(0, [span(Int.min_value(), 6), span(7, Int.max_value())])
 }
 
+test "a threshold is found beyond the largest Int" {
+  limit = i128(Int.max_value()) * 10
+  expect compare(amount(0), :below, literal("{limit}"), [span(0, limit * 1000)])
+    == :bands(0, [span(0, limit - 1), span(limit, limit * 1000)])
+}
+
 test "a band ends where Python's floats end it" {
   // In Python, 3 * 0.1 > 0.3.
   expect compare(apply(amount(0), :multiply, literal("0.1")), :above, literal("0.3"), box)

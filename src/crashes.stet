@@ -40,7 +40,7 @@ fn search(
     if not may_happen(hazard, formula, part) { continue }
 
     (lower, upper) = halves(part) else {
-      order = part.map(span => span.low)
+      order = part.map(span => Int(span.low))
       if happens(hazard, formula, order) { return :crashes(order) }
       continue
     }

@@ -30,8 +30,8 @@ pub fn difference(
 ) -> Bounds? {
   if left == right { return Bounds { low: Fraction.of(0), high: Fraction.of(0) } }
   if (left.axes() + right.axes()).all(axis => box[axis].is_single()) {
-    order = box.map(span => span.low)
-    gap = (try left.python_value(order)).minus(try right.python_value(order))
+    values = box.map(span => span.low)
+    gap = (try left.number_at(values)).value.minus((try right.number_at(values)).value)
     return Bounds { low: gap, high: gap }
   }
 

@@ -135,11 +135,15 @@ pub fn Formula.python_value(self, order: [Int]) -> Fraction? { @python_number(or
 
 // Returns what Python works out for an order, or none if it would raise an error.
 pub fn Formula.python_number(self, order: [Int]) -> Number? {
+  @number_at(order.map(value => i128(value)))
+}
+
+pub fn Formula.number_at(self, values: [i128]) -> Number? {
   var results = List<Number>()
   for step in @steps {
     results.push(match step {
       :constant(number) => number
-      :input(axis, scale) => scale.number(order[axis])
+      :input(axis, scale) => scale.number(values[axis])
       :arithmetic(operator, left, right) => try results[left].apply(operator, results[right])
       :round(mode, places, operand) => try results[operand].rounded(mode, places)
       :convert(kind, operand) => try results[operand].converted(kind)

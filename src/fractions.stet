@@ -4,7 +4,7 @@ import big { Integer }
 // It's kept in lowest terms with a positive denominator, so `==` compares values.
 pub type Fraction { numerator: Integer, denominator: Integer }
 
-pub fn Fraction.of(number: Int) -> Fraction { Fraction.whole(Integer.from_int(number)) }
+pub fn Fraction.of(number: i128) -> Fraction { Fraction.whole(Integer.from_i128(number)) }
 
 fn Fraction.whole(take numerator: Integer) -> Fraction {
   Fraction { numerator, denominator: Integer.from_int(1) }
@@ -53,6 +53,10 @@ pub fn Fraction.is_whole(self) -> Bool { @denominator.to_int() == 1 }
 
 pub fn Fraction.to_int(self) -> Int? {
   if @is_whole() { @numerator.to_int() } else { none }
+}
+
+pub fn Fraction.to_i128(self) -> i128? {
+  if @is_whole() { @numerator.to_i128() } else { none }
 }
 
 pub fn Fraction.is_below(self, other: Fraction) -> Bool {

@@ -7,7 +7,7 @@ import ./paths
 import ./python
 import ./regions { Span }
 
-pub fn span(low: Int, high: Int) -> Span { Span { low, high } }
+pub fn span(low: i128, high: i128) -> Span { Span { low, high } }
 pub fn exact(text: Str) -> Fraction { Fraction.parse(text) else panic("not a decimal") }
 pub fn amount(axis: Size) -> Formula { Formula.input(axis, Scale { kind: :whole, places: 0 }) }
 

@@ -14,23 +14,23 @@ pub data Input { name: Text, written: Text, range: Span, values: Values }
 
 pub data BadDeclaration { message: Text }
 
-pub fn Scale.exact(self, steps: Int) -> Fraction { Fraction.of(steps).shifted(-@places) }
+pub fn Scale.exact(self, steps: i128) -> Fraction { Fraction.of(steps).shifted(-@places) }
 
-pub fn Scale.number(self, steps: Int) -> Number {
-  Number.nearest(@kind, @exact(steps)) else panic("an Int always fits in a float")
+pub fn Scale.number(self, steps: i128) -> Number {
+  Number.nearest(@kind, @exact(steps)) else panic("an i128 always fits in a float")
 }
 
 // Returns what the function is given for an order's value on this axis.
-pub fn Input.argument(self, value: Int) -> Scalar {
+pub fn Input.argument(self, value: i128) -> Scalar {
   match @values {
-    :choices(choices) => choices[value].value
+    :choices(choices) => choices[Int(value)].value
     :amounts(scale) => :number(scale.number(value))
   }
 }
 
-pub fn Input.label(self, value: Int) -> Text {
+pub fn Input.label(self, value: i128) -> Text {
   match @values {
-    :choices(choices) => choices[value].label
+    :choices(choices) => choices[Int(value)].label
     :amounts(scale) => scale.exact(value).text(scale.places)
   }
 }

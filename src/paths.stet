@@ -28,7 +28,7 @@ pub fn explore(program: Program, inputs: [Input]) -> List<Path> {
     path = Run { inputs, helpers: program.helpers, constants, box }.follow(
       program.pricing
     ) catch e {
-      lowest = box.map(span => span.low)
+      lowest = box.map(span => Int(span.low))
       match e {
         Split(split) => {
           for span in reverse split.spans {
@@ -215,7 +215,7 @@ fn Run.read(self, variable: Variable) -> Value {
       if span.is_single() { return Value.of_scalar(@inputs[axis].argument(span.low)) }
       fail Split {
         axis,
-        spans: List.filled_by(span.high - span.low + 1, at => Span.of(span.low + at)),
+        spans: List.filled_by(Int(span.high - span.low) + 1, at => Span.of(span.low + at)),
       }
     }
   }

@@ -14,7 +14,8 @@ fn paths_of(body: Str) -> Text {
     .map(path => {
       spans = path.box.map(span => "{span.low}-{span.high}").join(" ")
       ending = match path.ending {
-        :price(formula) => formula.python_value(path.box.map(span => span.low))?.text() else "?"
+        :price(formula) =>
+          formula.python_value(path.box.map(span => Int(span.low)))?.text() else "?"
         :no_price(reason) => "{reason.error}({reason.message})"
       }
 

@@ -62,7 +62,7 @@ fn Key.cell(self, axis: Size, words: Str) -> List<Span>? {
   if excepted is none { return runs(listed) }
 
   left_out = Set.of(listed)
-  runs(List.filled_by(@choices[axis].size, at => Int(at)).filter(at => not left_out.has(at)))
+  runs(List.filled_by(@choices[axis].size, at => i128(at)).filter(at => not left_out.has(at)))
 }
 
 // A label such as "any" is shown in quotes.
@@ -71,7 +71,7 @@ fn Key.choice(self, axis: Size, label: Str) -> Int? {
   @choices[axis].get(try (try label.strip_prefix("'")).strip_suffix("'"))
 }
 
-fn runs(values: [Int]) -> List<Span> {
+fn runs(values: [i128]) -> List<Span> {
   var spans = List<Span>()
   for value in values {
     if edit spans.last() is some(last) and last.high + 1 == value {
@@ -91,8 +91,8 @@ fn stretch(words: Str, scale: Scale) -> Span? {
   if low <= high { Span { low, high } } else { none }
 }
 
-fn steps(amount: Str, scale: Scale) -> Int? {
-  (try Fraction.parse(amount)).shifted(scale.places).to_int()
+fn steps(amount: Str, scale: Scale) -> i128? {
+  (try Fraction.parse(amount)).shifted(scale.places).to_i128()
 }
 
 // Reads an example such as "trade, quantity 20".
@@ -104,7 +104,7 @@ pub fn Key.order(self, words: Str) -> List<Int>? {
   for axis, input in @inputs {
     value = parts[axis].strip_prefix("{input.name} ")
     order.push(try match input.values {
-      :amounts(scale) => steps(try value, scale)
+      :amounts(scale) => Int.of(try steps(try value, scale))
       :choices(_) => @choices[axis].get(parts[axis]) else @choices[axis].get(try value)
     })
   }

@@ -3,10 +3,11 @@
 // An order is one whole number for each input: an amount, or the position of a choice. An input's
 // place in the order is its axis.
 
-pub data Span { low: Int, high: Int } where low <= high
+// It's wide enough for the product of two amounts.
+pub data Span { low: i128, high: i128 } where low <= high
 
-pub fn Span.of(value: Int) -> Span { Span { low: value, high: value } }
-pub fn Span.has(self, value: Int) -> Bool { @low <= value <= @high }
+pub fn Span.of(value: i128) -> Span { Span { low: value, high: value } }
+pub fn Span.has(self, value: i128) -> Bool { @low <= value <= @high }
 pub fn Span.is_single(self) -> Bool { @low == @high }
 
 // The orders whose value on every axis is in one of that axis's spans.
@@ -20,7 +21,7 @@ pub fn Region.has(self, order: [Int]) -> Bool {
   order.size == @cells.size and every axis in 0..order.size { @allows(axis, order[axis]) }
 }
 
-fn Region.allows(self, axis: Int, value: Int) -> Bool {
+fn Region.allows(self, axis: Int, value: i128) -> Bool {
   0 <= axis < @cells.size and @cells[axis].any(span => span.has(value))
 }
 
@@ -98,11 +99,11 @@ fn covers_once_from(regions: [Region], ranges: [Span], axis: Size) -> Bool {
 }
 
 // Returns how far from `start` an axis goes before any span begins or ends.
-fn end_of_stretch(regions: [Region], axis: Size, start: Int) -> Int {
+fn end_of_stretch(regions: [Region], axis: Size, start: i128) -> i128 {
   claim result >= start
   claim every region in regions { is_steady(region, axis, start, result) }
 
-  var end = Int.max_value()
+  var end = i128.max_value()
   for region in regions {
     if axis >= region.cells.size { continue }
     for span in region.cells[axis] {
@@ -114,7 +115,7 @@ fn end_of_stretch(regions: [Region], axis: Size, start: Int) -> Int {
   end
 }
 
-spec fn is_steady(region: Region, axis: Int, start: Int, end: Int) -> Bool {
+spec fn is_steady(region: Region, axis: Int, start: i128, end: i128) -> Bool {
   if 0 <= axis < region.cells.size {
     every span in region.cells[axis] {
       span.high < start or span.low > end or (span.low <= start and end <= span.high)
@@ -122,7 +123,7 @@ spec fn is_steady(region: Region, axis: Int, start: Int, end: Int) -> Bool {
   }
 }
 
-proof fn count_after_filter(regions: [Region], order: [Int], axis: Size, start: Int) {
+proof fn count_after_filter(regions: [Region], order: [Int], axis: Size, start: i128) {
   require axis < order.size and start <= order[axis]
   require every region in regions { is_steady(region, axis, start, order[axis]) }
   claim regions.count(region => matches_from(region, order, axis))

@@ -144,7 +144,8 @@ fn condition(input: Input, cell: [Span]) -> Text {
   if cell == [input.range] { return "any" }
   if input.values is :amounts(_) { return listed(input, cell) }
 
-  left_out = List.filled_by(input.range.high + 1, Span.of)
+  left_out = List
+    .filled_by(Int(input.range.high) + 1, at => Span.of(at))
     .filter(choice => not cell.any(span => span.has(choice.low)))
   if 3 * left_out.size <= input.range.high {
     "any but {listed(input, left_out)}"

@@ -89,11 +89,11 @@ fn cut_to_grid(pieces: [Piece], axis_count: Size) -> List<Piece> {
   budget = 4 * pieces.size + 100
   var grid = copy pieces
   for axis in 0..axis_count {
-    var ends = Set<Int>()
+    var ends = Set<i128>()
     for piece in pieces {
       span = piece.box[axis]
       ends.add(span.high)
-      if span.low > Int.min_value() { ends.add(span.low - 1) }
+      ends.add(span.low - 1)
     }
 
     cuts = ends.keys().sorted()
@@ -109,7 +109,7 @@ fn cut_to_grid(pieces: [Piece], axis_count: Size) -> List<Piece> {
   grid
 }
 
-fn Piece.cut_after(self, cuts: [Int], axis: Size) -> List<Piece> {
+fn Piece.cut_after(self, cuts: [i128], axis: Size) -> List<Piece> {
   var pieces = List<Piece>(), rest = copy self
   span = @box[axis]
   for cut in cuts[cuts.partition_point(each => each < span.low)..] {

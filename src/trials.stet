@@ -22,17 +22,17 @@ const scattered_orders = 5
 pub fn orders_for(path: Path, inputs: [Input]) -> List<List<Int>> {
   var orders: List<List<Int>> = [
     List.filled_by(inputs.size, axis => match inputs[axis].values {
-      :choices(_) => path.box[axis].low
+      :choices(_) => Int(path.box[axis].low)
       :amounts(_) => round_number_in(path.box[axis])
     }),
-    path.box.map(span => span.low),
-    path.box.map(span => span.high),
+    path.box.map(span => Int(span.low)),
+    path.box.map(span => Int(span.high)),
   ]
 
   var generator = random.new(1)
   for _ in 0..scattered_orders {
     orders.push_unique(path.box.map(span => {
-      Int(span.low + (i128(span.high) - span.low) * generator.below(1_000_001) / 1_000_000)
+      Int(span.low + (span.high - span.low) * generator.below(1_000_001) / 1_000_000)
     }))
   }
 
@@ -41,12 +41,13 @@ pub fn orders_for(path: Path, inputs: [Input]) -> List<List<Int>> {
 
 // Aims for a typical size, such as 20 in 1..500, where the middle would be a huge order.
 fn round_number_in(span: Span) -> Int {
-  if span.high < 1 { return span.high }
+  (low, high) = (Int(span.low), Int(span.high))
+  if high < 1 { return high }
 
-  typical = max(span.low, 1).isqrt() * span.high.isqrt()
+  typical = max(low, 1).isqrt() * high.isqrt()
   unit = 10.pow("{typical}".size - 1)
   candidate = typical - typical % unit
-  if span.has(candidate) { candidate } else { span.low }
+  if span.has(candidate) { candidate } else { low }
 }
 
 pub fn ask(source: [u8], function: Str, inputs: [Input], table: Table, unit: Unit) -> Answers {

@@ -8,7 +8,8 @@ expect answer_of(:returned(:number(:float, "1.00499999999999989")), :dollars)
 expect Answer.cents(exact("-5")).text() == "-$0.05"
   and Answer.cents(exact("1200")).text() == "$12.00"
 
-test "every order that's tried is on its path, and both ends are tried" (range: Span) {
+test "every order that's tried is on its path, and both ends are tried" (a: Int, b: Int) {
+  range = span(min(a, b), max(a, b))
   input = Input {
     name: "quantity",
     written: "{range.low}..{range.high}",
@@ -18,5 +19,5 @@ test "every order that's tried is on its path, and both ends are tried" (range: 
 
   orders = orders_for(Path { box: [range], line: 1, ending: :price(literal("1")) }, [input])
   expect orders.all(order => range.has(order[0]))
-  expect orders.has([range.low]) and orders.has([range.high])
+  expect orders.has([a]) and orders.has([b])
 }
