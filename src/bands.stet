@@ -1,4 +1,5 @@
 // Finds where in a box of orders a comparison is true, without trying each order.
+import ./boxes { Orders }
 import ./estimates
 import ./formulas { Formula }
 import ./numbers { Number }
@@ -33,15 +34,15 @@ const max_followed_boxes = 200
 
 type Band { span: Span, holds: Bool }
 
-pub fn compare(left: Formula, test: Test, right: Formula, box: [Span]) -> Verdict {
-  axes = (left.axes() + right.axes()).filter(axis => not box[axis].is_single()).sorted()
+pub fn compare(left: Formula, test: Test, right: Formula, box: Orders) -> Verdict {
+  axes = (left.axes() + right.axes()).filter(axis => not box.is_single(axis)).sorted()
   first_axis = axes.first() else {
     holds = decide(left, test, right, box) else return :unsupported(:unclear)
     return :always(holds)
   }
 
   has_several = axes.last() != first_axis
-  var pending: List<List<Span>> = [copy box], bands = List<Band>()
+  var pending: List<Orders> = [copy box], bands = List<Band>()
   for count in 0..max_boxes {
     part = pending.pop() else {
       if bands is [only] { return :always(only.holds) }
@@ -57,13 +58,13 @@ pub fn compare(left: Formula, test: Test, right: Formula, box: [Span]) -> Verdic
 
     if edit bands.last() is some(last) and last.holds == holds {
       if not has_several {
-        last.span = Span { low: last.span.low, high: part[first_axis].high }
+        last.span = Span { low: last.span.low, high: part.spans[first_axis].high }
       }
 
       continue
     }
 
-    bands.push(Band { span: part[first_axis], holds })
+    bands.push(Band { span: part.spans[first_axis], holds })
     if has_several and bands.size > 1 { return :unsupported(:several_amounts) }
     if bands.size > max_bands { return :unsupported(:too_many_bands) }
   }
@@ -71,7 +72,7 @@ pub fn compare(left: Formula, test: Test, right: Formula, box: [Span]) -> Verdic
   :unsupported(:unclear)
 }
 
-pub fn is_never_negative(formula: Formula, box: [Span]) -> Bool {
+pub fn is_never_negative(formula: Formula, box: Orders) -> Bool {
   compare(formula, :at_least, Formula.of(Number.of(0)), box) == :always(true)
 }
 
@@ -80,7 +81,7 @@ pub fn decide(
   left: Formula,
   test: Test,
   right: Formula,
-  box: [Span],
+  box: Orders,
   follows_sides: Bool = true,
 ) -> Bool? {
   gap = try estimates.difference(left, right, box, follows_sides)
@@ -91,20 +92,18 @@ pub fn decide(
 
 // Cuts in two the narrowest of the axes that can be cut. It may be a divisor, such as a pack size
 // of 4 or 5.
-pub fn halves_of_narrowest(box: [Span], axes: [Size]) -> (List<Span>, List<Span>)? {
-  open = axes.filter(axis => not box[axis].is_single())
-  halves(box, [try open.min_by(axis => box[axis].high - box[axis].low)])
+pub fn halves_of_narrowest(box: Orders, axes: [Size]) -> (Orders, Orders)? {
+  open = axes.filter(axis => not box.is_single(axis))
+  halves(box, [try open.min_by(axis => box.width(axis))])
 }
 
 // Cuts the widest of the axes in two.
-pub fn halves(box: [Span], axes: [Size]) -> (List<Span>, List<Span>)? {
-  axis = try axes.max_by(each => box[each].high - box[each].low)
-  span = box[axis]
+pub fn halves(box: Orders, axes: [Size]) -> (Orders, Orders)? {
+  axis = try axes.max_by(each => box.width(each))
+  span = box.spans[axis]
   if span.is_single() { return none }
 
   middle = span.low + ((span.high - span.low) >> 1)
-  var lower = copy box, upper = copy box
-  lower[axis] = Span { low: span.low, high: middle }
-  upper[axis] = Span { low: middle + 1, high: span.high }
-  (lower, upper)
+  lower = box.part(axis, Span { low: span.low, high: middle })
+  (lower, box.part(axis, Span { low: middle + 1, high: span.high }))
 }

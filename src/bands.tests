@@ -1,6 +1,6 @@
-import ./helpers { amount, apply, literal, span }
+import ./helpers { amount, apply, box_of, literal, span }
 
-const box = [span(1, 500), span(1, 100_000)]
+const box = box_of([span(1, 500), span(1, 100_000)])
 
 expect compare(amount(0), :at_least, literal("10"), box) == :bands(0, [span(1, 9), span(10, 500)])
 expect compare(amount(0), :above, literal("500"), box) == :always(false)
@@ -11,13 +11,13 @@ expect compare(amount(0), :equal, literal("12"), box)
   == :bands(0, [span(1, 11), span(12, 12), span(13, 500)])
 
 test "a threshold is found in the widest range" {
-  expect compare(amount(0), :below, literal("7"), [span(Int.min_value(), Int.max_value())])
+  expect compare(amount(0), :below, literal("7"), box_of([span(Int.min_value(), Int.max_value())]))
     == :bands(0, [span(Int.min_value(), 6), span(7, Int.max_value())])
 }
 
 test "a threshold is found beyond the largest Int" {
   limit = i128(Int.max_value()) * 10
-  expect compare(amount(0), :below, literal("{limit}"), [span(0, limit * 1000)])
+  expect compare(amount(0), :below, literal("{limit}"), box_of([span(0, limit * 1000)]))
     == :bands(0, [span(0, limit - 1), span(limit, limit * 1000)])
 }
 
@@ -31,7 +31,7 @@ test "a test of two amounts has to be the same for every order" {
   total = apply(amount(0), :multiply, amount(1))
   expect is_never_negative(apply(total, :subtract, apply(total, :multiply, literal("0.99"))), box)
   expect compare(total, :above, literal("50000"), box) == :unsupported(:several_amounts)
-  expect compare(total, :above, literal("50000"), [span(1, 500), span(1000, 1000)])
+  expect compare(total, :above, literal("50000"), box_of([span(1, 500), span(1000, 1000)]))
     == :bands(0, [span(1, 50), span(51, 500)])
 }
 

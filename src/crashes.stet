@@ -2,11 +2,11 @@
 //
 // Only the last step is in question, since each step is checked as it's added.
 import ./bands
+import ./boxes { Orders }
 import ./estimates
 import ./formulas { Formula, Step, possible_kinds }
 import ./fractions { Fraction }
 import ./numbers { Kind, Number, decimal_digits, result_kind }
-import ./regions { Span }
 
 pub type Hazard =
   | mixing                 // A float meets a Decimal.
@@ -20,7 +20,7 @@ pub type Verdict = safe | crashes(List<Int>) | unclear
 // Each min or max may double the cases. After this many it's better to cut up the box.
 const max_cases = 100
 
-pub fn find(hazard: Hazard, formula: Formula, box: [Span]) -> Verdict {
+pub fn find(hazard: Hazard, formula: Formula, box: Orders) -> Verdict {
   // Cutting the narrowest range settles a divisor soonest, and cutting the widest settles a total.
   axes = formula.axes()
   verdict = search(hazard, formula, box, part => bands.halves_of_narrowest(part, axes))
@@ -31,16 +31,16 @@ pub fn find(hazard: Hazard, formula: Formula, box: [Span]) -> Verdict {
 fn search(
   hazard: Hazard,
   formula: Formula,
-  box: [Span],
-  halves: fn([Span]) -> (List<Span>, List<Span>)?,
+  box: Orders,
+  halves: fn(Orders) -> (Orders, Orders)?,
 ) -> Verdict {
-  var pending: List<List<Span>> = [copy box]
+  var pending: List<Orders> = [copy box]
   for _ in 0..bands.max_boxes {
     part = pending.pop() else return :safe
     if not may_happen(hazard, formula, part) { continue }
 
     (lower, upper) = halves(part) else {
-      order = part.map(span => Int(span.low))
+      order = part.lowest()
       if happens(hazard, formula, order) { return :crashes(order) }
       continue
     }
@@ -67,7 +67,7 @@ fn fits(value: Fraction, places: Int) -> Bool {
 }
 
 // Returns false only if it happens for no order in the box.
-fn may_happen(hazard: Hazard, formula: Formula, box: [Span]) -> Bool {
+fn may_happen(hazard: Hazard, formula: Formula, box: Orders) -> Bool {
   zero = Formula.of(Number.of(0))
   match hazard {
     :mixing => in_some_case(formula, box, kinds => may_mix(formula.steps[formula.last()], kinds))
@@ -89,13 +89,13 @@ fn may_happen(hazard: Hazard, formula: Formula, box: [Span]) -> Bool {
 
 // Bounds how far each step is from zero, to within a rounding error. An estimate is tighter, but
 // too slow to make at every step. A size that it can't bound is infinite or NaN.
-fn rough_sizes(formula: Formula, box: [Span]) -> List<F64> {
+fn rough_sizes(formula: Formula, box: Orders) -> List<F64> {
   kinds = formula.step_kinds()
   var sizes = List<F64>()
   for step in formula.steps {
     sizes.push(match step {
       :constant(number) => number.value.to_float()?.abs() else F64.infinity()
-      :input(axis, _) => F64(box[axis].low).abs() + F64(box[axis].high).abs()
+      :input(axis, _) => F64(box.spans[axis].low).abs() + F64(box.spans[axis].high).abs()
       :arithmetic(:multiply, left, right) => sizes[left] * sizes[right]
       :arithmetic(:divide | :floor_divide, left, right) => {
         is_constant = formula.steps[right] is :constant(_)
@@ -121,7 +121,7 @@ fn rough_sizes(formula: Formula, box: [Span]) -> List<F64> {
 
 // Takes each side of a min or max in turn. That shows `total - total / 10` to be safe, since it's
 // either a Decimal less a Decimal or an int less a float.
-fn in_some_case(formula: Formula, box: [Span], is_unsafe: fn([List<Kind>]) -> Bool) -> Bool {
+fn in_some_case(formula: Formula, box: Orders, is_unsafe: fn([List<Kind>]) -> Bool) -> Bool {
   var cases: List<List<Step>> = [copy formula.steps]
   for _ in 0..max_cases {
     steps = cases.pop() else return false
@@ -150,7 +150,7 @@ fn is_pick(step: Step) -> Bool {
   step is :arithmetic(:least | :most, left, right) and left != right
 }
 
-fn possible_sides(formula: Formula, pick: Size, box: [Span]) -> List<Size> {
+fn possible_sides(formula: Formula, pick: Size, box: Orders) -> List<Size> {
   :arithmetic(operator, left, right) = formula.steps[pick] else panic("it's a min or a max")
   test: bands.Test = if operator == :least { :below } else { :above }
   match bands.decide(formula.up_to(right), test, formula.up_to(left), box) {

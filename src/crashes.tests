@@ -1,4 +1,4 @@
-import ./helpers { amount, exact, span }
+import ./helpers { amount, box_of, exact, span }
 import ./inputs as declared
 import ./numbers { Operator }
 import ./paths
@@ -179,7 +179,7 @@ fn Operand.formula(self) -> Formula {
 }
 
 test "the search agrees with trying every order" (moves: [Move], x: Small, y: Small, needed: Kind) {
-  box = [span(x, x + 3), span(y, y + 2)]
+  box = box_of([span(x, x + 3), span(y, y + 2)])
   orders: List<List<Int>> = List.filled_by(12, at => [x + at / 3, y + at % 3])
   var formula = amount(0).converted(:decimal) else panic("an int can be a Decimal")
   for move in moves.first_items(6) {

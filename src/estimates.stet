@@ -2,11 +2,11 @@
 //
 // Each value is followed as a polynomial in the order's amounts, plus or minus some slack for
 // rounding. Plain intervals couldn't see that 80% of a total is always below 81% of it.
+import ./boxes { Orders }
 import ./formulas { Formula }
 import ./fractions { Fraction }
 import ./numbers { Kind, Operator, decimal_digits }
 import ./polynomials { Polynomial }
-import ./regions { Span }
 
 pub data Bounds { low: Fraction, high: Fraction }
 
@@ -25,12 +25,12 @@ type Picks { follow: Follow, met_open: Bool = false }
 pub fn difference(
   left: Formula,
   right: Formula,
-  box: [Span],
+  box: Orders,
   follows_sides: Bool = true,
 ) -> Bounds? {
   if left == right { return Bounds { low: Fraction.of(0), high: Fraction.of(0) } }
-  if (left.axes() + right.axes()).all(axis => box[axis].is_single()) {
-    values = box.map(span => span.low)
+  if (left.axes() + right.axes()).all(axis => box.is_single(axis)) {
+    values = box.spans.map(span => span.low)
     gap = (try left.number_at(values)).value.minus((try right.number_at(values)).value)
     return Bounds { low: gap, high: gap }
   }
@@ -49,11 +49,11 @@ pub fn difference(
   plain
 }
 
-fn gap_between(left: Formula, right: Formula, box: [Span], edit picks: Picks) -> Bounds? {
+fn gap_between(left: Formula, right: Formula, box: Orders, edit picks: Picks) -> Bounds? {
   (try estimate(left, box, edit picks)).minus(try estimate(right, box, edit picks)).bounds(box)
 }
 
-fn estimate(formula: Formula, box: [Span], edit picks: Picks) -> Estimate? {
+fn estimate(formula: Formula, box: Orders, edit picks: Picks) -> Estimate? {
   var results = List<Stored>()
   for position, kind in formula.step_kinds() {
     results.push(match formula.steps[position] {
@@ -72,8 +72,8 @@ fn estimate(formula: Formula, box: [Span], edit picks: Picks) -> Estimate? {
   results[formula.last()].estimate
 }
 
-fn steps_on(axis: Size, box: [Span]) -> Polynomial {
-  if box[axis].is_single() { return Polynomial.of(Fraction.of(box[axis].low)) }
+fn steps_on(axis: Size, box: Orders) -> Polynomial {
+  if box.is_single(axis) { return Polynomial.of(Fraction.of(box.spans[axis].low)) }
   Polynomial.unknown(axis)
 }
 
@@ -82,7 +82,7 @@ fn operate(
   left: Stored,
   right: Stored,
   kind: Kind,
-  box: [Span],
+  box: Orders,
   edit picks: Picks,
 ) -> Stored? {
   a = if left.kind == kind { left } else { try store(left.estimate, kind, box) }
@@ -99,7 +99,7 @@ fn operate(
 
 // Adds the error of storing a result. A float's is under one part in 10^15, unless it's so small
 // that it underflows, and a Decimal's is in its last digit. Returns none if a float might overflow.
-fn store(result: Estimate, kind: Kind, box: [Span]) -> Stored? {
+fn store(result: Estimate, kind: Kind, box: Orders) -> Stored? {
   if kind == :whole { return Stored { estimate: result, kind } }
 
   size = result.size(box)
@@ -119,7 +119,7 @@ fn combine(
   operator: Operator,
   left: Estimate,
   right: Estimate,
-  box: [Span],
+  box: Orders,
   edit picks: Picks,
 ) -> Estimate? {
   match operator {
@@ -179,14 +179,14 @@ fn Estimate.minus(self, other: Estimate) -> Estimate {
   Estimate { center: @center.minus(other.center), slack: @slack.plus(other.slack) }
 }
 
-fn Estimate.times(self, other: Estimate, box: [Span]) -> Estimate {
+fn Estimate.times(self, other: Estimate, box: Orders) -> Estimate {
   var product = exactly(@center.times(other.center))
   if @slack.sign() != 0 { product = product.loosened(@slack.times(other.size(box))) }
   if other.slack.sign() != 0 { product = product.loosened(other.slack.times(@size(box))) }
   product
 }
 
-fn Estimate.over(self, divisor: Estimate, box: [Span]) -> Estimate? {
+fn Estimate.over(self, divisor: Estimate, box: Orders) -> Estimate? {
   if divisor.slack.sign() == 0 and divisor.center.reciprocal() is some(factor) {
     return @times(exactly(Polynomial.of(factor)), box)
   }
@@ -196,7 +196,7 @@ fn Estimate.over(self, divisor: Estimate, box: [Span]) -> Estimate? {
   between(corners(:divide, @bounds(box), range))
 }
 
-fn Estimate.rounded(self, mode: Round, places: Int, box: [Span]) -> Estimate {
+fn Estimate.rounded(self, mode: Round, places: Int, box: Orders) -> Estimate {
   if @is_rounded(places) { return self }
 
   range = @bounds(box)
@@ -205,12 +205,16 @@ fn Estimate.rounded(self, mode: Round, places: Int, box: [Span]) -> Estimate {
   @loosened(Fraction.of(1).shifted(-places))
 }
 
-fn Estimate.bounds(self, box: [Span]) -> Bounds {
+fn Estimate.bounds(self, box: Orders) -> Bounds {
   var total = Bounds { low: @slack.negated(), high: @slack }
   for term in @center.terms {
     var product = Bounds { low: term.coefficient, high: term.coefficient }
     for axis in term.factors {
-      range = Bounds { low: Fraction.of(box[axis].low), high: Fraction.of(box[axis].high) }
+      range = Bounds {
+        low: Fraction.of(box.spans[axis].low),
+        high: Fraction.of(box.spans[axis].high),
+      }
+
       product = corners(:multiply, product, range)
     }
 
@@ -221,7 +225,7 @@ fn Estimate.bounds(self, box: [Span]) -> Bounds {
 }
 
 // Returns the furthest that it can be from zero.
-fn Estimate.size(self, box: [Span]) -> Fraction {
+fn Estimate.size(self, box: Orders) -> Fraction {
   range = @bounds(box)
   bounds_of([range.low.negated(), range.high]).high
 }

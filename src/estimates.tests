@@ -1,4 +1,4 @@
-import ./helpers { amount, apply, exact, literal, rounded, span }
+import ./helpers { amount, apply, box_of, exact, literal, rounded, span }
 import ./numbers { Number }
 
 type Small = Int where -6 <= it <= 6
@@ -45,7 +45,7 @@ fn built_by(moves: [Move], as_decimal: Bool) -> Formula? {
 
 test "every order's value is within the bounds" (moves: [Move], x: Small, y: Small) {
   formula = built_by(moves, as_decimal: each(false, true)) else return
-  bounds = difference(formula, literal("0"), [span(x, x + 3), span(y, y + 2)]) else return
+  bounds = difference(formula, literal("0"), box_of([span(x, x + 3), span(y, y + 2)])) else return
   for first in x..=x + 3 {
     for second in y..=y + 2 {
       value = formula.python_value([first, second]) else panic("an error wasn't foreseen")
@@ -58,15 +58,17 @@ test "close shares of one total are told apart at once" {
   total = apply(amount(0), :multiply, amount(1))
   price = rounded(apply(total, :multiply, literal("0.81")), :half_even)
   least = apply(total, :multiply, literal("0.8"))
-  expect difference(price, least, [span(1, 1000), span(200, 1_000_000)])?.low.sign() == 1
+  expect difference(price, least, box_of([span(1, 1000), span(200, 1_000_000)]))?.low.sign() == 1
 }
 
-expect difference(apply(literal("1"), :divide, amount(0)), literal("0"), [span(-1, 1)]) is none
+expect difference(apply(literal("1"), :divide, amount(0)), literal("0"), box_of([span(-1, 1)]))
+  is none
 
 test "the bounds allow for the digits that str() drops" {
   share = apply(apply(amount(0), :divide, literal("3")), :least, amount(1))
   formula = apply(amount(1), :subtract, share.decimal_of_str())
-  bounds = difference(formula, literal("0"), [span(1, 2), span(5, 5)]) else panic("it has no error")
+  bounds = difference(formula, literal("0"), box_of([span(1, 2), span(5, 5)]))
+    else panic("it has no error")
   value = formula.python_value([each(1, 2), 5]) else panic("it has no error")
   expect not value.is_below(bounds.low) and not bounds.high.is_below(value)
 }
@@ -83,7 +85,8 @@ test "a min or max is within its bounds, whichever way it's followed" (
   pick = left.combined(each(Operator.least, Operator.most), right) else return
   other = each(left, right)
   var picks = Picks { follow: each(Follow.all) }
-  bounds = gap_between(pick, other, [span(x, x + 3), span(y, y + 2)], edit picks) else return
+  bounds =
+    gap_between(pick, other, box_of([span(x, x + 3), span(y, y + 2)]), edit picks) else return
   for at in 0..12 {
     order: List<Int> = [x + at / 3, y + at % 3]
     (some(a), some(b)) =
@@ -95,7 +98,7 @@ test "a min or max is within its bounds, whichever way it's followed" (
 test "the bounds allow for a Decimal's 28th digit" {
   quantity = Operand.first.formula(as_decimal: true)
   back = apply(apply(quantity, :divide, literal("3")), :multiply, literal("3"))
-  bounds = difference(back, quantity, [span(1, 2)]) else panic("it has no error")
+  bounds = difference(back, quantity, box_of([span(1, 2)])) else panic("it has no error")
   gap = (back.python_value([1]) else panic("it has no error")).minus(exact("1"))
   expect gap.sign() == -1 and not gap.is_below(bounds.low)
 }

@@ -1,4 +1,5 @@
 // Short ways to write numbers and formulas in tests.
+import ./boxes { Orders }
 import ./formulas { Formula }
 import ./fractions { Fraction }
 import ./inputs { Scale }
@@ -8,6 +9,7 @@ import ./python
 import ./regions { Span }
 
 pub fn span(low: i128, high: i128) -> Span { Span { low, high } }
+pub fn box_of(spans: [Span]) -> Orders { Orders { spans } }
 pub fn exact(text: Str) -> Fraction { Fraction.parse(text) else panic("not a decimal") }
 pub fn amount(axis: Size) -> Formula { Formula.input(axis, Scale { kind: :whole, places: 0 }) }
 
@@ -33,4 +35,4 @@ pub fn formula_of(expression: Str) -> Formula {
   if found[0].ending is :price(formula) { formula } else { panic("it has no price") }
 }
 
-pub const whole_box = [Span { low: 1, high: 500 }, Span { low: 1, high: 10_000 }]
+pub const whole_box = box_of([span(1, 500), span(1, 10_000)])

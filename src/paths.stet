@@ -2,6 +2,7 @@
 //
 // The function is run on a box of orders. Where they'd part ways, the box is cut up and the run
 // starts again on each part. So a path that no order takes is never followed at all.
+import ./boxes { Orders }
 import ./formulas { Formula }
 import ./inputs { BadDeclaration, Input, describe_order }
 import ./regions { Span }
@@ -9,34 +10,30 @@ import ./syntax { Expression, Function, NoPrice, Program, Refusal, Statement, Ta
 import ./values { Crash, Misfit, Place, Split, Value }
 
 // Every order in the box takes the same branches, and ends at that line.
-pub data Path { box: List<Span>, line: Int, ending: Ending }
+pub data Path { box: Orders, line: Int, ending: Ending }
 pub type Ending = price(Formula) | no_price(NoPrice)
 
 // A choice only splits the box when it's read, so one that doesn't matter on a path costs nothing.
 type Variable = known(Value) | choice(Size)
 type Locals = Map<Text, Variable>
 
-type Run { inputs: [Input], helpers: [Function], constants: [Value], box: [Span] }
+type Run { inputs: [Input], helpers: [Function], constants: [Value], box: read Orders }
 type Returned { line: Int, value: Value }
 type Raised { line: Int, reason: NoPrice }
 
 // The inputs have to have come from `bind`.
 pub fn explore(program: Program, inputs: [Input]) -> List<Path> {
   constants = program.constants.map(Value.of_constant)
-  var paths = List<Path>(), pending: List<List<Span>> = [inputs.map(input => input.range)]
+  var paths = List<Path>(), pending = List<Orders>()
+  pending.push(Orders { spans: inputs.map(input => input.range) })
   while pending.pop() is some(box) {
     path = Run { inputs, helpers: program.helpers, constants, box }.follow(
       program.pricing
     ) catch e {
-      lowest = box.map(span => Int(span.low))
+      lowest = box.lowest()
       match e {
         Split(split) => {
-          for span in reverse split.spans {
-            var part = copy box
-            part[split.axis] = span
-            pending.push(part)
-          }
-
+          for span in reverse split.spans { pending.push(box.part(split.axis, span)) }
           continue
         }
         Crash(crash) => fail for_order(crash.line, crash.reason, inputs, crash.order else lowest)
@@ -211,7 +208,7 @@ fn Run.read(self, variable: Variable) -> Value {
   match variable {
     :known(value) => value
     :choice(axis) => {
-      span = @box[axis]
+      span = @box.spans[axis]
       if span.is_single() { return Value.of_scalar(@inputs[axis].argument(span.low)) }
       fail Split {
         axis,

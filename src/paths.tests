@@ -12,10 +12,9 @@ fn paths_of(body: Str) -> Text {
 
   paths
     .map(path => {
-      spans = path.box.map(span => "{span.low}-{span.high}").join(" ")
+      spans = path.box.spans.map(span => "{span.low}-{span.high}").join(" ")
       ending = match path.ending {
-        :price(formula) =>
-          formula.python_value(path.box.map(span => Int(span.low)))?.text() else "?"
+        :price(formula) => formula.python_value(path.box.lowest())?.text() else "?"
         :no_price(reason) => "{reason.error}({reason.message})"
       }
 

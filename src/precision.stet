@@ -3,6 +3,7 @@
 // Each step of a formula is followed as it's worked by hand, with a bound on how far off Python may
 // be. The value is a polynomial, which shows that $17.26 less 10% divides evenly by 6.
 import ./bands
+import ./boxes { Orders }
 import ./formulas { Formula }
 import ./fractions { Fraction }
 import ./numbers { Kind, Operator, decimal_digits, trusted_float_digits }
@@ -16,12 +17,12 @@ type Amount { by_hand: Polynomial, error: Fraction }
 type Unknowns { sizes: List<Fraction> = [] }
 
 // Returns true only if Python's price is the one that's worked by hand for every order in the box.
-pub fn keeps_every_cent(formula: Formula, box: [Span], unit: Unit) -> Bool {
+pub fn keeps_every_cent(formula: Formula, box: Orders, unit: Unit) -> Bool {
   if formula.constant() is not none or formula.step_kinds().all(kind => kind == :whole) {
     return true
   }
 
-  var pending: List<List<Span>> = [copy box]
+  var pending: List<Orders> = [copy box]
   for _ in 0..bands.max_boxes {
     part = pending.pop() else return true
     if cents_in(formula, part, unit) is not none { continue }
@@ -31,14 +32,14 @@ pub fn keeps_every_cent(formula: Formula, box: [Span], unit: Unit) -> Bool {
     pending.push(lower)
 
     // After an uneven division, almost any one order will end the search.
-    pending.push(part.map(span => Span.of(span.high)))
+    pending.push(Orders { spans: part.spans.map(span => Span.of(span.high)) })
   }
 
   false
 }
 
 // Returns none if it can't rule out that Python's price is another.
-fn cents_in(formula: Formula, box: [Span], unit: Unit) -> Amount? {
+fn cents_in(formula: Formula, box: Orders, unit: Unit) -> Amount? {
   kinds = formula.step_kinds()
   var unknowns = Unknowns {}, results = List<Amount>()
   for at, step in formula.steps {
@@ -52,7 +53,7 @@ fn cents_in(formula: Formula, box: [Span], unit: Unit) -> Amount? {
 
         continue
       }
-      :input(axis, scale) => exactly(unknowns.steps_in(box[axis]).scaled(scale.exact(1)))
+      :input(axis, scale) => exactly(unknowns.steps_in(box.spans[axis]).scaled(scale.exact(1)))
       :arithmetic(operator, left, right) => {
         a = unknowns.operand(results[left], kinds[left], kinds[at])
         b = unknowns.operand(results[right], kinds[right], kinds[at])

@@ -1,9 +1,9 @@
-import ./helpers { amount, exact, formula_of, span, whole_box }
+import ./helpers { amount, box_of, exact, formula_of, span, whole_box }
 import ./numbers { Number }
 import ./recipes { Recipe }
 import ./trials
 
-fn is_safe(expression: Str, box: [Span] = whole_box) -> Bool {
+fn is_safe(expression: Str, box: Orders = whole_box) -> Bool {
   keeps_every_cent(formula_of(expression), box, :dollars)
 }
 
@@ -23,13 +23,13 @@ test "arithmetic that always fits is safe, even if it divides by 6 or by a range
 }
 
 test "the declared ranges decide whether it fits" {
-  expect is_safe("Decimal('17.26') * each / quantity", [span(4, 5), span(1, 1_000_000)])
-  expect not is_safe("Decimal('17.26') * each / quantity", [span(4, 6), span(1, 1_000_000)])
-  expect is_safe("Decimal('17.26') * quantity / 6", [span(12, 12), span(1, 9)])
+  expect is_safe("Decimal('17.26') * each / quantity", box_of([span(4, 5), span(1, 1_000_000)]))
+  expect not is_safe("Decimal('17.26') * each / quantity", box_of([span(4, 6), span(1, 1_000_000)]))
+  expect is_safe("Decimal('17.26') * quantity / 6", box_of([span(12, 12), span(1, 9)]))
 
   // The price has ten digits, so it takes a quantity of more than 18 to reach 29.
-  expect is_safe("Decimal('99999999.99') * each", [span(1, 1), span(1, 10.pow(18))])
-  expect not is_safe("Decimal('99999999.99') * each", [span(1, 1), span(1, 10.pow(18) * 2)])
+  expect is_safe("Decimal('99999999.99') * each", box_of([span(1, 1), span(1, 10.pow(18))]))
+  expect not is_safe("Decimal('99999999.99') * each", box_of([span(1, 1), span(1, 10.pow(18) * 2)]))
 }
 
 test "dropped digits only matter if they can tip a rounding" {
@@ -45,12 +45,12 @@ test "dropped digits only matter if they can tip a rounding" {
 }
 
 test "a float is safe while its cents are within 13 digits, or it's a whole number that fits" {
-  expect is_safe(each("each * 19.99 + quantity / 0.1", "each * 100 / 2.5"), [
-    span(1, 9),
-    span(1, 10.pow(9)),
-  ])
-  expect is_safe("each * 100.0", [span(1, 1), span(1, 10.pow(13))])
-  expect not is_safe("each * 19.99", [span(1, 1), span(1, 10.pow(10))])
+  expect is_safe(
+    each("each * 19.99 + quantity / 0.1", "each * 100 / 2.5"),
+    box_of([span(1, 9), span(1, 10.pow(9))]),
+  )
+  expect is_safe("each * 100.0", box_of([span(1, 1), span(1, 10.pow(13))]))
+  expect not is_safe("each * 19.99", box_of([span(1, 1), span(1, 10.pow(10))]))
   expect not is_safe("each * 0.01 + 1e15 - 1e15")
 }
 
@@ -110,7 +110,7 @@ test "where every cent is kept, each order works out by hand to Python's price" 
   has_floats: Bool,
 ) {
   formula = built_by(moves, if has_floats { :float } else { :decimal }) else return
-  box = [span(x, x + 5), span(y, y + 2)]
+  box = box_of([span(x, x + 5), span(y, y + 2)])
   if not keeps_every_cent(formula, box, unit) { return }
 
   var unknowns = recipes.Unknowns.new()

@@ -1,10 +1,10 @@
 // A price as staff would work it out: in exact decimals, without the steps that change nothing.
 import ./bands
+import ./boxes { Orders }
 import ./formulas { Formula }
 import ./fractions { Fraction }
 import ./numbers { Number, Operator }
 import ./polynomials { Polynomial }
-import ./regions { Span }
 
 // What the pricing function's result is counted in, and how many decimal places make a cent.
 pub table Unit | places: Size {
@@ -101,7 +101,7 @@ fn add(edit steps: List<Step>, operation: Operation, edit unknowns: Unknowns) ->
 }
 
 // The box holds the orders that the formula is for.
-pub fn Recipe.of(formula: Formula, box: [Span], unit: Unit, edit unknowns: Unknowns) -> Recipe {
+pub fn Recipe.of(formula: Formula, box: Orders, unit: Unit, edit unknowns: Unknowns) -> Recipe {
   var steps = List<Step>(), moved_to = List<Size>()
   for step in formula.steps {
     operation: Operation = match step {
@@ -134,7 +134,7 @@ pub fn Recipe.of(formula: Formula, box: [Span], unit: Unit, edit unknowns: Unkno
   Recipe { steps, result, unit }
 }
 
-fn stays_positive(formula: Formula, at: Size, box: [Span]) -> Bool {
+fn stays_positive(formula: Formula, at: Size, box: Orders) -> Bool {
   bands.compare(formula.up_to(at), :above, Formula.of(Number.of(0)), box) == :always(true)
 }
 

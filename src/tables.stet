@@ -1,4 +1,5 @@
 // Merges paths with the same outcome into the rows of a table.
+import ./boxes { Orders }
 import ./paths { Path }
 import ./polynomials { Polynomial }
 import ./recipes { Recipe, Unit, Unknowns }
@@ -29,7 +30,7 @@ pub type Table { pub readonly ranges: List<Span>, pub readonly rows: List<Row> }
   }
 
 // Some or all of the orders that take a path, which goes by its position.
-type Piece { path: Size, box: List<Span> }
+type Piece { path: Size, box: Orders }
 
 // Pieces that have been merged.
 type Part { region: Region, members: List<Piece> }
@@ -79,7 +80,7 @@ fn fewest(pieces: [Piece], axis_count: Size) -> List<Part> {
 }
 
 fn as_parts(pieces: [Piece]) -> List<Part> {
-  pieces.map(piece => Part { region: Region.of(piece.box), members: [piece] })
+  pieces.map(piece => Part { region: Region.of(piece.box.spans), members: [piece] })
 }
 
 // Cuts each piece wherever another starts or ends, so that the order of the function's tests
@@ -91,7 +92,7 @@ fn cut_to_grid(pieces: [Piece], axis_count: Size) -> List<Piece> {
   for axis in 0..axis_count {
     var ends = Set<i128>()
     for piece in pieces {
-      span = piece.box[axis]
+      span = piece.box.spans[axis]
       ends.add(span.high)
       ends.add(span.low - 1)
     }
@@ -111,12 +112,12 @@ fn cut_to_grid(pieces: [Piece], axis_count: Size) -> List<Piece> {
 
 fn Piece.cut_after(self, cuts: [i128], axis: Size) -> List<Piece> {
   var pieces = List<Piece>(), rest = copy self
-  span = @box[axis]
+  span = @box.spans[axis]
   for cut in cuts[cuts.partition_point(each => each < span.low)..] {
     if cut >= span.high { break }
     var front = copy rest
-    front.box[axis] = Span { low: rest.box[axis].low, high: cut }
-    rest.box[axis] = Span { low: cut + 1, high: span.high }
+    front.box.spans[axis] = Span { low: rest.box.spans[axis].low, high: cut }
+    rest.box.spans[axis] = Span { low: cut + 1, high: span.high }
     pieces.push(front)
   }
 

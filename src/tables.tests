@@ -1,6 +1,6 @@
 import ./formulas { Formula }
 import ./fractions { Fraction }
-import ./helpers { span }
+import ./helpers { box_of, span }
 import ./numbers { Number }
 
 type Price = Int where 0 <= it <= 2
@@ -9,8 +9,8 @@ fn Row.cents(self, order: [Int]) -> Fraction? {
   if @outcome is :price(recipe) { recipe.cents(order) } else { none }
 }
 
-fn flat(take box: List<Span>, cents: Int) -> Path {
-  Path { box, line: 1, ending: :price(Formula.of(Number.of(cents))) }
+fn flat(spans: [Span], cents: Int) -> Path {
+  Path { box: box_of(spans), line: 1, ending: :price(Formula.of(Number.of(cents))) }
 }
 
 test "paths with one price merge, even if their ranges don't touch" {

@@ -22,16 +22,16 @@ const scattered_orders = 5
 pub fn orders_for(path: Path, inputs: [Input]) -> List<List<Int>> {
   var orders: List<List<Int>> = [
     List.filled_by(inputs.size, axis => match inputs[axis].values {
-      :choices(_) => Int(path.box[axis].low)
-      :amounts(_) => round_number_in(path.box[axis])
+      :choices(_) => Int(path.box.spans[axis].low)
+      :amounts(_) => round_number_in(path.box.spans[axis])
     }),
-    path.box.map(span => Int(span.low)),
-    path.box.map(span => Int(span.high)),
+    path.box.spans.map(span => Int(span.low)),
+    path.box.spans.map(span => Int(span.high)),
   ]
 
   var generator = random.new(1)
   for _ in 0..scattered_orders {
-    orders.push_unique(path.box.map(span => {
+    orders.push_unique(path.box.spans.map(span => {
       Int(span.low + (span.high - span.low) * generator.below(1_000_001) / 1_000_000)
     }))
   }

@@ -1,4 +1,4 @@
-import ./helpers { exact, literal, span }
+import ./helpers { box_of, exact, literal, span }
 
 expect round_number_in(span(1, 500)) == 20 and round_number_in(span(10, 49)) == 20
 
@@ -17,7 +17,7 @@ test "every order that's tried is on its path, and both ends are tried" (a: Int,
     values: :amounts(inputs.Scale { kind: :whole, places: 0 }),
   }
 
-  orders = orders_for(Path { box: [range], line: 1, ending: :price(literal("1")) }, [input])
+  orders = orders_for(Path { box: box_of([range]), line: 1, ending: :price(literal("1")) }, [input])
   expect orders.all(order => range.has(order[0]))
   expect orders.has([a]) and orders.has([b])
 }

@@ -3,6 +3,7 @@
 // An operation whose answer isn't the same all through the box fails with a Split.
 import unicode
 import ./bands { Obstacle, Test }
+import ./boxes { Orders }
 import ./crashes { Hazard }
 import ./formulas { Formula }
 import ./fractions { Fraction }
@@ -31,7 +32,7 @@ pub data Crash { line: Int, reason: Text, order: List<Int>? = none }
 pub data Misfit { line: Int, reason: Text }
 
 // The line that's being followed, and the orders that reach it.
-pub data Place { line: Int, box: [Span] }
+pub data Place { line: Int, box: read Orders }
 
 pub fn Value.of_scalar(scalar: Scalar) -> Value {
   match scalar {
@@ -293,7 +294,7 @@ fn Place.decimal_of_str(self, formula: Formula) -> Formula {
   match formula.steps {
     [:input(axis, scale)] => {
       limit = 10.pow(float_digits)
-      if @box[axis].low < -limit or @box[axis].high > limit {
+      if @box.spans[axis].low < -limit or @box.spans[axis].high > limit {
         fail @refusal("str() of a float with more than {float_digits} digits isn't supported")
       }
 

@@ -1,5 +1,5 @@
 import ./formulas { Formula }
-import ./helpers { amount, formula_of, literal, span, whole_box }
+import ./helpers { amount, box_of, formula_of, literal, span, whole_box }
 import ./inputs
 import ./reading { Key }
 import ./recipes { Unit, Unknowns }
@@ -110,7 +110,7 @@ test "the words work out to the recipe's price for every order" (
 ) {
   formula = built_by(moves) else return
   var unknowns = Unknowns.new()
-  recipe = Recipe.of(formula, [span(1, 7), span(1234, 1236)], unit, edit unknowns)
+  recipe = Recipe.of(formula, box_of([span(1, 7), span(1234, 1236)]), unit, edit unknowns)
   price = describe(recipe, Style { names: ["quantity", "each"], usual }).join(" ")
 
   key = Key(inputs.parse_all(["quantity=1..7", "each=12.34..12.36"]), [], unit, usual)
