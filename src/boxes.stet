@@ -1,11 +1,14 @@
 // Boxes of orders, which are cut up until every order in one does the same thing.
 import ./regions { Span }
+import ./totals { Factors, Total }
 
-// The orders whose value on every axis is in that axis's span.
-pub data Orders { spans: List<Span> }
+// The orders whose value on every axis is in that axis's span. If there's a total, it has the last
+// axis. Then the box may have corners with no order, or no order at all.
+pub data Orders { spans: List<Span>, total: Total? = none }
 
 pub fn Orders.is_single(self, axis: Size) -> Bool { @spans[axis].is_single() }
 pub fn Orders.width(self, axis: Size) -> i128 { @spans[axis].high - @spans[axis].low }
+pub fn Orders.last_axis(self) -> Size { @spans.size - 1 }
 
 pub fn Orders.part(self, axis: Size, span: Span) -> Orders {
   var part = copy self
@@ -13,5 +16,66 @@ pub fn Orders.part(self, axis: Size, span: Span) -> Orders {
   part
 }
 
+// Returns the same orders, with an axis for their total.
+pub fn Orders.with_total(self, total: Total) -> Orders {
+  Orders { spans: @spans + [totals.products(@spans[total.first], @spans[total.second])], total }
+}
+
+// Returns the orders that it would have if their total could be anything.
+pub fn Orders.without_total(self) -> Orders {
+  Orders { spans: if @total is none { @spans[..] } else { @spans[..@last_axis()] } }
+}
+
+pub fn Orders.has(self, order: [Int]) -> Bool {
+  every axis in 0..@spans.size { @spans[axis].has(totals.value_on(axis, order, @total)) }
+}
+
+// The total's two axes come with the one that has fewer values first.
+fn Orders.factors(self, total: Total) -> (Size, Size, Factors) {
+  (few, many) = if @width(total.first) <= @width(total.second) {
+    (total.first, total.second)
+  } else {
+    (total.second, total.first)
+  }
+
+  (few, many, Factors { few: @spans[few], many: @spans[many], total: @spans[@last_axis()] })
+}
+
+pub fn Orders.is_empty(self) -> Bool {
+  @total is some(total) and @factors(total).2.lowest() is none
+}
+
+// Returns the same orders, in a box where each end of an input's span is some order's value.
+// Returns none if there are no orders.
+pub fn Orders.tightened(self) -> Orders? {
+  total = @total else return self
+  (few, many, factors) = @factors(total)
+  tight = try factors.tightened()
+  @part(few, tight.few).part(many, tight.many).part(@last_axis(), tight.total)
+}
+
+// This is for a box that's known to have an order, as a path's does.
+pub fn Orders.tight(self) -> Orders { @tightened() else panic("the box has an order") }
+
 // Returns the order with the earliest choices and the lowest values.
-pub fn Orders.lowest(self) -> List<Int> { @spans.map(span => Int(span.low)) }
+pub fn Orders.lowest(self) -> List<Int> {
+  var box = @tight()
+  if @total is some(total) {
+    box = box.part(total.first, Span.of(box.spans[total.first].low)).tight()
+  }
+
+  box.without_total().spans.map(span => Int(span.low))
+}
+
+// Moves an order that's within the inputs' spans until its total is within the box too.
+pub fn Orders.moved_inside(self, take order: List<Int>) -> List<Int> {
+  total = @total else return order
+  (few, many, factors) = @tight().factors(total)
+  start = min(order[few], factors.few.high)
+  rest = Factors { ..factors, few: Span { low: start, high: factors.few.high } }
+  value = rest.lowest() else panic("a tight span ends at some order's value")
+  partners = factors.partners(value) else panic("that value has a partner")
+  order[few] = Int(value)
+  order[many] = Int(i128(order[many]).clamp(partners.low, partners.high))
+  order
+}
