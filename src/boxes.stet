@@ -17,7 +17,7 @@ pub fn Orders.part(self, axis: Size, span: Span) -> Orders {
 }
 
 // Returns the same orders, with an axis for their total.
-pub fn Orders.with_total(self, total: Total) -> Orders {
+pub fn Orders.with_total(take self, total: Total) -> Orders {
   Orders { spans: @spans + [totals.products(@spans[total.first], @spans[total.second])], total }
 }
 

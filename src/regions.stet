@@ -2,6 +2,8 @@
 //
 // An order is one whole number for each input: an amount, or the position of a choice. An input's
 // place in the order is its axis.
+import ./boxes { Orders }
+import ./totals { Total }
 
 // It's wide enough for the product of two amounts.
 pub data Span { low: i128, high: i128 } where low <= high
@@ -10,28 +12,51 @@ pub fn Span.of(value: i128) -> Span { Span { low: value, high: value } }
 pub fn Span.has(self, value: i128) -> Bool { @low <= value <= @high }
 pub fn Span.is_single(self) -> Bool { @low == @high }
 
-// The orders whose value on every axis is in one of that axis's spans.
-pub data Region { cells: List<List<Span>> }
+// The orders whose value on every axis is in one of that axis's spans. If there's a total, it has
+// the last axis.
+pub data Region { cells: List<List<Span>>, total: Total? = none }
 
-pub fn Region.of(spans: [Span]) -> Region { Region { cells: spans.map(span => [span]) } }
+pub fn Region.of(box: Orders) -> Region {
+  Region { cells: box.spans.map(span => [span]), total: box.total }
+}
 
 pub fn Region.has(self, order: [Int]) -> Bool {
   claim result == matches(self, order)
 
-  order.size == @cells.size and every axis in 0..order.size { @allows(axis, order[axis]) }
+  @cells.size == order.size + (if @total is none { 0 } else { 1 })
+    and every axis in 0..@cells.size { @allows(axis, totals.value_on(axis, order, @total)) }
 }
 
 fn Region.allows(self, axis: Int, value: i128) -> Bool {
   0 <= axis < @cells.size and @cells[axis].any(span => span.has(value))
 }
 
-pub spec fn matches(region: Region, order: [Int]) -> Bool { matches_from(region, order, 0) }
+pub spec fn matches(region: Region, order: [Int]) -> Bool {
+  matches_from(region, order, region.total, 0)
+}
 
-spec fn matches_from(region: Region, order: [Int], first: Int) -> Bool {
-  order.size == region.cells.size and every axis in 0..order.size {
+spec fn matches_from(region: Region, order: [Int], total: Total?, first: Int) -> Bool {
+  region.cells.size == axis_count(order, total) and every axis in 0..region.cells.size {
     if axis >= first {
-      any span in region.cells[axis] { span.low <= order[axis] <= span.high }
+      any span in region.cells[axis] { span.low <= by_hand(axis, order, total) <= span.high }
     }
+  }
+}
+
+spec fn axis_count(order: [Int], total: Total?) -> Int {
+  if total is none { order.size } else { order.size + 1 }
+}
+
+// What staff look for in an axis's column: one of the order's values, or the product of two.
+pub spec fn by_hand(axis: Int, order: [Int], total: Total?) -> Int {
+  if order.get(axis) is some(value) { return value }
+  Total { first, second } = total else return 0
+  (order.get(first) else 0) * (order.get(second) else 0)
+}
+
+pub spec fn is_inside(order: [Int], box: Orders) -> Bool {
+  box.spans.size == axis_count(order, box.total) and every axis in 0..box.spans.size {
+    box.spans[axis].low <= by_hand(axis, order, box.total) <= box.spans[axis].high
   }
 }
 
@@ -52,48 +77,52 @@ pub spec fn matches_exactly_one(regions: [Region], ranges: [Span]) -> Bool {
   }
 }
 
-// Checks that the regions leave no gap in the ranges, and don't overlap there. Its time depends on
-// the number of spans, and not on their widths.
+// Checks that the regions leave no gap in the ranges, and don't overlap there. They may do either
+// at totals that no order has. Its time depends on the number of spans, and not on their widths,
+// except for the narrower of a total's two.
 pub fn covers_once(regions: [Region], ranges: [Span]) -> Bool {
   claim if result { matches_exactly_one(regions, ranges) }
 
-  covers_once_from(regions, ranges, 0)
+  var box = Orders { spans: ranges }
+  if regions.first()?.total is some(total) { box = box.with_total(total) }
+  regions.all(region => region.total == box.total) and covers_once_from(regions, box, 0)
 }
 
-fn covers_once_from(regions: [Region], ranges: [Span], axis: Size) -> Bool {
+fn covers_once_from(regions: [Region], box: Orders, axis: Size) -> Bool {
   claim if result {
     every order: List<Int> {
-      if is_within(order, ranges) {
-        regions.count(region => matches_from(region, order, axis)) == 1
+      if is_inside(order, box) {
+        regions.count(region => matches_from(region, order, box.total, axis)) == 1
       }
     }
   }
 
-  if axis >= ranges.size {
-    return regions.size == 1 and regions[0].cells.size == ranges.size
+  if axis >= box.spans.size {
+    return (regions.size == 1 and regions[0].cells.size == box.spans.size) or box.is_empty()
   }
 
-  var start = ranges[axis].low
+  var start = box.spans[axis].low
   loop {
     invariant every order: List<Int> {
-      if is_within(order, ranges) and order[axis] < start {
-        regions.count(region => matches_from(region, order, axis)) == 1
+      if is_inside(order, box) and by_hand(axis, order, box.total) < start {
+        regions.count(region => matches_from(region, order, box.total, axis)) == 1
       }
     }
 
-    end = end_of_stretch(regions, axis, start)
+    end = min(end_of_stretch(regions, axis, start), box.spans[axis].high)
     remaining = regions.filter(region => region.allows(axis, start))
-    if not covers_once_from(remaining, ranges, axis + 1) { return false }
+    stretch = box.part(axis, Span { low: start, high: end })
+    if not covers_once_from(remaining, stretch, axis + 1) { return false }
 
     prove every order: List<Int> {
-      if is_within(order, ranges) and start <= order[axis] <= end {
-        regions.count(region => matches_from(region, order, axis)) == 1
+      if is_inside(order, box) and start <= by_hand(axis, order, box.total) <= end {
+        regions.count(region => matches_from(region, order, box.total, axis)) == 1
       }
     } by {
-      count_after_filter(regions, order, axis, start)
+      count_after_filter(regions, order, box.total, axis, start)
     }
 
-    if end >= ranges[axis].high { return true }
+    if end >= box.spans[axis].high { return true }
     start = end + 1
   }
 }
@@ -115,7 +144,7 @@ fn end_of_stretch(regions: [Region], axis: Size, start: i128) -> i128 {
   end
 }
 
-spec fn is_steady(region: Region, axis: Int, start: i128, end: i128) -> Bool {
+spec fn is_steady(region: Region, axis: Int, start: Int, end: Int) -> Bool {
   if 0 <= axis < region.cells.size {
     every span in region.cells[axis] {
       span.high < start or span.low > end or (span.low <= start and end <= span.high)
@@ -123,11 +152,17 @@ spec fn is_steady(region: Region, axis: Int, start: i128, end: i128) -> Bool {
   }
 }
 
-proof fn count_after_filter(regions: [Region], order: [Int], axis: Size, start: i128) {
-  require axis < order.size and start <= order[axis]
-  require every region in regions { is_steady(region, axis, start, order[axis]) }
-  claim regions.count(region => matches_from(region, order, axis))
+proof fn count_after_filter(
+  regions: [Region],
+  order: [Int],
+  total: Total?,
+  axis: Size,
+  start: i128,
+) {
+  require axis < axis_count(order, total) and start <= by_hand(axis, order, total)
+  require every region in regions { is_steady(region, axis, start, by_hand(axis, order, total)) }
+  claim regions.count(region => matches_from(region, order, total, axis))
     == regions
       .filter(region => region.allows(axis, start))
-      .count(region => matches_from(region, order, axis + 1))
+      .count(region => matches_from(region, order, total, axis + 1))
 }

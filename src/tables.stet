@@ -80,7 +80,7 @@ fn fewest(pieces: [Piece], axis_count: Size) -> List<Part> {
 }
 
 fn as_parts(pieces: [Piece]) -> List<Part> {
-  pieces.map(piece => Part { region: Region.of(piece.box.spans), members: [piece] })
+  pieces.map(piece => Part { region: Region.of(piece.box), members: [piece] })
 }
 
 // Cuts each piece wherever another starts or ends, so that the order of the function's tests
