@@ -3,6 +3,7 @@ import ./boxes { Orders }
 import ./estimates
 import ./formulas { Formula }
 import ./numbers { Number }
+import ./products
 import ./regions { Span }
 
 // The columns say whether it holds when the left side is lower, the same or higher.
@@ -34,6 +35,7 @@ const max_followed_boxes = 200
 
 type Band { span: Span, holds: Bool }
 
+// Bands are of the axis's whole span, even where a total leaves one with no order.
 pub fn compare(left: Formula, test: Test, right: Formula, box: Orders) -> Verdict {
   axes = (left.axes() + right.axes()).filter(axis => not box.is_single(axis)).sorted()
   first_axis = axes.first() else {
@@ -42,15 +44,20 @@ pub fn compare(left: Formula, test: Test, right: Formula, box: Orders) -> Verdic
   }
 
   has_several = axes.last() != first_axis
+  is_on_total =
+    has_several and box.total is not none and products.total_behind(left, right, box) is not none
   var pending: List<Orders> = [copy box], bands = List<Band>()
   for count in 0..max_boxes {
-    part = pending.pop() else {
+    var part = pending.pop() else {
       if bands is [only] { return :always(only.holds) }
       return :bands(first_axis, bands.map(band => band.span))
     }
 
+    if has_several { part = part.tightened() else continue }
+
     holds = decide(left, test, right, part, follows_sides: count < max_followed_boxes) else {
-      (lower, upper) = halves(part, axes) else return :unsupported(:unclear)
+      cut = if is_on_total { halves_of_total(part, axes) } else { halves(part, axes) }
+      (lower, upper) = cut else return :unsupported(:unclear)
       pending.push(upper)
       pending.push(lower)
       continue
@@ -73,7 +80,7 @@ pub fn compare(left: Formula, test: Test, right: Formula, box: Orders) -> Verdic
 }
 
 pub fn is_never_negative(formula: Formula, box: Orders) -> Bool {
-  compare(formula, :at_least, Formula.of(Number.of(0)), box) == :always(true)
+  compare(formula, :at_least, Formula.of(Number.of(0)), box.tight()) == :always(true)
 }
 
 // Returns none if the bounds leave it open.
@@ -95,6 +102,11 @@ pub fn decide(
 pub fn halves_of_narrowest(box: Orders, axes: [Size]) -> (Orders, Orders)? {
   open = axes.filter(axis => not box.is_single(axis))
   halves(box, [try open.min_by(axis => box.width(axis))])
+}
+
+// Cuts the total in two until it's single, and then the axes.
+pub fn halves_of_total(box: Orders, axes: [Size]) -> (Orders, Orders)? {
+  halves(box, [box.last_axis()]) else halves_of_narrowest(box, axes)
 }
 
 // Cuts the widest of the axes in two.

@@ -1,4 +1,4 @@
-import ./helpers { amount, apply, box_of, literal, span }
+import ./helpers { amount, apply, box_of, literal, span, totaled }
 
 const box = box_of([span(1, 500), span(1, 100_000)])
 
@@ -33,6 +33,17 @@ test "a test of two amounts has to be the same for every order" {
   expect compare(total, :above, literal("50000"), box) == :unsupported(:several_amounts)
   expect compare(total, :above, literal("50000"), box_of([span(1, 500), span(1000, 1000)]))
     == :bands(0, [span(1, 50), span(51, 500)])
+}
+
+test "only the orders in a band of totals count" {
+  total = apply(amount(0), :multiply, amount(1))
+  goods = apply(apply(total, :multiply, literal("90")), :floor_divide, literal("100"))
+  wide = totaled(span(1, 10_000), span(1, Int.max_value()))
+  high = wide.spans[2].high
+  expect compare(goods, :at_least, literal("50000"), wide.part(2, span(55_556, high)))
+    == :always(true)
+  expect compare(goods, :at_least, literal("50000"), wide.part(2, span(55_555, high)))
+    == :unsupported(:several_amounts)
 }
 
 test "a test that keeps changing is unsupported" {

@@ -6,6 +6,8 @@ import ./totals { Factors, Total }
 // axis. Then the box may have corners with no order, or no order at all.
 pub data Orders { spans: List<Span>, total: Total? = none }
 
+pub fn Orders.only(order: [Int]) -> Orders { Orders { spans: order.map(value => Span.of(value)) } }
+
 pub fn Orders.is_single(self, axis: Size) -> Bool { @spans[axis].is_single() }
 pub fn Orders.width(self, axis: Size) -> i128 { @spans[axis].high - @spans[axis].low }
 pub fn Orders.last_axis(self) -> Size { @spans.size - 1 }
@@ -14,6 +16,13 @@ pub fn Orders.part(self, axis: Size, span: Span) -> Orders {
   var part = copy self
   part.spans[axis] = span
   part
+}
+
+// To find an order with some total, each value of the narrower range may have to be tried.
+const max_tried_values = 100_000
+
+pub fn Orders.can_search(self, total: Total) -> Bool {
+  min(@width(total.first), @width(total.second)) < max_tried_values
 }
 
 // Returns the same orders, with an axis for their total.
@@ -65,6 +74,11 @@ pub fn Orders.lowest(self) -> List<Int> {
   }
 
   box.without_total().spans.map(span => Int(span.low))
+}
+
+// Returns an order that's at the top of every span, or as near to that as the total allows.
+pub fn Orders.highest(self) -> List<Int> {
+  @moved_inside(@without_total().spans.map(span => Int(span.high)))
 }
 
 // Moves an order that's within the inputs' spans until its total is within the box too.

@@ -7,6 +7,7 @@ import ./estimates
 import ./formulas { Formula, Step, possible_kinds }
 import ./fractions { Fraction }
 import ./numbers { Kind, Number, decimal_digits, result_kind }
+import ./products
 
 pub type Hazard =
   | mixing                 // A float meets a Decimal.
@@ -20,12 +21,39 @@ pub type Verdict = safe | crashes(List<Int>) | unclear
 // Each min or max may double the cases. After this many it's better to cut up the box.
 const max_cases = 100
 
+// Which axis to cut. The narrowest range settles a divisor soonest, and the widest settles a size.
+type Cut = narrowest | widest | total
+
 pub fn find(hazard: Hazard, formula: Formula, box: Orders) -> Verdict {
-  // Cutting the narrowest range settles a divisor soonest, and cutting the widest settles a total.
+  if not may_happen(hazard, formula, box.tight()) { return :safe }
+
   axes = formula.axes()
-  verdict = search(hazard, formula, box, part => bands.halves_of_narrowest(part, axes))
-  if verdict != :unclear { return verdict }
-  search(hazard, formula, box, part => bands.halves(part, axes))
+  cuts: [Cut; 3] = if box.total is none {
+    [:narrowest, :widest, :total]
+  } else {
+    [:total, :narrowest, :widest]
+  }
+
+  for cut in cuts {
+    verdict = match cut {
+      :narrowest => search(hazard, formula, box, part => bands.halves_of_narrowest(part, axes))
+      :widest => search(hazard, formula, box, part => bands.halves(part, axes))
+      :total => search_totals(hazard, formula, box)
+    }
+
+    if verdict != :unclear { return verdict }
+  }
+
+  :unclear
+}
+
+// A crash may depend on a total that no condition does, so the box needn't have one yet.
+fn search_totals(hazard: Hazard, formula: Formula, box: Orders) -> Verdict {
+  total = products.total_behind(formula, Formula.of(Number.of(0)), box) else return :unclear
+  if not box.can_search(total) { return :unclear }
+
+  totaled = if box.total is none { box.with_total(total) } else { box }
+  search(hazard, formula, totaled, part => bands.halves_of_total(part, formula.axes()))
 }
 
 fn search(
@@ -36,7 +64,7 @@ fn search(
 ) -> Verdict {
   var pending: List<Orders> = [copy box]
   for _ in 0..bands.max_boxes {
-    part = pending.pop() else return :safe
+    part = (pending.pop() else return :safe).tightened() else continue
     if not may_happen(hazard, formula, part) { continue }
 
     (lower, upper) = halves(part) else {

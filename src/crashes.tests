@@ -1,4 +1,4 @@
-import ./helpers { amount, box_of, exact, span }
+import ./helpers { Patch, amount, apply, box_of, exact, literal, span }
 import ./inputs as declared
 import ./numbers { Operator }
 import ./paths
@@ -217,6 +217,28 @@ test "a division by zero names its order, even if rows couldn't show where it ha
     == "6: it divides by zero, for the order quantity=1, coupon=0"
   expect refusal_of("500 // (quantity % 12)")
     == "6: it divides by zero, for the order quantity=12, coupon=0"
+}
+
+test "a division by zero at one total is found among wide ranges, if some order has it" {
+  ranges: List<Text> = ["quantity=2..10000", "coupon=2..9000000000000000000"]
+  expect refusal_of("500 // (quantity * coupon - 99460729)", ranges)
+    == "6: it divides by zero, for the order quantity=9973, coupon=9973"
+
+  // This one is a prime.
+  expect refusal_of("500 // (quantity * coupon - 99999989)", ranges) == "accepted"
+}
+
+test "only an order in the box's band of totals is named" (patch: Patch, at: u8) {
+  if patch.orders().is_empty() { return }
+
+  amount_of = each(apply(amount(0), :multiply, amount(1)), amount(0), amount(1))
+  divisor = apply(amount_of, :subtract, literal("{at % 40}"))
+  crashing = patch.orders().filter(order => divisor.python_value(order)?.sign() == 0)
+  match find(:zero, divisor, patch.box()) {
+    :crashes(order) => expect crashing.has(order)
+    :safe => expect crashing.is_empty()
+    :unclear => panic("there are only a few orders")
+  }
 }
 
 test "a missing rate that's used as a number names its order" {

@@ -131,6 +131,13 @@ fn combine(
     :remainder => {
       divisor = right.bounds(box)
       if divisor.has_zero() { return none }
+
+      // A limit on a total needs the closer bounds. Without one they could change a table's words.
+      if box.total is not none {
+        lots = (try left.over(right, box)).rounded(:floor, 0, box)
+        if lots.is_rounded(0) { return left.minus(right.times(lots, box)) }
+      }
+
       between(bounds_of([Fraction.of(0), divisor.low, divisor.high]))
     }
     :least | :most => {
@@ -199,6 +206,13 @@ fn Estimate.over(self, divisor: Estimate, box: Orders) -> Estimate? {
 fn Estimate.rounded(self, mode: Round, places: Int, box: Orders) -> Estimate {
   if @is_rounded(places) { return self }
 
+  // Otherwise `round(each * 100) * quantity` would be in doubt by a whole quantity.
+  is_undone = box.total is not none
+    and mode is :half_up | :half_down | :half_even
+    and @center.is_rounded(places)
+    and @slack.is_below(Fraction.of(5).shifted(-places - 1))
+  if is_undone { return exactly(@center) }
+
   range = @bounds(box)
   low = range.low.rounded(mode, places)
   if low == range.high.rounded(mode, places) { return exactly(Polynomial.of(low)) }
@@ -209,7 +223,7 @@ fn Estimate.bounds(self, box: Orders) -> Bounds {
   var total = Bounds { low: @slack.negated(), high: @slack }
   for term in @center.terms {
     var product = Bounds { low: term.coefficient, high: term.coefficient }
-    for axis in term.factors {
+    for axis in by_total(term.factors, box) {
       range = Bounds {
         low: Fraction.of(box.spans[axis].low),
         high: Fraction.of(box.spans[axis].high),
@@ -222,6 +236,18 @@ fn Estimate.bounds(self, box: Orders) -> Bounds {
   }
 
   total
+}
+
+// Puts the total's axis in place of its two factors, since its span may be far narrower than
+// theirs.
+fn by_total(take factors: List<Size>, box: Orders) -> List<Size> {
+  total = box.total else return factors
+  while factors.find(total.first) is some(first) and factors.find(total.second) is some(second) {
+    factors[first] = box.last_axis()
+    _ = factors.remove(second)
+  }
+
+  factors
 }
 
 // Returns the furthest that it can be from zero.

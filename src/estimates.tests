@@ -1,4 +1,4 @@
-import ./helpers { amount, apply, box_of, exact, literal, rounded, span }
+import ./helpers { Patch, amount, apply, box_of, exact, literal, rounded, span, totaled }
 import ./numbers { Number }
 
 type Small = Int where -6 <= it <= 6
@@ -52,6 +52,28 @@ test "every order's value is within the bounds" (moves: [Move], x: Small, y: Sma
       expect not value.is_below(bounds.low) and not bounds.high.is_below(value)
     }
   }
+}
+
+test "every order's value is within the bounds for its band of totals" (
+  moves: [Move],
+  patch: Patch,
+  as_decimal: Bool,
+) {
+  share = built_by(moves, as_decimal) else return
+  total = apply(Operand.first.formula(as_decimal), :multiply, amount(1))
+  formula = total.combined(each(Operator.multiply, Operator.remainder), share) else return
+  box = each(some(patch.box()), patch.box().tightened()) else return
+  bounds = difference(formula, literal("0"), box) else return
+  for order in patch.orders() {
+    value = formula.python_value(order) else panic("an error wasn't foreseen")
+    expect not value.is_below(bounds.low) and not bounds.high.is_below(value)
+  }
+}
+
+test "a band of totals bounds the product of two wide ranges" {
+  box = totaled(span(1, 500), span(1, 100_000)).part(2, span(50_000, 60_000))
+  expect difference(apply(amount(0), :multiply, amount(1)), literal("50000"), box)
+    == Bounds { low: exact("0"), high: exact("10000") }
 }
 
 test "close shares of one total are told apart at once" {

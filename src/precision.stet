@@ -24,7 +24,7 @@ pub fn keeps_every_cent(formula: Formula, box: Orders, unit: Unit) -> Bool {
 
   var pending: List<Orders> = [copy box]
   for _ in 0..bands.max_boxes {
-    part = pending.pop() else return true
+    part = (pending.pop() else return true).tightened() else continue
     if cents_in(formula, part, unit) is not none { continue }
 
     (lower, upper) = bands.halves_of_narrowest(part, formula.axes()) else return false
@@ -32,7 +32,7 @@ pub fn keeps_every_cent(formula: Formula, box: Orders, unit: Unit) -> Bool {
     pending.push(lower)
 
     // After an uneven division, almost any one order will end the search.
-    pending.push(Orders { spans: part.spans.map(span => Span.of(span.high)) })
+    pending.push(Orders.only(part.highest()))
   }
 
   false

@@ -1,4 +1,4 @@
-import ./helpers { amount, box_of, exact, formula_of, span, whole_box }
+import ./helpers { amount, box_of, exact, formula_of, span, totaled, whole_box }
 import ./numbers { Number }
 import ./recipes { Recipe }
 import ./trials
@@ -30,6 +30,12 @@ test "the declared ranges decide whether it fits" {
   // The price has ten digits, so it takes a quantity of more than 18 to reach 29.
   expect is_safe("Decimal('99999999.99') * each", box_of([span(1, 1), span(1, 10.pow(18))]))
   expect not is_safe("Decimal('99999999.99') * each", box_of([span(1, 1), span(1, 10.pow(18) * 2)]))
+}
+
+test "a band of totals decides whether it fits" {
+  box = totaled(span(1, 500), span(1, 10.pow(15)))
+  expect not is_safe("quantity * each * 0.01", box)
+  expect is_safe("quantity * each * 0.01", box.part(2, span(1, 50_000)))
 }
 
 test "dropped digits only matter if they can tip a rounding" {

@@ -135,7 +135,7 @@ pub fn Recipe.of(formula: Formula, box: Orders, unit: Unit, edit unknowns: Unkno
 }
 
 fn stays_positive(formula: Formula, at: Size, box: Orders) -> Bool {
-  bands.compare(formula.up_to(at), :above, Formula.of(Number.of(0)), box) == :always(true)
+  bands.compare(formula.up_to(at), :above, Formula.of(Number.of(0)), box.tight()) == :always(true)
 }
 
 // Sees that `int(x + 0.5)` and `(x + 50) // 100` round to the nearest. Below zero they don't match
