@@ -33,7 +33,7 @@ pub const max_boxes = 5000
 // few boxes, which is where it usually settles a comparison.
 const max_followed_boxes = 200
 
-type Band { span: Span, holds: Bool }
+pub data Band { span: Span, holds: Bool }
 
 // Bands are of the axis's whole span, even where a total leaves one with no order.
 pub fn compare(left: Formula, test: Test, right: Formula, box: Orders) -> Verdict {
@@ -77,6 +77,14 @@ pub fn compare(left: Formula, test: Test, right: Formula, box: Orders) -> Verdic
   }
 
   :unsupported(:unclear)
+}
+
+// Keeps the bands that a total leaves with no order, so that a row's cell has the function's own
+// limits. But what happens in those mustn't stand in the way.
+pub fn compare_loosely(left: Formula, test: Test, right: Formula, box: Orders) -> Verdict {
+  verdict = compare(left, test, right, box)
+  if verdict is not :unsupported(_) or box.total is none { return verdict }
+  compare(left, test, right, box.tight())
 }
 
 pub fn is_never_negative(formula: Formula, box: Orders) -> Bool {

@@ -2,6 +2,7 @@
 import ./fractions { Fraction }
 import ./inputs { Scale }
 import ./numbers { Kind, Number, Operator, result_kinds, roughest }
+import ./totals { Total }
 
 // A step refers to earlier steps by their positions.
 pub type Step =
@@ -119,6 +120,22 @@ pub fn Formula.converted(self, kind: Kind) -> Formula? {
 pub fn Formula.decimal_of_str(self) -> Formula {
   if @constant() is some(number) { return Formula.of(number.decimal_of_str()) }
   Formula { steps: @steps + [:decimal_of_str(@last())], kinds: [:decimal] }
+}
+
+// Returns it in exact arithmetic, and of the total's own axis. It has to depend on the total's two
+// amounts only through their product, so that one can be the whole total and the other 1.
+pub fn Formula.by_hand(self, total: Total, total_axis: Size) -> Formula {
+  steps: List<Step> = @steps.map(step => match step {
+    :constant(number) => :constant(Number { kind: :exact, value: number.as_written() })
+    :input(axis, scale) if axis == total.second =>
+      :constant(Number { kind: :exact, value: scale.exact(1) })
+    :input(axis, scale) =>
+      :input(if axis == total.first { total_axis } else { axis }, Scale { ..scale, kind: :exact })
+    :convert(_, operand) | :decimal_of_str(operand) => :convert(:exact, operand)
+    :arithmetic(_, _, _) | :round(_, _, _) => step
+  })
+
+  Formula { steps, kinds: [:exact] }
 }
 
 fn Step.renumbered(self, moved_to: [Size]) -> Step {

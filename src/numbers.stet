@@ -3,7 +3,8 @@
 // would.
 import ./fractions { Fraction }
 
-pub type Kind = whole | float | decimal
+// Python has no `exact` kind. It's for a formula that's worked by hand.
+pub type Kind = whole | float | decimal | exact
 pub type Operator = add | subtract | multiply | divide | floor_divide | remainder | least | most
 pub data Number { kind: Kind, value: Fraction }
 
@@ -52,7 +53,7 @@ pub fn Number.of(number: Int) -> Number { Number { kind: :whole, value: Fraction
 // Returns the nearest number of that kind, or none if it's too large for a float.
 pub fn Number.nearest(kind: Kind, exact: Fraction) -> Number? {
   value = match kind {
-    :whole => exact
+    :whole | :exact => exact
     :float => try Fraction.from_float(try exact.to_float())
     :decimal => exact.to_significant(decimal_digits)
   }
@@ -82,7 +83,7 @@ pub fn Number.converted(self, kind: Kind) -> Number? {
   match kind {
     :whole => Number { kind, value: @value.rounded(:down) }
     :float => Number.nearest(kind, @value)
-    :decimal => Number { kind, value: @value }
+    :decimal | :exact => Number { kind, value: @value }
   }
 }
 

@@ -117,7 +117,7 @@ fn Unknowns.fits(self, value: Polynomial, digits: Int) -> Bool {
 // Returns true if Python has the value that's worked by hand, and that kind of number can hold it.
 fn Unknowns.holds(self, amount: Amount, kind: Kind) -> Bool {
   amount.is_exact() and match kind {
-    :whole => true
+    :whole | :exact => true
     :float => amount.by_hand.is_rounded(0) and @size(amount.by_hand).is_below(Fraction.of(1 << 53))
     :decimal => @fits(amount.by_hand, decimal_digits)
   }
