@@ -31,6 +31,19 @@ fn Region.allows(self, axis: Int, value: i128) -> Bool {
   0 <= axis < @cells.size and @cells[axis].any(span => span.has(value))
 }
 
+// Returns true if the other cells allow an order whose total is between these.
+pub fn Region.reaches(self, low: i128, high: i128) -> Bool {
+  total = @total else panic("the region has a total")
+  low <= high and @cells[total.first].any(first => @cells[total.second].any(second => {
+    box = Orders {
+      spans: [first, second, Span { low, high }],
+      total: Total { first: 0, second: 1 },
+    }
+
+    not box.is_empty()
+  }))
+}
+
 pub spec fn matches(region: Region, order: [Int]) -> Bool {
   matches_from(region, order, region.total, 0)
 }

@@ -5,6 +5,7 @@ import ./polynomials { Polynomial }
 import ./recipes { Recipe, Unit, Unknowns }
 import ./regions { Region, Span, covers_once, matches, matches_exactly_one }
 import ./syntax { NoPrice }
+import ./totals { any_total }
 
 pub data Row { region: Region, outcome: Outcome, paths: List<Path> }
 pub type Outcome = price(Recipe) | no_price(NoPrice)
@@ -32,8 +33,8 @@ pub type Table { pub readonly ranges: List<Span>, pub readonly rows: List<Row> }
 // Some or all of the orders that take a path, which goes by its position.
 type Piece { path: Size, box: Orders }
 
-// Pieces that have been merged.
-type Part { region: Region, members: List<Piece> }
+// Pieces or rows that have been merged.
+type Part<T> { region: Region, members: List<T> }
 
 pub fn Table.of(paths: [Path], ranges: [Span], unit: Unit) -> Table {
   claim result.ranges == ranges
@@ -49,12 +50,14 @@ pub fn Table.of(paths: [Path], ranges: [Span], unit: Unit) -> Table {
     alike.get_or_insert(outcomes[at].meaning(), []).push(Piece { path: at, box: path.box })
   }
 
-  var rows = alike.values().flat_map(pieces => fewest(pieces, ranges.size)).map(part => Row {
+  axis_count = paths[0].box.spans.size
+  var rows = alike.values().flat_map(pieces => fewest(pieces, axis_count)).map(part => Row {
     region: part.region,
     outcome: outcomes[part.members[0].path],
     paths: part.members.map(piece => Path { ..paths[piece.path], box: piece.box }),
   })
 
+  if paths[0].box.total is not none { rows = with_fewest_limits(rows.filter_map(occupied)) }
   rows.sort_by(row => row.region.cells.map(cell => cell.map(span => (span.low, span.high))))
 
   if not covers_once(rows.map(row => row.region), ranges) {
@@ -64,9 +67,62 @@ pub fn Table.of(paths: [Path], ranges: [Span], unit: Unit) -> Table {
   Table { ranges, rows }
 }
 
+// Cutting a path can leave a piece with no order. Returns none if a row has no other kind.
+fn occupied(row: Row) -> Row? {
+  paths = row.paths.filter(path => not path.box.is_empty())
+  if paths.is_empty() { none } else { Row { ..row, paths } }
+}
+
+// Leaving out limits can make two rows' totals the same, and merging those can leave out more.
+fn with_fewest_limits(rows: [Row]) -> List<Row> {
+  var alike = Map<Meaning, List<Part<Row>>>()
+  for row in rows {
+    part = Part { region: without_needless_limits(row.region), members: [row] }
+    alike.get_or_insert(row.outcome.meaning(), []).push(part)
+  }
+
+  total_axis = rows[0].region.cells.size - 1
+  var merged = alike.values()
+    .flat_map(parts => merge_fully(parts, total_axis, total_axis + 1))
+    .map(part => Row {
+      region: part.region,
+      outcome: part.members[0].outcome,
+      paths: part.members.flat_map(row => row.paths),
+    })
+
+  if merged.size < rows.size { return with_fewest_limits(merged) }
+
+  if merged.all(row => row.region.cells[total_axis] == [any_total]) {
+    for edit row in merged {
+      row.region = Region { cells: copy row.region.cells[..total_axis] }
+    }
+  }
+
+  merged
+}
+
+// Returns the same orders. Each band of their total has some, and each limit keeps some out.
+fn without_needless_limits(take region: Region) -> Region {
+  total_axis = region.cells.size - 1
+  var bands = List<Span>()
+  for band in region.cells[total_axis].filter(each => region.reaches(each.low, each.high)) {
+    start = if bands.last() is some(last) { last.high + 1 } else { any_total.low }
+    low = if region.reaches(start, band.low - 1) { band.low } else { start }
+    bands = joined(bands + [Span { low, high: band.high }])
+  }
+
+  edit last = bands[bands.size - 1]
+  if last.high < any_total.high and not region.reaches(last.high + 1, any_total.high) {
+    last = Span { low: last.low, high: any_total.high }
+  }
+
+  region.cells[total_axis] = bands
+  region
+}
+
 // How far pieces merge depends on how they're cut and which axis goes first, so each way gets a
 // turn. The last axis is tried first, and wins a tie, which keeps a customer's rows together.
-fn fewest(pieces: [Piece], axis_count: Size) -> List<Part> {
+fn fewest(pieces: [Piece], axis_count: Size) -> List<Part<Piece>> {
   grid = as_parts(cut_to_grid(pieces, axis_count))
   var best = copy grid
   for parts in [grid, as_parts(pieces)] {
@@ -79,7 +135,7 @@ fn fewest(pieces: [Piece], axis_count: Size) -> List<Part> {
   best
 }
 
-fn as_parts(pieces: [Piece]) -> List<Part> {
+fn as_parts(pieces: [Piece]) -> List<Part<Piece>> {
   pieces.map(piece => Part { region: Region.of(piece.box), members: [piece] })
 }
 
@@ -124,7 +180,7 @@ fn Piece.cut_after(self, cuts: [i128], axis: Size) -> List<Piece> {
   pieces + [rest]
 }
 
-fn merge_fully(parts: [Part], first: Size, axis_count: Size) -> List<Part> {
+fn merge_fully<T: Copy>(parts: [Part<T>], first: Size, axis_count: Size) -> List<Part<T>> {
   var merged = copy parts
   loop {
     before = merged.size
@@ -137,8 +193,8 @@ fn merge_fully(parts: [Part], first: Size, axis_count: Size) -> List<Part> {
 }
 
 // Merges the parts that differ on no other axis.
-fn merge_along(axis: Size, take parts: List<Part>) -> List<Part> {
-  var by_other_cells = Map<Region, Part>()
+fn merge_along<T: Copy>(axis: Size, take parts: List<Part<T>>) -> List<Part<T>> {
+  var by_other_cells = Map<Region, Part<T>>()
   for part in take parts {
     var others = copy part.region
     others.cells[axis] = []

@@ -4,6 +4,9 @@ import ./regions { Span }
 // The product of the amounts on two axes, neither of which is ever below zero.
 pub data Total { first: Size, second: Size }
 
+// A band that starts or ends as this does has no limit there.
+pub const any_total = Span { low: 0, high: i128.max_value() }
+
 // The axis after an order's inputs is its total's.
 pub fn value_on(axis: Size, order: [Int], total: Total?) -> i128 {
   if order.get(axis) is some(value) { return value }
