@@ -28,6 +28,10 @@ pub fn Input.argument(self, value: i128) -> Scalar {
   }
 }
 
+pub fn Input.places(self) -> Size {
+  if @values is :amounts(scale) { scale.places } else { 0 }
+}
+
 pub fn Input.label(self, value: i128) -> Text {
   match @values {
     :choices(choices) => choices[Int(value)].label

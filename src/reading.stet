@@ -7,6 +7,7 @@ import ./inputs { Input, Scale }
 import ./numbers { Operator }
 import ./recipes { Unit }
 import ./regions { Region, Span }
+import ./totals { Total, any_total }
 
 // What staff know from the heading, the columns' titles and the note on plain "rounded".
 pub type Key {
@@ -38,7 +39,38 @@ pub fn Key.region(self, conditions: [Text]) -> Region? {
     cells.push(try @cell(axis, words))
   }
 
-  Region { cells }
+  at = @columns.find_where(title => title.contains(" × ")) else return Region { cells }
+  (first_name, second_name) = @columns[at].cut_text(" × ")
+  (first, first_scale) = try @range_named(first_name)
+  (second, second_scale) = try @range_named(try second_name)
+  scale = Scale { ..first_scale, places: first_scale.places + second_scale.places }
+  cells.push(try bands(try conditions.get(at), scale))
+  Region { cells, total: Total { first, second } }
+}
+
+fn Key.range_named(self, name: Str) -> (Size, Scale)? {
+  axis = try @inputs.find_where(input => input.name == name)
+  if @inputs[axis].values is :amounts(scale) { (axis, scale) } else { none }
+}
+
+// Reads a cell under a title such as "quantity × each".
+fn bands(words: Str, scale: Scale) -> List<Span>? {
+  if words == "any" { return [any_total] }
+
+  var spans = List<Span>()
+  for part in words.split_text(", ") {
+    spans.push(
+      try if part.strip_prefix("up to ") is some(high) {
+        between(any_total.low, try steps(high, scale))
+      } else if part.strip_suffix(" or more") is some(low) {
+        between(try steps(low, scale), any_total.high)
+      } else {
+        stretch(part, scale)
+      }
+    )
+  }
+
+  spans
 }
 
 fn Key.cell(self, axis: Size, words: Str) -> List<Span>? {
@@ -86,8 +118,10 @@ fn runs(values: [i128]) -> List<Span> {
 
 fn stretch(words: Str, scale: Scale) -> Span? {
   (first, last) = words.cut_text(" to ")
-  low = try steps(first, scale)
-  high = try steps(last else first, scale)
+  between(try steps(first, scale), try steps(last else first, scale))
+}
+
+fn between(low: i128, high: i128) -> Span? {
   if low <= high { Span { low, high } } else { none }
 }
 

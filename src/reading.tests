@@ -16,6 +16,20 @@ test "conditions are found by their columns' titles" {
   expect key().region([each("2.50 to 1.00", "0.005", "any but 0.05", ""), "any"]) is none
 }
 
+fn totals_in(words: Str, title: Str = "length × each") -> Region? {
+  ranges = declared.parse_all(["tier=a,b", "length=0.1..9.9", "each=0.01..99.99"])
+  Key(ranges, ["tier", title], :dollars, none).region(["a", words])
+}
+
+test "a total has the places of both its ranges" {
+  expect totals_in("any")?.total == Total { first: 1, second: 2 }
+  expect totals_in("any")?.cells[3] == [any_total]
+  expect totals_in("up to 0.500, 0.700, 1.000 to 2.000, 5.001 or more")?.cells[3]
+    == [span(0, 500), span(700, 700), span(1000, 2000), span(5001, any_total.high)]
+  expect totals_in(each("up to 0.0005", "up to -1", "over 5", "any but 5", "")) is none
+  expect totals_in("any", each("tier × each", "length × cost")) is none
+}
+
 expect tiers("any") == [span(0, 3)]
 expect tiers("retail, trade, pro") == [span(0, 1), span(3, 3)]
 expect tiers("any but 'any'") == [span(0, 1), span(3, 3)]

@@ -8,6 +8,7 @@ import ./recipes { Unit }
 import ./regions { Region, Span, is_within, matches }
 import ./syntax { Refusal }
 import ./tables { Outcome, Row }
+import ./totals { any_total }
 import ./wording { Style }
 
 // A cell wraps at its commas to stay within these widths.
@@ -67,12 +68,7 @@ pub fn Sheet.of(take checked: Checked, inputs: [Input], unit: Unit) -> Sheet {
   style = Style { names: inputs.map(input => input.name), usual: usual_rounding(rows) }
   axes = deciding_axes(rows, inputs)
   is_explained = rows.any(row => row.outcome.roundings().has(style.usual))
-  key = Key(
-    inputs,
-    axes.map(axis => inputs[axis].name),
-    unit,
-    if is_explained { style.usual } else { none },
-  )
+  key = Key(inputs, titles(rows, inputs, axes), unit, if is_explained { style.usual } else { none })
 
   var entries = List<Entry>()
   for at, row in rows {
@@ -119,11 +115,21 @@ fn deciding_axes(rows: [Row], inputs: [Input]) -> List<Size> {
   axes
 }
 
+fn titles(rows: [Row], inputs: [Input], axes: [Size]) -> List<Text> {
+  names = axes.map(axis => inputs[axis].name)
+  total = rows[0].region.total else return names
+  names + ["{inputs[total.first].name} × {inputs[total.second].name}"]
+}
+
 fn write(row: Row, example: Example, inputs: [Input], axes: [Size], style: Style) -> Entry {
+  var conditions = axes.map(axis => condition(inputs[axis], row.region.cells[axis]))
+  if row.region.total is some(total) {
+    places = inputs[total.first].places() + inputs[total.second].places()
+    conditions.push(row.region.cells[inputs.size].map(each => band(each, places)).join(", "))
+  }
+
   Entry {
-    conditions: axes.map(
-      axis => wrap(condition(inputs[axis], row.region.cells[axis]), condition_width)
-    ),
+    conditions: conditions.map(words => wrap(words, condition_width)),
     price: price(row.outcome, style).flat_map(sentence => wrap(sentence, price_width)),
     example: wrap(example_order(inputs, example.order), example_width),
     cost: if example.answer is :cents(_) { example.answer.text() } else { "-" },
@@ -151,6 +157,17 @@ fn condition(input: Input, cell: [Span]) -> Text {
     "any but {listed(input, left_out)}"
   } else {
     listed(input, cell)
+  }
+}
+
+fn band(span: Span, places: Size) -> Text {
+  low = Fraction.of(span.low).shifted(-places).text(places)
+  high = Fraction.of(span.high).shifted(-places).text(places)
+  match (span.low != any_total.low, span.high != any_total.high) {
+    (false, false) => "any"
+    (false, true) => "up to {high}"
+    (true, false) => "{low} or more"
+    (true, true) => if span.is_single() { low } else { "{low} to {high}" }
   }
 }
 

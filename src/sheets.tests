@@ -56,6 +56,14 @@ test "a function with no ranges, or with a long list of them, reads back" {
   expect sheet.entries[1].conditions == [["-7, 1, 5 to 6, 300,", "4000, 50000"]]
 }
 
+test "a band of totals shows just the limits that it has" {
+  expect band(any_total, 2) == "any"
+  expect band(Span { ..any_total, high: 50_000 }, 2) == "up to 500.00"
+  expect band(Span { ..any_total, low: 50_001 }, 2) == "500.01 or more"
+  expect band(Span { low: 50_000, high: 149_999 }, 0) == "50000 to 149999"
+  expect band(Span.of(50), 3) == "0.050"
+}
+
 test "words that would be misread are refused" {
   // This would be "that × each, less (that, left over from lots of 7)".
   expect sheet_of("that, each", "that * each - that * each % 7", [
