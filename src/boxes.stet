@@ -81,6 +81,30 @@ pub fn Orders.highest(self) -> List<Int> {
   @moved_inside(@without_total().spans.map(span => Int(span.high)))
 }
 
+// Returns up to `count` orders whose totals are near a target, and at most two for each value of
+// the narrower range. The first is the nearest of all, and the lowest of any that tie.
+pub fn Orders.nearest(self, target: i128, count: Size) -> List<List<Int>> {
+  total = @total else panic("the box has a total")
+  (few, many, factors) = @tight().factors(total)
+  var order = @lowest(), best = List<(i128, List<Int>)>()
+  for value in Int(factors.few.low)..=Int(factors.few.high) {
+    partners = factors.partners(value) else continue
+    below = if value == 0 { partners.low } else { target / value }
+    for partner in [below, below + 1].map(each => each.clamp(partners.low, partners.high)) {
+      distance = (value * partner - target).abs()
+      if best.size == count and distance > best[count - 1].0 { continue }
+
+      order[few] = value
+      order[many] = Int(partner)
+      best.push_unique((distance, order))
+      best.sort()
+      best.truncate(count)
+    }
+  }
+
+  best.map(((_, each)) => each)
+}
+
 // Moves an order that's within the inputs' spans until its total is within the box too.
 pub fn Orders.moved_inside(self, take order: List<Int>) -> List<Int> {
   total = @total else return order

@@ -23,6 +23,13 @@ test "a box's orders are the ones that trying each pair finds" (patch: Patch) {
   }
 }
 
+test "the nearest order is the one that trying each finds" (patch: Patch, target: u8) {
+  orders = patch.orders()
+  nearest = orders.min_by(order => (order[0] * order[1] - target).abs()) else return
+  found = patch.box().nearest(target, 3)
+  expect found[0] == nearest and found.all(order => orders.has(order))
+}
+
 test "a total may be as large as two of the largest Ints make it" {
   widest = span(0, Int.max_value())
   box = totaled(widest, widest)

@@ -7,7 +7,7 @@ import ./precision
 import ./regions { Span, is_declared, is_within, matches }
 import ./syntax { Refusal }
 import ./tables { Row, Table }
-import ./trials { Answer, Answers }
+import ./trials { Answer, Answers, Trial }
 
 // An order, and the original function's answer for it.
 pub data Example { order: List<Int>, answer: Answer }
@@ -47,9 +47,10 @@ pub fn check(take table: Table, inputs: [Input], answers: Answers) -> Checked {
 
   var examples = List<Example>(), drifts = List<Drift>()
   for at, row in table.rows {
-    found = find_drifts(at, row, inputs, answers)
+    tried = trials.for_row(row, inputs)
+    found = find_drifts(at, row, tried, inputs, answers)
     examples.push(
-      pick_example(row, table.ranges, inputs, answers) else fail no_example(found[0], inputs)
+      pick_example(row, tried, table.ranges, answers) else fail no_example(found[0], inputs)
     )
     drifts.extend(found)
   }
@@ -57,52 +58,55 @@ pub fn check(take table: Table, inputs: [Input], answers: Answers) -> Checked {
   Checked { table, examples, drifts }
 }
 
-fn pick_example(row: Row, ranges: [Span], inputs: [Input], answers: Answers) -> Example? {
+fn pick_example(row: Row, tried: [Trial], ranges: [Span], answers: Answers) -> Example? {
   claim if result is some(example) {
     illustrates(example, row)
       and is_within(example.order, ranges)
       and answers.get(example.order) == example.answer
   }
 
-  for path in row.paths {
-    for order in trials.orders_for(path, inputs) {
-      if not (is_declared(order, ranges) and row.region.has(order)) {
-        panic("a row has a stray path")
-      }
-
-      answer = by_hand(row, order)
-      if answer is not :other(_) and answers.get(order) == answer {
-        return Example { order, answer }
-      }
+  for trial in tried {
+    order = trial.order
+    if not (is_declared(order, ranges) and row.region.has(order)) {
+      panic("a row has a stray path")
     }
+
+    answer = by_hand(row, order)
+    if answer is not :other(_) and answers.get(order) == answer { return Example { order, answer } }
   }
 
   none
 }
 
 // Fails if the row and the function disagree for any reason but a known risk.
-fn find_drifts(at: Size, row: Row, inputs: [Input], answers: Answers) -> List<Drift> {
+fn find_drifts(
+  at: Size,
+  row: Row,
+  tried: [Trial],
+  inputs: [Input],
+  answers: Answers,
+) -> List<Drift> {
   var drifts = List<Drift>()
-  for path in row.paths {
-    for order in trials.orders_for(path, inputs) {
-      if not row.region.has(order) { panic("a row has a stray path") }
+  for trial in tried {
+    path = row.paths[trial.path]
+    order = trial.order
+    if not row.region.has(order) { panic("a row has a stray path") }
 
-      example = Example {
-        order,
-        answer: answers.get(order) else panic("every path's orders were tried"),
-      }
-
-      expected = as_python(path, row, order)
-      if example.answer != expected { fail mismatch(path.line, example, expected, inputs) }
-
-      exact = by_hand(row, order)
-      if example.answer == exact { continue }
-      risk = risk_of(path, row) else fail mismatch(path.line, example, exact, inputs)
-
-      // Such a float has lost whole cents, which is more than a rounding that went the other way.
-      if risk == :long_float { fail mismatch(path.line, example, exact, inputs) }
-      drifts.push(Drift { row: at, line: path.line, risk, example, by_hand: exact })
+    example = Example {
+      order,
+      answer: answers.get(order) else panic("every path's orders were tried"),
     }
+
+    expected = as_python(path, row, order)
+    if example.answer != expected { fail mismatch(path.line, example, expected, inputs) }
+
+    exact = by_hand(row, order)
+    if example.answer == exact { continue }
+    risk = risk_of(path, row) else fail mismatch(path.line, example, exact, inputs)
+
+    // Such a float has lost whole cents, which is more than a rounding that went the other way.
+    if risk == :long_float { fail mismatch(path.line, example, exact, inputs) }
+    drifts.push(Drift { row: at, line: path.line, risk, example, by_hand: exact })
   }
 
   drifts

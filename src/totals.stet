@@ -4,14 +4,15 @@ import ./regions { Span }
 // The product of the amounts on two axes, neither of which is ever below zero.
 pub data Total { first: Size, second: Size }
 
+pub fn Total.in_order(self, order: [Int]) -> i128 { i128(order[@first]) * order[@second] }
+
 // A band that starts or ends as this does has no limit there.
 pub const any_total = Span { low: 0, high: i128.max_value() }
 
 // The axis after an order's inputs is its total's.
 pub fn value_on(axis: Size, order: [Int], total: Total?) -> i128 {
   if order.get(axis) is some(value) { return value }
-  Total { first, second } = total else panic("only a total has an axis after the inputs")
-  i128(order[first]) * order[second]
+  (total else panic("only a total has an axis after the inputs")).in_order(order)
 }
 
 // Returns the lowest and the highest total of two spans.

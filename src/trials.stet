@@ -8,35 +8,77 @@ import ./python { Reply }
 import ./recipes { Unit }
 import ./regions { Span }
 import ./syntax { Constant }
-import ./tables { Table }
+import ./tables { Row, Table }
+import ./totals { any_total }
 
 pub type Answer = cents(Fraction) | no_price(Text) | other(Text)
 
 // The original function's answer for each order that was tried.
 pub type Answers = Map<List<Int>, Answer>
 
+// An order to try, and the position in its row of the path that it takes.
+pub data Trial { path: Size, order: List<Int> }
+
 const scattered_orders = 5
+const orders_near_a_limit = 5
+
+// They come in the order in which they'd make good examples.
+pub fn for_row(row: Row, inputs: [Input]) -> List<Trial> {
+  var trials = favorites(row, inputs).map(order => Trial {
+    path: row.paths.find_where(path => path.box.has(order)) else panic("a row has a stray order"),
+    order,
+  })
+
+  for at, path in row.paths {
+    for order in orders_for(path, inputs) { trials.push(Trial { path: at, order }) }
+  }
+
+  trials
+}
+
+// Disputes arise near a limit on the total. With no limit, a total may still have cut up the row,
+// and left its round order on a later path.
+fn favorites(row: Row, inputs: [Input]) -> List<List<Int>> {
+  total = row.paths[0].box.total else return []
+  band = row.region.cells.get(inputs.size)?.first() else any_total
+  if band == any_total { return [round_order(row.paths[0], inputs)] }
+
+  limit = if band.low == any_total.low { band.high } else { band.low }
+  var orders = row.paths.flat_map(path => path.box.nearest(limit, orders_near_a_limit)).sorted()
+  orders.sort_by(order => (total.in_order(order) - limit).abs())
+  orders.truncate(orders_near_a_limit)
+  orders
+}
 
 // The first is the easiest to work by hand. The ends are where a wrong threshold would show, and
 // the rest are seldom round numbers, so that they try the rounding.
-pub fn orders_for(path: Path, inputs: [Input]) -> List<List<Int>> {
+fn orders_for(path: Path, inputs: [Input]) -> List<List<Int>> {
+  box = path.box.tight()
   var orders: List<List<Int>> = [
-    List.filled_by(inputs.size, axis => match inputs[axis].values {
-      :choices(_) => Int(path.box.spans[axis].low)
-      :amounts(_) => round_number_in(path.box.spans[axis])
-    }),
-    path.box.spans.map(span => Int(span.low)),
-    path.box.spans.map(span => Int(span.high)),
+    box.moved_inside(round_order(path, inputs)),
+    box.lowest(),
+    box.highest(),
   ]
+  if box.total is not none {
+    band = box.spans[box.last_axis()]
+    orders.extend(box.nearest(band.low, 1) + box.nearest(band.high, 1))
+  }
 
   var generator = random.new(1)
   for _ in 0..scattered_orders {
-    orders.push_unique(path.box.spans.map(span => {
+    orders.push_unique(box.moved_inside(box.without_total().spans.map(span => {
       Int(span.low + (span.high - span.low) * generator.below(1_000_001) / 1_000_000)
-    }))
+    })))
   }
 
   orders
+}
+
+fn round_order(path: Path, inputs: [Input]) -> List<Int> {
+  List.filled_by(inputs.size, axis => match inputs[axis].values {
+    :choices(_) => Int(path.box.spans[axis].low)
+    :amounts(_) => round_number_in(path.box.spans[axis])
+  })
 }
 
 // Aims for a typical size, such as 20 in 1..500, where the middle would be a huge order.
@@ -51,8 +93,8 @@ fn round_number_in(span: Span) -> Int {
 }
 
 pub fn ask(source: [u8], function: Str, inputs: [Input], table: Table, unit: Unit) -> Answers {
-  paths = table.rows.flat_map(row => row.paths)
-  orders = Set.of(paths.flat_map(path => orders_for(path, inputs))).keys()
+  tried = table.rows.flat_map(row => for_row(row, inputs))
+  orders = Set.of(tried.map(trial => trial.order)).keys()
   calls = orders.map(
     order => List.filled_by(inputs.size, axis => constant_of(inputs[axis].argument(order[axis])))
   )
