@@ -742,3 +742,242 @@ test "a capped share that can be over the total is refused, whatever the cap" wi
     expect run_command(shelf_prices) == stopped(1, "prices.py, line 6: {reason}")
   })
 }
+
+test "a discount that goes by spend gets a column for the total" with scenarios {
+  source = """
+    def price(tier, quantity, list_cents):
+        total = quantity * list_cents
+        if tier == "retail":
+            return total
+        percent = 5
+        if total >= 50000:
+            percent = 8
+        if total >= 150000:
+            percent = 12
+        return (total * (100 - percent) + 50) // 100
+    """
+  expected = """
+    Prices from price, for orders within these ranges:
+      tier        retail, trade
+      quantity    1 to 500
+      list_cents  1 to 100000
+
+    Row  tier    quantity × list_cents  Price in cents                            Example order            Costs
+    ---  ------  ---------------------  ----------------------------------------  --------------------  --------
+    1    retail  any                    quantity × list_cents                     retail, quantity 20,    $60.00
+                                                                                  list_cents 300
+    2    trade   up to 49999            quantity × list_cents, less 5%, rounded   trade, quantity 1,     $474.99
+                                                                                  list_cents 49999
+    3    trade   50000 to 149999        quantity × list_cents, less 8%, rounded   trade, quantity 1,     $460.00
+                                                                                  list_cents 50000
+    4    trade   150000 or more         quantity × list_cents, less 12%, rounded  trade, quantity 2,    $1320.00
+                                                                                  list_cents 75000
+
+    Each order matches exactly one row. Work a price from left to right.
+    Every example was checked by calling the original function.
+    Rounding is to a whole number unless a row says otherwise.
+    Plain "rounded" means rounded with halves up.
+
+    """
+  with_file(source, () => {
+    expect run_command("prices.py price tier=retail,trade quantity=1..500 list_cents=1..100000")
+      == CommandResult { stdout: expected }
+  })
+}
+
+test "a limit in dollars has the places of both ranges" with scenarios {
+  source = """
+    DELIVERY = 79
+
+
+    def price(quantity, each):
+        total = quantity * each
+        if total > 500:
+            return total
+        return total + DELIVERY
+    """
+  expected = """
+    Prices from price, for orders within these ranges:
+      quantity  1 to 500
+      each      0.01 to 299.99
+
+    Row  quantity × each  Price in dollars          Example order              Costs
+    ---  ---------------  ------------------------  -----------------------  -------
+    1    up to 500.00     quantity × each, plus 79  quantity 2, each 250.00  $579.00
+    2    500.01 or more   quantity × each           quantity 3, each 166.67  $500.01
+
+    Each order matches exactly one row. Work a price from left to right.
+    Every example was checked by calling the original function.
+
+    """
+  with_file(source, () => {
+    expect run_command("prices.py price quantity=1..500 each=0.01..299.99 --dollars")
+      == CommandResult { stdout: expected }
+  })
+}
+
+test "a limit is on the plain total, though the function tests a discounted one" with scenarios {
+  source = """
+    PERCENT = \{"trade": 5, "pro": 10}
+
+
+    def delivery(goods):
+        return 0 if goods >= 50000 else 7900
+
+
+    def price(tier, quantity, list_cents):
+        goods = quantity * list_cents * (100 - PERCENT[tier]) // 100
+        return goods + delivery(goods)
+    """
+  expected = """
+    Prices from price, for orders within these ranges:
+      tier        trade, pro
+      quantity    1 to 500
+      list_cents  1 to 20000
+
+    Row  tier   quantity × list_cents  Price in cents                                  Example order         Costs
+    ---  -----  ---------------------  ----------------------------------------------  ------------------  -------
+    1    trade  up to 52631            quantity × list_cents, less 5%, rounded down,   trade, quantity 5,  $578.98
+                                       plus 7900                                       list_cents 10526
+    2    trade  52632 or more          quantity × list_cents, less 5%, rounded down    trade, quantity 3,  $500.00
+                                                                                       list_cents 17544
+    3    pro    up to 55555            quantity × list_cents, less 10%, rounded down,  pro, quantity 5,    $578.99
+                                       plus 7900                                       list_cents 11111
+    4    pro    55556 or more          quantity × list_cents, less 10%, rounded down   pro, quantity 4,    $500.00
+                                                                                       list_cents 13889
+
+    Each order matches exactly one row. Work a price from left to right.
+    Every example was checked by calling the original function.
+    Rounding is to a whole number unless a row says otherwise.
+
+    """
+  with_file(source, () => {
+    expect run_command("prices.py price tier=trade,pro quantity=1..500 list_cents=1..20000")
+      == CommandResult { stdout: expected }
+  })
+}
+
+test "a small quantity gets no row for a total that it can't reach" with scenarios {
+  source = """
+    def price(quantity, list_cents):
+        total = quantity * list_cents
+        if quantity < 50:
+            if total >= 1000000:
+                return total - 50000
+            return total
+        if total >= 1000000:
+            return total - 100000
+        return total - 25
+    """
+  expected = """
+    Prices from price, for orders within these ranges:
+      quantity    1 to 500
+      list_cents  100 to 10000
+
+    Row  quantity   quantity × list_cents  Price in cents                      Example order                      Costs
+    ---  ---------  ---------------------  ----------------------------------  ------------------------------  --------
+    1    1 to 49    any                    quantity × list_cents               quantity 7, list_cents 1000       $70.00
+    2    50 to 500  up to 999999           quantity × list_cents, less 25      quantity 111, list_cents 9009   $9999.74
+    3    50 to 500  1000000 or more        quantity × list_cents, less 100000  quantity 100, list_cents 10000  $9000.00
+
+    Each order matches exactly one row. Work a price from left to right.
+    Every example was checked by calling the original function.
+
+    """
+  with_file(source, () => {
+    expect run_command("prices.py price quantity=1..500 list_cents=100..10000")
+      == CommandResult { stdout: expected }
+  })
+}
+
+test "a minimum and a maximum order get rows with no price" with scenarios {
+  source = """
+    from decimal import Decimal
+
+    FEE = \{"retail": Decimal("4.50"), "trade": Decimal("0")}
+
+
+    def price(tier: str, quantity: int, each: Decimal):
+        total = quantity * each
+        if total < 25:
+            raise ValueError("under the minimum order")
+        if total > 10000:
+            raise ValueError("call the desk")
+        return total + FEE[tier]
+    """
+  expected = """
+    Prices from price, for orders within these ranges:
+      tier      retail, trade
+      quantity  1 to 200
+      each      0.50 to 99.99
+
+    Row  tier    quantity × each    Price in dollars                   Example order                    Costs
+    ---  ------  -----------------  ---------------------------------  ------------------------------  ------
+    1    retail  25.00 to 10000.00  quantity × each, plus 4.50         retail, quantity 1, each 25.00  $29.50
+    2    any     up to 24.99        no price: under the minimum order  retail, quantity 1, each 24.99       -
+    3    any     10000.01 or more   no price: call the desk            retail, quantity 101,                -
+                                                                       each 99.01
+    4    trade   25.00 to 10000.00  quantity × each                    trade, quantity 1, each 25.00   $25.00
+
+    Each order matches exactly one row. Work a price from left to right.
+    Every example was checked by calling the original function.
+
+    """
+  with_file(source, () => {
+    expect run_command(
+      "prices.py price tier=retail,trade quantity=1..200 each=0.50..99.99 --dollars"
+    ) == CommandResult { stdout: expected }
+  })
+}
+
+test "a float that lands on the wrong side of a limit is refused" with scenarios {
+  source = """
+    def price(quantity, each):
+        total = quantity * each
+        if total > 99:
+            return total
+        return total + 12
+    """
+  reason = "floating-point error puts the total on the wrong side of this limit"
+  with_file(source, () => {
+    expect run_command("prices.py price quantity=1..60 each=0.01..99.99 --dollars")
+      == stopped(1, "prices.py, line 3: {reason}, for the order quantity=45, each=2.20")
+  })
+}
+
+test "a crash at just the highest total is named" with scenarios {
+  source = """
+    REBATE = \{"trade": 2500}
+
+
+    def price(tier, quantity, list_cents):
+        total = quantity * list_cents
+        if total >= 400000:
+            return total - REBATE[tier]
+        return total
+    """
+  reason = "a key is missing from a dict"
+  with_file(source, () => {
+    expect run_command("prices.py price tier=trade,pro quantity=1..200 list_cents=1..2000")
+      == stopped(
+        1,
+        "prices.py, line 7: {reason}, for the order tier=pro, quantity=200, list_cents=2000",
+      )
+  })
+}
+
+test "a unit price that's rounded before it's multiplied is still refused" with scenarios {
+  source = """
+    def price(quantity, list_cents):
+        each = list_cents * 90 // 100
+        goods = quantity * each
+        if goods >= 50000:
+            return goods
+        return goods + 7900
+    """
+  reason = "this condition depends on two ranges at once, which rows can't show"
+  with_file(source, () => {
+    expect run_command("prices.py price quantity=1..500 list_cents=1..20000")
+      == stopped(1, "prices.py, line 4: {reason}")
+  })
+}

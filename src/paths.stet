@@ -2,12 +2,15 @@
 //
 // The function is run on a box of orders. Where they'd part ways, the box is cut up and the run
 // starts again on each part. So a path that no order takes is never followed at all.
+import ./bands { Band }
 import ./boxes { Orders }
 import ./formulas { Formula }
 import ./inputs { BadDeclaration, Input, describe_order }
+import ./numbers { decimal_digits }
 import ./regions { Span }
 import ./syntax { Expression, Function, NoPrice, Program, Refusal, Statement, Target }
-import ./values { Crash, Misfit, Place, Split, Value }
+import ./thresholds { Comparison }
+import ./values { Crash, Misfit, OnTotal, Place, Settled, Split, Value, explain }
 
 // Every order in the box takes the same branches, and ends at that line.
 pub data Path { box: Orders, line: Int, ending: Ending }
@@ -17,27 +20,59 @@ pub type Ending = price(Formula) | no_price(NoPrice)
 type Variable = known(Value) | choice(Size)
 type Locals = Map<Text, Variable>
 
-type Run { inputs: [Input], helpers: [Function], constants: [Value], box: read Orders }
+type Explorer { program: read Program, inputs: [Input], constants: [Value] }
+type Pending { box: Orders, settled: List<Settled> = [] }
+
+type Run {
+  inputs: [Input],
+  helpers: [Function],
+  constants: [Value],
+  box: read Orders,
+  settled: [Settled],
+}
+
 type Returned { line: Int, value: Value }
 type Raised { line: Int, reason: NoPrice }
 
-// The inputs have to have come from `bind`.
+// The inputs have to have come from `bind`. Either every path's box has the same total, or none has
+// one.
 pub fn explore(program: Program, inputs: [Input]) -> List<Path> {
   constants = program.constants.map(Value.of_constant)
-  var paths = List<Path>(), pending = List<Orders>()
-  pending.push(Orders { spans: inputs.map(input => input.range) })
-  while pending.pop() is some(box) {
-    path = Run { inputs, helpers: program.helpers, constants, box }.follow(
-      program.pricing
-    ) catch e {
-      lowest = box.lowest()
+  Explorer { program, inputs, constants }.paths_in(Orders {
+    spans: inputs.map(input => input.range),
+  })
+}
+
+fn Explorer.paths_in(self, whole: Orders) -> List<Path> {
+  var paths = List<Path>(), pending: List<Pending> = [Pending { box: whole }]
+  while pending.pop() is some(Pending { box, settled }) {
+    if box.is_empty() { continue }
+
+    run = Run { inputs: @inputs, helpers: @program.helpers, constants: @constants, box, settled }
+    path = run.follow(@program.pricing) catch e {
       match e {
         Split(split) => {
-          for span in reverse split.spans { pending.push(box.part(split.axis, span)) }
+          for span in reverse split.spans {
+            pending.push(Pending { box: box.part(split.axis, span), settled })
+          }
+
           continue
         }
-        Crash(crash) => fail for_order(crash.line, crash.reason, inputs, crash.order else lowest)
-        Misfit(misfit) => fail for_order(misfit.line, misfit.reason, inputs, lowest)
+        OnTotal(open) => {
+          if box.total is none { return @paths_in(with_total(whole, open)) }
+
+          for band in reverse @bands(open, box) {
+            pending.push(Pending {
+              box: box.part(box.last_axis(), band.span),
+              settled: settled + [Settled { comparison: open.comparison, holds: band.holds }],
+            })
+          }
+
+          continue
+        }
+        Crash(crash) =>
+          fail for_order(crash.line, crash.reason, @inputs, crash.order else box.lowest())
+        Misfit(misfit) => fail for_order(misfit.line, misfit.reason, @inputs, box.lowest())
         Raised(raised) => Path { box, line: raised.line, ending: :no_price(raised.reason) }
         Refusal(refusal) => fail refusal
       }
@@ -47,6 +82,40 @@ pub fn explore(program: Program, inputs: [Input]) -> List<Path> {
   }
 
   paths
+}
+
+// Only a condition that rows couldn't otherwise show brings in a total. Then the search starts
+// again, so that every condition on it goes by it.
+fn with_total(declared: Orders, open: OnTotal) -> Orders {
+  if [open.total.first, open.total.second].any(axis => declared.spans[axis].low < 0) {
+    fail Refusal { line: open.line, reason: explain(:several_amounts) }
+  }
+
+  declared.with_total(open.total)
+}
+
+fn Explorer.bands(self, open: OnTotal, box: Orders) -> List<Band> {
+  by_hand = open.comparison.bands(box) catch e {
+    fail Refusal { line: open.line, reason: explain(e) }
+  }
+
+  strays = open.comparison.strays(by_hand, box)
+  if strays.boxes.first() is some(stray) {
+    fail for_order(open.line, wrong_side(open.comparison), @inputs, stray.lowest())
+  }
+
+  if strays.gave_up { fail Refusal { line: open.line, reason: explain(:unclear) } }
+  by_hand
+}
+
+fn wrong_side(comparison: Comparison) -> Text {
+  culprit = if comparison.kinds().has(:float) {
+    "floating-point error"
+  } else {
+    "keeping only {decimal_digits} digits"
+  }
+
+  "{culprit} puts the total on the wrong side of this limit"
 }
 
 fn for_order(line: Int, reason: Str, inputs: [Input], order: [Int]) -> Refusal {
@@ -102,7 +171,7 @@ fn Run.call(self, function: Function, take arguments: Locals) -> Returned {
   @block(function.body, edit locals) else Returned { line: function.line, value: :nothing }
 }
 
-fn Run.place(self, line: Int) -> Place { Place { line, box: @box } }
+fn Run.place(self, line: Int) -> Place { Place { line, box: @box, settled: @settled } }
 
 // Returns none if the block ends without a `return`.
 fn Run.block(self, body: [Statement], edit locals: Locals) -> Returned? {
@@ -119,7 +188,7 @@ fn Run.block(self, body: [Statement], edit locals: Locals) -> Returned? {
       :decline(reason, parts) => {
         // A message that can't be followed does no harm, since it isn't shown.
         for part in parts {
-          _ = @evaluate(part, locals) catch Refusal(_) | Misfit(_) {}
+          _ = @evaluate(part, locals) catch Refusal(_) | Misfit(_) | OnTotal(_) {}
         }
 
         fail Raised { line: statement.line, reason }

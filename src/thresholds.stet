@@ -6,10 +6,13 @@
 import ./bands { Band, Obstacle, Test }
 import ./boxes { Orders }
 import ./formulas { Formula }
+import ./numbers { Kind }
 import ./regions { Span }
 
 // It has to depend only on the total of any box that it's used with.
 pub data Comparison { left: Formula, test: Test, right: Formula }
+
+pub fn Comparison.kinds(self) -> List<Kind> { @left.step_kinds() + @right.step_kinds() }
 
 // Cuts the box's totals into bands, in each of which it has one answer by hand.
 pub fn Comparison.bands(self, box: Orders) -> List<Band> {
@@ -36,9 +39,7 @@ pub data Strays { boxes: List<Orders>, gave_up: Bool = false }
 
 // Finds the orders for which Python's answer isn't the one by hand, with the lowest first.
 pub fn Comparison.strays(self, by_hand: [Band], box: Orders) -> Strays {
-  if (@left.step_kinds() + @right.step_kinds()).all(kind => kind == :whole) {
-    return Strays { boxes: [] }
-  }
+  if @kinds().all(kind => kind == :whole) { return Strays { boxes: [] } }
 
   axes = @left.axes() + @right.axes()
   var pending = by_hand.map(band => (box.part(box.last_axis(), band.span), band.holds)).reversed()

@@ -2,15 +2,18 @@
 //
 // An operation whose answer isn't the same all through the box fails with a Split.
 import unicode
-import ./bands { Obstacle, Test }
+import ./bands { Obstacle, Test, Verdict }
 import ./boxes { Orders }
 import ./crashes { Hazard }
 import ./formulas { Formula }
 import ./fractions { Fraction }
 import ./inputs { Scalar, Scale }
 import ./numbers { Kind, Number, Operator, decimal_digits, result_kinds }
+import ./products
 import ./regions { Span }
 import ./syntax { Builtin, Constant, Refusal, Relation, Shape }
+import ./thresholds { Comparison }
+import ./totals { Total }
 
 pub type Value =
   | number(Formula)
@@ -23,6 +26,9 @@ pub type Value =
 // The box has to be cut into these parts along an axis, and each followed by itself.
 pub data Split { axis: Size, spans: List<Span> }
 
+// The comparison depends only on that total, and its answer isn't known for the box.
+pub data OnTotal { line: Int, comparison: Comparison, total: Total }
+
 // Python would raise an error here that the function's author didn't write. It would for every
 // order in the box, unless one is given.
 pub data Crash { line: Int, reason: Text, order: List<Int>? = none }
@@ -31,8 +37,11 @@ pub data Crash { line: Int, reason: Text, order: List<Int>? = none }
 // Python would usually crash, as on `None * 2`, but not always, as on `"a" * 2`.
 pub data Misfit { line: Int, reason: Text }
 
+// A comparison on the total, and its answer for every order in some box.
+pub data Settled { comparison: Comparison, holds: Bool }
+
 // The line that's being followed, and the orders that reach it.
-pub data Place { line: Int, box: read Orders }
+pub data Place { line: Int, box: read Orders, settled: [Settled] }
 
 pub fn Value.of_scalar(scalar: Scalar) -> Value {
   match scalar {
@@ -74,18 +83,32 @@ pub fn Place.refusal(self, reason: Str) -> Refusal { Refusal { line: @line, reas
 pub fn Place.crash(self, reason: Str) -> Crash { Crash { line: @line, reason } }
 pub fn Place.misfit(self, reason: Str) -> Misfit { Misfit { line: @line, reason } }
 
-table explain(obstacle: Obstacle) -> Str {
+pub table explain(obstacle: Obstacle) -> Str {
   :several_amounts => "this condition depends on two ranges at once, which rows can't show"
   :too_many_bands  => "this condition keeps switching on and off across a range, which rows can't show"
   :unclear         => "this condition is too close to call across the declared ranges"
 }
 
 fn Place.holds(self, left: Formula, test: Test, right: Formula) -> Bool {
-  match bands.compare(left, test, right, @box) {
+  if @total_behind(left, right) is some(total) {
+    comparison = Comparison { left, test, right }
+    known = @settled.first_where(each => each.comparison == comparison)
+    return known?.holds else fail OnTotal { line: @line, comparison, total }
+  }
+
+  match bands.compare_loosely(left, test, right, @box) {
     :always(answer) => answer
     :bands(axis, spans) => fail Split { axis, spans }
-    :unsupported(obstacle) => fail @refusal(explain(obstacle))
+    :unsupported(obstacle) => {
+      total = products.total_behind(left, right, @box) else fail @refusal(explain(obstacle))
+      fail OnTotal { line: @line, comparison: Comparison { left, test, right }, total }
+    }
   }
+}
+
+// Returns the box's total, if it has one and that's all that the two sides differ by.
+fn Place.total_behind(self, left: Formula, right: Formula) -> Total? {
+  if @box.total is none { none } else { products.total_behind(left, right, @box) }
 }
 
 pub fn Place.is_true(self, value: Value) -> Bool {
@@ -320,7 +343,7 @@ fn Place.extreme(self, operator: Operator, arguments: [Value]) -> Formula {
   var best = @number(candidates.first() else fail @crash("there's nothing to pick from"))
   for candidate in candidates[1..] {
     next = @number(candidate)
-    match bands.compare(next, if operator == :least { :below } else { :above }, best, @box) {
+    match @compare_to_pick(next, if operator == :least { :below } else { :above }, best) {
       :always(is_better) => if is_better { best = next }
       :bands(axis, spans) => fail Split { axis, spans }
       :unsupported(_) => best = @combine(best, operator, next)
@@ -328,4 +351,11 @@ fn Place.extreme(self, operator: Operator, arguments: [Value]) -> Formula {
   }
 
   best
+}
+
+// A min or max of the total makes no rows, so it's the same in every band of totals.
+fn Place.compare_to_pick(self, next: Formula, test: Test, best: Formula) -> Verdict {
+  box = @box.without_total()
+  if @total_behind(next, best) is none { return bands.compare(next, test, best, box) }
+  :always(bands.decide(next, test, best, box) else return :unsupported(:several_amounts))
 }

@@ -25,8 +25,8 @@ SYNTAX = [
 
 # Rows can show one of these only if the branches around it leave few enough orders.
 CONDITIONS = [
-    "quantity % 2 == 0", "quantity % 7 == 3", "quantity // 4 % 2", "quantity * each > 2995",
-    "each - quantity == 190", "min(quantity * each, 2995) == 2995", "quantity * 0.1 * 3 == quantity * 0.3",
+    "quantity % 2 == 0", "quantity % 7 == 3", "quantity // 4 % 2", "quantity * (each + 1) > 2995",
+    "each - quantity == 190", "quantity * (each * 9 // 10) > 2695", "quantity * 0.1 * 3 == quantity * 0.3",
 ]
 
 
