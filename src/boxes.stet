@@ -18,6 +18,13 @@ pub fn Orders.part(self, axis: Size, span: Span) -> Orders {
   part
 }
 
+// Returns none if their spans don't meet on some axis.
+pub fn Orders.overlap(self, other: Orders) -> Orders? {
+  var both = copy self
+  for axis, span in other.spans { both.spans[axis] = try span.overlap(@spans[axis]) }
+  both
+}
+
 // To find an order with some total, each value of the narrower range may have to be tried.
 const max_tried_values = 100_000
 

@@ -20,7 +20,16 @@ pub type Ending = price(Formula) | no_price(NoPrice)
 type Variable = known(Value) | choice(Size)
 type Locals = Map<Text, Variable>
 
-type Explorer { program: read Program, inputs: [Input], constants: [Value] }
+// Who answers a comparison on the total. The register can only be asked about one order's total.
+type Judge = staff_if_register_agrees | staff | register
+
+type Explorer {
+  program: read Program,
+  inputs: [Input],
+  constants: [Value],
+  judge: Judge = :staff_if_register_agrees,
+}
+
 type Pending { box: Orders, settled: List<Settled> = [] }
 
 type Run {
@@ -95,17 +104,39 @@ fn with_total(declared: Orders, open: OnTotal) -> Orders {
 }
 
 fn Explorer.bands(self, open: OnTotal, box: Orders) -> List<Band> {
+  if @judge == :register { return [open.comparison.as_python(box)] }
+
   by_hand = open.comparison.bands(box) catch e {
     fail Refusal { line: open.line, reason: explain(e) }
   }
 
+  if @judge == :staff { return by_hand }
+
   strays = open.comparison.strays(by_hand, box)
-  if strays.boxes.first() is some(stray) {
-    fail for_order(open.line, wrong_side(open.comparison), @inputs, stray.lowest())
+  for stray in strays.boxes {
+    order = @first_misled(stray) else continue
+    fail for_order(open.line, wrong_side(open.comparison), @inputs, order)
   }
 
   if strays.gave_up { fail Refusal { line: open.line, reason: explain(:unclear) } }
   by_hand
+}
+
+// Returns an order that ends one way for staff and another on the register. A stray needn't, as in
+// `total > 99 and tier == "pro"` for any other tier.
+fn Explorer.first_misled(self, stray: Orders) -> List<Int>? {
+  charged = Explorer { ..self, judge: :register }.paths_in(stray)
+  quoted = Explorer { ..self, judge: :staff }.paths_in(stray) catch Refusal(_) {
+    return stray.lowest()
+  }
+
+  charged
+    .flat_map(
+      real => quoted
+        .filter(path => path.ending != real.ending)
+        .filter_map(path => path.box.overlap(real.box)?.lowest())
+    )
+    .min()
 }
 
 fn wrong_side(comparison: Comparison) -> Text {

@@ -12,6 +12,11 @@ pub fn Span.of(value: i128) -> Span { Span { low: value, high: value } }
 pub fn Span.has(self, value: i128) -> Bool { @low <= value <= @high }
 pub fn Span.is_single(self) -> Bool { @low == @high }
 
+pub fn Span.overlap(self, other: Span) -> Span? {
+  (low, high) = (max(@low, other.low), min(@high, other.high))
+  if low <= high { Span { low, high } } else { none }
+}
+
 // The orders whose value on every axis is in one of that axis's spans. If there's a total, it has
 // the last axis.
 pub data Region { cells: List<List<Span>>, total: Total? = none }

@@ -34,6 +34,12 @@ pub fn Comparison.bands(self, box: Orders) -> List<Band> {
   })
 }
 
+// The box has to have one value of each of the total's ranges.
+pub fn Comparison.as_python(self, box: Orders) -> Band {
+  holds = bands.decide(@left, @test, @right, box) else panic("its crashes were ruled out")
+  Band { span: box.spans[box.last_axis()], holds }
+}
+
 // Each box has one value of each of the total's ranges. There may be more if the search gave up.
 pub data Strays { boxes: List<Orders>, gave_up: Bool = false }
 
