@@ -1039,3 +1039,33 @@ test "28 digits can put a total on the wrong side of a limit" with scenarios {
   expect rows_of(" return 1 if Decimal(total) / 3 * 3 >= 100 else 2", "quantity=1..9 each=1..50")
     == ["line 3: {reason}, for the order quantity=2, each=50"]
 }
+
+const in_cents = "tier=retail,pro quantity=1..60 each=1..9999"
+
+test "a cap on the total makes no rows, even for one quantity or across a limit" with scenarios {
+  body = " return min(total, 700) if total < 5000 or tier == 'retail' or quantity == 1 else 9"
+  expect rows_of(body, in_cents) == [
+    "retail | any | any | quantity × each, at most 700",
+    "pro | 1 | any | quantity × each, at most 700",
+    "pro | 2 to 60 | up to 4999 | quantity × each, at most 700",
+    "pro | 2 to 60 | 5000 or more | 9.00",
+  ]
+}
+
+test "a cap or a floor is left out of a row whose totals settle it" with scenarios {
+  expect rows_of(" return max(total - 50, 0) if total >= 50 else min(total, 70)", in_cents)
+    == ["up to 49 | quantity × each", "50 or more | quantity × each, less 50"]
+}
+
+test "rows merge once their floors are left out" with scenarios {
+  body = " return None if total < 50 else max(total, 20) if tier == 'pro' else total"
+  expect rows_of(body, in_cents) == ["up to 49 | no price: None", "50 or more | quantity × each"]
+}
+
+test "a floor that only lower totals would reach is no crash" with scenarios {
+  price = "max(Decimal(total) - 50, 0).quantize(Decimal(1))"
+  expect rows_of(" return {price} if total >= 50 else 1", in_cents).size == 2
+  expect rows_of(" return {price} if total >= 49 else 1", in_cents) == [
+    "line 3: `quantize` is called on an int or a float, for the order tier=retail, quantity=1, each=49",
+  ]
+}

@@ -1,4 +1,5 @@
 // Merges paths with the same outcome into the rows of a table.
+import ./bands
 import ./boxes { Orders }
 import ./paths { Path }
 import ./polynomials { Polynomial }
@@ -12,6 +13,13 @@ pub type Outcome = price(Recipe) | no_price(NoPrice)
 
 // Outcomes are the same if their meanings are.
 type Meaning = price(Polynomial) | no_price(NoPrice)
+
+fn Outcome.of(path: Path, unit: Unit, edit unknowns: Unknowns) -> Outcome {
+  match path.ending {
+    :price(formula) => :price(Recipe.of(formula, path.box, unit, edit unknowns))
+    :no_price(reason) => :no_price(reason)
+  }
+}
 
 fn Outcome.meaning(self) -> Meaning {
   match self {
@@ -40,10 +48,7 @@ pub fn Table.of(paths: [Path], ranges: [Span], unit: Unit) -> Table {
   claim result.ranges == ranges
 
   var unknowns = Unknowns.new()
-  outcomes = paths.map(path => match path.ending {
-    :price(formula) => Outcome.price(Recipe.of(formula, path.box, unit, edit unknowns))
-    :no_price(reason) => Outcome.no_price(reason)
-  })
+  outcomes = paths.map(path => Outcome.of(path, unit, edit unknowns))
 
   var alike = Map<Meaning, List<Piece>>()
   for at, path in paths {
@@ -57,7 +62,12 @@ pub fn Table.of(paths: [Path], ranges: [Span], unit: Unit) -> Table {
     paths: part.members.map(piece => Path { ..paths[piece.path], box: piece.box }),
   })
 
-  if paths[0].box.total is not none { rows = with_fewest_limits(rows.filter_map(occupied)) }
+  if paths[0].box.total is not none {
+    rows = with_fewest_limits(
+      rows.filter_map(occupied).map(row => with_picks_made(row, unit, edit unknowns))
+    )
+  }
+
   rows.sort_by(row => row.region.cells.map(cell => cell.map(span => (span.low, span.high))))
 
   if not covers_once(rows.map(row => row.region), ranges) {
@@ -71,6 +81,23 @@ pub fn Table.of(paths: [Path], ranges: [Span], unit: Unit) -> Table {
 fn occupied(row: Row) -> Row? {
   paths = row.paths.filter(path => not path.box.is_empty())
   if paths.is_empty() { none } else { Row { ..row, paths } }
+}
+
+// Leaves out a cap or a floor that the row's totals settle. That's not done for each path, since
+// then a min or max of the total would make rows.
+fn with_picks_made(row: Row, unit: Unit, edit unknowns: Unknowns) -> Row {
+  spans = row.region.cells.map(cell => Span { low: cell[0].low, high: cell[cell.size - 1].high })
+  box = Orders { spans, total: row.region.total }.tight()
+  var paths = copy row.paths
+  for edit path in paths {
+    if edit path.ending is :price(formula) { formula = bands.with_picks_made(formula, box) }
+  }
+
+  if paths == row.paths { return row }
+
+  outcomes = paths.map(path => Outcome.of(path, unit, edit unknowns))
+  if outcomes.any(outcome => outcome.meaning() != outcomes[0].meaning()) { return row }
+  Row { region: row.region, outcome: outcomes[0], paths }
 }
 
 // Leaving out limits can make two rows' totals the same, and merging those can leave out more.
@@ -104,19 +131,19 @@ fn with_fewest_limits(rows: [Row]) -> List<Row> {
 // Returns the same orders. Each band of their total has some, and each limit keeps some out.
 fn without_needless_limits(take region: Region) -> Region {
   total_axis = region.cells.size - 1
-  var bands = List<Span>()
+  var kept = List<Span>()
   for band in region.cells[total_axis].filter(each => region.reaches(each.low, each.high)) {
-    start = if bands.last() is some(last) { last.high + 1 } else { any_total.low }
+    start = if kept.last() is some(last) { last.high + 1 } else { any_total.low }
     low = if region.reaches(start, band.low - 1) { band.low } else { start }
-    bands = joined(bands + [Span { low, high: band.high }])
+    kept = joined(kept + [Span { low, high: band.high }])
   }
 
-  edit last = bands[bands.size - 1]
+  edit last = kept[kept.size - 1]
   if last.high < any_total.high and not region.reaches(last.high + 1, any_total.high) {
     last = Span { low: last.low, high: any_total.high }
   }
 
-  region.cells[total_axis] = bands
+  region.cells[total_axis] = kept
   region
 }
 
