@@ -7,7 +7,7 @@ import random
 import sys
 
 import made_up
-from register import Register, check_table, every_order, refusal, run_program, showing
+from register import Register, check_table, every_order, named_order, refusal, run_program, showing
 
 
 def check(case):
@@ -18,9 +18,7 @@ def check(case):
         return False
 
     line, reason = refusal(run)
-    _, _, named = reason.partition(", for the order ")
-    assert named, reason
-    order = dict(part.split("=") for part in named.split(", "))
+    order = named_order(reason)
     assert order in orders and register.crash_line(order) == line, (line, reason)
     return True
 

@@ -1,4 +1,6 @@
 """Makes up pricing functions, each with the ranges that it's declared with."""
+import re
+from decimal import Decimal
 from typing import NamedTuple
 
 TIERS = ["retail", "trade", "pro"]
@@ -226,3 +228,75 @@ def coupons(rng):
     return Case("\n".join([
         "from decimal import Decimal", "FEES = (3, 2, 1)", "def price(quantity, coupon):", *indented(body), "",
     ]), {"quantity": f"1..{rng.randint(12, 16)}", "coupon": f"0..{rng.choice([4, 9, 19, 20])}"}, "dollars")
+
+
+class Spend:
+    """Makes up terms that go by the order's total, in ints, floats or Decimals.
+
+    Every branch is in `terms`, which gives a different fee for each way through it. Its numbers are
+    written as N('0.9'), so that it can be run in exact arithmetic too.
+    """
+
+    def __init__(self, rng, kind):
+        self.rng, self.kind, self.fees = rng, kind, 0
+        self.step = 1 if kind == "int" else Decimal("0.01")
+        self.quantities = range(rng.choice([0, 1, 1, 5]), rng.choice([9, 14, 25]))
+        low = rng.choice([0, 1, 95, 205])
+        self.prices = range(low, low + rng.choice([6, 20, 40]))
+
+    def limit(self):
+        """Returns a total that's at or near some order's."""
+        rng = self.rng
+        steps = rng.choice(self.quantities) * rng.choice(self.prices) + rng.choice([0, 0, 0, 1, 7])
+        return steps if self.kind == "int" else f"N('{steps * self.step}')"
+
+    def amount(self):
+        if self.kind == "int":
+            return self.rng.choice([
+                "total", "total", "each * quantity", "total * (100 - PERCENT[tier]) // 100", "(total * 108 + 50) // 100",
+                "total - min(total // 10, 40)", "total + 79", "total - total % 50", "total * N('0.7')", "round(total, -1)",
+            ])
+        return self.rng.choice([
+            "total", "total", "total", "each * quantity", "quantity * (each * N('0.9'))", "round(total * N('1.0825'), 2)",
+            "round(total, 2)", "total - min(total / 10, N('0.40'))", "total + N('0.79')", "total / 3 * 3",
+            "round(each * 100) * quantity * N('0.01')", "math.floor(total)",
+        ])
+
+    def condition(self):
+        rng = self.rng
+        on_total = f"{self.amount()} {rng.choice(['<', '<=', '>', '>=', '>=', '=='])} {self.limit()}"
+        other = rng.choice([
+            f"tier == {rng.choice(TIERS)!r}", f"quantity {rng.choice(['<', '>=', '=='])} {rng.choice(self.quantities)}",
+            f"each > N('{rng.choice(self.prices) * self.step}')",
+        ])
+        return rng.choice([on_total, on_total, other, f"{on_total} and {other}", f"{other} or {on_total}"])
+
+    def block(self, depth):
+        lines = []
+        for _ in range(self.rng.randint(1, 2)):
+            self.fees += 1
+            body = [self.rng.choice([f"fee += {2 ** self.fees}"] * 10 + ["return None", "return None", "fee += PERCENT['vip']"])]
+            if depth == 0 and self.rng.random() < 0.4:
+                body = self.block(1) + body
+            lines += [f"if {self.condition()}:", *indented(body)]
+        return lines
+
+    def case(self):
+        """Returns its source with N too."""
+        price = self.rng.choice([
+            "total", "total", "total * N('0.85')", f"max(total, {self.limit()})", f"min(total, {self.limit()})", "0",
+        ])
+        each = "each: Decimal" if self.kind == "Decimal" else "each"
+        ranges = {"tier": ",".join(TIERS), "quantity": f"{self.quantities[0]}..{self.quantities[-1]}",
+                  "each": f"{self.prices[0] * self.step}..{self.prices[-1] * self.step}"}
+        source = "\n".join([
+            "import math", "from decimal import Decimal", "PERCENT = {'retail': 0, 'trade': 5, 'pro': 10}",
+            "def terms(tier, quantity, each):",
+            *indented(["total, fee = quantity * each, 0", *self.block(0), "return fee"]),
+            f"def price(tier, quantity, {each}):",
+            *indented(["total, fee = quantity * each, terms(tier, quantity, each)",
+                       f"return None if fee is None else {price} + fee"]), "",
+        ])
+        written = re.sub(r"N\('(.*?)'\)", r"Decimal('\1')" if self.kind == "Decimal" else r"\1", source)
+        ranges = dict(self.rng.sample(list(ranges.items()), 3))
+        return Case(written, ranges, "cents" if self.kind == "int" else "dollars"), source

@@ -12,7 +12,7 @@ import traceback
 from fractions import Fraction
 
 from made_up import CENT
-from staff import allows, plain_step, read_table, rounded, rows_named, work_out
+from staff import is_for, plain_step, read_table, rounded, rows_named, work_out
 
 
 @contextlib.contextmanager
@@ -109,6 +109,11 @@ class Register:
             return context.flags[decimal.Inexact]
 
 
+def example_of(case, row):
+    parts = zip(case.ranges, row["Example order"].split(", "), strict=True)
+    return {name: part.removeprefix(f"{name} ") for name, part in parts}
+
+
 def check_table(case, run):
     """An order may differ only in a row that a note names."""
     assert run.returncode == 0, run.stderr
@@ -127,7 +132,7 @@ def check_table(case, run):
         return work_out(words, amounts, usual, plain) / register.cent
 
     def matching(order):
-        return [row for row in rows if all(allows(row.get(name, "any"), order[name]) for name in order)]
+        return [row for row in rows if is_for(row, order)]
 
     orders, used, inexact = every_order(case), set(), set()
     for order in orders:
@@ -150,8 +155,7 @@ def check_table(case, run):
     assert used.intersection(shortened) <= inexact, "a row is named though its arithmetic always fits"
 
     for row in rows:
-        parts = zip(case.ranges, row["Example order"].split(", "), strict=True)
-        order = {name: part.removeprefix(f"{name} ") for name, part in parts}
+        order = example_of(case, row)
         assert order in orders and matching(order) == [row], row
         assert '"That" is' in notes or not re.search(r"\bthat\b", row[f"Price in {case.unit}"]), row
         charged = register.charged(order)
@@ -168,3 +172,9 @@ def refusal(run):
     found = re.fullmatch(r"discount-table: prices\.py, line (\d+): (.*)\n", run.stderr)
     assert found, run.stderr
     return int(found[1]), found[2]
+
+
+def named_order(reason):
+    _, _, named = reason.partition(", for the order ")
+    assert named, reason
+    return dict(part.split("=") for part in named.split(", "))

@@ -40,6 +40,41 @@ def allows(cell, label):
     return False
 
 
+def bands(cell):
+    """Returns the lowest and highest total of each band in a cell, or None where it has no limit."""
+    if cell == "any":
+        return [(None, None)]
+    found = []
+    for part in cell.split(", "):
+        if part.startswith("up to "):
+            found.append((None, part.removeprefix("up to ")))
+        elif part.endswith(" or more"):
+            found.append((part.removesuffix(" or more"), None))
+        else:
+            low, _, high = part.partition(" to ")
+            found.append((low, high or low))
+    return found
+
+
+def is_in_band(total, low, high):
+    return (low is None or Fraction(low) <= total) and (high is None or total <= Fraction(high))
+
+
+def total_of(title, order):
+    first, second = title.split(" × ")
+    return Fraction(order[first]) * Fraction(order[second])
+
+
+def allows_inputs(row, order):
+    return all(allows(row.get(name, "any"), order[name]) for name in order)
+
+
+def is_for(row, order):
+    return allows_inputs(row, order) and all(
+        any(is_in_band(total_of(title, order), *band) for band in bands(cell))
+        for title, cell in row.items() if " × " in title)
+
+
 def rounded(amount, mode, step=1):
     steps = Fraction(amount) / step
     near = decimal.Context(prec=200).divide(steps.numerator, steps.denominator)
