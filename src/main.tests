@@ -1069,3 +1069,11 @@ test "a floor that only lower totals would reach is no crash" with scenarios {
     "line 3: `quantize` is called on an int or a float, for the order tier=retail, quantity=1, each=49",
   ]
 }
+
+test "two very wide ranges are too close to call, even where a branch narrows one" with scenarios {
+  body = " return 1 if {each("", "quantity < 9 and ")}total > 500 else 2"
+  expect rows_of(body, "quantity=0..100000 each=0..100000")
+    == ["line 3: this condition is too close to call across the declared ranges"]
+  expect rows_of(body, "quantity=1..100000 each=0..100000")
+    .any(row => row.ends_with("501 or more | 1.00"))
+}

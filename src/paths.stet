@@ -100,6 +100,10 @@ fn with_total(declared: Orders, open: OnTotal) -> Orders {
     fail Refusal { line: open.line, reason: explain(:several_amounts) }
   }
 
+  if not declared.can_search(open.total) {
+    fail Refusal { line: open.line, reason: explain(:unclear) }
+  }
+
   declared.with_total(open.total)
 }
 

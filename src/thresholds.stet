@@ -17,8 +17,6 @@ pub fn Comparison.kinds(self) -> List<Kind> { @left.step_kinds() + @right.step_k
 // Cuts the box's totals into bands, in each of which it has one answer by hand.
 pub fn Comparison.bands(self, box: Orders) -> List<Band> {
   total = box.total else panic("the comparison is on the box's total")
-  if not box.can_search(total) { fail Obstacle.unclear }
-
   left = @left.by_hand(total, box.last_axis())
   right = @right.by_hand(total, box.last_axis())
   spans = match bands.compare_loosely(left, @test, right, box) {

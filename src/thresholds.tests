@@ -33,11 +33,6 @@ test "totals that the box's orders can't reach don't count toward the three band
     == [false]
 }
 
-test "two very wide ranges are too close to call" {
-  wide = totaled(span(0, 100_000), span(0, 100_000))
-  expect comparing("quantity * each", :above, "5").bands(wide) fails :unclear
-}
-
 fn strays_of(comparison: Comparison, orders: Orders) -> List<List<Int>> {
   strays = comparison.strays(comparison.bands(orders), orders)
   if strays.gave_up { panic("the search gave up") }
