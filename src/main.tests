@@ -1077,3 +1077,64 @@ test "two very wide ranges are too close to call, even where a branch narrows on
   expect rows_of(body, "quantity=1..100000 each=0..100000")
     .any(row => row.ends_with("501 or more | 1.00"))
 }
+
+const two_ranges = "this condition depends on two ranges at once, which rows can't show"
+
+test "any other condition on several ranges is still refused" with scenarios {
+  ranges = "quantity=1..60 each=1..999 tier=1..9"
+  other = each(
+    "quantity + each > 500",
+    "total * tier > 500",
+    "total + tier > 500",
+    "each > 500 / quantity",
+  )
+  expect rows_of(" return 1 if {other} else 2", ranges) == ["line 3: {two_ranges}"]
+}
+
+test "a second pair, a range below zero and a fourth band are refused" with scenarios {
+  body = " if total > 500: return 1\n return 2 if quantity * tier > 50 else 3"
+  expect rows_of(body, "quantity=1..60 each=1..999 tier=1..9") == ["line 4: {two_ranges}"]
+  expect rows_of(" return 1 if quantity > 0 and total > 500 else 2", "quantity=-5..60 each=1..999")
+    == ["line 3: {two_ranges}"]
+  expect rows_of(" return 1 if abs(total - 500) == 100 else 2", in_cents)
+    == ["line 3: this condition keeps switching on and off across a range, which rows can't show"]
+}
+
+test "a cell may have a single total or several bands" with scenarios {
+  expect rows_of(" return 1 if total == 600 else 2 if 700 < total < 800 else 3", in_cents)
+    == ["up to 599, | 3.00", "600 | 1.00", "701 to 799 | 2.00"]
+}
+
+test "a total can pick a rate from a list, or be tested for zero" with scenarios {
+  body = " return (5, 6, 7)[min(total // 500, 2)] + 0 * (9 // quantity) if total else None"
+  expect rows_of(body, "quantity=0..60 each=0..999")
+    == ["up to 0 | no price: None", "1 to 499 | 5.00", "500 to 999 | 6.00", "1000 or more | 7.00"]
+}
+
+test "a condition that rows could show without a total goes by one only if another needs it"
+    with scenarios {
+  single = " if quantity == 1 and total > 500: return 1\n"
+  expect rows_of("{single} return 2", in_cents)
+    == ["1 | 1 to 500 | 2.00", "1 | 501 to 9999 | 1.00", "2 to 60 | any | 2.00"]
+  expect rows_of("{single} return 3 if total > 20000 else 2", in_cents) == [
+    "1 | up to 500 | 2.00",
+    "1 | 501 or more | 1.00",
+    "2 to 60 | up to 20000 | 2.00",
+    "2 to 60 | 20001 or more | 3.00",
+  ]
+}
+
+test "a total in an error's message, or one that changes no price, gets no column" with scenarios {
+  expect rows_of(" raise ValueError(total > 99)") == ["no price: ValueError"]
+  expect rows_of(" return 1 if total > 99 else 1") == ["1.00"]
+}
+
+test "a spoiled example gives way to another near the limit" with scenarios {
+  source = "def price(quantity, each):\n total = quantity * each\n"
+    + " return int(total * (1 - 0.07)) if total >= 1000 else total"
+  with_file(source, () => {
+    table = run_command("prices.py price quantity=1..2 each=1..2000").stdout
+    expect table.contains("quantity 1, each 1001")
+    expect table.contains("In row 2, for quantity=1, each=1000, the function gives $9.29")
+  })
+}

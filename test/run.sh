@@ -1,5 +1,5 @@
 #!/bin/sh
-# Runs the built program on the README's example, on two large price lists, and with nowhere to write.
+# Runs the built program on the README's example, on three large price lists, and with nowhere to write.
 set -eu
 project=$(dirname "$0")/..
 
@@ -31,6 +31,23 @@ END
 "$PROGRAM" cases.py price tier=4,7 "group=$(seq -s, -f g%g 500)" quantity=1..9223372036854775807 \
   --dollars > table
 tr '\n' ' ' < table | grep -q "only 28 digits in rows $(seq -s ', ' 501 1000), so"
+
+# One range has 10,000 values and the other is the widest. The second limit is too large for an Int.
+cat > spend.py <<'END'
+from decimal import Decimal
+PERCENT = {f"g{n}": n for n in range(1, 21)}
+
+def price(group, quantity, each: Decimal):
+    goods = (quantity * each * (100 - PERCENT[group]) / 100).quantize(Decimal("0.01"))
+    if quantity * each > 100000000000000000000:
+        raise ValueError("call the desk")
+    return goods if goods >= 500 else goods + 79
+END
+timeout 60 "$PROGRAM" spend.py price "group=$(seq -s, -f g%g 20)" quantity=1..10000 \
+  each=0.01..92233720368547758.07 --dollars > table
+test "$(grep -c '^[0-9]' table)" = 41
+grep -q 'g10  *up to 555.54 ' table
+grep -q 'any  *100000000000000000000.01 or more ' table
 
 code=0
 "$PROGRAM" large.py price tier=0 group=g1 quantity=1..9 each=5 > /dev/full 2> error || code=$?
