@@ -1,10 +1,11 @@
 // Boxes of orders, which are cut up until every order in one does the same thing.
-import ./regions { Span }
-import ./totals { Factors, Total }
+import ./regions { Span, by_hand, is_inside }
+import ./totals { Factors, Total, is_pair }
 
 // The orders whose value on every axis is in that axis's span. If there's a total, it has the last
 // axis. Then the box may have corners with no order, or no order at all.
 pub data Orders { spans: List<Span>, total: Total? = none }
+  where if total is some(pair) { pair.first < pair.second < spans.size - 1 }
 
 pub fn Orders.only(order: [Int]) -> Orders { Orders { spans: order.map(value => Span.of(value)) } }
 
@@ -58,7 +59,20 @@ fn Orders.factors(self, total: Total) -> (Size, Size, Factors) {
 }
 
 pub fn Orders.is_empty(self) -> Bool {
-  @total is some(total) and @factors(total).2.lowest() is none
+  claim if result {
+    every order: List<Int> { not is_inside(order, self) }
+  }
+
+  total = @total else return false
+  (few, many, factors) = @factors(total)
+  prove every order: List<Int> {
+    if is_inside(order, self) { is_pair(order[few], order[many], factors) }
+  } by {
+    prove by_hand(few, order, total) == order[few] and by_hand(many, order, total) == order[many]
+    prove by_hand(order.size, order, total) == order[few] * order[many]
+  }
+
+  factors.lowest() is none
 }
 
 // Returns the same orders, in a box where each end of an input's span is some order's value.

@@ -17,15 +17,27 @@ pub fn value_on(axis: Size, order: [Int], total: Total?) -> i128 {
 
 // Returns the lowest and the highest total of two spans.
 pub fn products(first: Span, second: Span) -> Span {
+  require first.low >= 0 and second.low >= 0
+
   Span { low: first.low * second.low, high: first.high * second.high }
 }
 
 // The pairs of values from two spans whose product is in a third. Each value of `few` may have to
 // be tried, but `many` can be as wide as an Int.
-pub data Factors { few: Span, many: Span, total: Span }
+pub data Factors { few: Span, many: Span, total: Span } where few.low >= 0 and many.low >= 0
+
+pub spec fn is_pair(value: Int, partner: Int, factors: Factors) -> Bool {
+  factors.few.low <= value <= factors.few.high
+    and factors.many.low <= partner <= factors.many.high
+    and factors.total.low <= value * partner <= factors.total.high
+}
 
 // Returns the values of `many` that make a pair with this one.
 pub fn Factors.partners(self, value: i128) -> Span? {
+  claim if result is none {
+    every partner: Int { not is_pair(value, partner, self) }
+  }
+
   if value == 0 {
     return if @total.has(0) { @many } else { none }
   }
@@ -37,9 +49,21 @@ pub fn Factors.partners(self, value: i128) -> Span? {
 
 // Returns the lowest value of `few` that's in a pair.
 pub fn Factors.lowest(self) -> i128? {
+  claim if result is none {
+    every value: Int {
+      every partner: Int { not is_pair(value, partner, self) }
+    }
+  }
+
   var value = @few.low
   if @many.high > 0 { value = max(value, @total.low.floor_div(@many.high)) }
   while value <= @few.high and value * @many.low <= @total.high {
+    invariant every lower: Int {
+      every partner: Int {
+        if lower < value { not is_pair(lower, partner, self) }
+      }
+    }
+
     if @partners(value) is not none { return value }
     value += 1
   }
