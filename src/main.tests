@@ -1124,6 +1124,12 @@ test "a condition that rows could show without a total goes by one only if anoth
   ]
 }
 
+test "a total is followed even if the first path to reach it has one quantity" with scenarios {
+  body = " fee = 1 if quantity == 1 else 2\n return 0 if total - total % 10000 > 25000 else fee"
+  expect rows_of(body, "quantity=1..60 each=1..99999")
+    == ["1 | up to 29999 | 1.00", "any | 30000 or more | 0.00", "2 to 60 | up to 29999 | 2.00"]
+}
+
 test "a total in an error's message, or one that changes no price, gets no column" with scenarios {
   expect rows_of(" raise ValueError(total > 99)") == ["no price: ValueError"]
   expect rows_of(" return 1 if total > 99 else 1") == ["1.00"]

@@ -29,7 +29,8 @@ pub fn total_behind(left: Formula, right: Formula, box: Orders) -> Total? {
 }
 
 fn only_pair(axes: [Size], box: Orders) -> Total? {
-  [first, second] = axes.filter(axis => not box.is_single(axis)).sorted() else return none
+  candidates = axes.filter(axis => axes.size == 2 or not box.is_single(axis))
+  [first, second] = candidates.sorted() else return none
   if box.spans[first].low < 0 or box.spans[second].low < 0 { return none }
   Total { first, second }
 }

@@ -44,9 +44,9 @@ test "neither of a total's ranges goes below zero" {
   expect not is_on_total("quantity * each", box_of([span(0, 9), span(-1, 9)]))
 }
 
-test "a box's own total counts even where it has one quantity, and no other does" {
+test "a total counts even where there's one quantity, but not if the box has another" {
   one = box_of([span(3, 3), span(1, 9), span(1, 9)])
-  expect not is_on_total("quantity * each", one)
+  expect is_on_total("quantity * each", one)
   expect is_on_total("quantity * each", one.with_total(Total { first: 0, second: 1 }))
 
   other = box_of([span(1, 9), span(1, 9), span(1, 9)]).with_total(Total { first: 0, second: 2 })
