@@ -2,7 +2,7 @@
 
 ## Open questions
 - Should a cell for the quantity leave out a limit that the row's total already ensures? It doesn't, since the ticket only asks that of the total's cell. So a row may say `50 to 500` where no smaller order could reach its total.
-- Should a function be refused if floats send an order to the wrong side of a limit, but it gets the same price's formula on both sides? It isn't, so `total > 99 and quantity < 10` is tabled though 45 × 2.20 counts as over 99.
+- Should a function be refused if floats send an order to the wrong side of a limit, but its price is worked out the same way on both sides? It isn't, so `total > 99 and quantity < 10` is tabled though 45 × 2.20 counts as over 99.
 
 ## Rules that must always hold
 1. Every order within the declared ranges matches exactly one row.

@@ -38,9 +38,29 @@ These are three of [its 11 rows](examples/trade_counter.txt):
 - `+ - * / // %` on ints, floats and Decimals, with `min`, `max`, `abs`, `round`, `int`, `float`, `Decimal`, `quantize`, and `math`'s `floor`, `ceil` and `trunc`.
 - `lower`, `upper`, `strip`, `startswith` and `endswith` on text.
 
-Anything else is refused with its line, as in `prices.py, line 12: a loop can't be turned into table rows`. So is a condition that rows can't show: one that keeps switching, like `quantity % 12 == 0`, or that turns on two ranges at once, like `quantity * list_cents > 50000`. For the second, declare the prices as choices, as in `list_cents=250,1999`.
+Anything else is refused with its line, as in `prices.py, line 12: a loop can't be turned into table rows`. So is a condition that rows can't show: one that keeps switching, like `quantity % 12 == 0`, or that turns on several ranges other than by their total, like `quantity + list_cents > 500`. For the second, declare the prices as choices, as in `list_cents=250,1999`.
 
 A function is also refused if some order would crash it, and the message names one. For instance, `max(total - coupon, 0).quantize(CENT)` crashes when `max` picks the int 0, which `Decimal(0)` would mend. NOTES.md has two rare kinds of crash that may go unseen.
+
+## Terms that go by the order's total
+The total is the product of two ranges that have no values below zero. A condition that depends on those two only through their product gets one more column, even if the total is first discounted, taxed, added to or rounded. Here delivery is free from 50000 after 10% off:
+
+    Row  quantity × list_cents  Price in cents                                  Example order                   Costs
+    ---  ---------------------  ----------------------------------------------  ----------------------------  -------
+    1    up to 55555            quantity × list_cents, less 10%, rounded down,  quantity 5, list_cents 11111  $578.99
+                                plus 7900
+    2    55556 or more          quantity × list_cents, less 10%, rounded down   quantity 4, list_cents 13889  $500.00
+
+- The column is always the plain product, before any discount. Its limits are inclusive, and are where exact arithmetic puts them.
+- A limit that the ranges and the row's other cells already ensure is left out, and a combination that no order has gets no row.
+- A row's example is its order that's nearest to the first limit shown, unless floating point or the 28 digits spoil that one.
+- A `min` or `max` of the total makes no rows, and stays in the price.
+
+These are refused:
+- An order that floating point or the 28 digits send to the wrong side of a limit, as 45 × 2.20 counts as over 99. The message names it. Whole cents usually mend that, and so does `round(total, 2) > 99`.
+- A condition on a sum, on three ranges, on a second pair of ranges, or on a unit price that's rounded before it's multiplied.
+- A condition that cuts the total into more than three bands, like `total % 100 == 0`.
+- As "too close to call", a total of two ranges that both have more than 100,000 values. If one has up to 10,000, a table takes a few seconds at most, however wide the other is.
 
 ## When a row can differ from the register
 Staff work a row exactly, but Python's floats are binary and its Decimals keep only 28 digits. So `Decimal("17.26") * 35 / 6 * Decimal("0.90")` falls just short of 90.615, and rounds to $90.61 where staff get $90.62. A note beneath the table names the rows at risk:
@@ -48,11 +68,11 @@ Staff work a row exactly, but Python's floats are binary and its Decimals keep o
     The register keeps only 28 digits in row 2, so an amount that falls exactly on a
     rounding boundary may go the other way there.
 
-There's a note like it for floating point. An example always agrees with the register, and so does every order in a row that no note names.
+There's a note like it for floating point. An example always agrees with the register, and so does every order in a row that no note names. Even in a named row, the total that staff work out leads to the register's branch.
 
 ## How sure it is
 **Checked on every run.** Each row is put into words, and the words are read back as staff would read them. It's proved that whatever passes the checks has these properties:
-- Every order within the declared ranges matches exactly one row's conditions, as they're worded.
+- Every order within the declared ranges matches exactly one row's conditions, as they're worded. That includes the limits on its total.
 - Each row's example is within the ranges and matches that row, so no row is impossible.
 - For that example, the cost that's shown is the answer that was recorded from the original function, and the price's words work out to it. If the function turns the example away, the row says "no price" and shows no cost.
 
@@ -67,6 +87,8 @@ Each run also compares both ends of every path, and a few orders between, with t
 
 **Also only tested:**
 - A row's price is right for all its other orders, unless a note names the row.
+- An order's total leads to the branch that the register takes, or else the function is refused.
+- No needless limit is shown, and an example is the nearest order to its limit.
 - A loop, an unsupported condition, a look outside the file or an order that would crash is refused with its line.
 - A function that can be followed gets a table, in which rows with the same outcome are merged.
 
@@ -76,5 +98,6 @@ Scripts in test/ make up functions for these. They read the printed tables with 
 |-|-|
 | every_order.py | nested discounts in ints and floats, and case prices in Decimals |
 | every_dollar_order.py | dollars in steps of a cent, as floats or annotated Decimals, with `match` and "no price" rows |
+| totals.py | terms that go by the total in ints, floats and Decimals, which it also works in exact fractions |
 | crashes.py | mixes of ints, floats and Decimals that may crash for a few orders |
 | unsupported.py | functions with a loop or an unsupported condition planted in them |
