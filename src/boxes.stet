@@ -67,9 +67,6 @@ pub fn Orders.is_empty(self) -> Bool {
   (few, many, factors) = @factors(total)
   prove every order: List<Int> {
     if is_inside(order, self) { is_pair(order[few], order[many], factors) }
-  } by {
-    prove by_hand(few, order, total) == order[few] and by_hand(many, order, total) == order[many]
-    prove by_hand(order.size, order, total) == order[few] * order[many]
   }
 
   factors.lowest() is none

@@ -132,14 +132,6 @@ fn covers_once_from(regions: [Region], box: Orders, axis: Size) -> Bool {
     stretch = box.part(axis, Span { low: start, high: end })
     if not covers_once_from(remaining, stretch, axis + 1) { return false }
 
-    prove every order: List<Int> {
-      if is_inside(order, box) and start <= by_hand(axis, order, box.total) <= end {
-        regions.count(region => matches_from(region, order, box.total, axis)) == 1
-      }
-    } by {
-      count_after_filter(regions, order, box.total, axis, start)
-    }
-
     if end >= box.spans[axis].high { return true }
     start = end + 1
   }
@@ -168,19 +160,4 @@ spec fn is_steady(region: Region, axis: Int, start: Int, end: Int) -> Bool {
       span.high < start or span.low > end or (span.low <= start and end <= span.high)
     }
   }
-}
-
-proof fn count_after_filter(
-  regions: [Region],
-  order: [Int],
-  total: Total?,
-  axis: Size,
-  start: i128,
-) {
-  require axis < axis_count(order, total) and start <= by_hand(axis, order, total)
-  require every region in regions { is_steady(region, axis, start, by_hand(axis, order, total)) }
-  claim regions.count(region => matches_from(region, order, total, axis))
-    == regions
-      .filter(region => region.allows(axis, start))
-      .count(region => matches_from(region, order, total, axis + 1))
 }

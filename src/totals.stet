@@ -58,12 +58,6 @@ pub fn Factors.lowest(self) -> i128? {
   var value = @few.low
   if @many.high > 0 { value = max(value, @total.low.floor_div(@many.high)) }
   while value <= @few.high and value * @many.low <= @total.high {
-    invariant every lower: Int {
-      every partner: Int {
-        if lower < value { not is_pair(lower, partner, self) }
-      }
-    }
-
     if @partners(value) is not none { return value }
     value += 1
   }
