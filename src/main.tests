@@ -1019,7 +1019,8 @@ test "the order that's named is one that the wrong side of a limit matters to" w
 }
 
 test "the wrong side of a limit is refused even if it costs the same there" with scenarios {
-  expect rows_of(" return total - (total - 99) / 10 if total > 99 else total")
+  above = each("total - (total - 99) / 10", "min(total, 500)")
+  expect rows_of(" return {above} if total > 99 else total")
     == ["line 3: {wrong_side}, for the order quantity=45, each=2.20"]
 }
 
@@ -1050,6 +1051,11 @@ test "a cap on the total makes no rows, even for one quantity or across a limit"
     "pro | 2 to 60 | up to 4999 | quantity × each, at most 700",
     "pro | 2 to 60 | 5000 or more | 9.00",
   ]
+}
+
+test "a cap on the total makes no row for the quantities that can't reach it" with scenarios {
+  body = " return 9 if quantity > 1 and tier == 'pro' and total > 50 else min(total, 20000)"
+  expect rows_of(body, in_cents)[0] == "retail | any | any | quantity × each, at most 20000"
 }
 
 test "a cap or a floor is left out of a row whose totals settle it" with scenarios {

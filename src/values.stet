@@ -2,7 +2,7 @@
 //
 // An operation whose answer isn't the same all through the box fails with a Split.
 import unicode
-import ./bands { Obstacle, Test, Verdict }
+import ./bands { Obstacle, Test }
 import ./boxes { Orders }
 import ./crashes { Hazard }
 import ./formulas { Formula }
@@ -338,12 +338,19 @@ fn Place.item_at(self, items: [Value], index: Formula) -> Value {
 }
 
 // A cap or a minimum starts a new row where it can, and otherwise stays in the price's formula.
+// One of the total always stays, until its row is known.
 fn Place.extreme(self, operator: Operator, arguments: [Value]) -> Formula {
   candidates = if arguments is [:collection(_, items)] { items.value[..] } else { arguments }
   var best = @number(candidates.first() else fail @crash("there's nothing to pick from"))
   for candidate in candidates[1..] {
     next = @number(candidate)
-    match @compare_to_pick(next, if operator == :least { :below } else { :above }, best) {
+    if @total_behind(next, best) is not none {
+      best = @combine(best, operator, next)
+      continue
+    }
+
+    test: Test = if operator == :least { :below } else { :above }
+    match bands.compare(next, test, best, @box.without_total()) {
       :always(is_better) => if is_better { best = next }
       :bands(axis, spans) => fail Split { axis, spans }
       :unsupported(_) => best = @combine(best, operator, next)
@@ -351,11 +358,4 @@ fn Place.extreme(self, operator: Operator, arguments: [Value]) -> Formula {
   }
 
   best
-}
-
-// A min or max of the total makes no rows, so it's the same in every band of totals.
-fn Place.compare_to_pick(self, next: Formula, test: Test, best: Formula) -> Verdict {
-  box = @box.without_total()
-  if @total_behind(next, best) is none { return bands.compare(next, test, best, box) }
-  :always(bands.decide(next, test, best, box) else return :unsupported(:several_amounts))
 }
