@@ -60,7 +60,7 @@ These are refused:
 - An order that floating point or the 28 digits send to the wrong side of a limit, as 45 × 2.20 counts as over 99. The message names it. Whole cents usually mend that, and so does `round(total, 2) > 99`.
 - A condition on a sum, on three ranges, on a second pair of ranges, or on a unit price that's rounded before it's multiplied.
 - A condition that cuts the total into more than three bands, like `total % 100 == 0`.
-- As "too close to call", a total of two ranges that both have more than 100,000 values. If one has up to 10,000, a table takes a few seconds at most, however wide the other is.
+- As "too close to call", a total of two ranges that both have more than 100,000 values. If one has up to 10,000, an ordinary function takes a few seconds at most, however wide the other is.
 
 ## When a row can differ from the register
 Staff work a row exactly, but Python's floats are binary and its Decimals keep only 28 digits. So `Decimal("17.26") * 35 / 6 * Decimal("0.90")` falls just short of 90.615, and rounds to $90.61 where staff get $90.62. A note beneath the table names the rows at risk:
