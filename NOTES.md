@@ -1,8 +1,8 @@
 # Notes
 
 ## Open questions
-- Should a cell for the quantity leave out a limit that the row's total already ensures? It doesn't, since the ticket only asks that of the total's cell. So a row may say `50 to 500` where no smaller order could reach its total.
-- Should a function be refused if floats send an order to the wrong side of a limit, but its price is worked out the same way on both sides? It isn't, so `total > 99 and quantity < 10` is tabled though 45 × 2.20 counts as over 99.
+- Should `--short` round a row's numbers even where staff would then charge the wrong price? It doesn't, since rules 2 and 3 outrank it. So `1.23445 × feet, rounded` keeps its digits if an order can be for 10 feet, which cost $12.34 and not the $12.35 that 1.2345 gives.
+- Should a row that a note names keep its digits too, if some order would cost something else with the short ones? It doesn't, since rule 3 lets such an order differ, and case prices and margins would seldom be short. But the note only speaks of rounding boundaries, and `5.0017 × quantity` is 33 cents over at 10,000. A rate under 0.00005 can even show as 0.
 
 ## Rules that must always hold
 1. Every order within the declared ranges matches exactly one row.
@@ -56,8 +56,16 @@
 - A table only has a total if some condition can't be shown without one. Then every condition on that product goes by the total, even in a row with one quantity.
 - A condition is on the total if multiplying it out leaves the two ranges only as their product. A rounding that changes nothing by hand doesn't count, so `round(each * 100) * quantity` is a total. `each > 500 / quantity` isn't.
 - The numbers in such a condition are read as they are in a price. So `total * (1 / 3)` has a rate of 13 digits, and is refused if that moves a limit past an order.
+- A quantity's cell keeps the function's own limit, as in `50 to 500`, even where the row's total already ensures it.
+- An order on the wrong side of a limit is no reason to refuse if its price is worked out the same way on both sides. So `total > 99 and quantity < 10` is tabled though 45 × 2.20 counts as over 99.
 - A limit is left out if no order of the row's other cells is beyond it, even where that leaves `up to 0` for a single total. A band with no order is left out, and two bands with no order between them are joined. Rows then merge again, and if every cell is `any` there's no column.
 - Where a cell has a limit, the example is the row's order whose total is nearest to the first limit shown. Ties go to the earliest choices and the lowest values. If that example is spoiled, a few other orders near the limit are tried, and then the usual ones.
 - A `min` or `max` of the total makes no rows. It's left out of a row in which it always picks the same side.
 - A condition on the total isn't followed in an error's message.
 - A condition on the total is too close to call if both ranges have more than 100,000 values.
+
+## Short numbers
+- With `--short`, a number or a percentage in a row's price is rounded as it's written, to four places with halves up. The multiple that a step rounds to, the reason after "no price" and a fraction such as 2/3 stay as they are.
+- Only those digits change, so a price may say `1 × quantity` or `plus 0%`. A note that says what the table gives for an order still goes by the full digits.
+- A row keeps all its digits if the short ones would change its example's cost, or if no note names it and they'd change any order's.
+- A row that no note names also keeps them if a search can't rule out such an order. It gives up after 5,000 steps, in each of two ways of cutting the ranges.
