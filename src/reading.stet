@@ -2,9 +2,10 @@
 //
 // It must take no words from the modules that write them, or one slip would change both.
 // Each function returns none for words that it can't read.
+import ./formulas { Formula }
 import ./fractions { Fraction }
 import ./inputs { Input, Scale }
-import ./numbers { Operator }
+import ./numbers { Number, Operator }
 import ./recipes { Unit }
 import ./regions { Region, Span }
 import ./totals { Total, any_total }
@@ -156,13 +157,21 @@ pub fn cost(words: Str) -> Fraction? {
 }
 
 // The amounts that a price can name: those of the order, and the subtotals so far.
-type Named = Map<Text, Fraction>
+type Named = Map<Text, Formula>
 
 // Works out a price for an order, and returns its cents.
 pub fn Key.work_out(self, price: Str, order: [Int]) -> Fraction? {
+  amount = try (try @price(price)).number_at(order.map(value => i128(value)))
+  amount.value.shifted(@unit.places)
+}
+
+// Reads a price as exact arithmetic on an order's amounts.
+pub fn Key.price(self, price: Str) -> Formula? {
   var named = Named()
   for axis, input in @inputs {
-    if input.values is :amounts(scale) { named[input.name] = scale.exact(try order.get(axis)) }
+    if input.values is :amounts(scale) {
+      named[input.name] = Formula.input(axis, Scale { ..scale, kind: :exact })
+    }
   }
 
   sentences = price.split_text("; ").list()
@@ -171,14 +180,19 @@ pub fn Key.work_out(self, price: Str, order: [Int]) -> Fraction? {
     named[subtotal] = try @amount(words, named, none)
   }
 
-  @amount(try sentences.last(), named, none)?.shifted(@unit.places)
+  @amount(try sentences.last(), named, none)
 }
 
+fn exactly(take value: Fraction) -> Formula { Formula.of(Number { kind: :exact, value }) }
+
 // `that` is the amount so far, if the words are inside a clause.
-fn Key.amount(self, words: Str, named: Named, that: Fraction?) -> Fraction? {
+fn Key.amount(self, words: Str, named: Named, that: Formula?) -> Formula? {
   parts = clauses(words)
-  var so_far = Fraction.of(1)
-  for word in parts[0].split_text(" × ") { so_far = so_far.times(try factor(word, named, that)) }
+  var so_far = exactly(Fraction.of(1))
+  for word in parts[0].split_text(" × ") {
+    so_far = try so_far.combined(:multiply, try factor(word, named, that))
+  }
+
   for clause in parts[1..] { so_far = try @after(clause, named, so_far) }
   so_far
 }
@@ -202,16 +216,18 @@ fn clauses(words: Str) -> List<Str> {
   parts
 }
 
-fn factor(word: Str, named: Named, that: Fraction?) -> Fraction? {
+fn factor(word: Str, named: Named, that: Formula?) -> Formula? {
   if named.get(word) is some(amount) { return amount }
   if word == "that" { return that }
   if (word.strip_suffix("% of that") else word.strip_suffix("%")) is some(percent) {
-    return (try that).times((try Fraction.parse(percent)).shifted(-2))
+    return (try that).combined(:multiply, exactly((try Fraction.parse(percent)).shifted(-2)))
   }
 
   (above, below) = word.cut('/')
   number = try Fraction.parse(above)
-  if below is some(divisor) { number.over(try Fraction.parse(divisor)) } else { number }
+  exactly(
+    if below is some(divisor) { try number.over(try Fraction.parse(divisor)) } else { number }
+  )
 }
 
 table Verb  | words: Str                | operator: Operator {
@@ -224,16 +240,16 @@ table Verb  | words: Str                | operator: Operator {
   at_least  | "at least "               | :most
 }
 
-fn Key.after(self, clause: Str, named: Named, take so_far: Fraction) -> Fraction? {
+fn Key.after(self, clause: Str, named: Named, take so_far: Formula) -> Formula? {
   if clause.strip_prefix("rounded") is some(how) { return @rounded(so_far, how) }
 
   verb = try Verb.all.first_where(each => clause.starts_with(each.words))
   operand = clause[verb.words.size..]
   words = if operand.strip_prefix("(") is some(rest) { try rest.strip_suffix(")") } else { operand }
-  verb.operator.exact(so_far, try @amount(words, named, so_far))
+  so_far.combined(verb.operator, try @amount(words, named, so_far))
 }
 
-fn Key.rounded(self, amount: Fraction, how: Str) -> Fraction? {
+fn Key.rounded(self, amount: Formula, how: Str) -> Formula? {
   (way, target) = how.cut_text(" to a ")
   mode: Round = match way {
     "" => try @plain_rounding
@@ -248,8 +264,9 @@ fn Key.rounded(self, amount: Fraction, how: Str) -> Fraction? {
   }
 
   words = target else return amount.rounded(mode, @unit.places)
-  if words == "whole number" { return amount.rounded(mode) }
+  if words == "whole number" { return amount.rounded(mode, 0) }
 
-  step = try Fraction.parse(try words.strip_prefix("multiple of "))
-  (try amount.over(step)).rounded(mode).times(step)
+  step = exactly(try Fraction.parse(try words.strip_prefix("multiple of ")))
+  count = try (try amount.combined(:divide, step)).rounded(mode, 0)
+  count.combined(:multiply, step)
 }

@@ -66,3 +66,9 @@ test dollars {
 
 // Without the note, staff couldn't know what it means.
 expect key(none).work_out("each, rounded", [0, 7, 355, 0]) is none
+
+test "a price is read once, for any order" {
+  price = key().price("each, less 10%, rounded, times quantity") else panic("it can be read")
+  expect price.number_at([0, 7, 355, 0])?.value == exact("22.40")
+  expect price.number_at([0, -2, 5, 0])?.value == exact("-0.08")
+}
