@@ -5,7 +5,10 @@ import ./numbers { Operator }
 import ./recipes { Recipe }
 
 // Plain "rounded" stands for `usual`, which a note under the table explains.
-pub data Style { names: List<Text>, usual: Round }
+pub data Style { names: List<Text>, usual: Round, is_short: Bool = false }
+
+// A short style rounds each number as it's written, and changes no other word.
+const short_places = 4
 
 // A step that would be spelled out twice becomes a subtotal, or the words could double at each
 // step.
@@ -68,7 +71,7 @@ fn Phrase.then(self, clause: Str) -> Phrase {
 
 fn Writer.phrase(edit self, at: Size, context: Context) -> Phrase {
   if context is :clause_on(so_far) and not @is_leaf(so_far) and @share(at, so_far) is some(share) {
-    return product(if share == Fraction.of(1) { "that" } else { "{percent(share)} of that" })
+    return product(if share == Fraction.of(1) { "that" } else { "{@percent(share)} of that" })
   }
 
   if @subtotals.find(at) is some(position) { return product("subtotal {position + 1}") }
@@ -81,9 +84,11 @@ fn Writer.phrase(edit self, at: Size, context: Context) -> Phrase {
 
 fn Writer.spell(edit self, at: Size, context: Context) -> Phrase {
   match @recipe.steps[at].operation {
-    :constant(value) => product(
-      value.text(if at == @recipe.result or not value.is_whole() { @recipe.unit.places } else { 0 })
-    )
+    :constant(value) => {
+      shown = @shown(value)
+      has_cents = at == @recipe.result or not shown.is_whole()
+      product(shown.text(if has_cents { @recipe.unit.places } else { 0 }))
+    }
     :input(axis, _) => product(@style.names[axis])
     :round(mode, places, operand) => @phrase(operand, context).then(@rounding(mode, places))
     :arithmetic(operator, left, right) => {
@@ -114,7 +119,7 @@ fn Writer.arithmetic(
   }
 
   if operator is :add | :subtract and @share(right, left) is some(share) and not @is_leaf(left) {
-    return start.then("{clause_words(operator)} {percent(share)}")
+    return start.then("{clause_words(operator)} {@percent(share)}")
   }
 
   // "Divided by a × b" could be read two ways.
@@ -136,9 +141,9 @@ fn Writer.percent_change(edit self, at: Size, context: Context) -> Phrase? {
 
   change = factor.minus(Fraction.of(1))
   clause = if change.sign() < 0 {
-    "less {percent(change.negated())}"
+    "less {@percent(change.negated())}"
   } else {
-    "plus {percent(change)}"
+    "plus {@percent(change)}"
   }
 
   @phrase(base, context).then(clause)
@@ -193,4 +198,10 @@ fn Writer.rounding(self, mode: Round, places: Int) -> Text {
   "{verb} to a multiple of {Fraction.of(1).shifted(-places).text()}"
 }
 
-fn percent(share: Fraction) -> Text { "{share.shifted(2).text()}%" }
+fn Writer.percent(self, share: Fraction) -> Text { "{@shown(share.shifted(2)).text()}%" }
+
+// A number whose digits never end is written as a fraction, which has no places to drop.
+fn Writer.shown(self, number: Fraction) -> Fraction {
+  is_rounded = @style.is_short and number.decimal_places() is not none
+  if is_rounded { number.rounded(:half_up, short_places) } else { number }
+}

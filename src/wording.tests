@@ -4,10 +4,10 @@ import ./inputs
 import ./reading { Key }
 import ./recipes { Unit, Unknowns }
 
-fn words(expression: Str, unit: Unit = :cents) -> Text {
+fn words(expression: Str, unit: Unit = :cents, is_short: Bool = false) -> Text {
   var unknowns = Unknowns.new()
   recipe = Recipe.of(formula_of(expression), whole_box, unit, edit unknowns)
-  describe(recipe, Style { names: ["quantity", "each"], usual: :half_even }).join(" ")
+  describe(recipe, Style { names: ["quantity", "each"], usual: :half_even, is_short }).join(" ")
 }
 
 test "discounts and surcharges are percentages" {
@@ -51,6 +51,36 @@ test "an amount that's needed twice is a subtotal" {
 }
 
 expect words("900 // (quantity * each)") == "900, divided by (quantity × each), rounded down"
+
+fn short(expression: Str) -> Text { words("round({expression}, 2)", :dollars, is_short: true) }
+
+test "a short number has four places at most, with halves going up" {
+  expect short("1.23445 * 2 * quantity") == "2.4689 × quantity, rounded"
+  expect short("2.23445 * quantity") == "2.2345 × quantity, rounded"
+  expect short("2.234449 * quantity") == "2.2344 × quantity, rounded"
+  expect short("-2.23445 * quantity") == "-2.2345 × quantity, rounded"
+  expect short("2.499996 * quantity") == "2.50 × quantity, rounded"
+  expect short("9.99999 * quantity") == "10 × quantity, rounded"
+  expect short("-0.00004 * quantity") == "0 × quantity, rounded"
+  expect words("round(2.499996 * quantity)", is_short: true) == "2.5 × quantity, rounded"
+}
+
+test "a short percentage is rounded as it's written" {
+  expect short("quantity * each * (1 / 0.65)") == "quantity × each, plus 53.8462%, rounded"
+  expect short("quantity * each * 0.8765435") == "quantity × each, less 12.3457%, rounded"
+  expect short("quantity * each + quantity * each * 0.0123456")
+    == "quantity × each, plus 1.2346%, rounded"
+  expect short("quantity * each - min(quantity * each * 0.1234567, 50)")
+    == "quantity × each, less (12.3457% of that, at most 50), rounded"
+}
+
+test "a short price keeps its other words" {
+  expect short("quantity * each * 1.0000001") == "quantity × each, plus 0%, rounded"
+  expect short("1.00001 * quantity") == "1 × quantity, rounded"
+  expect short("round(2.1234567 * quantity, 5)")
+    == "2.1235 × quantity, rounded to a multiple of 0.00001, rounded"
+  expect short("(quantity + 2 - quantity) / 3 * each") == "2/3 × each, rounded"
+}
 
 table Operand | text: Str {
   first       | ""
