@@ -72,7 +72,7 @@ fn estimate(formula: Formula, box: Orders, edit picks: Picks) -> Estimate? {
   results[formula.last()].estimate
 }
 
-fn steps_on(axis: Size, box: Orders) -> Polynomial {
+pub fn steps_on(axis: Size, box: Orders) -> Polynomial {
   if box.is_single(axis) { return Polynomial.of(Fraction.of(box.spans[axis].low)) }
   Polynomial.unknown(axis)
 }

@@ -65,6 +65,11 @@ pub fn Polynomial.constant(self) -> Fraction? {
   }
 }
 
+// Returns its value when every unknown is zero.
+pub fn Polynomial.offset(self) -> Fraction {
+  @terms.first_where(term => term.factors.is_empty())?.coefficient else Fraction.of(0)
+}
+
 // Returns 1 over it, if it's a constant other than zero.
 pub fn Polynomial.reciprocal(self) -> Fraction? { Fraction.of(1).over(try @constant()) }
 
