@@ -23,6 +23,7 @@ data Options {
   function: Text,
   ranges: List<Text>,
   dollars: Bool,  // the function returns dollars, and not cents
+  short: Bool,    // round the numbers in a price to four decimal places, unless its row needs more
 }
 
 Options is cli.Cli { file as "FILE", function as "FUNCTION", ranges as "RANGE" }
@@ -48,7 +49,7 @@ spec fn were_asked_for(answers: Answers, sheet: Sheet) -> Bool {
   }
 }
 
-fn tabulate(source: [u8], function: Str, ranges: [Text], unit: Unit) -> Text {
+fn tabulate(source: [u8], function: Str, ranges: [Text], unit: Unit, is_short: Bool) -> Text {
   parsed = inputs.parse_all(ranges)
   program = python.read(source, function)
   declared = paths.bind(program.pricing, parsed)
@@ -56,7 +57,7 @@ fn tabulate(source: [u8], function: Str, ranges: [Text], unit: Unit) -> Text {
   table = Table.of(found, declared.map(input => input.range), unit)
   answers = trials.ask(source, function, declared, table, unit)
   checked = examples.check(table, declared, answers)
-  report.render(Sheet.of(checked, declared, unit), function)
+  report.render(Sheet.of(checked, declared, unit, is_short), function)
 }
 
 fn stop(code: u8, message: Str) -> u8 {
@@ -74,7 +75,7 @@ fn main() -> u8 {
 
   file = options.file.text()
   unit: Unit = if options.dollars { :dollars } else { :cents }
-  text = tabulate(source, options.function, options.ranges, unit) catch e {
+  text = tabulate(source, options.function, options.ranges, unit, options.short) catch e {
     return match e {
       Refusal(refusal) => stop(1, "{file}, line {refusal.line}: {refusal.reason}")
       Trouble(:no_answer) => stop(1, "Python didn't finish running {file}")

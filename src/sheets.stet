@@ -1,5 +1,6 @@
 // Puts a checked table into words, and reads them back.
 import unicode
+import ./agreement
 import ./examples { Checked, Example }
 import ./fractions { Fraction }
 import ./inputs { Input }
@@ -60,7 +61,12 @@ fn Entry.worked_out(self, order: [Int], key: Key) -> Fraction? {
   key.work_out(@price.join(" "), order)
 }
 
-pub fn Sheet.of(take checked: Checked, inputs: [Input], unit: Unit) -> Sheet {
+pub fn Sheet.of(
+  take checked: Checked,
+  inputs: [Input],
+  unit: Unit,
+  is_short: Bool = false,
+) -> Sheet {
   claim if succeeds { identical(result.checked, old checked) }
   claim if succeeds { result.key.inputs == inputs and result.key.unit == unit }
 
@@ -88,7 +94,7 @@ pub fn Sheet.of(take checked: Checked, inputs: [Input], unit: Unit) -> Sheet {
       }
     }
 
-    entries.push(entry)
+    entries.push(if is_short { shortened(entry, row, example, key, style) } else { entry })
   }
 
   Sheet { checked, key, entries }
@@ -103,6 +109,26 @@ fn reads_back(entry: Entry, key: Key, region: Region, example: Example) -> Bool 
       entry.worked_out(example.order, key) == cents and reading.cost(entry.cost) == cents
     :no_price(_) | :other(_) => entry.has_no_price()
   }
+}
+
+// A row keeps its digits unless the short ones still work out to its example's cost, and to every
+// other order's too if no note names it.
+fn shortened(full: Entry, row: Row, example: Example, key: Key, style: Style) -> Entry {
+  claim identical(result, full) or reads_back(result, key, row.region, example)
+
+  short = Entry { ..full, price: price_cell(row.outcome, Style { ..style, is_short: true }) }
+  if short == full or not reads_back(short, key, row.region, example) { return full }
+
+  is_named = row.paths.any(path => examples.risk_of(path, row) is not none)
+  if is_named or costs_the_same(full, short, row, key) { short } else { full }
+}
+
+fn costs_the_same(full: Entry, short: Entry, row: Row, key: Key) -> Bool {
+  [some(a), some(b)] = [full, short].map(entry => key.price(entry.price.join(" "))) else {
+    panic("both prices were read back")
+  }
+
+  row.paths.all(path => agreement.always_agree(a, b, path.box))
 }
 
 // An input that never picks the row, such as a list price, needs no column.
@@ -130,10 +156,14 @@ fn write(row: Row, example: Example, inputs: [Input], axes: [Size], style: Style
 
   Entry {
     conditions: conditions.map(words => wrap(words, condition_width)),
-    price: price(row.outcome, style).flat_map(sentence => wrap(sentence, price_width)),
+    price: price_cell(row.outcome, style),
     example: wrap(example_order(inputs, example.order), example_width),
     cost: if example.answer is :cents(_) { example.answer.text() } else { "-" },
   }
+}
+
+fn price_cell(outcome: Outcome, style: Style) -> Cell {
+  price(outcome, style).flat_map(sentence => wrap(sentence, price_width))
 }
 
 fn price(outcome: Outcome, style: Style) -> List<Text> {
