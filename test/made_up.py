@@ -110,6 +110,32 @@ def case_prices(rng, unit):
     ]), RANGES, unit)
 
 
+def long_rates(rng, unit):
+    """Makes up Decimal rates and fees of more than four places. Most fit in 28 digits, and so get no note."""
+    def number(*near):
+        gap = Decimal(rng.randint(-9, 9)).scaleb(-rng.choice([5, 6, 7, 9, 11]))
+        return f"Decimal('{Decimal(rng.choice(near)) + gap}')"
+
+    def step():
+        return rng.choice([
+            f"total = total * {number('0.875', '1.0825', '0.6666667', '2.5')}",
+            f"total -= total * {number('0.1', '0.0333333')}", f"total += {number('3.33333', '0.125', '-40')}",
+            f"total += {number('0.35', '0.005')} * quantity", f"total = max(total, {number('25', '30.005')})",
+            f"total -= min(total * {number('0.1')}, {number('2', '1.2345')})", f"total = total / {number('0.8')}",
+            "total = to_cents(total)", "total = to_cents(total) * quantity",
+        ])
+
+    body = ["total = " + rng.choice(["quantity * each", "each", f"{number('1.2345', '10', '0')} * quantity"])]
+    for condition in "tier == 'pro'", "quantity >= 8", rng.choice(["tier == 'trade'", "quantity * each > 30"]):
+        body += [f"if {condition}:", *indented([step()])]
+    mode = rng.choice(["HALF_UP", "HALF_UP", "HALF_EVEN", "HALF_DOWN", "DOWN", "CEILING"])
+    return Case("\n".join([
+        "from decimal import *", "def to_cents(total):",
+        f"    return total.quantize(Decimal('{CENT[unit]}'), ROUND_{mode})",
+        "def price(tier, quantity, each: Decimal):", *indented([*body, step(), "return to_cents(total)"]), "",
+    ]), {"tier": ",".join(TIERS), "quantity": f"1..{rng.choice([9, 30])}", "each": "2.90..3.15"}, unit)
+
+
 class Shelf:
     """Makes up a function of a shelf price in dollars, which turns some orders away and uses `match`.
 

@@ -24,12 +24,12 @@ def showing(seed, case):
         raise
 
 
-def run_program(case):
+def run_program(case, *options):
     with open("prices.py", "w") as file:
         file.write(case.source)
     ranges = [f"{name}={values}" for name, values in case.ranges.items()]
-    options = ["--dollars"] if case.unit == "dollars" else []
-    return subprocess.run([os.environ["PROGRAM"], "prices.py", "price", *ranges, *options],
+    unit = ["--dollars"] if case.unit == "dollars" else []
+    return subprocess.run([os.environ["PROGRAM"], "prices.py", "price", *ranges, *unit, *options],
                           capture_output=True, encoding="utf-8")
 
 
@@ -114,22 +114,25 @@ def example_of(case, row):
     return {name: part.removeprefix(f"{name} ") for name, part in parts}
 
 
+def quote(case, notes, words, order):
+    """Returns the cents that staff work out from a price's words, or the words if there's no price."""
+    if words.startswith("no price"):
+        return words
+    usual = (re.search(r'"rounded" means rounded(.*?)\.', notes) or [None, None])[1]
+    amounts = {name: Fraction(label) for name, label in order.items() if is_number(label)}
+    return work_out(words, amounts, usual, plain_step(notes)) / Fraction(CENT[case.unit])
+
+
 def check_table(case, run):
     """An order may differ only in a row that a note names."""
     assert run.returncode == 0, run.stderr
 
     register = Register(case)
     rows, notes = read_table(run.stdout)
-    usual = (re.search(r'"rounded" means rounded(.*?)\.', notes) or [None, None])[1]
-    plain = plain_step(notes)
     floating, shortened = rows_named("floating point", notes), rows_named("28 digits", notes)
 
     def quoted(row, order):
-        words = row[f"Price in {case.unit}"]
-        if words.startswith("no price"):
-            return words
-        amounts = {name: Fraction(label) for name, label in order.items() if is_number(label)}
-        return work_out(words, amounts, usual, plain) / register.cent
+        return quote(case, notes, row[f"Price in {case.unit}"], order)
 
     def matching(order):
         return [row for row in rows if is_for(row, order)]

@@ -32,6 +32,20 @@ END
   --dollars > table
 tr '\n' ' ' < table | grep -q "only 28 digits in rows $(seq -s ', ' 501 1000), so"
 
+# Each of these 1,000 rows has a long number, and no note. The rates part from their short ones, but the fees don't.
+cat > long.py <<'END'
+from decimal import Decimal
+NUMBER = {f"g{n}": n + Decimal("2.0000001") for n in range(1, 501)}
+
+def price(tier, group, quantity, each):
+    total = quantity * each
+    return round(total * NUMBER[group] if tier == "rate" else total * Decimal("0.8") + NUMBER[group])
+END
+timeout 60 "$PROGRAM" long.py price tier=rate,fee "group=$(seq -s, -f g%g 500)" quantity=1..10000 \
+  each=1..10000000000 --short > table
+test "$(grep -c ' rate .*\.0000001,' table)" = 500
+test "$(grep -c ' fee .*plus [0-9]*,' table)" = 500
+
 # One range has 10,000 values and the other is the widest. The second limit is too large for an Int.
 cat > spend.py <<'END'
 from decimal import Decimal
