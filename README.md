@@ -22,6 +22,7 @@ These are three of [its 11 rows](examples/trade_counter.txt):
 - If a parameter's annotation allows only text, or text and `None`, each choice but `None` is passed as text, just as it's written, and a range is a mistake. If it allows only `bool`, `int`, `float`, `Decimal` or `None`, a choice that would be text, such as `false` or `007`, is a mistake.
 - With any other annotation, or none, values go by how they're written. Declare them as the register passes them, since a wrong type gives a wrong table with no warning. `19.99` is a float unless its parameter is annotated as a `Decimal`, and `10` is an int unless it's quoted, as in `"group='10','20'"`.
 - The function returns cents. If it returns dollars, add `--dollars`.
+- For the counter's copy, add `--short`, which [shortens the numbers](#short-numbers).
 - The file is run as an import would run it, but with no `__file__`, and in a sandbox without your files or the network. It can import only Python's standard library.
 - A file is refused if, as it loads, it looks for another file, reads an environment variable or imports any other module, even if it catches the error or finds nothing. Write the rates into a copy of the file, and table the copy.
 - Some ways of looking outside aren't noticed, and a file that falls back from one is tabled at its fallback:
@@ -70,11 +71,20 @@ Staff work a row exactly, but Python's floats are binary and its Decimals keep o
 
 There's a note like it for floating point. An example always agrees with the register, and so does every order in a row that no note names. Even in a named row, the total that staff work out leads to the register's branch.
 
+## Short numbers
+With `--short`, the numbers in a price are rounded to four decimal places, with halves going up. So `5.001666666666666666666666667 × quantity` is `5.0017 × quantity`, and `plus 53.8461538462%` is `plus 53.8462%`. The multiple that a step rounds to and the reason after "no price" stay as they are. So do the rows, their conditions, examples and costs, the notes, and any refusal.
+
+A row keeps all its digits where the short ones would break a promise above:
+- if they don't work out to its example's cost
+- if no note names the row, and they'd change any order's cost, or a search can't rule that out. `1.23445 × feet, rounded` is short for up to 9 feet, but 10 feet cost $12.34, and 1.2345 would give $12.35. Narrower ranges make this less likely.
+
+In a row that a note names, only the example has to agree. **There, short numbers can be off for a large order by more than the note says:** `5.0017 × quantity` is 33 cents over at 10,000.
+
 ## How sure it is
 **Checked on every run.** Each row is put into words, and the words are read back as staff would read them. It's proved that whatever passes the checks has these properties:
 - Every order within the declared ranges matches exactly one row's conditions, as they're worded. That includes the limits on its total.
 - Each row's example is within the ranges and matches that row, so no row is impossible.
-- For that example, the cost that's shown is the answer that was recorded from the original function, and the price's words work out to it. If the function turns the example away, the row says "no price" and shows no cost.
+- For that example, the cost that's shown is the answer that was recorded from the original function, and the price's words work out to it, with or without `--short`. If the function turns the example away, the row says "no price" and shows no cost.
 
 Each run also compares both ends of every path, and a few orders between, with the original function.
 
@@ -86,7 +96,8 @@ Each run also compares both ends of every path, and a few orders between, with t
 - lining the cells up in columns, the heading, the titles, the notes, and the reason after "no price"
 
 **Also only tested:**
-- A row's price is right for all its other orders, unless a note names the row.
+- A row's price is right for all its other orders, unless a note names the row. That includes a price with short numbers.
+- `--short` rounds as it should, shortens the rows that it can, and changes nothing else.
 - An order's total leads to the branch that the register takes, or else the function is refused.
 - No needless limit is shown, and an example is the nearest order to its limit.
 - A loop, an unsupported condition, a look outside the file or an order that would crash is refused with its line.
@@ -99,5 +110,6 @@ Scripts in test/ make up functions for these. They read the printed tables with 
 | every_order.py | nested discounts in ints and floats, and case prices in Decimals |
 | every_dollar_order.py | dollars in steps of a cent, as floats or annotated Decimals, with `match` and "no price" rows |
 | totals.py | terms that go by the total in ints, floats and Decimals, which it also works in exact fractions |
+| short.py | rates and fees of more than four places, tabled with and without `--short` |
 | crashes.py | mixes of ints, floats and Decimals that may crash for a few orders |
 | unsupported.py | functions with a loop or an unsupported condition planted in them |
