@@ -81,16 +81,16 @@ A row keeps all its digits where the short ones would break a promise above:
 In a row that a note names, only the example has to agree. **There, short numbers can be off for a large order by more than the note says:** `5.0017 × quantity` is 33 cents over at 10,000.
 
 ## How sure it is
-**Checked on every run.** Each row is put into words, and the words are read back as staff would read them. It's proved that whatever passes the checks has these properties:
-- Every order within the declared ranges matches exactly one row's conditions, as they're worded. That includes the limits on its total.
+**Checked on every run.** Each row is put into words, and the words are read back as staff would read them. It's proved that any table which passes these checks keeps three rules:
+- Every order within the declared ranges matches exactly one row's conditions, including any limits on its total.
 - Each row's example is within the ranges and matches that row, so no row is impossible.
-- For that example, the cost that's shown is the answer that was recorded from the original function, and the price's words work out to it, with or without `--short`. If the function turns the example away, the row says "no price" and shows no cost.
+- The example's cost is the answer that was recorded from the original function, and the row's price works out to it, with or without `--short`. If the function turns the example away, the row says "no price" and shows no cost.
 
-Each run also compares both ends of every path, and a few orders between, with the original function.
+**Proved:** the program prints one table at most, and only one whose rows passed those checks. So a refusal or a failed check prints no table. Apart from `--help`, nothing else goes to standard output.
 
-**Proved:** apart from `--help`, the program writes to standard output at most once. What it writes is the layout of rows that passed those checks, so a refusal or a failed check prints no table.
+**Where the proofs stop.** A row's price is proved for its example alone. Each run also compares the row with the original function at its lowest and highest orders and a few between. That comparison uses the full digits even with `--short`, and lets an order differ in a row that a note names.
 
-**Where the proofs stop.** They cover the text of each cell, with the meaning that src/reading.stet gives it. These parts are only tested:
+The proofs are about the text of each cell, as src/reading.stet reads it. They rely on these parts, which are only tested:
 - that reader, and the exact arithmetic that it shares with the rest
 - reading the declared ranges and the annotations, calling Python, and turning its result into whole cents
 - lining the cells up in columns, the heading, the titles, the notes, and the reason after "no price"
