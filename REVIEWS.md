@@ -3,7 +3,7 @@
 ## 2027-01-07, after `--short`
 
 ### What was tried
-- 9,500 random functions in ints, floats and Decimals, about 40% of them with `--short`. For 7,500, every order was worked from the printed table and compared with Python. The other 2,000 had wide ranges, and were sampled at random and beside each limit. None had a gap or an overlap, a wrong price in a row that no note names, a missed or invented crash, or a panic. How far a named row is off was only tried by hand.
+- 9,500 random functions in ints, floats and Decimals, about 40% of them with `--short`. About 1,400 were refused. For 6,311 tables, every order was worked from the printed words and compared with Python. The other 1,773 had wide ranges, and were sampled at random and beside each limit. None had a gap or an overlap, a wrong price in a row that no note names, a missed or invented crash, or a panic. How far a named row is off was only tried by hand.
 - About 40 hand-written price lists with caps, floors, coupons, case prices and totals, with up to 3,000 groups and 10,000 quantities.
 - Odd choices and ranges, options in each position, a file reached through a link or a pipe, and 20 files that print or look outside as they load.
 
