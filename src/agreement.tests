@@ -52,7 +52,7 @@ test "a cap, a second term or a range as a divisor takes some cutting" {
   capped = "quantity × each, less (10% of that, at most N), rounded"
   expect agree(capped, "12.34567", "12.3457", box)
   expect not agree(capped, "12.34504", "12.345", box)
-  expect agree("quantity × each, plus N × quantity, rounded", "0.1000001", "0.10", box)
+  expect agree("quantity × each, plus (N × quantity), rounded", "0.1000001", "0.10", box)
   expect agree("each, divided by quantity, rounded, plus N, rounded", "3.33333", "3.3333", box)
 }
 
@@ -72,7 +72,7 @@ table Clause  | words: Str {
   at_least    | "at least N"
   discount    | "less N%"
   capped      | "less (50% of that, at most N)"
-  handling    | "plus N × quantity"
+  handling    | "plus (N × quantity)"
   by_quantity | "times quantity"
   shared      | "divided by (quantity, plus 1)"
   rounded     | "rounded"

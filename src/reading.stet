@@ -188,12 +188,25 @@ fn exactly(take value: Fraction) -> Formula { Formula.of(Number { kind: :exact, 
 // `that` is the amount so far, if the words are inside a clause.
 fn Key.amount(self, words: Str, named: Named, that: Formula?) -> Formula? {
   parts = clauses(words)
-  var so_far = exactly(Fraction.of(1))
-  for word in parts[0].split_text(" × ") {
-    so_far = try so_far.combined(:multiply, try factor(word, named, that))
+  var so_far = try keyed_in(exactly(Fraction.of(1)), :multiply, parts[0], named, that)
+  for clause in parts[1..] { so_far = try @after(clause, named, so_far) }
+  so_far
+}
+
+// Goes strictly from left to right, as a desk calculator does. So "plus a × b" adds a, and then
+// multiplies the sum by b.
+fn keyed_in(start: Formula, first: Operator, words: Str, named: Named, that: Formula?) -> Formula? {
+  var so_far = copy start, operator = first
+  for word in words.split_text(" × ") {
+    (above, below) = word.cut('/')
+    so_far = try so_far.combined(operator, try factor(above, named, that))
+    if below is some(divisor) {
+      so_far = try so_far.combined(:divide, try factor(divisor, named, that))
+    }
+
+    operator = :multiply
   }
 
-  for clause in parts[1..] { so_far = try @after(clause, named, so_far) }
   so_far
 }
 
@@ -223,11 +236,7 @@ fn factor(word: Str, named: Named, that: Formula?) -> Formula? {
     return (try that).combined(:multiply, exactly((try Fraction.parse(percent)).shifted(-2)))
   }
 
-  (above, below) = word.cut('/')
-  number = try Fraction.parse(above)
-  exactly(
-    if below is some(divisor) { try number.over(try Fraction.parse(divisor)) } else { number }
-  )
+  exactly(try Fraction.parse(word))
 }
 
 table Verb  | words: Str                | operator: Operator {
@@ -245,8 +254,9 @@ fn Key.after(self, clause: Str, named: Named, take so_far: Formula) -> Formula? 
 
   verb = try Verb.all.first_where(each => clause.starts_with(each.words))
   operand = clause[verb.words.size..]
-  words = if operand.strip_prefix("(") is some(rest) { try rest.strip_suffix(")") } else { operand }
-  so_far.combined(verb.operator, try @amount(words, named, so_far))
+  inside =
+    operand.strip_prefix("(") else return keyed_in(so_far, verb.operator, operand, named, so_far)
+  so_far.combined(verb.operator, try @amount(try inside.strip_suffix(")"), named, so_far))
 }
 
 fn Key.rounded(self, amount: Formula, how: Str) -> Formula? {

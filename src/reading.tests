@@ -56,6 +56,9 @@ test dollars {
   "each, less 10, rounded away from zero to a multiple of 10" => "-10"
   "quantity × each, less (20% of that, at most 4), at least 21" => "21"
   "quantity, left over from lots of 4, divided by (that, plus 1)" => "0.75"
+  "each, plus quantity × 2"            => "21.1"
+  "each, plus (quantity × 2)"          => "17.55"
+  "quantity, plus 1/4"                 => "2"
   "quantity, times 1/3"                => "7/3"
   "subtotal 1 = each, plus 1; subtotal 1, at most (subtotal 1, less 2)" => "2.55"
   "quantity, divided by 0"             => "?"

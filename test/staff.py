@@ -97,29 +97,36 @@ def plain_step(notes):
     return found and {"the cent": Fraction("0.01"), "a whole number": 1}[found[1]]
 
 
+def key_in(amount, verb, words, order, that):
+    """Presses each key in turn, so × and / apply to all that came before them."""
+    keys = [verb, *re.split("( × |/)", words)]
+    for key, word in zip(keys[::2], keys[1::2]):
+        if share := re.fullmatch(r"([\d.]+)%( of that)?", word):
+            number = that * Fraction(share[1]) / 100
+        else:
+            number = that if word == "that" else order[word] if word in order else Fraction(word)
+        amount = CLAUSES[{" × ": "times ", "/": "divided by "}.get(key, key)](amount, number)
+    return amount
+
+
 def work_out(words, order, usual, plain, that=None):
     *subtotals, words = words.split("; ")
     for name, definition in (sentence.split(" = ") for sentence in subtotals):
         order = {**order, name: work_out(definition, order, usual, plain)}
 
     first, *clauses = split_clauses(words)
-    if first.startswith("("):
-        return work_out(first[1:-1], order, usual, plain, that)
-
-    amount = Fraction(1)
-    for factor in first.split(" × "):
-        if share := re.fullmatch(r"([\d.]+)%( of that)?", factor):
-            amount *= that * Fraction(share[1]) / 100
-        else:
-            amount *= that if factor == "that" else order[factor] if factor in order else Fraction(factor)
-
+    amount = key_in(Fraction(1), "times ", first, order, that)
     for clause in clauses:
         if found := re.fullmatch(r"rounded(.*?)(?: to a multiple of (.*)| to a (whole) number)?", clause):
             step = Fraction(1 if found[3] else found[2] or plain)
             amount = Fraction(rounded(amount, ROUNDINGS[found[1] or usual], step))
         else:
             verb = next(verb for verb in CLAUSES if clause.startswith(verb))
-            amount = CLAUSES[verb](amount, work_out(clause.removeprefix(verb), order, usual, plain, amount))
+            operand = clause.removeprefix(verb)
+            if operand.startswith("("):
+                amount = CLAUSES[verb](amount, work_out(operand[1:-1], order, usual, plain, amount))
+            else:
+                amount = key_in(amount, verb, operand, order, amount)
     return amount
 
 
