@@ -17,8 +17,10 @@
 8. A declared value is never a number where its annotation asks for text, nor the other way round.
 9. A file that's seen looking for rates elsewhere gets no table.
 10. The total that staff work out by hand leads them to the branch that the register takes, for every order, even in a row that a note names.
+11. A price that's keyed in strictly from left to right, with brackets first, gives its example's cost.
 
 ## Other rules
+- A product with `×`, or a fraction such as 2/3, is in brackets unless it begins a price, a subtotal or a bracket, or follows "times".
 - A result with a fraction of a cent is rounded to the nearest, with halves going up. Below zero, "halves up" means away from zero. A float is first read to 13 significant digits, so 1 - 0.07 is 0.93.
 - Unless a row says otherwise, rounding is to a whole number in a table in cents, and to the cent in one in dollars. A note says which.
 - Conditions go the way that Python's floats send them, so `0.1 + 0.05 > 0.15` is true. Only a limit on the total is put where exact arithmetic puts it.

@@ -81,7 +81,7 @@ A row keeps all its digits where the short ones would break a promise above:
 In a row that a note names, only the example has to agree. **There, short numbers can be off for a large order by more than the note says:** `5.0017 × quantity` is 33 cents over at 10,000.
 
 ## How sure it is
-**Checked on every run.** Each row is put into words, and the words are read back as staff would read them. It's proved that any table which passes these checks keeps three rules:
+**Checked on every run.** Each row is put into words, and the words are read back as staff would read them. A price is keyed in strictly from left to right, with brackets first, as in `quantity × each, plus (quantity × 50)`. It's proved that any table which passes these checks keeps three rules:
 - Every order within the declared ranges matches exactly one row's conditions, including any limits on its total.
 - Each row's example is within the ranges and matches that row, so no row is impossible.
 - The example's cost is the answer that was recorded from the original function, and the row's price works out to it, with or without `--short`. If the function turns the example away, the row says "no price" and shows no cost.

@@ -370,7 +370,7 @@ test "a note explains \"that\" wherever a price says it" with scenarios {
     """
   with_file(source, () => {
     table = run_command("prices.py price quantity=1..9 each=1..9 kind=odd").stdout
-    expect table.contains("quantity × each, plus that × quantity")
+    expect table.contains("quantity × each, plus (that × quantity)")
     expect table.contains("\"That\" is the amount so far")
     expect not run_command("prices.py price quantity=1..9 each=1..9 kind=plain").stdout
       .contains("That")

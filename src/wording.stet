@@ -15,7 +15,7 @@ const short_places = 4
 type Writer { recipe: read Recipe, style: read Style, subtotals: List<Size>, spelled: Set<Size> }
 type Repeated { step: Size }
 
-// A phrase is a product if it has no clauses, and so needs no brackets inside another.
+// A phrase is a product if it has no clauses.
 type Phrase { text: Text, is_product: Bool }
 
 // Inside a clause, "that" is the amount so far, which is the step that the clause applies to.
@@ -64,6 +64,10 @@ table clause_words(operator: Operator) -> Str {
 }
 
 fn product(take text: Text) -> Phrase { Phrase { text, is_product: true } }
+
+fn Phrase.is_one_amount(self) -> Bool {
+  @is_product and not @text.contains(" × ") and not @text.has('/')
+}
 
 fn Phrase.then(self, clause: Str) -> Phrase {
   Phrase { text: "{@text}, {clause}", is_product: false }
@@ -122,9 +126,14 @@ fn Writer.arithmetic(
     return start.then("{clause_words(operator)} {@percent(share)}")
   }
 
-  // "Divided by a × b" could be read two ways.
+  // Keyed in from left to right, "plus a × b" would multiply the whole sum by b.
   operand = @phrase(right, :clause_on(left))
-  is_clear = if operator is :divide | :remainder { @is_leaf(right) } else { operand.is_product }
+  is_clear = match operator {
+    :multiply => operand.is_product
+    :divide | :remainder => operand.is_one_amount() and @is_leaf(right)
+    else => operand.is_one_amount()
+  }
+
   start.then("{clause_words(operator)} {if is_clear { operand.text } else { "({operand.text})" }}")
 }
 

@@ -50,6 +50,14 @@ test "an amount that's needed twice is a subtotal" {
       + "subtotal 1, less 10%, rounded down, at most (subtotal 1, less 500)"
 }
 
+test "a product or a fraction is in brackets wherever it would be keyed in wrongly" {
+  expect words("quantity * each - quantity * 5") == "quantity × each, less (quantity × 5)"
+  expect words("min(quantity * 7, each * 9)") == "quantity × 7, at most (each × 9)"
+  expect words("(quantity + 2) * (each * 30)") == "quantity, plus 2, times each × 30"
+  expect words("round(quantity * each + (quantity + 2 - quantity) / 3)")
+    == "quantity × each, plus (2/3), rounded"
+}
+
 expect words("900 // (quantity * each)") == "900, divided by (quantity × each), rounded down"
 
 fn short(expression: Str) -> Text { words("round({expression}, 2)", :dollars, is_short: true) }
