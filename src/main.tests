@@ -1511,3 +1511,47 @@ test "a product is in brackets inside others too, but not at the start or after 
       == CommandResult { stdout: expected }
   })
 }
+
+test "a row that a note names keeps its digits if short ones would change a cost" with scenarios {
+  source = """
+    from decimal import Decimal, ROUND_HALF_UP
+
+    def price(group, quantity):
+        if group == "washers":
+            return round(quantity * (4.99 / 1000), 2)
+        if group == "sand":
+            return round(quantity * 0.00004 + 5, 2)
+        if group == "hose":
+            return round(quantity * 2.4999999999, 2)
+        each = Decimal("4.99") / 144
+        return (each * quantity).quantize(Decimal("0.01"), ROUND_HALF_UP)
+    """
+  expected = """
+    Prices from price, for orders within these ranges:
+      group     washers, sand, hose, screws
+      quantity  1 to 10000
+
+    Row  group    Price in dollars                             Example order            Costs
+    ---  -------  -------------------------------------------  ---------------------  -------
+    1    washers  quantity × 0.00499, rounded                  washers, quantity 100    $0.50
+    2    sand     quantity × 0.00004, plus 5, rounded          sand, quantity 100       $5.00
+    3    hose     quantity × 2.50, rounded                     hose, quantity 100     $250.00
+    4    screws   0.03465277777777777777777777778 × quantity,  screws, quantity 100     $3.47
+                  rounded with halves up
+
+    Each order matches exactly one row. Work a price from left to right.
+    Every example was checked by calling the original function.
+    Rounding is to the cent unless a row says otherwise.
+    Plain "rounded" means rounded with halves to even.
+    The register uses floating point in rows 1, 2, 3, so an amount that falls
+    exactly on a rounding boundary may go the other way there.
+    The register keeps only 28 digits in row 4, so an amount that falls exactly on a
+    rounding boundary may go the other way there.
+
+    """
+  with_file(source, () => {
+    expect run_command(
+      "prices.py price group=washers,sand,hose,screws quantity=1..10000 --dollars --short"
+    ) == CommandResult { stdout: expected }
+  })
+}
