@@ -136,6 +136,20 @@ def long_rates(rng, unit):
     ]), {"tier": ",".join(TIERS), "quantity": f"1..{rng.choice([9, 30])}", "each": "2.90..3.15"}, unit)
 
 
+def float_rates(rng, unit):
+    """Makes up small unit prices and margins in floats. Each is rounded, so a note names its row."""
+    def price():
+        rate = rng.choice([f"({rng.randint(99, 999) / 100} / {rng.choice([7, 144, 1000])})", "0.00004", "2.4999999999"])
+        return rng.choice([
+            f"quantity * {rate}", f"quantity * {rate} + 5", f"quantity * 3 + {rate}", f"max(quantity * {rate}, 1.5)",
+            f"quantity * 4.99 * (1 / {rng.choice([0.65, 0.78])})",
+        ])
+
+    body = [f"if tier == {tier!r}: return round({price()}, {2 if unit == 'dollars' else 0})" for tier in TIERS]
+    return Case("\n".join(["def price(tier, quantity):", *indented(body), ""]),
+                {"tier": ",".join(TIERS), "quantity": f"1..{rng.choice([9, 60, 400])}"}, unit)
+
+
 class Shelf:
     """Makes up a function of a shelf price in dollars, which turns some orders away and uses `match`.
 

@@ -1,6 +1,7 @@
 #!/usr/bin/env python3
 """Compares the tables of made-up functions with and without --short, and tries every order on the original.
 
+A row has to be short just if that leaves each of its orders at the same cost by hand.
 Give it a number to try more of them.
 """
 import collections
@@ -10,7 +11,7 @@ import re
 import sys
 
 import made_up
-from register import Register, every_order, example_of, quote, run_program, showing
+from register import Register, every_order, quote, run_program, showing
 from staff import is_for, read_table, rows_named
 
 
@@ -43,8 +44,9 @@ def check(case):
         words = shortened(row[title], case.unit)
         if words != row[title]:
             is_named = row["Row"] in named
-            orders = [example_of(case, row)] if is_named else [each for each in every_order(case) if is_for(row, each)]
-            is_right = all(quote(case, notes, words, order) == register.charged(order) for order in orders)
+            costs = [(each, quote(case, notes, row[title], each)) for each in every_order(case) if is_for(row, each)]
+            assert is_named or all(cost == register.charged(order) for order, cost in costs), row
+            is_right = all(quote(case, notes, words, order) == cost for order, cost in costs)
             words = words if is_right else row[title]
             endings.append(("named" if is_named else "not named", "short" if is_right else "kept"))
         assert short_row == {**row, title: words}, (short_row, words)
@@ -55,6 +57,7 @@ seen = collections.Counter()
 for seed in range(int(sys.argv[1]) if sys.argv[1:] else 40):
     rng, unit = random.Random(seed), "dollars" if seed % 3 else "cents"
     case = made_up.long_rates(rng, unit) if seed % 4 else made_up.case_prices(rng, unit)
-    with showing(seed, case):
-        seen.update(check(case))
+    for each in case, made_up.float_rates(rng, unit):
+        with showing(seed, each):
+            seen.update(check(each))
 assert all(seen[row, ending] for row in ("named", "not named") for ending in ("short", "kept")), seen
