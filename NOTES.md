@@ -1,8 +1,7 @@
 # Notes
 
 ## Open questions
-- Should `--short` round a row's numbers even where staff would then charge the wrong price? It doesn't, since rules 2 and 3 outrank it. So `1.23445 × feet, rounded` keeps its digits if an order can be for 10 feet, which cost $12.34 and not the $12.35 that 1.2345 gives.
-- Should a row that a note names keep its digits too, if some order would cost something else with the short ones? It doesn't, since rule 3 lets such an order differ, and case prices and margins would seldom be short. But the note only speaks of rounding boundaries, and `5.0017 × quantity` is 33 cents over at 10,000. A rate under 0.00005 can even show as 0.
+None.
 
 ## Rules that must always hold
 1. Every order within the declared ranges matches exactly one row.
@@ -18,6 +17,7 @@
 9. A file that's seen looking for rates elsewhere gets no table.
 10. The total that staff work out by hand leads them to the branch that the register takes, for every order, even in a row that a note names.
 11. A price that's keyed in strictly from left to right, with brackets first, gives its example's cost.
+12. Worked by hand, every order costs the same with `--short` as without it.
 
 ## Other rules
 - A product with `×`, or a fraction such as 2/3, is in brackets unless it begins a price, a subtotal or a bracket, or follows "times".
@@ -68,6 +68,6 @@
 
 ## Short numbers
 - With `--short`, a number or a percentage in a row's price is rounded as it's written, to four places with halves up. The multiple that a step rounds to, the reason after "no price" and a fraction such as 2/3 stay as they are.
-- Only those digits change, so a price may say `1 × quantity` or `plus 0%`. A note that says what the table gives for an order still goes by the full digits.
-- A row keeps all its digits if the short ones would change its example's cost, or if no note names it and they'd change any order's.
-- A row that no note names also keeps them if a search can't rule out such an order. It gives up after 5,000 steps, in each of two ways of cutting the ranges.
+- Only those digits change, so a price may say `1 × quantity` or `plus 0%`.
+- A row keeps all its digits if the short ones would change any order's cost by hand, whether or not a note names it.
+- It also keeps them if a search can't rule out such an order. It gives up after 5,000 steps, in each of two ways of cutting the ranges.

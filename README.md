@@ -74,11 +74,7 @@ There's a note like it for floating point. An example always agrees with the reg
 ## Short numbers
 With `--short`, the numbers in a price are rounded to four decimal places, with halves going up. So `5.001666666666666666666666667 × quantity` is `5.0017 × quantity`, and `plus 53.8461538462%` is `plus 53.8462%`. The multiple that a step rounds to and the reason after "no price" stay as they are. So do the rows, their conditions, examples and costs, the notes, and any refusal.
 
-A row keeps all its digits where the short ones would break a promise above:
-- if they don't work out to its example's cost
-- if no note names the row, and they'd change any order's cost, or a search can't rule that out. `1.23445 × feet, rounded` is short for up to 9 feet, but 10 feet cost $12.34, and 1.2345 would give $12.35. Narrower ranges make this less likely.
-
-In a row that a note names, only the example has to agree. **There, short numbers can be off for a large order by more than the note says:** `5.0017 × quantity` is 33 cents over at 10,000.
+Worked by hand, every order costs the same with `--short` as without it. So a row keeps all its digits if the short ones would change any of its orders' costs, or if a search can't rule that out, whether or not a note names it. `1.23445 × feet, rounded` is short for up to 9 feet, but 10 feet cost $12.34, and 1.2345 would give $12.35. Narrower ranges leave more rows short.
 
 ## How sure it is
 **Checked on every run.** Each row is put into words, and the words are read back as staff would read them. A price is keyed in strictly from left to right, with brackets first, as in `quantity × each, plus (quantity × 50)`. It's proved that any table which passes these checks keeps three rules:
@@ -96,8 +92,8 @@ The proofs are about the text of each cell, as src/reading.stet reads it. They r
 - lining the cells up in columns, the heading, the titles, the notes, and the reason after "no price"
 
 **Also only tested:**
-- A row's price is right for all its other orders, unless a note names the row. That includes a price with short numbers.
-- `--short` rounds as it should, shortens the rows that it can, and changes nothing else.
+- A row's price is right for all its other orders, unless a note names the row.
+- `--short` changes no cost of an order other than the example. It rounds as it should, shortens the rows that it can, and changes nothing else.
 - An order's total leads to the branch that the register takes, or else the function is refused.
 - No needless limit is shown, and an example is the nearest order to its limit.
 - A loop, an unsupported condition, a look outside the file or an order that would crash is refused with its line.

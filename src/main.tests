@@ -1406,10 +1406,10 @@ test "a number that changes no cost is short however wide the ranges are" with s
   ) == ["quantity × each, plus 3.3333, rounded"]
 }
 
-test "a row that a note names keeps its digits only if its example needs them" with scenarios {
+test "a row that a note names keeps its digits only if some order needs them" with scenarios {
   body = " return round(Decimal('30.01') / 6 * quantity, 2)"
-  expect rows_of(body, "quantity=1..500 each=1 --short") == ["5.0017 × quantity, rounded"]
-  expect rows_of(body, "quantity=1000..2000 each=1 --short")
+  expect rows_of(body, "quantity=1..2 each=1 --short") == ["5.0017 × quantity, rounded"]
+  expect rows_of(body, "quantity={each("1..500", "1000..2000")} each=1 --short")
     == ["5.001666666666666666666666667 × quantity,"]
 }
 

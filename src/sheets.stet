@@ -111,16 +111,13 @@ fn reads_back(entry: Entry, key: Key, region: Region, example: Example) -> Bool 
   }
 }
 
-// A row keeps its digits unless the short ones still work out to its example's cost, and to every
-// other order's too if no note names it.
+// A row keeps its digits unless the short ones are sure to give each of its orders the same cost.
 fn shortened(full: Entry, row: Row, example: Example, key: Key, style: Style) -> Entry {
   claim identical(result, full) or reads_back(result, key, row.region, example)
 
   short = Entry { ..full, price: price_cell(row.outcome, Style { ..style, is_short: true }) }
   if short == full or not reads_back(short, key, row.region, example) { return full }
-
-  is_named = row.paths.any(path => examples.risk_of(path, row) is not none)
-  if is_named or costs_the_same(full, short, row, key) { short } else { full }
+  if costs_the_same(full, short, row, key) { short } else { full }
 }
 
 fn costs_the_same(full: Entry, short: Entry, row: Row, key: Key) -> Bool {
