@@ -1555,3 +1555,79 @@ test "a row that a note names keeps its digits if short ones would change a cost
     ) == CommandResult { stdout: expected }
   })
 }
+
+test "arguments that are named in another order meet the register's first error" with scenarios {
+  source = """
+    def units(quantity):
+        if quantity > 400:
+            raise ValueError("call the desk")
+        return quantity
+
+    def rate(tier):
+        if tier == "closed":
+            raise ValueError("account closed")
+        return 90
+
+    def line(count, each):
+        return count * each
+
+    def price(tier, quantity):
+        return line(each=rate(tier), count=units(quantity))
+    """
+  expected = """
+    Prices from price, for orders within these ranges:
+      tier      open, closed
+      quantity  1 to 500
+
+    Row  tier    quantity    Price in cents            Example order         Costs
+    ---  ------  ----------  ------------------------  -------------------  ------
+    1    open    1 to 400    quantity × 90             open, quantity 20    $18.00
+    2    open    401 to 500  no price: call the desk   open, quantity 401        -
+    3    closed  any         no price: account closed  closed, quantity 20       -
+
+    Each order matches exactly one row. Work a price from left to right.
+    Every example was checked by calling the original function.
+
+    """
+  with_file(source, () => {
+    expect run_command("prices.py price tier=open,closed quantity=1..500")
+      == CommandResult { stdout: expected }
+  })
+}
+
+test "a crash that an earlier argument's error keeps every order from is no reason to refuse"
+    with scenarios {
+  source = """
+    PERCENT = \{"retail": 0, "trade": 5}
+
+    def checked(tier, quantity):
+        if tier not in PERCENT:
+            raise ValueError("open an account first")
+        return quantity
+
+    def line(percent, quantity):
+        return quantity * (100 - percent)
+
+    def price(tier, quantity):
+        return line(quantity=checked(tier, quantity), percent=PERCENT[tier])
+    """
+  expected = """
+    Prices from price, for orders within these ranges:
+      tier      retail, trade, guest
+      quantity  1 to 500
+
+    Row  tier    Price in cents                   Example order         Costs
+    ---  ------  -------------------------------  -------------------  ------
+    1    retail  quantity × 100                   retail, quantity 20  $20.00
+    2    trade   quantity × 95                    trade, quantity 20   $19.00
+    3    guest   no price: open an account first  guest, quantity 20        -
+
+    Each order matches exactly one row. Work a price from left to right.
+    Every example was checked by calling the original function.
+
+    """
+  with_file(source, () => {
+    expect run_command("prices.py price tier=retail,trade,guest quantity=1..500")
+      == CommandResult { stdout: expected }
+  })
+}
