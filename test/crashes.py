@@ -1,6 +1,7 @@
 #!/usr/bin/env python3
 """A made-up function has to be refused if any order crashes it, and tabled if none does.
 
+Where an order has several errors to meet, the first one on the register is the one that counts.
 Give it a number to try more of them.
 """
 import random
@@ -28,4 +29,7 @@ for seed in range(count):
     case = made_up.coupons(random.Random(seed))
     with showing(seed, case):
         crashed += check(case)
+    case = made_up.gates(random.Random(seed))
+    with showing(seed, case):
+        check(case)
 assert count / 4 < crashed < count * 3 / 4, f"{crashed} of {count} crash, so one side is hardly tried"

@@ -270,6 +270,56 @@ def coupons(rng):
     ]), {"quantity": f"1..{rng.randint(12, 16)}", "coupon": f"0..{rng.choice([4, 9, 19, 20])}"}, "dollars")
 
 
+GATES = """
+PERCENT = {'retail': 0, 'trade': 5}
+class Quote(Exception):
+    def __init__(self, text, low=0, high=0): super().__init__(text)
+def units(quantity):
+    if quantity > 8:
+        raise ValueError('call the desk')
+    return 2
+def rate(tier):
+    if tier == 'pro':
+        raise ValueError('account closed')
+    return 3
+def stock(group):
+    assert group != 'paint', 'sold out'
+    return 5
+def least(quantity):
+    if quantity < 3:
+        raise LookupError('too few')
+    return 7
+def line(a, b, c=1, *, d=1):
+    return a + 2 * b + 3 * c + 4 * d
+"""
+
+
+def gated(rng, depth):
+    """Makes up an amount with several parts that may each turn an order away, or crash."""
+    if depth == 0:
+        return rng.choice(["units(quantity)", "rate(tier)", "stock(group)", "least(quantity)"] * 3 + ["PERCENT[tier]"])
+    a, b, c, d = [gated(rng, rng.randrange(depth)) for _ in range(4)]
+    by_position = rng.randint(0, 2)
+    named = [f"a={a}", f"b={b}", *rng.sample([f"c={c}", f"d={d}"], rng.randint(0, 2))][by_position:]
+    call = f"line({', '.join([a, b][:by_position] + rng.sample(named, len(named)))})"
+    return rng.choice([call] * 8 + [
+        f"({a} - {b})", f"max({a}, {b})", f"({a} if {b} > 2 else {c})", f"({a} < {b} < {c})", f"({a} and {b})",
+        f"{{{a}: {b}, 0: {c}}}.get({d}, 1)", f"({a}, {b})[{c} % 2]", f"({a} in range({b}, {c}))",
+    ])
+
+
+def gates(rng):
+    """Makes up a function in which an order may have several errors to meet."""
+    a, b = gated(rng, 0), gated(rng, 1)
+    refusal = rng.choice([
+        f"raise Quote('ask', high={a}, low={b})", f"raise Quote('ask', low=dict(x={a}, y={b}))",
+        f"raise Quote('%s %d %d' % (tier.title(), {a}, {b}))", f"raise Quote('ask') from ({a} and None)",
+    ])
+    body = ["if group == 'tools':", *indented([refusal]), f"return quantity * {gated(rng, 2)}"]
+    return Case("\n".join([GATES, "def price(tier, group, quantity):", *indented(body), ""]),
+                {"tier": ",".join(TIERS), "group": ",".join(GROUPS), "quantity": "1..10"}, "cents")
+
+
 class Spend:
     """Makes up terms that go by the order's total, in ints, floats or Decimals.
 
