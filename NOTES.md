@@ -18,6 +18,7 @@ None.
 10. The total that staff work out by hand leads them to the branch that the register takes, for every order, even in a row that a note names.
 11. A price that's keyed in strictly from left to right, with brackets first, gives its example's cost.
 12. Worked by hand, every order costs the same with `--short` as without it.
+13. A row says "no price" for the error that the register really meets first.
 
 ## Other rules
 - A product with `×`, or a fraction such as 2/3, is in brackets unless it begins a price, a subtotal or a bracket, or follows "times".
@@ -38,7 +39,7 @@ None.
 - Arithmetic on anything but numbers is refused with an order that reaches it, even where Python allows it, as in `"a" * 2`.
 - `//` and `%` are refused for a Decimal that may be negative.
 - A search for a crash gives up after 5,000 steps, in each of two ways of cutting the ranges, and in a third if it depends only on a total. A crash that it can neither find nor rule out is refused as "too close to call", as `max(total - min(coupon, total), 0).quantize(CENT)` is over wide ranges. If the doubt is whether `quantize` is given a Decimal, the message suggests writing `Decimal(0)`.
-- The message of a `raise` or an `assert` is followed as far as it can be, to see if it crashes. The rest of it is let through.
+- The message of a `raise` or an `assert`, and a `raise`'s other arguments and its cause, are followed as far as they can be, to see if they crash or raise an error of their own. The rest is let through, so an error in there is only seen if a tried order hits it and it has another name.
 - A row is refused if its words would be misread, as they can be if a parameter is named `that`.
 - Rows merge when their prices are equal by algebra and they differ in one column. That isn't always the fewest rows possible.
 - A parameter that never decides the row gets no column.

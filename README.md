@@ -95,6 +95,7 @@ The proofs are about the text of each cell, as src/reading.stet reads it. They r
 - A row's price is right for all its other orders, unless a note names the row.
 - `--short` changes no cost of an order other than the example. It rounds as it should, shortens the rows that it can, and changes nothing else.
 - An order's total leads to the branch that the register takes, or else the function is refused.
+- The reason after "no price" is that of the error which the register meets first.
 - No needless limit is shown, and an example is the nearest order to its limit.
 - A loop, an unsupported condition, a look outside the file or an order that would crash is refused with its line.
 - A function that can be followed gets a table, in which rows with the same outcome are merged.
@@ -107,5 +108,5 @@ Scripts in test/ make up functions for these. They read the printed tables with 
 | every_dollar_order.py | dollars in steps of a cent, as floats or annotated Decimals, with `match` and "no price" rows |
 | totals.py | terms that go by the total in ints, floats and Decimals, which it also works in exact fractions |
 | short.py | rates and fees of more than four places, tabled with and without `--short` |
-| crashes.py | mixes of ints, floats and Decimals that may crash for a few orders |
+| crashes.py | mixes of ints, floats and Decimals that may crash for a few orders, and orders with several errors to meet |
 | unsupported.py | functions with a loop or an unsupported condition planted in them |

@@ -140,6 +140,8 @@ test "a match statement is followed" {
 test "ranges and simple tests of text are followed" {
   expect paths_of(" return 1 if quantity not in range(10, 50) else 2")
     == "0-1 1-9: 1; 0-1 10-49: 2; 0-1 50-100: 1"
+  expect paths_of(" return 1 if (quantity > 9) in range(1, 5) else 2")
+    == "0-1 1-9: 2; 0-1 10-100: 1"
   expect paths_of(" return 1 if tier.strip().upper().startswith(('PR', 'X')) else 2")
     == "0-0 1-100: 2; 1-1 1-100: 1"
   expect paths_of(" return 1 if quantity in range(0, 99, 2) else 2") fails Refusal { line: 2, .. }

@@ -24,7 +24,8 @@ MODULE_NAME = "pricing_file"
 SUBJECT = "match subject"  # No variable of the function's own can have this name.
 
 LOOPS = (ast.For, ast.AsyncFor, ast.While, ast.ListComp, ast.SetComp, ast.DictComp, ast.GeneratorExp)
-EAGER = (ast.JoinedStr, ast.FormattedValue, ast.Call, ast.Attribute, ast.BinOp, ast.Subscript)
+EAGER = (ast.JoinedStr, ast.FormattedValue, ast.Call, ast.keyword, ast.Attribute, ast.BinOp, ast.Subscript,
+         ast.Tuple, ast.List)
 KINDS = {int: Kind.whole, float: Kind.float, decimal.Decimal: Kind.decimal}
 SHAPES = {tuple: Shape.tuple, list: Shape.list, set: Shape.set, frozenset: Shape.set}
 DISPLAYS = {ast.Tuple: Shape.tuple, ast.List: Shape.list, ast.Set: Shape.set}
@@ -391,28 +392,28 @@ class FunctionReader:
                     return Action.branch(self.arms(node))
             case ast.Return(value):
                 return Action.give(self.expression(value) if value else self.file.constant(None, node))
-            case ast.Raise(ast.Call(error, arguments)):
-                return self.decline(error, arguments)
-            case ast.Raise(ast.Name() as error):
-                return self.decline(error, [])
+            case ast.Raise(ast.Call(error, arguments, keywords), cause):
+                return self.decline(error, arguments, *keywords, cause)
+            case ast.Raise(ast.Name() as error, cause):
+                return self.decline(error, [], cause)
             case ast.Assert(test, message):
                 failed = Expression(test.lineno, Form.negation(self.expression(test)))
                 decline = Action.decline(NoPrice("AssertionError", literal_text(message)), self.parts(message))
                 return Action.branch([Arm(failed, [Statement(node.lineno, decline)])])
         raise unsupported(node)
 
-    def decline(self, error, arguments):
+    def decline(self, error, arguments, *others):
         kind = self.fixed_value(error)
         if not (isinstance(kind, type) and issubclass(kind, BaseException)):
             raise unsupported(error)
         message = literal_text(arguments[0]) if len(arguments) == 1 else ""
-        return Action.decline(NoPrice(kind.__name__, message), self.parts(*arguments))
+        return Action.decline(NoPrice(kind.__name__, message), self.parts(*arguments, *others))
 
     def parts(self, *messages):
         """Returns as much as can be followed of what Python always works out for these messages."""
         found = []
         for node in messages:
-            if not isinstance(node, ast.expr) or isinstance(node, (ast.Name, ast.Constant)):
+            if not isinstance(node, (ast.expr, ast.keyword)) or isinstance(node, (ast.Name, ast.Constant)):
                 continue
             try:
                 found.append(self.expression(node))
@@ -526,8 +527,9 @@ class FunctionReader:
             bound = signature_of(function).bind(*node.args, **keywords)
         except TypeError as error:
             raise Refusal(node.lineno, f"this call would fail: {error}") from None
-        arguments = [(name, self.expression(each)) for name, each in bound.arguments.items()]
-        return Form.helper(position, arguments)
+        names = {each: name for name, each in bound.arguments.items()}
+        as_written = [*node.args, *keywords.values()]
+        return Form.helper(position, [(names[each], self.expression(each)) for each in as_written])
 
     def quantized(self, number, step, mode):
         size, rounding = self.fixed_value(step), self.fixed_value(mode)

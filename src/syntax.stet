@@ -53,7 +53,7 @@ pub type Form =
   | negation(Expression)
   | choose(Expression, Expression, Expression)  // The condition comes first.
   | builtin(Builtin, List<Expression>)
-  | helper(Size, List<(Text, Expression)>)  // Each argument has its parameter's name.
+  | helper(Size, List<(Text, Expression)>)  // They're named, and in the order that's written.
 
 pub type Relation =
   | equal

@@ -281,7 +281,8 @@ pub fn Place.call(self, builtin: Builtin, arguments: [Value]) -> Value {
       @item_at(items, @number_of(:whole, index, "an index isn't an int"))
     (:get, [:mapping(pairs), key]) => @look_up(pairs, key) else :nothing
     (:get, [:mapping(pairs), key, fallback]) => @look_up(pairs, key) else fallback
-    (:in_range, [:number(number), low, high]) if number.kinds == [:whole] => {
+    (:in_range, [value, low, high])
+        if value.as_number() is some(number) and number.kinds == [:whole] => {
       start = @number_of(:whole, low, "the start of a `range` isn't an int")
       end = @number_of(:whole, high, "the end of a `range` isn't an int")
       :flag(@holds(number, :at_least, start) and @holds(number, :below, end))
