@@ -1631,3 +1631,42 @@ test "a crash that an earlier argument's error keeps every order from is no reas
       == CommandResult { stdout: expected }
   })
 }
+
+test "a check on a line of its own, ndigits and a named step are followed" with scenarios {
+  source = """
+    from decimal import Decimal
+
+    def check(quantity):
+        if quantity > 400:
+            raise ValueError("call the desk")
+
+    def price(tier, quantity):
+        check(quantity)
+        total = quantity * Decimal("4.995")
+        if tier == "trade":
+            return round(total * Decimal("0.90"), ndigits=2)
+        cent = Decimal("0.01")
+        return total.quantize(cent)
+    """
+  expected = """
+    Prices from price, for orders within these ranges:
+      tier      retail, trade
+      quantity  1 to 500
+
+    Row  tier    quantity    Price in dollars                     Example order          Costs
+    ---  ------  ----------  -----------------------------------  --------------------  ------
+    1    retail  1 to 400    quantity × 4.995, rounded            retail, quantity 20   $99.90
+    2    any     401 to 500  no price: call the desk              retail, quantity 401       -
+    3    trade   1 to 400    quantity × 4.995, less 10%, rounded  trade, quantity 20    $89.91
+
+    Each order matches exactly one row. Work a price from left to right.
+    Every example was checked by calling the original function.
+    Rounding is to the cent unless a row says otherwise.
+    Plain "rounded" means rounded with halves to even.
+
+    """
+  with_file(source, () => {
+    expect run_command("prices.py price tier=retail,trade quantity=1..500 --dollars")
+      == CommandResult { stdout: expected }
+  })
+}
