@@ -1670,3 +1670,75 @@ test "a check on a line of its own, ndigits and a named step are followed" with 
       == CommandResult { stdout: expected }
   })
 }
+
+const checks = """
+
+  def check(quantity, most=40):
+   if quantity > most: raise ValueError("call the desk")
+   return 1 / 3
+  class Rules:
+   check = check
+  from decimal import Decimal, ROUND_UP
+  TENTH = Decimal("0.1")
+  """
+
+// The first of each group is the plainest way to write it.
+const spellings: List<List<Text>> = [
+  [
+    "_ = check(quantity); return x",
+    "check(quantity); return x",
+    "check(most=40, quantity=quantity); return x",
+    "Rules.check(quantity); return x",
+    "if quantity > 5: check(quantity)\n return x",
+  ],
+  [
+    "return round(x, 1)",
+    "return round(x, ndigits=1)",
+    "return round(ndigits=1, number=x)",
+    "places = 1; return round(x, ndigits=places)",
+    "return x.quantize(exp=TENTH)",
+    "step = Decimal('0.1'); return x.quantize(step)",
+    "step: Decimal = TENTH; other = step; step = 5; return x.quantize(other)",
+    "step = Decimal('0.10'); step = TENTH; x = x.quantize(step); step = 7; return x",
+    "step = TENTH\n if quantity > 99: step = Decimal(1); return 0\n return x.quantize(step)",
+    "if quantity > 5: step = TENTH\n else: step = Decimal('0.1')\n return x.quantize(step)",
+    "if quantity > 0: step = TENTH\n return x.quantize(step)",
+  ],
+  [
+    "return x.quantize(TENTH, ROUND_UP)",
+    "return x.quantize(rounding=ROUND_UP, exp=TENTH)",
+    "step, mode = TENTH, ROUND_UP; return x.quantize(step, rounding=mode)",
+  ],
+  ["return round(x)", "return round(number=x)"],
+]
+
+fn rows_for(statements: Str) -> List<Text> {
+  rows_of(" x = Decimal('4.995') * quantity\n {statements}{checks}", "quantity=1..60 each=1")
+}
+
+test "a call or a rounding gets the same rows however it's written" with scenarios {
+  group = each(spellings)
+  plain = rows_for(group[0])
+  expect not plain[0].starts_with("line ") and rows_for(each(group[1..])) == plain
+}
+
+test "a name is only taken for a step where it's sure to be that step" with scenarios {
+  change = each(
+    "if quantity > 5: step = Decimal('0.10')",
+    "if quantity > 5: step = x",
+    "if quantity < 5: pass\n elif quantity < 9:\n  if quantity > 7: return 0\n  step = Decimal(1)",
+    "step /= 10",
+    "_, step = (1, x) if quantity > 5 else (2, x)",
+    "match x:\n  case step: pass",
+  )
+  expect rows_for("step = TENTH\n {change}\n return x.quantize(step)")
+    == ["line {5 + change.lines().size}: `step` isn't supported"]
+  expect rows_for("if quantity > 5: each = 1\n return round(x, each)")
+    == ["line 5: `each` isn't supported"]
+}
+
+test "a step that's named for only some orders crashes the others" with scenarios {
+  rounding = each("TENTH\n return x.quantize(step)", "1\n return round(x, step)")
+  expect rows_for("if quantity < 6: step = {rounding}")
+    == ["line 5: `step` is used before it's set, for the order quantity=6, each=1"]
+}

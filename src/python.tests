@@ -28,6 +28,9 @@ test "unsupported code is refused with its line" {
   expect refusal_of("if len(tier) > 3: pass") == "2: `len(tier)` isn't supported"
   expect refusal_of("if (tier and\n quantity & 1): pass") == "3: `quantity & 1` isn't supported"
   expect refusal_of("if tier.level > 1: pass") == "2: `tier.level` isn't supported"
+  expect refusal_of("log.info(tier)") == "2: `log.info(tier)` isn't supported"
+  expect refusal_of("x = round(quantity, 1, ndigits=2)")
+    == "2: `round(quantity, 1, ndigits=2)` isn't supported"
   expect refusal_of("global RATE") == "2: `global RATE` isn't supported"
   expect refusal_of("SEEN[tier] = 1", "SEEN = dict()")
     == "2: assigning to `SEEN[tier]` isn't supported"
@@ -61,6 +64,8 @@ test "the original function is called by its parameters' names" {
 
 test "a helper is held to the same rules" {
   expect refusal_of("x = rate()", "def rate():\n    while True: pass")
+    == "5: a loop can't be turned into table rows"
+  expect refusal_of("check()", "def check():\n    while True: pass")
     == "5: a loop can't be turned into table rows"
   expect refusal_of("x = rate()", "def rate():\n    return price(1, 2)")
     == "5: recursion is a loop, and can't be turned into table rows"
@@ -240,6 +245,8 @@ test "any top-level value, used in any way, is either read or refused with its l
   use = each(
     "x = VALUE",
     "x = VALUE(quantity)",
+    "VALUE(quantity)",
+    "x = VALUE; x = round(quantity, ndigits=x)",
     "x = VALUE.rate",
     "x = round(quantity, VALUE)",
     "x = tier.quantize(VALUE)",
