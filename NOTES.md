@@ -32,6 +32,8 @@ None.
 - The note on 28 digits follows the one on floating point, and leaves out the rows which that one names. Of the orders that were tried and differ, the first is shown after them.
 - If floating-point error or the 28 digits spoil every example that's tried for a row, the function is refused.
 - Loops, recursion and unsupported syntax are refused anywhere in the function or its helpers, even where no order reaches. An error's message is let off, unless the loop is written in it. The rest of the file may have loops.
+- The only expression that's followed on a line of its own is a call to one of the file's functions.
+- A name for a rounding's places, step or mode is refused if it's a parameter, or if two branches that lead there give it different values.
 - A condition is refused if it cuts a range or the total into more than three bands, or if its sides are so close that 5,000 steps of search can't settle it.
 - A `min` or `max` that rows can't show stays in the price, as "at most" or "at least". One that's shown never to be reached is left out, such as a floor of 0 under a capped discount of less than 100%. A rate within about 20 decimal places of 100% may be too close to call.
 - An order for which the function raises on purpose, or returns None, gets a "no price" row. It shows the error's message, with single spaces for any line breaks, if that's one literal text, and otherwise the error's name.

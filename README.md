@@ -34,9 +34,9 @@ These are three of [its 11 rows](examples/trade_counter.txt):
 - The exit code is 1 for a refusal or a failed check, 2 for a wrong command line or an unreadable file, and 3 if the output was lost.
 
 ## What it can follow
-- Assignments, `if`, `match`, `return`, `raise`, `assert`, the file's top-level values, and calls to its other functions.
+- Assignments, `if`, `match`, `return`, `raise`, `assert`, the file's top-level values, and calls to its other functions, even on a line of their own, as in `check(quantity)`.
 - Comparisons, `in`, `and`, `or`, `not`, and lookups in dicts, tuples, lists and sets.
-- `+ - * / // %` on ints, floats and Decimals, with `min`, `max`, `abs`, `round`, `int`, `float`, `Decimal`, `quantize`, and `math`'s `floor`, `ceil` and `trunc`.
+- `+ - * / // %` on ints, floats and Decimals, with `min`, `max`, `abs`, `round`, `int`, `float`, `Decimal`, `quantize`, and `math`'s `floor`, `ceil` and `trunc`. A rounding's places, step and mode have to be fixed. They can be passed by name, as in `ndigits=2`, or given a name earlier in the function, as in `cent = Decimal("0.01")`.
 - `lower`, `upper`, `strip`, `startswith` and `endswith` on text.
 
 Anything else is refused with its line, as in `prices.py, line 12: a loop can't be turned into table rows`. So is a condition that rows can't show: one that keeps switching, like `quantity % 12 == 0`, or that turns on several ranges other than by their total, like `quantity + list_cents > 500`. For the second, declare the prices as choices, as in `list_cents=250,1999`.

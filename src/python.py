@@ -39,8 +39,7 @@ RELATIONS = {
     ast.In: Relation.inside, ast.NotIn: Relation.outside,
     ast.Is: Relation.same, ast.IsNot: Relation.different,
 }
-TO_WHOLE = {round: Round.half_even, int: Round.down, math.trunc: Round.down,
-            math.floor: Round.floor, math.ceil: Round.ceiling}
+TO_WHOLE = {int: Round.down, math.trunc: Round.down, math.floor: Round.floor, math.ceil: Round.ceiling}
 DECIMAL_ROUNDINGS = {
     decimal.ROUND_UP: Round.up, decimal.ROUND_DOWN: Round.down, decimal.ROUND_FLOOR: Round.floor,
     decimal.ROUND_CEILING: Round.ceiling, decimal.ROUND_HALF_UP: Round.half_up,
@@ -247,6 +246,13 @@ def unsupported(node):
     return Refusal(node.lineno, f"`{first_line}` isn't supported")
 
 
+def by_name(call, *names):
+    """Returns a call's arguments by these names, of which only the first is needed, or None if they don't fit."""
+    given = dict(zip(names, call.args)) | {each.arg: each.value for each in call.keywords}
+    fits = len(given) == len(call.args) + len(call.keywords) and {names[0]} <= given.keys() <= set(names)
+    return given if fits else None
+
+
 def as_ifs(match):
     """Rewrites a match statement as assignments and an if."""
     subject = ast.Name(SUBJECT, lineno=match.lineno)
@@ -334,7 +340,7 @@ class FileReader:
         parameters = [self.parameter(each, node.lineno) for each in declared]
         self.being_read.add(function)
         try:
-            body = FunctionReader(self, function.__code__.co_varnames).block(node.body)
+            body = FunctionReader(self, function.__code__.co_varnames, parameters).block(node.body)
         finally:
             self.being_read.remove(function)
         return Function(node.lineno, parameters, body)
@@ -357,10 +363,13 @@ class FileReader:
 
 
 class FunctionReader:
-    def __init__(self, file, local_names):
+    def __init__(self, file, local_names, parameters):
         self.file = file
         self.local_names = {*local_names, SUBJECT}
         self.depth = 0
+        # The names that may be set by the line that's being read. Each has the value that it would
+        # give a rounding, or None if that isn't fixed.
+        self.settings = {each.name: None for each in parameters}
 
     @contextlib.contextmanager
     def inside(self, node):
@@ -374,19 +383,23 @@ class FunctionReader:
 
     def block(self, nodes):
         plain = [each for node in nodes for each in (as_ifs(node) if isinstance(node, ast.Match) else [node])]
-        return [Statement(node.lineno, action) for node in plain if (action := self.action(node))]
+        statements = [Statement(node.lineno, action) for node in plain if (action := self.action(node))]
+        if any(isinstance(node, (ast.Return, ast.Raise)) for node in plain):
+            self.settings = {}  # What it set reaches no later line.
+        return statements
 
     def action(self, node):
         match node:
             case ast.Pass() | ast.Expr(ast.Constant()) | ast.AnnAssign(value=None):
                 return None
+            case ast.Expr(ast.Call(function) as call) if self.is_helper(function):
+                return self.assign([], call)
             case ast.Assign(targets, value):
-                return Action.assign([self.target(each) for each in targets], self.expression(value))
+                return self.assign(targets, value)
             case ast.AnnAssign(target, _, value):
-                return Action.assign([self.target(target)], self.expression(value))
+                return self.assign([target], value)
             case ast.AugAssign(target, operator, value) if type(operator) in OPERATORS:
-                combined = ast.BinOp(target, operator, value, lineno=node.lineno)
-                return Action.assign([self.target(target)], self.expression(combined))
+                return self.assign([target], ast.BinOp(target, operator, value, lineno=node.lineno))
             case ast.If():
                 with self.inside(node):
                     return Action.branch(self.arms(node))
@@ -401,6 +414,22 @@ class FunctionReader:
                 decline = Action.decline(NoPrice("AssertionError", literal_text(message)), self.parts(message))
                 return Action.branch([Arm(failed, [Statement(node.lineno, decline)])])
         raise unsupported(node)
+
+    def assign(self, targets, value):
+        action = Action.assign([self.target(each) for each in targets], self.expression(value))
+        self.settings.update([pair for each in targets for pair in self.settings_given(each, value)])
+        return action
+
+    def settings_given(self, target, value):
+        """Returns each name in the target, with its entry for self.settings."""
+        match target, value:
+            case ast.Name(name), _:
+                with contextlib.suppress(Refusal):
+                    if type(setting := self.setting(value)) in (int, str, decimal.Decimal):
+                        return [(name, setting)]
+            case _, ast.Tuple(items) | ast.List(items) if len(items) == len(target.elts):
+                return [pair for each in zip(target.elts, items) for pair in self.settings_given(*each)]
+        return [(each.id, None) for each in ast.walk(target) if isinstance(each, ast.Name)]
 
     def decline(self, error, arguments, *others):
         kind = self.fixed_value(error)
@@ -423,11 +452,21 @@ class FunctionReader:
         return found
 
     def arms(self, node):
-        arms = [Arm(self.expression(node.test), self.block(node.body))]
+        branches = [(node.test, node.body)]
         while len(node.orelse) == 1 and isinstance(node.orelse[0], ast.If):
             node = node.orelse[0]
-            arms.append(Arm(self.expression(node.test), self.block(node.body)))
-        return [*arms, Arm(self.file.constant(True, node), self.block(node.orelse))]
+            branches.append((node.test, node.body))
+        branches.append((ast.Constant(True, lineno=node.lineno), node.orelse))
+
+        arms, before, after = [], self.settings, {}
+        for test, body in branches:
+            self.settings = dict(before)
+            arms.append(Arm(self.expression(test), self.block(body)))
+            for name, value in self.settings.items():
+                # Decimal("0.10") equals Decimal("0.1"), but is another step.
+                after[name] = value if repr(after.get(name, value)) == repr(value) else None
+        self.settings = after
+        return arms
 
     def target(self, node):
         match node:
@@ -487,11 +526,8 @@ class FunctionReader:
         match node:
             case ast.Call(ast.Attribute(owner, name), arguments, []) if (name, len(arguments)) in METHODS:
                 return Form.builtin(METHODS[name, len(arguments)], self.expressions([owner, *arguments]))
-            case ast.Call(ast.Attribute(owner, "quantize"), [step], []):
-                return self.quantized(owner, step, ast.Constant(decimal.ROUND_HALF_EVEN))
-            case (ast.Call(ast.Attribute(owner, "quantize"), [step, mode], [])
-                  | ast.Call(ast.Attribute(owner, "quantize"), [step], [ast.keyword("rounding", mode)])):
-                return self.quantized(owner, step, mode)
+            case ast.Call(ast.Attribute(owner, "quantize")) if given := by_name(node, "exp", "rounding"):
+                return self.quantized(owner, given["exp"], given.get("rounding", ast.Constant(decimal.ROUND_HALF_EVEN)))
 
         match self.fixed_value(node.func), node.args, node.keywords:
             case builtins.min, [_, *_], []:
@@ -508,11 +544,12 @@ class FunctionReader:
                 return Form.builtin(Builtin.decimal_of_str, [self.expression(number)])
             case decimal.Decimal, [number], []:
                 return Form.builtin(Builtin.convert(Kind.decimal), [self.expression(number)])
-            case builtins.round, [number, places], [] if type(self.fixed_value(places)) is int:
-                if abs(self.fixed_value(places)) >= MAX_DIGITS:
-                    raise unsupported(node)
-                rounding = Builtin.round(Round.half_even, self.fixed_value(places))
-                return Form.builtin(rounding, [self.expression(number)])
+            case builtins.round, _, _ if given := by_name(node, "number", "ndigits"):
+                if "ndigits" not in given:
+                    return Form.builtin(Builtin.to_whole(Round.half_even), [self.expression(given["number"])])
+                places = self.setting(given["ndigits"])
+                if type(places) is int and abs(places) < MAX_DIGITS:
+                    return self.rounding(Builtin.round(Round.half_even, places), given["number"], given["ndigits"])
             case function, [number], [] if any(function is each for each in TO_WHOLE):
                 return Form.builtin(Builtin.to_whole(TO_WHOLE[function]), [self.expression(number)])
             case function, _, keywords if self.file.definition(function):
@@ -532,13 +569,28 @@ class FunctionReader:
         return Form.helper(position, [(names[each], self.expression(each)) for each in as_written])
 
     def quantized(self, number, step, mode):
-        size, rounding = self.fixed_value(step), self.fixed_value(mode)
+        size, rounding = self.setting(step), self.setting(mode)
         if type(size) is not decimal.Decimal or not is_ordinary(size):
             raise unsupported(step)
         if type(rounding) is not str or rounding not in DECIMAL_ROUNDINGS:
             raise unsupported(mode)
         quantize = Builtin.quantize(DECIMAL_ROUNDINGS[rounding], -size.as_tuple().exponent)
-        return Form.builtin(quantize, [self.expression(number)])
+        return self.rounding(quantize, number, step, mode)
+
+    def rounding(self, builtin, number, *settings):
+        named = [each for each in settings if isinstance(each, ast.Name) and each.id in self.settings]
+        return Form.builtin(builtin, self.expressions([number, *named]))
+
+    def setting(self, node):
+        """Returns a rounding's places, step or mode, which the function may have given a name."""
+        named = self.settings.get(node.id) if isinstance(node, ast.Name) else None
+        return self.fixed_value(node) if named is None else named
+
+    def is_helper(self, node):
+        try:
+            return self.file.definition(self.fixed_value(node)) is not None
+        except Refusal:
+            return False
 
     def names(self, node, builtin):
         return isinstance(node, ast.Name) and self.fixed_value(node) is builtin

@@ -67,7 +67,8 @@ pub type Relation =
   | same
   | different
 
-// A method's first argument is the value that it's called on.
+// A method's first argument is the value that it's called on. A rounding's others are the variables
+// that its settings came from, which crash it if they aren't set.
 pub type Builtin =
   | least
   | most

@@ -262,8 +262,8 @@ pub fn Place.call(self, builtin: Builtin, arguments: [Value]) -> Value {
     (:most, _) => :number(@extreme(:most, arguments))
     (:absolute, [value]) =>
       :number(@extreme(:most, [value, @calculate(:number(whole(0)), :subtract, value)]))
-    (:round(mode, places), [value]) => :number(@rounded(@number(value), mode, places))
-    (:quantize(mode, places), [value]) => {
+    (:round(mode, places), [value, ..]) => :number(@rounded(@number(value), mode, places))
+    (:quantize(mode, places), [value, ..]) => {
       number = @number_of(:decimal, value, "`quantize` is called on an int or a float")
       :number(@rounded(number, mode, places))
     }
