@@ -1742,3 +1742,71 @@ test "a step that's named for only some orders crashes the others" with scenario
   expect rows_for("if quantity < 6: step = {rounding}")
     == ["line 5: `step` is used before it's set, for the order quantity=6, each=1"]
 }
+
+test "discounts that are listed by quantity get a row for each stretch" with scenarios {
+  source = """
+    TIER = \{"retail": 0, "trade": 5, "pro": 10}
+    GROUP = \{f"g\{n}": n % 2 for n in range(1, 13)}
+    VOLUME = [0] * 200 + [2] * 100 + [5] * 201
+
+    def price(tier, group, quantity, each):
+        percent = TIER[tier] + GROUP[group] + VOLUME[quantity]
+        return quantity * each * (100 - percent) // 100
+    """
+  expected = """
+    Prices from price, for orders within these ranges:
+      tier      retail, trade, pro
+      group     g1, g2, g3, g4, g5, g6, g7, g8, g9, g10, g11, g12
+      quantity  100 to 500
+      each      1 to 100000
+
+    Row  tier    group                 quantity    Price in cents                           Example order                      Costs
+    ---  ------  --------------------  ----------  ---------------------------------------  -------------------------------  -------
+    1    retail  g1, g3, g5, g7, g9,   100 to 199  quantity × each, less 1%, rounded down   retail, g1, quantity 100,        $297.00
+                 g11                                                                        each 300
+    2    retail  g1, g3, g5, g7, g9,   200 to 299  quantity × each, less 3%, rounded down   retail, g1, quantity 200,        $582.00
+                 g11                                                                        each 300
+    3    retail  g1, g3, g5, g7, g9,   300 to 500  quantity × each, less 6%, rounded down   retail, g1, quantity 300,        $846.00
+                 g11                                                                        each 300
+    4    retail  g2, g4, g6, g8, g10,  100 to 199  quantity × each                          retail, g2, quantity 100,        $300.00
+                 g12                                                                        each 300
+    5    retail  g2, g4, g6, g8, g10,  200 to 299  quantity × each, less 2%, rounded down   retail, g2, quantity 200,        $588.00
+                 g12                                                                        each 300
+    6    retail  g2, g4, g6, g8, g10,  300 to 500  quantity × each, less 5%, rounded down   retail, g2, quantity 300,        $855.00
+                 g12                                                                        each 300
+    7    trade   g1, g3, g5, g7, g9,   100 to 199  quantity × each, less 6%, rounded down   trade, g1, quantity 100,         $282.00
+                 g11                                                                        each 300
+    8    trade   g1, g3, g5, g7, g9,   200 to 299  quantity × each, less 8%, rounded down   trade, g1, quantity 200,         $552.00
+                 g11                                                                        each 300
+    9    trade   g1, g3, g5, g7, g9,   300 to 500  quantity × each, less 11%, rounded down  trade, g1, quantity 300,         $801.00
+                 g11                                                                        each 300
+    10   trade   g2, g4, g6, g8, g10,  100 to 199  quantity × each, less 5%, rounded down   trade, g2, quantity 100,         $285.00
+                 g12                                                                        each 300
+    11   trade   g2, g4, g6, g8, g10,  200 to 299  quantity × each, less 7%, rounded down   trade, g2, quantity 200,         $558.00
+                 g12                                                                        each 300
+    12   trade   g2, g4, g6, g8, g10,  300 to 500  quantity × each, less 10%, rounded down  trade, g2, quantity 300,         $810.00
+                 g12                                                                        each 300
+    13   pro     g1, g3, g5, g7, g9,   100 to 199  quantity × each, less 11%, rounded down  pro, g1, quantity 100, each 300  $267.00
+                 g11
+    14   pro     g1, g3, g5, g7, g9,   200 to 299  quantity × each, less 13%, rounded down  pro, g1, quantity 200, each 300  $522.00
+                 g11
+    15   pro     g1, g3, g5, g7, g9,   300 to 500  quantity × each, less 16%, rounded down  pro, g1, quantity 300, each 300  $756.00
+                 g11
+    16   pro     g2, g4, g6, g8, g10,  100 to 199  quantity × each, less 10%, rounded down  pro, g2, quantity 100, each 300  $270.00
+                 g12
+    17   pro     g2, g4, g6, g8, g10,  200 to 299  quantity × each, less 12%, rounded down  pro, g2, quantity 200, each 300  $528.00
+                 g12
+    18   pro     g2, g4, g6, g8, g10,  300 to 500  quantity × each, less 15%, rounded down  pro, g2, quantity 300, each 300  $765.00
+                 g12
+
+    Each order matches exactly one row. Work a price from left to right.
+    Every example was checked by calling the original function.
+    Rounding is to a whole number unless a row says otherwise.
+
+    """
+  with_file(source, () => {
+    expect run_command(
+      "prices.py price tier=retail,trade,pro group=g1,g2,g3,g4,g5,g6,g7,g8,g9,g10,g11,g12 quantity=100..500 each=1..100000"
+    ) == CommandResult { stdout: expected }
+  })
+}

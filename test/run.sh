@@ -1,5 +1,5 @@
 #!/bin/sh
-# Runs the built program on the README's example, on three large price lists, and with nowhere to write.
+# Runs the built program on the README's example, on large price lists, and with nowhere to write.
 set -eu
 project=$(dirname "$0")/..
 
@@ -62,6 +62,30 @@ timeout 60 "$PROGRAM" spend.py price "group=$(seq -s, -f g%g 20)" quantity=1..10
 test "$(grep -c '^[0-9]' table)" = 41
 grep -q 'g10  *up to 555.54 ' table
 grep -q 'any  *100000000000000000000.01 or more ' table
+
+# Each of these long lists changes only a few times, and takes under a second.
+cat > listed.py <<'END'
+GROUP = {f"g{n}": n % 3 for n in range(1, 101)}
+VOLUME = [0] * 10 + [2] * 40 + [5] * 451
+EACH = [100] * 50 + [95] * 9951
+LOCAL = set(range(60000, 64000))
+
+def discounted(tier, group, quantity, each):
+    return quantity * each * (100 - tier - GROUP[group] - VOLUME[quantity]) // 100
+
+def by_unit(quantity):
+    return quantity * EACH[quantity]
+
+def delivery(zip):
+    return 0 if zip in LOCAL else 7900
+END
+timeout 20 "$PROGRAM" listed.py discounted tier=0,5,10 "group=$(seq -s, -f g%g 100)" quantity=1..500 \
+  each=1..100000 > table
+test "$(grep -c '^[0-9]' table)" = 27
+timeout 20 "$PROGRAM" listed.py by_unit quantity=1..10000 > table
+grep -q '^2  *50 to 10000  *quantity × 95 ' table
+timeout 20 "$PROGRAM" listed.py delivery zip=10000..99999 > table
+grep -q '^2  *60000 to 63999  *0 ' table
 
 code=0
 "$PROGRAM" large.py price tier=0 group=g1 quantity=1..9 each=5 > /dev/full 2> error || code=$?
