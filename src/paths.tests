@@ -167,3 +167,36 @@ test "a message needn't be followed" {
     " assert tier, name(tier)\n return name(tier)\ndef name(tier): return len(tier)"
   ) fails Refusal { line: 4, reason: "`len(tier)` isn't supported" }
 }
+
+const long_lists = """
+
+  LIST = [3] * 10 + [2] * 40 + [5] * 51
+  DICT = dict(enumerate(LIST))
+  PAIRS = \{(tier, n): item for tier in ("pro", 1) for n, item in DICT.items()} | \{"odd": 0, (): 0}
+  MIDDLE, BIG = set(range(10, 50)), [*range(100, 49, -1), 75, 2.5, None, 10 ** 50]
+  """
+
+test "a long list makes a path for each stretch, and not for each key" {
+  literal = List.filled_by(100, at => "{at + 1}: {if at < 9 { 3 } else { 2 }}").join(", ")
+  lookup = each(
+    "LIST[quantity]",
+    "LIST[quantity - 101]",
+    "LIST[quantity // 2 * 2]",
+    "DICT[quantity]",
+    "DICT.get(quantity, 0)",
+    "PAIRS['pro', quantity]",
+    "2 if quantity in MIDDLE else 5 if quantity in BIG else 3",
+    "quantity in DICT and LIST[quantity]",
+    "5 if quantity >= 50 else \{5: 7, {literal}, 10.0: 2, True: 3}[quantity]",
+  )
+  expect paths_of(" return {lookup}{long_lists}") == "0-1 1-9: 3; 0-1 10-49: 2; 0-1 50-100: 5"
+}
+
+test "the first key that a long list lacks is named" {
+  (lookup, reason) = each(
+    ("LIST[quantity + 30]", "an index is out of range"),
+    ("DICT[quantity + 30]", "a key is missing from a dict"),
+  )
+  expect paths_of(" return {lookup}{long_lists}")
+    == "line 2: {reason}, for the order tier=retail, quantity=71"
+}

@@ -320,6 +320,40 @@ def gates(rng):
                 {"tier": ",".join(TIERS), "group": ",".join(GROUPS), "quantity": "1..10"}, "cents")
 
 
+def listed(rng):
+    """Makes up a discount that's listed by quantity. Returns it too with a condition for each key."""
+    percents = []
+    while len(percents) < 41:
+        percents += [rng.choice([0, 2, 5, 5.0])] * rng.choice([1, 2, 9, 15])
+    some = {key: percent for key, percent in enumerate(percents) if percent}
+    index = rng.choice(["quantity"] * 3 + ["quantity - 1", "quantity // 2", "min(quantity, 25)", "-quantity", "quantity + 9"])
+    table, lookup, keys = rng.choice([
+        (percents, "LISTED[key]", {**dict(enumerate(percents)), **dict(enumerate(percents, -len(percents)))}),
+        (some, "LISTED.get(key, 0)", some),
+        ({(tier, key): some[key] for key in some for tier in TIERS}, "LISTED.get((tier, key), 0)", some),
+        (set(some), "3 * (key in LISTED)", dict.fromkeys(some, 3)),
+    ])
+    conditions = [f"if key == {key}: return {percent}" for key, percent in keys.items()]
+    otherwise = "return [][0]" if table is percents else "return 0"
+
+    def step():
+        return rng.choice([
+            "pass", "if tier == 'pro': total += 50", f"if quantity > {rng.randint(1, 40)}: total += 70",
+            "if quantity % 6 == 0: total += 30", "if quantity + each > 220: total += 10",
+            f"if quantity * each >= {rng.randint(200, 8000)}: total += 90", f"total = min(total, {rng.randint(200, 8000)})",
+            f"total += 100 // (quantity - {rng.randint(1, 120)})", "assert tier != 'retail' or quantity < 30",
+        ])
+
+    body = ["total = quantity * each", step(), f"total = total * (100 - percent(tier, {index})) // 100", step(),
+            rng.choice(["return total", "return total", "return int((total - 1000) / 2)"])]
+    ranges = {"tier": ",".join(TIERS), "quantity": f"{rng.randint(0, 1)}..40", "each": "198..201"}
+    return [
+        Case("\n".join(["def price(tier, quantity, each):", *indented(body), f"LISTED = {table}",
+                        "def percent(tier, key):", *indented(lines), ""]), ranges, "cents")
+        for lines in ([f"return {lookup}"], [*conditions, otherwise])
+    ]
+
+
 class Spend:
     """Makes up terms that go by the order's total, in ints, floats or Decimals.
 
