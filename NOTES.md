@@ -1,7 +1,7 @@
 # Notes
 
 ## Open questions
-None.
+- Should a discount that's listed by quantity get the shorter table that conditions would give it? After such a lookup, a limit or a cap on the total is still shown for each quantity in turn, since only the examples were allowed to change. With 3 tiers, 100 groups and 500 quantities, that's thousands of rows and over a minute. Conditions give a few dozen rows in under a second.
 
 ## Rules that must always hold
 1. Every order within the declared ranges matches exactly one row.
@@ -44,6 +44,7 @@ None.
 - The message of a `raise` or an `assert`, and a `raise`'s other arguments and its cause, are followed as far as they can be, to see if they crash or raise an error of their own. The rest is let through, so an error in there is only seen if a tried order hits it and it has another name.
 - A row is refused if its words would be misread, as they can be if a parameter is named `that`.
 - Rows merge when their prices are equal by algebra and they differ in one column. That isn't always the fewest rows possible.
+- In a list, set or dict of more than 16 entries, neighbouring whole numbers with the same item are followed together, and share their tried orders. That needs a key in which one whole number depends on one range, as in `quantity - 1` or `(tier, quantity)`. Whatever can't be settled for them together is followed key by key.
 - A parameter that never decides the row gets no column.
 - A number with a decimal point is passed as a float, and any number as a Decimal if its parameter's annotation allows a Decimal and no float, as `Decimal | None` or an alias does.
 - Annotations are read through unions, aliases and quotes. A `Literal` allows the types of its values, and a subclass counts as its base. One with a part that isn't understood, as in `str | list[str]`, asks for neither text nor numbers.

@@ -35,7 +35,7 @@ These are three of [its 11 rows](examples/trade_counter.txt):
 
 ## What it can follow
 - Assignments, `if`, `match`, `return`, `raise`, `assert`, the file's top-level values, and calls to its other functions, even on a line of their own, as in `check(quantity)`.
-- Comparisons, `in`, `and`, `or`, `not`, and lookups in dicts, tuples, lists and sets.
+- Comparisons, `in`, `and`, `or`, `not`, and lookups in dicts, tuples, lists and sets. A long list by quantity or postal code is about as quick as conditions. But if a later condition or cap mixes that quantity with another range, each quantity gets its own rows, which can take minutes.
 - `+ - * / // %` on ints, floats and Decimals, with `min`, `max`, `abs`, `round`, `int`, `float`, `Decimal`, `quantize`, and `math`'s `floor`, `ceil` and `trunc`. A rounding's places, step and mode have to be fixed. They can be passed by name, as in `ndigits=2`, or given a name earlier in the function, as in `cent = Decimal("0.01")`.
 - `lower`, `upper`, `strip`, `startswith` and `endswith` on text.
 
@@ -108,5 +108,6 @@ Scripts in test/ make up functions for these. They read the printed tables with 
 | every_dollar_order.py | dollars in steps of a cent, as floats or annotated Decimals, with `match` and "no price" rows |
 | totals.py | terms that go by the total in ints, floats and Decimals, which it also works in exact fractions |
 | short.py | rates and fees of more than four places, tabled with and without `--short` |
+| listed.py | discounts that are listed by quantity, also written with a condition for each key |
 | crashes.py | mixes of ints, floats and Decimals that may crash for a few orders, and orders with several errors to meet |
 | unsupported.py | functions with a loop or an unsupported condition planted in them |

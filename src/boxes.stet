@@ -72,6 +72,12 @@ pub fn Orders.is_empty(self) -> Bool {
   factors.lowest() is none
 }
 
+// Returns the stretches of an axis in which each value has an order. It tries every value.
+pub fn Orders.occupied(self, axis: Size) -> List<Span> {
+  values = List.filled_by(Int(@width(axis)) + 1, at => Span.of(@spans[axis].low + at))
+  regions.joined(values.filter(value => not @part(axis, value).is_empty()))
+}
+
 // Returns the same orders, in a box where each end of an input's span is some order's value.
 // Returns none if there are no orders.
 pub fn Orders.tightened(self) -> Orders? {

@@ -48,7 +48,7 @@ pub fn roughest(kinds: [Kind]) -> Kind {
   if kinds.has(:float) { :float } else if kinds.has(:decimal) { :decimal } else { :whole }
 }
 
-pub fn Number.of(number: Int) -> Number { Number { kind: :whole, value: Fraction.of(number) } }
+pub fn Number.of(number: i128) -> Number { Number { kind: :whole, value: Fraction.of(number) } }
 
 // Returns the nearest number of that kind, or none if it's too large for a float.
 pub fn Number.nearest(kind: Kind, exact: Fraction) -> Number? {

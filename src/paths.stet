@@ -7,10 +7,13 @@ import ./boxes { Orders }
 import ./formulas { Formula }
 import ./inputs { BadDeclaration, Input, describe_order }
 import ./numbers { decimal_digits }
+import ./recipes { Recipe, Unknowns }
 import ./regions { Span }
 import ./syntax { Expression, Function, NoPrice, Program, Refusal, Statement, Target }
 import ./thresholds { Comparison }
-import ./values { Crash, Misfit, OnTotal, Place, Settled, Split, Value, explain }
+import ./values {
+  Again, Crash, Lookups, Misfit, OnTotal, Place, Settled, Split, Value, by_key, explain,
+}
 
 // Every order in the box takes the same branches, and ends at that line.
 pub data Path { box: Orders, line: Int, ending: Ending }
@@ -30,7 +33,7 @@ type Explorer {
   judge: Judge = :staff_if_register_agrees,
 }
 
-type Pending { box: Orders, settled: List<Settled> = [] }
+type Pending { box: Orders, settled: List<Settled> = [], lookups: Lookups = Lookups {} }
 
 type Run {
   inputs: [Input],
@@ -38,6 +41,7 @@ type Run {
   constants: [Value],
   box: read Orders,
   settled: [Settled],
+  lookups: read Lookups,
 }
 
 type Returned { line: Int, value: Value }
@@ -54,43 +58,83 @@ pub fn explore(program: Program, inputs: [Input]) -> List<Path> {
 
 fn Explorer.paths_in(self, whole: Orders) -> List<Path> {
   var paths = List<Path>(), pending: List<Pending> = [Pending { box: whole }]
-  while pending.pop() is some(Pending { box, settled }) {
-    if box.is_empty() { continue }
+  while pending.pop() is some(next) {
+    if next.box.is_empty() { continue }
 
-    run = Run { inputs: @inputs, helpers: @program.helpers, constants: @constants, box, settled }
-    path = run.follow(@program.pricing) catch e {
+    found = @advance(next, edit pending) catch e {
+      // What stops a stretch of keys needn't stop any one of them.
+      if not next.lookups.joined.is_empty() {
+        pending.push(Pending { ..next, lookups: by_key })
+        continue
+      }
+
       match e {
-        Split(split) => {
-          for span in reverse split.spans {
-            pending.push(Pending { box: box.part(split.axis, span), settled })
-          }
-
-          continue
-        }
-        OnTotal(open) => {
-          if box.total is none { return @paths_in(with_total(whole, open)) }
-
-          for band in reverse @bands(open, box) {
-            pending.push(Pending {
-              box: box.part(box.last_axis(), band.span),
-              settled: settled + [Settled { comparison: open.comparison, holds: band.holds }],
-            })
-          }
-
-          continue
-        }
-        Crash(crash) =>
-          fail for_order(crash.line, crash.reason, @inputs, crash.order else box.lowest())
-        Misfit(misfit) => fail for_order(misfit.line, misfit.reason, @inputs, box.lowest())
-        Raised(raised) => Path { box, line: raised.line, ending: :no_price(raised.reason) }
+        OnTotal(open) => return @paths_in(with_total(whole, open))
         Refusal(refusal) => fail refusal
       }
     }
 
-    paths.push(path)
+    path = found else continue
+    if next.lookups.joined.all(axis => path.is_worded_alike(axis)) {
+      paths.push(path)
+    } else {
+      pending.push(Pending { ..next, lookups: by_key })
+    }
   }
 
   paths
+}
+
+// A rounding may have other words below zero, and so need a row for each end of a stretch.
+fn Path.is_worded_alike(self, axis: Size) -> Bool {
+  :price(formula) = @ending else return true
+  span = @box.tight().spans[axis]
+  var unknowns = Unknowns.new()
+  meanings = [span, Span.of(span.low), Span.of(span.high)].map(
+    part => Recipe.of(formula, @box.part(axis, part), :dollars, edit unknowns).meaning()
+  )
+  meanings.all(meaning => meaning == meanings[0])
+}
+
+// Returns the box's path, or else adds its parts to those that are pending. Fails with OnTotal if
+// it needs a total, and has none.
+fn Explorer.advance(self, next: Pending, edit pending: List<Pending>) -> Path? {
+  Pending { box, settled, lookups } = next
+  run = Run {
+    inputs: @inputs,
+    helpers: @program.helpers,
+    constants: @constants,
+    box,
+    settled,
+    lookups,
+  }
+
+  run.follow(@program.pricing) catch e {
+    match e {
+      Split(split) => for span in reverse split.spans {
+        pending.push(Pending { ..next, box: box.part(split.axis, span) })
+      }
+      OnTotal(open) => {
+        if box.total is none { fail open }
+
+        for band in reverse @bands(open, box) {
+          pending.push(Pending {
+            box: box.part(box.last_axis(), band.span),
+            settled: settled + [Settled { comparison: open.comparison, holds: band.holds }],
+            lookups,
+          })
+        }
+      }
+      Again(again) => pending.push(Pending { ..next, lookups: again.lookups })
+      Crash(crash) =>
+        fail for_order(crash.line, crash.reason, @inputs, crash.order else box.lowest())
+      Misfit(misfit) => fail for_order(misfit.line, misfit.reason, @inputs, box.lowest())
+      Raised(raised) => return Path { box, line: raised.line, ending: :no_price(raised.reason) }
+      Refusal(refusal) => fail refusal
+    }
+
+    return none
+  }
 }
 
 // Only a condition that rows couldn't otherwise show brings in a total. Then the search starts
@@ -206,7 +250,9 @@ fn Run.call(self, function: Function, take arguments: Locals) -> Returned {
   @block(function.body, edit locals) else Returned { line: function.line, value: :nothing }
 }
 
-fn Run.place(self, line: Int) -> Place { Place { line, box: @box, settled: @settled } }
+fn Run.place(self, line: Int) -> Place {
+  Place { line, box: @box, settled: @settled, lookups: @lookups }
+}
 
 // Returns none if the block ends without a `return`.
 fn Run.block(self, body: [Statement], edit locals: Locals) -> Returned? {
@@ -265,9 +311,15 @@ fn Run.evaluate(self, expression: Expression, locals: Locals) -> Value {
       @read(locals.get(name) else fail place.crash("`{name}` is used before it's set"))
     :collection(shape, items) =>
       :collection(shape, Frozen.of(items.map(item => @evaluate(item, locals))))
-    :mapping(pairs) => :mapping(
-      Frozen.of(pairs.map(((key, item)) => (@evaluate(key, locals), @evaluate(item, locals))))
-    )
+    :mapping(pairs) => {
+      var keys = List<Value>(), items = List<Value>()
+      for (key, item) in pairs {
+        keys.push(@evaluate(key, locals))
+        items.push(@evaluate(item, locals))
+      }
+
+      :mapping(Frozen.of(keys), Frozen.of(items))
+    }
     :arithmetic(operator, left, right) =>
       place.calculate(@evaluate(left, locals), operator, @evaluate(right, locals))
     :comparison(first, links) => {

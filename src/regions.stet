@@ -17,6 +17,20 @@ pub fn Span.overlap(self, other: Span) -> Span? {
   if low <= high { Span { low, high } } else { none }
 }
 
+// Sorts spans that don't overlap, and joins those that touch.
+pub fn joined(spans: [Span]) -> List<Span> {
+  var result = List<Span>()
+  for span in spans.sorted_by(each => each.low) {
+    if edit result.last() is some(last) and last.high + 1 == span.low {
+      last = Span { low: last.low, high: span.high }
+    } else {
+      result.push(span)
+    }
+  }
+
+  result
+}
+
 // The orders whose value on every axis is in one of that axis's spans. If there's a total, it has
 // the last axis.
 pub data Region { cells: List<List<Span>>, total: Total? = none }

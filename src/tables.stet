@@ -4,7 +4,7 @@ import ./boxes { Orders }
 import ./paths { Path }
 import ./polynomials { Polynomial }
 import ./recipes { Recipe, Unit, Unknowns }
-import ./regions { Region, Span, covers_once, matches, matches_exactly_one }
+import ./regions { Region, Span, covers_once, joined, matches, matches_exactly_one }
 import ./syntax { NoPrice }
 import ./totals { any_total }
 
@@ -232,19 +232,5 @@ fn merge_along<T: Copy>(axis: Size, take parts: List<Part<T>>) -> List<Part<T>> 
 
   var result = by_other_cells.values()
   for edit part in result { part.region.cells[axis] = joined(part.region.cells[axis]) }
-  result
-}
-
-// Sorts spans that don't overlap, and joins those that touch.
-fn joined(spans: [Span]) -> List<Span> {
-  var result = List<Span>()
-  for span in spans.sorted_by(each => each.low) {
-    if edit result.last() is some(last) and last.high + 1 == span.low {
-      last = Span { low: last.low, high: span.high }
-    } else {
-      result.push(span)
-    }
-  }
-
   result
 }

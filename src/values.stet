@@ -1,10 +1,13 @@
 // Python's operations, on values that stand for a whole box of orders.
 //
 // An operation whose answer isn't the same all through the box fails with a Split.
+part lookups
+
 import unicode
 import ./bands { Obstacle, Test }
 import ./boxes { Orders }
 import ./crashes { Hazard }
+import ./estimates
 import ./formulas { Formula }
 import ./fractions { Fraction }
 import ./inputs { Scalar, Scale }
@@ -21,7 +24,7 @@ pub type Value =
   | flag(Bool)
   | nothing
   | collection(Shape, Frozen<List<Value>>)
-  | mapping(Frozen<List<(Value, Value)>>)
+  | mapping(Frozen<List<Value>>, Frozen<List<Value>>)  // These are its keys, and their items.
 
 // The box has to be cut into these parts along an axis, and each followed by itself.
 pub data Split { axis: Size, spans: List<Span> }
@@ -41,7 +44,7 @@ pub data Misfit { line: Int, reason: Text }
 pub data Settled { comparison: Comparison, holds: Bool }
 
 // The line that's being followed, and the orders that reach it.
-pub data Place { line: Int, box: read Orders, settled: [Settled] }
+pub data Place { line: Int, box: read Orders, settled: [Settled], lookups: read Lookups }
 
 pub fn Value.of_scalar(scalar: Scalar) -> Value {
   match scalar {
@@ -63,12 +66,13 @@ pub fn Value.of_constant(constant: Constant) -> Value {
     :nothing => :nothing
     :collection(shape, items) => :collection(shape, Frozen.of(items.map(Value.of_constant)))
     :mapping(pairs) => :mapping(
-      Frozen.of(pairs.map(((key, item)) => (Value.of_constant(key), Value.of_constant(item))))
+      Frozen.of(pairs.map(((key, _)) => Value.of_constant(key))),
+      Frozen.of(pairs.map(((_, item)) => Value.of_constant(item))),
     )
   }
 }
 
-fn whole(number: Int) -> Formula { Formula.of(Number.of(number)) }
+fn whole(number: i128) -> Formula { Formula.of(Number.of(number)) }
 
 // In Python, True and False are also 1 and 0.
 fn Value.as_number(self) -> Formula? {
@@ -117,8 +121,7 @@ pub fn Place.is_true(self, value: Value) -> Bool {
     :text(text) => not text.is_empty()
     :flag(flag) => flag
     :nothing => false
-    :collection(_, items) => not items.is_empty()
-    :mapping(pairs) => not pairs.is_empty()
+    :collection(_, items) | :mapping(_, items) => not items.is_empty()
   }
 }
 
@@ -139,7 +142,7 @@ pub fn Place.relates(self, left: Value, relation: Relation, right: Value) -> Boo
 
 fn Place.are_equal(self, left: Value, right: Value) -> Bool {
   if left.as_number() is some(a) and right.as_number() is some(b) { return @holds(a, :equal, b) }
-  if left is :collection(:set, _) | :mapping(_) {
+  if left is :collection(:set, _) | :mapping(_, _) {
     fail @refusal("comparing sets or dicts isn't supported")
   }
 
@@ -161,20 +164,6 @@ fn Place.are_same(self, left: Value, right: Value) -> Bool {
   }
 
   left == right
-}
-
-fn Place.is_inside(self, item: Value, holder: Value) -> Bool {
-  match holder {
-    :collection(_, items) => items.any(each => @are_equal(item, each))
-    :mapping(pairs) => @look_up(pairs, item) is not none
-    :text(text) if item is :text(part) => text.contains(part)
-    else => fail @misfit("`in` isn't supported for these values")
-  }
-}
-
-// If a dict lists a key twice, the last one counts.
-fn Place.look_up(self, pairs: [(Value, Value)], key: Value) -> Value? {
-  pairs[try pairs.find_last_where(pair => @are_equal(key, pair.0))].1
 }
 
 fn Place.number(self, value: Value) -> Formula {
@@ -275,12 +264,12 @@ pub fn Place.call(self, builtin: Builtin, arguments: [Value]) -> Value {
     }
     (:decimal_of_str, [:number(formula)]) => :number(@decimal_of_str(formula))
     (:convert(kind), [value]) => :number(@checked(@number(value).converted(kind)))
-    (:subscript, [:mapping(pairs), key]) =>
-      @look_up(pairs, key) else fail @crash("a key is missing from a dict")
+    (:subscript, [:mapping(keys, items), key]) =>
+      @look_up(keys, items, key) else fail @crash("a key is missing from a dict")
     (:subscript, [:collection(:tuple | :list, items), index]) =>
       @item_at(items, @number_of(:whole, index, "an index isn't an int"))
-    (:get, [:mapping(pairs), key]) => @look_up(pairs, key) else :nothing
-    (:get, [:mapping(pairs), key, fallback]) => @look_up(pairs, key) else fallback
+    (:get, [:mapping(keys, items), key]) => @look_up(keys, items, key) else :nothing
+    (:get, [:mapping(keys, items), key, fallback]) => @look_up(keys, items, key) else fallback
     (:in_range, [value, low, high])
         if value.as_number() is some(number) and number.kinds == [:whole] => {
       start = @number_of(:whole, low, "the start of a `range` isn't an int")
@@ -328,16 +317,6 @@ fn Place.decimal_of_str(self, formula: Formula) -> Formula {
   }
 }
 
-fn Place.item_at(self, items: [Value], index: Formula) -> Value {
-  for at, item in items {
-    if @holds(index, :equal, whole(at)) or @holds(index, :equal, whole(at - items.size)) {
-      return item
-    }
-  }
-
-  fail @crash("an index is out of range")
-}
-
 // A cap or a minimum starts a new row where it can, and otherwise stays in the price's formula.
 // One of the total always stays, until its row is known.
 fn Place.extreme(self, operator: Operator, arguments: [Value]) -> Formula {
@@ -354,6 +333,7 @@ fn Place.extreme(self, operator: Operator, arguments: [Value]) -> Formula {
     match bands.compare(next, test, best, @box.without_total()) {
       :always(is_better) => if is_better { best = next }
       :bands(axis, spans) => fail Split { axis, spans }
+      :unsupported(_) if @has_joined(next) or @has_joined(best) => fail Again { lookups: by_key }
       :unsupported(_) => best = @combine(best, operator, next)
     }
   }

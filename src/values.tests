@@ -2,7 +2,7 @@ import ./helpers { amount, apply, box_of, literal, span }
 
 const box = box_of([span(0, 500), span(1, 100_000)])
 
-fn here() -> Place { Place { line: 7, box, settled: [] } }
+fn here() -> Place { Place { line: 7, box, settled: [], lookups: by_key } }
 fn number(text: Str) -> Value { :number(literal(text)) }
 fn quantity() -> Value { :number(amount(0)) }
 fn tuple(take items: List<Value>) -> Value { :collection(:tuple, Frozen.of(items)) }
@@ -23,7 +23,8 @@ test "a pair is only split on if its first half matches" {
 }
 
 test "lookups follow Python" {
-  rates = Value.mapping(Frozen.of([(:text("pro"), number("1")), (:text("pro"), number("2"))]))
+  rates =
+    Value.mapping(Frozen.of([:text("pro"), :text("pro")]), Frozen.of([number("1"), number("2")]))
   expect here().call(:subscript, [rates, :text("pro")]) == number("2")
   expect here().call(:get, [rates, :text("vip")]) == :nothing
   expect here().call(:subscript, [rates, :text("vip")]) fails Crash { line: 7, .. }
@@ -53,7 +54,13 @@ test "an order that would divide by zero is found" {
 
 test "Decimal(str(x)) is either refused or what Python gives" (steps: Int, places: u8) {
   scale = Scale { kind: :float, places: places % 4 + 1 }
-  place = Place { line: 7, box: box_of([span(min(steps, 0), max(steps, 0))]), settled: [] }
+  place = Place {
+    line: 7,
+    box: box_of([span(min(steps, 0), max(steps, 0))]),
+    settled: [],
+    lookups: by_key,
+  }
+
   formula = place.decimal_of_str(Formula.input(0, scale)) catch Refusal(_) { return }
   expect formula.python_value([steps]) == scale.number(steps).as_printed()
 }
