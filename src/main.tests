@@ -1810,3 +1810,10 @@ test "discounts that are listed by quantity get a row for each stretch" with sce
     ) == CommandResult { stdout: expected }
   })
 }
+
+test "a file that quits abruptly as it loads is refused" with scenarios {
+  with_file("import os\nos._exit(0)\n\ndef price(quantity):\n    return quantity * 100", () => {
+    expect run_command("prices.py price quantity=1..5")
+      == stopped(1, "prices.py, line 2: the file quits as it loads")
+  })
+}
