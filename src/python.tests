@@ -1,3 +1,5 @@
+import sim
+
 // Reads a function whose second line is `line`, and says why it's refused.
 fn refusal_of(line: Str, top_level: Str = "") -> Text {
   _ = read(
@@ -363,4 +365,27 @@ test "a file that looks for nothing isn't refused for what Python does by itself
 
 test "the file still has no __file__" {
   expect loading("NAME = __file__").starts_with("5: loading the file raised NameError")
+}
+
+test "a file that asks to quit is refused with its line, whatever comes of it" {
+  statement = each(
+    "os._exit(3)",
+    "from os import _exit; _exit(status=0)",
+    "os.abort()",
+    "os.execl('/bin/true', 'true')",
+    "os.kill(os.getpid(), 9)",
+    "import signal; signal.raise_signal(signal.SIGTERM)",
+    "import threading; t = threading.Thread(target=os._exit, args=[0]); t.start(); t.join()",
+  )
+  expect loading(each(surroundings).replace("STATEMENT", statement))
+    == "6: the file quits as it loads"
+}
+
+expect loading("os.kill(os.getpid(), 0)\nif __name__ == '__main__': os._exit(0)") == "accepted"
+
+test "however else Python's process ends, there's no answer and no panic" {
+  sim.allow_panics(2)
+  source = each("import ctypes; ctypes.string_at(0)", "import posix; posix._exit(0)")
+  expect read(source, "price") fails Trouble.no_answer
+  expect call(source, "price", [], []) fails Trouble.no_answer
 }
