@@ -55,6 +55,7 @@
 - A look outside counts even if the standard library makes it, unless that's in an import. So `ZoneInfo("UTC")` or `argparse.ArgumentParser()` at the top level is refused.
 - The look that's named is the first to happen. If it's in one of the file's functions, that's the line that's given, and not the call's.
 - A file that mentions `__file__` is run an extra time with one, only to see if it looks for a file beside it.
+- A file that asks to quit as it loads, as by `os._exit`, `os.abort` or killing itself, is refused with that line, even if it catches the error. If Python's process ends in another way, as by a crash in C code, the exit code is 1 too. The message then names only the file, and follows the runtime's own report of the crash.
 - Top-level values are read once the file has loaded, so a rate that depends on today's date is tabled as it is today.
 - A file is refused if it changes the precision or rounding of all Decimals, narrows their range, or traps `Inexact` or `Rounded`. So is one that nests a function's code, or a value that it uses, more than 60 levels deep. One that takes over 60 seconds to load is given up on, with no line to name.
 

@@ -1,11 +1,13 @@
 """Notices when a pricing file looks outside itself, for another file, a variable or a module.
 
 The sandbox hides those, so the file would fall back to rates that the register doesn't use.
+It also notices when the file asks to quit, which would leave no process to say so.
 """
 import builtins
 import importlib
 import importlib.util
 import os
+import signal
 import sys
 import threading
 import traceback
@@ -19,6 +21,9 @@ OWN_BUSINESS = (
     f"{__name__}.importing", "warnings.", "traceback.", "inspect.",
     "posixpath.realpath", "pathlib.resolve", "os.makedirs", "pathlib.mkdir",
 )
+
+ENDING_SIGNALS = {each for each in signal.Signals if each.name in ("SIGABRT", "SIGKILL", "SIGSEGV", "SIGTERM")}
+WAY_OUT = "a way out"  # This is what a file that quits is said to look for.
 
 
 class Seen(BaseException):
@@ -41,6 +46,10 @@ class Lookout:
         for owner, name in [(builtins, "__import__"), (importlib, "__import__"),
                             (importlib, "import_module"), (importlib.util, "find_spec")]:
             self.watch_imports(owner, name)
+        for name in "_exit", "abort", "execv", "execve":
+            self.watch(os, name, lambda *_, **__: WAY_OUT)
+        self.watch(os, "kill", lambda process, number: way_out(number) if process == os.getpid() else None)
+        self.watch(signal, "raise_signal", way_out)
 
     def audit(self, event, arguments):
         if event in PATH_EVENTS and not (event == "open" and arguments[2] & os.O_WRONLY):
@@ -77,11 +86,15 @@ class Lookout:
             for frame, line in traceback.walk_stack(start):
                 if frame.f_code.co_filename == self.file_name:
                     self.looks.append((line, what))
-                    if threading.get_ident() == self.thread:
+                    if threading.get_ident() == self.thread or what == WAY_OUT:
                         raise Seen
                     return
                 if f"{frame.f_globals.get('__name__')}.{frame.f_code.co_name}".startswith(OWN_BUSINESS):
                     return
+
+
+def way_out(signal_number):
+    return WAY_OUT if signal_number in ENDING_SIGNALS else None
 
 
 def quoted(name):

@@ -12,7 +12,7 @@ import traceback
 import types
 import typing
 
-from lookout import Lookout
+from lookout import WAY_OUT, Lookout
 from stet import (
     Action, Allows, Arm, Builtin, Constant, Expression, Form, Function, Kind, NoPrice, Operator,
     Parameter, Program, Refusal, Relation, Reply, Round, Shape, Statement, Target,
@@ -119,7 +119,7 @@ def load(source, **preset):
 
 @contextlib.contextmanager
 def refusing_looks(source):
-    """Refuses a file that looks outside itself, whatever else comes of loading and reading it."""
+    """Refuses a file that looks outside itself or quits, whatever else comes of loading and reading it."""
     lookout = Lookout(MODULE_NAME)
     try:
         # The lack of a __file__ would stop it before it looked, with an error that it may catch.
@@ -130,6 +130,8 @@ def refusing_looks(source):
     finally:
         if lookout.looks:
             line, what = lookout.looks[0]
+            if what == WAY_OUT:
+                raise Refusal(line, "the file quits as it loads")
             advice = "so write its rates into a copy of the file"
             raise Refusal(line, f"the file looks for {what} as it loads, {advice}")
 

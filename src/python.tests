@@ -1,5 +1,3 @@
-import sim
-
 // Reads a function whose second line is `line`, and says why it's refused.
 fn refusal_of(line: Str, top_level: Str = "") -> Text {
   _ = read(
@@ -382,10 +380,3 @@ test "a file that asks to quit is refused with its line, whatever comes of it" {
 }
 
 expect loading("os.kill(os.getpid(), 0)\nif __name__ == '__main__': os._exit(0)") == "accepted"
-
-test "however else Python's process ends, there's no answer and no panic" {
-  sim.allow_panics(2)
-  source = each("import ctypes; ctypes.string_at(0)", "import posix; posix._exit(0)")
-  expect read(source, "price") fails Trouble.no_answer
-  expect call(source, "price", [], []) fails Trouble.no_answer
-}

@@ -1,5 +1,6 @@
 #!/bin/sh
-# Runs the built program on the README's example, on large price lists, and with nowhere to write.
+# Runs the built program on the README's example, on large price lists, on files that crash Python,
+# and with nowhere to write.
 set -eu
 project=$(dirname "$0")/..
 
@@ -86,6 +87,16 @@ timeout 20 "$PROGRAM" listed.py by_unit quantity=1..10000 > table
 grep -q '^2  *50 to 10000  *quantity × 95 ' table
 timeout 20 "$PROGRAM" listed.py delivery zip=10000..99999 > table
 grep -q '^2  *60000 to 63999  *0 ' table
+
+# Python's process ends as the file loads, or as its function is called.
+for source in 'ctypes.string_at(0)' 'posix._exit(0)' 'def price(): raise ValueError(ctypes.string_at(0))'; do
+  printf 'import ctypes, posix\n%s\n' "$source" > ends.py
+  code=0
+  "$PROGRAM" ends.py price > table 2> error || code=$?
+  test "$code" = 1
+  test ! -s table
+  test "$(tail -n 1 error)" = "discount-table: Python didn't finish running ends.py"
+done
 
 code=0
 "$PROGRAM" large.py price tier=0 group=g1 quantity=1..9 each=5 > /dev/full 2> error || code=$?
