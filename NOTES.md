@@ -22,7 +22,7 @@
 
 ## Other rules
 - A product with `×`, or a fraction such as 2/3, is in brackets unless it begins a price, a subtotal or a bracket, or follows "times".
-- A result with a fraction of a cent is rounded to the nearest, with halves going up. Below zero, "halves up" means away from zero. A float is first read to 13 significant digits, so 1 - 0.07 is 0.93.
+- A result with a fraction of a cent is rounded to the nearest, with halves going up. A float is first read to 13 significant digits, so 1 - 0.07 is 0.93.
 - Unless a row says otherwise, rounding is to a whole number in a table in cents, and to the cent in one in dollars. A note says which.
 - Conditions go the way that Python's floats send them, so `0.1 + 0.05 > 0.15` is true. Only a limit on the total is put where exact arithmetic puts it.
 - A row with floats is named if it rounds anything, or if its amounts may be too long for a float to keep their cents, as from $100 billion. If an order that's tried in a row with no rounding shows such a loss, the function is refused. A note may misquote the function by a few cents at such amounts, since floats are read to 13 digits.

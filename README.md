@@ -18,19 +18,23 @@ These are three of [its 11 rows](examples/trade_counter.txt):
     11   pro     tools            any        quantity × list_cents, less 5%, rounded   pro, tools, quantity 3,          $8.55
                                                                                        list_cents 300
 
-- A range is `1..500`, or `0.01..999.99` for steps of a cent. Choices are words, numbers, `True`, `False` or `None`. A parameter with a default can be left out.
+- A range is `1..500`, or `0.01..999.99` for steps of a cent. Choices are words, numbers, `True`, `False` or `None`.
+- A parameter with a default can be left out. It's then tabled at its default, and the table doesn't say so.
 - If a parameter's annotation allows only text, or text and `None`, each choice but `None` is passed as text, just as it's written, and a range is a mistake. If it allows only `bool`, `int`, `float`, `Decimal` or `None`, a choice that would be text, such as `false` or `007`, is a mistake.
 - With any other annotation, or none, values go by how they're written. Declare them as the register passes them, since a wrong type gives a wrong table with no warning. `19.99` is a float unless its parameter is annotated as a `Decimal`, and `10` is an int unless it's quoted, as in `"group='10','20'"`.
+- With no annotation, `true` and `1-500` are text. So `member=true,false` makes everyone a member, and `quantity=1-500` is one choice. Write `True,False` and `1..500`.
 - The function returns cents. If it returns dollars, add `--dollars`.
 - For the counter's copy, add `--short`, which [shortens the numbers](#short-numbers).
 - The file is run as an import would run it, but with no `__file__`, and in a sandbox without your files or the network. It can import only Python's standard library.
 - A file is refused if, as it loads, it looks for another file, reads an environment variable or imports any other module, even if it catches the error or finds nothing. Write the rates into a copy of the file, and table the copy.
-- Some ways of looking outside aren't noticed, and a file that falls back from one is tabled at its fallback:
+- Some ways of looking outside may not be noticed, and a file that falls back from one is tabled at its fallback:
+  - reading a link, or a look that fails before it opens anything, as `os.chdir("/srv/rates")` does
   - the network, other programs and standard input
   - what's read by C code, as through `ctypes`, or for the time zone and the locale
   - what Python already holds, such as `sys.argv`, `sys.modules`, `posix.environ`, the host's name and the date
   - a module of your own that has the name of one in the standard library, such as secrets.py
   - a look that the file doesn't reach here, or that a thread makes after the file has loaded
+- A file that quits as it loads is refused.
 - The exit code is 1 for a refusal or a failed check, 2 for a wrong command line or an unreadable file, and 3 if the output was lost.
 
 ## What it can follow
@@ -70,6 +74,8 @@ Staff work a row exactly, but Python's floats are binary and its Decimals keep o
     rounding boundary may go the other way there.
 
 There's a note like it for floating point. An example always agrees with the register, and so does every order in a row that no note names. Even in a named row, the total that staff work out leads to the register's branch.
+
+For a refund, "halves up" is away from zero, so -$2.495 becomes -$2.50. The table doesn't say so.
 
 ## Short numbers
 With `--short`, the numbers in a price are rounded to four decimal places, with halves going up. So `5.001666666666666666666666667 × quantity` is `5.0017 × quantity`, and `plus 53.8461538462%` is `plus 53.8462%`. The multiple that a step rounds to and the reason after "no price" stay as they are. So do the rows, their conditions, examples and costs, the notes, and any refusal.
