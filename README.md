@@ -39,7 +39,7 @@ These are three of [its 11 rows](examples/trade_counter.txt):
 
 ## What it can follow
 - Assignments, `if`, `match`, `return`, `raise`, `assert`, the file's top-level values, and calls to its other functions, even on a line of their own, as in `check(quantity)`.
-- Comparisons, `in`, `and`, `or`, `not`, and lookups in dicts, tuples, lists and sets. A long list by quantity or postal code is about as quick as conditions. But if a later condition or cap mixes that quantity with another range, each quantity gets its own rows, which can take minutes.
+- Comparisons, `in`, `and`, `or`, `not`, and lookups in dicts, tuples, lists and sets. A long list by quantity or postal code is about as quick as conditions. But if a later condition or cap mixes that quantity with another range, as a limit on the total does, each quantity gets its own rows, which can take minutes. Writing the list as conditions gives the short table.
 - `+ - * / // %` on ints, floats and Decimals, with `min`, `max`, `abs`, `round`, `int`, `float`, `Decimal`, `quantize`, and `math`'s `floor`, `ceil` and `trunc`. A rounding's places, step and mode have to be fixed. They can be passed by name, as in `ndigits=2`, or given a name earlier in the function, as in `cent = Decimal("0.01")`.
 - `lower`, `upper`, `strip`, `startswith` and `endswith` on text.
 
