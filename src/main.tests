@@ -1,12 +1,39 @@
-// These tests run the real main on a simulated machine, with the real Python.
+// These tests run the real main on a simulated machine, with the real Python. This file has the
+// helpers that they share, and the command line's tests. Each other subject is in end_to_end/.
 import server/scenarios { CommandResult, run_command }
 
-fn with_file(source: Str, scene: fn()) {
+pub fn with_file(source: Str, scene: fn()) {
   scenarios.run(main, autostart: false, files: [("prices.py", source)], scene)
 }
 
-fn stopped(exit_code: u8, message: Str) -> CommandResult {
+const decimal_imports = "from decimal import Decimal, ROUND_DOWN, ROUND_HALF_UP\n\n"
+
+pub fn with_decimals(source: Str, scene: fn()) { with_file(decimal_imports + source, scene) }
+
+pub fn stopped(exit_code: u8, message: Str) -> CommandResult {
   CommandResult { exit_code, stderr: "discount-table: {message}\n" }
+}
+
+// Returns the first line of each row up to its price, or else the refusal.
+pub fn rows_of(body: Str, ranges: Str = "quantity=1..60 each=0.01..99.99") -> List<Text> {
+  source = "def price(quantity, each, tier='retail'):\n total = quantity * each\n{body}"
+  var rows = List<Text>()
+  with_file(source + "\nfrom decimal import Decimal", () => {
+    result = run_command("prices.py price {ranges} --dollars")
+    lines = result.stdout.lines()
+    rows = result.stderr.lines().map(line => "{line.trim_prefix("discount-table: prices.py, ")}")
+    at = lines.find_where(line => line.starts_with("Row")) else return
+    titles = cells_of(lines[at])
+    for line in lines[at + 2..].filter(each => each.get(0)?.is_digit() == true) {
+      rows.push(cells_of(line)[1..titles.size - 2].join(" | "))
+    }
+  })
+
+  rows
+}
+
+fn cells_of(line: Str) -> List<Text> {
+  line.split_text("  ").map(cell => "{cell.trim()}").filter(cell => not cell.is_empty())
 }
 
 const two_tiers = """
@@ -85,24 +112,6 @@ test "orders that the function turns away get a row" with scenarios {
       .contains("2    6 to 9    no price: Ask a manager  quantity 6         -\n")
   })
 }
-
-test "a parameter that's annotated as a Decimal is given one" with scenarios {
-  source = """
-    from decimal import Decimal, ROUND_HALF_UP
-    CENT = Decimal("0.01")
-    def price(each: Decimal, fee: Decimal):
-        return (each * Decimal("0.85")).quantize(CENT, rounding=ROUND_HALF_UP) + fee
-    """
-  with_file(source, () => {
-    table = run_command("--dollars prices.py price each=0.01..999.99 fee=0.10").stdout
-    expect table.contains("1    each, less 15%, rounded, plus 0.10  each 3.00, fee 0.10  $2.65\n")
-    expect not table.contains("floating point")
-  })
-}
-
-const decimal_imports = "from decimal import Decimal, ROUND_DOWN, ROUND_HALF_UP\n\n"
-
-fn with_decimals(source: Str, scene: fn()) { with_file(decimal_imports + source, scene) }
 
 const case_of_six = """
   def price(quantity):
@@ -377,40 +386,6 @@ test "a note explains \"that\" wherever a price says it" with scenarios {
   })
 }
 
-test "an optional Decimal is given a Decimal, and so reaches its threshold" with scenarios {
-  source = """
-    def price(each: Decimal | None):
-        return each - 2 if each >= Decimal("19.99") else each
-    """
-  with_decimals(source, () => {
-    table = run_command("prices.py price each=19.00..21.00 --dollars").stdout
-    expect table.contains("2    19.99 to 21.00  each, less 2 ")
-  })
-}
-
-test "a size that's declared as .5 gets its own price" with scenarios {
-  with_file("def price(size):\n return \{.5: 199, .75: 249}.get(size, 399)", () => {
-    table = run_command("prices.py price size=.5,.75,1").stdout
-    expect table.contains("1    .5    199 ") and table.contains("2    .75   249 ")
-  })
-}
-
-test "a file that makes an inexact Decimal an error is refused, at the line that does"
-    with scenarios {
-  source = """
-    "Prices in the context of the trade counter."
-    from decimal import Decimal, Inexact, getcontext
-    getcontext().traps[Inexact] = True
-    def price(quantity, each: Decimal):
-        total = quantity * each
-        return total - min(total / 10, Decimal(5)).quantize(Decimal("0.01"))
-    """
-  with_file(source, () => {
-    expect run_command("prices.py price quantity=1..500 each=1.00..99.99 --dollars")
-      == stopped(1, "prices.py, line 3: making it an error to round a Decimal isn't supported")
-  })
-}
-
 fn table_with_message(literal: Str) -> Text {
   var table = ""
   with_file("def price(quantity):\n assert quantity < 6, '{literal}'\n return 5", () => {
@@ -435,216 +410,6 @@ test "the dashes line up whatever a message holds" with scenarios {
   odd = each("\\x00", "\\x1b", "\\x7f", "\\u200e", "\\u202e", "e\\u0301", "\\u65e5")
   lines = table_with_message("Ask a {odd} manager").lines()
   expect lines[4].starts_with("---") and not lines[4].contains("   ")
-}
-
-test "a group that's annotated as text gets its discount, though it's written as a number"
-    with scenarios {
-  source = """
-    def price(group: str, quantity: int):
-        if group == "10":
-            return quantity * 450
-        return quantity * 500
-    """
-  expected = """
-    Prices from price, for orders within these ranges:
-      group     10, 20
-      quantity  1 to 100
-
-    Row  group  Price in cents  Example order     Costs
-    ---  -----  --------------  ---------------  ------
-    1    10     quantity × 450  10, quantity 10  $45.00
-    2    20     quantity × 500  20, quantity 10  $50.00
-
-    Each order matches exactly one row. Work a price from left to right.
-    Every example was checked by calling the original function.
-
-    """
-  with_file(source, () => {
-    expect run_command("prices.py price group=10,20 quantity=1..100")
-      == CommandResult { stdout: expected }
-  })
-}
-
-test "optional text keeps its zeros, and None stays None" with scenarios {
-  source = """
-    from typing import Optional
-
-    EACH = \{"1.50": 325, "2": 410}
-
-    def price(size: Optional[str], quantity: int):
-        if size is None:
-            return quantity * 500
-        return quantity * EACH[size]
-    """
-  expected = """
-    Prices from price, for orders within these ranges:
-      size      1.50, 2, None
-      quantity  1 to 100
-
-    Row  size  Price in cents  Example order            Costs
-    ---  ----  --------------  ----------------------  ------
-    1    1.50  quantity × 325  1.50, quantity 10       $32.50
-    2    2     quantity × 410  2, quantity 10          $41.00
-    3    None  quantity × 500  size None, quantity 10  $50.00
-
-    Each order matches exactly one row. Work a price from left to right.
-    Every example was checked by calling the original function.
-
-    """
-  with_file(source, () => {
-    expect run_command("prices.py price size=1.50,2,None quantity=1..100")
-      == CommandResult { stdout: expected }
-  })
-}
-
-test "false isn't passed as text to a bool, where it would be true" with scenarios {
-  source = """
-    def price(member: bool, quantity: int):
-        return quantity * (450 if member else 500)
-    """
-  with_file(source, () => {
-    expect run_command("prices.py price member=true,false quantity=1..100")
-      == stopped(2, "member isn't annotated as text, so it can't be true")
-  })
-}
-
-// The price says which value the function was given.
-fn reporting_its_value(annotation: Str) -> Text {
-  """
-    from decimal import Decimal
-    from typing import *
-    Code, Size, Count = str, NewType("Size", str), NewType("Count", int)
-    class Name(str): pass
-    PRICES = \{"10": 1, "1.50": 2, "True": 3, "007": 4, "false": 5, "2": 6, 10: 7, 1.5: 8, True: 9}
-    def price(x: {annotation}):
-        return 0 if x is None else PRICES[x]
-    """
-}
-
-fn prices_for(choices: Str) -> List<Text> {
-  lines = run_command("prices.py price \"x={choices}\"").stdout.lines()
-  lines.filter(line => line.has('$')).map(line => "{line.words().last() else ""}")
-}
-
-const every_spelling = "None,10,1.50,True,007,false,'2'"
-
-test "an annotation that allows only text is given text, and no range" with scenarios {
-  annotation = each(
-    "str",
-    "'str'",
-    "str | None",
-    "Optional['Code']",
-    "'Union[Code, Size, None]'",
-    "Name",
-    "LiteralString",
-    "Annotated[str, int]",
-    "Literal['10', 'int']",
-    "Literal['10', None] | Size",
-  )
-  with_file(reporting_its_value(annotation), () => {
-    expect prices_for(every_spelling)
-      == ["$0.00", "$0.01", "$0.02", "$0.03", "$0.04", "$0.05", "$0.06"]
-    expect run_command("prices.py price x=1.5..10")
-      == stopped(2, "x is annotated as text, so it can't be the range 1.5..10")
-  })
-}
-
-test "an annotation that allows only numbers, bools or None is given no text" with scenarios {
-  annotation = each(
-    "bool",
-    "int",
-    "'float'",
-    "Decimal",
-    "None",
-    "Optional['Count']",
-    "'bool | int | float | Decimal | None'",
-    "Annotated[int, str]",
-    "Literal[10, True, None]",
-  )
-  with_file(reporting_its_value(annotation), () => {
-    expect prices_for("None,10,1.50,True") == ["$0.00", "$0.07", "$0.08", "$0.09"]
-    for text in ["false", "007", "'2'"] {
-      expect run_command("prices.py price \"x=10,{text}\"")
-        == stopped(2, "x isn't annotated as text, so it can't be {text}")
-    }
-  })
-}
-
-test "with any other annotation, values go by how they're written" with scenarios {
-  annotation = each(
-    "str | int",
-    "str | Decimal",
-    "Literal['10', 10]",
-    "Any",
-    "object",
-    "bytes",
-    "list[str]",
-    "str | list[str]",
-    "int | list[int]",
-    "Optional[TypeVar('T')]",
-    "'str | Missing'",
-    "Union[int, 'rates.Missing']",
-    "'per item'",
-  )
-  with_file(reporting_its_value(annotation), () => {
-    expect prices_for(every_spelling)
-      == ["$0.00", "$0.07", "$0.08", "$0.09", "$0.04", "$0.05", "$0.06"]
-  })
-}
-
-test "two choices are the same only if they're passed as the same value" with scenarios {
-  source = "def price(code: str, size):\n return 2 if code == '1.50' else 1"
-  with_file(source, () => {
-    expect run_command("prices.py price code=1.5,1.50 \"size=10,'10'\"").stdout
-      .contains("2    1.50  2 ")
-    expect run_command("prices.py price \"code=10,'10'\" size=1")
-      == stopped(2, "code=10,'10': a choice is listed twice")
-    expect run_command("prices.py price code=1 size=1.5,1.50")
-      == stopped(2, "size=1.5,1.50: a choice is listed twice")
-    expect run_command("prices.py price code=1 \"size=a,'a'\"")
-      == stopped(2, "size=a,'a': a choice is listed twice")
-  })
-}
-
-fn looked_for(line: Int, what: Str) -> CommandResult {
-  advice = "so write its rates into a copy of the file"
-  stopped(1, "prices.py, line {line}: the file looks for {what} as it loads, {advice}")
-}
-
-const at_pro_rate = """
-
-  def price(tier, quantity):
-      return quantity * (PRO if tier == "pro" else 500)
-  """
-
-test "a file that reads its rates from another isn't tabled at its fallback" with scenarios {
-  source = """
-    import configparser
-
-    settings = configparser.ConfigParser()
-    settings.read("rates.ini")
-    PRO = settings.getint("rates", "pro", fallback=450)
-    """
-  with_file(source + at_pro_rate, () => {
-    scenarios.write_file("rates.ini", "[rates]\npro = 400\n")
-    expect run_command("prices.py price tier=retail,pro quantity=1..100")
-      == looked_for(4, "'rates.ini'")
-  })
-}
-
-test "a file that reads a rate from the environment isn't tabled at its fallback" with scenarios {
-  with_file("import os\n\nPRO = int(os.environ.get('PRO_CENTS', '450')){at_pro_rate}", () => {
-    expect run_command("prices.py price tier=retail,pro quantity=1..100")
-      == looked_for(3, "the environment variable 'PRO_CENTS'")
-  })
-}
-
-test "a file that imports its rates isn't tabled at its fallback" with scenarios {
-  source = "try:\n from local_rates import PRO\nexcept ImportError:\n PRO = 450"
-  with_file(source + at_pro_rate, () => {
-    expect run_command("prices.py price tier=retail,pro quantity=1..100")
-      == looked_for(2, "the module 'local_rates'")
-  })
 }
 
 test "in a table in cents, the note says that rounding is to a whole number" with scenarios {
@@ -980,28 +745,6 @@ test "a unit price that's rounded before it's multiplied is still refused" with 
     expect run_command("prices.py price quantity=1..500 list_cents=1..20000")
       == stopped(1, "prices.py, line 4: {reason}")
   })
-}
-
-// Returns the first line of each row up to its price, or else the refusal.
-fn rows_of(body: Str, ranges: Str = "quantity=1..60 each=0.01..99.99") -> List<Text> {
-  source = "def price(quantity, each, tier='retail'):\n total = quantity * each\n{body}"
-  var rows = List<Text>()
-  with_file(source + "\nfrom decimal import Decimal", () => {
-    result = run_command("prices.py price {ranges} --dollars")
-    lines = result.stdout.lines()
-    rows = result.stderr.lines().map(line => "{line.trim_prefix("discount-table: prices.py, ")}")
-    at = lines.find_where(line => line.starts_with("Row")) else return
-    titles = cells_of(lines[at])
-    for line in lines[at + 2..].filter(each => each.get(0)?.is_digit() == true) {
-      rows.push(cells_of(line)[1..titles.size - 2].join(" | "))
-    }
-  })
-
-  rows
-}
-
-fn cells_of(line: Str) -> List<Text> {
-  line.split_text("  ").map(cell => "{cell.trim()}").filter(cell => not cell.is_empty())
 }
 
 const wrong_side = "floating-point error puts the total on the wrong side of this limit"
@@ -1808,12 +1551,5 @@ test "discounts that are listed by quantity get a row for each stretch" with sce
     expect run_command(
       "prices.py price tier=retail,trade,pro group=g1,g2,g3,g4,g5,g6,g7,g8,g9,g10,g11,g12 quantity=100..500 each=1..100000"
     ) == CommandResult { stdout: expected }
-  })
-}
-
-test "a file that quits abruptly as it loads is refused" with scenarios {
-  with_file("import os\nos._exit(0)\n\ndef price(quantity):\n    return quantity * 100", () => {
-    expect run_command("prices.py price quantity=1..5")
-      == stopped(1, "prices.py, line 2: the file quits as it loads")
   })
 }
