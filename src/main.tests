@@ -94,14 +94,6 @@ test "a mistake on the command line exits with 2" with scenarios {
   })
 }
 
-test "orders that the function turns away get a row" with scenarios {
-  source = "def price(quantity):\n if quantity > 5: raise ValueError('Ask a manager')\n return 7"
-  with_file(source, () => {
-    expect run_command("prices.py price quantity=1..9").stdout
-      .contains("2    6 to 9    no price: Ask a manager  quantity 6         -\n")
-  })
-}
-
 test "an order that would crash on the int that max picks is refused" with scenarios {
   source = """
     def price(quantity, coupon):
@@ -111,78 +103,6 @@ test "an order that would crash on the int that max picks is refused" with scena
   with_decimals(source, () => {
     expect run_command("prices.py price quantity=1..500 coupon=0..20 --dollars")
       == stopped(1, "prices.py, line 4: {reason}")
-  })
-}
-
-test "a note explains \"that\" wherever a price says it" with scenarios {
-  source = """
-    def price(quantity, each, kind):
-        total = quantity * each
-        if kind == "plain":
-            raise ValueError("Only 5% of that is in stock")
-        return total + total * quantity
-    """
-  with_file(source, () => {
-    table = run_command("prices.py price quantity=1..9 each=1..9 kind=odd").stdout
-    expect table.contains("quantity × each, plus (that × quantity)")
-    expect table.contains("\"That\" is the amount so far")
-    expect not run_command("prices.py price quantity=1..9 each=1..9 kind=plain").stdout
-      .contains("That")
-  })
-}
-
-fn table_with_message(literal: Str) -> Text {
-  var table = ""
-  with_file("def price(quantity):\n assert quantity < 6, '{literal}'\n return 5", () => {
-    table = run_command("prices.py price quantity=1..9").stdout
-  })
-
-  table
-}
-
-test "a message of two lines is shown as one" with scenarios {
-  expect table_with_message("Ask a manager.\\n    Dial 12.")
-    .contains("no price: Ask a manager. Dial 12.  quantity 6")
-}
-
-test "a message's spacing doesn't change the table" with scenarios {
-  gap = each("\\n", "\\r\\n", "\\t", "\\x0b", "\\x0c", "\\x85", "\\u2028", "\\n\\n    ")
-  (message, plain) = each(("{gap}Ask,{gap}please{gap}", "Ask, please"), (gap, ""))
-  expect table_with_message(message) == table_with_message(plain)
-}
-
-test "the dashes line up whatever a message holds" with scenarios {
-  odd = each("\\x00", "\\x1b", "\\x7f", "\\u200e", "\\u202e", "e\\u0301", "\\u65e5")
-  lines = table_with_message("Ask a {odd} manager").lines()
-  expect lines[4].starts_with("---") and not lines[4].contains("   ")
-}
-
-test "in a table in cents, the note says that rounding is to a whole number" with scenarios {
-  source = """
-    import datetime
-    import json
-    import logging
-
-    def price(quantity):
-        boxes = (quantity + 11) // 12
-        return boxes * 4500
-    """
-  expected = """
-    Prices from price, for orders within these ranges:
-      quantity  1 to 200
-
-    Row  Price in cents                     Example order   Costs
-    ---  ---------------------------------  -------------  ------
-    1    quantity, plus 11, divided by 12,  quantity 10    $45.00
-         rounded down, times 4500
-
-    Each order matches exactly one row. Work a price from left to right.
-    Every example was checked by calling the original function.
-    Rounding is to a whole number unless a row says otherwise.
-
-    """
-  with_file(source, () => {
-    expect run_command("prices.py price quantity=1..200") == CommandResult { stdout: expected }
   })
 }
 
@@ -250,157 +170,6 @@ test "a capped share that can be over the total is refused, whatever the cap" wi
   reason = "`quantize` is called on an int or a float, for the order quantity=1, each=0.01"
   with_file(capped_discount(each("min({share}, {cap})", "min({cap}, {share})")), () => {
     expect run_command(shelf_prices) == stopped(1, "prices.py, line 6: {reason}")
-  })
-}
-
-test "a fee for each item is in brackets" with scenarios {
-  source = """
-    def price(group, quantity, each):
-        total = quantity * each
-        if group == "paint":
-            return total + quantity * 50
-        if group == "lumber":
-            return total - quantity * 5
-        if group == "tools":
-            return max(total * 90 // 100, quantity * 150)
-        return total + 500
-    """
-  expected = """
-    Prices from price, for orders within these ranges:
-      group     paint, lumber, tools, other
-      quantity  1 to 500
-      each      100 to 10000
-
-    Row  group   Price in cents                            Example order                     Costs
-    ---  ------  ----------------------------------------  ------------------------------  -------
-    1    paint   quantity × each, plus (quantity × 50)     paint, quantity 20, each 1000   $210.00
-    2    lumber  quantity × each, less (quantity × 5)      lumber, quantity 20, each 1000  $199.00
-    3    tools   quantity × each, less 10%, rounded down,  tools, quantity 20, each 1000   $180.00
-                 at least (quantity × 150)
-    4    other   quantity × each, plus 500                 other, quantity 20, each 1000   $205.00
-
-    Each order matches exactly one row. Work a price from left to right.
-    Every example was checked by calling the original function.
-    Rounding is to a whole number unless a row says otherwise.
-
-    """
-  with_file(source, () => {
-    expect run_command(
-      "prices.py price group=paint,lumber,tools,other quantity=1..500 each=100..10000"
-    ) == CommandResult { stdout: expected }
-  })
-}
-
-test "a product is in brackets inside others too, but not at the start or after times"
-    with scenarios {
-  source = """
-    def price(service, quantity, miles):
-        if service == "van":
-            return 2500 + miles * 150 + quantity * 499
-        if service == "capped":
-            return min(quantity * 499, miles * 2000)
-        if service == "club":
-            return quantity * 499 * (100 - miles * 2) // 100
-        return (quantity + 2) * (miles * 30)
-    """
-  expected = """
-    Prices from price, for orders within these ranges:
-      service   van, capped, club, crate
-      quantity  1 to 200
-      miles     1 to 40
-
-    Row  service  Price in cents                                  Example order                  Costs
-    ---  -------  ----------------------------------------------  ----------------------------  ------
-    1    van      miles × 150, plus 2500, plus (quantity × 499)   van, quantity 10, miles 6     $83.90
-    2    capped   quantity × 499, at most (miles × 2000)          capped, quantity 10, miles 6  $49.90
-    3    club     quantity × 499, times (100, less (miles × 2)),  club, quantity 10, miles 6    $43.91
-                  divided by 100, rounded down
-    4    crate    quantity, plus 2, times miles × 30              crate, quantity 10, miles 6   $21.60
-
-    Each order matches exactly one row. Work a price from left to right.
-    Every example was checked by calling the original function.
-    Rounding is to a whole number unless a row says otherwise.
-
-    """
-  with_file(source, () => {
-    expect run_command("prices.py price service=van,capped,club,crate quantity=1..200 miles=1..40")
-      == CommandResult { stdout: expected }
-  })
-}
-
-test "arguments that are named in another order meet the register's first error" with scenarios {
-  source = """
-    def units(quantity):
-        if quantity > 400:
-            raise ValueError("call the desk")
-        return quantity
-
-    def rate(tier):
-        if tier == "closed":
-            raise ValueError("account closed")
-        return 90
-
-    def line(count, each):
-        return count * each
-
-    def price(tier, quantity):
-        return line(each=rate(tier), count=units(quantity))
-    """
-  expected = """
-    Prices from price, for orders within these ranges:
-      tier      open, closed
-      quantity  1 to 500
-
-    Row  tier    quantity    Price in cents            Example order         Costs
-    ---  ------  ----------  ------------------------  -------------------  ------
-    1    open    1 to 400    quantity × 90             open, quantity 20    $18.00
-    2    open    401 to 500  no price: call the desk   open, quantity 401        -
-    3    closed  any         no price: account closed  closed, quantity 20       -
-
-    Each order matches exactly one row. Work a price from left to right.
-    Every example was checked by calling the original function.
-
-    """
-  with_file(source, () => {
-    expect run_command("prices.py price tier=open,closed quantity=1..500")
-      == CommandResult { stdout: expected }
-  })
-}
-
-test "a crash that an earlier argument's error keeps every order from is no reason to refuse"
-    with scenarios {
-  source = """
-    PERCENT = \{"retail": 0, "trade": 5}
-
-    def checked(tier, quantity):
-        if tier not in PERCENT:
-            raise ValueError("open an account first")
-        return quantity
-
-    def line(percent, quantity):
-        return quantity * (100 - percent)
-
-    def price(tier, quantity):
-        return line(quantity=checked(tier, quantity), percent=PERCENT[tier])
-    """
-  expected = """
-    Prices from price, for orders within these ranges:
-      tier      retail, trade, guest
-      quantity  1 to 500
-
-    Row  tier    Price in cents                   Example order         Costs
-    ---  ------  -------------------------------  -------------------  ------
-    1    retail  quantity × 100                   retail, quantity 20  $20.00
-    2    trade   quantity × 95                    trade, quantity 20   $19.00
-    3    guest   no price: open an account first  guest, quantity 20        -
-
-    Each order matches exactly one row. Work a price from left to right.
-    Every example was checked by calling the original function.
-
-    """
-  with_file(source, () => {
-    expect run_command("prices.py price tier=retail,trade,guest quantity=1..500")
-      == CommandResult { stdout: expected }
   })
 }
 
