@@ -361,7 +361,7 @@ test "a file that looks for nothing isn't refused for what Python does by itself
   expect loading(statement) == "accepted"
 }
 
-test "the file still has no __file__" {
+test "the file has no __file__" {
   expect loading("NAME = __file__").starts_with("5: loading the file raised NameError")
 }
 

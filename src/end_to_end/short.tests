@@ -233,7 +233,7 @@ test "a table with no long numbers is the same when it's short" with scenarios {
   })
 }
 
-test "a row that no note names keeps its digits if short ones would change any order's cost"
+test "a row keeps its digits from the first order whose cost short ones would change"
     with scenarios {
   body = " return round(Decimal('2.23445' if tier == 'a' else '2.500004') * quantity, 2)"
   expect rows_of(body, "tier=a,b quantity=1..9 each=1 --short")
@@ -244,14 +244,14 @@ test "a row that no note names keeps its digits if short ones would change any o
     == ["a | 2.23445 × quantity, rounded", "b | 2.500004 × quantity, rounded"]
 }
 
-test "a row that a note names keeps its digits only if some order needs them" with scenarios {
+test "a case price keeps its 28 digits only if some order needs them" with scenarios {
   body = " return round(Decimal('30.01') / 6 * quantity, 2)"
   expect rows_of(body, "quantity=1..2 each=1 --short") == ["5.0017 × quantity, rounded"]
   expect rows_of(body, "quantity={each("1..500", "1000..2000")} each=1 --short")
     == ["5.001666666666666666666666667 × quantity,"]
 }
 
-test "a row that a note names keeps its digits if short ones would change a cost" with scenarios {
+test "a tiny unit price keeps its digits, in floats or in Decimals" with scenarios {
   source = """
     from decimal import Decimal, ROUND_HALF_UP
 

@@ -292,7 +292,7 @@ test "rows merge once their floors are left out" with scenarios {
   expect rows_of(body, in_cents) == ["up to 49 | no price: None", "50 or more | quantity × each"]
 }
 
-test "a unit price that's rounded before it's multiplied is still refused" with scenarios {
+test "a unit price that's rounded before it's multiplied is refused" with scenarios {
   source = """
     def price(quantity, list_cents):
         each = list_cents * 90 // 100
@@ -308,7 +308,7 @@ test "a unit price that's rounded before it's multiplied is still refused" with 
   })
 }
 
-test "any other condition on several ranges is still refused" with scenarios {
+test "a condition on several ranges is refused unless it goes by their total" with scenarios {
   ranges = "quantity=1..60 each=1..999 tier=1..9"
   other = each(
     "quantity + each > 500",
