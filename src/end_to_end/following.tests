@@ -1,6 +1,6 @@
-// What's followed in a function: calls, a rounding's settings and long lists.
+// What's followed in a function and what's refused: calls, settings, long lists and conditions.
 import server/scenarios { CommandResult, run_command }
-import ../main { rows_of, with_file }
+import ../main { rows_of, stopped, with_file }
 
 const checks = """
 
@@ -178,5 +178,143 @@ test "discounts that are listed by quantity get a row for each stretch" with sce
     expect run_command(
       "prices.py price tier=retail,trade,pro group=g1,g2,g3,g4,g5,g6,g7,g8,g9,g10,g11,g12 quantity=100..500 each=1..100000"
     ) == CommandResult { stdout: expected }
+  })
+}
+
+test "a match on two values is followed, with a parameter left at its default" with scenarios {
+  source = """
+    def price(tier, group, quantity, member=False):
+        match tier, group:
+            case "closed", _:
+                return None
+            case "pro", "tools":
+                each = 95
+            case "pro", _:
+                each = 90
+            case _:
+                each = 100
+        return quantity * (each - 5 if member else each)
+    """
+  expected = """
+    Prices from price, for orders within these ranges:
+      tier      retail, pro, closed
+      group     lumber, paint, drywall, tools
+      quantity  1 to 100
+
+    Row  tier    group          Price in cents  Example order                 Costs
+    ---  ------  -------------  --------------  ---------------------------  ------
+    1    retail  any            quantity × 100  retail, lumber, quantity 10  $10.00
+    2    pro     any but tools  quantity × 90   pro, lumber, quantity 10      $9.00
+    3    pro     tools          quantity × 95   pro, tools, quantity 10       $9.50
+    4    closed  any            no price: None  closed, lumber, quantity 10       -
+
+    Each order matches exactly one row. Work a price from left to right.
+    Every example was checked by calling the original function.
+
+    """
+  with_file(source, () => {
+    expect run_command(
+      "prices.py price tier=retail,pro,closed group=lumber,paint,drywall,tools quantity=1..100"
+    ) == CommandResult { stdout: expected }
+  })
+}
+
+test "a limit on the total after a lookup by quantity is shown for each quantity" with scenarios {
+  source = """
+    VOLUME = [0] * 10 + [2] * 40 + [5] * 451
+
+    def price(quantity, each):
+        goods = quantity * each * (100 - VOLUME[quantity]) // 100
+        return goods if goods >= 50000 else goods + 7900
+    """
+  expected = """
+    Prices from price, for orders within these ranges:
+      quantity  9 to 11
+      each      1 to 10000
+
+    Row  quantity  each           Price in cents                           Example order             Costs
+    ---  --------  -------------  ---------------------------------------  ----------------------  -------
+    1    9         1 to 5555      quantity × each, plus 7900               quantity 9, each 70      $85.30
+    2    9         5556 to 10000  quantity × each                          quantity 9, each 7000   $630.00
+    3    10        1 to 5102      quantity × each, less 2%, rounded down,  quantity 10, each 60     $84.88
+                                  plus 7900
+    4    10        5103 to 10000  quantity × each, less 2%, rounded down   quantity 10, each 7000  $686.00
+    5    11        1 to 4638      quantity × each, less 2%, rounded down,  quantity 11, each 60     $85.46
+                                  plus 7900
+    6    11        4639 to 10000  quantity × each, less 2%, rounded down   quantity 11, each 4639  $500.08
+
+    Each order matches exactly one row. Work a price from left to right.
+    Every example was checked by calling the original function.
+    Rounding is to a whole number unless a row says otherwise.
+
+    """
+  with_file(source, () => {
+    expect run_command("prices.py price quantity=9..11 each=1..10000")
+      == CommandResult { stdout: expected }
+  })
+}
+
+test "a gap in a long dict is refused with an order that reaches it" with scenarios {
+  source = """
+    EACH = \{n: 100 if n < 25 else 95 for n in range(1, 61) if n != 37}
+
+    def price(tier, quantity):
+        if tier == "retail":
+            return quantity * 100
+        return quantity * EACH[quantity]
+    """
+  reason = "a key is missing from a dict, for the order tier=trade, quantity=37"
+  with_file(source, () => {
+    expect run_command("prices.py price tier=retail,trade quantity=1..100")
+      == stopped(1, "prices.py, line 6: {reason}")
+  })
+}
+
+test "a loop in a check on its own line is refused at the loop" with scenarios {
+  source = """
+    def check(quantity):
+        for limit in (400, 800):
+            if quantity == limit:
+                raise ValueError("call the desk")
+
+    def price(quantity):
+        check(quantity)
+        return quantity * 100
+    """
+  reason = "a loop can't be turned into table rows"
+  with_file(source, () => {
+    expect run_command("prices.py price quantity=1..500")
+      == stopped(1, "prices.py, line 2: {reason}")
+  })
+}
+
+test "a step that differs between branches is refused" with scenarios {
+  source = """
+    from decimal import Decimal
+
+    def price(payment, quantity):
+        step = Decimal("0.01")
+        if payment == "cash":
+            step = Decimal("0.1")
+        return (quantity * Decimal("4.995")).quantize(step)
+    """
+  reason = "`step` isn't supported"
+  with_file(source, () => {
+    expect run_command("prices.py price payment=cash,card quantity=1..50 --dollars")
+      == stopped(1, "prices.py, line 7: {reason}")
+  })
+}
+
+test "a condition that keeps switching is refused" with scenarios {
+  source = """
+    def price(quantity):
+        if quantity % 12 == 0:
+            return quantity * 90
+        return quantity * 100
+    """
+  reason = "this condition keeps switching on and off across a range, which rows can't show"
+  with_file(source, () => {
+    expect run_command("prices.py price quantity=1..100")
+      == stopped(1, "prices.py, line 2: {reason}")
   })
 }

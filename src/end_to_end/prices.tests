@@ -122,3 +122,63 @@ test "in a table in cents, the note says that rounding is to a whole number" wit
     expect run_command("prices.py price quantity=1..200") == CommandResult { stdout: expected }
   })
 }
+
+test "an amount that a price needs twice is a subtotal" with scenarios {
+  source = """
+    def price(quantity, each):
+        goods = quantity * each * 95 // 100
+        return max(goods * 9 // 10, goods - 500) + 250
+    """
+  expected = """
+    Prices from price, for orders within these ranges:
+      quantity  1 to 100
+      each      100 to 10000
+
+    Row  Price in cents                             Example order            Costs
+    ---  -----------------------------------------  ----------------------  ------
+    1    subtotal 1 = quantity × each, less 5%,     quantity 10, each 1000  $92.50
+         rounded down;
+         subtotal 1, less 10%, rounded down,
+         at least (subtotal 1, less 500), plus 250
+
+    Each order matches exactly one row. Work a price from left to right.
+    Every example was checked by calling the original function.
+    Rounding is to a whole number unless a row says otherwise.
+
+    """
+  with_file(source, () => {
+    expect run_command("prices.py price quantity=1..100 each=100..10000")
+      == CommandResult { stdout: expected }
+  })
+}
+
+test "a refund's half cent is rounded away from zero" with scenarios {
+  source = """
+    from decimal import Decimal, ROUND_HALF_UP
+
+    def price(quantity):
+        total = quantity * Decimal("4.99")
+        if quantity < 0:
+            return (total / 2).quantize(Decimal("0.01"), ROUND_HALF_UP)
+        return total
+    """
+  expected = """
+    Prices from price, for orders within these ranges:
+      quantity  -20 to 20
+
+    Row  quantity   Price in dollars                        Example order   Costs
+    ---  ---------  --------------------------------------  -------------  ------
+    1    -20 to -1  quantity × 4.99, divided by 2, rounded  quantity -1    -$2.50
+    2    0 to 20    quantity × 4.99                         quantity 4     $19.96
+
+    Each order matches exactly one row. Work a price from left to right.
+    Every example was checked by calling the original function.
+    Rounding is to the cent unless a row says otherwise.
+    Plain "rounded" means rounded with halves up.
+
+    """
+  with_file(source, () => {
+    expect run_command("prices.py price quantity=-20..20 --dollars")
+      == CommandResult { stdout: expected }
+  })
+}
