@@ -2,7 +2,7 @@
 import ./fractions { Fraction }
 import ./numbers { Kind, Number }
 import ./regions { Span }
-import ./syntax { Parameter }
+import ./syntax { Function, Parameter }
 
 pub type Scalar = number(Number) | text(Text) | flag(Bool) | nothing
 pub data Choice { label: Text, value: Scalar }
@@ -39,8 +39,26 @@ pub fn Input.label(self, value: i128) -> Text {
   }
 }
 
+// Fits the declared inputs to the function's parameters.
+pub fn bind(pricing: Function, inputs: [Input]) -> List<Input> {
+  var bound = List<Input>()
+  for input in inputs {
+    parameter = pricing.parameters.first_where(each => each.name == input.name)
+      else fail BadDeclaration { message: "the function has no parameter named {input.name}" }
+    bound.push(input.passed_to(parameter))
+  }
+
+  for parameter in pricing.parameters {
+    if parameter.default is none and not inputs.any(input => input.name == parameter.name) {
+      fail BadDeclaration { message: "declare the range or the choices of {parameter.name}" }
+    }
+  }
+
+  bound
+}
+
 // Returns the same input with the types of value that the parameter's annotation asks for.
-pub fn Input.passed_to(self, parameter: Parameter) -> Input {
+fn Input.passed_to(self, parameter: Parameter) -> Input {
   input = if parameter.allows == :only_text { @as_text() } else { self }
   if input.values is :choices(choices) {
     if Set.of(choices.map(choice => choice.value)).size < choices.size {

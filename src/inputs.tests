@@ -56,3 +56,14 @@ test "any declaration is read or rejected" (values: Text) {
   input = parse("x={values}") catch _ { return }
   expect not input.label(input.range.high).is_empty()
 }
+
+test "the declarations have to fit the parameters" {
+  program = python.read("def price(tier, fee=7): return fee", "price")
+  expect bind(program.pricing, parse_all(["fee=1..2"])) fails BadDeclaration {
+    message: "declare the range or the choices of tier",
+  }
+
+  expect bind(program.pricing, parse_all(["tier=a", "teir=b"])) fails BadDeclaration {
+    message: "the function has no parameter named teir",
+  }
+}

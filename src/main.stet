@@ -52,7 +52,7 @@ spec fn were_asked_for(answers: Answers, sheet: Sheet) -> Bool {
 fn tabulate(source: [u8], function: Str, ranges: [Text], unit: Unit, is_short: Bool) -> Text {
   parsed = inputs.parse_all(ranges)
   program = python.read(source, function)
-  declared = paths.bind(program.pricing, parsed)
+  declared = inputs.bind(program.pricing, parsed)
   found = paths.explore(program, declared)
   table = Table.of(found, declared.map(input => input.range), unit)
   answers = trials.ask(source, function, declared, table, unit)

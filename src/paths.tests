@@ -69,17 +69,6 @@ test "an unsupported condition or a crash is refused with its line" {
     == "line 2: the result isn't a number, for the order tier=retail, quantity=1"
 }
 
-test "the declarations have to fit the parameters" {
-  program = python.read("def price(tier, fee=7): return fee", "price")
-  expect bind(program.pricing, declared.parse_all(["fee=1..2"])) fails BadDeclaration {
-    message: "declare the range or the choices of tier",
-  }
-
-  expect bind(program.pricing, declared.parse_all(["tier=a", "teir=b"])) fails BadDeclaration {
-    message: "the function has no parameter named teir",
-  }
-}
-
 test "orders that the function turns away have paths too" {
   body = """
      assert quantity < 90, "too many"
