@@ -13,6 +13,11 @@ pub fn Orders.is_single(self, axis: Size) -> Bool { @spans[axis].is_single() }
 pub fn Orders.width(self, axis: Size) -> i128 { @spans[axis].high - @spans[axis].low }
 pub fn Orders.last_axis(self) -> Size { @spans.size - 1 }
 
+// Returns true if the box has a total, and this is one of its two axes.
+pub fn Orders.is_factor(self, axis: Size) -> Bool {
+  @total is some(total) and (axis == total.first or axis == total.second)
+}
+
 pub fn Orders.part(self, axis: Size, span: Span) -> Orders {
   var part = copy self
   part.spans[axis] = span

@@ -1,25 +1,13 @@
 // Looks up a key that may depend on the order, in a list, a set or a dict.
 //
-// Going key by key makes a path for each. So in a long list, neighbouring keys with the same item
-// are joined into a stretch, and share a path as they would under a condition. That mustn't change
-// the rows, so whatever a whole stretch can't settle is followed again, key by key.
+// A long one is searched by stretches of keys, as stretches.stet describes.
 part of values
-
-// `joined` has the axes on which a box stands for several keys.
-pub data Lookups { joined: List<Size> = [], is_by_key: Bool = false }
-pub const by_key = Lookups { is_by_key: true }
-
-// The box has to be followed again, with these.
-pub data Again { lookups: Lookups }
 
 // So few keys take no time, and each of them then gets its own tries on the original.
 const few_keys = 16
 
 // A whole number that depends on one range at most, and the values that it may have in the box.
 type Index { amount: Formula, reach: Span }
-
-// Keys, and the position of their item.
-type Stretch { keys: Span, at: Size }
 
 fn Place.is_inside(self, item: Value, holder: Value) -> Bool {
   match holder {
@@ -124,58 +112,4 @@ fn Place.part_beside(self, parts: [Value], slot: Size, listed: Value) -> read Va
   }
 
   others[slot]
-}
-
-// Returns the position of the index's item. Of two for one key, that's the later.
-fn Place.search(self, index: Index, listed: [Stretch], are_alike: fn(Size, Size) -> Bool) -> Size? {
-  if not @lookups.is_by_key {
-    // An index such as `quantity % 20` may cut a range into too many bands this way.
-    { return @among(index, stretches(listed, are_alike)) } catch Refusal(_) {}
-  }
-
-  listed.last_where(each => @holds(index.amount, :equal, whole(each.keys.low)))?.at
-}
-
-fn stretches(listed: [Stretch], are_alike: fn(Size, Size) -> Bool) -> List<Stretch> {
-  var sorted = listed.reversed(), joined = List<Stretch>()
-  sorted.sort_by(each => each.keys.low)
-  sorted.dedup_by(each => each.keys.low)
-  for next in sorted {
-    if edit joined.last() is some(last)
-        and last.keys.high + 1 == next.keys.low
-        and are_alike(last.at, next.at) {
-      last.keys = Span { low: last.keys.low, high: next.keys.high }
-    } else {
-      joined.push(next)
-    }
-  }
-
-  joined
-}
-
-fn Place.among(self, index: Index, sorted: [Stretch]) -> Size? {
-  passed = sorted.partition_point(each => @holds(index.amount, :above, whole(each.keys.high)))
-  stretch = try sorted.get(passed)
-  if @holds(index.amount, :below, whole(stretch.keys.low)) { return none }
-  if not stretch.keys.is_single() { @join(index.amount.axes()[0], stretch.keys) }
-  stretch.at
-}
-
-// Lets the box stand for several keys.
-fn Place.join(self, axis: Size, keys: Span) {
-  // A key that has no order with these totals would get no path, and so be in no row's cell.
-  if @box.total is some(total) and (axis == total.first or axis == total.second) {
-    if keys.high - keys.low != @box.width(axis) { fail Again { lookups: by_key } }
-
-    spans = @box.occupied(axis)
-    if spans != [@box.spans[axis]] { fail Split { axis, spans } }
-  }
-
-  if not @lookups.joined.has(axis) {
-    fail Again { lookups: Lookups { joined: @lookups.joined + [axis] } }
-  }
-}
-
-fn Place.has_joined(self, formula: Formula) -> Bool {
-  formula.axes().any(axis => @lookups.joined.has(axis) and not @box.is_single(axis))
 }

@@ -8,12 +8,10 @@ import ./bands { Band }
 import ./boxes { Orders }
 import ./inputs { Input, describe_order }
 import ./numbers { decimal_digits }
-import ./recipes { Recipe, Unknowns }
-import ./regions { Span }
 import ./runs { Ending, Run }
 import ./syntax { Program, Refusal }
 import ./thresholds { Comparison }
-import ./values { Again, Crash, Lookups, Misfit, OnTotal, Settled, Split, Value, by_key, explain }
+import ./values { Again, Crash, Lookups, Misfit, OnTotal, Settled, Split, Value, explain }
 
 // Every order in the box takes the same branches, and ends at that line.
 pub data Path { box: Orders, line: Int, ending: Ending }
@@ -25,7 +23,7 @@ type Explorer {
   judge: Judge = :staff_if_register_agrees,
 }
 
-type Pending { box: Orders, settled: List<Settled> = [], lookups: Lookups = Lookups {} }
+type Pending { box: Orders, settled: List<Settled> = [], lookups: Lookups = :by_stretch([]) }
 
 // The inputs have to have come from `inputs.bind`. Either every path's box has the same total, or
 // none has one.
@@ -42,43 +40,31 @@ fn Explorer.paths_in(self, whole: Orders) -> List<Path> {
     if next.box.is_empty() { continue }
 
     found = @advance(next, edit pending) catch e {
-      // What stops a stretch of keys needn't stop any one of them.
-      if not next.lookups.joined.is_empty() {
-        pending.push(Pending { ..next, lookups: by_key })
-        continue
-      }
-
       match e {
+        Again(again) => pending.push(Pending { ..next, lookups: again.lookups })
         OnTotal(open) => return @paths_in(with_total(whole, open))
         Refusal(refusal) => fail refusal
       }
+
+      continue
     }
 
-    path = found else continue
-    if next.lookups.joined.all(axis => path.is_worded_alike(axis)) {
-      paths.push(path)
-    } else {
-      pending.push(Pending { ..next, lookups: by_key })
-    }
+    if found is some(path) { paths.push(path) }
   }
 
   paths
 }
 
-// A rounding may have other words below zero, and so need a row for each end of a stretch.
-fn Path.is_worded_alike(self, axis: Size) -> Bool {
-  :price(formula) = @ending else return true
-  span = @box.tight().spans[axis]
-  var unknowns = Unknowns.new()
-  meanings = [span, Span.of(span.low), Span.of(span.high)].map(
-    part => Recipe.of(formula, @box.part(axis, part), :dollars, edit unknowns).meaning()
-  )
-  meanings.all(meaning => meaning == meanings[0])
+// Returns the box's path, or else adds its parts to those that are pending. Fails with OnTotal if
+// it needs a total and has none, and with Again if it has to be followed with other lookups.
+fn Explorer.advance(self, next: Pending, edit pending: List<Pending>) -> Path? {
+  @run_or_split(next, edit pending) catch e {
+    if e is Refusal(_) | OnTotal(_) { next.lookups.report(:stop, next.box) }
+    fail e
+  }
 }
 
-// Returns the box's path, or else adds its parts to those that are pending. Fails with OnTotal if
-// it needs a total, and has none.
-fn Explorer.advance(self, next: Pending, edit pending: List<Pending>) -> Path? {
+fn Explorer.run_or_split(self, next: Pending, edit pending: List<Pending>) -> Path? {
   Pending { box, settled, lookups } = next
   run = Run {
     inputs: @inputs,
@@ -105,11 +91,10 @@ fn Explorer.advance(self, next: Pending, edit pending: List<Pending>) -> Path? {
           })
         }
       }
-      Again(again) => pending.push(Pending { ..next, lookups: again.lookups })
       Crash(crash) =>
         fail for_order(crash.line, crash.reason, @inputs, crash.order else box.lowest())
       Misfit(misfit) => fail for_order(misfit.line, misfit.reason, @inputs, box.lowest())
-      Refusal(refusal) => fail refusal
+      Again(_) | Refusal(_) => fail e
     }
 
     return none

@@ -48,6 +48,7 @@ pub fn Run.follow(self, pricing: Function) -> (Int, Ending) {
     else => fail Crash { line: returned.line, reason: "the result isn't a number" }
   }
 
+  if ending is :price(price) { @lookups.report(:price(price), @box) }
   (returned.line, ending)
 }
 

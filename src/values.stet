@@ -1,7 +1,7 @@
 // Python's operations, on values that stand for a whole box of orders.
 //
 // An operation whose answer isn't the same all through the box fails with a Split.
-part lookups
+part lookups, stretches
 
 import unicode
 import ./bands { Obstacle, Test }
@@ -13,6 +13,7 @@ import ./fractions { Fraction }
 import ./inputs { Scalar, Scale }
 import ./numbers { Kind, Number, Operator, decimal_digits, result_kinds }
 import ./products
+import ./recipes { Recipe, Unit, Unknowns }
 import ./regions { Span }
 import ./syntax { Builtin, Constant, Refusal, Relation, Shape }
 import ./thresholds { Comparison }
@@ -333,8 +334,10 @@ fn Place.extreme(self, operator: Operator, arguments: [Value]) -> Formula {
     match bands.compare(next, test, best, @box.without_total()) {
       :always(is_better) => if is_better { best = next }
       :bands(axis, spans) => fail Split { axis, spans }
-      :unsupported(_) if @has_joined(next) or @has_joined(best) => fail Again { lookups: by_key }
-      :unsupported(_) => best = @combine(best, operator, next)
+      :unsupported(_) => {
+        @lookups.report(:open_pick(next, best), @box)
+        best = @combine(best, operator, next)
+      }
     }
   }
 

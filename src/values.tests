@@ -1,8 +1,9 @@
 import ./helpers { amount, apply, box_of, literal, span }
 
 const box = box_of([span(0, 500), span(1, 100_000)])
+const lookups = Lookups.by_key
 
-fn here() -> Place { Place { line: 7, box, settled: [], lookups: by_key } }
+fn here() -> Place { Place { line: 7, box, settled: [], lookups } }
 fn number(text: Str) -> Value { :number(literal(text)) }
 fn quantity() -> Value { :number(amount(0)) }
 fn tuple(take items: List<Value>) -> Value { :collection(:tuple, Frozen.of(items)) }
@@ -54,12 +55,7 @@ test "an order that would divide by zero is found" {
 
 test "Decimal(str(x)) is either refused or what Python gives" (steps: Int, places: u8) {
   scale = Scale { kind: :float, places: places % 4 + 1 }
-  place = Place {
-    line: 7,
-    box: box_of([span(min(steps, 0), max(steps, 0))]),
-    settled: [],
-    lookups: by_key,
-  }
+  place = Place { line: 7, box: box_of([span(min(steps, 0), max(steps, 0))]), settled: [], lookups }
 
   formula = place.decimal_of_str(Formula.input(0, scale)) catch Refusal(_) { return }
   expect formula.python_value([steps]) == scale.number(steps).as_printed()
