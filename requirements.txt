@@ -1,2 +1,2 @@
 # The Python here uses only the standard library.
-# files: src/lookout.py
+# files: src/python_side

@@ -1,33 +1,25 @@
-"""The Python side of python.stet. It only translates syntax, and leaves the reasoning to Stet."""
+"""The Python side of python.stet. It translates a function's syntax, or calls the function."""
 import ast
 import builtins
-import collections
 import contextlib
 import decimal
 import inspect
-import io
 import math
-import sys
-import traceback
 import types
-import typing
 
-from lookout import WAY_OUT, Lookout
+from python_side.annotations import asked_for, type_names
+from python_side.constants import MAX_DEPTH, MAX_DIGITS, constant_of, is_ordinary, value_of
+from python_side.loading import MODULE_NAME, check_decimal_context, load, refusing_looks, silenced
 from stet import (
-    Action, Allows, Arm, Builtin, Constant, Expression, Form, Function, Kind, NoPrice, Operator,
-    Parameter, Program, Refusal, Relation, Reply, Round, Shape, Statement, Target,
+    Action, Arm, Builtin, Expression, Form, Function, Kind, NoPrice, Operator, Parameter, Program, Refusal,
+    Relation, Reply, Round, Shape, Statement, Target,
 )
 
-MAX_DEPTH = 60  # Stet can't be handed a much deeper tree.
-MAX_DIGITS = 2000  # No float has as many.
-MODULE_NAME = "pricing_file"
 SUBJECT = "match subject"  # No variable of the function's own can have this name.
 
 LOOPS = (ast.For, ast.AsyncFor, ast.While, ast.ListComp, ast.SetComp, ast.DictComp, ast.GeneratorExp)
 EAGER = (ast.JoinedStr, ast.FormattedValue, ast.Call, ast.keyword, ast.Attribute, ast.BinOp, ast.Subscript,
          ast.Tuple, ast.List)
-KINDS = {int: Kind.whole, float: Kind.float, decimal.Decimal: Kind.decimal}
-SHAPES = {tuple: Shape.tuple, list: Shape.list, set: Shape.set, frozenset: Shape.set}
 DISPLAYS = {ast.Tuple: Shape.tuple, ast.List: Shape.list, ast.Set: Shape.set}
 OPERATORS = {
     ast.Add: Operator.add, ast.Sub: Operator.subtract, ast.Mult: Operator.multiply,
@@ -45,10 +37,6 @@ DECIMAL_ROUNDINGS = {
     decimal.ROUND_CEILING: Round.ceiling, decimal.ROUND_HALF_UP: Round.half_up,
     decimal.ROUND_HALF_DOWN: Round.half_down, decimal.ROUND_HALF_EVEN: Round.half_even,
 }
-CONTEXT_NAMES = ("getcontext", "setcontext", "DefaultContext")
-
-# Where a ForwardRef, a NewType and a `type` statement keep what they stand for.
-WRAPPED = ("__forward_arg__", "__supertype__", "__value__")
 
 # These go by their names and how many arguments they're given.
 METHODS = {
@@ -94,146 +82,8 @@ def reply(pricing, signature, arguments):
         return Reply.other(ascii(result))
 
 
-@contextlib.contextmanager
-def silenced():
-    """Keeps whatever the pricing file prints out of the table and the messages."""
-    with contextlib.redirect_stdout(io.StringIO()), contextlib.redirect_stderr(io.StringIO()):
-        yield
-
-
-def load(source, **preset):
-    """Runs the file as an import would, so that its rates have the values that the register sees."""
-    module = sys.modules[MODULE_NAME] = types.ModuleType(MODULE_NAME)
-    vars(module).update(preset)
-    try:
-        tree = ast.parse(source, MODULE_NAME)
-        exec(compile(source, MODULE_NAME, "exec"), vars(module))
-    except BaseException as error:
-        frames = traceback.extract_tb(error.__traceback__)
-        lines = [frame.lineno for frame in frames if frame.filename == MODULE_NAME]
-        if isinstance(error, SyntaxError) and not lines:
-            raise Refusal(error.lineno or 1, f"this isn't valid Python: {error.msg}") from None
-        raise Refusal(lines[-1] if lines else 1, f"loading the file raised {error!r}") from None
-    return tree, vars(module)
-
-
-@contextlib.contextmanager
-def refusing_looks(source):
-    """Refuses a file that looks outside itself or quits, whatever else comes of loading and reading it."""
-    lookout = Lookout(MODULE_NAME)
-    try:
-        # The lack of a __file__ would stop it before it looked, with an error that it may catch.
-        if b"__file__" in source:
-            with contextlib.suppress(Refusal):
-                load(source, __file__=f"./{MODULE_NAME}.py")
-        yield
-    finally:
-        if lookout.looks:
-            line, what = lookout.looks[0]
-            if what == WAY_OUT:
-                raise Refusal(line, "the file quits as it loads")
-            advice = "so write its rates into a copy of the file"
-            raise Refusal(line, f"the file looks for {what} as it loads, {advice}")
-
-
-def check_decimal_context(tree):
-    """numbers.stet only follows Decimals that are rounded in the usual way, and over the usual range."""
-    context = decimal.getcontext()
-    if (context.prec, context.rounding) != (28, decimal.ROUND_HALF_EVEN):
-        change = "changing the precision or rounding of all Decimals"
-    elif context.traps[decimal.Inexact] or context.traps[decimal.Rounded]:
-        change = "making it an error to round a Decimal"
-    elif context.Emin > -999999 or context.Emax < 999999:
-        change = "narrowing the range of all Decimals"
-    else:
-        return
-    lines = [node.lineno for node in ast.walk(tree)
-             if isinstance(node, (ast.Name, ast.Attribute)) and ast.unparse(node).endswith(CONTEXT_NAMES)]
-    raise Refusal(min(lines, default=1), f"{change} isn't supported")
-
-
-def constant_of(value, depth=0):
-    """Raises ValueError if the value has no Constant. A subclass has none, since it may act otherwise."""
-    if depth > MAX_DEPTH:
-        raise ValueError
-    kind = type(value)
-    if value is None:
-        return Constant.nothing
-    if kind is bool:
-        return Constant.flag(value)
-    if kind is str:
-        return Constant.text(value.encode().decode())  # This rejects a lone surrogate.
-    if kind in KINDS:
-        # Unlike Decimal(), from_float works even if the file traps FloatOperation.
-        exact = value if kind is decimal.Decimal else decimal.Decimal.from_float(value)
-        if is_ordinary(exact):
-            return Constant.number(KINDS[kind], format(exact, "f"))
-    if kind in SHAPES:
-        return Constant.collection(SHAPES[kind], [constant_of(item, depth + 1) for item in value])
-    if kind is dict:
-        return Constant.mapping([(constant_of(key, depth + 1), constant_of(item, depth + 1))
-                                 for key, item in value.items()])
-    raise ValueError
-
-
-def is_ordinary(number):
-    """Rules out infinities, NaNs, and numbers with more digits than any float has."""
-    return number.is_finite() and len(number.as_tuple().digits) + abs(number.as_tuple().exponent) < MAX_DIGITS
-
-
-def value_of(argument):
-    match argument:
-        case Constant.number(kind, digits):
-            return next(make(digits) for make, each in KINDS.items() if each == kind)
-        case Constant.text(value) | Constant.flag(value):
-            return value
-    return None
-
-
 def signature_of(function):
     return inspect.signature(function, follow_wrapped=False)
-
-
-def classes_in(annotation, names, being_read=()):
-    """Returns the classes that an annotation allows, through quotes, unions and aliases.
-
-    A part that isn't understood counts as `object`, since it might allow anything.
-    """
-    if annotation is None:
-        return [types.NoneType]
-    if annotation is typing.LiteralString:
-        return [str]
-    if isinstance(annotation, str):
-        if annotation in being_read:
-            return []
-        try:
-            meant = eval(annotation, {}, names)
-        except Exception:
-            return [object]  # An annotation may be any text.
-        return classes_in(meant, names, (*being_read, annotation))
-
-    origin, arguments = typing.get_origin(annotation), typing.get_args(annotation)
-    if origin in (typing.Union, types.UnionType):
-        parts = arguments
-    elif origin is typing.Annotated:
-        parts = arguments[:1]
-    elif origin is typing.Literal:
-        parts = map(type, arguments)
-    elif isinstance(annotation, type):
-        return [annotation]
-    else:
-        parts = [getattr(annotation, name) for name in WRAPPED if hasattr(annotation, name)] or [object]
-    return [each for part in parts for each in classes_in(part, names, being_read)]
-
-
-def allowed_by(classes):
-    if not classes:
-        return Allows.anything
-    if all(issubclass(each, (*KINDS, types.NoneType)) for each in classes):
-        return Allows.no_text
-    if all(issubclass(each, (str, types.NoneType)) for each in classes):
-        return Allows.only_text
-    return Allows.anything
 
 
 def literal_text(node):
@@ -299,10 +149,7 @@ def pattern_test(pattern, subject, written, is_whole=True):
 class FileReader:
     def __init__(self, tree, namespace):
         self.namespace = namespace
-        # An annotation in quotes may name what's only imported for a type checker.
-        self.type_names = collections.defaultdict(lambda: object, {
-            **vars(typing), "decimal": decimal, "Decimal": decimal.Decimal, **vars(builtins), **namespace,
-        })
+        self.type_names = type_names(namespace)
         self.constants = []
         self.helpers = []
         self.positions = {}  # Each helper's place in self.helpers.
@@ -348,12 +195,11 @@ class FileReader:
         return Function(node.lineno, parameters, body)
 
     def parameter(self, parameter, line):
-        allowed = classes_in(parameter.annotation, self.type_names)
-        is_decimal = float not in allowed and any(issubclass(each, decimal.Decimal) for each in allowed)
+        allows, is_decimal = asked_for(parameter.annotation, self.type_names)
         if parameter.default is parameter.empty:
-            return Parameter(parameter.name, None, allowed_by(allowed), is_decimal)
+            return Parameter(parameter.name, None, allows, is_decimal)
         default = self.constant(parameter.default, ast.Name(parameter.name, lineno=line))
-        return Parameter(parameter.name, default, allowed_by(allowed), is_decimal)
+        return Parameter(parameter.name, default, allows, is_decimal)
 
     def helper(self, function, line):
         if function in self.being_read:
