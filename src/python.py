@@ -9,7 +9,7 @@ import types
 
 from python_side.annotations import asked_for, type_names
 from python_side.constants import MAX_DEPTH, MAX_DIGITS, constant_of, is_ordinary, value_of
-from python_side.loading import MODULE_NAME, check_decimal_context, load, refusing_looks, silenced
+from python_side.loading import MODULE_NAME, check_decimal_context, load, silenced, under_watch
 from stet import (
     Action, Arm, Builtin, Expression, Form, Function, Kind, NoPrice, Operator, Parameter, Program, Refusal,
     Relation, Reply, Round, Shape, Statement, Target,
@@ -47,7 +47,7 @@ METHODS = {
 
 
 def read(source, function):
-    with silenced(), refusing_looks(source):
+    with silenced(), under_watch(source):
         tree, namespace = load(source)
         if function not in namespace:
             return None

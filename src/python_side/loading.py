@@ -9,7 +9,7 @@ import types
 
 from stet import Refusal
 
-from .lookout import WAY_OUT, Lookout
+from .lookout import Lookout
 
 MODULE_NAME = "pricing_file"
 CONTEXT_NAMES = ("getcontext", "setcontext", "DefaultContext")
@@ -39,7 +39,7 @@ def load(source, **preset):
 
 
 @contextlib.contextmanager
-def refusing_looks(source):
+def under_watch(source):
     """Refuses a file that looks outside itself or quits, whatever else comes of loading and reading it."""
     lookout = Lookout(MODULE_NAME)
     try:
@@ -49,12 +49,9 @@ def refusing_looks(source):
                 load(source, __file__=f"./{MODULE_NAME}.py")
         yield
     finally:
-        if lookout.looks:
-            line, what = lookout.looks[0]
-            if what == WAY_OUT:
-                raise Refusal(line, "the file quits as it loads")
-            advice = "so write its rates into a copy of the file"
-            raise Refusal(line, f"the file looks for {what} as it loads, {advice}")
+        if lookout.seen:
+            line, act = lookout.seen[0]
+            raise Refusal(line, act.reason)
 
 
 def check_decimal_context(tree):

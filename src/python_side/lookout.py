@@ -1,7 +1,8 @@
-"""Notices when a pricing file looks outside itself, for another file, a variable or a module.
+"""Stops a pricing file that does either of two things as it loads.
 
-The sandbox hides those, so the file would fall back to rates that the register doesn't use.
-It also notices when the file asks to quit, which would leave no process to say so.
+One is to look outside itself, for another file, a variable or a module. The sandbox hides those, so the
+file would fall back to rates that the register doesn't use. The other is to quit, which would leave no
+process to say so.
 """
 import builtins
 import importlib
@@ -23,11 +24,26 @@ OWN_BUSINESS = (
 )
 
 ENDING_SIGNALS = {each for each in signal.Signals if each.name in ("SIGABRT", "SIGKILL", "SIGSEGV", "SIGTERM")}
-WAY_OUT = "a way out"  # This is what a file that quits is said to look for.
+
+
+class Look:
+    """The file looks for something outside itself."""
+
+    stops_other_threads = False  # The refusal can wait until the file has loaded.
+
+    def __init__(self, what):
+        self.reason = f"the file looks for {what} as it loads, so write its rates into a copy of the file"
+
+
+class Quit:
+    """The file asks to end the process."""
+
+    stops_other_threads = True
+    reason = "the file quits as it loads"
 
 
 class Seen(BaseException):
-    """Stops the file, which might otherwise wait for ever for what it looked for."""
+    """Stops the file, which might otherwise quit, or wait for ever for what it looked for."""
 
 
 class Lookout:
@@ -36,30 +52,31 @@ class Lookout:
     def __init__(self, file_name):
         self.file_name = file_name
         self.thread = threading.get_ident()
-        self.looks = []  # Each is a line, and what it looked for.
+        self.seen = []  # Each is a line, and its Look or Quit.
 
         sys.addaudithook(self.audit)
         for name in "stat", "lstat", "access":
-            self.watch(os, name, lambda path, *_, **__: path_words(path))
-        self.watch(type(os.environ), "__getitem__", lambda _, key: f"the environment variable {quoted(key)}")
-        self.watch(type(os.environ), "__iter__", lambda _: "the environment variables")
+            self.watch(os, name, lambda path, *_, **__: look_for_path(path))
+        self.watch(type(os.environ), "__getitem__", lambda _, key: Look(f"the environment variable {quoted(key)}"))
+        self.watch(type(os.environ), "__iter__", lambda _: Look("the environment variables"))
         for owner, name in [(builtins, "__import__"), (importlib, "__import__"),
                             (importlib, "import_module"), (importlib.util, "find_spec")]:
             self.watch_imports(owner, name)
         for name in "_exit", "abort", "execv", "execve":
-            self.watch(os, name, lambda *_, **__: WAY_OUT)
-        self.watch(os, "kill", lambda process, number: way_out(number) if process == os.getpid() else None)
-        self.watch(signal, "raise_signal", way_out)
+            self.watch(os, name, lambda *_, **__: Quit())
+        self.watch(os, "kill", lambda process, number: quit_by(number) if process == os.getpid() else None)
+        self.watch(signal, "raise_signal", quit_by)
 
     def audit(self, event, arguments):
         if event in PATH_EVENTS and not (event == "open" and arguments[2] & os.O_WRONLY):
-            self.notice(path_words(arguments[0]))
+            self.notice(look_for_path(arguments[0]))
 
-    def watch(self, owner, name, describe):
+    def watch(self, owner, name, act_of):
+        """`act_of` takes a call's arguments, and returns its Look or Quit, or None if it's harmless."""
         original = getattr(owner, name)
 
         def watched(*arguments, **keywords):
-            self.notice(describe(*arguments, **keywords))
+            self.notice(act_of(*arguments, **keywords))
             return original(*arguments, **keywords)
         setattr(owner, name, watched)
 
@@ -75,35 +92,35 @@ class Lookout:
                 # Only the standard library gets anywhere with a relative import, whose package is "".
                 package = module.partition(".")[0]
                 if found is None or not (package in sys.stdlib_module_names or package in ("", self.file_name)):
-                    self.notice(f"the module {module!r}")
+                    self.notice(Look(f"the module {module!r}"))
         setattr(owner, name, importing)
 
-    def notice(self, what):
-        if what is None:
+    def notice(self, act):
+        if act is None:
             return
         # A thread that runs none of the file's code is put down to the line that's being loaded.
         for start in sys._getframe(2), sys._current_frames().get(self.thread):
             for frame, line in traceback.walk_stack(start):
                 if frame.f_code.co_filename == self.file_name:
-                    self.looks.append((line, what))
-                    if threading.get_ident() == self.thread or what == WAY_OUT:
+                    self.seen.append((line, act))
+                    if threading.get_ident() == self.thread or act.stops_other_threads:
                         raise Seen
                     return
                 if f"{frame.f_globals.get('__name__')}.{frame.f_code.co_name}".startswith(OWN_BUSINESS):
                     return
 
 
-def way_out(signal_number):
-    return WAY_OUT if signal_number in ENDING_SIGNALS else None
+def quit_by(signal_number):
+    return Quit() if signal_number in ENDING_SIGNALS else None
 
 
 def quoted(name):
     return repr(os.fsdecode(name))
 
 
-def path_words(path):
+def look_for_path(path):
     """Returns None for a file that's open already, or for SQLite's database in memory."""
-    return None if isinstance(path, int) or path == ":memory:" else quoted(path or ".")
+    return None if isinstance(path, int) or path == ":memory:" else Look(quoted(path or "."))
 
 
 def module_name(name, globals=None, locals=None, fromlist=(), level=0, package=None):
