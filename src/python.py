@@ -10,12 +10,13 @@ import types
 from python_side.annotations import asked_for, type_names
 from python_side.constants import MAX_DEPTH, MAX_DIGITS, constant_of, is_ordinary, value_of
 from python_side.loading import MODULE_NAME, check_decimal_context, load, silenced, under_watch
+from python_side.matches import SUBJECT, without_matches
+from python_side.refusals import unsupported
+from python_side.scopes import Scope
 from stet import (
     Action, Arm, Builtin, Expression, Form, Function, Kind, NoPrice, Operator, Parameter, Program, Refusal,
     Relation, Reply, Round, Shape, Statement, Target,
 )
-
-SUBJECT = "match subject"  # No variable of the function's own can have this name.
 
 LOOPS = (ast.For, ast.AsyncFor, ast.While, ast.ListComp, ast.SetComp, ast.DictComp, ast.GeneratorExp)
 EAGER = (ast.JoinedStr, ast.FormattedValue, ast.Call, ast.keyword, ast.Attribute, ast.BinOp, ast.Subscript,
@@ -93,57 +94,11 @@ def literal_text(node):
     return ""
 
 
-def unsupported(node):
-    first_line = ast.unparse(node).partition("\n")[0]
-    return Refusal(node.lineno, f"`{first_line}` isn't supported")
-
-
 def by_name(call, *names):
     """Returns a call's arguments by these names, of which only the first is needed, or None if they don't fit."""
     given = dict(zip(names, call.args)) | {each.arg: each.value for each in call.keywords}
     fits = len(given) == len(call.args) + len(call.keywords) and {names[0]} <= given.keys() <= set(names)
     return given if fits else None
-
-
-def as_ifs(match):
-    """Rewrites a match statement as assignments and an if."""
-    subject = ast.Name(SUBJECT, lineno=match.lineno)
-    rest = []
-    for case in reversed(match.cases):
-        line = case.pattern.lineno
-        guards = [case.guard] if case.guard else []
-        fits = pattern_test(case.pattern, subject, match.subject)
-        test = ast.BoolOp(ast.And(), [fits, *guards], lineno=line)
-        rest = [ast.If(test, case.body, rest, lineno=line)]
-        if is_capture(case.pattern):
-            rest.insert(0, ast.Assign([ast.Name(case.pattern.name)], subject, lineno=line))
-    return [ast.Assign([subject], match.subject, lineno=match.lineno), *rest]
-
-
-def is_capture(pattern):
-    return isinstance(pattern, ast.MatchAs) and pattern.pattern is None and pattern.name is not None
-
-
-def pattern_test(pattern, subject, written, is_whole=True):
-    line = pattern.lineno
-    match pattern, written:
-        case ast.MatchValue(value), _:
-            return ast.Compare(subject, [ast.Eq()], [value], lineno=line)
-        case ast.MatchSingleton(value), _:
-            return ast.Compare(subject, [ast.Is()], [ast.Constant(value, lineno=line)], lineno=line)
-        case ast.MatchAs(None, name), _ if name is None or is_whole:
-            return ast.Constant(True, lineno=line)
-        case ast.MatchOr(options), _:
-            tests = [pattern_test(each, subject, written, is_whole=False) for each in options]
-            return ast.BoolOp(ast.Or(), tests, lineno=line)
-        case ast.MatchSequence([_, *_] as parts), ast.Tuple(items) if len(parts) == len(items):
-            tests = [
-                pattern_test(part, ast.Subscript(subject, ast.Constant(at, lineno=line), lineno=line),
-                             items[at], is_whole=False)
-                for at, part in enumerate(parts)
-            ]
-            return ast.BoolOp(ast.And(), tests, lineno=line)
-    raise unsupported(pattern)
 
 
 class FileReader:
@@ -187,9 +142,11 @@ class FileReader:
 
         declared = signature_of(function).parameters.values()
         parameters = [self.parameter(each, node.lineno) for each in declared]
+        local_names = {*function.__code__.co_varnames, SUBJECT}
+        scope = Scope(self.namespace, local_names, settings={each.name: None for each in parameters})
         self.being_read.add(function)
         try:
-            body = FunctionReader(self, function.__code__.co_varnames, parameters).block(node.body)
+            body, _ = BlockReader(self).block(node.body, scope)
         finally:
             self.being_read.remove(function)
         return Function(node.lineno, parameters, body)
@@ -210,14 +167,11 @@ class FileReader:
         return self.positions[function]
 
 
-class FunctionReader:
-    def __init__(self, file, local_names, parameters):
-        self.file = file
-        self.local_names = {*local_names, SUBJECT}
+class Nesting:
+    """Counts the `if`s and expressions that are around the one that's being read."""
+
+    def __init__(self):
         self.depth = 0
-        # The names that may be set by the line that's being read. Each has the value that it would
-        # give a rounding, or None if that isn't fixed.
-        self.settings = {each.name: None for each in parameters}
 
     @contextlib.contextmanager
     def inside(self, node):
@@ -229,14 +183,59 @@ class FunctionReader:
         finally:
             self.depth -= 1
 
-    def block(self, nodes):
-        plain = [each for node in nodes for each in (as_ifs(node) if isinstance(node, ast.Match) else [node])]
-        statements = [Statement(node.lineno, action) for node in plain if (action := self.action(node))]
-        if any(isinstance(node, (ast.Return, ast.Raise)) for node in plain):
-            self.settings = {}  # What it set reaches no later line.
-        return statements
+
+class BlockReader:
+    """Translates one function's statements. Each is given a scope, and returns the one for the next."""
+
+    def __init__(self, file):
+        self.file = file
+        self.nesting = Nesting()
+
+    def block(self, nodes, scope):
+        plain, statements = without_matches(nodes), []
+        for node in plain:
+            action, scope = self.statement(node, scope)
+            if action:
+                statements.append(Statement(node.lineno, action))
+        return statements, scope.after_block(plain)
+
+    def statement(self, node, scope):
+        if isinstance(node, ast.If):
+            return self.branch(node, scope)
+        return LineReader(self.file, scope, self.nesting).action(node), scope.after(node)
+
+    def branch(self, node, scope):
+        with self.nesting.inside(node):
+            arms, ends = self.arms(node, scope)
+        return Action.branch(arms), scope.after_branches(ends)
+
+    def arms(self, node, scope):
+        """Returns the arms of an `if`, with the scope at the end of each."""
+        branches = [(node.test, node.body)]
+        while len(node.orelse) == 1 and isinstance(node.orelse[0], ast.If):
+            node = node.orelse[0]
+            branches.append((node.test, node.body))
+        branches.append((ast.Constant(True, lineno=node.lineno), node.orelse))
+
+        line, arms, ends = LineReader(self.file, scope, self.nesting), [], []
+        for test, body in branches:
+            condition = line.expression(test)
+            statements, end = self.block(body, scope)
+            arms.append(Arm(condition, statements))
+            ends.append(end)
+        return arms, ends
+
+
+class LineReader:
+    """Translates what has a single scope: a condition, or a statement with no block in it."""
+
+    def __init__(self, file, scope, nesting):
+        self.file = file
+        self.scope = scope
+        self.nesting = nesting
 
     def action(self, node):
+        """Returns None for a statement that does nothing."""
         match node:
             case ast.Pass() | ast.Expr(ast.Constant()) | ast.AnnAssign(value=None):
                 return None
@@ -248,9 +247,6 @@ class FunctionReader:
                 return self.assign([target], value)
             case ast.AugAssign(target, operator, value) if type(operator) in OPERATORS:
                 return self.assign([target], ast.BinOp(target, operator, value, lineno=node.lineno))
-            case ast.If():
-                with self.inside(node):
-                    return Action.branch(self.arms(node))
             case ast.Return(value):
                 return Action.give(self.expression(value) if value else self.file.constant(None, node))
             case ast.Raise(ast.Call(error, arguments, keywords), cause):
@@ -264,23 +260,18 @@ class FunctionReader:
         raise unsupported(node)
 
     def assign(self, targets, value):
-        action = Action.assign([self.target(each) for each in targets], self.expression(value))
-        self.settings.update([pair for each in targets for pair in self.settings_given(each, value)])
-        return action
+        return Action.assign([self.target(each) for each in targets], self.expression(value))
 
-    def settings_given(self, target, value):
-        """Returns each name in the target, with its entry for self.settings."""
-        match target, value:
-            case ast.Name(name), _:
-                with contextlib.suppress(Refusal):
-                    if type(setting := self.setting(value)) in (int, str, decimal.Decimal):
-                        return [(name, setting)]
-            case _, ast.Tuple(items) | ast.List(items) if len(items) == len(target.elts):
-                return [pair for each in zip(target.elts, items) for pair in self.settings_given(*each)]
-        return [(each.id, None) for each in ast.walk(target) if isinstance(each, ast.Name)]
+    def target(self, node):
+        match node:
+            case ast.Name(name) if name in self.scope.local_names:
+                return Target.local(name)
+            case ast.Tuple(items) | ast.List(items):
+                return Target.unpack([self.target(item) for item in items])
+        raise Refusal(node.lineno, f"assigning to `{ast.unparse(node)}` isn't supported")
 
     def decline(self, error, arguments, *others):
-        kind = self.fixed_value(error)
+        kind = self.scope.fixed_value(error)
         if not (isinstance(kind, type) and issubclass(kind, BaseException)):
             raise unsupported(error)
         message = literal_text(arguments[0]) if len(arguments) == 1 else ""
@@ -299,44 +290,19 @@ class FunctionReader:
                     found += self.parts(*ast.iter_child_nodes(node))
         return found
 
-    def arms(self, node):
-        branches = [(node.test, node.body)]
-        while len(node.orelse) == 1 and isinstance(node.orelse[0], ast.If):
-            node = node.orelse[0]
-            branches.append((node.test, node.body))
-        branches.append((ast.Constant(True, lineno=node.lineno), node.orelse))
-
-        arms, before, after = [], self.settings, {}
-        for test, body in branches:
-            self.settings = dict(before)
-            arms.append(Arm(self.expression(test), self.block(body)))
-            for name, value in self.settings.items():
-                # Decimal("0.10") equals Decimal("0.1"), but is another step.
-                after[name] = value if repr(after.get(name, value)) == repr(value) else None
-        self.settings = after
-        return arms
-
-    def target(self, node):
-        match node:
-            case ast.Name(name) if name in self.local_names:
-                return Target.local(name)
-            case ast.Tuple(items) | ast.List(items):
-                return Target.unpack([self.target(item) for item in items])
-        raise Refusal(node.lineno, f"assigning to `{ast.unparse(node)}` isn't supported")
-
     def expressions(self, nodes):
         return [self.expression(node) for node in nodes]
 
     def expression(self, node):
-        with self.inside(node):
+        with self.nesting.inside(node):
             return Expression(node.lineno, self.form(node))
 
     def form(self, node):
         match node:
-            case ast.Name(name) if name in self.local_names:
+            case ast.Name(name) if name in self.scope.local_names:
                 return Form.local(name)
             case ast.Constant() | ast.Name() | ast.Attribute():
-                return self.file.constant(self.fixed_value(node), node).form
+                return self.file.constant(self.scope.fixed_value(node), node).form
             case ast.Tuple(items) | ast.List(items) | ast.Set(items):
                 return Form.collection(DISPLAYS[type(node)], self.expressions(items))
             case ast.Dict(keys, values) if None not in keys:
@@ -377,7 +343,7 @@ class FunctionReader:
             case ast.Call(ast.Attribute(owner, "quantize")) if given := by_name(node, "exp", "rounding"):
                 return self.quantized(owner, given["exp"], given.get("rounding", ast.Constant(decimal.ROUND_HALF_EVEN)))
 
-        match self.fixed_value(node.func), node.args, node.keywords:
+        match self.scope.fixed_value(node.func), node.args, node.keywords:
             case builtins.min, [_, *_], []:
                 return Form.builtin(Builtin.least, self.expressions(node.args))
             case builtins.max, [_, *_], []:
@@ -387,7 +353,7 @@ class FunctionReader:
             case builtins.float, [number], []:
                 return Form.builtin(Builtin.convert(Kind.float), [self.expression(number)])
             case decimal.Decimal, [ast.Constant()], []:
-                return self.file.constant(self.fixed_value(node), node).form
+                return self.file.constant(self.scope.fixed_value(node), node).form
             case decimal.Decimal, [ast.Call(inner, [number], [])], [] if self.names(inner, str):
                 return Form.builtin(Builtin.decimal_of_str, [self.expression(number)])
             case decimal.Decimal, [number], []:
@@ -395,7 +361,7 @@ class FunctionReader:
             case builtins.round, _, _ if given := by_name(node, "number", "ndigits"):
                 if "ndigits" not in given:
                     return Form.builtin(Builtin.to_whole(Round.half_even), [self.expression(given["number"])])
-                places = self.setting(given["ndigits"])
+                places = self.scope.setting(given["ndigits"])
                 if type(places) is int and abs(places) < MAX_DIGITS:
                     return self.rounding(Builtin.round(Round.half_even, places), given["number"], given["ndigits"])
             case function, [number], [] if any(function is each for each in TO_WHOLE):
@@ -417,7 +383,7 @@ class FunctionReader:
         return Form.helper(position, [(names[each], self.expression(each)) for each in as_written])
 
     def quantized(self, number, step, mode):
-        size, rounding = self.setting(step), self.setting(mode)
+        size, rounding = self.scope.setting(step), self.scope.setting(mode)
         if type(size) is not decimal.Decimal or not is_ordinary(size):
             raise unsupported(step)
         if type(rounding) is not str or rounding not in DECIMAL_ROUNDINGS:
@@ -426,40 +392,14 @@ class FunctionReader:
         return self.rounding(quantize, number, step, mode)
 
     def rounding(self, builtin, number, *settings):
-        named = [each for each in settings if isinstance(each, ast.Name) and each.id in self.settings]
+        named = [each for each in settings if self.scope.may_be_set(each)]
         return Form.builtin(builtin, self.expressions([number, *named]))
-
-    def setting(self, node):
-        """Returns a rounding's places, step or mode, which the function may have given a name."""
-        named = self.settings.get(node.id) if isinstance(node, ast.Name) else None
-        return self.fixed_value(node) if named is None else named
 
     def is_helper(self, node):
         try:
-            return self.file.definition(self.fixed_value(node)) is not None
+            return self.file.definition(self.scope.fixed_value(node)) is not None
         except Refusal:
             return False
 
     def names(self, node, builtin):
-        return isinstance(node, ast.Name) and self.fixed_value(node) is builtin
-
-    def fixed_value(self, node):
-        """Returns the value of a literal, or of a name from outside the function."""
-        match node:
-            case ast.Constant(value):
-                return value
-            case ast.UnaryOp(ast.USub(), ast.Constant(int(value))):
-                return -value
-            case ast.Call(maker, [ast.Constant(value)], []) if self.fixed_value(maker) is decimal.Decimal:
-                with contextlib.suppress(decimal.InvalidOperation, TypeError):
-                    return decimal.Decimal(value)
-            case ast.Name(name) if name not in self.local_names:
-                for scope in self.file.namespace, vars(builtins):
-                    if name in scope:
-                        return scope[name]
-                raise Refusal(node.lineno, f"`{name}` isn't defined")
-            case ast.Attribute(ast.Name(owner_name) as owner, name) if owner_name not in self.local_names:
-                holder = self.fixed_value(owner)
-                if isinstance(holder, (types.ModuleType, type)) and hasattr(holder, name):
-                    return getattr(holder, name)
-        raise unsupported(node)
+        return isinstance(node, ast.Name) and self.scope.fixed_value(node) is builtin
