@@ -1,10 +1,12 @@
 """Answers the port in python.stet. Each job has its own module in python_side."""
 from python_side.calling import replies
-from python_side.functions import translate
 from python_side.loading import check_decimal_context, load, silenced, under_watch
 
 
 def read(source, function):
+    # Each call starts a new process, and only this one needs the translator's modules.
+    from python_side.functions import translate
+
     with silenced(), under_watch(source):
         tree, namespace = load(source)
         if function not in namespace:
