@@ -10,6 +10,7 @@ import ./fractions { Fraction }
 import ./lines { Line }
 import ./numbers { Number, Operator }
 import ./polynomials { Polynomial }
+import ./searches { Cut, Plan, Search }
 
 // Every unknown is a whole number. The first ones are the box's axes.
 type Unknowns {
@@ -25,37 +26,22 @@ type Rounding { mode: Round, places: Int, operand: Polynomial, bounds: Bounds, r
 // be of the exact kind.
 pub fn always_agree(a: Formula, b: Formula, box: Orders) -> Bool {
   // The first way makes a price linear in what's left, and the second follows the edge of a cap.
-  search(a, b, box, bands.halves_of_narrowest) or search(a, b, box, halves_of_loosest)
+  agree_by(:narrowest, a, b, box) or agree_by(:loosest, a, b, box)
 }
 
-// Cuts the axis that's widest for the size of its values, which leaves a product most in doubt.
-fn halves_of_loosest(box: Orders, axes: [Size]) -> (Orders, Orders)? {
-  loosest = try axes.max_by(axis => F64(box.width(axis)) / F64(box.spans[axis].low.abs() + 1))
-  bands.halves(box, [loosest])
-}
-
-fn search(
-  a: Formula,
-  b: Formula,
-  box: Orders,
-  cut: fn(Orders, [Size]) -> (Orders, Orders)?,
-) -> Bool {
-  var pending: List<Orders> = [copy box]
-  for _ in 0..bands.max_boxes {
-    part = (pending.pop() else return true).tightened() else continue
+fn agree_by(cut: Cut, a: Formula, b: Formula, box: Orders) -> Bool {
+  // Prices that differ at all usually do for the largest orders, so those come first.
+  var search = Search([box], Plan { axes: a.axes() + b.axes(), cut, first: :upper_half })
+  while search.next() is some(part) {
     var unknowns = Unknowns { count: part.spans.size }
     if unknowns.value(a, part) is some(value) and unknowns.value(b, part) == value { continue }
 
-    // Prices that differ at all usually do for the largest order.
     highest = part.highest()
     if a.python_value(highest) != b.python_value(highest) { return false }
-
-    (lower, upper) = cut(part, a.axes() + b.axes()) else return false
-    pending.push(lower)
-    pending.push(upper)
+    if not search.halve(part) { return false }
   }
 
-  false
+  not search.gave_up()
 }
 
 // Returns none unless each divisor is the same for every order, and isn't zero.

@@ -5,6 +5,7 @@ import ./formulas { Formula }
 import ./numbers { Number, Operator }
 import ./products
 import ./regions { Span }
+import ./searches { Plan, Search }
 
 // The columns say whether it holds when the left side is lower, the same or higher.
 pub table Test | when_lower: Bool | when_same: Bool | when_higher: Bool {
@@ -25,10 +26,6 @@ pub type Obstacle = several_amounts | too_many_bands | unclear
 // A test for equality makes three. More come from the likes of `quantity % 12 == 0`.
 const max_bands = 3
 
-// A threshold takes about 130 boxes in the widest range. This ends a search that's making no
-// progress, as when the two sides differ only by floating-point error.
-pub const max_boxes = 5000
-
 // Following each side of a min or max takes three times as long, so it's only done for the first
 // few boxes, which is where it usually settles a comparison.
 const max_followed_boxes = 200
@@ -46,21 +43,13 @@ pub fn compare(left: Formula, test: Test, right: Formula, box: Orders) -> Verdic
   has_several = axes.last() != first_axis
   is_on_total =
     has_several and box.total is not none and products.total_behind(left, right, box) is not none
-  var pending: List<Orders> = [copy box], bands = List<Band>()
-  for count in 0..max_boxes {
-    var part = pending.pop() else {
-      if bands is [only] { return :always(only.holds) }
-      return :bands(first_axis, bands.map(band => band.span))
-    }
-
-    if has_several { part = part.tightened() else continue }
-
-    holds = decide(left, test, right, part, follows_sides: count < max_followed_boxes) else {
-      cut = if is_on_total { halves_of_total(part, axes) } else { halves(part, axes) }
-      (lower, upper) = cut else return :unsupported(:unclear)
-      pending.push(upper)
-      pending.push(lower)
-      continue
+  plan = Plan { axes, cut: if is_on_total { :total } else { :widest }, tightens: has_several }
+  var search = Search([box], plan), bands = List<Band>()
+  while search.next() is some(part) {
+    follows_sides = search.count <= max_followed_boxes
+    holds = decide(left, test, right, part, follows_sides) else {
+      if search.halve(part) { continue }
+      return :unsupported(:unclear)
     }
 
     if edit bands.last() is some(last) and last.holds == holds {
@@ -76,7 +65,12 @@ pub fn compare(left: Formula, test: Test, right: Formula, box: Orders) -> Verdic
     if bands.size > max_bands { return :unsupported(:too_many_bands) }
   }
 
-  :unsupported(:unclear)
+  if search.gave_up() { return :unsupported(:unclear) }
+  if bands is [only] {
+    :always(only.holds)
+  } else {
+    :bands(first_axis, bands.map(band => band.span))
+  }
 }
 
 // Keeps the bands that a total leaves with no order, so that a row's cell has the function's own
@@ -133,27 +127,4 @@ pub fn decide(
   answers = [test.when_lower, test.when_same, test.when_higher]
   possible = answers[gap.low.sign() + 1..gap.high.sign() + 2]
   if possible.all(answer => answer == possible[0]) { possible[0] } else { none }
-}
-
-// Cuts in two the narrowest of the axes that can be cut. It may be a divisor, such as a pack size
-// of 4 or 5.
-pub fn halves_of_narrowest(box: Orders, axes: [Size]) -> (Orders, Orders)? {
-  open = axes.filter(axis => not box.is_single(axis))
-  halves(box, [try open.min_by(axis => box.width(axis))])
-}
-
-// Cuts the total in two until it's single, and then the axes.
-pub fn halves_of_total(box: Orders, axes: [Size]) -> (Orders, Orders)? {
-  halves(box, [box.last_axis()]) else halves_of_narrowest(box, axes)
-}
-
-// Cuts the widest of the axes in two.
-pub fn halves(box: Orders, axes: [Size]) -> (Orders, Orders)? {
-  axis = try axes.max_by(each => box.width(each))
-  span = box.spans[axis]
-  if span.is_single() { return none }
-
-  middle = span.low + ((span.high - span.low) >> 1)
-  lower = box.part(axis, Span { low: span.low, high: middle })
-  (lower, box.part(axis, Span { low: middle + 1, high: span.high }))
 }

@@ -8,6 +8,7 @@ import ./formulas { Formula, Step, possible_kinds }
 import ./fractions { Fraction }
 import ./numbers { Kind, Number, decimal_digits, result_kind }
 import ./products
+import ./searches { Cut, Plan, Search }
 
 pub type Hazard =
   | mixing                 // A float meets a Decimal.
@@ -21,13 +22,9 @@ pub type Verdict = safe | crashes(List<Int>) | unclear
 // Each min or max may double the cases. After this many it's better to cut up the box.
 const max_cases = 100
 
-// Which axis to cut. The narrowest range settles a divisor soonest, and the widest settles a size.
-type Cut = narrowest | widest | total
-
 pub fn find(hazard: Hazard, formula: Formula, box: Orders) -> Verdict {
   if not may_happen(hazard, formula, box.tight()) { return :safe }
 
-  axes = formula.axes()
   cuts: [Cut; 3] = if box.total is none {
     [:narrowest, :widest, :total]
   } else {
@@ -35,12 +32,8 @@ pub fn find(hazard: Hazard, formula: Formula, box: Orders) -> Verdict {
   }
 
   for cut in cuts {
-    verdict = match cut {
-      :narrowest => search(hazard, formula, box, part => bands.halves_of_narrowest(part, axes))
-      :widest => search(hazard, formula, box, part => bands.halves(part, axes))
-      :total => search_totals(hazard, formula, box)
-    }
-
+    searched = if cut == :total { with_total(formula, box) else continue } else { box }
+    verdict = search_by(cut, hazard, formula, searched)
     if verdict != :unclear { return verdict }
   }
 
@@ -48,36 +41,22 @@ pub fn find(hazard: Hazard, formula: Formula, box: Orders) -> Verdict {
 }
 
 // A crash may depend on a total that no condition does, so the box needn't have one yet.
-fn search_totals(hazard: Hazard, formula: Formula, box: Orders) -> Verdict {
-  total = products.total_behind(formula, Formula.of(Number.of(0)), box) else return :unclear
-  if not box.can_search(total) { return :unclear }
-
-  totaled = if box.total is none { box.with_total(total) } else { box }
-  search(hazard, formula, totaled, part => bands.halves_of_total(part, formula.axes()))
+fn with_total(formula: Formula, box: Orders) -> Orders? {
+  total = try products.total_behind(formula, Formula.of(Number.of(0)), box)
+  if not box.can_search(total) { return none }
+  if box.total is none { box.with_total(total) } else { box }
 }
 
-fn search(
-  hazard: Hazard,
-  formula: Formula,
-  box: Orders,
-  halves: fn(Orders) -> (Orders, Orders)?,
-) -> Verdict {
-  var pending: List<Orders> = [copy box]
-  for _ in 0..bands.max_boxes {
-    part = (pending.pop() else return :safe).tightened() else continue
-    if not may_happen(hazard, formula, part) { continue }
+fn search_by(cut: Cut, hazard: Hazard, formula: Formula, box: Orders) -> Verdict {
+  var search = Search([box], Plan { axes: formula.axes(), cut })
+  while search.next() is some(part) {
+    if not may_happen(hazard, formula, part) or search.halve(part) { continue }
 
-    (lower, upper) = halves(part) else {
-      order = part.lowest()
-      if happens(hazard, formula, order) { return :crashes(order) }
-      continue
-    }
-
-    pending.push(upper)
-    pending.push(lower)
+    order = part.lowest()
+    if happens(hazard, formula, order) { return :crashes(order) }
   }
 
-  :unclear
+  if search.gave_up() { :unclear } else { :safe }
 }
 
 fn happens(hazard: Hazard, formula: Formula, order: [Int]) -> Bool {

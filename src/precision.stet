@@ -2,7 +2,6 @@
 //
 // Each step of a formula is followed as it's worked by hand, with a bound on how far off Python may
 // be. The value is a polynomial, which shows that $17.26 less 10% divides evenly by 6.
-import ./bands
 import ./boxes { Orders }
 import ./formulas { Formula }
 import ./fractions { Fraction }
@@ -10,6 +9,7 @@ import ./numbers { Kind, Operator, decimal_digits, trusted_float_digits }
 import ./polynomials { Polynomial }
 import ./recipes { Unit }
 import ./regions { Span }
+import ./searches { Plan, Search }
 
 type Amount { by_hand: Polynomial, error: Fraction }
 
@@ -22,20 +22,13 @@ pub fn keeps_every_cent(formula: Formula, box: Orders, unit: Unit) -> Bool {
     return true
   }
 
-  var pending: List<Orders> = [copy box]
-  for _ in 0..bands.max_boxes {
-    part = (pending.pop() else return true).tightened() else continue
-    if cents_in(formula, part, unit) is not none { continue }
-
-    (lower, upper) = bands.halves_of_narrowest(part, formula.axes()) else return false
-    pending.push(upper)
-    pending.push(lower)
-
-    // After an uneven division, almost any one order will end the search.
-    pending.push(Orders.only(part.highest()))
+  // After an uneven division, almost any one order will end the search.
+  var search = Search([box], Plan { axes: formula.axes(), cut: :narrowest, first: :highest_order })
+  while search.next() is some(part) {
+    if cents_in(formula, part, unit) is none and not search.halve(part) { return false }
   }
 
-  false
+  not search.gave_up()
 }
 
 // Returns none if it can't rule out that Python's price is another.

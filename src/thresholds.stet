@@ -8,6 +8,7 @@ import ./boxes { Orders }
 import ./formulas { Formula }
 import ./numbers { Kind }
 import ./regions { Span }
+import ./searches { Plan, Search }
 
 // It has to depend only on the total of any box that it's used with.
 pub data Comparison { left: Formula, test: Test, right: Formula }
@@ -45,21 +46,15 @@ pub data Strays { boxes: List<Orders>, gave_up: Bool = false }
 pub fn Comparison.strays(self, by_hand: [Band], box: Orders) -> Strays {
   if @kinds().all(kind => kind == :whole) { return Strays { boxes: [] } }
 
-  axes = @left.axes() + @right.axes()
-  var pending = by_hand.map(band => (box.part(box.last_axis(), band.span), band.holds)).reversed()
+  plan = Plan { axes: @left.axes() + @right.axes(), cut: :total }
+  var search = Search(by_hand.map(band => box.part(box.last_axis(), band.span)), plan)
   var boxes = List<Orders>()
-  for _ in 0..bands.max_boxes {
-    (loose, holds) = pending.pop() else break
-    part = loose.tightened() else continue
-    if bands.decide(@left, @test, @right, part) == holds { continue }
-
-    if bands.halves_of_total(part, axes) is some((lower, upper)) {
-      pending.push((upper, holds))
-      pending.push((lower, holds))
-    } else {
-      boxes.push(part)
-    }
+  while search.next() is some(part) {
+    band = by_hand.first_where(each => each.span.has(part.spans[box.last_axis()].low))
+      else panic("each part was cut from a band")
+    if bands.decide(@left, @test, @right, part) == band.holds { continue }
+    if not search.halve(part) { boxes.push(part) }
   }
 
-  Strays { boxes: boxes.sorted_by(each => each.lowest()), gave_up: not pending.is_empty() }
+  Strays { boxes: boxes.sorted_by(each => each.lowest()), gave_up: search.gave_up() }
 }
