@@ -2,13 +2,13 @@
 //
 // Each is multiplied out, with an unknown for every rounding. Two roundings share an unknown if
 // they always give the same result, so the prices agree if they come to the same polynomial.
-import ./bands
 import ./boxes { Orders }
 import ./estimates { Bounds }
 import ./formulas { Formula }
 import ./fractions { Fraction }
 import ./lines { Line }
 import ./numbers { Number, Operator }
+import ./picks
 import ./polynomials { Polynomial }
 import ./searches { Cut, Plan, Search }
 
@@ -47,12 +47,12 @@ fn agree_by(cut: Cut, a: Formula, b: Formula, box: Orders) -> Bool {
 // Returns none unless each divisor is the same for every order, and isn't zero.
 fn Unknowns.value(edit self, formula: Formula, box: Orders) -> Polynomial? {
   var results = List<Polynomial>()
-  for step in formula.steps {
+  for position, step in formula.steps {
     results.push(match step {
       :constant(number) => Polynomial.of(number.value)
       :input(axis, scale) => estimates.steps_on(axis, box).scaled(scale.exact(1))
-      :arithmetic(operator, left, right)
-        if picked(formula, operator, left, right, box) is some(side) => results[side]
+      :arithmetic(:least | :most, _, _)
+        if picks.settled_side(formula, position, :by_hand, box) is some(side) => results[side]
       :arithmetic(operator, left, right) => try @combine(results[left], operator, results[right])
       :round(mode, places, at) => {
         bounds = try estimates.difference(formula.up_to(at), Formula.of(Number.of(0)), box)
@@ -63,14 +63,6 @@ fn Unknowns.value(edit self, formula: Formula, box: Orders) -> Polynomial? {
   }
 
   results[formula.last()]
-}
-
-// Returns the side that a min or max picks, if that's the same for every order.
-fn picked(formula: Formula, operator: Operator, left: Size, right: Size, box: Orders) -> Size? {
-  if operator is not :least | :most { return none }
-
-  is_left_lower = try bands.decide(formula.up_to(left), :below, formula.up_to(right), box)
-  if is_left_lower == (operator == :least) { left } else { right }
 }
 
 fn Unknowns.multiple_of(edit self, grain: Fraction) -> Polynomial {

@@ -2,7 +2,7 @@
 import ./boxes { Orders }
 import ./estimates
 import ./formulas { Formula }
-import ./numbers { Number, Operator }
+import ./numbers { Number }
 import ./products
 import ./regions { Span }
 import ./searches { Plan, Search }
@@ -83,36 +83,6 @@ pub fn compare_loosely(left: Formula, test: Test, right: Formula, box: Orders) -
 
 pub fn is_never_negative(formula: Formula, box: Orders) -> Bool {
   compare(formula, :at_least, Formula.of(Number.of(0)), box.tight()) == :always(true)
-}
-
-// Returns the formula without any min or max that picks the same side for every order in the box.
-pub fn with_picks_made(formula: Formula, box: Orders) -> Formula {
-  if not formula.steps.any(step => step is :arithmetic(:least | :most, _, _)) { return formula }
-
-  var results = List<Formula>()
-  for step in formula.steps {
-    result: Formula? = match step {
-      :constant(number) => Formula.of(number)
-      :input(axis, scale) => Formula.input(axis, scale)
-      :arithmetic(operator, left, right) => picked(results[left], operator, results[right], box)
-        else results[left].combined(operator, results[right])
-      :round(mode, places, operand) => results[operand].rounded(mode, places)
-      :convert(kind, operand) => results[operand].converted(kind)
-      :decimal_of_str(operand) => results[operand].decimal_of_str()
-    }
-
-    results.push(result else panic("no order in the box crashes"))
-  }
-
-  results[formula.last()]
-}
-
-fn picked(left: Formula, operator: Operator, right: Formula, box: Orders) -> Formula? {
-  if operator is not :least | :most { return none }
-
-  test: Test = if operator == :least { :below } else { :above }
-  :always(is_better) = compare(right, test, left, box) else return none
-  if is_better { right } else { left }
 }
 
 // Returns none if the bounds leave it open.

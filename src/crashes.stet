@@ -7,6 +7,7 @@ import ./estimates
 import ./formulas { Formula, Step, possible_kinds }
 import ./fractions { Fraction }
 import ./numbers { Kind, Number, decimal_digits, result_kind }
+import ./picks
 import ./products
 import ./searches { Cut, Plan, Search }
 
@@ -158,11 +159,10 @@ fn is_pick(step: Step) -> Bool {
 }
 
 fn possible_sides(formula: Formula, pick: Size, box: Orders) -> List<Size> {
-  :arithmetic(operator, left, right) = formula.steps[pick] else panic("it's a min or a max")
-  test: bands.Test = if operator == :least { :below } else { :above }
-  match bands.decide(formula.up_to(right), test, formula.up_to(left), box) {
-    some(true) => [right]
-    some(false) => [left]
-    none => [left, right]
+  :arithmetic(_, left, right) = formula.steps[pick] else panic("it's a min or a max")
+  if picks.settled_side(formula, pick, :as_python, box) is some(side) {
+    [side]
+  } else {
+    [left, right]
   }
 }

@@ -1,7 +1,7 @@
 // Merges paths with the same outcome into the rows of a table.
-import ./bands
 import ./boxes { Orders }
 import ./paths { Path }
+import ./picks
 import ./polynomials { Polynomial }
 import ./recipes { Recipe, Unit, Unknowns }
 import ./regions { Region, Span, covers_once, joined, matches, matches_exactly_one }
@@ -90,7 +90,7 @@ fn with_picks_made(row: Row, unit: Unit, edit unknowns: Unknowns) -> Row {
   box = Orders { spans, total: row.region.total }.tight()
   var paths = copy row.paths
   for edit path in paths {
-    if edit path.ending is :price(formula) { formula = bands.with_picks_made(formula, box) }
+    if edit path.ending is :price(formula) { formula = picks.with_picks_made(formula, box) }
   }
 
   if paths == row.paths { return row }

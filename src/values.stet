@@ -12,6 +12,7 @@ import ./formulas { Formula }
 import ./fractions { Fraction }
 import ./inputs { Scalar, Scale }
 import ./numbers { Kind, Number, Operator, decimal_digits, result_kinds }
+import ./picks
 import ./products
 import ./recipes { Recipe, Unit, Unknowns }
 import ./regions { Span }
@@ -330,8 +331,7 @@ fn Place.extreme(self, operator: Operator, arguments: [Value]) -> Formula {
       continue
     }
 
-    test: Test = if operator == :least { :below } else { :above }
-    match bands.compare(next, test, best, @box.without_total()) {
+    match picks.takes_right(best, operator, next, @box.without_total()) {
       :always(is_better) => if is_better { best = next }
       :bands(axis, spans) => fail Split { axis, spans }
       :unsupported(_) => {
