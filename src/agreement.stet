@@ -12,8 +12,8 @@ import ./picks
 import ./polynomials { Polynomial }
 import ./searches { Cut, Plan, Search }
 
-// Every unknown is a whole number. The first ones are the box's axes.
-type Unknowns {
+// The unknowns that both prices share. Each is a whole number, and the first are the box's axes.
+type SharedSteps {
   count: Size,
   roundings: List<Rounding> = [],
   others: Map<(Operator, Polynomial, Polynomial), Polynomial> = Map(),
@@ -33,11 +33,13 @@ fn agree_by(cut: Cut, a: Formula, b: Formula, box: Orders) -> Bool {
   // Prices that differ at all usually do for the largest orders, so those come first.
   var search = Search([box], Plan { axes: a.axes() + b.axes(), cut, first: :upper_half })
   while search.next() is some(part) {
-    var unknowns = Unknowns { count: part.spans.size }
-    if unknowns.value(a, part) is some(value) and unknowns.value(b, part) == value { continue }
+    var shared_steps = SharedSteps { count: part.spans.size }
+    if shared_steps.value(a, part) is some(value) and shared_steps.value(b, part) == value {
+      continue
+    }
 
     highest = part.highest()
-    if a.python_value(highest) != b.python_value(highest) { return false }
+    if a.value_for(highest) != b.value_for(highest) { return false }
     if not search.halve(part) { return false }
   }
 
@@ -45,7 +47,7 @@ fn agree_by(cut: Cut, a: Formula, b: Formula, box: Orders) -> Bool {
 }
 
 // Returns none unless each divisor is the same for every order, and isn't zero.
-fn Unknowns.value(edit self, formula: Formula, box: Orders) -> Polynomial? {
+fn SharedSteps.value(edit self, formula: Formula, box: Orders) -> Polynomial? {
   var results = List<Polynomial>()
   for position, step in formula.steps {
     results.push(match step {
@@ -65,12 +67,12 @@ fn Unknowns.value(edit self, formula: Formula, box: Orders) -> Polynomial? {
   results[formula.last()]
 }
 
-fn Unknowns.multiple_of(edit self, grain: Fraction) -> Polynomial {
+fn SharedSteps.multiple_of(edit self, grain: Fraction) -> Polynomial {
   @count += 1
   Polynomial.unknown(@count - 1).scaled(grain)
 }
 
-fn Unknowns.combine(edit self, a: Polynomial, operator: Operator, b: Polynomial) -> Polynomial? {
+fn SharedSteps.combine(edit self, a: Polynomial, operator: Operator, b: Polynomial) -> Polynomial? {
   if a.constant() is some(left) and b.constant() is some(right) {
     return Polynomial.of(try operator.exact(left, right))
   }
@@ -89,7 +91,7 @@ fn Unknowns.combine(edit self, a: Polynomial, operator: Operator, b: Polynomial)
   }
 }
 
-fn Unknowns.round(
+fn SharedSteps.round(
   edit self,
   operand: Polynomial,
   bounds: Bounds,

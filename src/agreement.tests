@@ -102,7 +102,7 @@ test "it agrees with trying each order" (clauses: [(Clause, Digits)], patch: Pat
   a = price("{long}, rounded")
   b = key().price("{short}, rounded") else return  // It would divide 0 by 0 for every order.
   expect always_agree(a, b, patch.box().without_total())
-    == patch.pairs().all(order => a.python_value(order) == b.python_value(order))
+    == patch.pairs().all(order => a.value_for(order) == b.value_for(order))
   expect always_agree(a, b, patch.box())
-    == patch.orders().all(order => a.python_value(order) == b.python_value(order))
+    == patch.orders().all(order => a.value_for(order) == b.value_for(order))
 }

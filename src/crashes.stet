@@ -61,7 +61,7 @@ fn search_by(cut: Cut, hazard: Hazard, formula: Formula, box: Orders) -> Verdict
 }
 
 fn happens(hazard: Hazard, formula: Formula, order: [Int]) -> Bool {
-  number = formula.python_number(order) else return true
+  number = formula.number_for(order) else return true
   match hazard {
     :mixing | :overflow => false
     :kind_other_than(needed) => number.kind != needed

@@ -192,11 +192,11 @@ test "the search agrees with trying every order" (moves: [Move], x: Small, y: Sm
 
     // A division by zero is ruled out before the search.
     is_division = operator is :divide | :floor_divide | :remainder
-    if is_division and orders.any(order => other.python_value(order)?.sign() == 0) { continue }
+    if is_division and orders.any(order => other.value_for(order)?.sign() == 0) { continue }
 
     next = formula.combined(operator, other) else continue
     verdicts = [find(:mixing, next, box), find(:overflow, next, box)]
-    crashing = orders.filter(order => next.python_number(order) is none)
+    crashing = orders.filter(order => next.number_for(order) is none)
     expect verdicts.all(verdict => verdict == :safe) == crashing.is_empty()
     expect verdicts.all(
       verdict => verdict == :safe or (verdict is :crashes(order) and crashing.has(order))
@@ -204,7 +204,7 @@ test "the search agrees with trying every order" (moves: [Move], x: Small, y: Sm
     if not crashing.is_empty() { continue }
 
     formula = next
-    results = orders.filter_map(order => next.python_number(order))
+    results = orders.filter_map(order => next.number_for(order))
     expect (find(:kind_other_than(needed), next, box) == :safe)
       == results.all(each => each.kind == needed)
     expect (find(:too_long(2), next, box) == :safe)
@@ -233,7 +233,7 @@ test "only an order in the box's band of totals is named" (patch: Patch, at: u8)
 
   amount_of = each(apply(amount(0), :multiply, amount(1)), amount(0), amount(1))
   divisor = apply(amount_of, :subtract, literal("{at % 40}"))
-  crashing = patch.orders().filter(order => divisor.python_value(order)?.sign() == 0)
+  crashing = patch.orders().filter(order => divisor.value_for(order)?.sign() == 0)
   match find(:zero, divisor, patch.box()) {
     :crashes(order) => expect crashing.has(order)
     :safe => expect crashing.is_empty()

@@ -108,12 +108,14 @@ fn store(result: Estimate, kind: Kind, box: Orders) -> Stored? {
   if is_exact { return Stored { estimate: result, kind } }
   if size.to_float() is none { return none }
 
-  larger = if size.is_below(tiny) { tiny } else { size }
+  larger = if size.is_below(coarse_size_floor) { coarse_size_floor } else { size }
   error = larger.shifted(if kind == :decimal { 1 - decimal_digits } else { -15 })
   Stored { estimate: result.loosened(error), kind }
 }
 
-const tiny = Fraction.of(1).shifted(-20)
+// An amount's error is never taken as less than this one's, which covers an underflow. That needs
+// only precision.smallest_full_float, but so coarse a floor is as safe, and keeps fractions short.
+const coarse_size_floor = Fraction.of(1).shifted(-20)
 
 fn combine(
   operator: Operator,

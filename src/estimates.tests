@@ -48,7 +48,7 @@ test "every order's value is within the bounds" (moves: [Move], x: Small, y: Sma
   bounds = difference(formula, literal("0"), box_of([span(x, x + 3), span(y, y + 2)])) else return
   for first in x..=x + 3 {
     for second in y..=y + 2 {
-      value = formula.python_value([first, second]) else panic("an error wasn't foreseen")
+      value = formula.value_for([first, second]) else panic("an error wasn't foreseen")
       expect not value.is_below(bounds.low) and not bounds.high.is_below(value)
     }
   }
@@ -65,7 +65,7 @@ test "every order's value is within the bounds for its band of totals" (
   box = each(some(patch.box()), patch.box().tightened()) else return
   bounds = difference(formula, literal("0"), box) else return
   for order in patch.orders() {
-    value = formula.python_value(order) else panic("an error wasn't foreseen")
+    value = formula.value_for(order) else panic("an error wasn't foreseen")
     expect not value.is_below(bounds.low) and not bounds.high.is_below(value)
   }
 }
@@ -91,7 +91,7 @@ test "the bounds allow for the digits that str() drops" {
   formula = apply(amount(1), :subtract, share.decimal_of_str())
   bounds = difference(formula, literal("0"), box_of([span(1, 2), span(5, 5)]))
     else panic("it has no error")
-  value = formula.python_value([each(1, 2), 5]) else panic("it has no error")
+  value = formula.value_for([each(1, 2), 5]) else panic("it has no error")
   expect not value.is_below(bounds.low) and not bounds.high.is_below(value)
 }
 
@@ -112,7 +112,7 @@ test "a min or max is within its bounds, whichever way it's followed" (
   for at in 0..12 {
     order: List<Int> = [x + at / 3, y + at % 3]
     (some(a), some(b)) =
-      (pick.python_value(order), other.python_value(order)) else panic("an error wasn't foreseen")
+      (pick.value_for(order), other.value_for(order)) else panic("an error wasn't foreseen")
     expect not a.minus(b).is_below(bounds.low) and not bounds.high.is_below(a.minus(b))
   }
 }
@@ -121,6 +121,6 @@ test "the bounds allow for a Decimal's 28th digit" {
   quantity = Operand.first.formula(as_decimal: true)
   back = apply(apply(quantity, :divide, literal("3")), :multiply, literal("3"))
   bounds = difference(back, quantity, box_of([span(1, 2)])) else panic("it has no error")
-  gap = (back.python_value([1]) else panic("it has no error")).minus(exact("1"))
+  gap = (back.value_for([1]) else panic("it has no error")).minus(exact("1"))
   expect gap.sign() == -1 and not gap.is_below(bounds.low)
 }

@@ -139,7 +139,7 @@ fn by_hand(row: Row, order: [Int]) -> Answer {
 
 fn as_python(path: Path, row: Row, order: [Int]) -> Answer {
   (:price(formula), :price(recipe)) = (path.ending, row.outcome) else return by_hand(row, order)
-  number = formula.python_number(order) else return :other("a number that's too large")
+  number = formula.number_for(order) else return :other("a number that's too large")
   :cents(trials.whole_cents(number, recipe.unit))
 }
 

@@ -148,10 +148,11 @@ fn Step.renumbered(self, moved_to: [Size]) -> Step {
   }
 }
 
-pub fn Formula.python_value(self, order: [Int]) -> Fraction? { @python_number(order)?.value }
+// This and the next two work each number as its kind says: as Python would, or by hand if it's
+// exact. They return none where that's an error.
+pub fn Formula.value_for(self, order: [Int]) -> Fraction? { @number_for(order)?.value }
 
-// Returns what Python works out for an order, or none if it would raise an error.
-pub fn Formula.python_number(self, order: [Int]) -> Number? {
+pub fn Formula.number_for(self, order: [Int]) -> Number? {
   @number_at(order.map(value => i128(value)))
 }
 

@@ -9,14 +9,14 @@ expect apply(amount(1), :multiply, amount(0)).axes() == [1, 0]
 test "a formula gives Python's answer, error and all" {
   rate = apply(literal("1"), :subtract, literal("0.07"))
   price = rounded(apply(amount(0), :multiply, rate), :down)
-  expect price.python_value([1000]) == exact("929")
-  expect apply(literal("1"), :divide, amount(0)).python_value([0]) is none
+  expect price.value_for([1000]) == exact("929")
+  expect apply(literal("1"), :divide, amount(0)).value_for([0]) is none
 }
 
 test "a running total isn't copied each time that it's used twice" {
   var total = amount(0)
   for _ in 0..60 { total = apply(total, :add, total) }
-  expect total.steps.size == 61 and total.python_value([1]) == Fraction.of(1 << 60)
+  expect total.steps.size == 61 and total.value_for([1]) == Fraction.of(1 << 60)
 }
 
 test "a rate of zero leaves a formula as it was" {
@@ -58,5 +58,5 @@ test "a formula gives Python's own number, whichever kind min or max picks" {
   call = List.filled(2, Constant.number(:whole, "{size}"))
   [:returned(:number(kind, digits))] =
     python.call(source, "price", ["quantity", "each"], [call]) else panic("it has no price")
-  expect formula_of(expression).python_number([size, size]) == Number { kind, value: exact(digits) }
+  expect formula_of(expression).number_for([size, size]) == Number { kind, value: exact(digits) }
 }

@@ -14,7 +14,7 @@ fn paths_of(body: Str) -> Text {
     .map(path => {
       spans = path.box.spans.map(span => "{span.low}-{span.high}").join(" ")
       ending = match path.ending {
-        :price(formula) => formula.python_value(path.box.lowest())?.text() else "?"
+        :price(formula) => formula.value_for(path.box.lowest())?.text() else "?"
         :no_price(reason) => "{reason.error}({reason.message})"
       }
 

@@ -14,7 +14,7 @@ import ./searches { Plan, Search }
 type Amount { by_hand: Polynomial, error: Fraction }
 
 // Every unknown is a whole number, and is no further from zero than its size.
-type Unknowns { sizes: List<Fraction> = [] }
+type Magnitudes { sizes: List<Fraction> = [] }
 
 // Returns true only if Python's price is the one that's worked by hand for every order in the box.
 pub fn keeps_every_cent(formula: Formula, box: Orders, unit: Unit) -> Bool {
@@ -34,7 +34,7 @@ pub fn keeps_every_cent(formula: Formula, box: Orders, unit: Unit) -> Bool {
 // Returns none if it can't rule out that Python's price is another.
 fn cents_in(formula: Formula, box: Orders, unit: Unit) -> Amount? {
   kinds = formula.step_kinds()
-  var unknowns = Unknowns {}, results = List<Amount>()
+  var magnitudes = Magnitudes {}, results = List<Amount>()
   for at, step in formula.steps {
     result = match step {
       :constant(number) => {
@@ -46,28 +46,28 @@ fn cents_in(formula: Formula, box: Orders, unit: Unit) -> Amount? {
 
         continue
       }
-      :input(axis, scale) => exactly(unknowns.steps_in(box.spans[axis]).scaled(scale.exact(1)))
+      :input(axis, scale) => exactly(magnitudes.steps_in(box.spans[axis]).scaled(scale.exact(1)))
       :arithmetic(operator, left, right) => {
-        a = unknowns.operand(results[left], kinds[left], kinds[at])
-        b = unknowns.operand(results[right], kinds[right], kinds[at])
-        try unknowns.combine(a, operator, b)
+        a = magnitudes.operand(results[left], kinds[left], kinds[at])
+        b = magnitudes.operand(results[right], kinds[right], kinds[at])
+        try magnitudes.combine(a, operator, b)
       }
-      :round(mode, places, operand) => try unknowns.round(results[operand], mode, places)
+      :round(mode, places, operand) => try magnitudes.round(results[operand], mode, places)
       :convert(_, operand) => results[operand]
-      :decimal_of_str(operand) => unknowns.store(results[operand], :float)
+      :decimal_of_str(operand) => magnitudes.store(results[operand], :float)
     }
 
-    results.push(unknowns.store(result, kinds[at]))
+    results.push(magnitudes.store(result, kinds[at]))
   }
 
   // A float that isn't whole is read to 13 digits, which can as much as double its error.
   var price = copy results[formula.last()]
-  if formula.kinds.has(:float) and not unknowns.holds(price, :float) {
-    if not unknowns.fits(price.by_hand, trusted_float_digits) { return none }
+  if formula.kinds.has(:float) and not magnitudes.holds(price, :float) {
+    if not magnitudes.fits(price.by_hand, trusted_float_digits) { return none }
     price.error = price.error.times(Fraction.of(2))
   }
 
-  unknowns.round(price, :half_up, unit.places)
+  magnitudes.round(price, :half_up, unit.places)
 }
 
 fn exactly(take by_hand: Polynomial) -> Amount { Amount { by_hand, error: Fraction.of(0) } }
@@ -75,19 +75,19 @@ fn exactly(take by_hand: Polynomial) -> Amount { Amount { by_hand, error: Fracti
 fn Amount.is_exact(self) -> Bool { @error.sign() == 0 }
 
 // Stands for some whole multiple of `grain` that's no further from zero than `size`.
-fn Unknowns.multiple_of(edit self, grain: Fraction, size: Fraction) -> Polynomial {
+fn Magnitudes.multiple_of(edit self, grain: Fraction, size: Fraction) -> Polynomial {
   @sizes.push(size.over(grain) else return Polynomial.of(Fraction.of(0)))
   Polynomial.unknown(@sizes.size - 1).scaled(grain)
 }
 
-fn Unknowns.steps_in(edit self, span: Span) -> Polynomial {
+fn Magnitudes.steps_in(edit self, span: Span) -> Polynomial {
   low = Fraction.of(span.low)
   if span.is_single() { return Polynomial.of(low) }
   @multiple_of(Fraction.of(1), larger(low.abs(), Fraction.of(span.high).abs()))
 }
 
 // Returns the furthest that it can be from zero.
-fn Unknowns.size(self, value: Polynomial) -> Fraction {
+fn Magnitudes.size(self, value: Polynomial) -> Fraction {
   var total = Fraction.of(0)
   for term in value.terms {
     var product = term.coefficient.abs()
@@ -103,12 +103,12 @@ fn larger(a: Fraction, b: Fraction) -> Fraction {
 }
 
 // Returns true if the value never needs more than that many significant digits.
-fn Unknowns.fits(self, value: Polynomial, digits: Int) -> Bool {
+fn Magnitudes.fits(self, value: Polynomial, digits: Int) -> Bool {
   value.is_rounded(digits - @size(value).whole_digits())
 }
 
 // Returns true if Python has the value that's worked by hand, and that kind of number can hold it.
-fn Unknowns.holds(self, amount: Amount, kind: Kind) -> Bool {
+fn Magnitudes.holds(self, amount: Amount, kind: Kind) -> Bool {
   amount.is_exact() and match kind {
     :whole | :exact => true
     :float => amount.by_hand.is_rounded(0) and @size(amount.by_hand).is_below(Fraction.of(1 << 53))
@@ -118,12 +118,12 @@ fn Unknowns.holds(self, amount: Amount, kind: Kind) -> Bool {
 
 // Adds the error of keeping a result as that kind of number. A float's is under one part in 10^15,
 // unless it's so small that it underflows.
-fn Unknowns.store(self, take amount: Amount, kind: Kind) -> Amount {
+fn Magnitudes.store(self, take amount: Amount, kind: Kind) -> Amount {
   if kind == :whole or @holds(amount, kind) { return amount }
 
   size = @size(amount.by_hand).plus(amount.error)
   dropped = if kind == :float {
-    larger(size, tiny).shifted(-15)
+    larger(size, smallest_full_float).shifted(-15)
   } else {
     size.shifted(1 - decimal_digits)
   }
@@ -131,14 +131,16 @@ fn Unknowns.store(self, take amount: Amount, kind: Kind) -> Amount {
   Amount { ..amount, error: amount.error.plus(dropped) }
 }
 
-const tiny = Fraction.of(1).shifted(-300)
+// A float keeps all its digits down to about 10^-308, so no smaller one has a larger error than
+// this. A coarser floor could name a row whose tiny amount is later multiplied back up.
+const smallest_full_float = Fraction.of(1).shifted(-300)
 
 // Python first makes a float of an int that meets one.
-fn Unknowns.operand(self, amount: Amount, own: Kind, result: Kind) -> Amount {
+fn Magnitudes.operand(self, amount: Amount, own: Kind, result: Kind) -> Amount {
   if own != :float and result == :float { @store(amount, :float) } else { amount }
 }
 
-fn Unknowns.combine(edit self, left: Amount, operator: Operator, right: Amount) -> Amount? {
+fn Magnitudes.combine(edit self, left: Amount, operator: Operator, right: Amount) -> Amount? {
   (a, b) = (left.by_hand, right.by_hand)
   error = left.error.plus(right.error)
   match operator {
@@ -156,7 +158,7 @@ fn Unknowns.combine(edit self, left: Amount, operator: Operator, right: Amount) 
   }
 }
 
-fn Unknowns.divide(self, left: Amount, right: Amount) -> Amount? {
+fn Magnitudes.divide(self, left: Amount, right: Amount) -> Amount? {
   // No order on a path divides by zero in Python, but by hand it might if the divisor is inexact.
   // One that isn't zero is at least as large as its grain.
   if not right.is_exact() and right.by_hand.constant() is none { return none }
@@ -168,7 +170,7 @@ fn Unknowns.divide(self, left: Amount, right: Amount) -> Amount? {
   Amount { by_hand: quotient, error }
 }
 
-fn Unknowns.pick(edit self, a: Polynomial, operator: Operator, b: Polynomial) -> Polynomial {
+fn Magnitudes.pick(edit self, a: Polynomial, operator: Operator, b: Polynomial) -> Polynomial {
   if a.minus(b).constant() is some(gap) {
     return if (gap.sign() < 0) == (operator == :least) { a } else { b }
   }
@@ -176,19 +178,19 @@ fn Unknowns.pick(edit self, a: Polynomial, operator: Operator, b: Polynomial) ->
   @multiple_of(a.grain().gcd(b.grain()), larger(@size(a), @size(b)))
 }
 
-fn Unknowns.whole_quotient(edit self, a: Polynomial, b: Polynomial) -> Polynomial? {
+fn Magnitudes.whole_quotient(edit self, a: Polynomial, b: Polynomial) -> Polynomial? {
   if a.over(b) is some(quotient) { return @rounded(quotient, :floor, 0) }
   @multiple_of(Fraction.of(1), (try @size(a).over(b.grain())).rounded(:ceiling))
 }
 
-fn Unknowns.rounded(edit self, value: Polynomial, mode: Round, places: Int) -> Polynomial {
+fn Magnitudes.rounded(edit self, value: Polynomial, mode: Round, places: Int) -> Polynomial {
   if value.is_rounded(places) { return value }
   if value.constant() is some(number) { return Polynomial.of(number.rounded(mode, places)) }
   @multiple_of(Fraction.of(1).shifted(-places), @size(value).rounded(:ceiling, places))
 }
 
 // Any error may tip a rounding, unless it's small and goes back to an amount that needed none.
-fn Unknowns.round(edit self, amount: Amount, mode: Round, places: Int) -> Amount? {
+fn Magnitudes.round(edit self, amount: Amount, mode: Round, places: Int) -> Amount? {
   is_undone = mode is :half_up | :half_down | :half_even
     and amount.by_hand.is_rounded(places)
     and amount.error.is_below(Fraction.of(5).shifted(-places - 1))

@@ -119,12 +119,12 @@ test "where every cent is kept, each order works out by hand to Python's price" 
   box = box_of([span(x, x + 5), span(y, y + 2)])
   if not keeps_every_cent(formula, box, unit) { return }
 
-  var unknowns = recipes.Unknowns.new()
-  recipe = Recipe.of(formula, box, unit, edit unknowns)
+  var vocabulary = recipes.Vocabulary.new()
+  recipe = Recipe.of(formula, box, unit, edit vocabulary)
   for first in x..=x + 5 {
     for second in y..=y + 2 {
       // An order that divides by zero is refused before it's on a path.
-      number = formula.python_number([first, second]) else continue
+      number = formula.number_for([first, second]) else continue
       expect recipe.cents([first, second]) == trials.whole_cents(number, unit)
     }
   }

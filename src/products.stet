@@ -14,7 +14,7 @@ import ./totals { Total }
 const first_amount = 0
 const second_amount = 1
 
-type Unknowns { count: Size = 2 }
+type Placeholders { count: Size = 2 }
 
 // Returns the box's own total if the comparison is on that. In a box with none, it can be on any
 // two axes that are never below zero there.
@@ -23,8 +23,10 @@ pub fn total_behind(left: Formula, right: Formula, box: Orders) -> Total? {
   total = try (box.total else only_pair(axes.keys(), box))
   if not (axes.has(total.first) and axes.has(total.second)) { return none }
 
-  var unknowns = Unknowns {}
-  gap = (try unknowns.meaning(left, total, box)).minus(try unknowns.meaning(right, total, box))
+  var placeholders = Placeholders {}
+  gap = (try placeholders.meaning(left, total, box)).minus(
+    try placeholders.meaning(right, total, box)
+  )
   if is_of_total(gap) { total } else { none }
 }
 
@@ -43,7 +45,7 @@ fn is_of_total(value: Polynomial) -> Bool {
 }
 
 // Returns none if it rounds, picks or divides by anything that needs more than the total.
-fn Unknowns.meaning(edit self, formula: Formula, total: Total, box: Orders) -> Polynomial? {
+fn Placeholders.meaning(edit self, formula: Formula, total: Total, box: Orders) -> Polynomial? {
   var results = List<Polynomial>()
   for step in formula.steps {
     results.push(match step {
@@ -64,7 +66,7 @@ fn steps_on(axis: Size, total: Total, box: Orders) -> Polynomial? {
   if box.is_single(axis) { Polynomial.of(Fraction.of(box.spans[axis].low)) } else { none }
 }
 
-fn Unknowns.combine(
+fn Placeholders.combine(
   edit self,
   left: Polynomial,
   operator: Operator,
@@ -83,14 +85,14 @@ fn Unknowns.combine(
 }
 
 // A unit price can be rounded only if that changes nothing, as in `round(each * 100)`.
-fn Unknowns.round(edit self, value: Polynomial, places: Int) -> Polynomial? {
+fn Placeholders.round(edit self, value: Polynomial, places: Int) -> Polynomial? {
   if is_of_total(value) { return @another() }
 
   has_only_amounts = value.terms.all(term => term.factors.all(each => each <= second_amount))
   if has_only_amounts and value.is_rounded(places) { value } else { none }
 }
 
-fn Unknowns.another(edit self) -> Polynomial {
+fn Placeholders.another(edit self) -> Polynomial {
   @count += 1
   Polynomial.unknown(@count - 1)
 }

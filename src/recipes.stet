@@ -34,24 +34,24 @@ type Unknown =
   | arithmetic(Operator, Polynomial, Polynomial)
   | round(Round, Int, Polynomial)
 
-// Meanings can only be compared if their recipes were made with the same Unknowns.
-pub type Unknowns { numbers: Map<Unknown, Size> = Map(), are_whole: List<Bool> = [] }
+// Numbers each Unknown. Meanings can only be compared if their recipes were made with the same one.
+pub type Vocabulary { numbers: Map<Unknown, Size> = Map(), are_whole: List<Bool> = [] }
 
-pub fn Unknowns.new() -> Unknowns { Unknowns {} }
+pub fn Vocabulary.new() -> Vocabulary { Vocabulary {} }
 
 // If `places` is given, the unknown never has more, and is counted in steps of the last one.
-fn Unknowns.name(edit self, unknown: Unknown, places: Int?) -> Polynomial {
+fn Vocabulary.name(edit self, unknown: Unknown, places: Int?) -> Polynomial {
   number = @numbers.get_or_insert(unknown, @are_whole.size)
   if number == @are_whole.size { @are_whole.push(places is not none) }
   Polynomial.unknown(number).scaled(Fraction.of(1).shifted(-(places else 0)))
 }
 
-fn Unknowns.is_rounded(self, meaning: Polynomial, places: Int) -> Bool {
+fn Vocabulary.is_rounded(self, meaning: Polynomial, places: Int) -> Bool {
   meaning.is_rounded(places)
     and meaning.terms.all(term => term.factors.all(each => @are_whole[each]))
 }
 
-fn Unknowns.combine(
+fn Vocabulary.combine(
   edit self,
   left: Polynomial,
   operator: Operator,
@@ -79,19 +79,19 @@ fn Unknowns.combine(
   }
 }
 
-fn Unknowns.round(edit self, meaning: Polynomial, mode: Round, places: Int) -> Polynomial {
+fn Vocabulary.round(edit self, meaning: Polynomial, mode: Round, places: Int) -> Polynomial {
   if meaning.constant() is some(value) { return Polynomial.of(value.rounded(mode, places)) }
   if @is_rounded(meaning, places) { meaning } else { @name(:round(mode, places, meaning), places) }
 }
 
 // Returns the position of the first step with this operation's meaning, adding it if it's new.
-fn add(edit steps: List<Step>, operation: Operation, edit unknowns: Unknowns) -> Size {
+fn add(edit steps: List<Step>, operation: Operation, edit vocabulary: Vocabulary) -> Size {
   meaning = match operation {
     :constant(value) => Polynomial.of(value)
-    :input(axis, places) => unknowns.name(:input(axis), places)
+    :input(axis, places) => vocabulary.name(:input(axis), places)
     :arithmetic(operator, left, right) =>
-      unknowns.combine(steps[left].meaning, operator, steps[right].meaning)
-    :round(mode, places, operand) => unknowns.round(steps[operand].meaning, mode, places)
+      vocabulary.combine(steps[left].meaning, operator, steps[right].meaning)
+    :round(mode, places, operand) => vocabulary.round(steps[operand].meaning, mode, places)
   }
 
   if steps.find_where(step => step.meaning == meaning) is some(earlier) { return earlier }
@@ -101,7 +101,7 @@ fn add(edit steps: List<Step>, operation: Operation, edit unknowns: Unknowns) ->
 }
 
 // The box holds the orders that the formula is for.
-pub fn Recipe.of(formula: Formula, box: Orders, unit: Unit, edit unknowns: Unknowns) -> Recipe {
+pub fn Recipe.of(formula: Formula, box: Orders, unit: Unit, edit vocabulary: Vocabulary) -> Recipe {
   var steps = List<Step>(), moved_to = List<Size>()
   for step in formula.steps {
     operation: Operation = match step {
@@ -109,13 +109,13 @@ pub fn Recipe.of(formula: Formula, box: Orders, unit: Unit, edit unknowns: Unkno
       :input(axis, scale) => :input(axis, scale.places)
       :arithmetic(:floor_divide, left, right) => {
         quotient =
-          add(edit steps, :arithmetic(:divide, moved_to[left], moved_to[right]), edit unknowns)
+          add(edit steps, :arithmetic(:divide, moved_to[left], moved_to[right]), edit vocabulary)
         is_positive = stays_positive(formula, left, box) and stays_positive(formula, right, box)
-        rounding_down(edit steps, quotient, is_positive, edit unknowns)
+        rounding_down(edit steps, quotient, is_positive, edit vocabulary)
       }
       :arithmetic(operator, left, right) => :arithmetic(operator, moved_to[left], moved_to[right])
       :round(:down | :floor, 0, operand) if stays_positive(formula, operand, box) => {
-        rounding_down(edit steps, moved_to[operand], true, edit unknowns)
+        rounding_down(edit steps, moved_to[operand], true, edit vocabulary)
       }
       :round(:down, places, operand) if bands.is_never_negative(formula.up_to(operand), box) => {
         :round(:floor, places, moved_to[operand])
@@ -127,10 +127,10 @@ pub fn Recipe.of(formula: Formula, box: Orders, unit: Unit, edit unknowns: Unkno
       :convert(_, operand) | :decimal_of_str(operand) => steps[moved_to[operand]].operation
     }
 
-    moved_to.push(add(edit steps, operation, edit unknowns))
+    moved_to.push(add(edit steps, operation, edit vocabulary))
   }
 
-  result = add(edit steps, :round(:half_up, unit.places, moved_to[formula.last()]), edit unknowns)
+  result = add(edit steps, :round(:half_up, unit.places, moved_to[formula.last()]), edit vocabulary)
   Recipe { steps, result, unit }
 }
 
@@ -144,7 +144,7 @@ fn rounding_down(
   edit steps: List<Step>,
   at: Size,
   is_positive: Bool,
-  edit unknowns: Unknowns,
+  edit vocabulary: Vocabulary,
 ) -> Operation {
   plain = Operation.round(:floor, 0, at)
   if not is_positive { return plain }
@@ -152,7 +152,7 @@ fn rounding_down(
   rest = match steps[at].operation {
     :arithmetic(:add, left, _) => left
     :arithmetic(:divide, sum, divisor) if steps[sum].operation is :arithmetic(:add, left, _) => {
-      add(edit steps, :arithmetic(:divide, left, divisor), edit unknowns)
+      add(edit steps, :arithmetic(:divide, left, divisor), edit vocabulary)
     }
     else => return plain
   }

@@ -1,15 +1,15 @@
 import ./helpers { exact, formula_of, whole_box }
 
 fn are_alike(first: Str, second: Str, unit: Unit = :cents) -> Bool {
-  var unknowns = Unknowns.new()
-  a = Recipe.of(formula_of(first), whole_box, unit, edit unknowns)
-  b = Recipe.of(formula_of(second), whole_box, unit, edit unknowns)
+  var vocabulary = Vocabulary.new()
+  a = Recipe.of(formula_of(first), whole_box, unit, edit vocabulary)
+  b = Recipe.of(formula_of(second), whole_box, unit, edit vocabulary)
   a.meaning() == b.meaning()
 }
 
 fn cents_of(expression: Str, order: [Int], unit: Unit = :cents) -> Fraction? {
-  var unknowns = Unknowns.new()
-  Recipe.of(formula_of(expression), whole_box, unit, edit unknowns).cents(order)
+  var vocabulary = Vocabulary.new()
+  Recipe.of(formula_of(expression), whole_box, unit, edit vocabulary).cents(order)
 }
 
 test "one price has one meaning, however it's written" {

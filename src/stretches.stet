@@ -52,9 +52,9 @@ fn is_worded_alike(price: Formula, axis: Size, box: Orders) -> Bool {
   unit = Unit.dollars
 
   span = box.tight().spans[axis]
-  var unknowns = Unknowns.new()
+  var vocabulary = Vocabulary.new()
   meanings = [span, Span.of(span.low), Span.of(span.high)].map(
-    part => Recipe.of(price, box.part(axis, part), unit, edit unknowns).meaning()
+    part => Recipe.of(price, box.part(axis, part), unit, edit vocabulary).meaning()
   )
   meanings.all(meaning => meaning == meanings[0])
 }

@@ -3,7 +3,7 @@ import ./boxes { Orders }
 import ./paths { Path }
 import ./picks
 import ./polynomials { Polynomial }
-import ./recipes { Recipe, Unit, Unknowns }
+import ./recipes { Recipe, Unit, Vocabulary }
 import ./regions { Region, Span, covers_once, joined, matches, matches_exactly_one }
 import ./syntax { NoPrice }
 import ./totals { any_total }
@@ -14,9 +14,9 @@ pub type Outcome = price(Recipe) | no_price(NoPrice)
 // Outcomes are the same if their meanings are.
 type Meaning = price(Polynomial) | no_price(NoPrice)
 
-fn Outcome.of(path: Path, unit: Unit, edit unknowns: Unknowns) -> Outcome {
+fn Outcome.of(path: Path, unit: Unit, edit vocabulary: Vocabulary) -> Outcome {
   match path.ending {
-    :price(formula) => :price(Recipe.of(formula, path.box, unit, edit unknowns))
+    :price(formula) => :price(Recipe.of(formula, path.box, unit, edit vocabulary))
     :no_price(reason) => :no_price(reason)
   }
 }
@@ -47,8 +47,8 @@ type Part<T> { region: Region, members: List<T> }
 pub fn Table.of(paths: [Path], ranges: [Span], unit: Unit) -> Table {
   claim result.ranges == ranges
 
-  var unknowns = Unknowns.new()
-  outcomes = paths.map(path => Outcome.of(path, unit, edit unknowns))
+  var vocabulary = Vocabulary.new()
+  outcomes = paths.map(path => Outcome.of(path, unit, edit vocabulary))
 
   var alike = Map<Meaning, List<Piece>>()
   for at, path in paths {
@@ -64,7 +64,7 @@ pub fn Table.of(paths: [Path], ranges: [Span], unit: Unit) -> Table {
 
   if paths[0].box.total is not none {
     rows = with_fewest_limits(
-      rows.filter_map(occupied).map(row => with_picks_made(row, unit, edit unknowns))
+      rows.filter_map(occupied).map(row => with_picks_made(row, unit, edit vocabulary))
     )
   }
 
@@ -85,7 +85,7 @@ fn occupied(row: Row) -> Row? {
 
 // Leaves out a cap or a floor that the row's totals settle. That's not done for each path, since
 // then a min or max of the total would make rows.
-fn with_picks_made(row: Row, unit: Unit, edit unknowns: Unknowns) -> Row {
+fn with_picks_made(row: Row, unit: Unit, edit vocabulary: Vocabulary) -> Row {
   spans = row.region.cells.map(cell => Span { low: cell[0].low, high: cell[cell.size - 1].high })
   box = Orders { spans, total: row.region.total }.tight()
   var paths = copy row.paths
@@ -95,7 +95,7 @@ fn with_picks_made(row: Row, unit: Unit, edit unknowns: Unknowns) -> Row {
 
   if paths == row.paths { return row }
 
-  outcomes = paths.map(path => Outcome.of(path, unit, edit unknowns))
+  outcomes = paths.map(path => Outcome.of(path, unit, edit vocabulary))
   if outcomes.any(outcome => outcome.meaning() != outcomes[0].meaning()) { return row }
   Row { region: row.region, outcome: outcomes[0], paths }
 }

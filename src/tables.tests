@@ -128,7 +128,7 @@ test "with a total, each order keeps its price, each row has an order and each l
   for order in orders {
     path = paths.first_where(each => each.box.has(order)) else panic("every order has a path")
     expect rows.filter(row => row.region.has(order)).map(row => row.cents(order))
-      == [if path.ending is :price(formula) { formula.python_value(order) } else { none }]
+      == [if path.ending is :price(formula) { formula.value_for(order) } else { none }]
   }
 
   for row in rows {

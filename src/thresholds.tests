@@ -63,9 +63,7 @@ test "the search finds just the strays that trying each order does" (
 
   answers = [test.when_lower, test.when_same, test.when_higher]
   expect strays_of(comparison, patch.box()) == patch.orders().filter(order => {
-    gap = (total.python_value(order) else panic("it has no error")).minus(
-      Number.of(limit + 1).value
-    )
+    gap = (total.value_for(order) else panic("it has no error")).minus(Number.of(limit + 1).value)
     answers[gap.sign() + 1] != answers[(order[0] * order[1] - limit).sign() + 1]
   })
 }

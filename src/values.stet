@@ -14,7 +14,7 @@ import ./inputs { Scalar, Scale }
 import ./numbers { Kind, Number, Operator, decimal_digits, result_kinds }
 import ./picks
 import ./products
-import ./recipes { Recipe, Unit, Unknowns }
+import ./recipes { Recipe, Unit, Vocabulary }
 import ./regions { Span }
 import ./syntax { Builtin, Constant, Refusal, Relation, Shape }
 import ./thresholds { Comparison }

@@ -58,5 +58,5 @@ test "Decimal(str(x)) is either refused or what Python gives" (steps: Int, place
   place = Place { line: 7, box: box_of([span(min(steps, 0), max(steps, 0))]), settled: [], lookups }
 
   formula = place.decimal_of_str(Formula.input(0, scale)) catch Refusal(_) { return }
-  expect formula.python_value([steps]) == scale.number(steps).as_printed()
+  expect formula.value_for([steps]) == scale.number(steps).as_printed()
 }

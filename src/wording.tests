@@ -2,11 +2,11 @@ import ./formulas { Formula }
 import ./helpers { amount, box_of, formula_of, literal, span, whole_box }
 import ./inputs
 import ./reading { Key }
-import ./recipes { Unit, Unknowns }
+import ./recipes { Unit, Vocabulary }
 
 fn words(expression: Str, unit: Unit = :cents, is_short: Bool = false) -> Text {
-  var unknowns = Unknowns.new()
-  recipe = Recipe.of(formula_of(expression), whole_box, unit, edit unknowns)
+  var vocabulary = Vocabulary.new()
+  recipe = Recipe.of(formula_of(expression), whole_box, unit, edit vocabulary)
   describe(recipe, Style { names: ["quantity", "each"], usual: :half_even, is_short }).join(" ")
 }
 
@@ -147,8 +147,8 @@ test "the words work out to the recipe's price for every order" (
   usual: Round,
 ) {
   formula = built_by(moves) else return
-  var unknowns = Unknowns.new()
-  recipe = Recipe.of(formula, box_of([span(1, 7), span(1234, 1236)]), unit, edit unknowns)
+  var vocabulary = Vocabulary.new()
+  recipe = Recipe.of(formula, box_of([span(1, 7), span(1234, 1236)]), unit, edit vocabulary)
   price = describe(recipe, Style { names: ["quantity", "each"], usual }).join(" ")
 
   key = Key(inputs.parse_all(["quantity=1..7", "each=12.34..12.36"]), [], unit, usual)

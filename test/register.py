@@ -103,7 +103,7 @@ class Register:
         return None
 
     def loses_digits(self, order):
-        """Asks Python whether it cut any result short, apart from those that to_cents is meant to."""
+        """Asks Python whether it cut any result to 28 digits, apart from those that to_cents is meant to."""
         with decimal.localcontext(flags=[]) as context:
             self.charged(order)
             return context.flags[decimal.Inexact]
@@ -129,7 +129,7 @@ def check_table(case, run):
 
     register = Register(case)
     rows, notes = read_table(run.stdout)
-    floating, shortened = rows_named("floating point", notes), rows_named("28 digits", notes)
+    with_floats, with_28_digits = rows_named("floating point", notes), rows_named("28 digits", notes)
 
     def quoted(row, order):
         return quote(case, notes, row[f"Price in {case.unit}"], order)
@@ -147,15 +147,15 @@ def check_table(case, run):
         if by_hand == charged:
             continue
         assert not isinstance(by_hand, str) and not isinstance(charged, str), (order, row, charged)
-        if row["Row"] in shortened:
+        if row["Row"] in with_28_digits:
             assert register.loses_digits(order), (order, row, by_hand)
         else:
             # Floats may tip one rounding, which can be of each item's price or to ten cents.
             words = row[f"Price in {case.unit}"]
             step = int(order["quantity"]) if "times quantity" in words else 10 if "multiple" in words else 1
-            assert row["Row"] in floating and abs(by_hand - charged) == step, (order, row, by_hand)
+            assert row["Row"] in with_floats and abs(by_hand - charged) == step, (order, row, by_hand)
     assert len(used) == len(rows), "a row matches no order"
-    assert used.intersection(shortened) <= inexact, "a row is named though its arithmetic always fits"
+    assert used.intersection(with_28_digits) <= inexact, "a row is named though its arithmetic always fits"
 
     for row in rows:
         order = example_of(case, row)

@@ -16,7 +16,7 @@ from staff import is_for, read_table, rows_named
 
 
 def shortened(words, unit):
-    """Rounds the numbers in a price's text, as the ticket words it."""
+    """Rounds the numbers in a price's text, as README.md says that --short does."""
     def short(found):
         number = decimal.Decimal(found[1]).quantize(decimal.Decimal("0.0001"), decimal.ROUND_HALF_UP)
         whole, _, places = f"{number + 0:f}".partition(".")
