@@ -1,6 +1,6 @@
-import ./helpers { Patch, amount, apply, box_of, exact, literal, span }
+import ./helpers { Patch, amount, apply, box_of, literal, span }
 import ./inputs as declared
-import ./numbers { Operator }
+import ./moves { Menu, Move, number }
 import ./paths
 import ./python
 import ./syntax { Refusal }
@@ -151,50 +151,42 @@ test "a divisor that changes sign between two orders isn't taken for a crash" {
   ) == "accepted"
 }
 
-table Operand | kind: Kind | text: Str {
-  first       | :whole     | ""
-  second      | :whole     | ""
-  zero        | :whole     | "0"
-  three       | :whole     | "3"
-  half        | :float     | "0.5"
-  vast        | :float     | "1{"0".repeat(307)}"
-  price       | :decimal   | "1.25"
-  long        | :decimal   | "1{"0".repeat(25)}"
-}
-
 type Small = Int where -4 <= it <= 4
 
-type Move =
-  | with_operand(Operator, Operand)
-  | with_earlier(Operator, u8)
-  | floor(Operand)
-  | cap(Operand)
-
-fn Operand.formula(self) -> Formula {
-  match self {
-    :first => amount(0)
-    :second => amount(1)
-    else => Formula.of(Number.nearest(@kind, exact(@text)) else panic("too large"))
+fn mixed_kinds() -> Menu {
+  Menu {
+    start: amount(0).converted(:decimal) else panic("an int can be a Decimal"),
+    operands: [
+      amount(0),
+      amount(1),
+      number(:whole, "0"),
+      number(:whole, "3"),
+      number(:float, "0.5"),
+      number(:float, "1{"0".repeat(307)}"),
+      number(:decimal, "1.25"),
+      number(:decimal, "1{"0".repeat(25)}"),
+    ],
+    shapes: [:right, :before_step, :floor, :cap],
+    max_moves: 6,
   }
+}
+
+fn ends_by_dividing_by_zero(formula: Formula, order: [Int]) -> Bool {
+  formula.steps[formula.last()] is :arithmetic(:divide | :floor_divide | :remainder, _, divisor)
+    and formula.up_to(divisor).value_for(order)?.sign() == 0
 }
 
 test "the search agrees with trying every order" (moves: [Move], x: Small, y: Small, needed: Kind) {
   box = box_of([span(x, x + 3), span(y, y + 2)])
   orders: List<List<Int>> = List.filled_by(12, at => [x + at / 3, y + at % 3])
-  var formula = amount(0).converted(:decimal) else panic("an int can be a Decimal")
-  for move in moves.first_items(6) {
-    (operator, other) = match move {
-      :with_operand(chosen, operand) => (chosen, operand.formula())
-      :with_earlier(chosen, at) => (chosen, formula.up_to(Int(at) % formula.steps.size))
-      :floor(operand) => (Operator.most, operand.formula())
-      :cap(operand) => (Operator.least, operand.formula())
-    }
+  menu = mixed_kinds()
+  var formula = menu.start
+  for move in moves.first_items(menu.max_moves) {
+    next = menu.after([formula], move) else continue
 
     // A division by zero is ruled out before the search.
-    is_division = operator is :divide | :floor_divide | :remainder
-    if is_division and orders.any(order => other.value_for(order)?.sign() == 0) { continue }
+    if orders.any(order => ends_by_dividing_by_zero(next, order)) { continue }
 
-    next = formula.combined(operator, other) else continue
     verdicts = [find(:mixing, next, box), find(:overflow, next, box)]
     crashing = orders.filter(order => next.number_for(order) is none)
     expect verdicts.all(verdict => verdict == :safe) == crashing.is_empty()

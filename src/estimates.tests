@@ -1,50 +1,32 @@
 import ./helpers { Patch, amount, apply, box_of, exact, literal, rounded, span, totaled }
-import ./numbers { Number }
+import ./moves { Menu, Move, number }
 
 type Small = Int where -6 <= it <= 6
 
-table Operand | text: Str {
-  first       | ""
-  second      | ""
-  three       | "3"
-  minus_two   | "-2"
-  tenth       | "0.1"
-  most_of     | "0.93"
-}
-
-type Move =
-  | left(Operator, Operand)
-  | right(Operator, Operand)
-  | twice(Operator)
-  | round(Round, Small)
-
 // A float that meets a Decimal is refused before any estimate, so a formula has just one of them.
-fn Operand.formula(self, as_decimal: Bool) -> Formula {
-  match self {
-    :first | :second if as_decimal => @formula(false).converted(:decimal) else panic("it's an int")
-    _ if as_decimal => Formula.of(Number { kind: :decimal, value: exact(@text) })
-    :first => amount(0)
-    :second => amount(1)
-    else => literal(@text)
+fn menu(as_decimal: Bool) -> Menu {
+  texts: List<Text> = ["3", "-2", "0.1", "0.93"]
+  operands = if as_decimal {
+    [0, 1].map(decimal_amount) + texts.map(text => number(:decimal, text))
+  } else {
+    [0, 1].map(amount) + texts.map(text => literal(text))
+  }
+
+  Menu {
+    start: operands[0],
+    operands,
+    shapes: [:left, :right, :twice, :round],
+    places: [0, 1, -1, 2, -2],
+    max_moves: 5,
   }
 }
 
-fn built_by(moves: [Move], as_decimal: Bool) -> Formula? {
-  var formula = Operand.first.formula(as_decimal)
-  for move in moves.first_items(5) {
-    formula = try match move {
-      :left(operator, operand) => operand.formula(as_decimal).combined(operator, formula)
-      :right(operator, operand) => formula.combined(operator, operand.formula(as_decimal))
-      :twice(operator) => formula.combined(operator, formula)
-      :round(mode, places) => formula.rounded(mode, places / 3)
-    }
-  }
-
-  formula
+fn decimal_amount(axis: Size) -> Formula {
+  amount(axis).converted(:decimal) else panic("it's an int")
 }
 
 test "every order's value is within the bounds" (moves: [Move], x: Small, y: Small) {
-  formula = built_by(moves, as_decimal: each(false, true)) else return
+  formula = menu(as_decimal: each(false, true)).built_by(moves) else return
   bounds = difference(formula, literal("0"), box_of([span(x, x + 3), span(y, y + 2)])) else return
   for first in x..=x + 3 {
     for second in y..=y + 2 {
@@ -59,8 +41,8 @@ test "every order's value is within the bounds for its band of totals" (
   patch: Patch,
   as_decimal: Bool,
 ) {
-  share = built_by(moves, as_decimal) else return
-  total = apply(Operand.first.formula(as_decimal), :multiply, amount(1))
+  share = menu(as_decimal).built_by(moves) else return
+  total = apply(menu(as_decimal).start, :multiply, amount(1))
   formula = total.combined(each(Operator.multiply, Operator.remainder), share) else return
   box = each(some(patch.box()), patch.box().tightened()) else return
   bounds = difference(formula, literal("0"), box) else return
@@ -102,8 +84,8 @@ test "a min or max is within its bounds, whichever way it's followed" (
   y: Small,
   as_decimal: Bool,
 ) {
-  left = built_by(first, as_decimal) else return
-  right = built_by(second, as_decimal) else return
+  left = menu(as_decimal).built_by(first) else return
+  right = menu(as_decimal).built_by(second) else return
   pick = left.combined(each(Operator.least, Operator.most), right) else return
   other = each(left, right)
   var picks = Picks { follow: each(Follow.all) }
@@ -118,7 +100,7 @@ test "a min or max is within its bounds, whichever way it's followed" (
 }
 
 test "the bounds allow for a Decimal's 28th digit" {
-  quantity = Operand.first.formula(as_decimal: true)
+  quantity = decimal_amount(0)
   back = apply(apply(quantity, :divide, literal("3")), :multiply, literal("3"))
   bounds = difference(back, quantity, box_of([span(1, 2)])) else panic("it has no error")
   gap = (back.value_for([1]) else panic("it has no error")).minus(exact("1"))

@@ -1,5 +1,5 @@
-import ./helpers { amount, box_of, exact, formula_of, span, totaled, whole_box }
-import ./numbers { Number }
+import ./helpers { amount, box_of, formula_of, span, totaled, whole_box }
+import ./moves { Menu, Move, number }
 import ./recipes { Recipe }
 import ./trials
 
@@ -60,52 +60,21 @@ test "a float is safe while its cents are within 13 digits, or it's a whole numb
   expect not is_safe("each * 0.01 + 1e15 - 1e15")
 }
 
-table Operand | text: Str {
-  first       | ""
-  second      | ""
-  three       | "3"
-  four        | "4"
-  six         | "6"
-  minus_nine  | "-9"
-  most_of     | "0.9"
-  half_cent   | "0.005"
-  long        | "5.001666666666666666666666667"
-  large       | "1234567890123.45"
-  huge        | "300000000000000000000000001"
-}
-
-type Places = Int where -1 <= it <= 3
 type Start = Int where 1 <= it <= 12
 
-type Move =
-  | left(Operator, Operand)
-  | right(Operator, Operand)
-  | there_and_back(Operand)
-  | round(Round, Places)
+const constants: List<Text> = [
+  "3", "4", "6", "-9", "0.9", "0.005", "5.001666666666666666666666667", "1234567890123.45",
+  "300000000000000000000000001",
+]
 
-fn Operand.formula(self, kind: Kind) -> Formula {
-  match self {
-    :first => amount(0)
-    :second => amount(1)
-    else => Formula.of(Number.nearest(kind, exact(@text)) else panic("too large"))
+fn menu(kind: Kind) -> Menu {
+  Menu {
+    start: amount(0).converted(kind) else panic("it's an int"),
+    operands: [amount(0), amount(1)] + constants.map(text => number(kind, text)),
+    shapes: [:left, :right, :there_and_back, :round],
+    places: [0, 1, 2, 3, -1],
+    max_moves: 5,
   }
-}
-
-fn built_by(moves: [Move], kind: Kind) -> Formula? {
-  var formula = try amount(0).converted(kind)
-  for move in moves.first_items(5) {
-    formula = try match move {
-      :left(operator, operand) => operand.formula(kind).combined(operator, formula)
-      :right(operator, operand) => formula.combined(operator, operand.formula(kind))
-      :there_and_back(operand) => (try formula.combined(:divide, operand.formula(kind))).combined(
-        :multiply,
-        operand.formula(kind),
-      )
-      :round(mode, places) => formula.rounded(mode, places)
-    }
-  }
-
-  formula
 }
 
 test "where every cent is kept, each order works out by hand to Python's price" (
@@ -115,7 +84,7 @@ test "where every cent is kept, each order works out by hand to Python's price" 
   unit: Unit,
   has_floats: Bool,
 ) {
-  formula = built_by(moves, if has_floats { :float } else { :decimal }) else return
+  formula = menu(if has_floats { :float } else { :decimal }).built_by(moves) else return
   box = box_of([span(x, x + 5), span(y, y + 2)])
   if not keeps_every_cent(formula, box, unit) { return }
 
@@ -124,8 +93,8 @@ test "where every cent is kept, each order works out by hand to Python's price" 
   for first in x..=x + 5 {
     for second in y..=y + 2 {
       // An order that divides by zero is refused before it's on a path.
-      number = formula.number_for([first, second]) else continue
-      expect recipe.cents([first, second]) == trials.whole_cents(number, unit)
+      charged = formula.number_for([first, second]) else continue
+      expect recipe.cents([first, second]) == trials.whole_cents(charged, unit)
     }
   }
 }

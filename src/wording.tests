@@ -1,6 +1,7 @@
 import ./formulas { Formula }
 import ./helpers { amount, box_of, formula_of, literal, span, whole_box }
 import ./inputs
+import ./moves { Menu, Move }
 import ./reading { Key }
 import ./recipes { Unit, Vocabulary }
 
@@ -90,55 +91,17 @@ test "a short price keeps its other words" {
   expect short("(quantity + 2 - quantity) / 3 * each") == "2/3 × each, rounded"
 }
 
-table Operand | text: Str {
-  first       | ""
-  second      | ""
-  three       | "3"
-  minus_two   | "-2"
-  fifty       | "50"
-  ninety      | "90"
-  hundred     | "100"
-  half        | "0.5"
-  small_share | "0.05"
-  discount    | "0.85"
-  tax         | "1.0825"
-}
+const constants: List<Text> = ["3", "-2", "50", "90", "100", "0.5", "0.05", "0.85", "1.0825"]
 
-type Places = Int where -1 <= it <= 2
-
-// An earlier amount is picked by its place among those so far.
-type Move =
-  | left(Operator, Operand)
-  | right(Operator, Operand)
-  | before_earlier(Operator, u8)
-  | after_earlier(Operator, u8)
-  | with_own_share(Operator, Operand)
-  | round(Round, Places)
-
-fn Operand.formula(self) -> Formula {
-  match self {
-    :first => amount(0)
-    :second => Formula.input(1, inputs.Scale { kind: :float, places: 2 })
-    else => literal(@text)
+fn menu() -> Menu {
+  in_dollars = Formula.input(1, inputs.Scale { kind: :float, places: 2 })
+  Menu {
+    start: amount(0),
+    operands: [amount(0), in_dollars] + constants.map(text => literal(text)),
+    shapes: [:left, :right, :before_earlier, :after_earlier, :with_own_share, :round],
+    places: [0, 1, 2, -1],
+    max_moves: 7,
   }
-}
-
-fn built_by(moves: [Move]) -> Formula? {
-  var amounts: List<Formula> = [amount(0)]
-  for move in moves.first_items(7) {
-    last = amounts[amounts.size - 1]
-    amounts.push(try match move {
-      :left(operator, operand) => operand.formula().combined(operator, last)
-      :right(operator, operand) => last.combined(operator, operand.formula())
-      :before_earlier(operator, at) => last.combined(operator, amounts[Int(at) % amounts.size])
-      :after_earlier(operator, at) => amounts[Int(at) % amounts.size].combined(operator, last)
-      :with_own_share(operator, operand) =>
-        last.combined(operator, try last.combined(:multiply, operand.formula()))
-      :round(mode, places) => last.rounded(mode, places)
-    })
-  }
-
-  amounts.last()
 }
 
 test "the words work out to the recipe's price for every order" (
@@ -146,7 +109,7 @@ test "the words work out to the recipe's price for every order" (
   unit: Unit,
   usual: Round,
 ) {
-  formula = built_by(moves) else return
+  formula = menu().built_by(moves) else return
   var vocabulary = Vocabulary.new()
   recipe = Recipe.of(formula, box_of([span(1, 7), span(1234, 1236)]), unit, edit vocabulary)
   price = describe(recipe, Style { names: ["quantity", "each"], usual }).join(" ")
