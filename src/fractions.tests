@@ -1,17 +1,19 @@
-fn read(text: Str) -> Fraction { Fraction.parse(text) else panic("not a decimal") }
+import ./helpers { exact }
 
-expect read("0.1").plus(read("0.2")) == read("0.30")
-expect read("-0.05").text() == "-0.05" and read("12").text(2) == "12.00"
+expect exact("0.1").plus(exact("0.2")) == exact("0.30")
+expect exact("-0.05").text() == "-0.05" and exact("12").text(2) == "12.00"
 expect Fraction.of(2).over(Fraction.of(-3))?.text() == "-2/3"
 expect Fraction.of(2).over(Fraction.of(0)) is none
 expect Fraction.parse(each("", ".", "-", ".-5", "1.2.3", "1e5", " 1")) is none
 
-expect read("2.5").rounded(:half_even) == read("2") and read("2.5").rounded(:half_up) == read("3")
-expect read("-1.234").rounded(:floor, 2) == read("-1.24")
-expect read("1250").rounded(:half_even, -2) == read("1200")
-expect read("0.0999951").to_significant(4) == read("0.1")
-expect read("-1000.6").to_significant(4) == read("-1001")
-expect read("0").to_significant(4) == read("0")
+expect exact("2.5").rounded(:half_even) == exact("2")
+  and exact("2.5").rounded(:half_up) == exact("3")
+
+expect exact("-1.234").rounded(:floor, 2) == exact("-1.24")
+expect exact("1250").rounded(:half_even, -2) == exact("1200")
+expect exact("0.0999951").to_significant(4) == exact("0.1")
+expect exact("-1000.6").to_significant(4) == exact("-1001")
+expect exact("0").to_significant(4) == exact("0")
 
 expect Fraction.from_float(0.1)?.text()
   == "0.1000000000000000055511151231257827021181583404541015625"
@@ -32,7 +34,8 @@ test "arithmetic agrees with Ints" (a: i32, b: i32, places: u8) {
   expect Fraction.parse(x.text()) == x
 }
 
-expect read("0.75").gcd(read("-0.1")) == read("0.05") and read("0").gcd(read("4")) == read("4")
+expect exact("0.75").gcd(exact("-0.1")) == exact("0.05")
+  and exact("0").gcd(exact("4")) == exact("4")
 
-expect ["0.05", "0.5", "1", "-999.9", "1000"].map(text => read(text).whole_digits())
+expect ["0.05", "0.5", "1", "-999.9", "1000"].map(text => exact(text).whole_digits())
   == [-1, 0, 1, 3, 4]

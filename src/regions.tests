@@ -1,8 +1,8 @@
-import ./helpers { Patch, box_of }
+import ./helpers { Patch, box_of, span }
 
 type Small = Int where 0 <= it <= 2
 
-fn span(low: Int, high: Int) -> Span { Span { low: min(low, high), high: max(low, high) } }
+fn between(one_end: Int, other: Int) -> Span { span(min(one_end, other), max(one_end, other)) }
 
 fn region_of(spans: [Span]) -> Region { Region.of(box_of(spans)) }
 
@@ -23,7 +23,7 @@ test "a cell may have several spans, and a range may be as wide as an Int" {
 }
 
 test "the check agrees with trying every order" (corners: [(Small, Small, Small, Small)]) {
-  regions = corners.first_items(4).map(((a, b, c, d)) => region_of([span(a, b), span(c, d)]))
+  regions = corners.first_items(4).map(((a, b, c, d)) => region_of([between(a, b), between(c, d)]))
   expected = every x in 0..3 {
     every y in 0..3 { regions.count(region => region.has([x, y])) == 1 }
   }

@@ -19,6 +19,12 @@ def indented(lines):
     return ["    " + line for line in lines]
 
 
+def to_cents_lines(unit, mode, label=""):
+    """Defines to_cents. With the label "rounding=", its mode is passed by name."""
+    return ["from decimal import *", "def to_cents(total):",
+            f"    return total.quantize(Decimal('{CENT[unit]}'), {label}ROUND_{mode})"]
+
+
 def condition(rng):
     low = rng.randint(1, 32)
     simple = rng.choice([
@@ -103,8 +109,7 @@ def case_prices(rng, unit):
         body += [f"if tier == {tier!r}:", *indented(steps)]
     mode = rng.choice(["HALF_UP", "HALF_UP", "HALF_EVEN", "DOWN", "UP"])
     return Case("\n".join([
-        "from decimal import *", "def to_cents(total):",
-        f"    return total.quantize(Decimal('{CENT[unit]}'), ROUND_{mode})",
+        *to_cents_lines(unit, mode),
         "def price(tier, group, quantity, each):", *indented(body),
         f"    return {rng.choice(['total', 'to_cents(total)', 'to_cents(total)'])}", "",
     ]), RANGES, unit)
@@ -130,8 +135,7 @@ def long_rates(rng, unit):
         body += [f"if {condition}:", *indented([step()])]
     mode = rng.choice(["HALF_UP", "HALF_UP", "HALF_EVEN", "HALF_DOWN", "DOWN", "CEILING"])
     return Case("\n".join([
-        "from decimal import *", "def to_cents(total):",
-        f"    return total.quantize(Decimal('{CENT[unit]}'), ROUND_{mode})",
+        *to_cents_lines(unit, mode),
         "def price(tier, quantity, each: Decimal):", *indented([*body, step(), "return to_cents(total)"]), "",
     ]), {"tier": ",".join(TIERS), "quantity": f"1..{rng.choice([9, 30])}", "each": "2.90..3.15"}, unit)
 
@@ -234,8 +238,7 @@ class Shelf:
         mode = self.rng.choice(["HALF_UP", "HALF_DOWN", "HALF_EVEN", "DOWN", "CEILING"])
         annotation = ": Decimal" if self.has_decimals else ""
         return Case("\n".join([
-            "import math", "from decimal import *", "def to_cents(total):",
-            f"    return total.quantize(Decimal('0.01'), rounding=ROUND_{mode})",
+            "import math", *to_cents_lines("dollars", mode, label="rounding="),
             f"def price(tier, member, quantity, each{annotation}, fee{annotation}):", *indented(body), "",
         ]), self.RANGES, "dollars")
 
