@@ -1,4 +1,4 @@
-// The part of Python that can become a table. python.py builds this from Python's own ast.
+// The part of Python that can become a table. python_side builds this from Python's own ast.
 import ./numbers { Kind, Operator }
 
 // Why a function can't become a table.

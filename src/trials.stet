@@ -117,7 +117,7 @@ fn constant_of(argument: Scalar) -> Constant {
 fn answer_of(reply: Reply, unit: Unit) -> Answer {
   match reply {
     :returned(:number(kind, digits)) => {
-      value = Fraction.parse(digits) else panic("python.py writes plain decimals")
+      value = Fraction.parse(digits) else panic("constants.py writes plain decimals")
       :cents(whole_cents(Number { kind, value }, unit))
     }
     :returned(:nothing) => :no_price("None")

@@ -60,7 +60,7 @@ pub fn Value.of_scalar(scalar: Scalar) -> Value {
 pub fn Value.of_constant(constant: Constant) -> Value {
   match constant {
     :number(kind, digits) => {
-      value = Fraction.parse(digits) else panic("python.py writes plain decimals")
+      value = Fraction.parse(digits) else panic("constants.py writes plain decimals")
       :number(Formula.of(Number { kind, value }))
     }
     :text(text) => :text(text)
